@@ -1,0 +1,65 @@
+// The first screen says how the app works, and lists the proposals.
+import icons { Icon }
+import locale
+import ../../src/account
+import ../../src/proposals { ShownProposal }
+import ./layout { Shell }
+import ./proposal_forms { NewProposalDialog }
+
+view HomeScreen() at "/" in Shell {
+  live me = await Server.account.me()
+  live listed = await Server.proposals.list()
+  var is_posting = false
+
+  <Introduction/>
+  <header>
+    <h2>"Proposals before the board"</h2>
+    if @me?.is_clerk == true {
+      <button class="primary" on.click={@is_posting = true}>
+        <Icon name={icons.plus}/>"Post a proposal"
+      </button>
+    }
+  </header>
+  if @listed.is_empty() {
+    <p class="empty">"The board hasn't posted any proposals yet."</p>
+  }
+  <div class="stack">
+    for proposal in @listed { <ProposalCard proposal={proposal}/> }
+  </div>
+  if @is_posting { <NewProposalDialog on.close={@is_posting = false}/> }
+}
+
+view Introduction() {
+  <div class="introduction">
+    <h1>"The board reads a summary of what you said. You say whether it's fair."</h1>
+    <ol>
+      <li><strong>"You comment"</strong>"Tell the school board what you think of a proposal."</li>
+      <li>
+        <strong>"The clerk summarizes"</strong>
+        "Comments that make the same point share a short summary."
+      </li>
+      <li>
+        <strong>"You have the last word"</strong>
+        "If it misses your point, the board reads your words in full."
+      </li>
+    </ol>
+  </div>
+}
+
+view ProposalCard(proposal: ShownProposal) {
+  <article class="card stack proposal">
+    <h3>{proposal.details.title}</h3>
+    <p class="excerpt muted">{proposal.details.description}</p>
+    <Deadline proposal={proposal}/>
+  </article>
+}
+
+view Deadline(proposal: ShownProposal) {
+  closes_at = proposal.details.closes_at
+
+  if proposal.is_open {
+    <span class="status success">"Open for comment until {locale.date_time(closes_at)}"</span>
+  } else {
+    <span class="status">"Comments closed {locale.moment_date(closes_at)}"</span>
+  }
+}

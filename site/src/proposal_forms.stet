@@ -1,0 +1,33 @@
+// The clerk's forms for a proposal.
+import editing { Draft }
+import widgets/dialog
+import ../../src/proposals { Details }
+import ./layout { Field, LongField }
+
+pub view NewProposalDialog(on.close) {
+  var draft = Draft<Details>.blank()
+
+  <dialog.Dialog class="roomy" aria-label="New proposal" on.close={on.close()}>
+    <form
+      edits={edit @draft}
+      key="new proposal"
+      on.submit={
+        _ = await Server.proposals.add(form)
+        on.close()
+      }
+    >
+      <h2>"New proposal"</h2>
+      <ProposalFields details={edit @draft}/>
+      <footer>
+        <button type="button" on.click={on.close()}>"Cancel"</button>
+        <button class="primary">"Post it"</button>
+      </footer>
+    </form>
+  </dialog.Dialog>
+}
+
+view ProposalFields(edit details: Draft<Details>) {
+  <Field label="Title" value={edit @details.title} required/>
+  <LongField label="What the board proposes" value={edit @details.description} required/>
+  <Field label="Comments close" type="datetime-local" value={edit @details.closes_at} required/>
+}

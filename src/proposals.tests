@@ -1,0 +1,58 @@
+import test_tabs { css, open_tab }
+import time
+import server/scenarios { TestClient, anonymous, day, wait }
+import ./main { play }
+import ./people { invited }
+
+// Scenes start on March 1, just after 09:00.
+pub fn sample_details(title: Str = "Start school later") -> Details {
+  closes_at = time.parse("2027-03-02T17:00:00Z") else panic("that's a valid time")
+  Details { title, description: "The first bell would ring at 8:45.", closes_at }
+}
+
+pub fn post_proposal(clerk: TestClient, title: Str = "Start school later") -> Text {
+  clerk.send(Server.proposals.add(sample_details(title)))
+}
+
+pub fn pass_deadline() { wait(day * 2) }
+
+test "a clerk posts a proposal, but not with a deadline that has passed" with scenarios, test_tabs {
+  play(() => {
+    tab = invited("clerk", :clerk).0.open_tab("/")
+    tab.click("Post a proposal")
+    tab.type("Title", "Close the pool")
+    tab.type("What the board proposes", "It leaks.")
+    tab.type("Comments close", "2027-02-01T17:00")
+    tab.click("Post it")
+    expect tab.is_visible("That time has already passed.")
+    tab.type("Comments close", "2027-04-01T17:00")
+    tab.click("Post it")
+    expect open_tab("/", browser: "visitor").texts(css(".proposal h3")) == ["Close the pool"]
+  })
+}
+
+test "a visitor sees the newest proposal first, and which are open" with scenarios, test_tabs {
+  play(() => {
+    (clerk, _) = invited("clerk", :clerk)
+    tab = open_tab("/")
+    expect tab.is_visible("The board hasn't posted any proposals yet.")
+    tab.close()
+    pool = sample_details("Close the pool")
+    _ = clerk.send(Server.proposals.add(Details { ..pool, closes_at: pool.closes_at + day * 7 }))
+    _ = post_proposal(clerk)
+    pass_deadline()
+    later = open_tab("/")
+    expect later.texts(css(".proposal h3")) == ["Start school later", "Close the pool"]
+    expect later.texts(css(".proposal .status"))
+      == ["Comments closed Mar 2, 2027", "Open for comment until Mar 9, 2027, 5:00 PM"]
+  })
+}
+
+test "nobody but a clerk can post a proposal" with scenarios, test_tabs {
+  play(() => {
+    (ann, _) = invited("ann", each(:resident, :board_member))
+    expect not ann.open_tab("/").is_visible("Post a proposal")
+    expect post_proposal(ann) fails e and e.message == "Only the clerk can do that."
+    expect post_proposal(anonymous()) fails e and e.kind is :signed_out
+  })
+}
