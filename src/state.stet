@@ -47,10 +47,20 @@ pub State is saved_state.Stored {
   // Only admins manage accounts, so that a clerk can't disable a resident who objects.
   staff_role = Role.admin.rank()
 
+  // A change that breaks a rule saves nothing. A `proved require` also has the prover show that no
+  // mutation can break it.
   fn rules(before: State, after: State, edit tx: saved_state.Tx) {
     // A new table won't compile until it's listed here. Give it a rule too.
     State { names: _, proposals: _ } = after
-    rules.check_names(before, after, edit tx)
-    rules.check_proposals(before, after, edit tx)
+    tx.guard_rule(
+      "only an admin can set someone else's name",
+      rules.only_own_name(before, after, tx),
+    )
+
+    kept_proposals = tx.keeps_rule(
+      "only a clerk can change a proposal",
+      rules.proposals_by_clerk(before, after, tx),
+    )
+    proved require kept_proposals
   }
 }
