@@ -12,6 +12,11 @@ textarea { min-height: 6rem }
 dialog.roomy { width: 42rem }
 form.card.short { max-width: 28rem }
 
+/* Text that a person wrote keeps its line breaks. */
+.written { max-width: 46rem; white-space: pre-line }
+
+@media print { .screen-only { display: none } }
+
 .sign-in { width: 100%; max-width: 24rem; margin-inline: auto }
 .signed-out { visibility: hidden }
 .sign-in-again { width: 26rem; border: 0; background: none; box-shadow: none }

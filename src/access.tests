@@ -13,6 +13,7 @@ test "each route keeps users apart" with scenarios {
     :shared("/_calls/account/join"),
     :shared("/_calls/reset/*"),
     :shared("/_calls/proposals/list"),
+    :shared("/_calls/proposals/one"),
   ])
 }
 
@@ -39,7 +40,10 @@ fn set_up_users(name: Str) -> Customer {
   Customer {
     people: [user],
     staff: [copy admin, copy clerk],  // They may see every user's data.
-    staff_only: ["/_calls/people/*", "/_calls/proposals/add"],
+    staff_only: [
+      "/_calls/people/*", "/_calls/proposals/add", "/_calls/proposals/update",
+      "/_calls/proposals/delete",
+    ],
     refused: [(clerk, "/_calls/people/*")],
     leavers: [(leaver, admin.new_call(Server.people.set_disabled(leaver_id, true)))],
   }

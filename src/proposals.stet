@@ -1,11 +1,11 @@
 // The board's proposals, which clerks post and anyone can read.
-import calls
+import calls { Edit, Seen }
 import server/backend { Now, Tx, User }
 import ./access
 import ./state { Description, Proposal, State, Title }
 
 pub data Details { title: Title, description: Description, closes_at: Moment }
-pub data ShownProposal { key id: Text, details: Details, is_open: Bool }
+pub data ShownProposal { key id: Text, details: Details, is_open: Bool, edited_at: Moment? }
 
 fn Details.new(proposal: Proposal) -> Details {
   Details {
@@ -16,12 +16,21 @@ fn Details.new(proposal: Proposal) -> Details {
 }
 
 fn shown(id: Str, proposal: Proposal, now: Moment) -> ShownProposal {
-  ShownProposal { id, details: Details(proposal), is_open: proposal.is_open(now) }
+  ShownProposal {
+    id,
+    details: Details(proposal),
+    is_open: proposal.is_open(now),
+    edited_at: proposal.edited_at,
+  }
 }
 
 // Gives the newest first.
 export query list(db: State, now: Now) -> List<ShownProposal> by anyone {
   db.proposals.all().reversed().map(row => shown(row.key(), row.value(), now))
+}
+
+export query one(db: State, now: Now, id: Text) -> ShownProposal by anyone {
+  shown(id, access.proposal(db, id), now)
 }
 
 export mutation add(user: User, edit db: State, edit tx: Tx, details: Details) -> Text {
@@ -31,6 +40,28 @@ export mutation add(user: User, edit db: State, edit tx: Tx, details: Details) -
   id = tx.new_id()
   db.proposals.insert(id, Proposal { title, description, closes_at })
   id
+}
+
+export mutation update(
+  user: User,
+  edit db: State,
+  now: Now,
+  id: Text,
+  change: Edit<Details>,
+) -> Details {
+  saved = access.proposal_for_clerk(db, user, id)
+  Details { title, description, closes_at } = change.over(Details(saved))
+  if closes_at != saved.closes_at { check_deadline(closes_at, now) }
+
+  var edited = Proposal { ..saved, title, description, closes_at }
+  if title != saved.title or description != saved.description { edited.edited_at = now }
+  db.proposals.put(id, edited)
+  Details(edited)
+}
+
+export mutation delete(user: User, edit db: State, id: Text, seen: Seen<Details>) {
+  seen.check_unchanged(Details(access.proposal_for_clerk(db, user, id)))
+  db.proposals.remove(id)
 }
 
 fn check_deadline(closes_at: Moment, now: Moment) {

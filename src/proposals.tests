@@ -56,3 +56,43 @@ test "nobody but a clerk can post a proposal" with scenarios, test_tabs {
     expect post_proposal(anonymous()) fails e and e.kind is :signed_out
   })
 }
+
+test "a proposal says when its words were edited, and can be deleted" with scenarios, test_tabs {
+  play(() => {
+    (clerk, _) = invited("clerk", :clerk)
+    id = post_proposal(clerk)
+    tab = clerk.open_tab("/proposals/{id}")
+    tab.click("Manage the proposal")
+    tab.click("Edit the proposal")
+    tab.type("What the board proposes", "The first bell would ring at 9.")
+    tab.click("Save")
+    expect tab.texts(css(".description")) == ["The first bell would ring at 9."]
+    expect tab.is_visible("The clerk edited this proposal on Mar 1, 2027.")
+
+    tab.click("Manage the proposal")
+    tab.click("Delete the proposal")
+    tab.click("Delete")
+    expect tab.address() == "/"
+    tab.visit("/proposals/{id}")
+    expect tab.is_visible("There's no such proposal. It may have been deleted.")
+  })
+}
+
+test "a deadline can be extended, but not moved into the past" with scenarios {
+  play(() => {
+    (clerk, _) = invited("clerk", :clerk)
+    (id, was) = (post_proposal(clerk), sample_details())
+    pass_deadline()
+    too_soon = Edit.of(was, Details { ..was, closes_at: was.closes_at + 1h })
+    expect clerk.send(Server.proposals.update(id, too_soon)) fails e
+      and e.message == "That time has already passed."
+
+    _ = clerk.send(Server.proposals.update(id, Edit.of(was, Details {
+      ..was,
+      closes_at: was.closes_at + day,
+    })))
+
+    reopened = anonymous().send(Server.proposals.one(id))
+    expect reopened.is_open and reopened.edited_at is none
+  })
+}

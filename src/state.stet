@@ -16,7 +16,13 @@ pub type Title = Text
 pub type Description = Text
   where not it.is_blank() and it.char_count() <= 5_000, "Describe it in up to 5,000 characters."
 
-pub data Proposal { title: Title, description: Description, closes_at: Moment }
+// `edited_at` is when its words last changed, since people may have commented on the earlier ones.
+pub data Proposal {
+  title: Title,
+  description: Description,
+  closes_at: Moment,
+  edited_at: Moment? = none,
+}
 
 // Whether it's still taking comments.
 pub fn Proposal.is_open(self, now: Moment) -> Bool { now < @closes_at }

@@ -4,6 +4,7 @@ import ./layout { Brand, Layout }
 import ./account_screen
 import ./home_screen
 import ./people_screen
+import ./record_screen
 import ./reset_screens
 import ./sign_in { SignInForm }
 

@@ -5,6 +5,9 @@ li { margin: 0; padding-top: .75rem; border-top: 1px solid #ffffff40; color: #d5
 li strong { display: block; color: #fff }
 li strong::before { content: counter(step) ". "; color: #f2c166 }
 
-.proposal { --gap: .75rem }
+.proposal { --gap: .75rem; position: relative }
+.proposal:hover { border-color: var(--primary) }
 h3 { font-size: 1.25rem }
+h3 a { text-decoration: none }
+h3 a::after { content: ""; position: absolute; inset: 0 }
 .excerpt { display: -webkit-box; overflow: hidden; -webkit-box-orient: vertical; -webkit-line-clamp: 2 }

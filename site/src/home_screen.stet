@@ -1,10 +1,10 @@
 // The first screen says how the app works, and lists the proposals.
 import icons { Icon }
-import locale
 import ../../src/account
 import ../../src/proposals { ShownProposal }
 import ./layout { Shell }
 import ./proposal_forms { NewProposalDialog }
+import ./proposal_layout { Deadline }
 
 view HomeScreen() at "/" in Shell {
   live me = await Server.account.me()
@@ -48,18 +48,8 @@ view Introduction() {
 
 view ProposalCard(proposal: ShownProposal) {
   <article class="card stack proposal">
-    <h3>{proposal.details.title}</h3>
+    <h3><a href="/proposals/{proposal.id}">{proposal.details.title}</a></h3>
     <p class="excerpt muted">{proposal.details.description}</p>
     <Deadline proposal={proposal}/>
   </article>
-}
-
-view Deadline(proposal: ShownProposal) {
-  closes_at = proposal.details.closes_at
-
-  if proposal.is_open {
-    <span class="status success">"Open for comment until {locale.date_time(closes_at)}"</span>
-  } else {
-    <span class="status">"Comments closed {locale.moment_date(closes_at)}"</span>
-  }
 }

@@ -1,7 +1,8 @@
 // The clerk's forms for a proposal.
 import editing { Draft }
+import router
 import widgets/dialog
-import ../../src/proposals { Details }
+import ../../src/proposals { Details, ShownProposal }
 import ./layout { Field, LongField }
 
 pub view NewProposalDialog(on.close) {
@@ -12,8 +13,8 @@ pub view NewProposalDialog(on.close) {
       edits={edit @draft}
       key="new proposal"
       on.submit={
-        _ = await Server.proposals.add(form)
-        on.close()
+        id = await Server.proposals.add(form)
+        router.push("/proposals/{id}")
       }
     >
       <h2>"New proposal"</h2>
@@ -21,6 +22,28 @@ pub view NewProposalDialog(on.close) {
       <footer>
         <button type="button" on.click={on.close()}>"Cancel"</button>
         <button class="primary">"Post it"</button>
+      </footer>
+    </form>
+  </dialog.Dialog>
+}
+
+pub view EditProposalDialog(proposal: ShownProposal, on.close) {
+  var draft = Draft.of(proposal.details)
+
+  <dialog.Dialog class="roomy" aria-label="Edit the proposal" on.close={on.close()}>
+    <form
+      edits={edit @draft}
+      key={proposal.id}
+      on.submit={
+        await Server.proposals.update(proposal.id, form)
+        on.close()
+      }
+    >
+      <h2>"Edit the proposal"</h2>
+      <ProposalFields details={edit @draft}/>
+      <footer>
+        <button type="button" on.click={on.close()}>"Cancel"</button>
+        <button class="primary">"Save"</button>
       </footer>
     </form>
   </dialog.Dialog>

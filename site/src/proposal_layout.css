@@ -1,0 +1,4 @@
+.proposal-header { flex-wrap: nowrap; align-items: start; justify-content: space-between }
+.proposal-header .stack { --gap: .5rem; flex: 1 }
+.proposal-header a { display: inline-flex; align-items: center; gap: .25rem; font-size: .875rem; text-decoration: none }
+h1 { font-size: clamp(1.5rem, 4vw, 2.1rem); line-height: 1.2 }

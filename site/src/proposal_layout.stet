@@ -1,0 +1,60 @@
+// What goes around each of a proposal's screens.
+import calls
+import icons { Icon }
+import locale
+import router
+import widgets/dialog
+import widgets/menus
+import ../../src/account
+import ../../src/proposals { ShownProposal }
+import ./layout { Shell }
+import ./proposal_forms { EditProposalDialog }
+
+pub view ProposalLayout(id: Text, children: view()) at "/proposals/{id}" in Shell {
+  live me = await Server.account.me()
+  live proposal = await Server.proposals.one(id)
+
+  <title>{@proposal.details.title}</title>
+  <header class="proposal-header">
+    <div class="stack">
+      <nav><a href="/"><Icon name={icons.arrow_left}/>"All proposals"</a></nav>
+      <h1>{@proposal.details.title}</h1>
+      <Deadline proposal={@proposal}/>
+    </div>
+    if @me?.is_clerk == true { <ProposalMenu proposal={@proposal}/> }
+  </header>
+  children()
+}
+
+pub view Deadline(proposal: ShownProposal) {
+  closes_at = proposal.details.closes_at
+
+  if proposal.is_open {
+    <span class="status success">"Open for comment until {locale.date_time(closes_at)}"</span>
+  } else {
+    <span class="status">"Comments closed {locale.moment_date(closes_at)}"</span>
+  }
+}
+
+view ProposalMenu(proposal: ShownProposal) {
+  live decision = calls.deciding_on(proposal.details)
+  var is_editing = false
+
+  action delete() {
+    skip if running
+
+    if await dialog.confirm("Delete this proposal?", accept: "Delete", is_destructive: true) {
+      await Server.proposals.delete(proposal.id, @decision.seen)
+      router.push("/")
+    }
+  }
+
+  <menus.Menu class="icon screen-only" aria-label="Manage the proposal">
+    view label() { <Icon name={icons.ellipsis}/> }
+    <menus.MenuItem on.click={@is_editing = true}>"Edit the proposal"</menus.MenuItem>
+    <menus.MenuItem on.click={delete()}>"Delete the proposal"</menus.MenuItem>
+  </menus.Menu>
+  if @is_editing {
+    <EditProposalDialog proposal={proposal} on.close={@is_editing = false}/>
+  }
+}
