@@ -14,6 +14,7 @@ form.card.short { max-width: 28rem }
 
 /* Text that a person wrote keeps its line breaks. */
 .written { max-width: 46rem; white-space: pre-line }
+blockquote { margin: 0; color: var(--foreground); font: 1.0625rem / 1.55 var(--font-heading) }
 
 @media print { .screen-only { display: none } }
 

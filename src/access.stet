@@ -2,8 +2,9 @@
 // test the user themselves.
 import calls
 import server/backend { User }
-import ./roles
-import ./state { Proposal, State }
+import server/private_rows
+import ./roles { Role }
+import ./state { Comment, CommentKey, Proposal, State }
 
 pub fn is_clerk(user: User) -> Bool { roles.is_clerk(user.role) }
 
@@ -20,4 +21,31 @@ pub fn proposal(db: State, id: Str) -> Proposal {
 pub fn proposal_for_clerk(db: State, user: User, id: Str) -> ignorable Proposal {
   check_clerk(user)
   proposal(db, id)
+}
+
+// ## Comments
+
+const closed = "Comments on this proposal have closed."
+
+// The only way to a comment's words. It gives none if the reader may not see them.
+pub fn comment(db: State, reader: User?, key: CommentKey) -> Comment? {
+  claim if result is not none {
+    reader is some(user) and (user.id == key.1 or user.role >= Role.clerk.rank())
+  }
+
+  stored = try db.comments.get(key)
+  may_read = reader is some(user) and (user.id == key.1 or is_clerk(user))
+  if may_read { stored.read(private_rows.read_as(stored.owner)) } else { none }
+}
+
+// Returns why the user can't send a comment, or none if they can. The page asks this too.
+pub fn sending_refusal(user: User, about: Proposal, now: Moment) -> Str? {
+  if user.role != Role.resident.rank() { return "Only residents can send comments." }
+  if about.is_open(now) { none } else { closed }
+}
+
+pub fn comment_to_change(db: State, user: User, proposal_id: Str, now: Moment) -> Comment {
+  if not proposal(db, proposal_id).is_open(now) { fail calls.forbidden(closed) }
+  comment(db, user, (proposal_id, user.id))
+    else fail calls.not_found("You have no comment on this proposal.")
 }

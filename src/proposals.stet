@@ -61,6 +61,10 @@ export mutation update(
 
 export mutation delete(user: User, edit db: State, id: Text, seen: Seen<Details>) {
   seen.check_unchanged(Details(access.proposal_for_clerk(db, user, id)))
+  if db.comments.count_under(id) > 0 {
+    fail calls.invalid("Residents have commented on this proposal, so it can't be deleted.")
+  }
+
   db.proposals.remove(id)
 }
 

@@ -1,6 +1,7 @@
 // These tests break each rule on purpose. The mutations never do, so nothing else would notice if a
 // rule were weakened or removed.
-import ./state { Proposal }
+import server/private_rows { Private }
+import ./state { Comment, Proposal }
 
 const start = Moment.epoch()
 const deadline = start + 24h
@@ -13,7 +14,12 @@ fn sample_state() -> State {
     closes_at: deadline,
   })
 
+  put_comment(edit db, "ann", "Yes, please.")
   db
+}
+
+fn put_comment(edit db: State, author_id: Str, text: Str) {
+  db.comments.put(("late", author_id), Private(author_id, Comment { text, written_at: start }))
 }
 
 // Returns whether the rules let this user make this edit to the sample. A user who is named after a
@@ -36,4 +42,28 @@ test "only a clerk can change a proposal" {
   id = each("late", "new")
   expect is_allowed(each("clerk", "admin"), db => db.proposals.put(id, changed))
   expect not is_allowed(each("ann", "board_member"), db => db.proposals.put(id, changed))
+}
+
+test "a proposal that has comments stays" {
+  expect not is_allowed("clerk", db => db.proposals.remove("late"))
+}
+
+test "only its author can change a comment" {
+  expect is_allowed("ann", db => put_comment(edit db, "ann", "No."))
+  other = each("bo", "clerk", "admin")
+  expect not is_allowed(other, db => put_comment(edit db, each("ann", "zed"), "No."))
+  expect not is_allowed(other, db => db.comments.remove(("late", "ann")))
+}
+
+test "only a resident can send a comment" {
+  expect is_allowed("zed", db => put_comment(edit db, "zed", "No."))
+  official = each("board_member", "clerk", "admin")
+  expect not is_allowed(official, db => put_comment(edit db, official, "No."))
+}
+
+test "comments are fixed at the deadline" {
+  author = each("ann", "zed")
+  expect is_allowed(author, deadline - 1ms, db => put_comment(edit db, author, "No."))
+  expect not is_allowed(author, deadline, db => put_comment(edit db, author, "No."))
+  expect not is_allowed("ann", deadline, db => db.comments.remove(("late", "ann")))
 }

@@ -1,6 +1,7 @@
 // What the server saves. Rows are held in memory, and each change is synced to a log on disk before
 // the reply is sent. rules.stet has the rules that every change has to follow.
 import server/members
+import server/private_rows { Private }
 import server/saved_state
 import server/store
 import ./roles { Role }
@@ -16,6 +17,9 @@ pub type Title = Text
 pub type Description = Text
   where not it.is_blank() and it.char_count() <= 5_000, "Describe it in up to 5,000 characters."
 
+pub type CommentText = Text
+  where not it.is_blank() and it.char_count() <= 5_000, "Write a comment of up to 5,000 characters."
+
 // `edited_at` is when its words last changed, since people may have commented on the earlier ones.
 pub data Proposal {
   title: Title,
@@ -27,10 +31,16 @@ pub data Proposal {
 // Whether it's still taking comments.
 pub fn Proposal.is_open(self, now: Moment) -> Bool { now < @closes_at }
 
+// A proposal's id and then the author's, so nobody can have two comments on one proposal.
+pub type CommentKey = (Text, Text)
+
+pub data Comment { text: CommentText, written_at: Moment }
+
 pub type State {
   // By user id. Show these to others, and not email addresses.
   pub names: store.Table<Text, UserName> = store.Table(),
   pub proposals: store.Table<Text, Proposal> = store.Table(),  // by id
+  pub comments: store.Table<CommentKey, Private<Comment>> = store.Table(),
 }
 
 pub State is store.Tables
@@ -57,7 +67,7 @@ pub State is saved_state.Stored {
   // mutation can break it.
   fn rules(before: State, after: State, edit tx: saved_state.Tx) {
     // A new table won't compile until it's listed here. Give it a rule too.
-    State { names: _, proposals: _ } = after
+    State { names: _, proposals: _, comments: _ } = after
     tx.guard_rule(
       "only an admin can set someone else's name",
       rules.only_own_name(before, after, tx),
@@ -68,5 +78,27 @@ pub State is saved_state.Stored {
       rules.proposals_by_clerk(before, after, tx),
     )
     proved require kept_proposals
+
+    kept_commented = tx.keeps_rule(
+      "a proposal that has comments stays",
+      rules.commented_proposals_stay(before, after),
+    )
+    proved require kept_commented
+
+    kept_authors = tx.keeps_rule(
+      "only its author can change a comment",
+      rules.comments_by_author(before, after, tx),
+    )
+    proved require kept_authors
+
+    kept_residents = tx.keeps_rule(
+      "only a resident can send a comment",
+      rules.comments_from_residents(before, after, tx),
+    )
+    proved require kept_residents
+
+    kept_deadline =
+      tx.keeps_rule("comments are fixed at the deadline", rules.comments_in_time(before, after, tx))
+    proved require kept_deadline
   }
 }

@@ -13,6 +13,7 @@ import ./proposal_forms { EditProposalDialog }
 pub view ProposalLayout(id: Text, children: view()) at "/proposals/{id}" in Shell {
   live me = await Server.account.me()
   live proposal = await Server.proposals.one(id)
+  live section: Text = router.segments().get(2) else ""
 
   <title>{@proposal.details.title}</title>
   <header class="proposal-header">
@@ -23,6 +24,16 @@ pub view ProposalLayout(id: Text, children: view()) at "/proposals/{id}" in Shel
     </div>
     if @me?.is_clerk == true { <ProposalMenu proposal={@proposal}/> }
   </header>
+  <nav class="sections" aria-label="This proposal">
+    <a href="/proposals/{id}" aria-current={if @section == "" { "page" }}>
+      "Public record"
+    </a>
+    if @me is none or @me?.role == :resident {
+      <a href="/proposals/{id}/my-comment" aria-current={if @section == "my-comment" { "page" }}>
+        "Your comment"
+      </a>
+    }
+  </nav>
   children()
 }
 

@@ -1,0 +1,22 @@
+// Where a resident sends their comment, and follows what becomes of it.
+import ../../src/comments
+import ../../src/proposals
+import ./comment_forms { CommentCard, NewCommentForm }
+import ./proposal_layout { ProposalLayout }
+import ./record_screen { ProposalText }
+
+view CommentScreen(id: Text) at "/proposals/{id}/my-comment" in ProposalLayout {
+  live proposal = await Server.proposals.one(id)
+  live mine = await Server.comments.mine(id)
+
+  if @mine.comment is some(comment) {
+    <div class="columns">
+      <CommentCard proposal={@proposal} comment={comment}/>
+    </div>
+  } else if @mine.refusal is some(reason) {
+    <p class="empty">{reason}</p>
+  } else {
+    <ProposalText proposal={@proposal}/>
+    <NewCommentForm proposal_id={id}/>
+  }
+}

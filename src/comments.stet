@@ -1,0 +1,66 @@
+// A resident's own comment on a proposal. No export here takes an author, so a caller has no way to
+// name someone else's.
+import calls { Edit, Seen }
+import server/backend { Now, User }
+import server/private_rows { Private }
+import ./access
+import ./state { Comment, State }
+
+pub type CommentText = state.CommentText
+
+pub data OwnComment { text: CommentText, written_at: Moment }
+
+// `refusal` says why they can't send a comment, if they can't.
+pub data Participation { comment: OwnComment?, refusal: Text? }
+
+export query mine(user: User, db: State, now: Now, proposal_id: Text) -> Participation {
+  proposal = access.proposal(db, proposal_id)
+  Participation {
+    comment: own_comment(db, user, proposal_id),
+    refusal: access.sending_refusal(user, proposal, now).map(reason => Text(reason)),
+  }
+}
+
+fn own_comment(db: State, user: User, proposal_id: Str) -> OwnComment? {
+  comment = try access.comment(db, user, (proposal_id, user.id))
+  OwnComment { text: comment.text, written_at: comment.written_at }
+}
+
+export mutation send(user: User, edit db: State, now: Now, proposal_id: Text, text: CommentText) {
+  proposal = access.proposal(db, proposal_id)
+  if access.sending_refusal(user, proposal, now) is some(reason) { fail calls.forbidden(reason) }
+
+  key = (proposal_id, user.id)
+  if db.comments.has(key) {
+    fail calls.invalid("You've already commented on this proposal. You can change that comment.")
+  }
+
+  db.comments.insert(key, Private(user.id, Comment { text, written_at: now }))
+}
+
+export mutation change(
+  user: User,
+  edit db: State,
+  now: Now,
+  proposal_id: Text,
+  typed: Edit<CommentText>,
+) -> CommentText {
+  saved = access.comment_to_change(db, user, proposal_id, now)
+  text = typed.over(saved.text)
+  if text != saved.text {
+    db.comments.put((proposal_id, user.id), Private(user.id, Comment { text, written_at: now }))
+  }
+
+  text
+}
+
+export mutation withdraw(
+  user: User,
+  edit db: State,
+  now: Now,
+  proposal_id: Text,
+  seen: Seen<CommentText>,
+) {
+  seen.check_unchanged(access.comment_to_change(db, user, proposal_id, now).text)
+  db.comments.remove((proposal_id, user.id))
+}
