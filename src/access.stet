@@ -4,7 +4,7 @@ import calls
 import server/backend { User }
 import server/private_rows
 import ./roles { Role }
-import ./state { Comment, CommentKey, Proposal, State }
+import ./state { Comment, CommentKey, Proposal, State, Summary, SummaryKey }
 
 pub fn is_clerk(user: User) -> Bool { roles.is_clerk(user.role) }
 
@@ -21,6 +21,11 @@ pub fn proposal(db: State, id: Str) -> Proposal {
 pub fn proposal_for_clerk(db: State, user: User, id: Str) -> ignorable Proposal {
   check_clerk(user)
   proposal(db, id)
+}
+
+pub fn summary_for_clerk(db: State, user: User, key: SummaryKey) -> Summary {
+  check_clerk(user)
+  db.summaries.get(key) else fail calls.not_found("That summary has been deleted.")
 }
 
 // ## Comments

@@ -2,8 +2,10 @@ import server/access_test { Customer }
 import server/scenarios { anonymous }
 import server/two_worlds
 import ./account { joined, signed_in }
+import ./hearing { Hearing }
 import ./main { play }
 import ./people { invited }
+import ./proposals { post_proposal }
 
 // This fails if a user can see or change what's another's, or use what's only for staff. It finds
 // each export by itself, and what's meant for everyone is listed here.
@@ -14,6 +16,7 @@ test "each route keeps users apart" with scenarios {
     :shared("/_calls/reset/*"),
     :shared("/_calls/proposals/list"),
     :shared("/_calls/proposals/one"),
+    :shared_input("/_calls/comments/*", "proposal_id"),
   ])
 }
 
@@ -34,15 +37,18 @@ test "only an admin can tell what a resident's email address is" with scenarios 
 
 // This is called for each of two users, on one server.
 fn set_up_users(name: Str) -> Customer {
-  (user, admin) = (joined(name), signed_in("admin"))
+  admin = signed_in("admin")
   ((clerk, _), (leaver, leaver_id)) =
     (invited("clerk-{name}", :clerk), invited("left-{name}", :clerk))
+  hearing = Hearing { id: post_proposal(clerk), clerk }
+  user = hearing.commenter(name)
+  hearing.move([name], hearing.summarize([name], "Sleep."))
   Customer {
     people: [user],
     staff: [copy admin, copy clerk],  // They may see every user's data.
     staff_only: [
       "/_calls/people/*", "/_calls/proposals/add", "/_calls/proposals/update",
-      "/_calls/proposals/delete",
+      "/_calls/proposals/delete", "/_calls/desk/*", "/_calls/summaries/*",
     ],
     refused: [(clerk, "/_calls/people/*")],
     leavers: [(leaver, admin.new_call(Server.people.set_disabled(leaver_id, true)))],

@@ -4,7 +4,7 @@ import calls { Edit, Seen }
 import server/backend { Now, User }
 import server/private_rows { Private }
 import ./access
-import ./state { Comment, State }
+import ./state { Comment, CommentKey, State }
 
 pub type CommentText = state.CommentText
 
@@ -35,7 +35,7 @@ export mutation send(user: User, edit db: State, now: Now, proposal_id: Text, te
     fail calls.invalid("You've already commented on this proposal. You can change that comment.")
   }
 
-  db.comments.insert(key, Private(user.id, Comment { text, written_at: now }))
+  save(edit db, key, Comment { text, written_at: now })
 }
 
 export mutation change(
@@ -48,7 +48,7 @@ export mutation change(
   saved = access.comment_to_change(db, user, proposal_id, now)
   text = typed.over(saved.text)
   if text != saved.text {
-    db.comments.put((proposal_id, user.id), Private(user.id, Comment { text, written_at: now }))
+    save(edit db, (proposal_id, user.id), Comment { text, written_at: now })
   }
 
   text
@@ -62,5 +62,16 @@ export mutation withdraw(
   seen: Seen<CommentText>,
 ) {
   seen.check_unchanged(access.comment_to_change(db, user, proposal_id, now).text)
-  db.comments.remove((proposal_id, user.id))
+  remove(edit db, (proposal_id, user.id))
+}
+
+// New words start afresh, with nothing left over from any that they replace.
+fn save(edit db: State, key: CommentKey, comment: Comment) {
+  remove(edit db, key)
+  db.comments.insert(key, Private(key.1, comment))
+}
+
+fn remove(edit db: State, key: CommentKey) {
+  db.comments.remove(key)
+  db.placements.remove(key)
 }

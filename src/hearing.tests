@@ -1,9 +1,12 @@
 // The setting that most scenes share: a clerk, and a proposal that's open for comment.
+import calls { Seen }
 import server/scenarios { TestClient }
 import ./account { joined }
 import ./comments
+import ./desk { Desk }
 import ./people { invited }
 import ./proposals { post_proposal }
+import ./summaries { Pick, SummaryText, Wording }
 
 pub data Hearing { clerk: TestClient, id: Text }
 
@@ -20,4 +23,20 @@ pub fn Hearing.commenter(self, name: Str) -> TestClient {
   resident = joined(name)
   resident.send(Server.comments.send(@id, "{name}'s words"))
   resident
+}
+
+pub fn Hearing.desk(self) -> Desk { @clerk.send(Server.desk.get(@id)) }
+
+pub fn Hearing.picks(self, authors: [Str]) -> Seen<List<Pick>> {
+  Seen.of(
+    @desk().comments.filter(comment => authors.has(comment.author)).map(comment => comment.pick)
+  )
+}
+
+pub fn Hearing.summarize(self, authors: [Str], text: SummaryText) -> Wording {
+  @clerk.send(Server.summaries.add(@id, @picks(authors), text))
+}
+
+pub fn Hearing.move(self, authors: [Str], target: Wording) {
+  @clerk.send(Server.summaries.move_under(@id, @picks(authors), Seen.of(target)))
 }

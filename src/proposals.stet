@@ -65,6 +65,7 @@ export mutation delete(user: User, edit db: State, id: Text, seen: Seen<Details>
     fail calls.invalid("Residents have commented on this proposal, so it can't be deleted.")
   }
 
+  for key in db.summaries.all().under(id).keys() { db.summaries.remove(key) }
   db.proposals.remove(id)
 }
 

@@ -4,10 +4,12 @@ import server/http
 import ./account
 import ./account_mail
 import ./comments
+import ./desk
 import ./people
 import ./proposals
 import ./reset
 import ./state { database }
+import ./summaries
 
 pub fn config() -> http.Config {
   http.Config {
@@ -19,9 +21,11 @@ pub fn config() -> http.Config {
 pub fn add(edit router: backend.Router) {
   account.add_routes(edit router)
   comments.add_routes(edit router)
+  desk.add_routes(edit router)
   people.add_routes(edit router)
   proposals.add_routes(edit router)
   reset.add_routes(edit router)
+  summaries.add_routes(edit router)
   backend.add_sign_out(edit router, database)
   router.background(() => account_mail.send_codes(database))
   router.background(() => account_mail.send_links(database))

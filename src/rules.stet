@@ -38,3 +38,37 @@ pub fn comments_in_time(before: State, after: State, tx: Tx) -> Bool {
     before.proposals.get(proposal_id) is some(proposal) and tx.now < proposal.closes_at
   })
 }
+
+// What was said about the old words mustn't be taken to cover the new ones.
+pub fn changed_comments_start_over(before: State, after: State) -> Bool {
+  after.comments.all_changes(before.comments, (key, _, _) => not after.placements.has(key))
+}
+
+// ## Summaries
+
+pub fn summaries_by_clerk(before: State, after: State, tx: Tx) -> Bool {
+  is_clerk = tx.role >= Role.clerk.rank()
+  after.summaries.all_changes(before.summaries, (_, _, _) => is_clerk)
+    and after.placements.all_changes(
+      before.placements,
+      (_, _, placed) => placed is none or is_clerk,
+    )
+}
+
+// A resident whose comment is under no summary has nothing to object to.
+pub fn unplaced_by_author(before: State, after: State, tx: Tx) -> Bool {
+  after.placements.all_changes(before.placements, ((_, author_id), _, placed) => {
+    placed is not none or author_id == tx.user_id
+  })
+}
+
+pub fn placements_are_whole(before: State, after: State) -> Bool {
+  has_both = after.placements.all_changes(before.placements, (key, _, placed) => {
+    summary_id = placed else return true
+    after.comments.has(key) and after.summaries.has((key.0, summary_id))
+  })
+
+  has_both and after.summaries.all_changes(before.summaries, (key, _, summary) => {
+    summary is not none or after.placements.count_by(it => it.summary, key) == 0
+  })
+}

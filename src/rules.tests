@@ -1,11 +1,13 @@
 // These tests break each rule on purpose. The mutations never do, so nothing else would notice if a
 // rule were weakened or removed.
 import server/private_rows { Private }
-import ./state { Comment, Proposal }
+import ./state { Comment, Proposal, Summary }
 
 const start = Moment.epoch()
+const anns: state.CommentKey = ("late", "ann")
 const deadline = start + 24h
 
+// Ann's comment is under the summary "sleep", and nothing is under "buses".
 fn sample_state() -> State {
   var db = State {}
   db.proposals.insert("late", Proposal {
@@ -15,11 +17,19 @@ fn sample_state() -> State {
   })
 
   put_comment(edit db, "ann", "Yes, please.")
+  for id in ["sleep", "buses"] { db.summaries.insert(("late", id), Summary { text: id }) }
+  db.placements.insert(anns, "sleep")
   db
 }
 
 fn put_comment(edit db: State, author_id: Str, text: Str) {
   db.comments.put(("late", author_id), Private(author_id, Comment { text, written_at: start }))
+  db.placements.remove(("late", author_id))
+}
+
+fn withdraw_anns(edit db: State) {
+  db.comments.remove(anns)
+  db.placements.remove(anns)
 }
 
 // Returns whether the rules let this user make this edit to the sample. A user who is named after a
@@ -50,9 +60,10 @@ test "a proposal that has comments stays" {
 
 test "only its author can change a comment" {
   expect is_allowed("ann", db => put_comment(edit db, "ann", "No."))
+  expect is_allowed("ann", db => withdraw_anns(edit db))
   other = each("bo", "clerk", "admin")
   expect not is_allowed(other, db => put_comment(edit db, each("ann", "zed"), "No."))
-  expect not is_allowed(other, db => db.comments.remove(("late", "ann")))
+  expect not is_allowed(other, db => withdraw_anns(edit db))
 }
 
 test "only a resident can send a comment" {
@@ -65,5 +76,30 @@ test "comments are fixed at the deadline" {
   author = each("ann", "zed")
   expect is_allowed(author, deadline - 1ms, db => put_comment(edit db, author, "No."))
   expect not is_allowed(author, deadline, db => put_comment(edit db, author, "No."))
-  expect not is_allowed("ann", deadline, db => db.comments.remove(("late", "ann")))
+  expect not is_allowed("ann", deadline, db => withdraw_anns(edit db))
+}
+
+test "a changed comment starts over" {
+  expect not is_allowed("ann", db => {
+    put_comment(edit db, "ann", "No.")
+    db.placements.put(anns, "sleep")
+  })
+}
+
+test "only a clerk can summarize" {
+  user = each("clerk", "ann", "board_member")
+  expect is_allowed(user, db => db.summaries.put(("late", "new"), Summary { text: "New." }))
+    == (user == "clerk")
+  expect is_allowed(user, db => db.summaries.remove(("late", "buses"))) == (user == "clerk")
+  expect is_allowed(user, db => db.placements.put(anns, "buses")) == (user == "clerk")
+}
+
+test "a clerk can't unsummarize a comment" {
+  expect not is_allowed("clerk", db => db.placements.remove(anns))
+}
+
+test "a placement has a comment and a summary" {
+  expect not is_allowed("clerk", db => db.placements.put(anns, "missing"))
+  expect not is_allowed("clerk", db => db.placements.put(("late", "zed"), "sleep"))
+  expect not is_allowed("clerk", db => db.summaries.remove(("late", "sleep")))
 }

@@ -20,6 +20,9 @@ pub type Description = Text
 pub type CommentText = Text
   where not it.is_blank() and it.char_count() <= 5_000, "Write a comment of up to 5,000 characters."
 
+pub type SummaryText = Text
+  where not it.is_blank() and it.char_count() <= 300, "Write a summary of up to 300 characters."
+
 // `edited_at` is when its words last changed, since people may have commented on the earlier ones.
 pub data Proposal {
   title: Title,
@@ -36,11 +39,31 @@ pub type CommentKey = (Text, Text)
 
 pub data Comment { text: CommentText, written_at: Moment }
 
+// A proposal's id, and then the summary's own.
+pub type SummaryKey = (Text, Text)
+
+pub data Summary { text: SummaryText }
+
+// A summary as it reads at one time.
+pub data Wording { summary_id: Text, text: SummaryText }
+
+pub fn Summary.wording(self, id: Str) -> Wording { Wording { summary_id: id, text: @text } }
+
+pub data PlacementIndexes { summary: store.Index<SummaryKey> }
+
+pub PlacementIndexes is store.Indexes<CommentKey, Text> {
+  fn add_keys(edit self, key: CommentKey, summary_id: Text) { @summary.add((key.0, summary_id)) }
+}
+
 pub type State {
   // By user id. Show these to others, and not email addresses.
   pub names: store.Table<Text, UserName> = store.Table(),
   pub proposals: store.Table<Text, Proposal> = store.Table(),  // by id
   pub comments: store.Table<CommentKey, Private<Comment>> = store.Table(),
+  pub summaries: store.Table<SummaryKey, Summary> = store.Table(),
+
+  // The id of the summary that each comment is under, if it's under one.
+  pub placements: store.Table<CommentKey, Text, store.InMemory, PlacementIndexes> = store.Table(),
 }
 
 pub State is store.Tables
@@ -67,7 +90,7 @@ pub State is saved_state.Stored {
   // mutation can break it.
   fn rules(before: State, after: State, edit tx: saved_state.Tx) {
     // A new table won't compile until it's listed here. Give it a rule too.
-    State { names: _, proposals: _, comments: _ } = after
+    State { names: _, proposals: _, comments: _, summaries: _, placements: _ } = after
     tx.guard_rule(
       "only an admin can set someone else's name",
       rules.only_own_name(before, after, tx),
@@ -100,5 +123,28 @@ pub State is saved_state.Stored {
     kept_deadline =
       tx.keeps_rule("comments are fixed at the deadline", rules.comments_in_time(before, after, tx))
     proved require kept_deadline
+
+    kept_fresh = tx.keeps_rule(
+      "a changed comment starts over",
+      rules.changed_comments_start_over(before, after),
+    )
+    proved require kept_fresh
+
+    kept_summaries =
+      tx.keeps_rule("only a clerk can summarize", rules.summaries_by_clerk(before, after, tx))
+    proved require kept_summaries
+
+    kept_placed = tx.keeps_rule(
+      "a clerk can't unsummarize a comment",
+      rules.unplaced_by_author(before, after, tx),
+    )
+    proved require kept_placed
+  }
+
+  fn invariants(before: State, after: State, edit checks: saved_state.Checks) {
+    checks.guard_rule(
+      "a placement has a comment and a summary",
+      rules.placements_are_whole(before, after),
+    )
   }
 }

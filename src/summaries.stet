@@ -1,0 +1,83 @@
+// How a clerk writes summaries, and puts comments under them.
+import calls { Seen }
+import server/backend { Tx, User }
+import ./access
+import ./state { CommentKey, State, Summary }
+
+pub type SummaryText = state.SummaryText
+pub type Wording = state.Wording
+
+// A comment as the clerk saw it when they picked it. If its author has changed it since, or another
+// clerk has moved it, the clerk has to look again.
+pub data Pick { author_id: Text, written_at: Moment, summary_id: Text? }
+
+// Writes a summary over the picked comments. If they come from another summary, that splits it.
+export mutation add(
+  user: User,
+  edit db: State,
+  edit tx: Tx,
+  proposal_id: Text,
+  picks: Seen<List<Pick>>,
+  text: SummaryText,
+) -> Wording {
+  access.proposal_for_clerk(db, user, proposal_id)
+  keys = picked_keys(db, user, proposal_id, picks)
+  (id, summary) = (tx.new_id(), Summary { text })
+  db.summaries.insert((proposal_id, id), summary)
+  place(edit db, keys, id)
+  summary.wording(id)
+}
+
+export mutation move_under(
+  user: User,
+  edit db: State,
+  proposal_id: Text,
+  picks: Seen<List<Pick>>,
+  target: Seen<Wording>,
+) {
+  id = target.value.summary_id
+  target.check_unchanged(access.summary_for_clerk(db, user, (proposal_id, id)).wording(id))
+  keys = picked_keys(db, user, proposal_id, picks)
+  place(edit db, keys, id)
+}
+
+export mutation delete(user: User, edit db: State, proposal_id: Text, seen: Seen<Wording>) {
+  id = seen.value.summary_id
+  seen.check_unchanged(access.summary_for_clerk(db, user, (proposal_id, id)).wording(id))
+  if db.placements.count_by(it => it.summary, (proposal_id, id)) > 0 {
+    fail calls.invalid("Move its comments under another summary first.")
+  }
+
+  db.summaries.remove((proposal_id, id))
+}
+
+fn picked_keys(
+  db: State,
+  user: User,
+  proposal_id: Str,
+  picks: Seen<List<Pick>>,
+) -> List<CommentKey> {
+  if picks.value.is_empty() { fail calls.invalid("Choose at least one comment.") }
+  keys: List<CommentKey> = picks.value.map(picked => (Text(proposal_id), picked.author_id))
+  picks.check_unchanged(
+    keys.filter_map(key => pick(db, user, key)),
+    message: "One of those comments has just been changed, moved or withdrawn. Choose them again.",
+  )
+
+  keys
+}
+
+pub fn pick(db: State, user: User, key: CommentKey) -> Pick? {
+  comment = try access.comment(db, user, key)
+  Pick { author_id: key.1, written_at: comment.written_at, summary_id: db.placements.get(key) }
+}
+
+fn place(edit db: State, keys: [CommentKey], summary_id: Str) {
+  for key in keys {
+    invariant every other: CommentKey {
+      if (old db).placements.has(other) { db.placements.has(other) }
+    }
+
+    db.placements.put(key, summary_id)
+  }
+}
