@@ -5,6 +5,10 @@
 :root {
   --font-size: 16px;
   --font-heading: Charter, "Bitstream Charter", "Iowan Old Style", Georgia, serif;
+
+  --confirmed: light-dark(#0f7059, #52c7a5);
+  --disputed: light-dark(#b4480b, #f5a263);
+  --silent: light-dark(#7b8290, #9199a8);
 }
 
 main { overflow-wrap: anywhere }
@@ -14,6 +18,7 @@ form.card.short { max-width: 28rem }
 
 /* Text that a person wrote keeps its line breaks. */
 .written { max-width: 46rem; white-space: pre-line }
+.summary-text { max-width: 46rem; font: 600 1.3rem / 1.35 var(--font-heading) }
 blockquote { margin: 0; color: var(--foreground); font: 1.0625rem / 1.55 var(--font-heading) }
 
 @media print { .screen-only { display: none } }

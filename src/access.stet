@@ -3,8 +3,9 @@
 import calls
 import server/backend { User }
 import server/private_rows
+import ./counting
 import ./roles { Role }
-import ./state { Comment, CommentKey, Proposal, State, Summary, SummaryKey }
+import ./state { Comment, CommentKey, Proposal, State, Summary, SummaryKey, Wording }
 
 pub fn is_clerk(user: User) -> Bool { roles.is_clerk(user.role) }
 
@@ -53,4 +54,9 @@ pub fn comment_to_change(db: State, user: User, proposal_id: Str, now: Moment) -
   if not proposal(db, proposal_id).is_open(now) { fail calls.forbidden(closed) }
   comment(db, user, (proposal_id, user.id))
     else fail calls.not_found("You have no comment on this proposal.")
+}
+
+pub fn wording_to_rate(db: State, user: User, proposal_id: Str) -> Wording {
+  counting.wording_over(db, (proposal_id, user.id))
+    else fail calls.forbidden("You can only rate the summary that holds your own comment.")
 }

@@ -42,7 +42,9 @@ fn set_up_users(name: Str) -> Customer {
     (invited("clerk-{name}", :clerk), invited("left-{name}", :clerk))
   hearing = Hearing { id: post_proposal(clerk), clerk }
   user = hearing.commenter(name)
-  hearing.move([name], hearing.summarize([name], "Sleep."))
+  sleep = hearing.summarize([name], "Sleep.")
+  hearing.move([name], sleep)
+  hearing.rate(user, sleep, :fair)
   Customer {
     people: [user],
     staff: [copy admin, copy clerk],  // They may see every user's data.

@@ -4,11 +4,12 @@ import calls { Edit, Seen }
 import server/backend { Now, User }
 import server/private_rows { Private }
 import ./access
-import ./state { Comment, CommentKey, State }
+import ./counting { Answer }
+import ./state { Comment, CommentKey, State, Wording }
 
 pub type CommentText = state.CommentText
 
-pub data OwnComment { text: CommentText, written_at: Moment }
+pub data OwnComment { text: CommentText, written_at: Moment, summary: Wording?, answer: Answer? }
 
 // `refusal` says why they can't send a comment, if they can't.
 pub data Participation { comment: OwnComment?, refusal: Text? }
@@ -22,8 +23,14 @@ export query mine(user: User, db: State, now: Now, proposal_id: Text) -> Partici
 }
 
 fn own_comment(db: State, user: User, proposal_id: Str) -> OwnComment? {
-  comment = try access.comment(db, user, (proposal_id, user.id))
-  OwnComment { text: comment.text, written_at: comment.written_at }
+  key: CommentKey = (proposal_id, user.id)
+  comment = try access.comment(db, user, key)
+  OwnComment {
+    text: comment.text,
+    written_at: comment.written_at,
+    summary: counting.wording_over(db, key),
+    answer: counting.answer_at(db, key),
+  }
 }
 
 export mutation send(user: User, edit db: State, now: Now, proposal_id: Text, text: CommentText) {
@@ -74,4 +81,5 @@ fn save(edit db: State, key: CommentKey, comment: Comment) {
 fn remove(edit db: State, key: CommentKey) {
   db.comments.remove(key)
   db.placements.remove(key)
+  db.ratings.remove(key)
 }

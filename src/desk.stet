@@ -1,11 +1,13 @@
 // What a clerk sees of a proposal: every comment, and every summary.
 import server/backend { User }
+import ../share/standing { Standing }
 import ./access
 import ./account
+import ./counting
 import ./state { CommentKey, State }
 import ./summaries { Pick, Wording }
 
-pub data DeskComment { pick: Pick, author: Text, text: Text }
+pub data DeskComment { pick: Pick, author: Text, text: Text, standing: Standing }
 pub data DeskSummary { wording: Wording }
 pub data Desk { comments: List<DeskComment>, summaries: List<DeskSummary> }
 
@@ -27,5 +29,6 @@ fn desk_comment(db: State, user: User, key: CommentKey) -> DeskComment? {
     pick: try summaries.pick(db, user, key),
     author: account.name_of(db, key.1),
     text: (try access.comment(db, user, key)).text,
+    standing: counting.standing_at(db, key),
   }
 }

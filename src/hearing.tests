@@ -1,11 +1,13 @@
 // The setting that most scenes share: a clerk, and a proposal that's open for comment.
 import calls { Seen }
 import server/scenarios { TestClient }
+import ../share/standing { Standing, Verdict }
 import ./account { joined }
 import ./comments
 import ./desk { Desk }
 import ./people { invited }
 import ./proposals { post_proposal }
+import ./ratings
 import ./summaries { Pick, SummaryText, Wording }
 
 pub data Hearing { clerk: TestClient, id: Text }
@@ -39,4 +41,19 @@ pub fn Hearing.summarize(self, authors: [Str], text: SummaryText) -> Wording {
 
 pub fn Hearing.move(self, authors: [Str], target: Wording) {
   @clerk.send(Server.summaries.move_under(@id, @picks(authors), Seen.of(target)))
+}
+
+pub fn Hearing.rate(
+  self,
+  resident: TestClient,
+  wording: Wording,
+  verdict: Verdict,
+  note: Str = "",
+) {
+  resident.send(Server.ratings.give(@id, Seen.of(wording), verdict, note))
+}
+
+// Where each comment stands, in the order of their authors' names.
+pub fn Hearing.standings(self) -> List<Standing> {
+  @desk().comments.sorted_by(comment => comment.author).map(comment => comment.standing)
 }

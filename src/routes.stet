@@ -7,6 +7,7 @@ import ./comments
 import ./desk
 import ./people
 import ./proposals
+import ./ratings
 import ./reset
 import ./state { database }
 import ./summaries
@@ -24,6 +25,7 @@ pub fn add(edit router: backend.Router) {
   desk.add_routes(edit router)
   people.add_routes(edit router)
   proposals.add_routes(edit router)
+  ratings.add_routes(edit router)
   reset.add_routes(edit router)
   summaries.add_routes(edit router)
   backend.add_sign_out(edit router, database)

@@ -41,7 +41,10 @@ pub fn comments_in_time(before: State, after: State, tx: Tx) -> Bool {
 
 // What was said about the old words mustn't be taken to cover the new ones.
 pub fn changed_comments_start_over(before: State, after: State) -> Bool {
-  after.comments.all_changes(before.comments, (key, _, _) => not after.placements.has(key))
+  after.comments.all_changes(
+    before.comments,
+    (key, _, _) => not after.placements.has(key) and not after.ratings.has(key),
+  )
 }
 
 // ## Summaries
@@ -70,5 +73,20 @@ pub fn placements_are_whole(before: State, after: State) -> Bool {
 
   has_both and after.summaries.all_changes(before.summaries, (key, _, summary) => {
     summary is not none or after.placements.count_by(it => it.summary, key) == 0
+  })
+}
+
+// ## Ratings
+
+pub fn ratings_by_author(before: State, after: State, tx: Tx) -> Bool {
+  after.ratings.all_changes(before.ratings, ((_, author_id), _, _) => author_id == tx.user_id)
+}
+
+pub fn ratings_of_own_summary(before: State, after: State) -> Bool {
+  after.ratings.all_changes(before.ratings, (key, _, rating) => {
+    rated = rating?.wording else return true
+    before.placements.get(key) is some(id)
+      and before.summaries.get((key.0, id)) is some(summary)
+      and rated == summary.wording(id)
   })
 }

@@ -1,13 +1,14 @@
 // These tests break each rule on purpose. The mutations never do, so nothing else would notice if a
 // rule were weakened or removed.
 import server/private_rows { Private }
-import ./state { Comment, Proposal, Summary }
+import ../share/standing { Verdict }
+import ./state { Comment, Proposal, Rating, Summary }
 
 const start = Moment.epoch()
 const anns: state.CommentKey = ("late", "ann")
 const deadline = start + 24h
 
-// Ann's comment is under the summary "sleep", and nothing is under "buses".
+// Ann's comment is under the summary "sleep", which she calls wrong. Nothing is under "buses".
 fn sample_state() -> State {
   var db = State {}
   db.proposals.insert("late", Proposal {
@@ -19,17 +20,24 @@ fn sample_state() -> State {
   put_comment(edit db, "ann", "Yes, please.")
   for id in ["sleep", "buses"] { db.summaries.insert(("late", id), Summary { text: id }) }
   db.placements.insert(anns, "sleep")
+  db.ratings.insert(anns, rating_of("sleep", :wrong))
   db
+}
+
+fn rating_of(summary_id: Str, verdict: Verdict) -> Rating {
+  Rating { wording: Summary { text: summary_id }.wording(summary_id), verdict, note: "" }
 }
 
 fn put_comment(edit db: State, author_id: Str, text: Str) {
   db.comments.put(("late", author_id), Private(author_id, Comment { text, written_at: start }))
   db.placements.remove(("late", author_id))
+  db.ratings.remove(("late", author_id))
 }
 
 fn withdraw_anns(edit db: State) {
   db.comments.remove(anns)
   db.placements.remove(anns)
+  db.ratings.remove(anns)
 }
 
 // Returns whether the rules let this user make this edit to the sample. A user who is named after a
@@ -82,7 +90,11 @@ test "comments are fixed at the deadline" {
 test "a changed comment starts over" {
   expect not is_allowed("ann", db => {
     put_comment(edit db, "ann", "No.")
-    db.placements.put(anns, "sleep")
+    if each(true, false) {
+      db.placements.put(anns, "sleep")
+    } else {
+      db.ratings.put(anns, rating_of("sleep", :wrong))
+    }
   })
 }
 
@@ -102,4 +114,19 @@ test "a placement has a comment and a summary" {
   expect not is_allowed("clerk", db => db.placements.put(anns, "missing"))
   expect not is_allowed("clerk", db => db.placements.put(("late", "zed"), "sleep"))
   expect not is_allowed("clerk", db => db.summaries.remove(("late", "sleep")))
+}
+
+test "only its author can change a rating" {
+  user = each("ann", "bo", "clerk", "admin")
+  expect is_allowed(user, db => db.ratings.put(anns, rating_of("sleep", :fair))) == (user == "ann")
+  expect is_allowed(user, db => db.ratings.remove(anns)) == (user == "ann")
+}
+
+test "a rating is of the summary over one's own comment" {
+  expect not is_allowed("ann", db => db.ratings.put(anns, rating_of("buses", :fair)))
+  expect not is_allowed("zed", db => db.ratings.put(("late", "zed"), rating_of("sleep", :fair)))
+
+  var misquoted = rating_of("sleep", :fair)
+  misquoted.wording.text = "Other words."
+  expect not is_allowed("ann", db => db.ratings.put(anns, misquoted))
 }

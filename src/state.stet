@@ -4,6 +4,7 @@ import server/members
 import server/private_rows { Private }
 import server/saved_state
 import server/store
+import ../share/standing { Verdict }
 import ./roles { Role }
 import ./rules
 
@@ -22,6 +23,8 @@ pub type CommentText = Text
 
 pub type SummaryText = Text
   where not it.is_blank() and it.char_count() <= 300, "Write a summary of up to 300 characters."
+
+pub type Note = Text where it.char_count() <= 1_000, "Keep it to 1,000 characters."
 
 // `edited_at` is when its words last changed, since people may have commented on the earlier ones.
 pub data Proposal {
@@ -49,6 +52,9 @@ pub data Wording { summary_id: Text, text: SummaryText }
 
 pub fn Summary.wording(self, id: Str) -> Wording { Wording { summary_id: id, text: @text } }
 
+// A rating names the wording that it judged, and never counts for any other.
+pub data Rating { wording: Wording, verdict: Verdict, note: Note }
+
 pub data PlacementIndexes { summary: store.Index<SummaryKey> }
 
 pub PlacementIndexes is store.Indexes<CommentKey, Text> {
@@ -64,6 +70,9 @@ pub type State {
 
   // The id of the summary that each comment is under, if it's under one.
   pub placements: store.Table<CommentKey, Text, store.InMemory, PlacementIndexes> = store.Table(),
+
+  // Each author's latest rating. `counting.answer_at` says whether it still counts.
+  pub ratings: store.Table<CommentKey, Rating> = store.Table(),
 }
 
 pub State is store.Tables
@@ -90,7 +99,7 @@ pub State is saved_state.Stored {
   // mutation can break it.
   fn rules(before: State, after: State, edit tx: saved_state.Tx) {
     // A new table won't compile until it's listed here. Give it a rule too.
-    State { names: _, proposals: _, comments: _, summaries: _, placements: _ } = after
+    State { names: _, proposals: _, comments: _, summaries: _, placements: _, ratings: _ } = after
     tx.guard_rule(
       "only an admin can set someone else's name",
       rules.only_own_name(before, after, tx),
@@ -139,6 +148,18 @@ pub State is saved_state.Stored {
       rules.unplaced_by_author(before, after, tx),
     )
     proved require kept_placed
+
+    kept_raters = tx.keeps_rule(
+      "only its author can change a rating",
+      rules.ratings_by_author(before, after, tx),
+    )
+    proved require kept_raters
+
+    kept_own = tx.keeps_rule(
+      "a rating is of the summary over one's own comment",
+      rules.ratings_of_own_summary(before, after),
+    )
+    proved require kept_own
   }
 
   fn invariants(before: State, after: State, edit checks: saved_state.Checks) {

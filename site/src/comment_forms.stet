@@ -69,6 +69,9 @@ view CommentEditor(proposal_id: Text, comment: OwnComment, on.close) {
     }
   >
     <LongField label="Your words" value={edit @draft} required autofocus/>
+    if comment.summary is not none {
+      <p class="muted">"New words go back to the clerk, to be summarized and rated afresh."</p>
+    }
     <footer>
       <button type="button" on.click={on.close()}>"Cancel"</button>
       <button class="primary">"Save"</button>

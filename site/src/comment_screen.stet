@@ -3,6 +3,7 @@ import ../../src/comments
 import ../../src/proposals
 import ./comment_forms { CommentCard, NewCommentForm }
 import ./proposal_layout { ProposalLayout }
+import ./rating_card { RatingCard }
 import ./record_screen { ProposalText }
 
 view CommentScreen(id: Text) at "/proposals/{id}/my-comment" in ProposalLayout {
@@ -12,6 +13,16 @@ view CommentScreen(id: Text) at "/proposals/{id}/my-comment" in ProposalLayout {
   if @mine.comment is some(comment) {
     <div class="columns">
       <CommentCard proposal={@proposal} comment={comment}/>
+      if comment.summary is some(wording) {
+        <RatingCard proposal_id={id} wording={wording} answer={comment.answer}/>
+      } else {
+        <div class="empty">
+          <h2>"Not yet summarized"</h2>
+          <p>
+            "Once the clerk puts your comment under a summary, we'll ask you whether it's fair."
+          </p>
+        </div>
+      }
     </div>
   } else if @mine.refusal is some(reason) {
     <p class="empty">{reason}</p>

@@ -1,0 +1,91 @@
+// The question that the app is named for, and the resident's answer.
+import calls
+import ../../share/standing { Verdict }
+import ../../src/counting { Answer }
+import ../../src/ratings
+import ../../src/state { Wording }
+import ./layout { LongField }
+
+pub view RatingCard(proposal_id: Text, wording: Wording, answer: Answer?) {
+  var is_changing = false
+
+  <article class="card stack asking">
+    <hgroup>
+      <h2>"What the clerk heard"</h2><p>"The board reads this in place of your words."</p>
+    </hgroup>
+    <p class="summary-text">{wording.text}</p>
+    if answer is some(given) and not @is_changing {
+      <GivenAnswer answer={given}/>
+      <div class="row">
+        <button on.click={@is_changing = true}>"Change my answer"</button>
+        <button class="ghost" on.click={await Server.ratings.take_back(proposal_id)}>
+          "Take it back"
+        </button>
+      </div>
+    } else {
+      <RatingForm
+        proposal_id={proposal_id}
+        wording={wording}
+        answer={answer}
+        on.close={@is_changing = false}
+      />
+    }
+  </article>
+}
+
+view GivenAnswer(answer: Answer) {
+  <div class="answer" class.objection={answer.verdict is not :fair} role="status">
+    <strong>"You said: {answer.verdict.label}"</strong>
+    if not answer.note.is_empty() { <p class="written">"“{answer.note}”"</p> }
+    if answer.verdict is :fair {
+      <p>"You're counted as confirming it. Your name and words stay off the public record."</p>
+    } else {
+      <p>"You're counted as disputing it. Your name and full words are on the public record."</p>
+    }
+  </div>
+}
+
+// Nothing is chosen for someone who hasn't answered, so that no default can stand in for them.
+view RatingForm(proposal_id: Text, wording: Wording, answer: Answer?, on.close) {
+  live decision = calls.deciding_on(wording)
+  var chosen: Verdict? = answer?.verdict
+
+  <form
+    on.submit={
+      await Server.ratings.give(proposal_id, @decision.seen, form)
+      on.close()
+    }
+  >
+    <fieldset name="verdict">
+      <legend>"Did we hear you right?"</legend>
+      for verdict in Verdict.all key verdict {
+        <label class="choice">
+          <input
+            type="radio"
+            name="verdict"
+            value={verdict.name}
+            aria-label={verdict.label}
+            required
+            checked={@chosen == verdict}
+            on.change={@chosen = verdict}
+          />
+          <span>
+            <strong>{verdict.label}</strong> <small class="muted">{verdict.meaning}</small>
+          </span>
+        </label>
+      }
+    </fieldset>
+    if @chosen is some(:partly_fair | :wrong) {
+      <LongField label="What did it miss? (optional)" name="note" value={answer?.note else ""}/>
+      <p class="alert warning">
+        "Your name, your full comment and this note will be shown to everyone, under the summary."
+      </p>
+    }
+    <footer>
+      if answer is not none {
+        <button type="button" on.click={on.close()}>"Cancel"</button>
+      }
+      <button class="primary">"Send my answer"</button>
+    </footer>
+  </form>
+}

@@ -1,0 +1,39 @@
+// Where each comment stands. No count is saved, so none can fall out of step with the rows.
+import ../share/standing { Standing, Verdict, standing_of }
+import ./state { CommentKey, State, Wording }
+
+// A rating that counts.
+pub data Answer { verdict: Verdict, note: Text }
+
+// The summary that holds this comment, as it reads now.
+pub fn wording_over(db: State, key: CommentKey) -> Wording? {
+  id = try db.placements.get(key)
+  (try db.summaries.get((key.0, id))).wording(id)
+}
+
+// A rating counts only while the very wording that it was given for is over the comment.
+pub fn answer_at(db: State, key: CommentKey) -> Answer? {
+  rating = try db.ratings.get(key)
+  if wording_over(db, key) != rating.wording { return none }
+  Answer { verdict: rating.verdict, note: rating.note }
+}
+
+pub fn standing_at(db: State, key: CommentKey) -> Standing {
+  // Silence never counts as agreement.
+  claim if not db.ratings.has(key) { result is :unanswered | :unsummarized }
+
+  // The rest says which count a comment is in from the rows alone, and not by the helpers above.
+  claim if db.placements.row(key) is some(id) and db.summaries.row((key.0, id)) is some(summary) {
+    if db.ratings.row(key) is some(rating)
+        and rating.wording.summary_id == id
+        and rating.wording.text == summary.text {
+      if rating.verdict is :fair { result is :confirmed } else { result is :disputed }
+    } else {
+      result is :unanswered
+    }
+  } else {
+    result is :unsummarized
+  }
+
+  standing_of(wording_over(db, key) is not none, answer_at(db, key)?.verdict)
+}

@@ -1,0 +1,83 @@
+import calls { Edit }
+import test_tabs { css }
+import server/scenarios
+import ./account { joined }
+import ./hearing { open_hearing }
+import ./main { play }
+import ./proposals { pass_deadline }
+import ./comments
+
+with scenarios
+
+test "a resident rates their summary, even after the deadline, and can think again" with test_tabs {
+  play(() => {
+    hearing = open_hearing()
+    ann = hearing.commenter("ann")
+    _ = hearing.summarize(["ann"], "Sleep.")
+    pass_deadline()
+    tab = ann.open_tab(hearing.comment_page())
+    expect tab.texts(css(".summary-text")) == ["Sleep."]
+    tab.click("Send my answer")
+    expect hearing.standings() == [:unanswered]
+
+    tab.click("Partly fair")
+    tab.type("What did it miss? (optional)", "The buses.")
+    expect tab.has_text(css("form"), "will be shown to everyone")
+    tab.click("Send my answer")
+    expect tab.is_visible("You said: Partly fair") and tab.is_visible("“The buses.”")
+    expect hearing.standings() == [:disputed]
+
+    tab.click("Change my answer")
+    expect tab.is_checked("Partly fair")
+      and tab.value("What did it miss? (optional)") == "The buses."
+    tab.click("Fair")
+    tab.click("Send my answer")
+    expect tab.is_visible("You said: Fair") and not tab.is_visible("“The buses.”")
+    expect hearing.standings() == [:confirmed]
+
+    tab.click("Take it back")
+    expect not tab.is_checked("Fair") and hearing.standings() == [:unanswered]
+  })
+}
+
+test "nobody can rate a summary that doesn't hold their own comment" {
+  play(() => {
+    hearing = open_hearing()
+    (_, bo, cy) = (hearing.commenter("ann"), hearing.commenter("bo"), hearing.commenter("cy"))
+
+    // The two read alike, so only which summary it is can tell them apart.
+    (anns, _) = (hearing.summarize(["ann"], "Sleep."), hearing.summarize(["bo"], "Sleep."))
+    expect hearing.rate(bo, anns, :fair) fails e and e.message.contains("That isn't the summary")
+    for other in [cy, joined("di"), copy hearing.clerk] {
+      expect hearing.rate(other, anns, :fair) fails e
+        and e.message == "You can only rate the summary that holds your own comment."
+    }
+
+    expect hearing.standings() == [:unanswered, :unanswered, :unsummarized]
+  })
+}
+
+test "a rating doesn't follow a comment that's moved, and moving it back doesn't erase one" {
+  play(() => {
+    hearing = open_hearing()
+    (ann, _) = (hearing.commenter("ann"), hearing.commenter("bo"))
+    (sleep, buses) = (hearing.summarize(["ann"], "Sleep."), hearing.summarize(["bo"], "Buses."))
+    hearing.rate(ann, sleep, :wrong)
+    hearing.move(["ann"], buses)
+    expect hearing.standings() == [:unanswered, :unanswered]
+    hearing.move(["ann"], sleep)
+    expect hearing.standings() == [:disputed, :unanswered]
+  })
+}
+
+test "changing a comment removes its rating for good" {
+  play(() => {
+    hearing = open_hearing()
+    ann = hearing.commenter("ann")
+    sleep = hearing.summarize(["ann"], "Sleep.")
+    hearing.rate(ann, sleep, :fair)
+    _ = ann.send(Server.comments.change(hearing.id, Edit.of("ann's words", "Other words")))
+    hearing.move(["ann"], sleep)
+    expect hearing.standings() == [:unanswered]
+  })
+}
