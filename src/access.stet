@@ -36,12 +36,14 @@ const closed = "Comments on this proposal have closed."
 // The only way to a comment's words. It gives none if the reader may not see them.
 pub fn comment(db: State, reader: User?, key: CommentKey) -> Comment? {
   claim if result is not none {
-    reader is some(user) and (user.id == key.1 or user.role >= Role.clerk.rank())
+    counting.standing_at(db, key) is :disputed
+      or (reader is some(user) and (user.id == key.1 or user.role >= Role.clerk.rank()))
   }
 
   stored = try db.comments.get(key)
-  may_read = reader is some(user) and (user.id == key.1 or is_clerk(user))
-  if may_read { stored.read(private_rows.read_as(stored.owner)) } else { none }
+  is_public = counting.standing_at(db, key) is :disputed
+  is_trusted = reader is some(user) and (user.id == key.1 or is_clerk(user))
+  if is_public or is_trusted { stored.read(private_rows.read_as(stored.owner)) } else { none }
 }
 
 // Returns why the user can't send a comment, or none if they can. The page asks this too.

@@ -2,10 +2,11 @@ import server/access_test { Customer }
 import server/scenarios { anonymous }
 import server/two_worlds
 import ./account { joined, signed_in }
-import ./hearing { Hearing }
+import ./hearing { Hearing, open_hearing }
 import ./main { play }
 import ./people { invited }
 import ./proposals { post_proposal }
+import ./comments
 
 // This fails if a user can see or change what's another's, or use what's only for staff. It finds
 // each export by itself, and what's meant for everyone is listed here.
@@ -16,6 +17,7 @@ test "each route keeps users apart" with scenarios {
     :shared("/_calls/reset/*"),
     :shared("/_calls/proposals/list"),
     :shared("/_calls/proposals/one"),
+    :shared("/_calls/record/get"),
     :shared_input("/_calls/comments/*", "proposal_id"),
   ])
 }
@@ -32,6 +34,24 @@ test "only an admin can tell what a resident's email address is" with scenarios 
       () => admin.post_call(Server.people.invite("Ann", "ann@example.com", :resident)),
       () => admin.post_call(Server.people.invite("Ann", "amy@example.com", :resident)),
     )
+  })
+}
+
+test "no other resident, board member or visitor can read an undisputed comment" with scenarios {
+  set_time_limit(5m)
+  two_worlds.run(play, worlds => {
+    hearing = open_hearing()
+    (ann, bo, (olga, _)) = (joined("ann"), hearing.commenter("bo"), invited("olga", :board_member))
+    _ = worlds.secretly_either(
+      owner: ann,
+      outsiders: [copy bo, olga, anonymous()],
+      () => ann.post_call(Server.comments.send(hearing.id, "I am for it")),
+      () => ann.post_call(Server.comments.send(hearing.id, "I am against it")),
+    )
+
+    sleep = hearing.summarize(["ann", "bo"], "Sleep.")
+    hearing.rate(ann, sleep, :fair)
+    hearing.rate(bo, sleep, :wrong)
   })
 }
 

@@ -1,6 +1,7 @@
 // Where each comment stands. No count is saved, so none can fall out of step with the rows.
 import ../share/standing { Standing, Verdict, standing_of }
-import ./state { CommentKey, State, Wording }
+import ../share/tally { Tally }
+import ./state { CommentKey, State, SummaryKey, Wording }
 
 // A rating that counts.
 pub data Answer { verdict: Verdict, note: Text }
@@ -36,4 +37,20 @@ pub fn standing_at(db: State, key: CommentKey) -> Standing {
   }
 
   standing_of(wording_over(db, key) is not none, answer_at(db, key)?.verdict)
+}
+
+pub fn comments_under(db: State, summary: SummaryKey) -> List<CommentKey> {
+  db.placements.all_with_key(it => it.summary, summary).keys()
+}
+
+pub fn tally_of(db: State, comments: [CommentKey]) -> Tally {
+  Tally(comments.map(key => standing_at(db, key)))
+}
+
+pub fn proposal_tally(db: State, proposal_id: Str) -> Tally {
+  // No comment is lost, or counted twice.
+  claim result.confirmed + result.disputed + result.unanswered + result.unsummarized
+    == db.comments.count_under(proposal_id)
+
+  tally_of(db, db.comments.all().under(proposal_id).keys())
 }

@@ -57,3 +57,26 @@ pub fn Hearing.rate(
 pub fn Hearing.standings(self) -> List<Standing> {
   @desk().comments.sorted_by(comment => comment.author).map(comment => comment.standing)
 }
+
+// Ten comments, with a different number in each count.
+// - Under "Buses.", Ann says fair, Bo and Cy say partly fair, and Di and Ed say nothing.
+// - Under "Sleep.", Flo, Gus and Hal say fair, and Ivy says wrong.
+// - Jo's isn't summarized.
+pub fn busy_hearing() -> Hearing {
+  hearing = open_hearing()
+  names = ["ann", "bo", "cy", "di", "ed", "flo", "gus", "hal", "ivy", "jo"]
+  residents = Map.of(names, name => (Text(name), hearing.commenter(name)))
+  buses = hearing.summarize(["ann", "bo", "cy", "di", "ed"], "Buses.")
+  sleep = hearing.summarize(["flo", "gus", "hal", "ivy"], "Sleep.")
+  for name, resident in residents {
+    match name {
+      "ann" => hearing.rate(resident, buses, :fair)
+      "bo" | "cy" => hearing.rate(resident, buses, :partly_fair)
+      "flo" | "gus" | "hal" => hearing.rate(resident, sleep, :fair)
+      "ivy" => hearing.rate(resident, sleep, :wrong, note: "I meant sports.")
+      else => {}
+    }
+  }
+
+  hearing
+}

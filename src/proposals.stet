@@ -1,11 +1,20 @@
 // The board's proposals, which clerks post and anyone can read.
 import calls { Edit, Seen }
 import server/backend { Now, Tx, User }
+import ../share/tally { Tally }
 import ./access
+import ./counting
 import ./state { Description, Proposal, State, Title }
 
 pub data Details { title: Title, description: Description, closes_at: Moment }
-pub data ShownProposal { key id: Text, details: Details, is_open: Bool, edited_at: Moment? }
+
+pub data ShownProposal {
+  key id: Text,
+  details: Details,
+  is_open: Bool,
+  edited_at: Moment?,
+  tally: Tally,
+}
 
 fn Details.new(proposal: Proposal) -> Details {
   Details {
@@ -15,22 +24,23 @@ fn Details.new(proposal: Proposal) -> Details {
   }
 }
 
-fn shown(id: Str, proposal: Proposal, now: Moment) -> ShownProposal {
+fn shown(db: State, id: Str, proposal: Proposal, now: Moment) -> ShownProposal {
   ShownProposal {
     id,
     details: Details(proposal),
     is_open: proposal.is_open(now),
     edited_at: proposal.edited_at,
+    tally: counting.proposal_tally(db, id),
   }
 }
 
 // Gives the newest first.
 export query list(db: State, now: Now) -> List<ShownProposal> by anyone {
-  db.proposals.all().reversed().map(row => shown(row.key(), row.value(), now))
+  db.proposals.all().reversed().map(row => shown(db, row.key(), row.value(), now))
 }
 
 export query one(db: State, now: Now, id: Text) -> ShownProposal by anyone {
-  shown(id, access.proposal(db, id), now)
+  shown(db, id, access.proposal(db, id), now)
 }
 
 export mutation add(user: User, edit db: State, edit tx: Tx, details: Details) -> Text {

@@ -8,6 +8,7 @@ import ./desk
 import ./people
 import ./proposals
 import ./ratings
+import ./record
 import ./reset
 import ./state { database }
 import ./summaries
@@ -26,6 +27,7 @@ pub fn add(edit router: backend.Router) {
   people.add_routes(edit router)
   proposals.add_routes(edit router)
   ratings.add_routes(edit router)
+  record.add_routes(edit router)
   reset.add_routes(edit router)
   summaries.add_routes(edit router)
   backend.add_sign_out(edit router, database)

@@ -2,9 +2,8 @@
 import ../../src/comments
 import ../../src/proposals
 import ./comment_forms { CommentCard, NewCommentForm }
-import ./proposal_layout { ProposalLayout }
+import ./proposal_layout { ProposalLayout, ProposalText }
 import ./rating_card { RatingCard }
-import ./record_screen { ProposalText }
 
 view CommentScreen(id: Text) at "/proposals/{id}/my-comment" in ProposalLayout {
   live proposal = await Server.proposals.one(id)

@@ -5,6 +5,7 @@ import ../../src/proposals { ShownProposal }
 import ./layout { Shell }
 import ./proposal_forms { NewProposalDialog }
 import ./proposal_layout { Deadline }
+import ./tally_views { TallyLine }
 
 view HomeScreen() at "/" in Shell {
   live me = await Server.account.me()
@@ -50,6 +51,7 @@ view ProposalCard(proposal: ShownProposal) {
   <article class="card stack proposal">
     <h3><a href="/proposals/{proposal.id}">{proposal.details.title}</a></h3>
     <p class="excerpt muted">{proposal.details.description}</p>
+    <TallyLine tally={proposal.tally}/>
     <Deadline proposal={proposal}/>
   </article>
 }

@@ -69,3 +69,14 @@ view ProposalMenu(proposal: ShownProposal) {
     <EditProposalDialog proposal={proposal} on.close={@is_editing = false}/>
   }
 }
+
+pub view ProposalText(proposal: ShownProposal) {
+  <div>
+    <p class="written description">{proposal.details.description}</p>
+    if proposal.edited_at is some(edited_at) {
+      <small class="muted">
+        "The clerk edited this proposal on {locale.moment_date(edited_at)}."
+      </small>
+    }
+  </div>
+}

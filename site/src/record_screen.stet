@@ -1,21 +1,64 @@
 // A proposal's public record, which board members and visitors read.
-import locale
-import ../../src/proposals { ShownProposal }
-import ./proposal_layout { ProposalLayout }
+import icons { Icon }
+import ../../src/proposals
+import ../../src/record { Dispute, PublicSummary }
+import ./proposal_layout { ProposalLayout, ProposalText }
+import ./quotation { Quotation }
+import ./tally_views { TallyFigures, TallyLine, TallyMarks }
 
 view RecordScreen(id: Text) at "/proposals/{id}" in ProposalLayout {
   live proposal = await Server.proposals.one(id)
+  live shown = await Server.record.get(id)
+  live total = @shown.tally.total()
 
   <ProposalText proposal={@proposal}/>
+  <div class="card stack overview">
+    if @total == 0 {
+      <h2>"No comments yet"</h2>
+    } else {
+      <h2>"{@total.with_noun("resident has", "residents have")} commented"</h2>
+      <TallyMarks tally={@shown.tally}/>
+    }
+    <TallyFigures tally={@shown.tally}/>
+  </div>
+  <header>
+    <hgroup>
+      <h2>"What residents said"</h2>
+      <p>"The clerk wrote these summaries. Only the people under each one can confirm it."</p>
+    </hgroup>
+    <button class="screen-only wide-only" on.click={Window.print()}>
+      <Icon name={icons.printer}/>"Print for the meeting"
+    </button>
+  </header>
+  if @shown.summaries.is_empty() {
+    <p class="empty">"The clerk hasn't written any summaries yet."</p>
+  }
+  for summary in @shown.summaries key summary.wording.summary_id {
+    <SummaryCard summary={summary}/>
+  }
 }
 
-pub view ProposalText(proposal: ShownProposal) {
-  <div>
-    <p class="written description">{proposal.details.description}</p>
-    if proposal.edited_at is some(edited_at) {
-      <small class="muted">
-        "The clerk edited this proposal on {locale.moment_date(edited_at)}."
-      </small>
+view SummaryCard(summary: PublicSummary) {
+  live confirmed = summary.tally.confirmed
+
+  <article class="card summary">
+    <p class="supporters" class.nobody={@confirmed == 0}>
+      <strong>{@confirmed.with_commas()}</strong>
+      if @confirmed == 1 { " confirmed supporter" } else { " confirmed supporters" }
+    </p>
+    <div class="stack">
+      <h3 class="summary-text">{summary.wording.text}</h3>
+      <TallyLine tally={summary.tally}/>
+      if not summary.disputes.is_empty() { <Disputes disputes={summary.disputes}/> }
+    </div>
+  </article>
+}
+
+view Disputes(disputes: List<Dispute>) {
+  <div class="stack disputes">
+    <h4>"{disputes.size.with_noun("resident says", "residents say")} they were misheard"</h4>
+    for i, dispute in disputes key i {
+      <Quotation author={dispute.author} text={dispute.text} answer={dispute.answer}/>
     }
   </div>
 }

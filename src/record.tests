@@ -1,0 +1,65 @@
+import test_tabs { css, open_tab }
+import server/scenarios { becomes_true }
+import ./hearing { Hearing, busy_hearing, open_hearing }
+import ./main { play }
+import ./people { invited }
+import ./proposals { post_proposal }
+
+with scenarios, test_tabs
+
+test "a visitor and a board member see each summary's count, and then the misheard in full" {
+  play(() => {
+    hearing = busy_hearing()
+    _ = Hearing { ..hearing, id: post_proposal(hearing.clerk, "Close the pool") }.commenter("zed")
+    page = hearing.record_page()
+    tab = if each(true, false) {
+      open_tab(page)
+    } else {
+      invited("olga", :board_member).0.open_tab(page)
+    }
+
+    expect tab.is_visible("10 residents have commented")
+    expect tab.texts(css(".figures dt"))
+      == ["Confirmed", "Disputed", "Unanswered", "Not yet summarized"]
+    expect tab.texts(css(".figure")) == ["4", "3", "2", "1"]
+    marks = ["confirmed", "disputed", "unanswered", "unsummarized"].map(
+      kind => tab.count(css(".overview .marks .{kind}"))
+    )
+    expect marks == [4, 3, 2, 1]
+
+    expect tab.texts(css(".summary h3")) == ["Sleep.", "Buses."]
+    expect tab.texts(css(".supporters")) == ["3 confirmed supporters", "1 confirmed supporter"]
+    expect tab.texts(css(".counts"))
+      == ["3 confirmed, 1 disputed", "1 confirmed, 2 disputed, 2 unanswered"]
+    expect tab.texts(css("h4"))
+      == ["1 resident says they were misheard", "2 residents say they were misheard"]
+    expect tab.texts(css("figcaption strong")) == ["ivy", "bo", "cy"]
+    expect tab.texts(css("figcaption .badge")) == ["Wrong", "Partly fair", "Partly fair"]
+    expect tab.texts(css("blockquote")) == ["ivy's words", "bo's words", "cy's words"]
+    expect tab.texts(css(".note")) == ["What the summary missed: I meant sports."]
+    for name in ["ann", "di", "jo"] { expect not tab.received_text().contains("{name}'s words") }
+
+    tab.visit("/")
+    expect tab.texts(css(".counts"))
+      == ["1 not yet summarized", "4 confirmed, 3 disputed, 2 unanswered, 1 not yet summarized"]
+  })
+}
+
+test "an open record follows a comment from one count to the next" {
+  play(() => {
+    hearing = open_hearing()
+    tab = open_tab(hearing.record_page())
+    expect tab.is_visible("No comments yet") and tab.texts(css(".figure")) == ["0", "0", "0", "0"]
+    ann = hearing.commenter("ann")
+    expect becomes_true(5s, () => tab.texts(css(".figure")) == ["0", "0", "0", "1"])
+    sleep = hearing.summarize(["ann"], "Sleep.")
+    expect becomes_true(5s, () => tab.texts(css(".figure")) == ["0", "0", "1", "0"])
+    expect tab.texts(css(".supporters")) == ["0 confirmed supporters"]
+    hearing.rate(ann, sleep, :wrong)
+    expect becomes_true(5s, () => tab.texts(css(".figure")) == ["0", "1", "0", "0"])
+    expect tab.is_visible("ann's words")
+    hearing.rate(ann, sleep, :fair)
+    expect becomes_true(5s, () => tab.texts(css(".figure")) == ["1", "0", "0", "0"])
+    expect not tab.is_visible("ann's words")
+  })
+}
