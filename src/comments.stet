@@ -9,7 +9,14 @@ import ./state { Comment, CommentKey, State, Wording }
 
 pub type CommentText = state.CommentText
 
-pub data OwnComment { text: CommentText, written_at: Moment, summary: Wording?, answer: Answer? }
+// `rated_before` is the summary that they last rated, if it read differently from this one.
+pub data OwnComment {
+  text: CommentText,
+  written_at: Moment,
+  summary: Wording?,
+  answer: Answer?,
+  rated_before: Text?,
+}
 
 // `refusal` says why they can't send a comment, if they can't.
 pub data Participation { comment: OwnComment?, refusal: Text? }
@@ -25,10 +32,13 @@ export query mine(user: User, db: State, now: Now, proposal_id: Text) -> Partici
 fn own_comment(db: State, user: User, proposal_id: Str) -> OwnComment? {
   key: CommentKey = (proposal_id, user.id)
   comment = try access.comment(db, user, key)
+  summary = counting.wording_over(db, key)
+  last_rated = db.ratings.get(key)?.wording.text
   OwnComment {
+    rated_before: if last_rated != summary?.text { last_rated } else { none },
     text: comment.text,
     written_at: comment.written_at,
-    summary: counting.wording_over(db, key),
+    summary,
     answer: counting.answer_at(db, key),
   }
 }

@@ -27,6 +27,7 @@ pub fn standing_at(db: State, key: CommentKey) -> Standing {
   claim if db.placements.row(key) is some(id) and db.summaries.row((key.0, id)) is some(summary) {
     if db.ratings.row(key) is some(rating)
         and rating.wording.summary_id == id
+        and rating.wording.revision == summary.earlier.size
         and rating.wording.text == summary.text {
       if rating.verdict is :fair { result is :confirmed } else { result is :disputed }
     } else {

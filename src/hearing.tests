@@ -1,5 +1,5 @@
 // The setting that most scenes share: a clerk, and a proposal that's open for comment.
-import calls { Seen }
+import calls { Edit, Seen }
 import server/scenarios { TestClient }
 import ../share/standing { Standing, Verdict }
 import ./account { joined }
@@ -41,6 +41,13 @@ pub fn Hearing.summarize(self, authors: [Str], text: SummaryText) -> Wording {
 
 pub fn Hearing.move(self, authors: [Str], target: Wording) {
   @clerk.send(Server.summaries.move_under(@id, @picks(authors), Seen.of(target)))
+}
+
+// Returns the summary as it then reads.
+pub fn Hearing.reword(self, was: Wording, text: SummaryText) -> Wording {
+  _ = @clerk.send(Server.summaries.reword(@id, was.summary_id, Edit.of(was.text, text)))
+  wordings = @desk().summaries.map(summary => summary.wording)
+  wordings.first_where(it => it.summary_id == was.summary_id) else panic("it was just saved")
 }
 
 pub fn Hearing.rate(

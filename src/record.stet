@@ -3,10 +3,18 @@ import ../share/tally { Tally }
 import ./access
 import ./account
 import ./counting { Answer }
-import ./state { CommentKey, State, Summary, SummaryKey, Wording }
+import ./state { CommentKey, PastWording, State, Summary, SummaryKey, Wording }
 
 pub data Dispute { author: Text, text: Text, answer: Answer }
-pub data PublicSummary { wording: Wording, tally: Tally, disputes: List<Dispute> }
+pub data EarlierWording { text: Text, replaced_at: Moment, confirmed: Size, disputed: Size }
+
+pub data PublicSummary {
+  wording: Wording,
+  earlier: List<EarlierWording>,
+  tally: Tally,
+  disputes: List<Dispute>,
+}
+
 pub data Record { tally: Tally, summaries: List<PublicSummary> }
 
 // This takes no user, so the board, the clerk and a visitor all read the same record.
@@ -24,9 +32,15 @@ fn public_summary(db: State, key: SummaryKey, summary: Summary) -> PublicSummary
   held = counting.comments_under(db, key)
   PublicSummary {
     wording: summary.wording(key.1),
+    earlier: summary.earlier.map(earlier_wording),
     tally: counting.tally_of(db, held),
     disputes: held.filter_map(comment_key => dispute(db, comment_key)),
   }
+}
+
+fn earlier_wording(past: PastWording) -> EarlierWording {
+  PastWording { text, replaced_at, confirmed, disputed } = past
+  EarlierWording { text, replaced_at, confirmed, disputed }
 }
 
 fn dispute(db: State, key: CommentKey) -> Dispute? {

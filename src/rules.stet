@@ -58,6 +58,17 @@ pub fn summaries_by_clerk(before: State, after: State, tx: Tx) -> Bool {
     )
 }
 
+// So every change to a summary is a new revision, which none of its ratings names.
+pub fn wordings_are_kept(before: State, after: State) -> Bool {
+  after.summaries.all_changes(before.summaries, (_, old_summary, new_summary) => {
+    (some(was), some(now)) = (old_summary, new_summary) else return true
+    kept = was.earlier.size
+    now.earlier.size == kept + 1
+      and now.earlier[..kept] == was.earlier
+      and now.earlier[kept].text == was.text
+  })
+}
+
 // A resident whose comment is under no summary has nothing to object to.
 pub fn unplaced_by_author(before: State, after: State, tx: Tx) -> Bool {
   after.placements.all_changes(before.placements, ((_, author_id), _, placed) => {

@@ -2,7 +2,7 @@
 // rule were weakened or removed.
 import server/private_rows { Private }
 import ../share/standing { Verdict }
-import ./state { Comment, Proposal, Rating, Summary }
+import ./state { Comment, PastWording, Proposal, Rating, Summary }
 
 const start = Moment.epoch()
 const anns: state.CommentKey = ("late", "ann")
@@ -129,4 +129,15 @@ test "a rating is of the summary over one's own comment" {
   var misquoted = rating_of("sleep", :fair)
   misquoted.wording.text = "Other words."
   expect not is_allowed("ann", db => db.ratings.put(anns, misquoted))
+}
+
+test "a summary keeps its earlier wordings" {
+  text = each("sleep", "something else")
+  past = PastWording { text, replaced_at: start, confirmed: 0, disputed: 1 }
+  reworded = Summary { text: "Rest.", earlier: [past] }
+  expect is_allowed("clerk", db => db.summaries.put(("late", "sleep"), reworded))
+    == (text == "sleep")
+  expect not is_allowed("clerk", db => db.summaries.put(("late", "sleep"), Summary {
+    text: "Rest.",
+  }))
 }

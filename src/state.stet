@@ -45,12 +45,18 @@ pub data Comment { text: CommentText, written_at: Moment }
 // A proposal's id, and then the summary's own.
 pub type SummaryKey = (Text, Text)
 
-pub data Summary { text: SummaryText }
+// A wording that has been replaced, and how it stood at that moment.
+pub data PastWording { text: SummaryText, replaced_at: Moment, confirmed: Size, disputed: Size }
 
-// A summary as it reads at one time.
-pub data Wording { summary_id: Text, text: SummaryText }
+pub data Summary { text: SummaryText, earlier: List<PastWording> = [] }
 
-pub fn Summary.wording(self, id: Str) -> Wording { Wording { summary_id: id, text: @text } }
+// A summary as it reads at one time. `revision` keeps cleared ratings from coming back, if it's
+// later changed back to the same text.
+pub data Wording { summary_id: Text, revision: Int, text: SummaryText }
+
+pub fn Summary.wording(self, id: Str) -> Wording {
+  Wording { summary_id: id, revision: @earlier.size, text: @text }
+}
 
 // A rating names the wording that it judged, and never counts for any other.
 pub data Rating { wording: Wording, verdict: Verdict, note: Note }
@@ -148,6 +154,10 @@ pub State is saved_state.Stored {
       rules.unplaced_by_author(before, after, tx),
     )
     proved require kept_placed
+
+    kept_history =
+      tx.keeps_rule("a summary keeps its earlier wordings", rules.wordings_are_kept(before, after))
+    proved require kept_history
 
     kept_raters = tx.keeps_rule(
       "only its author can change a rating",

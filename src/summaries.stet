@@ -1,8 +1,10 @@
 // How a clerk writes summaries, and puts comments under them.
-import calls { Seen }
-import server/backend { Tx, User }
+import calls { Edit, Seen }
+import server/backend { Now, Tx, User }
+import ../share/tally { Tally }
 import ./access
-import ./state { CommentKey, State, Summary }
+import ./counting
+import ./state { CommentKey, PastWording, State, Summary, SummaryKey }
 
 pub type SummaryText = state.SummaryText
 pub type Wording = state.Wording
@@ -39,6 +41,41 @@ export mutation move_under(
   target.check_unchanged(access.summary_for_clerk(db, user, (proposal_id, id)).wording(id))
   keys = picked_keys(db, user, proposal_id, picks)
   place(edit db, keys, id)
+}
+
+export mutation reword(
+  user: User,
+  edit db: State,
+  now: Now,
+  proposal_id: Text,
+  id: Text,
+  typed: Edit<SummaryText>,
+) -> SummaryText {
+  saved = access.summary_for_clerk(db, user, (proposal_id, id))
+  text = typed.over(saved.text)
+
+  // A stray space isn't a new wording, and mustn't cost anyone their answer.
+  if text.words().list() == saved.text.words().list() { return saved.text }
+
+  replace_wording(edit db, (proposal_id, id), text, now)
+  text
+}
+
+fn replace_wording(edit db: State, key: SummaryKey, text: SummaryText, now: Moment) {
+  // Everyone who had rated this summary is now unanswered, and nobody under another is affected.
+  claim every comment: CommentKey {
+    if comment.0 != key.0 or db.placements.row(comment) != key.1 {
+      counting.standing_at(db, comment) == counting.standing_at(old db, comment)
+    } else if counting.standing_at(old db, comment) is :confirmed | :disputed {
+      counting.standing_at(db, comment) is :unanswered
+    }
+  }
+
+  var summary = db.summaries.get(key) else panic("the caller has just found it")
+  Tally { confirmed, disputed, .. } = counting.tally_of(db, counting.comments_under(db, key))
+  summary.earlier.push(PastWording { text: summary.text, replaced_at: now, confirmed, disputed })
+  summary.text = text
+  db.summaries.put(key, summary)
 }
 
 export mutation delete(user: User, edit db: State, proposal_id: Text, seen: Seen<Wording>) {

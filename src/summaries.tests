@@ -1,7 +1,8 @@
 import calls { Edit }
 import tasks
+import test_tabs { css, open_tab }
 import server/scenarios
-import ./hearing { Hearing, open_hearing }
+import ./hearing { Hearing, busy_hearing, open_hearing }
 import ./main { play }
 import ./people { invited }
 import ./proposals { post_proposal }
@@ -77,7 +78,7 @@ test "of two clerks who summarize a comment at once, one succeeds" {
   })
 }
 
-test "nobody but a clerk can see the desk, or write, fill or delete a summary" {
+test "nobody but a clerk can see the desk, or write, fill, reword or delete a summary" {
   play(() => {
     hearing = open_hearing()
     _ = hearing.commenter("ann")
@@ -87,9 +88,71 @@ test "nobody but a clerk can see the desk, or write, fill or delete a summary" {
       other.post_call(Server.desk.get(hearing.id)),
       other.post_call(Server.summaries.add(hearing.id, picks, "Buses.")),
       other.post_call(Server.summaries.move_under(hearing.id, picks, sleep)),
+      other.post_call(
+        Server.summaries.reword(hearing.id, sleep.value.summary_id, Edit.of("Sleep.", "Rest."))
+      ),
       other.post_call(Server.summaries.delete(hearing.id, sleep)),
     ] {
       expect reply.contains("Only the clerk can do that.")
     }
+  })
+}
+
+// ## Rewording
+
+test "rewording clears just that summary's ratings, and the record says so" with test_tabs {
+  play(() => {
+    hearing = busy_hearing()
+    _ = hearing.reword(hearing.desk().summaries[0].wording, "Buses, and walkers.")
+    tab = open_tab(hearing.record_page())
+    expect tab.texts(css(".figure")) == ["3", "1", "5", "1"]
+    expect tab.texts(css("blockquote")) == ["ivy's words"]
+    tab.click("Reworded 1 time, which cleared its ratings")
+    expect tab.is_visible("“Buses.”")
+    expect tab.is_visible("Replaced Mar 1, 2027, with 1 confirmed and 2 disputed")
+  })
+}
+
+test "respacing a summary keeps its ratings, and changing it back doesn't revive them" {
+  play(() => {
+    hearing = open_hearing()
+    ann = hearing.commenter("ann")
+    first = hearing.summarize(["ann"], "More sleep.")
+    hearing.rate(ann, first, :fair)
+    expect hearing.reword(first, " More  sleep.\n") == first
+    expect hearing.standings() == [:confirmed]
+
+    _ = hearing.reword(hearing.reword(first, "More rest."), "More sleep.")
+    expect hearing.standings() == [:unanswered]
+  })
+}
+
+test "a resident is asked again after a rewording, and shown what changed" with test_tabs {
+  play(() => {
+    hearing = open_hearing()
+    ann = hearing.commenter("ann")
+    first = hearing.summarize(["ann"], "Teenagers need more sleep on school nights")
+    hearing.rate(ann, first, :fair)
+    _ = hearing.reword(first, "Teenagers need more rest on school nights")
+    tab = ann.open_tab(hearing.comment_page())
+    expect not tab.is_checked("Fair")
+    tab.click("This has changed since you answered, so we're asking again")
+    expect tab.has_text(css("del"), "sleep") and tab.has_text(css("ins"), "rest")
+  })
+}
+
+test "an answer that a rewording overtakes isn't counted for the new words" with test_tabs {
+  play(() => {
+    hearing = open_hearing()
+    ann = hearing.commenter("ann")
+    first = hearing.summarize(["ann"], "Start later.")
+    tab = ann.open_tab(hearing.comment_page())
+    tab.click("Fair")
+    tab.set_network(:late_request(2s))
+    tab.click("Send my answer")
+    _ = hearing.reword(first, "Start earlier.")
+    scenarios.wait(10s)
+    expect tab.has_text(css("body"), "Please read it again.")
+    expect hearing.standings() == [:unanswered]
   })
 }

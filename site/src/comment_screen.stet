@@ -13,7 +13,12 @@ view CommentScreen(id: Text) at "/proposals/{id}/my-comment" in ProposalLayout {
     <div class="columns">
       <CommentCard proposal={@proposal} comment={comment}/>
       if comment.summary is some(wording) {
-        <RatingCard proposal_id={id} wording={wording} answer={comment.answer}/>
+        <RatingCard
+          proposal_id={id}
+          wording={wording}
+          answer={comment.answer}
+          rated_before={comment.rated_before}
+        />
       } else {
         <div class="empty">
           <h2>"Not yet summarized"</h2>

@@ -5,8 +5,9 @@ import ../../src/counting { Answer }
 import ../../src/ratings
 import ../../src/state { Wording }
 import ./layout { LongField }
+import ./wording_history { WordingChange }
 
-pub view RatingCard(proposal_id: Text, wording: Wording, answer: Answer?) {
+pub view RatingCard(proposal_id: Text, wording: Wording, answer: Answer?, rated_before: Text?) {
   var is_changing = false
 
   <article class="card stack asking">
@@ -14,6 +15,7 @@ pub view RatingCard(proposal_id: Text, wording: Wording, answer: Answer?) {
       <h2>"What the clerk heard"</h2><p>"The board reads this in place of your words."</p>
     </hgroup>
     <p class="summary-text">{wording.text}</p>
+    if rated_before is some(before) { <WordingChange before={before} after={wording.text}/> }
     if answer is some(given) and not @is_changing {
       <GivenAnswer answer={given}/>
       <div class="row">

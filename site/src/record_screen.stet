@@ -5,6 +5,7 @@ import ../../src/record { Dispute, PublicSummary }
 import ./proposal_layout { ProposalLayout, ProposalText }
 import ./quotation { Quotation }
 import ./tally_views { TallyFigures, TallyLine, TallyMarks }
+import ./wording_history { WordingHistory }
 
 view RecordScreen(id: Text) at "/proposals/{id}" in ProposalLayout {
   live proposal = await Server.proposals.one(id)
@@ -49,6 +50,7 @@ view SummaryCard(summary: PublicSummary) {
     <div class="stack">
       <h3 class="summary-text">{summary.wording.text}</h3>
       <TallyLine tally={summary.tally}/>
+      <WordingHistory earlier={summary.earlier}/>
       if not summary.disputes.is_empty() { <Disputes disputes={summary.disputes}/> }
     </div>
   </article>
