@@ -75,7 +75,7 @@ export mutation delete(user: User, edit db: State, id: Text, seen: Seen<Details>
     fail calls.invalid("Residents have commented on this proposal, so it can't be deleted.")
   }
 
-  for key in db.summaries.all().under(id).keys() { db.summaries.remove(key) }
+  _ = db.summaries.remove_range(:under(id))
   db.proposals.remove(id)
 }
 
