@@ -14,6 +14,8 @@
 main { overflow-wrap: anywhere }
 textarea { min-height: 6rem }
 dialog.roomy { width: 42rem }
+.summary-menu { max-width: min(30rem, 90vw) }
+.summary-menu [role=menuitem] { height: auto; padding-block: .5rem; white-space: normal; text-align: start }
 form.card.short { max-width: 28rem }
 
 /* Text that a person wrote keeps its line breaks. */

@@ -1,6 +1,7 @@
 // What a clerk sees of a proposal: every comment, and every summary.
 import server/backend { User }
 import ../share/standing { Standing }
+import ../share/tally { Tally }
 import ./access
 import ./account
 import ./counting
@@ -9,7 +10,7 @@ import ./summaries { Pick, Wording }
 
 pub data DeskComment { pick: Pick, author: Text, text: Text, standing: Standing }
 pub data DeskSummary { wording: Wording }
-pub data Desk { comments: List<DeskComment>, summaries: List<DeskSummary> }
+pub data Desk { tally: Tally, comments: List<DeskComment>, summaries: List<DeskSummary> }
 
 // Gives the comments and the summaries in the order that they were written.
 export query get(user: User, db: State, proposal_id: Text) -> Desk {
@@ -17,6 +18,7 @@ export query get(user: User, db: State, proposal_id: Text) -> Desk {
   comments =
     db.comments.all().under(proposal_id).keys().filter_map(key => desk_comment(db, user, key))
   Desk {
+    tally: counting.proposal_tally(db, proposal_id),
     comments: comments.sorted_by(comment => comment.pick.written_at),
     summaries: db.summaries.all()
       .under(proposal_id)

@@ -1,5 +1,6 @@
 // The setting that most scenes share: a clerk, and a proposal that's open for comment.
 import calls { Edit, Seen }
+import test_tabs { BrowserTab }
 import server/scenarios { TestClient }
 import ../share/standing { Standing, Verdict }
 import ./account { joined }
@@ -19,6 +20,12 @@ pub fn open_hearing() -> Hearing {
 
 pub fn Hearing.record_page(self) -> Text { "/proposals/{@id}" }
 pub fn Hearing.comment_page(self) -> Text { "/proposals/{@id}/my-comment" }
+
+pub fn Hearing.open_desk(self) -> BrowserTab {
+  tab = @clerk.open_tab(@record_page())
+  tab.click("Clerk's desk")
+  tab
+}
 
 // Returns a new resident, who has sent the comment "NAME's words".
 pub fn Hearing.commenter(self, name: Str) -> TestClient {

@@ -3,6 +3,7 @@ import calls { CallError }
 import ./layout { Brand, Layout }
 import ./account_screen
 import ./comment_screen
+import ./desk_screen
 import ./home_screen
 import ./people_screen
 import ./record_screen

@@ -33,6 +33,11 @@ pub view ProposalLayout(id: Text, children: view()) at "/proposals/{id}" in Shel
         "Your comment"
       </a>
     }
+    if @me?.is_clerk == true {
+      <a href="/proposals/{id}/desk" aria-current={if @section == "desk" { "page" }}>
+        "Clerk's desk"
+      </a>
+    }
   </nav>
   children()
 }

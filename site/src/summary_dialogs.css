@@ -1,0 +1,1 @@
+.excerpts { overflow: auto; max-height: 38vh; padding: 1rem; border-radius: var(--radius); background: var(--muted) }
