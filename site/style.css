@@ -23,6 +23,9 @@ form.card.short { max-width: 28rem }
 .summary-text { max-width: 46rem; font: 600 1.3rem / 1.35 var(--font-heading) }
 blockquote { margin: 0; color: var(--foreground); font: 1.0625rem / 1.55 var(--font-heading) }
 
+details.aside { padding: 0; border: 0; font-size: .9375rem }
+details.aside > summary { width: fit-content; color: var(--muted-foreground); font-weight: 500 }
+
 @media print { .screen-only { display: none } }
 
 .sign-in { width: 100%; max-width: 24rem; margin-inline: auto }

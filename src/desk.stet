@@ -1,15 +1,16 @@
 // What a clerk sees of a proposal: every comment, and every summary.
 import server/backend { User }
+import ../share/advice { Advice, advise }
 import ../share/standing { Standing }
 import ../share/tally { Tally }
 import ./access
 import ./account
-import ./counting
-import ./state { CommentKey, State }
+import ./counting { Answer }
+import ./state { CommentKey, State, Summary, SummaryKey }
 import ./summaries { Pick, Wording }
 
-pub data DeskComment { pick: Pick, author: Text, text: Text, standing: Standing }
-pub data DeskSummary { wording: Wording }
+pub data DeskComment { pick: Pick, author: Text, text: Text, standing: Standing, answer: Answer? }
+pub data DeskSummary { wording: Wording, tally: Tally, advice: Advice }
 pub data Desk { tally: Tally, comments: List<DeskComment>, summaries: List<DeskSummary> }
 
 // Gives the comments and the summaries in the order that they were written.
@@ -22,7 +23,16 @@ export query get(user: User, db: State, proposal_id: Text) -> Desk {
     comments: comments.sorted_by(comment => comment.pick.written_at),
     summaries: db.summaries.all()
       .under(proposal_id)
-      .map(row => DeskSummary { wording: row.value().wording(row.key().1) }),
+      .map(row => desk_summary(db, row.key(), row.value())),
+  }
+}
+
+fn desk_summary(db: State, key: SummaryKey, summary: Summary) -> DeskSummary {
+  held = counting.comments_under(db, key)
+  DeskSummary {
+    wording: summary.wording(key.1),
+    tally: counting.tally_of(db, held),
+    advice: advise(held.map(comment => counting.answer_at(db, comment)?.verdict)),
   }
 }
 
@@ -32,5 +42,6 @@ fn desk_comment(db: State, user: User, key: CommentKey) -> DeskComment? {
     author: account.name_of(db, key.1),
     text: (try access.comment(db, user, key)).text,
     standing: counting.standing_at(db, key),
+    answer: counting.answer_at(db, key),
   }
 }

@@ -1,7 +1,7 @@
 import calls { Edit }
-import test_tabs { css, role }
+import test_tabs { BrowserTab, css, role }
 import server/scenarios { wait }
-import ./hearing { busy_hearing, open_hearing }
+import ./hearing { Hearing, busy_hearing, open_hearing }
 import ./main { play }
 import ./comments
 
@@ -72,5 +72,82 @@ test "a resident has no link to the desk, and is turned away from it" {
     expect not tab.is_visible("Clerk's desk")
     tab.visit("{hearing.record_page()}/desk")
     expect tab.is_visible("Only the clerk can do that.")
+  })
+}
+
+// ## Mending summaries
+
+fn open_summaries(hearing: Hearing) -> BrowserTab {
+  hearing.clerk.open_tab("{hearing.record_page()}/desk?show=summaries")
+}
+
+test "the desk says which summaries need splitting or rewriting, and lists those first" {
+  play(() => {
+    hearing = busy_hearing()
+    expect hearing.open_desk().texts(role(:tab))
+      == ["Comments 1 to summarize", "Summaries 2 to fix"]
+    _ = hearing.summarize(["jo"], "Cost.")
+    tab = open_summaries(hearing)
+    expect tab.texts(role(:tab)) == ["Comments", "Summaries 2 to fix"]
+    expect tab.texts(css(".summary-text")) == ["Sleep.", "Buses.", "Cost."]
+    expect tab.texts(css(".advice"))
+      == ["Needs splitting", "Needs rewriting", "Waiting for answers"]
+    expect tab.texts(css(".objection blockquote")) == ["ivy's words", "bo's words", "cy's words"]
+  })
+}
+
+test "a split moves those who were misheard, and the rest keep their ratings" {
+  play(() => {
+    tab = open_summaries(busy_hearing())
+    tab.click("Split Sleep.")
+    expect tab.is_checked("Move ivy") and not tab.is_checked("Move flo")
+    tab.type("Their new summary", "Sports.")
+    tab.click("Move ivy")
+    tab.click("Split off 0 comments")
+    expect tab.is_visible("Choose at least one comment.")
+    tab.click("Move ivy")
+    tab.click("Split off 1 comment")
+    expect tab.texts(css(".summary-text")) == ["Buses.", "Sports.", "Sleep."]
+    expect tab.texts(css(".advice"))
+      == ["Needs rewriting", "Waiting for answers", "Confirmed by all"]
+    expect tab.texts(css("article .counts"))[1..] == ["1 unanswered", "3 confirmed"]
+  })
+}
+
+test "the clerk is told how many ratings a rewording clears" {
+  play(() => {
+    tab = open_summaries(busy_hearing())
+    tab.click("Reword Buses.")
+    expect tab.has_text(css("dialog .alert"), "This clears 3 ratings")
+    tab.type("New wording", "Buses, and walkers.")
+    tab.click("Save the wording")
+    expect tab.texts(css("article .counts")) == ["3 confirmed, 1 disputed", "5 unanswered"]
+  })
+}
+
+test "one clerk's rewording doesn't silently replace another's" {
+  play(() => {
+    hearing = open_hearing()
+    _ = hearing.commenter("ann")
+    first = hearing.summarize(["ann"], "Sleep.")
+    tab = open_summaries(hearing)
+    tab.click("Reword Sleep.")
+    tab.type("New wording", "Naps.")
+    _ = hearing.reword(first, "Rest.")
+    tab.click("Save the wording")
+    expect tab.has_text(css("dialog"), "while you were editing")
+    expect hearing.desk().summaries[0].wording.text == "Rest."
+  })
+}
+
+test "the clerk deletes a summary once it's empty" {
+  play(() => {
+    hearing = open_hearing()
+    _ = hearing.commenter("ann")
+    _ = (hearing.summarize(["ann"], "Sleep."), hearing.summarize(["ann"], "Buses."))
+    tab = open_summaries(hearing)
+    expect not tab.is_visible("Delete Buses.")
+    tab.click("Delete Sleep.")
+    expect tab.texts(css(".summary-text")) == ["Buses."]
   })
 }

@@ -1,12 +1,58 @@
-// Where a clerk summarizes a proposal's comments.
+// Where a clerk summarizes a proposal's comments, and mends the summaries that miss.
+import widgets/tabs
 import ../../src/desk
 import ./comment_table { CommentTable }
+import ./desk_summary { DeskSummaryCard }
 import ./proposal_layout { ProposalLayout }
 import ./tally_views { TallyLine }
 
-view DeskScreen(id: Text) at "/proposals/{id}/desk" in ProposalLayout {
-  live work = await Server.desk.get(id)
+type Part = comments | summaries
 
-  <TallyLine tally={@work.tally}/>
-  <CommentTable proposal_id={id} desk={@work}/>
+view DeskScreen(id: Text, edit show: Part = :comments) at "/proposals/{id}/desk" in ProposalLayout {
+  live work = await Server.desk.get(id)
+  live to_mend = @work.summaries.count(summary => summary.advice.needs_work())
+
+  <div class="row">
+    <tabs.Tabs
+      id="desk"
+      aria-label="The desk"
+      items={Part.all}
+      selected={@show}
+      on.select={@show = value}
+    >
+      view label(part) {
+        match part {
+          :comments => <TabLabel
+            title="Comments"
+            count={@work.tally.unsummarized}
+            chore="to summarize"
+          />
+          :summaries => <TabLabel title="Summaries" count={@to_mend} chore="to fix"/>
+        }
+      }
+    </tabs.Tabs>
+    <div class="end"><TallyLine tally={@work.tally}/></div>
+  </div>
+  <tabs.Panel id="desk" class="stack">
+    if @show is :comments {
+      <CommentTable proposal_id={id} desk={@work}/>
+    } else {
+      if @work.summaries.is_empty() {
+        <p class="empty">"There are no summaries yet. Start by ticking some comments."</p>
+      }
+      for summary in @work.summaries.sorted_by(it => Int(it.advice))
+          key summary.wording.summary_id {
+        held =
+          @work.comments.filter(comment => comment.pick.summary_id == summary.wording.summary_id)
+        <DeskSummaryCard proposal_id={id} summary={summary} comments={held}/>
+      }
+    }
+  </tabs.Panel>
+}
+
+view TabLabel(title: Str, count: Int, chore: Str) {
+  "{title} "
+  if count > 0 {
+    <span class="badge warning">"{count}" <span class="wide-only">" {chore}"</span></span>
+  }
 }

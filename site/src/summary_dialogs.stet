@@ -1,10 +1,13 @@
 // The dialogs in which a clerk writes a summary, with the words that it has to cover in view.
 import calls { Seen }
+import editing { Draft }
 import widgets/dialog
 import widgets/toasts
 import ../../src/desk { DeskComment }
-import ../../src/summaries
+import ../../src/summaries { Wording }
+import ./desk_summary { Quotations }
 import ./layout { LongField }
+import ./quotation { Quotation }
 
 pub view NewSummaryDialog(proposal_id: Text, comments: List<DeskComment>, on.save, on.close) {
   <dialog.Dialog class="roomy" aria-label="New summary" on.close={on.close()}>
@@ -24,6 +27,81 @@ pub view NewSummaryDialog(proposal_id: Text, comments: List<DeskComment>, on.sav
       <footer>
         <button type="button" on.click={on.close()}>"Cancel"</button>
         <button class="primary">"Save the summary"</button>
+      </footer>
+    </form>
+  </dialog.Dialog>
+}
+
+pub view RewordDialog(proposal_id: Text, wording: Wording, comments: List<DeskComment>, on.close) {
+  live rated = comments.count(comment => comment.answer is not none)
+  var draft = Draft.of(wording.text)
+
+  <dialog.Dialog class="roomy" aria-label="Reword the summary" on.close={on.close()}>
+    <form
+      edits={edit @draft}
+      key={wording.summary_id}
+      on.submit={
+        await Server.summaries.reword(proposal_id, wording.summary_id, form)
+        on.close()
+      }
+    >
+      <h2>"Reword the summary"</h2>
+      if not comments.is_empty() {
+        <div class="stack excerpts">
+          <Quotations comments={comments.sorted_by(it => it.standing is not :disputed)}/>
+        </div>
+      }
+      <LongField label="New wording" value={edit @draft} required autofocus/>
+      if @rated > 0 {
+        <p class="alert warning">
+          "This clears {@rated.with_noun("rating", "ratings")}, and everyone under it is asked again. The old wording stays on the record."
+        </p>
+      }
+      <footer>
+        <button type="button" on.click={on.close()}>"Cancel"</button>
+        <button class="primary">"Save the wording"</button>
+      </footer>
+    </form>
+  </dialog.Dialog>
+}
+
+// Those who called the summary wrong start out ticked.
+pub view SplitDialog(proposal_id: Text, comments: List<DeskComment>, on.close) {
+  var leaving = comments.filter(it => it.answer?.verdict == :wrong).map(it => it.pick.author_id)
+  live picks = comments.map(it => it.pick).filter(pick => @leaving.has(pick.author_id))
+
+  <dialog.Dialog class="roomy" aria-label="Split the summary" on.close={on.close()}>
+    <form
+      on.submit={
+        _ = await Server.summaries.add(proposal_id, Seen.of(@picks), form)
+        on.close()
+      }
+    >
+      <hgroup>
+        <h2>"Split the summary"</h2>
+        <p>"The ticked comments get a new summary. The rest stay, and keep their ratings."</p>
+      </hgroup>
+      <div class="stack excerpts">
+        for comment in comments.sorted_by(it => it.standing is not :disputed)
+            key comment.pick.author_id {
+          id = comment.pick.author_id
+          <label class="leaver">
+            <input
+              type="checkbox"
+              aria-label="Move {comment.author}"
+              checked={@leaving.has(id)}
+              on.change={
+                if checked { @leaving.push(id) } else { @leaving.retain(other => other != id) }
+              }
+            />
+            <Quotation author={comment.author} text={comment.text} answer={comment.answer}/>
+          </label>
+        }
+      </div>
+      <LongField label="Their new summary" name="text" required autofocus/>
+      <footer>
+        <button type="button" on.click={on.close()}>"Cancel"</button>
+        <button class="primary">"Split off {@picks.size.with_noun("comment", "comments")}"</button>
       </footer>
     </form>
   </dialog.Dialog>

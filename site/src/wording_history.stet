@@ -6,7 +6,7 @@ import ../../src/record { EarlierWording }
 
 pub view WordingHistory(earlier: List<EarlierWording>) {
   if earlier.is_empty() { return }
-  <details class="history">
+  <details class="aside">
     <summary>
       "Reworded {earlier.size.with_noun("time", "times")}, which cleared its ratings"
     </summary>
@@ -24,7 +24,7 @@ pub view WordingHistory(earlier: List<EarlierWording>) {
 }
 
 pub view WordingChange(before: Str, after: Str) {
-  <details class="history">
+  <details class="aside">
     <summary>"This has changed since you answered, so we're asking again"</summary>
     <diff_view.Prose
       before={prose_diff.from_text(before)}

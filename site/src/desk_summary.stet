@@ -1,0 +1,91 @@
+// One summary on the clerk's desk: how it's been rated, and what to do about that.
+import calls
+import icons { Icon }
+import ../../src/desk { DeskComment, DeskSummary }
+import ../../src/summaries
+import ./quotation { Quotation }
+import ./summary_dialogs { RewordDialog, SplitDialog }
+import ./tally_views { TallyLine }
+
+pub view DeskSummaryCard(proposal_id: Text, summary: DeskSummary, comments: List<DeskComment>) {
+  live advice = summary.advice
+  live others = comments.filter(comment => comment.standing is not :disputed)
+
+  <article class="card stack">
+    <div class="row">
+      <span
+        class="badge advice"
+        class.warning={@advice.needs_work()}
+        class.success={@advice is :keep}
+      >
+        {@advice.label}
+      </span>
+      <small class="muted">{@advice.reason}</small>
+    </div>
+    <h2 class="summary-text">{summary.wording.text}</h2>
+    <div class="row">
+      <TallyLine tally={summary.tally}/>
+      <SummaryButtons proposal_id={proposal_id} summary={summary} comments={comments}/>
+    </div>
+    <Quotations comments={comments.filter(comment => comment.standing is :disputed)}/>
+    if not @others.is_empty() {
+      <details class="aside">
+        <summary>"{@others.size.with_noun("comment", "comments")} with no objection"</summary>
+        <div class="stack"><Quotations comments={@others}/></div>
+      </details>
+    }
+  </article>
+}
+
+view SummaryButtons(proposal_id: Text, summary: DeskSummary, comments: List<DeskComment>) {
+  live text = summary.wording.text
+  live decision = calls.deciding_on(summary.wording)
+  var is_rewording = false
+  var is_splitting = false
+
+  <div class="row end">
+    <button
+      class="small"
+      class.primary={summary.advice is :rewrite}
+      aria-label="Reword {@text}"
+      on.click={@is_rewording = true}
+    >
+      <Icon name={icons.pencil}/>"Reword"
+    </button>
+    if comments.size > 1 {
+      <button
+        class="small"
+        class.primary={summary.advice is :split}
+        aria-label="Split {@text}"
+        on.click={@is_splitting = true}
+      >
+        <Icon name={icons.split}/>"Split"
+      </button>
+    } else if comments.is_empty() {
+      <button
+        class="small"
+        aria-label="Delete {@text}"
+        on.click={await Server.summaries.delete(proposal_id, @decision.seen)}
+      >
+        "Delete"
+      </button>
+    }
+  </div>
+  if @is_rewording {
+    <RewordDialog
+      proposal_id={proposal_id}
+      wording={summary.wording}
+      comments={comments}
+      on.close={@is_rewording = false}
+    />
+  }
+  if @is_splitting {
+    <SplitDialog proposal_id={proposal_id} comments={comments} on.close={@is_splitting = false}/>
+  }
+}
+
+pub view Quotations(comments: List<DeskComment>) {
+  for comment in comments key comment.pick.author_id {
+    <Quotation author={comment.author} text={comment.text} answer={comment.answer}/>
+  }
+}
