@@ -12,19 +12,25 @@
 }
 
 main { overflow-wrap: anywhere }
+main.flow > header:not(:first-child) { margin-block: 1.25rem 0 }
+article.card > p { margin-block: 0 }
 textarea { min-height: 6rem }
 dialog.roomy { width: 42rem }
-.summary-menu { max-width: min(30rem, 90vw) }
-.summary-menu [role=menuitem] { height: auto; padding-block: .5rem; white-space: normal; text-align: start }
+.summary-menu [role=menuitem] { max-width: 28rem; height: auto; padding-block: .5rem; white-space: normal; text-align: start }
 form.card.short { max-width: 28rem }
 
 /* Text that a person wrote keeps its line breaks. */
 .written { max-width: 46rem; white-space: pre-line }
-.summary-text { max-width: 46rem; font: 600 1.3rem / 1.35 var(--font-heading) }
-blockquote { margin: 0; color: var(--foreground); font: 1.0625rem / 1.55 var(--font-heading) }
+.summary-text { max-width: 46rem; font: 600 1.3rem / 1.35 var(--font-heading); text-wrap: pretty }
+blockquote { margin: 0; padding: 0; border: 0; color: var(--foreground); font: 1.0625rem / 1.55 var(--font-heading) }
 
 details.aside { padding: 0; border: 0; font-size: .9375rem }
-details.aside > summary { width: fit-content; color: var(--muted-foreground); font-weight: 500 }
+details.aside > summary { width: fit-content; min-height: 0; padding-block: .25rem; color: var(--muted-foreground); font-weight: 500 }
+
+/* The desk's tabs sit under a row of links, so they're drawn as a switch to tell the two apart. */
+[role=tablist] { gap: .25rem; padding: .25rem; border: 0; border-radius: calc(var(--radius) + .25rem); background: var(--muted); box-shadow: none }
+[role=tab] { margin: 0; padding: .375rem .875rem; border: 0; border-radius: var(--radius); box-shadow: none }
+[role=tab][aria-selected=true] { background: var(--card); box-shadow: 0 0 0 1px var(--border) }
 
 @media print { .screen-only { display: none } }
 

@@ -48,6 +48,8 @@ pub view CommentTable(proposal_id: Text, desk: Desk) {
     skip if running
 
     picks = @picked.map(comment => comment.pick)
+
+    // allow(unchecked-edit): the picks are as ticked, and the wording is what was just pressed.
     await Server.summaries.move_under(proposal_id, Seen.of(picks), Seen.of(target))
     @table.clear_selection()
     toasts.show("Moved {picks.size.with_noun("comment", "comments")}.", kind: :success)

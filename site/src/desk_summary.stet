@@ -30,7 +30,7 @@ pub view DeskSummaryCard(proposal_id: Text, summary: DeskSummary, comments: List
     <Quotations comments={comments.filter(comment => comment.standing is :disputed)}/>
     if not @others.is_empty() {
       <details class="aside">
-        <summary>"{@others.size.with_noun("comment", "comments")} with no objection"</summary>
+        <summary>"Read the confirmed and unanswered comments ({@others.size})"</summary>
         <div class="stack"><Quotations comments={@others}/></div>
       </details>
     }

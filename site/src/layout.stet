@@ -53,7 +53,8 @@ view AccountMenu(me: Me) {
   <menus.Menu class="ghost" aria-label="Account">
     view label() {
       <Avatar name={me.name}/>
-      <span class="wide-only">"{me.name} " <small class="muted">{me.role.title}</small></span>
+      <span class="wide-only">{me.name}</span>
+      <span class="wide-only badge">{me.role.title}</span>
     }
     <menus.MenuLink href="/account">"Your account"</menus.MenuLink>
     if me.role is :admin { <menus.MenuLink href="/people">"People"</menus.MenuLink> }

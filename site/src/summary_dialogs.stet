@@ -13,6 +13,7 @@ pub view NewSummaryDialog(proposal_id: Text, comments: List<DeskComment>, on.sav
   <dialog.Dialog class="roomy" aria-label="New summary" on.close={on.close()}>
     <form
       on.submit={
+        // allow(unchecked-edit): these comments are as they were ticked, and no refresh changes them.
         _ = await Server.summaries.add(proposal_id, Seen.of(comments.map(it => it.pick)), form)
         toasts.show("Saved. Its residents can now rate it.", kind: :success)
         on.save()
@@ -69,11 +70,12 @@ pub view RewordDialog(proposal_id: Text, wording: Wording, comments: List<DeskCo
 pub view SplitDialog(proposal_id: Text, comments: List<DeskComment>, on.close) {
   var leaving = comments.filter(it => it.answer?.verdict == :wrong).map(it => it.pick.author_id)
   live picks = comments.map(it => it.pick).filter(pick => @leaving.has(pick.author_id))
+  live decision = calls.deciding_on(@picks)
 
   <dialog.Dialog class="roomy" aria-label="Split the summary" on.close={on.close()}>
     <form
       on.submit={
-        _ = await Server.summaries.add(proposal_id, Seen.of(@picks), form)
+        _ = await Server.summaries.add(proposal_id, @decision.seen, form)
         on.close()
       }
     >
