@@ -3,6 +3,7 @@
 import calls { Edit, Seen }
 import server/backend { Now, User }
 import server/private_rows { Private }
+import ../share/standing { Standing }
 import ./access
 import ./counting { Answer }
 import ./state { Comment, CommentKey, State, Wording }
@@ -20,6 +21,18 @@ pub data OwnComment {
 
 // `refusal` says why they can't send a comment, if they can't.
 pub data Participation { comment: OwnComment?, refusal: Text? }
+
+pub data OwnStanding { key proposal_id: Text, title: Text, standing: Standing }
+
+// Where each of the user's comments stands. A visitor has none.
+export query standings(user: User?, db: State) -> List<OwnStanding> by anyone {
+  author_id = user?.id else return []
+  db.proposals.all().keys().filter(id => db.comments.has((id, author_id))).map(id => OwnStanding {
+    proposal_id: id,
+    title: access.proposal(db, id).title,
+    standing: counting.standing_at(db, (id, author_id)),
+  })
+}
 
 export query mine(user: User, db: State, now: Now, proposal_id: Text) -> Participation {
   proposal = access.proposal(db, proposal_id)

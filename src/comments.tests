@@ -11,7 +11,7 @@ with scenarios
 test "a visitor joins, and then sends, changes and withdraws a comment" with test_tabs {
   play(() => {
     tab = open_tab(open_hearing().record_page())
-    tab.click("Your comment")
+    tab.click("Write a comment")
     join_by_form(tab, "ann")
     tab.type("What do you want the board to know?", " ")
     tab.click("Send my comment")

@@ -81,3 +81,20 @@ test "changing a comment removes its rating for good" {
     expect hearing.standings() == [:unanswered]
   })
 }
+
+test "a resident is prompted for as long as their summary waits for an answer" with test_tabs {
+  play(() => {
+    hearing = open_hearing()
+    (ann, bo) = (hearing.commenter("ann"), hearing.commenter("bo"))
+    _ = hearing.summarize(["ann"], "Sleep.")
+    page = if each(true, false) { "/" } else { hearing.record_page() }
+    expect not bo.open_tab(page).is_visible("Read your summary")
+
+    tab = ann.open_tab(page)
+    tab.click("Read your summary")
+    tab.click("Wrong")
+    tab.click("Send my answer")
+    tab.visit(page)
+    expect not tab.is_visible("Read your summary") and not tab.is_visible("Write a comment")
+  })
+}

@@ -1,8 +1,10 @@
 // The first screen says how the app works, and lists the proposals.
 import icons { Icon }
 import ../../src/account
+import ../../src/comments
 import ../../src/proposals { ShownProposal }
 import ./layout { Shell }
+import ./prompts { RatingPrompt }
 import ./proposal_forms { NewProposalDialog }
 import ./proposal_layout { Deadline }
 import ./tally_views { TallyLine }
@@ -10,8 +12,10 @@ import ./tally_views { TallyLine }
 view HomeScreen() at "/" in Shell {
   live me = await Server.account.me()
   live listed = await Server.proposals.list()
+  live mine = await Server.comments.standings()
   var is_posting = false
 
+  for own in @mine if own.standing is :unanswered { <RatingPrompt waiting={own}/> }
   <Introduction/>
   <header>
     <h2>"Proposals before the board"</h2>
@@ -25,7 +29,12 @@ view HomeScreen() at "/" in Shell {
     <p class="empty">"The board hasn't posted any proposals yet."</p>
   }
   <div class="stack">
-    for proposal in @listed { <ProposalCard proposal={proposal}/> }
+    for proposal in @listed {
+      <ProposalCard
+        proposal={proposal}
+        has_commented={@mine.any(own => own.proposal_id == proposal.id)}
+      />
+    }
   </div>
   if @is_posting { <NewProposalDialog on.close={@is_posting = false}/> }
 }
@@ -47,11 +56,14 @@ view Introduction() {
   </div>
 }
 
-view ProposalCard(proposal: ShownProposal) {
+view ProposalCard(proposal: ShownProposal, has_commented: Bool) {
   <article class="card stack proposal">
     <h3><a href="/proposals/{proposal.id}">{proposal.details.title}</a></h3>
     <p class="excerpt muted">{proposal.details.description}</p>
     <TallyLine tally={proposal.tally}/>
-    <Deadline proposal={proposal}/>
+    <div class="row">
+      <Deadline proposal={proposal}/>
+      if has_commented { <span class="badge primary end">"You commented"</span> }
+    </div>
   </article>
 }

@@ -6,13 +6,18 @@ import router
 import widgets/dialog
 import widgets/menus
 import ../../src/account
+import ../../src/comments
 import ../../src/proposals { ShownProposal }
 import ./layout { Shell }
+import ./prompts { CommentPrompt, RatingPrompt }
 import ./proposal_forms { EditProposalDialog }
 
 pub view ProposalLayout(id: Text, children: view()) at "/proposals/{id}" in Shell {
   live me = await Server.account.me()
   live proposal = await Server.proposals.one(id)
+  live mine = await Server.comments.standings()
+  live own = @mine.first_where(it => it.proposal_id == id)
+  live is_official = @me is some(me) and me.role is not :resident
   live section: Text = router.segments().get(2) else ""
 
   <title>{@proposal.details.title}</title>
@@ -28,7 +33,7 @@ pub view ProposalLayout(id: Text, children: view()) at "/proposals/{id}" in Shel
     <a href="/proposals/{id}" aria-current={if @section == "" { "page" }}>
       "Public record"
     </a>
-    if @me is none or @me?.role == :resident {
+    if not @is_official or @own is not none {
       <a href="/proposals/{id}/my-comment" aria-current={if @section == "my-comment" { "page" }}>
         "Your comment"
       </a>
@@ -39,6 +44,13 @@ pub view ProposalLayout(id: Text, children: view()) at "/proposals/{id}" in Shel
       </a>
     }
   </nav>
+  if @section == "" {
+    if @own is some(own) {
+      if own.standing is :unanswered { <RatingPrompt waiting={own}/> }
+    } else if @proposal.is_open and not @is_official {
+      <CommentPrompt proposal_id={id}/>
+    }
+  }
   children()
 }
 
