@@ -7,6 +7,7 @@ import ./comments
 import ./desk
 import ./people
 import ./proposals
+import ./rating_mail
 import ./ratings
 import ./record
 import ./reset
@@ -33,6 +34,7 @@ pub fn add(edit router: backend.Router) {
   backend.add_sign_out(edit router, database)
   router.background(() => account_mail.send_codes(database))
   router.background(() => account_mail.send_links(database))
+  router.background(() => rating_mail.send_queued())
 }
 
 // Says who sent each request.

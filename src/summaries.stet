@@ -4,6 +4,7 @@ import server/backend { Now, Tx, User }
 import ../share/tally { Tally }
 import ./access
 import ./counting
+import ./rating_mail
 import ./state { CommentKey, PastWording, State, Summary, SummaryKey }
 
 pub type SummaryText = state.SummaryText
@@ -27,26 +28,29 @@ export mutation add(
   (id, summary) = (tx.new_id(), Summary { text })
   db.summaries.insert((proposal_id, id), summary)
   place(edit db, keys, id)
+  rating_mail.ask(edit tx, keys)
   summary.wording(id)
 }
 
 export mutation move_under(
   user: User,
   edit db: State,
+  edit tx: Tx,
   proposal_id: Text,
   picks: Seen<List<Pick>>,
   target: Seen<Wording>,
 ) {
   id = target.value.summary_id
   target.check_unchanged(access.summary_for_clerk(db, user, (proposal_id, id)).wording(id))
-  keys = picked_keys(db, user, proposal_id, picks)
+  keys = picked_keys(db, user, proposal_id, picks).filter(key => db.placements.get(key) != id)
   place(edit db, keys, id)
+  rating_mail.ask(edit tx, keys)
 }
 
 export mutation reword(
   user: User,
   edit db: State,
-  now: Now,
+  edit tx: Tx,
   proposal_id: Text,
   id: Text,
   typed: Edit<SummaryText>,
@@ -57,7 +61,8 @@ export mutation reword(
   // A stray space isn't a new wording, and mustn't cost anyone their answer.
   if text.words().list() == saved.text.words().list() { return saved.text }
 
-  replace_wording(edit db, (proposal_id, id), text, now)
+  replace_wording(edit db, (proposal_id, id), text, tx.now)
+  rating_mail.ask(edit tx, counting.comments_under(db, (proposal_id, id)))
   text
 }
 

@@ -23,7 +23,7 @@ view CommentScreen(id: Text) at "/proposals/{id}/my-comment" in ProposalLayout {
         <div class="empty">
           <h2>"Not yet summarized"</h2>
           <p>
-            "Once the clerk puts your comment under a summary, we'll ask you whether it's fair."
+            "Once the clerk puts your comment under a summary, we'll email you to ask whether it's fair."
           </p>
         </div>
       }
