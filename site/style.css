@@ -9,6 +9,8 @@
   --confirmed: light-dark(#0f7059, #52c7a5);
   --disputed: light-dark(#b4480b, #f5a263);
   --silent: light-dark(#7b8290, #9199a8);
+  --prompt: light-dark(#fdf3dc, #2b2413);
+  --prompt-border: light-dark(#ecd39c, #5c4a22);
 }
 
 main { overflow-wrap: anywhere }
