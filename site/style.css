@@ -14,11 +14,13 @@
 }
 
 main { overflow-wrap: anywhere }
-main.flow > header:not(:first-child) { margin-block: 1.25rem 0 }
+main.flow > header:not(:first-child) { margin-block: 2.25rem 1rem }
 article.card > p { margin-block: 0 }
+.status { font-size: .875rem; white-space: normal }
 textarea { min-height: 6rem }
 dialog.roomy { width: 42rem }
 .summary-menu [role=menuitem] { max-width: 28rem; height: auto; padding-block: .5rem; white-space: normal; text-align: start }
+@media (width >= 48rem) { .comment-table tbody :is(td, th) { padding-block: .625rem; vertical-align: baseline } }
 form.card.short { max-width: 28rem }
 
 /* Text that a person wrote keeps its line breaks. */
@@ -34,7 +36,7 @@ details.aside > summary { width: fit-content; min-height: 0; padding-block: .25r
 [role=tab] { margin: 0; padding: .375rem .875rem; border: 0; border-radius: var(--radius); box-shadow: none }
 [role=tab][aria-selected=true] { background: var(--card); box-shadow: 0 0 0 1px var(--border) }
 
-@media print { .screen-only { display: none } }
+@media print { nav, .screen-only { display: none } }
 
 .sign-in { width: 100%; max-width: 24rem; margin-inline: auto }
 .signed-out { visibility: hidden }

@@ -1,4 +1,4 @@
-blockquote { padding-block: .25rem; font-size: 1rem }
+blockquote { font-size: 1rem }
 small { display: block }
 
 @media (width >= 60rem) { small { width: 14rem } }

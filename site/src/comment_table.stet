@@ -56,7 +56,12 @@ pub view CommentTable(proposal_id: Text, desk: Desk) {
   }
 
   <p class="muted">"Tick the comments that make the same point, and give them one summary."</p>
-  <DataTable table={@table} label="Comments" empty="No comments have come in yet.">
+  <DataTable
+    table={@table}
+    label="Comments"
+    class="comment-table"
+    empty="No comments have come in yet."
+  >
     view buttons() {
       <menus.Menu
         disabled={@picked.is_empty() or desk.summaries.is_empty()}

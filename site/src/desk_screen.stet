@@ -31,7 +31,7 @@ view DeskScreen(id: Text, edit show: Part = :comments) at "/proposals/{id}/desk"
         }
       }
     </tabs.Tabs>
-    <div class="end"><TallyLine tally={@work.tally}/></div>
+    <div class="end wide-only"><TallyLine tally={@work.tally}/></div>
   </div>
   <tabs.Panel id="desk" class="stack">
     if @show is :comments {

@@ -7,7 +7,7 @@ li strong::before { content: counter(step) ". "; color: #f2c166 }
 
 .proposal { --gap: .75rem; position: relative }
 .proposal:hover { border-color: var(--primary) }
-h3 { font-size: 1.25rem }
+h3 { font: 600 1.3rem / 1.3 var(--font-heading) }
 h3 a { text-decoration: none }
 h3 a::after { content: ""; position: absolute; inset: 0 }
 .excerpt { display: -webkit-box; overflow: hidden; -webkit-box-orient: vertical; -webkit-line-clamp: 2 }

@@ -30,7 +30,7 @@ pub view Shell(children: view()) in Layout {
   <div class="shell">
     <header>
       <Brand/>
-      <div class="row end">
+      <div class="row end screen-only">
         if @me is some(me) {
           <AccountMenu me={me}/>
         } else {

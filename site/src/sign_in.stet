@@ -20,7 +20,10 @@ pub view SignInForm() {
   var is_joining = false
 
   <div class="card stack sign-in">
-    <h1>"Welcome"</h1>
+    <hgroup>
+      <h1>"Welcome"</h1>
+      <p>"With an account you can comment, and tell us whether we heard you right."</p>
+    </hgroup>
     if @is_joining {
       <JoinForm/>
     } else {
