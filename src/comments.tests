@@ -1,10 +1,10 @@
 import test_tabs { css, open_tab }
 import server/scenarios
-import ./account { join_by_form, joined }
-import ./hearing { open_hearing }
+import ./account { join_by_form, joined, signed_in }
+import ./hearing { Hearing, open_hearing }
 import ./main { play }
 import ./people { invited }
-import ./proposals { pass_deadline, sample_details }
+import ./proposals { pass_deadline, post_proposal, sample_details }
 
 with scenarios
 
@@ -57,6 +57,7 @@ test "after the deadline no comment is sent, changed or withdrawn" with test_tab
     (ann, bo) = (hearing.commenter("ann"), joined("bo"))
     pass_deadline()
     reason = "Comments on this proposal have closed."
+    expect not bo.open_tab(hearing.record_page()).is_visible("Write a comment")
     expect bo.open_tab(hearing.comment_page()).is_visible(reason)
     expect bo.send(Server.comments.send(hearing.id, "Late")) fails e and e.message == reason
 
@@ -76,5 +77,30 @@ test "a proposal that has comments can't be deleted" {
     expect hearing.clerk.send(
       Server.proposals.delete(hearing.id, Seen.of(sample_details()))
     ) fails e and e.message == "Residents have commented on this proposal, so it can't be deleted."
+  })
+}
+
+test "a comment on one proposal isn't taken for one on another" with test_tabs {
+  play(() => {
+    hearing = open_hearing()
+    other = Hearing { ..hearing, id: post_proposal(hearing.clerk, "Close the pool") }
+    tab = hearing.commenter("ann").open_tab("/")
+    expect tab.texts(css(".proposal")).map(card => card.contains("You commented")) == [false, true]
+    tab.visit(other.record_page())
+    expect tab.is_visible("Write a comment")
+  })
+}
+
+test "a resident who joins the board can still answer for their comment" with test_tabs {
+  play(() => {
+    (hearing, (ann, ann_id)) = (open_hearing(), invited("ann"))
+    ann.send(Server.comments.send(hearing.id, "Let them sleep."))
+    _ = hearing.summarize(["ann"], "Buses.")
+    signed_in("admin").send(Server.people.set_role(ann_id, :board_member))
+    tab = signed_in("ann").open_tab(hearing.record_page())
+    tab.click("Your comment")
+    tab.click("Wrong")
+    tab.click("Send my answer")
+    expect hearing.standings() == [:disputed]
   })
 }

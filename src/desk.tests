@@ -93,6 +93,8 @@ test "the desk says which summaries need splitting or rewriting, and lists those
     expect tab.texts(css(".advice"))
       == ["Needs splitting", "Needs rewriting", "Waiting for answers"]
     expect tab.texts(css(".objection blockquote")) == ["ivy's words", "bo's words", "cy's words"]
+    tab.click("Read the confirmed and unanswered comments (1)")
+    expect tab.is_visible("jo's words") and tab.is_visible("No answer")
   })
 }
 

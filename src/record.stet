@@ -44,9 +44,10 @@ fn earlier_wording(past: PastWording) -> EarlierWording {
 }
 
 fn dispute(db: State, key: CommentKey) -> Dispute? {
-  // Everyone who disputes their summary is quoted, and nobody else is.
+  // Everyone who disputes their summary is quoted in full, and nobody else is.
   claim (result is not none)
     == (db.comments.has(key) and counting.standing_at(db, key) is :disputed)
+  claim if result is some(quoted) { access.comment(db, none, key)?.text == quoted.text }
 
   comment = try access.comment(db, none, key)
   Dispute {

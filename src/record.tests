@@ -1,9 +1,11 @@
 import test_tabs { css, open_tab }
 import server/scenarios { becomes_true }
+import ./account { joined }
 import ./hearing { Hearing, busy_hearing, open_hearing }
 import ./main { play }
 import ./people { invited }
 import ./proposals { post_proposal }
+import ./comments
 
 with scenarios, test_tabs
 
@@ -61,5 +63,15 @@ test "an open record follows a comment from one count to the next" {
     hearing.rate(ann, sleep, :fair)
     expect becomes_true(5s, () => tab.texts(css(".figure")) == ["1", "0", "0", "0"])
     expect not tab.is_visible("ann's words")
+  })
+}
+
+test "the longest comment is quoted whole, and as plain text" {
+  play(() => {
+    (hearing, ann) = (open_hearing(), joined("ann"))
+    text: Text = "<b>{"ñ".repeat(4_993)}</b>"
+    ann.send(Server.comments.send(hearing.id, text))
+    hearing.rate(ann, hearing.summarize(["ann"], "Sleep."), :partly_fair)
+    expect open_tab(hearing.record_page()).texts(css("blockquote")) == [text]
   })
 }
