@@ -6,13 +6,14 @@
 - **Are all comments public?** The brief publishes only the words of the misheard, so the rest are seen by their authors and the clerks alone. A district whose law makes every comment public needs that changed.
 - **Who is a resident?** Anyone who confirms an email address. Nothing checks where they live, or that they have just one account.
 - **Does rating ever close?** No. Comments have a deadline, but a resident can always answer the latest wording, so a clerk never has the last word.
+- **Should a dispute outlast a rewording?** The brief says that it doesn't, so a rewording or a move just before a meeting takes objectors' words off the record until they answer again. They count as unanswered meanwhile, and are emailed. A rewording shows in the summary's public history, but a move doesn't, and deleting an emptied summary deletes its history.
 
 ## Rules that always hold
 Who may do what:
 - A **visitor** or a **board member** reads the proposals and their public records, and changes nothing.
 - A **resident** also sends comments, and rates the summaries over them.
 - A **clerk** posts proposals, reads every comment, writes summaries and puts comments under them.
-- An **admin** can do a clerk's work, and alone manages accounts.
+- An **admin** counts as a clerk, and alone manages accounts.
 
 What must be true:
 1. Only I can write, change or withdraw my comment, and only before the deadline.
@@ -26,3 +27,17 @@ What must be true:
 9. If I say that I was misheard, everyone sees my full words under that summary.
 10. Otherwise, nobody but me and the clerks can read my comment.
 11. Once my comment is summarized, a clerk can move it only to another summary, so I can always object.
+
+## Other rules
+- A summary needs splitting if someone calls it fair and someone calls it wrong. With any other objection, it needs rewriting.
+- The record lists summaries by confirmed supporters, most first. Ties stay in the order that they were written.
+- A dispute shows its author's name and optional note. They're told so first, and can take their answer back at any time.
+- Changing a comment returns it to "not yet summarized", and removes its rating. Withdrawing it removes it from every count.
+- A moved comment is unanswered. If it's moved back to the same wording before its author answers again, their rating counts again.
+- A cleared rating is never counted or published. It's kept only to show its author what has changed.
+- Changing only a summary's spacing isn't a rewording, and is ignored. Changing it back to an earlier text is one.
+- A resident is emailed about ten minutes after their summary is written, reworded or swapped, unless they've answered by then.
+- Someone who is given another role keeps their comments, and can still rate the summaries over them.
+- A clerk can move a deadline to any future time, which may reopen comments. If they edit a proposal's words, it says when.
+- A proposal or a summary can be deleted only while it has no comments.
+- A comment or a proposal's description has at most 5,000 characters, a note 1,000, a summary 300 and a title 150.
