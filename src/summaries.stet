@@ -1,6 +1,6 @@
 // How a clerk writes summaries, and puts comments under them.
 import calls { Edit, Seen }
-import server/backend { Now, Tx, User }
+import server/backend { Tx, User }
 import ../share/tally { Tally }
 import ./access
 import ./counting
