@@ -170,6 +170,11 @@ pub State is saved_state.Stored {
       rules.ratings_of_own_summary(before, after),
     )
     proved require kept_own
+
+    // No mutation can make valid rows invalid. Only tests skip this, as package.stet ensures.
+    if not tx.skips_proof {
+      proved require if before.is_valid() { after.is_valid() }
+    }
   }
 
   fn invariants(before: State, after: State, edit checks: saved_state.Checks) {
@@ -177,5 +182,17 @@ pub State is saved_state.Stored {
       "a placement has a comment and a summary",
       rules.placements_are_whole(before, after),
     )
+
+    // A start runs these checks on all the rows, and they let through none that are invalid.
+    proved require if before.is_valid() and checks.have_passed() { after.is_valid() }
   }
 }
+
+// What's true of all the saved rows, at a start and after every change. Claims may rest on it.
+pub spec fn State.is_valid(self) -> Bool {
+  every key: CommentKey {
+    if @placements.row(key) is some(id) { @comments.has(key) and @summaries.has((key.0, id)) }
+  }
+}
+
+pub proof fn new_state_is_valid() { claim State {}.is_valid() }
