@@ -1,6 +1,7 @@
 // Where each comment stands. No count is saved, so none can fall out of step with the rows.
 import ../share/standing { Standing, Verdict, standing_of }
 import ../share/tally { Tally }
+import ./facts
 import ./state { CommentKey, State, SummaryKey, Wording }
 
 // A rating that counts.
@@ -22,20 +23,7 @@ pub fn answer_at(db: State, key: CommentKey) -> Answer? {
 pub fn standing_at(db: State, key: CommentKey) -> Standing {
   // Silence never counts as agreement.
   claim if not db.ratings.has(key) { result is :unanswered | :unsummarized }
-
-  // The rest says which count a comment is in from the rows alone, and not by the helpers above.
-  claim if db.placements.row(key) is some(id) and db.summaries.row((key.0, id)) is some(summary) {
-    if db.ratings.row(key) is some(rating)
-        and rating.wording.summary_id == id
-        and rating.wording.revision == summary.earlier.size
-        and rating.wording.text == summary.text {
-      if rating.verdict is :fair { result is :confirmed } else { result is :disputed }
-    } else {
-      result is :unanswered
-    }
-  } else {
-    result is :unsummarized
-  }
+  claim result == facts.standing(db, key)
 
   standing_of(wording_over(db, key) is not none, answer_at(db, key)?.verdict)
 }

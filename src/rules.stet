@@ -1,8 +1,9 @@
 // The rules that every change has to follow, whichever mutation or job made it. Each function says
 // whether a change kept one rule, and `State.rules` applies them all.
 import server/saved_state { Tx }
+import ./facts
 import ./roles { Role }
-import ./state { State }
+import ./state { CommentKey, State }
 
 pub fn only_own_name(before: State, after: State, tx: Tx) -> Bool {
   tx.role >= Role.admin.rank()
@@ -69,6 +70,17 @@ pub fn wordings_are_kept(before: State, after: State) -> Bool {
   })
 }
 
+// Words that a clerk has just written have nobody's agreement, or objection. This is only for the
+// prover.
+pub spec fn new_wordings_start_unanswered(before: State, after: State) -> Bool {
+  every key: CommentKey {
+    if after.placements.row(key) is some(id)
+        and after.summaries.row((key.0, id))?.text != before.summaries.row((key.0, id))?.text {
+      facts.standing(after, key) is :unanswered
+    }
+  }
+}
+
 // A resident whose comment is under no summary has nothing to object to.
 pub fn unplaced_by_author(before: State, after: State, tx: Tx) -> Bool {
   after.placements.all_changes(before.placements, ((_, author_id), _, placed) => {
@@ -99,5 +111,14 @@ pub fn ratings_of_own_summary(before: State, after: State) -> Bool {
     before.placements.get(key) is some(id)
       and before.summaries.get((key.0, id)) is some(summary)
       and rated == summary.wording(id)
+  })
+}
+
+// Such a rating wouldn't count yet, but a rewording could make it count.
+pub fn ratings_are_not_ahead(before: State, after: State) -> Bool {
+  after.ratings.all_changes(before.ratings, (key, _, rating) => {
+    rated = rating?.wording else return true
+    summary = after.summaries.get((key.0, rated.summary_id)) else return true
+    rated.revision <= summary.earlier.size
   })
 }

@@ -141,3 +141,12 @@ test "a summary keeps its earlier wordings" {
     text: "Rest.",
   }))
 }
+
+// Another rule stops a mutation from saving one, so this asks the check that a start would make.
+test "no rating is of a wording that's yet to be written" {
+  before = sample_state()
+  var after = copy before, rating = rating_of("sleep", :fair)
+  rating.wording.revision = each(0, 1)
+  after.ratings.put(anns, rating)
+  expect ratings_are_not_ahead(before, after) == (rating.wording.revision == 0)
+}

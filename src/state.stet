@@ -67,6 +67,14 @@ pub PlacementIndexes is store.Indexes<CommentKey, Text> {
   fn add_keys(edit self, key: CommentKey, summary_id: Text) { @summary.add((key.0, summary_id)) }
 }
 
+pub data RatingIndexes { summary: store.Index<SummaryKey> }
+
+pub RatingIndexes is store.Indexes<CommentKey, Rating> {
+  fn add_keys(edit self, key: CommentKey, rating: Rating) {
+    @summary.add((key.0, rating.wording.summary_id))
+  }
+}
+
 pub type State {
   // By user id. Show these to others, and not email addresses.
   pub names: store.Table<Text, UserName> = store.Table(),
@@ -78,7 +86,7 @@ pub type State {
   pub placements: store.Table<CommentKey, Text, store.InMemory, PlacementIndexes> = store.Table(),
 
   // Each author's latest rating. `counting.answer_at` says whether it still counts.
-  pub ratings: store.Table<CommentKey, Rating> = store.Table(),
+  pub ratings: store.Table<CommentKey, Rating, store.InMemory, RatingIndexes> = store.Table(),
 }
 
 pub State is store.Tables
@@ -174,6 +182,7 @@ pub State is saved_state.Stored {
     // No mutation can make valid rows invalid. Only tests skip this, as package.stet ensures.
     if not tx.skips_proof {
       proved require if before.is_valid() { after.is_valid() }
+      proved require if before.is_valid() { rules.new_wordings_start_unanswered(before, after) }
     }
   }
 
@@ -183,6 +192,11 @@ pub State is saved_state.Stored {
       rules.placements_are_whole(before, after),
     )
 
+    checks.guard_rule(
+      "no rating is of a wording that's yet to be written",
+      rules.ratings_are_not_ahead(before, after),
+    )
+
     // A start runs these checks on all the rows, and they let through none that are invalid.
     proved require if before.is_valid() and checks.have_passed() { after.is_valid() }
   }
@@ -190,9 +204,18 @@ pub State is saved_state.Stored {
 
 // What's true of all the saved rows, at a start and after every change. Claims may rest on it.
 pub spec fn State.is_valid(self) -> Bool {
-  every key: CommentKey {
+  placements_are_whole = every key: CommentKey {
     if @placements.row(key) is some(id) { @comments.has(key) and @summaries.has((key.0, id)) }
   }
+
+  ratings_are_not_ahead = every key: CommentKey {
+    if @ratings.row(key) is some(rating)
+        and @summaries.row((key.0, rating.wording.summary_id)) is some(summary) {
+      rating.wording.revision <= summary.earlier.size
+    }
+  }
+
+  placements_are_whole and ratings_are_not_ahead
 }
 
 pub proof fn new_state_is_valid() { claim State {}.is_valid() }

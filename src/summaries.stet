@@ -26,6 +26,9 @@ export mutation add(
   access.proposal_for_clerk(db, user, proposal_id)
   keys = picked_keys(db, user, proposal_id, picks)
   (id, summary) = (tx.new_id(), Summary { text })
+
+  // Ratings outlive a deleted summary, and must never be taken for this one's.
+  if db.ratings.count_by(it => it.summary, (proposal_id, id)) > 0 { panic("ids aren't reused") }
   db.summaries.insert((proposal_id, id), summary)
   place(edit db, keys, id)
   rating_mail.ask(edit tx, keys)
@@ -67,11 +70,12 @@ export mutation reword(
 }
 
 fn replace_wording(edit db: State, key: SummaryKey, text: SummaryText, now: Moment) {
-  // Everyone who had rated this summary is now unanswered, and nobody under another is affected.
+  // Everyone under this summary is now unanswered, and nobody under another is affected. Of those
+  // who were unanswered before, that takes valid rows, where no rating names the next wording.
   claim every comment: CommentKey {
     if comment.0 != key.0 or db.placements.row(comment) != key.1 {
       counting.standing_at(db, comment) == counting.standing_at(old db, comment)
-    } else if counting.standing_at(old db, comment) is :confirmed | :disputed {
+    } else if (old db).is_valid() or counting.standing_at(old db, comment) is not :unanswered {
       counting.standing_at(db, comment) is :unanswered
     }
   }
