@@ -2,6 +2,7 @@
 import ../share/standing { Standing, Verdict, standing_of }
 import ../share/tally { Tally }
 import ./facts
+import ./lemmas
 import ./state { CommentKey, State, SummaryKey, Wording }
 
 // A rating that counts.
@@ -29,10 +30,36 @@ pub fn standing_at(db: State, key: CommentKey) -> Standing {
 }
 
 pub fn comments_under(db: State, summary: SummaryKey) -> List<CommentKey> {
-  db.placements.all_with_key(it => it.summary, summary).keys()
+  claim result.all_distinct(key => key)
+  claim every key: CommentKey { result.has(key) == facts.is_under(db, key, summary) }
+  claim if db.is_valid() {
+    every kind: Standing {
+      result.count(key => facts.standing(db, key) == kind) == facts.count_under(db, summary, kind)
+    }
+  }
+
+  keys = db.placements.all_with_key(it => it.summary, summary).keys()
+  prove every kind: Standing {
+    if db.is_valid() {
+      keys.count(key => facts.standing(db, key) == kind) == facts.count_under(db, summary, kind)
+    }
+  } by {
+    lemmas.same_count(
+      keys,
+      facts.comments(db),
+      key => facts.standing(db, key) == kind,
+      key => facts.is_under(db, key, summary) and facts.standing(db, key) == kind,
+    )
+  }
+
+  keys
 }
 
 pub fn tally_of(db: State, comments: [CommentKey]) -> Tally {
+  claim every kind: Standing {
+    result.count(kind) == comments.count(key => facts.standing(db, key) == kind)
+  }
+
   Tally(comments.map(key => standing_at(db, key)))
 }
 
@@ -40,6 +67,19 @@ pub fn proposal_tally(db: State, proposal_id: Str) -> Tally {
   // No comment is lost, or counted twice.
   claim result.confirmed + result.disputed + result.unanswered + result.unsummarized
     == db.comments.count_under(proposal_id)
+  claim facts.is_tally_on(db, proposal_id, result)
 
-  tally_of(db, db.comments.all().under(proposal_id).keys())
+  keys = db.comments.all().under(proposal_id).keys()
+  prove every kind: Standing {
+    keys.count(key => facts.standing(db, key) == kind) == facts.count_on(db, proposal_id, kind)
+  } by {
+    lemmas.same_count(
+      keys,
+      facts.comments(db),
+      key => facts.standing(db, key) == kind,
+      key => key.0 == proposal_id and facts.standing(db, key) == kind,
+    )
+  }
+
+  tally_of(db, keys)
 }

@@ -1,7 +1,8 @@
 // What the saved rows mean, for claims to compare the code with. These read the rows directly, and
 // share no helper with the code, so that one slip can't change both.
 import ../share/standing { Standing }
-import ./state { CommentKey, State }
+import ../share/tally { Tally }
+import ./state { CommentKey, State, SummaryKey }
 
 // Which of the four counts a comment is in.
 pub spec fn standing(db: State, key: CommentKey) -> Standing {
@@ -13,4 +14,40 @@ pub spec fn standing(db: State, key: CommentKey) -> Standing {
     and rating.wording.text == summary.text
   if not is_of_these_words { return :unanswered }
   if rating.verdict is :fair { :confirmed } else { :disputed }
+}
+
+// The key of every comment, once each.
+pub spec fn comments(db: State) -> [CommentKey] {
+  claim result.all_distinct(key => key)
+  claim every key: CommentKey { result.has(key) == db.comments.has(key) }
+
+  db.comments.contents().keys()
+}
+
+pub spec fn is_under(db: State, comment: CommentKey, summary: SummaryKey) -> Bool {
+  comment.0 == summary.0 and db.placements.row(comment) == summary.1
+}
+
+pub spec fn count_on(db: State, proposal_id: Text, kind: Standing) -> Int {
+  comments(db).count(key => key.0 == proposal_id and standing(db, key) == kind)
+}
+
+pub spec fn count_under(db: State, summary: SummaryKey, kind: Standing) -> Int {
+  comments(db).count(key => is_under(db, key, summary) and standing(db, key) == kind)
+}
+
+// Whether these are the four counts of the comments on this proposal.
+pub spec fn is_tally_on(db: State, proposal_id: Text, tally: Tally) -> Bool {
+  tally.confirmed == count_on(db, proposal_id, :confirmed)
+    and tally.disputed == count_on(db, proposal_id, :disputed)
+    and tally.unanswered == count_on(db, proposal_id, :unanswered)
+    and tally.unsummarized == count_on(db, proposal_id, :unsummarized)
+}
+
+// Whether these are the four counts of the comments under this summary.
+pub spec fn is_tally_under(db: State, summary: SummaryKey, tally: Tally) -> Bool {
+  tally.confirmed == count_under(db, summary, :confirmed)
+    and tally.disputed == count_under(db, summary, :disputed)
+    and tally.unanswered == count_under(db, summary, :unanswered)
+    and tally.unsummarized == count_under(db, summary, :unsummarized)
 }

@@ -1,8 +1,13 @@
 // A proposal's public record: each summary with its counts, and the words of those it misheard.
+part record_claims
+
+import ../share/standing { Standing }
 import ../share/tally { Tally }
 import ./access
 import ./account
 import ./counting { Answer }
+import ./facts
+import ./lemmas
 import ./state { CommentKey, PastWording, State, Summary, SummaryKey, Wording }
 
 pub data Dispute { author: Text, text: Text, answer: Answer }
@@ -19,16 +24,45 @@ pub data Record { tally: Tally, summaries: List<PublicSummary> }
 
 // This takes no user, so the board, the clerk and a visitor all read the same record.
 export query get(db: State, proposal_id: Text) -> Record by anyone {
+  claim succeeds == db.proposals.has(proposal_id)
+  claim if succeeds and db.is_valid() { is_true_record(db, proposal_id, result) }
+
+  // Whatever the rows are taken to mean, no comment is lost between the summaries, or counted
+  // twice.
+  claim if succeeds and db.is_valid() { adds_up(result) }
+
   _ = access.proposal(db, proposal_id)
-  summaries =
-    db.summaries.all().under(proposal_id).map(row => public_summary(db, row.key(), row.value()))
-  Record {
+  record = Record {
     tally: counting.proposal_tally(db, proposal_id),
-    summaries: summaries.sorted_by(summary => -summary.tally.confirmed),
+    summaries: public_summaries(db, proposal_id).sorted_by(summary => -summary.tally.confirmed),
   }
+
+  proof true_record_adds_up(db, proposal_id, record)
+  record
+}
+
+fn public_summaries(db: State, proposal_id: Text) -> List<PublicSummary> {
+  claim lists_each_once(db, proposal_id, result)
+  claim if db.is_valid() {
+    every shown in result { is_true_summary(db, proposal_id, shown) }
+  }
+
+  rows = db.summaries.all().under(proposal_id).to_list()
+  summaries = rows.map(((key, summary)) => public_summary(db, key, summary))
+  prove rows.all_distinct(row => row.0)
+  prove every row in rows { row.0.0 == proposal_id and db.summaries.row(row.0) == row.1 }
+  prove every id: Text {
+    if db.summaries.has((proposal_id, id)) { rows.map(row => row.0).has((proposal_id, id)) }
+  }
+
+  prove every i, shown in summaries { shown.wording.summary_id == rows[i].0.1 }
+  summaries
 }
 
 fn public_summary(db: State, key: SummaryKey, summary: Summary) -> PublicSummary {
+  claim result.wording.summary_id == key.1
+  claim if db.is_valid() and db.summaries.row(key) == summary { is_true_summary(db, key.0, result) }
+
   held = counting.comments_under(db, key)
   PublicSummary {
     wording: summary.wording(key.1),

@@ -4,6 +4,7 @@ import server/backend { Tx, User }
 import ../share/tally { Tally }
 import ./access
 import ./counting
+import ./facts
 import ./rating_mail
 import ./state { CommentKey, PastWording, State, Summary, SummaryKey }
 
@@ -79,6 +80,16 @@ fn replace_wording(edit db: State, key: SummaryKey, text: SummaryText, now: Mome
       counting.standing_at(db, comment) is :unanswered
     }
   }
+
+  // The wording that's replaced is kept with its counts as they stood.
+  claim db.summaries.row(key) is some(saved)
+    and saved.text == text
+    and saved.earlier.last() is some(past)
+    and past.replaced_at == now
+    and if (old db).is_valid() {
+      past.confirmed == facts.count_under(old db, key, :confirmed)
+        and past.disputed == facts.count_under(old db, key, :disputed)
+    }
 
   var summary = db.summaries.get(key) else panic("the caller has just found it")
   Tally { confirmed, disputed, .. } = counting.tally_of(db, counting.comments_under(db, key))

@@ -1,0 +1,79 @@
+// What the record has to say, in terms of the saved rows. None of this runs.
+part of record
+
+spec fn is_true_record(db: State, proposal_id: Text, record: Record) -> Bool {
+  summaries = record.summaries
+  is_best_first = every i in 1..summaries.size {
+    summaries[i - 1].tally.confirmed >= summaries[i].tally.confirmed
+  }
+
+  facts.is_tally_on(db, proposal_id, record.tally)
+    and lists_each_once(db, proposal_id, summaries)
+    and is_best_first
+    and every shown in summaries { is_true_summary(db, proposal_id, shown) }
+}
+
+spec fn lists_each_once(db: State, proposal_id: Text, summaries: [PublicSummary]) -> Bool {
+  summaries.all_distinct(shown => shown.wording.summary_id) and every id: Text {
+    db.summaries.has((proposal_id, id)) == any shown in summaries { shown.wording.summary_id == id }
+  }
+}
+
+spec fn is_true_summary(db: State, proposal_id: Text, shown: PublicSummary) -> Bool {
+  key = (proposal_id, shown.wording.summary_id)
+  saved = db.summaries.row(key) else return false
+  has_its_history = shown.earlier.size == saved.earlier.size and every i, past in saved.earlier {
+    shown.earlier[i] == EarlierWording {
+      text: past.text,
+      replaced_at: past.replaced_at,
+      confirmed: past.confirmed,
+      disputed: past.disputed,
+    }
+  }
+
+  shown.wording.text == saved.text
+    and has_its_history
+    and facts.is_tally_under(db, key, shown.tally)
+}
+
+spec fn adds_up(record: Record) -> Bool {
+  record.summaries.sum(shown => shown.tally.confirmed) == record.tally.confirmed
+    and record.summaries.sum(shown => shown.tally.disputed) == record.tally.disputed
+    and record.summaries.sum(shown => shown.tally.unanswered) == record.tally.unanswered
+    and every shown in record.summaries { shown.tally.unsummarized == 0 }
+}
+
+// ## Proofs
+
+proof fn true_record_adds_up(db: State, proposal_id: Text, record: Record) {
+  claim if db.is_valid() and is_true_record(db, proposal_id, record) { adds_up(record) }
+
+  if not (db.is_valid() and is_true_record(db, proposal_id, record)) { return }
+  ids = record.summaries.map(shown => shown.wording.summary_id)
+  prove ids.all_distinct(id => id)
+  prove every id: Text { db.summaries.has((proposal_id, id)) == ids.has(id) }
+  summaries_cover(db, proposal_id, ids, :confirmed)
+  summaries_cover(db, proposal_id, ids, :disputed)
+  summaries_cover(db, proposal_id, ids, :unanswered)
+  prove record.summaries.sum(shown => shown.tally.confirmed)
+    == ids.sum(id => facts.count_under(db, (proposal_id, id), :confirmed))
+  prove record.summaries.sum(shown => shown.tally.disputed)
+    == ids.sum(id => facts.count_under(db, (proposal_id, id), :disputed))
+  prove record.summaries.sum(shown => shown.tally.unanswered)
+    == ids.sum(id => facts.count_under(db, (proposal_id, id), :unanswered))
+}
+
+proof fn summaries_cover(db: State, proposal_id: Text, ids: [Text], kind: Standing) {
+  require kind is not :unsummarized, ids.all_distinct(id => id)
+  require every id: Text { db.summaries.has((proposal_id, id)) == ids.has(id) }
+
+  claim ids.sum(id => facts.count_under(db, (proposal_id, id), kind))
+    == facts.count_on(db, proposal_id, kind)
+
+  lemmas.count_by_groups(
+    facts.comments(db),
+    ids,
+    key => db.placements.row(key),
+    key => key.0 == proposal_id and facts.standing(db, key) == kind,
+  )
+}
