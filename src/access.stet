@@ -4,6 +4,7 @@ import calls
 import server/backend { User }
 import server/private_rows
 import ./counting
+import ./facts
 import ./roles { Role }
 import ./state { Comment, CommentKey, Proposal, State, Summary, SummaryKey, Wording }
 
@@ -39,6 +40,8 @@ pub fn comment(db: State, reader: User?, key: CommentKey) -> Comment? {
     counting.standing_at(db, key) is :disputed
       or (reader is some(user) and (user.id == key.1 or user.role >= Role.clerk.rank()))
   }
+
+  claim if result is some(comment) { comment.text == facts.words(db, key) }
 
   stored = try db.comments.get(key)
   is_public = counting.standing_at(db, key) is :disputed

@@ -1,5 +1,6 @@
 // What the saved rows mean, for claims to compare the code with. These read the rows directly, and
 // share no helper with the code, so that one slip can't change both.
+import server/private_rows
 import ../share/standing { Standing }
 import ../share/tally { Tally }
 import ./state { CommentKey, State, SummaryKey }
@@ -14,6 +15,12 @@ pub spec fn standing(db: State, key: CommentKey) -> Standing {
     and rating.wording.text == summary.text
   if not is_of_these_words { return :unanswered }
   if rating.verdict is :fair { :confirmed } else { :disputed }
+}
+
+// A comment's words, as they're saved.
+pub spec fn words(db: State, key: CommentKey) -> Text? {
+  stored = try db.comments.row(key)
+  stored.read(private_rows.read_as(stored.owner))?.text
 }
 
 // The key of every comment, once each.

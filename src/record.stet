@@ -27,8 +27,7 @@ export query get(db: State, proposal_id: Text) -> Record by anyone {
   claim succeeds == db.proposals.has(proposal_id)
   claim if succeeds and db.is_valid() { is_true_record(db, proposal_id, result) }
 
-  // Whatever the rows are taken to mean, no comment is lost between the summaries, or counted
-  // twice.
+  // No comment is lost between the summaries, or counted under two.
   claim if succeeds and db.is_valid() { adds_up(result) }
 
   _ = access.proposal(db, proposal_id)
@@ -64,11 +63,16 @@ fn public_summary(db: State, key: SummaryKey, summary: Summary) -> PublicSummary
   claim if db.is_valid() and db.summaries.row(key) == summary { is_true_summary(db, key.0, result) }
 
   held = counting.comments_under(db, key)
+  disputes = held.filter_map(comment_key => dispute(db, comment_key))
+  spec disputed = held.filter(it => facts.standing(db, it) == :disputed)
+  prove disputed.size == held.count(it => facts.standing(db, it) == :disputed)
+  prove if db.is_valid() { disputes.size == disputed.size }
+  prove if db.is_valid() { are_quotes_of_disputes(db, key, disputed, disputes) }
   PublicSummary {
     wording: summary.wording(key.1),
     earlier: summary.earlier.map(earlier_wording),
     tally: counting.tally_of(db, held),
-    disputes: held.filter_map(comment_key => dispute(db, comment_key)),
+    disputes,
   }
 }
 
@@ -81,7 +85,7 @@ fn dispute(db: State, key: CommentKey) -> Dispute? {
   // Everyone who disputes their summary is quoted in full, and nobody else is.
   claim (result is not none)
     == (db.comments.has(key) and counting.standing_at(db, key) is :disputed)
-  claim if result is some(quoted) { access.comment(db, none, key)?.text == quoted.text }
+  claim if result is some(quoted) { is_quote_of(db, key, quoted) }
 
   comment = try access.comment(db, none, key)
   Dispute {

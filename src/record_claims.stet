@@ -34,6 +34,38 @@ spec fn is_true_summary(db: State, proposal_id: Text, shown: PublicSummary) -> B
   shown.wording.text == saved.text
     and has_its_history
     and facts.is_tally_under(db, key, shown.tally)
+    and quotes_each_dispute_once(db, key, shown.disputes)
+    and shown.disputes.size == shown.tally.disputed
+}
+
+// The quotes pair off with the disputed comments under this summary, and none is left over.
+spec fn quotes_each_dispute_once(db: State, summary: SummaryKey, quotes: [Dispute]) -> Bool {
+  any keys: List<CommentKey> { are_quotes_of_disputes(db, summary, keys, quotes) }
+}
+
+spec fn are_quotes_of_disputes(
+  db: State,
+  summary: SummaryKey,
+  keys: [CommentKey],
+  quotes: [Dispute],
+) -> Bool {
+  are_the_disputes = every key: CommentKey {
+    keys.has(key) == (facts.is_under(db, key, summary) and facts.standing(db, key) is :disputed)
+  }
+
+  are_the_disputes
+    and keys.all_distinct(key => key)
+    and quotes.size == keys.size
+    and every i, key in keys { is_quote_of(db, key, quotes[i]) }
+}
+
+// The name, the words, the verdict and the note are all this comment's author's.
+spec fn is_quote_of(db: State, key: CommentKey, quote: Dispute) -> Bool {
+  rating = db.ratings.row(key) else return false
+  quote.author == (db.names.row(key.1) else "")
+    and quote.text == facts.words(db, key)
+    and quote.answer.verdict == rating.verdict
+    and quote.answer.note == rating.note
 }
 
 spec fn adds_up(record: Record) -> Bool {
