@@ -18,6 +18,9 @@ pub fn advise(verdicts: [Verdict?]) -> Advice {
   claim (result is :split | :rewrite)
     == any verdict in verdicts { verdict is some(:partly_fair | :wrong) }
 
+  // It needs splitting when it fits one of its people and is wrong for another.
+  claim (result is :split) == (verdicts.has(some(:fair)) and verdicts.has(some(:wrong)))
+
   // Silence never settles a summary.
   claim (result is :keep)
     == (verdicts.size > 0 and every verdict in verdicts { verdict is some(:fair) })

@@ -3,7 +3,7 @@ import ../share/standing { Standing, Verdict, standing_of }
 import ../share/tally { Tally }
 import ./facts
 import ./lemmas
-import ./state { CommentKey, State, SummaryKey, Wording }
+import ./state { CommentKey, State, Summary, SummaryKey, Wording }
 
 // A rating that counts.
 pub data Answer { verdict: Verdict, note: Text }
@@ -27,6 +27,24 @@ pub fn standing_at(db: State, key: CommentKey) -> Standing {
   claim result == facts.standing(db, key)
 
   standing_of(wording_over(db, key) is not none, answer_at(db, key)?.verdict)
+}
+
+// Gives them in the order that they were written.
+pub fn summaries_on(db: State, proposal_id: Text) -> List<(SummaryKey, Summary)> {
+  claim result.all_distinct(row => row.0.1)
+  claim every row in result { row.0.0 == proposal_id and db.summaries.row(row.0) == row.1 }
+  claim every id: Text {
+    db.summaries.has((proposal_id, id)) == any row in result { row.0.1 == id }
+  }
+
+  rows = db.summaries.all().under(proposal_id).to_list()
+  prove rows.all_distinct(row => row.0)
+  prove every row in rows { row.0.0 == proposal_id and db.summaries.row(row.0) == row.1 }
+  prove every id: Text {
+    if db.summaries.has((proposal_id, id)) { rows.map(row => row.0).has((proposal_id, id)) }
+  }
+
+  rows
 }
 
 pub fn comments_under(db: State, summary: SummaryKey) -> List<CommentKey> {

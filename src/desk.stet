@@ -6,6 +6,8 @@ import ../share/tally { Tally }
 import ./access
 import ./account
 import ./counting { Answer }
+import ./facts
+import ./roles { Role }
 import ./state { CommentKey, State, Summary, SummaryKey }
 import ./summaries { Pick, Wording }
 
@@ -15,19 +17,39 @@ pub data Desk { tally: Tally, comments: List<DeskComment>, summaries: List<DeskS
 
 // Gives the comments and the summaries in the order that they were written.
 export query get(user: User, db: State, proposal_id: Text) -> Desk {
+  claim succeeds == (user.role >= Role.clerk.rank() and db.proposals.has(proposal_id))
+  claim if succeeds { facts.is_tally_on(db, proposal_id, result.tally) }
+  claim if succeeds and db.is_valid() {
+    every shown in result.summaries {
+      is_true_summary(db, (proposal_id, shown.wording.summary_id), shown)
+    }
+  }
+
+  // No summary is left off the desk.
+  claim if succeeds {
+    every id: Text {
+      db.summaries.has((proposal_id, id))
+        == any shown in result.summaries { shown.wording.summary_id == id }
+    }
+  }
+
   access.proposal_for_clerk(db, user, proposal_id)
   comments =
     db.comments.all().under(proposal_id).keys().filter_map(key => desk_comment(db, user, key))
+  rows = counting.summaries_on(db, proposal_id)
+  shown_summaries = rows.map(((key, summary)) => desk_summary(db, key, summary))
+  prove every i, row in rows { shown_summaries[i].wording.summary_id == row.0.1 }
   Desk {
     tally: counting.proposal_tally(db, proposal_id),
     comments: comments.sorted_by(comment => comment.pick.written_at),
-    summaries: db.summaries.all()
-      .under(proposal_id)
-      .map(row => desk_summary(db, row.key(), row.value())),
+    summaries: shown_summaries,
   }
 }
 
 fn desk_summary(db: State, key: SummaryKey, summary: Summary) -> DeskSummary {
+  claim result.wording.summary_id == key.1
+  claim if db.is_valid() { is_true_summary(db, key, result) }
+
   held = counting.comments_under(db, key)
   DeskSummary {
     wording: summary.wording(key.1),
@@ -44,4 +66,13 @@ fn desk_comment(db: State, user: User, key: CommentKey) -> DeskComment? {
     standing: counting.standing_at(db, key),
     answer: counting.answer_at(db, key),
   }
+}
+
+// Its counts are right, it's flagged exactly when it's disputed, and it's "confirmed by all"
+// exactly when that's so.
+spec fn is_true_summary(db: State, key: SummaryKey, shown: DeskSummary) -> Bool {
+  Tally { confirmed, disputed, unanswered, .. } = shown.tally
+  facts.is_tally_under(db, key, shown.tally)
+    and shown.advice.needs_work() == (disputed > 0)
+    and (shown.advice is :keep) == (confirmed > 0 and disputed + unanswered == 0)
 }

@@ -46,15 +46,9 @@ fn public_summaries(db: State, proposal_id: Text) -> List<PublicSummary> {
     every shown in result { is_true_summary(db, proposal_id, shown) }
   }
 
-  rows = db.summaries.all().under(proposal_id).to_list()
+  rows = counting.summaries_on(db, proposal_id)
   summaries = rows.map(((key, summary)) => public_summary(db, key, summary))
-  prove rows.all_distinct(row => row.0)
-  prove every row in rows { row.0.0 == proposal_id and db.summaries.row(row.0) == row.1 }
-  prove every id: Text {
-    if db.summaries.has((proposal_id, id)) { rows.map(row => row.0).has((proposal_id, id)) }
-  }
-
-  prove every i, shown in summaries { shown.wording.summary_id == rows[i].0.1 }
+  prove every i, row in rows { summaries[i].wording.summary_id == row.0.1 }
   summaries
 }
 
