@@ -6,6 +6,8 @@ import server/private_rows { Private }
 import ../share/standing { Standing }
 import ./access
 import ./counting { Answer }
+import ./facts
+import ./roles { Role }
 import ./state { Comment, CommentKey, State, Wording }
 
 pub type CommentText = state.CommentText
@@ -35,6 +37,17 @@ export query standings(user: User?, db: State) -> List<OwnStanding> by anyone {
 }
 
 export query mine(user: User, db: State, now: Now, proposal_id: Text) -> Participation {
+  // They're shown their own words, and the very wording that `ratings.give` accepts.
+  claim if succeeds {
+    result.comment?.text == facts.words(db, (proposal_id, user.id))
+  }
+
+  claim if succeeds and result.comment is some(shown) {
+    every wording: Wording {
+      (shown.summary == wording) == facts.is_wording_over(db, (proposal_id, user.id), wording)
+    }
+  }
+
   proposal = access.proposal(db, proposal_id)
   Participation {
     comment: own_comment(db, user, proposal_id),
@@ -57,6 +70,20 @@ fn own_comment(db: State, user: User, proposal_id: Str) -> OwnComment? {
 }
 
 export mutation send(user: User, edit db: State, now: Now, proposal_id: Text, text: CommentText) {
+  spec own = (proposal_id, user.id)
+
+  // No resident's first comment is turned away before the deadline.
+  claim succeeds
+    == (user.role == Role.resident.rank()
+      and not (old db).comments.has(own)
+      and (old db).proposals.row(proposal_id) is some(about)
+      and now < about.closes_at)
+  claim if succeeds {
+    facts.words(db, own) == text and facts.standing(db, own) is :unsummarized
+  }
+
+  claim facts.others_stand_as_before(old db, db, own)
+
   proposal = access.proposal(db, proposal_id)
   if access.sending_refusal(user, proposal, now) is some(reason) { fail calls.forbidden(reason) }
 
@@ -75,6 +102,8 @@ export mutation change(
   proposal_id: Text,
   typed: Edit<CommentText>,
 ) -> CommentText {
+  claim if succeeds { facts.words(db, (proposal_id, user.id)) == result }
+
   saved = access.comment_to_change(db, user, proposal_id, now)
   text = typed.over(saved.text)
   if text != saved.text {
@@ -91,6 +120,8 @@ export mutation withdraw(
   proposal_id: Text,
   seen: Seen<CommentText>,
 ) {
+  claim if succeeds { not db.comments.has((proposal_id, user.id)) }
+
   seen.check_unchanged(access.comment_to_change(db, user, proposal_id, now).text)
   remove(edit db, (proposal_id, user.id))
 }

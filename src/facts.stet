@@ -3,7 +3,7 @@
 import server/private_rows
 import ../share/standing { Standing }
 import ../share/tally { Tally }
-import ./state { CommentKey, State, SummaryKey }
+import ./state { CommentKey, State, SummaryKey, Wording }
 
 // Which of the four counts a comment is in.
 pub spec fn standing(db: State, key: CommentKey) -> Standing {
@@ -15,6 +15,18 @@ pub spec fn standing(db: State, key: CommentKey) -> Standing {
     and rating.wording.text == summary.text
   if not is_of_these_words { return :unanswered }
   if rating.verdict is :fair { :confirmed } else { :disputed }
+}
+
+pub spec fn others_stand_as_before(before: State, after: State, own: CommentKey) -> Bool {
+  every key: CommentKey { key == own or standing(after, key) == standing(before, key) }
+}
+
+// Whether this is the summary that holds the comment, as it reads now.
+pub spec fn is_wording_over(db: State, key: CommentKey, wording: Wording) -> Bool {
+  summary = db.summaries.row((key.0, wording.summary_id)) else return false
+  db.placements.row(key) == wording.summary_id
+    and wording.revision == summary.earlier.size
+    and wording.text == summary.text
 }
 
 // A comment's words, as they're saved.

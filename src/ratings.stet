@@ -1,9 +1,10 @@
 // How a resident says whether the summary over their comment is fair.
 import calls { Seen }
 import server/backend { User }
-import ../share/standing { Verdict }
+import ../share/standing { Standing, Verdict }
 import ./access
-import ./state { Rating, State, Wording }
+import ./facts
+import ./state { CommentKey, Rating, State, Wording }
 
 pub type Note = state.Note
 
@@ -16,6 +17,22 @@ export mutation give(
   verdict: Verdict,
   note: Note = "",
 ) {
+  spec own = (proposal_id, user.id)
+
+  // An answer is taken exactly when it's of the words that are now over the caller's comment, so
+  // no role or deadline can stop an objection.
+  claim succeeds == facts.is_wording_over(old db, own, seen.value)
+
+  // It's saved as it was given, and counts at once.
+  claim if succeeds {
+    db.ratings.row(own) is some(saved)
+      and saved.verdict == verdict
+      and saved.note == (if verdict is :fair or note.is_blank() { "" } else { note })
+      and facts.standing(db, own) == (if verdict is :fair { Standing.confirmed } else { :disputed })
+  }
+
+  claim facts.others_stand_as_before(old db, db, own)
+
   wording = access.wording_to_rate(db, user, proposal_id)
   seen.check_unchanged(
     wording,
@@ -28,5 +45,9 @@ export mutation give(
 }
 
 export mutation take_back(user: User, edit db: State, proposal_id: Text) {
+  spec own = (proposal_id, user.id)
+  claim succeeds and facts.standing(db, own) is :unanswered | :unsummarized
+  claim facts.others_stand_as_before(old db, db, own)
+
   db.ratings.remove((proposal_id, user.id))
 }

@@ -24,6 +24,15 @@ export mutation add(
   picks: Seen<List<Pick>>,
   text: SummaryText,
 ) -> Wording {
+  // The picked comments go under the new words, and no other moves.
+  claim if succeeds {
+    result.text == text and db.summaries.row((proposal_id, result.summary_id))?.text == text
+  }
+
+  claim if succeeds {
+    moves_just_the_picked(old db, db, proposal_id, picks.value, result.summary_id)
+  }
+
   access.proposal_for_clerk(db, user, proposal_id)
   keys = picked_keys(db, user, proposal_id, picks)
   (id, summary) = (tx.new_id(), Summary { text })
@@ -44,6 +53,10 @@ export mutation move_under(
   picks: Seen<List<Pick>>,
   target: Seen<Wording>,
 ) {
+  claim if succeeds {
+    moves_just_the_picked(old db, db, proposal_id, picks.value, target.value.summary_id)
+  }
+
   id = target.value.summary_id
   target.check_unchanged(access.summary_for_clerk(db, user, (proposal_id, id)).wording(id))
   keys = picked_keys(db, user, proposal_id, picks).filter(key => db.placements.get(key) != id)
@@ -114,6 +127,13 @@ fn picked_keys(
   proposal_id: Str,
   picks: Seen<List<Pick>>,
 ) -> List<CommentKey> {
+  claim if succeeds {
+    every key: CommentKey {
+      result.has(key)
+        == (key.0 == proposal_id and any picked in picks.value { picked.author_id == key.1 })
+    }
+  }
+
   if picks.value.is_empty() { fail calls.invalid("Choose at least one comment.") }
   keys: List<CommentKey> = picks.value.map(picked => (Text(proposal_id), picked.author_id))
   picks.check_unchanged(
@@ -130,11 +150,33 @@ pub fn pick(db: State, user: User, key: CommentKey) -> Pick? {
 }
 
 fn place(edit db: State, keys: [CommentKey], summary_id: Str) {
+  claim every key: CommentKey {
+    if keys.has(key) {
+      db.placements.row(key) == summary_id
+    } else {
+      db.placements.row(key) == (old db).placements.row(key)
+    }
+  }
+
   for key in keys {
     invariant every other: CommentKey {
       if (old db).placements.has(other) { db.placements.has(other) }
     }
 
     db.placements.put(key, summary_id)
+  }
+}
+
+spec fn moves_just_the_picked(
+  before: State,
+  after: State,
+  proposal_id: Text,
+  picks: [Pick],
+  summary_id: Text,
+) -> Bool {
+  every key: CommentKey {
+    is_picked = key.0 == proposal_id and any picked in picks { picked.author_id == key.1 }
+    after.placements.row(key)
+      == if is_picked { some(summary_id) } else { before.placements.row(key) }
   }
 }
