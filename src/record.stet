@@ -1,6 +1,9 @@
 // A proposal's public record: each summary with its counts, and the words of those it misheard.
 part record_claims
+part record_privacy
 
+import calls { CallError }
+import error
 import ../share/standing { Standing }
 import ../share/tally { Tally }
 import ./access

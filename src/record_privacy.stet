@@ -1,0 +1,92 @@
+// Proves that the record gives away nothing but its counts and its disputes. None of this runs.
+part of record
+
+type Outcome = replied(Record) | refused(CallError) | failed(error.Error)
+
+fn outcome_of(db: State, proposal_id: Text) -> Outcome {
+  record = get(db, proposal_id) catch failure {
+    match failure {
+      CallError(refusal) => return :refused(refusal)
+      error.Error(fault) => return :failed(fault)
+    }
+  }
+
+  :replied(record)
+}
+
+// Two sets of rows give the very same record, or the same refusal, however they differ in secret.
+pub proof fn record_keeps_secrets(a: State, b: State, proposal_id: Text) {
+  require a.is_valid(), b.is_valid(), differ_only_in_secret(a, b)
+
+  claim if outcome_of(a, proposal_id) returns first and outcome_of(b, proposal_id) returns second {
+    identical(first, second)
+  }
+
+  same_summaries(a, b, proposal_id)
+}
+
+// What this leaves free is secret: who confirmed and who didn't, every rating that doesn't count,
+// and the name and the words behind any comment that isn't disputed.
+pub spec fn differ_only_in_secret(a: State, b: State) -> Bool {
+  same_counts = every kind: Standing {
+    (every id: Text { facts.count_on(a, id, kind) == facts.count_on(b, id, kind) })
+      and every key: SummaryKey {
+        facts.count_under(a, key, kind) == facts.count_under(b, key, kind)
+      }
+  }
+
+  same_disputes = every key: CommentKey {
+    if facts.standing(a, key) is :disputed or facts.standing(b, key) is :disputed {
+      a.ratings.row(key) == b.ratings.row(key)
+        and a.names.row(key.1) == b.names.row(key.1)
+        and facts.words(a, key) == facts.words(b, key)
+    }
+  }
+
+  identical(a.proposals, b.proposals)
+    and identical(a.summaries, b.summaries)
+    and identical(a.placements, b.placements)
+    and same_counts
+    and same_disputes
+}
+
+// ## Proofs
+
+proof fn same_dispute(a: State, b: State, key: CommentKey) {
+  require differ_only_in_secret(a, b)
+  claim if dispute(a, key) returns x and dispute(b, key) returns y { identical(x, y) }
+}
+
+proof fn same_summary(a: State, b: State, key: SummaryKey, summary: Summary) {
+  require a.is_valid(), b.is_valid(), differ_only_in_secret(a, b), a.summaries.row(key) == summary
+  claim if public_summary(a, key, summary) returns x and public_summary(b, key, summary) returns y {
+    identical(x, y)
+  }
+
+  if public_summary(a, key, summary) returns _ and public_summary(b, key, summary) returns _ {
+    held = counting.comments_under(a, key)
+    prove identical(held, counting.comments_under(b, key))
+    prove every comment in held { identical(dispute(a, comment), dispute(b, comment)) } by {
+      same_dispute(a, b, comment)
+    }
+
+    prove identical(
+      held.filter_map(comment => dispute(a, comment)),
+      held.filter_map(comment => dispute(b, comment)),
+    )
+  }
+}
+
+proof fn same_summaries(a: State, b: State, proposal_id: Text) {
+  require a.is_valid(), b.is_valid(), differ_only_in_secret(a, b)
+  claim if public_summaries(a, proposal_id) returns x
+      and public_summaries(b, proposal_id) returns y {
+    identical(x, y)
+  }
+
+  if public_summaries(a, proposal_id) returns x and public_summaries(b, proposal_id) returns y {
+    rows = counting.summaries_on(a, proposal_id)
+    prove identical(rows, counting.summaries_on(b, proposal_id))
+    prove every i, row in rows { identical(x[i], y[i]) } by { same_summary(a, b, row.0, row.1) }
+  }
+}
