@@ -1,12 +1,15 @@
+import calls { Edit, Seen }
 import server/access_test { Customer }
-import server/scenarios { anonymous }
+import server/scenarios { Reply, TestClient, anonymous }
 import server/two_worlds
+import ../share/standing { Verdict }
 import ./account { joined, signed_in }
 import ./hearing { Hearing, open_hearing }
 import ./main { play }
 import ./people { invited }
 import ./proposals { post_proposal }
 import ./comments
+import ./ratings
 
 // This fails if a user can see or change what's another's, or use what's only for staff. It finds
 // each export by itself, and what's meant for everyone is listed here.
@@ -53,6 +56,95 @@ test "no other resident, board member or visitor can read an undisputed comment"
     hearing.rate(ann, sleep, :fair)
     hearing.rate(bo, sleep, :wrong)
   })
+}
+
+test "no other resident, board member or visitor can tell who confirmed" with scenarios {
+  set_time_limit(5m)
+  two_worlds.run(play, worlds => {
+    (hearing, (olga, _)) = (open_hearing(), invited("olga", :board_member))
+    (ann, bo, cy) = (hearing.commenter("ann"), hearing.commenter("bo"), hearing.commenter("cy"))
+    sleep = hearing.summarize(["ann", "bo", "cy"], "Sleep.")
+    hearing.rate(bo, sleep, :wrong)
+    confirming = Server.ratings.give(hearing.id, Seen.of(sleep), :fair, "")
+    _ = worlds.secretly_either(
+      owner: copy ann,
+      outsiders: [copy bo, olga, anonymous()],
+      () => ann.post_call(confirming),
+      () => cy.post_call(confirming),
+    )
+  })
+}
+
+// In the test above, both have commented. Here it's also secret which of them did.
+test "no outsider can tell whose comment is behind a confirmation" with scenarios {
+  set_time_limit(5m)
+  two_worlds.run(play, worlds => {
+    (hearing, (olga, _)) = (open_hearing(), invited("olga", :board_member))
+    (ann, cy, bo) = (joined("ann"), joined("cy"), hearing.commenter("bo"))
+    sleep = hearing.summarize(["bo"], "Sleep.")
+    hearing.rate(bo, sleep, :wrong)
+    _ = worlds.secretly_either(
+      owner: copy ann,
+      outsiders: [copy bo, olga, anonymous()],
+      () => comment_and_rate(hearing, ann, "ann", "My words", sleep, :fair, ""),
+      () => comment_and_rate(hearing, cy, "cy", "My words", sleep, :fair, ""),
+    )
+  })
+}
+
+type Ending = reworded | moved | taken_back | now_fair | comment_changed | withdrawn
+
+test "a dispute that has ended leaves no trace of its words, verdict or note" with scenarios {
+  set_time_limit(5m)
+  ending = each(Ending.all)
+  two_worlds.run(play, worlds => {
+    (hearing, (olga, _)) = (open_hearing(), invited("olga", :board_member))
+    (ann, bo) = (joined("ann"), hearing.commenter("bo"))
+    (sleep, buses) = (hearing.summarize(["bo"], "Sleep."), hearing.summarize(["bo"], "Buses."))
+    hearing.rate(bo, buses, :wrong)
+    _ = worlds.secretly_either(
+      owner: copy ann,
+      outsiders: [copy bo, olga, anonymous()],
+      () => comment_and_rate(hearing, ann, "ann", "I am for it", sleep, :wrong, "Sports."),
+      () => comment_and_rate(
+        hearing,
+        ann,
+        "ann",
+        "I am against it",
+        sleep,
+        :partly_fair,
+        "My job.",
+      ),
+    )
+
+    words = hearing.desk().comments[1].text
+    match ending {
+      :reworded => _ = hearing.reword(sleep, "Rest.")
+      :moved => hearing.move(["ann"], buses)
+      :taken_back => ann.send(Server.ratings.take_back(hearing.id))
+      :now_fair => hearing.rate(ann, sleep, :fair)
+      :comment_changed =>
+        _ = ann.send(Server.comments.change(hearing.id, Edit.of(words, "{words}!")))
+      :withdrawn => {
+        ann.send(Server.comments.withdraw(hearing.id, Seen.of(words)))
+        ann.send(Server.comments.send(hearing.id, "{words}!"))
+      }
+    }
+  })
+}
+
+fn comment_and_rate(
+  hearing: Hearing,
+  resident: TestClient,
+  name: Str,
+  words: Str,
+  wording: Wording,
+  verdict: Verdict,
+  note: Str,
+) -> Reply {
+  resident.send(Server.comments.send(hearing.id, words))
+  hearing.move([name], wording)
+  resident.post_call(Server.ratings.give(hearing.id, Seen.of(wording), verdict, note))
 }
 
 // This is called for each of two users, on one server.
