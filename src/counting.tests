@@ -1,4 +1,4 @@
-// These play a whole hearing against the real server, and then check the public record.
+// The counts through races, lost replies and crashes. model.tests has them through ordinary steps.
 import calls { Edit, Seen }
 import tasks
 import test_tabs { css }
@@ -8,95 +8,11 @@ import ./hearing { Hearing, busy_hearing, open_hearing }
 import ./main { play }
 import ./record { Record }
 import ./ratings
-import ./comments
 import ./summaries
 
 with scenarios
 
 fn public_record(hearing: Hearing) -> Record { anonymous().send(Server.record.get(hearing.id)) }
-
-// ## Against a plain model
-
-type Who = ann | bo
-type Step = fair | partly_fair | wrong | take_back | split_off | reword | change | start_again
-
-// The model keeps a resident's count directly, and each step overwrites it as the brief says.
-data Modeled { client: TestClient, text: Text, wording: Wording?, count: Standing }
-
-fn take_step(hearing: Hearing, edit model: List<Modeled>, who: Who, step: Step) {
-  if step is :reword { return reword_over(hearing, edit model, who) }
-  edit me = model[Int(who)]
-  match step {
-    :fair => rate(hearing, edit me, :fair, :confirmed)
-    :partly_fair => rate(hearing, edit me, :partly_fair, :disputed)
-    :wrong => rate(hearing, edit me, :wrong, :disputed)
-    :take_back => {
-      me.client.send(Server.ratings.take_back(hearing.id))
-      if me.wording is not none { me.count = :unanswered }
-    }
-    :split_off => {
-      me.wording = hearing.summarize([who.name], "Sleep.")
-      me.count = :unanswered
-    }
-    else => write_anew(hearing, edit me, withdraws: step is :start_again)
-  }
-}
-
-fn rate(hearing: Hearing, edit me: Modeled, verdict: Verdict, count: Standing) {
-  hearing.rate(me.client, me.wording else return, verdict)
-  me.count = count
-}
-
-fn reword_over(hearing: Hearing, edit model: List<Modeled>, who: Who) {
-  was = copy (model[Int(who)].wording else return)
-  reworded = hearing.reword(was, if was.text == "Sleep." { "Rest." } else { "Sleep." })
-  for edit other in model {
-    if other.wording != was { continue }
-    other.wording = reworded
-    other.count = :unanswered
-  }
-}
-
-fn write_anew(hearing: Hearing, edit me: Modeled, withdraws: Bool) {
-  text: Text = "{me.text}!"
-  if withdraws {
-    me.client.send(Server.comments.withdraw(hearing.id, Seen.of(me.text)))
-    me.client.send(Server.comments.send(hearing.id, text))
-  } else {
-    _ = me.client.send(Server.comments.change(hearing.id, Edit.of(me.text, text)))
-  }
-
-  me = Modeled { ..me, text, wording: none, count: :unsummarized }
-}
-
-test "the record matches a plain model after every step" (steps: List<(Who, Step)>) {
-  set_time_limit(5m)
-  play(() => {
-    hearing = open_hearing()
-    clients = Who.all.map(who => hearing.commenter(who.name))
-    wording = hearing.summarize(["ann", "bo"], "Sleep.")
-    var model = Who.all.map(who => Modeled {
-      client: clients[Int(who)],
-      text: "{who.name}'s words",
-      wording,
-      count: :unanswered,
-    })
-
-    for (who, step) in steps {
-      take_step(hearing, edit model, who, step)
-      shown = public_record(hearing)
-      for kind in Standing.all {
-        expect shown.tally.count(kind) == model.count(it => it.count == kind)
-      }
-
-      quoted = shown.summaries.flat_map(summary => summary.disputes.map(it => it.text))
-      expect quoted.sorted() == model.filter(it => it.count is :disputed).map(it => it.text)
-      expect shown.summaries.sum(it => it.tally.total()) + shown.tally.unsummarized == 2
-    }
-  })
-}
-
-// ## When things go wrong
 
 test "ratings that race a rewording never count for the new words" {
   play(() => {

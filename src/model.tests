@@ -1,0 +1,310 @@
+// Plays a hearing against the real server and a plain model, and compares them after every step.
+// The server works out each count from revisions. The model has none, and just does to each answer
+// what SPEC.md and NOTES.md say.
+import calls { Edit, Seen }
+import server/scenarios { TestClient, anonymous, kill, start }
+import ../share/advice { Advice }
+import ../share/standing { Standing, Verdict }
+import ../share/tally { Tally }
+import ./counting { Answer }
+import ./hearing { Hearing, open_hearing }
+import ./main { play }
+import ./proposals { post_proposal }
+import ./record { Dispute }
+import ./state { Wording }
+import ./comments
+import ./ratings
+import ./summaries
+
+with scenarios
+
+type Who = ann | bo | cy | di
+
+// Counts from the oldest summary that's left, and wraps around.
+type Which = first | second | third
+
+type Step =
+  | rate(Who, Verdict)
+  | take_back(Who)
+  | change(Who)
+  | withdraw(Who)
+  | split_off(Who, Who)
+  | move(Who, Which)
+  | move_back(Who)
+  | reword(Which)
+  | respace(Which)
+  | delete(Which)
+  | restart
+
+// `set_aside` is the answer that they left behind in a move, under the id of its summary.
+data Resident {
+  name: Text,
+  client: TestClient,
+  words: Text?,
+  summary_id: Text? = none,
+  came_from: Text? = none,
+  answer: Answer? = none,
+  set_aside: (Text, Answer)? = none,
+}
+
+// Each earlier wording has its text, and how many had confirmed and disputed it.
+data Summary { wording: Wording, text: Text, earlier: List<(Text, Size, Size)> = [] }
+
+data Model { hearing: Hearing, residents: List<Resident>, summaries: List<Summary>, steps: Int }
+
+// ## The steps
+
+fn Model.take_step(edit self, step: Step) {
+  @steps += 1
+  match step {
+    :rate(who, verdict) => @rate(who, verdict)
+    :take_back(who) => {
+      edit me = @residents[Int(who)]
+      me.client.send(Server.ratings.take_back(@hearing.id))
+      me = Resident { ..me, answer: none, set_aside: none }
+    }
+    :change(who) => @write(who, "{who.name}'s words at step {@steps}")
+    :withdraw(who) => @write(who, none)
+    :split_off(one, other) => @split_off([one, other])
+    :move(who, which) => @move(who, @position(which) else return)
+    :move_back(who) => @move(who, @find(@residents[Int(who)].came_from) else return)
+    :reword(which) => @reword(@position(which) else return)
+    :respace(which) => {
+      summary = @summaries[@position(which) else return]
+      expect @hearing.reword(summary.wording, " {summary.text} ") == summary.wording
+    }
+    :delete(which) => @delete(@position(which) else return)
+    :restart => {
+      kill()
+      start([])
+    }
+  }
+}
+
+fn Model.position(self, which: Which) -> Int? {
+  if @summaries.is_empty() { none } else { Int(which) % @summaries.size }
+}
+
+fn Model.find(self, id: Text?) -> Int? { @summaries.find_where(it => it.wording.summary_id == id) }
+
+fn Model.under(self, summary: Summary) -> List<Resident> {
+  @residents.filter(it => it.summary_id == summary.wording.summary_id)
+}
+
+fn Model.rate(edit self, who: Who, verdict: Verdict) {
+  at = @find(@residents[Int(who)].summary_id)
+  edit me = @residents[Int(who)]
+  note: Text = "{who.name}'s note at step {@steps}"
+  for i, summary in @summaries {
+    if i == at {
+      @hearing.rate(me.client, summary.wording, verdict, note: note)
+      me.answer = Answer { verdict, note: if verdict is :fair { "" } else { note } }
+      me.set_aside = none
+    } else {
+      expect @hearing.rate(me.client, summary.wording, verdict) fails _
+    }
+  }
+}
+
+// Sends, changes or withdraws their comment.
+fn Model.write(edit self, who: Who, words: Text?) {
+  edit me = @residents[Int(who)]
+  match (me.words, words) {
+    (none, none) => {}
+    (none, some(new)) => me.client.send(Server.comments.send(@hearing.id, new))
+    (some(was), none) => me.client.send(Server.comments.withdraw(@hearing.id, Seen.of(was)))
+    (some(was), some(new)) =>
+      _ = me.client.send(Server.comments.change(@hearing.id, Edit.of(was, new)))
+  }
+
+  me = Resident { name: me.name, client: me.client, words }
+}
+
+// Every summary starts out reading the same, so that only which one it is can tell them apart.
+fn Model.split_off(edit self, picked: [Who]) {
+  commenters = picked.filter(who => @residents[Int(who)].words is not none)
+  if commenters.is_empty() { return }
+  wording = @hearing.summarize(commenters.map(who => who.name), "Sleep.")
+  for who in commenters { @residents[Int(who)].go_under(wording.summary_id) }
+  @summaries.push(Summary { wording, text: "Sleep." })
+}
+
+fn Model.move(edit self, who: Who, at: Int) {
+  if @residents[Int(who)].words is none { return }
+  @hearing.move([who.name], @summaries[at].wording)
+  @residents[Int(who)].go_under(@summaries[at].wording.summary_id)
+}
+
+fn Resident.go_under(edit self, id: Text) {
+  if @summary_id == id { return }
+  if (@summary_id, @answer.take()) is (some(left), some(answer)) { @set_aside = (left, answer) }
+  if @set_aside is some((left, answer)) and left == id { @answer = answer }
+  @came_from = @summary_id
+  @summary_id = id
+}
+
+// Every second rewording brings back an earlier text.
+fn Model.reword(edit self, at: Int) {
+  tally = tally_of(@under(@summaries[at]))
+  edit summary = @summaries[at]
+  summary.earlier.push((summary.text, tally.confirmed, tally.disputed))
+  summary.text = if summary.text == "Sleep." { "Rest." } else { "Sleep." }
+  summary.wording = @hearing.reword(summary.wording, summary.text)
+  for edit resident in @residents {
+    if resident.summary_id == summary.wording.summary_id { resident.answer = none }
+    if resident.set_aside?.0 == summary.wording.summary_id { resident.set_aside = none }
+  }
+}
+
+fn Model.delete(edit self, at: Int) {
+  deleting = Server.summaries.delete(@hearing.id, Seen.of(@summaries[at].wording))
+  if @under(@summaries[at]).is_empty() {
+    @hearing.clerk.send(deleting)
+    @summaries.remove(at)
+  } else {
+    expect @hearing.clerk.send(deleting) fails e
+      and e.message == "Move its comments under another summary first."
+  }
+}
+
+// ## What everyone should then see
+
+fn Resident.standing(self) -> Standing? {
+  if @words is none { return none }
+  if @summary_id is none { return :unsummarized }
+  answer = @answer else return :unanswered
+  if answer.verdict is :fair { :confirmed } else { :disputed }
+}
+
+fn tally_of(residents: [Resident]) -> Tally {
+  Tally {
+    confirmed: residents.count(it => it.standing() == :confirmed),
+    disputed: residents.count(it => it.standing() == :disputed),
+    unanswered: residents.count(it => it.standing() == :unanswered),
+    unsummarized: residents.count(it => it.standing() == :unsummarized),
+  }
+}
+
+fn Resident.quote(self) -> Dispute? {
+  if @standing() != :disputed { return none }
+  Dispute { author: @name, text: try @words, answer: try @answer }
+}
+
+fn advice_for(residents: [Resident]) -> Advice {
+  tally = tally_of(residents)
+  if residents.is_empty() { return :remove }
+  if tally.confirmed > 0 and residents.any(it => it.answer?.verdict == :wrong) { return :split }
+  if tally.disputed > 0 { return :rewrite }
+  if tally.unanswered > 0 { :wait } else { :keep }
+}
+
+fn Model.check_record(self) {
+  record = anonymous().send(Server.record.get(@hearing.id))
+  expect record.tally == tally_of(@residents)
+  expect anonymous().send(Server.proposals.one(@hearing.id)).tally == record.tally
+
+  // The most confirmed come first, and ties stay in the order that they were written.
+  var in_order = List<Summary>()
+  for confirmed in reverse 0..=@residents.size {
+    in_order += @summaries.filter(it => tally_of(@under(it)).confirmed == confirmed)
+  }
+
+  expect record.summaries.map(it => it.wording) == in_order.map(it => it.wording)
+  for i, shown in record.summaries {
+    (summary, held) = (in_order[i], @under(in_order[i]))
+    expect shown.wording.text == summary.text
+    expect shown.tally == tally_of(held)
+    expect shown.disputes.sorted_by(it => it.author) == held.filter_map(it => it.quote())
+    expect shown.earlier.map(it => (it.text, it.confirmed, it.disputed)) == summary.earlier
+  }
+}
+
+fn Model.check_desk(self) {
+  desk = @hearing.desk()
+  expect desk.tally == tally_of(@residents)
+  expect desk.summaries.map(it => (it.wording, it.tally, it.advice))
+    == @summaries.map(it => (it.wording, tally_of(@under(it)), advice_for(@under(it))))
+
+  commenters = @residents.filter(it => it.words is not none)
+  expect desk.comments.size == commenters.size
+  for i, shown in desk.comments.sorted_by(it => it.author) {
+    me = commenters[i]
+    expect shown.author == me.name and shown.text == me.words
+    expect shown.pick.summary_id == me.summary_id
+    expect shown.standing == me.standing() and shown.answer == me.answer
+  }
+}
+
+fn Model.check_own_pages(self) {
+  for me in @residents {
+    own = me.client.send(Server.comments.mine(@hearing.id)).comment
+    expect own?.text == me.words and own?.summary?.summary_id == me.summary_id
+    expect own?.answer == me.answer
+  }
+}
+
+// Ann and Bo start under one summary, and Cy under another. Di's comment isn't summarized. Ann also
+// disputes a summary of another proposal, which no step may disturb.
+fn play_against_model(steps: [Step]) {
+  play(() => {
+    hearing = open_hearing()
+    residents = Who.all.map(who => Resident {
+      name: who.name,
+      client: hearing.commenter(who.name),
+      words: "{who.name}'s words",
+    })
+
+    other = Hearing { ..hearing, id: post_proposal(hearing.clerk, "Close the pool") }
+    residents[0].client.send(Server.comments.send(other.id, "Keep it open"))
+    other.rate(residents[0].client, other.summarize(["ann"], "Sleep."), :wrong)
+    other_record = anonymous().send(Server.record.get(other.id))
+
+    var model = Model { hearing, residents, summaries: [], steps: 0 }
+    opening: List<Step> = [
+      :split_off(:ann, :bo), :split_off(:cy, :cy), :rate(:bo, :wrong), :rate(:cy, :fair),
+    ]
+    for step in opening { model.take_step(step) }
+    for step in steps {
+      model.take_step(step)
+      model.check_record()
+      model.check_desk()
+      model.check_own_pages()
+    }
+
+    expect anonymous().send(Server.record.get(other.id)) == other_record
+  })
+}
+
+test "the record, the desk and each resident's page match a plain model" (steps: List<Step>) {
+  set_time_limit(5m)
+  play_against_model(steps)
+}
+
+// Generated steps seldom line up like this, so these are played every time.
+test "they match it as a comment goes away and comes back" {
+  verdict = each(Verdict.fair, :wrong)
+  meanwhile: List<Step> = each(
+    [],
+    [:restart],
+    [:respace(:first)],
+    [:reword(:first)],
+    [:reword(:first), :reword(:first)],
+    [:reword(:second)],
+    [:take_back(:ann)],
+    [:rate(:ann, :partly_fair)],
+    [:split_off(:ann, :di)],
+    [:withdraw(:ann), :change(:ann)],
+    [:move(:bo, :second), :delete(:first)],
+  )
+
+  leaving: List<Step> = [:rate(:ann, verdict), :move(:ann, :second)]
+  play_against_model(leaving + meanwhile + [:move(:ann, :first)])
+}
+
+test "they match it as summaries overtake each other, tie and are deleted" {
+  play_against_model([
+    :rate(:ann, :fair), :rate(:bo, :fair), :split_off(:di, :bo), :rate(:di, :fair),
+    :rate(:bo, :fair), :rate(:bo, :wrong), :rate(:di, :partly_fair), :reword(:third),
+    :delete(:second), :change(:cy), :delete(:second), :withdraw(:ann), :delete(:first),
+  ])
+}
