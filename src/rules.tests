@@ -2,27 +2,33 @@
 // rule were weakened or removed.
 import server/private_rows { Private }
 import ../share/standing { Verdict }
-import ./state { Comment, PastWording, Proposal, Rating, Summary }
+import ./state { Comment, PastWording, Proposal, Rating, Summary, Wording }
 
 const start = Moment.epoch()
 const anns: state.CommentKey = ("late", "ann")
 const deadline = start + 24h
 
-// Ann's comment is under the summary "sleep", which she calls wrong. Nothing is under "buses".
+// Ann's comment is under the summary "sleep", which she calls wrong. Nothing is under "buses". The
+// other proposal has no comments, and one summary that has been reworded.
 fn sample_state() -> State {
   var db = State {}
-  db.proposals.insert("late", Proposal {
-    title: "Start later",
-    description: "At 9.",
-    closes_at: deadline,
-  })
+  for id in ["late", "pool"] {
+    db.proposals.insert(id, Proposal { title: id, description: "Soon.", closes_at: deadline })
+  }
 
   put_comment(edit db, "ann", "Yes, please.")
   for id in ["sleep", "buses"] { db.summaries.insert(("late", id), Summary { text: id }) }
   db.placements.insert(anns, "sleep")
   db.ratings.insert(anns, rating_of("sleep", :wrong))
+  db.summaries.insert(("pool", "swimming"), reworded("swim"))
   db
 }
+
+fn past(text: Str) -> PastWording {
+  PastWording { text, replaced_at: start, confirmed: 0, disputed: 1 }
+}
+
+fn reworded(was: Str) -> Summary { Summary { text: "Rest.", earlier: [past(was)] } }
 
 fn rating_of(summary_id: Str, verdict: Verdict) -> Rating {
   Rating { wording: Summary { text: summary_id }.wording(summary_id), verdict, note: "" }
@@ -40,55 +46,66 @@ fn withdraw_anns(edit db: State) {
   db.ratings.remove(anns)
 }
 
-// Returns whether the rules let this user make this edit to the sample. A user who is named after a
+// Returns the first rule that this user would break by this edit to the sample. A test names the
+// rule, since another one may refuse the same edit and hide a hole. A user who is named after a
 // role has it, and any other is a resident.
-fn is_allowed(user_id: Str, now: Moment = start, make_edit: fn(edit State)) -> Bool {
+fn broken_by(user_id: Str, now: Moment = start, make_edit: fn(edit State)) -> Text? {
   (before, role) = (sample_state(), Role.from_name(user_id) else :resident)
   var after = copy before, tx = saved_state.fake_tx(user_id, now, role.rank())
   make_edit(edit after)
   saved_state.run_rules(before, after, edit tx)
-  tx.broken_rule is none
+  tx.broken_rule.map(broken => "{broken.text()}")
 }
 
 test "only an admin can set someone else's name" {
-  expect is_allowed(each("ann", "admin"), db => db.names.put("ann", "Ann"))
-  expect not is_allowed(each("bo", "clerk"), db => db.names.put("ann", "Ann"))
+  expect broken_by(each("ann", "admin"), db => db.names.put("ann", "Ann")) is none
+  expect broken_by(each("bo", "clerk"), db => db.names.put("ann", "Ann"))
+    == "only an admin can set someone else's name"
 }
 
 test "only a clerk can change a proposal" {
+  rule = "only a clerk can change a proposal"
   changed = Proposal { title: "Start earlier", description: "At 7.", closes_at: deadline }
-  id = each("late", "new")
-  expect is_allowed(each("clerk", "admin"), db => db.proposals.put(id, changed))
-  expect not is_allowed(each("ann", "board_member"), db => db.proposals.put(id, changed))
+  (clerk, other, id) = (each("clerk", "admin"), each("ann", "board_member"), each("late", "new"))
+  expect broken_by(clerk, db => db.proposals.put(id, changed)) is none
+  expect broken_by(other, db => db.proposals.put(id, changed)) == rule
+  expect broken_by(clerk, db => db.proposals.remove("pool")) is none
+  expect broken_by(other, db => db.proposals.remove("pool")) == rule
 }
 
 test "a proposal that has comments stays" {
-  expect not is_allowed("clerk", db => db.proposals.remove("late"))
+  expect broken_by("clerk", db => db.proposals.remove("late"))
+    == "a proposal that has comments stays"
 }
 
 test "only its author can change a comment" {
-  expect is_allowed("ann", db => put_comment(edit db, "ann", "No."))
-  expect is_allowed("ann", db => withdraw_anns(edit db))
+  rule = "only its author can change a comment"
+  expect broken_by("ann", db => put_comment(edit db, "ann", "No.")) is none
+  expect broken_by("ann", db => withdraw_anns(edit db)) is none
   other = each("bo", "clerk", "admin")
-  expect not is_allowed(other, db => put_comment(edit db, each("ann", "zed"), "No."))
-  expect not is_allowed(other, db => withdraw_anns(edit db))
+  expect broken_by(other, db => put_comment(edit db, each("ann", "zed"), "No.")) == rule
+  expect broken_by(other, db => withdraw_anns(edit db)) == rule
+
+  owned_by_other = Private(other, Comment { text: "No.", written_at: start })
+  expect broken_by("zed", db => db.comments.put(("late", "zed"), owned_by_other)) == rule
 }
 
 test "only a resident can send a comment" {
-  expect is_allowed("zed", db => put_comment(edit db, "zed", "No."))
+  expect broken_by("zed", db => put_comment(edit db, "zed", "No.")) is none
   official = each("board_member", "clerk", "admin")
-  expect not is_allowed(official, db => put_comment(edit db, official, "No."))
+  expect broken_by(official, db => put_comment(edit db, official, "No."))
+    == "only a resident can send a comment"
 }
 
 test "comments are fixed at the deadline" {
-  author = each("ann", "zed")
-  expect is_allowed(author, deadline - 1ms, db => put_comment(edit db, author, "No."))
-  expect not is_allowed(author, deadline, db => put_comment(edit db, author, "No."))
-  expect not is_allowed("ann", deadline, db => withdraw_anns(edit db))
+  (rule, author) = ("comments are fixed at the deadline", each("ann", "zed"))
+  expect broken_by(author, deadline - 1ms, db => put_comment(edit db, author, "No.")) is none
+  expect broken_by(author, deadline, db => put_comment(edit db, author, "No.")) == rule
+  expect broken_by("ann", deadline, db => withdraw_anns(edit db)) == rule
 }
 
 test "a changed comment starts over" {
-  expect not is_allowed("ann", db => {
+  broken = broken_by("ann", db => {
     put_comment(edit db, "ann", "No.")
     if each(true, false) {
       db.placements.put(anns, "sleep")
@@ -96,50 +113,68 @@ test "a changed comment starts over" {
       db.ratings.put(anns, rating_of("sleep", :wrong))
     }
   })
+
+  expect broken == "a changed comment starts over"
 }
 
 test "only a clerk can summarize" {
-  user = each("clerk", "ann", "board_member")
-  expect is_allowed(user, db => db.summaries.put(("late", "new"), Summary { text: "New." }))
-    == (user == "clerk")
-  expect is_allowed(user, db => db.summaries.remove(("late", "buses"))) == (user == "clerk")
-  expect is_allowed(user, db => db.placements.put(anns, "buses")) == (user == "clerk")
+  user = each("clerk", "admin", "ann", "board_member")
+  expected: Text? = if user is "clerk" | "admin" { none } else { "only a clerk can summarize" }
+  expect broken_by(user, db => db.summaries.put(("late", "new"), Summary { text: "New." }))
+    == expected
+  expect broken_by(user, db => db.summaries.put(("late", "sleep"), reworded("sleep"))) == expected
+  expect broken_by(user, db => db.summaries.remove(("late", "buses"))) == expected
+  expect broken_by(user, db => db.placements.put(anns, "buses")) == expected
 }
 
 test "a clerk can't unsummarize a comment" {
-  expect not is_allowed("clerk", db => db.placements.remove(anns))
+  expect broken_by(each("clerk", "admin", "bo"), db => db.placements.remove(anns))
+    == "a clerk can't unsummarize a comment"
 }
 
 test "a placement has a comment and a summary" {
-  expect not is_allowed("clerk", db => db.placements.put(anns, "missing"))
-  expect not is_allowed("clerk", db => db.placements.put(("late", "zed"), "sleep"))
-  expect not is_allowed("clerk", db => db.summaries.remove(("late", "sleep")))
+  rule = "a placement has a comment and a summary"
+  expect broken_by("clerk", db => db.placements.put(anns, "missing")) == rule
+  expect broken_by("clerk", db => db.placements.put(anns, "swimming")) == rule
+  expect broken_by("clerk", db => db.placements.put(("late", "zed"), "sleep")) == rule
+  expect broken_by("clerk", db => db.summaries.remove(("late", "sleep"))) == rule
 }
 
 test "only its author can change a rating" {
   user = each("ann", "bo", "clerk", "admin")
-  expect is_allowed(user, db => db.ratings.put(anns, rating_of("sleep", :fair))) == (user == "ann")
-  expect is_allowed(user, db => db.ratings.remove(anns)) == (user == "ann")
+  expected: Text? = if user == "ann" { none } else { "only its author can change a rating" }
+  expect broken_by(user, db => db.ratings.put(anns, rating_of("sleep", :fair))) == expected
+  expect broken_by(user, db => db.ratings.remove(anns)) == expected
 }
 
 test "a rating is of the summary over one's own comment" {
-  expect not is_allowed("ann", db => db.ratings.put(anns, rating_of("buses", :fair)))
-  expect not is_allowed("zed", db => db.ratings.put(("late", "zed"), rating_of("sleep", :fair)))
+  rule = "a rating is of the summary over one's own comment"
+  expect broken_by("ann", db => db.ratings.put(anns, rating_of("buses", :fair))) == rule
+  expect broken_by("zed", db => db.ratings.put(("late", "zed"), rating_of("sleep", :fair))) == rule
 
-  var misquoted = rating_of("sleep", :fair)
-  misquoted.wording.text = "Other words."
-  expect not is_allowed("ann", db => db.ratings.put(anns, misquoted))
+  right = rating_of("sleep", :fair)
+  wording = each(
+    Wording { ..right.wording, text: "Other words." },
+    Wording { ..right.wording, summary_id: "buses" },
+    Wording { ..right.wording, revision: -1 },
+    Wording { ..right.wording, revision: 1 },
+  )
+  expect broken_by("ann", db => db.ratings.put(anns, Rating { ..right, wording })) == rule
 }
 
 test "a summary keeps its earlier wordings" {
-  text = each("sleep", "something else")
-  past = PastWording { text, replaced_at: start, confirmed: 0, disputed: 1 }
-  reworded = Summary { text: "Rest.", earlier: [past] }
-  expect is_allowed("clerk", db => db.summaries.put(("late", "sleep"), reworded))
-    == (text == "sleep")
-  expect not is_allowed("clerk", db => db.summaries.put(("late", "sleep"), Summary {
-    text: "Rest.",
-  }))
+  rule = "a summary keeps its earlier wordings"
+  sleep: state.SummaryKey = ("late", "sleep")
+  swimming: state.SummaryKey = ("pool", "swimming")
+  expect broken_by("clerk", db => db.summaries.put(sleep, reworded("sleep"))) is none
+  expect broken_by("clerk", db => db.summaries.put(sleep, reworded("something else"))) == rule
+  expect broken_by("clerk", db => db.summaries.put(sleep, Summary { text: "Rest." })) == rule
+
+  // A second rewording can't touch what the first one kept, or how many disputed it.
+  var again = Summary { text: "Laps.", earlier: [past("swim"), past("Rest.")] }
+  expect broken_by("clerk", db => db.summaries.put(swimming, again)) is none
+  if each(true, false) { again.earlier[0].text = "sink" } else { again.earlier[0].disputed = 0 }
+  expect broken_by("clerk", db => db.summaries.put(swimming, again)) == rule
 }
 
 // Another rule stops a mutation from saving one, so this asks the check that a start would make.
