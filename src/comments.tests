@@ -104,3 +104,14 @@ test "a resident who joins the board can still answer for their comment" with te
     expect hearing.standings() == [:disputed]
   })
 }
+
+test "an old screen can't withdraw or overwrite words that its author has changed since" {
+  play(() => {
+    hearing = open_hearing()
+    ann = hearing.commenter("ann")
+    _ = ann.send(Server.comments.change(hearing.id, Edit.of("ann's words", "New words")))
+    expect ann.send(Server.comments.withdraw(hearing.id, Seen.of("ann's words"))) fails _
+    expect ann.send(Server.comments.change(hearing.id, Edit.of("ann's words", "Others"))) fails _
+    expect ann.send(Server.comments.mine(hearing.id)).comment?.text == "New words"
+  })
+}

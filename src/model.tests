@@ -240,6 +240,8 @@ fn Model.check_own_pages(self) {
     own = me.client.send(Server.comments.mine(@hearing.id)).comment
     expect own?.text == me.words and own?.summary?.summary_id == me.summary_id
     expect own?.answer == me.answer
+    standings = me.client.send(Server.comments.standings())
+    expect standings.first_where(it => it.proposal_id == @hearing.id)?.standing == me.standing()
   }
 }
 

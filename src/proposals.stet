@@ -4,7 +4,8 @@ import server/backend { Now, Tx, User }
 import ../share/tally { Tally }
 import ./access
 import ./counting
-import ./state { Description, Proposal, State, Title }
+import ./facts
+import ./state { Description, Proposal, State, SummaryKey, Title }
 
 pub data Details { title: Title, description: Description, closes_at: Moment }
 
@@ -25,6 +26,8 @@ fn Details.new(proposal: Proposal) -> Details {
 }
 
 fn shown(db: State, id: Str, proposal: Proposal, now: Moment) -> ShownProposal {
+  claim facts.is_tally_on(db, id, result.tally)
+
   ShownProposal {
     id,
     details: Details(proposal),
@@ -70,6 +73,13 @@ export mutation update(
 }
 
 export mutation delete(user: User, edit db: State, id: Text, seen: Seen<Details>) {
+  // Its summaries go with it, and no other proposal's do.
+  claim if succeeds {
+    every key: SummaryKey {
+      db.summaries.has(key) == (key.0 != id and (old db).summaries.has(key))
+    }
+  }
+
   seen.check_unchanged(Details(access.proposal_for_clerk(db, user, id)))
   if db.comments.count_under(id) > 0 {
     fail calls.invalid("Residents have commented on this proposal, so it can't be deleted.")

@@ -96,3 +96,14 @@ test "a deadline can be extended, but not moved into the past" with scenarios {
     expect reopened.is_open and reopened.edited_at is none
   })
 }
+
+test "a proposal whose title alone is edited says so too" with scenarios {
+  play(() => {
+    (clerk, _) = invited("clerk", :clerk)
+    id = post_proposal(clerk)
+    _ = clerk.send(
+      Server.proposals.update(id, Edit.of(sample_details(), sample_details("Earlier")))
+    )
+    expect anonymous().send(Server.proposals.one(id)).edited_at is not none
+  })
+}

@@ -1,6 +1,9 @@
 import server/scenarios { Checkpoint, checkpoint, kill, last_as_reply, start, wait }
+import ./account { signed_in }
 import ./hearing { open_hearing }
 import ./main { play }
+import ./people { invited }
+import ./comments
 
 with scenarios
 
@@ -40,6 +43,22 @@ test "a rewording or a move asks again those whose ratings it clears" {
     }
 
     wait(30m)
+    expect mail_counts(since, ["ann", "bo"]) == [1, 0]
+  })
+}
+
+test "the email comes after about ten minutes, and never to a disabled account" {
+  play(() => {
+    (hearing, (bo, bo_id)) = (open_hearing(), invited("bo"))
+    _ = hearing.commenter("ann")
+    bo.send(Server.comments.send(hearing.id, "Let them sleep."))
+    signed_in("admin").send(Server.people.set_disabled(bo_id, true))
+    wait(1m)
+    since = checkpoint()
+    _ = hearing.summarize(["ann", "bo"], "Sleep.")
+    wait(9m)
+    expect mail_counts(since, ["ann", "bo"]) == [0, 0]
+    wait(2m)
     expect mail_counts(since, ["ann", "bo"]) == [1, 0]
   })
 }

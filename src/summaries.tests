@@ -156,3 +156,16 @@ test "an answer that a rewording overtakes isn't counted for the new words" with
     expect hearing.standings() == [:unanswered]
   })
 }
+
+test "a clerk can't put a comment under words that have changed since they read them" {
+  play(() => {
+    hearing = open_hearing()
+    for name in ["ann", "bo"] { _ = hearing.commenter(name) }
+    first = hearing.summarize(["ann"], "Start later.")
+    second = hearing.reword(first, "Start earlier.")
+    expect hearing.move(["bo"], first) fails _
+    expect hearing.standings() == [:unanswered, :unsummarized]
+    hearing.move(["bo"], second)
+    expect hearing.standings() == [:unanswered, :unanswered]
+  })
+}
