@@ -7,6 +7,7 @@
 - **Who is a resident?** Anyone who confirms an email address. Nothing checks where they live, or that they have just one account.
 - **Does rating ever close?** No. Comments have a deadline, but a resident can always answer the latest wording, so a clerk never has the last word.
 - **Should a dispute outlast a rewording?** The brief says that it doesn't, so a rewording or a move just before a meeting takes objectors' words off the record until they answer again. They count as unanswered meanwhile, and are emailed. A rewording shows in the summary's public history, but a move doesn't, and deleting an emptied summary deletes its history.
+- **Should moving a comment back republish its dispute?** It does, if its author hasn't answered in between. Meanwhile their page asks about the new summary, and has no button to take the old answer back.
 
 ## Rules that always hold
 Who may do what:
@@ -25,8 +26,9 @@ What must be true:
 7. Every comment is in exactly one count: confirmed, disputed, unanswered or not yet summarized.
 8. Silence never counts as agreement. I'm counted as confirmed only if I called these very words fair.
 9. If I say that I was misheard, everyone sees my full words under that summary.
-10. Otherwise, nobody but me and the clerks can read my comment.
+10. Otherwise, nobody but me and the clerks can read my comment, or see my name or my answer.
 11. Once my comment is summarized, a clerk can move it only to another summary, so I can always object.
+12. A comment is never under a missing summary.
 
 ## Other rules
 - A summary needs splitting if someone calls it fair and someone calls it wrong. With any other objection, it needs rewriting.
@@ -34,7 +36,7 @@ What must be true:
 - A dispute shows its author's name and optional note. They're told so first, and can take their answer back at any time.
 - Changing a comment returns it to "not yet summarized", and removes its rating. Withdrawing it removes it from every count.
 - A moved comment is unanswered. If it's moved back to the same wording before its author answers again, their rating counts again.
-- A cleared rating is never counted or published. It's kept only to show its author what has changed.
+- A cleared rating is never counted or published. It's kept only to show its author what has changed. An earlier wording still says how many had confirmed and disputed it.
 - Changing only a summary's spacing isn't a rewording, and is ignored. Changing it back to an earlier text is one.
 - A resident is emailed about ten minutes after their summary is written, reworded or swapped, unless they've answered by then.
 - Someone who is given another role keeps their comments, and can still rate the summaries over them.

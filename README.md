@@ -10,28 +10,45 @@ Residents comment on a proposal, and the clerk groups their comments under short
 
 Open http://127.0.0.1:8081, sign in, and post a proposal. Then create an account in a private window, and comment as a resident. Emails are printed in the terminal. Clerks and board members are invited from People, in the account menu, where any admin can also demote or disable another. This and `stet test` need Node 22.15 or later.
 
-NOTES.md has the rules and the open questions. In the code, start with src/state.stet for the data, src/rules.stet for how it may change, src/counting.stet for the four counts, and src/access.stet for who sees what. The page is in site/.
+NOTES.md has the rules and the open questions. In the code, start with src/state.stet for the data, src/rules.stet for how it may change, src/counting.stet for the four counts, and src/access.stet for who sees what. src/facts.stet says what the rows mean, for the proofs. The page is in site/.
 
 ## What's proved
+The proofs stop at the server's queries and mutations. They trust Stet's store and sign-in, and say nothing of the page, of timing, or of a call that panics.
+
 For every change that the server can make:
 - Only its author can write, change or withdraw a comment, and only before the deadline. Only a resident can send one.
 - Only its author can give, change or remove a rating, and it's always of the summary that holds their comment, as that's then worded.
 - A changed comment loses its summary and its rating.
 - Only a clerk or an admin can change a proposal or a summary, or put a comment under one. They can't return someone else's comment to "not yet summarized", or delete a proposal that has comments.
 - A reworded summary keeps its earlier wordings.
+- Everyone under a new or reworded summary is unanswered, whatever they were before.
+- The rows stay valid: a comment is never under a missing summary, no summary holds a missing comment, and no rating is of a wording that's yet to be written. The server won't start on rows that aren't valid, and the proofs below rest on that.
 
-For the functions that count and decide:
-- A proposal's four counts add up to its number of comments.
+For the public record (src/record_claims.stet and src/record_privacy.stet):
 - A comment is confirmed exactly when its author called the current wording fair, and disputed exactly when they called it partly fair or wrong. With no rating it's neither.
-- Rewording a summary turns everyone who had confirmed or disputed it to unanswered, and affects nobody under another.
-- Given a comment, the record quotes it if it's disputed, and never otherwise. Finding the comments under each summary is only tested.
-- Just one function can open a saved comment, and it opens an undisputed one only for its author, a clerk or an admin. That each query passes it the real reader is only tested.
-- Given a summary's ratings, it's flagged for the clerk exactly when someone objects, and "confirmed by all" exactly when it has comments and all are rated fair.
+- The proposal's four counts are those of its comments, and add up to their number.
+- Each summary is listed once, the most confirmed first, with its saved wording and history. Its counts are those of the comments under it.
+- The summaries' confirmed, disputed and unanswered counts add up to the proposal's.
+- Every disputed comment is quoted once, in full, under its own summary, with its own author's name, verdict and note. No other is quoted.
+- The record doesn't depend on who confirmed, on a rating that no longer counts, or on the name or words behind an undisputed comment, beyond the counts. Nor does its refusal. This proof keeps the same accounts under each summary, and covers no other query.
 
-That a comment is never under a missing summary is checked on every save.
+For what people ask for:
+- A resident's first comment is always taken before the deadline, and saved as written. They're shown their own words, and the summary that's over them.
+- An answer is taken exactly when it's of the words that are now over the caller's comment. It's saved as given, apart from a blank note or one sent with "fair", and moves nobody else to another count. It can always be taken back.
+- Writing a summary, or moving comments under one, moves just the picked comments.
+- The function that rewords affects nobody under another summary, and keeps the old wording's counts as they stood.
+- Deleting a proposal deletes its summaries, and no others.
+- The desk opens for a clerk or an admin, and nobody else. It has every summary with its true counts, flagged exactly when someone objects, and "confirmed by all" exactly when it has comments and all are confirmed.
+- Just one function can open a saved comment, and it opens an undisputed one only for its author, a clerk or an admin. That each query passes it the real reader is only tested.
+
+## What's checked as it runs
+That only an admin can set someone else's name is checked on every save. That a new summary's id has never been rated is checked on every call that adds one, which the proofs about new summaries rely on.
 
 ## What's only tested
-Everything on the page, including each figure and list. Also that allowed actions succeed, the choice between splitting and rewriting, the counts kept with an earlier wording, refusing an out-of-date screen, email, accounts, and what happens through races, lost replies, crashes and restarts.
+- Everything on the page, including each figure and list.
+- The order of tied summaries, the desk's list of comments, the choice between splitting and rewriting, and that a clerk's actions and changes to a comment succeed. src/model.tests compares these, and the whole record, with a plain model after every step of a hearing.
+- That no other query, and no refusal, gives away an undisputed comment, who commented or confirmed, a dispute that has ended, or an email address. src/access.tests plays each in two worlds, and compares what outsiders are sent. Someone who knows who commented may still work out an answer from a small count.
+- Refusing an out-of-date screen, the limits on length, email, accounts, and what happens through races, lost replies, crashes and restarts.
 
 ## Stet's parts
 The page uses the look, data_table, diff_view, dialog, menus, tabs, toasts and icons. It leaves out:
