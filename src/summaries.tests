@@ -127,6 +127,17 @@ test "respacing a summary keeps its ratings, and changing it back doesn't revive
   })
 }
 
+test "pasting a summary back with a no-break space doesn't take a dispute off the record" {
+  play(() => {
+    hearing = open_hearing()
+    ann = hearing.commenter("ann")
+    first = hearing.summarize(["ann"], "Start at 9 AM.")
+    hearing.rate(ann, first, :wrong)
+    _ = hearing.reword(first, "Start at 9\u{a0}AM.")
+    expect hearing.standings() == [:disputed]
+  })
+}
+
 test "a resident is asked again after a rewording, and shown what changed" with test_tabs {
   play(() => {
     hearing = open_hearing()
