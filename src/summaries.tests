@@ -138,6 +138,23 @@ test "pasting a summary back with a no-break space doesn't take a dispute off th
   })
 }
 
+test "a space of any kind is spacing, but parting or joining words is a rewording" {
+  play(() => {
+    hearing = open_hearing()
+    _ = hearing.commenter("ann")
+    first = hearing.summarize(["ann"], "Buses are now here.")
+    for code in 0..0x10000 {
+      space = "{Char.of(code) else continue}"
+      if not space.is_blank() { continue }
+      expect hearing.reword(first, "{space}Buses {space}are{space} now here.{space}") == first
+    }
+
+    joined = hearing.reword(first, "Buses are now\u{200b}here.")
+    expect joined.revision == 1 and hearing.reword(joined, "Buses are nowhere.") == joined
+    expect hearing.reword(joined, "Buses are now\u{202f}here.").revision == 2
+  })
+}
+
 test "a resident is asked again after a rewording, and shown what changed" with test_tabs {
   play(() => {
     hearing = open_hearing()
