@@ -1,5 +1,6 @@
 // How a clerk writes summaries, and puts comments under them.
 import calls { Edit, Seen }
+import unicode
 import server/backend { Tx, User }
 import ../share/tally { Tally }
 import ./access
@@ -76,11 +77,21 @@ export mutation reword(
   text = typed.over(saved.text)
 
   // A stray space isn't a new wording, and mustn't cost anyone their answer.
-  if text.words().list() == saved.text.words().list() { return saved.text }
+  if words_of(text) == words_of(saved.text) { return saved.text }
 
   replace_wording(edit db, (proposal_id, id), text, tx.now)
   rating_mail.ask(edit tx, counting.comments_under(db, (proposal_id, id)))
   text
+}
+
+// Pasted text often has no-break spaces, and zero-width ones, which don't part words.
+fn words_of(text: Str) -> List<Text> {
+  var visible = ""
+  for c in text.chars {
+    if c is not '\u{200b}'..='\u{200d}' | '\u{2060}' | '\u{feff}' { visible.push_char(c) }
+  }
+
+  unicode.words(visible).map(word => Text(word))
 }
 
 fn replace_wording(edit db: State, key: SummaryKey, text: SummaryText, now: Moment) {
