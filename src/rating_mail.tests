@@ -1,4 +1,4 @@
-import server/scenarios { Checkpoint, checkpoint, kill, last_as_reply, start, wait }
+import server/scenarios { Checkpoint, checkpoint, kill, last_as_reply, set_peer, start, wait }
 import ./account { signed_in }
 import ./hearing { open_hearing }
 import ./main { play }
@@ -60,5 +60,22 @@ test "the email comes after about ten minutes, and never to a disabled account" 
     expect mail_counts(since, ["ann", "bo"]) == [0, 0]
     wait(2m)
     expect mail_counts(since, ["ann", "bo"]) == [1, 0]
+  })
+}
+
+test "a rewording asks again even if the relay has yet to confirm the last email" {
+  play(() => {
+    hearing = open_hearing()
+    ann = hearing.commenter("ann")
+    sleep = hearing.summarize(["ann"], "Sleep.")
+    wait(1m)
+    set_peer("smtp", :slow(20s))
+    since = checkpoint()
+    wait(9m + 5s)
+    expect mail_counts(since, ["ann"]) == [1]
+    hearing.rate(ann, sleep, :wrong)
+    _ = hearing.reword(sleep, "Rest.")
+    wait(30m)
+    expect mail_counts(since, ["ann"]) == [2]
   })
 }
