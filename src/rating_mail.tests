@@ -79,3 +79,31 @@ test "a rewording asks again even if the relay has yet to confirm the last email
     expect mail_counts(since, ["ann"]) == [2]
   })
 }
+
+type Change = reworded | moved | split_off
+
+// The pauses end before, during and after the sending of the first email.
+test "whenever a clerk changes a resident's summary, one email follows it" {
+  set_time_limit(5m)
+  (pause, change) = (each(1s, 599s, 605s, 15m), each(Change.all))
+  (is_answered, relay_delay) = (each(true, false), each(0s, 20s))
+  play(() => {
+    hearing = open_hearing()
+    (ann, _) = (hearing.commenter("ann"), hearing.commenter("bo"))
+    set_peer("smtp", :slow(relay_delay))
+    (buses, sleep) = (hearing.summarize(["bo"], "Buses."), hearing.summarize(["ann"], "Sleep."))
+    wait(pause)
+    if is_answered { hearing.rate(ann, sleep, :wrong) }
+    since = checkpoint()
+    match change {
+      :reworded => _ = hearing.reword(sleep, "Rest.")
+      :moved => hearing.move(["ann"], buses)
+      :split_off => _ = hearing.summarize(["ann"], "Rest.")
+    }
+
+    wait(11m)
+    expect mail_counts(since, ["ann"]) == [1]
+    wait(30m)
+    expect mail_counts(since, ["ann"]) == [1]
+  })
+}
