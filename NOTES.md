@@ -38,7 +38,7 @@ What must be true:
 - A moved comment is unanswered. If it's moved back to the same wording before its author answers again, their rating counts again.
 - A cleared rating is never counted or published. It's kept only to show its author what has changed. An earlier wording still says how many had confirmed and disputed it.
 - Changing only a summary's spacing isn't a rewording, and is ignored. Changing it back to an earlier text is one.
-- A resident is emailed about ten minutes after their summary is written, reworded or swapped, unless they've answered by then.
+- A resident is emailed about ten minutes after their summary was last written, reworded or swapped, unless they've answered by then.
 - Someone who is given another role keeps their comments, and can still rate the summaries over them.
 - A clerk can move a deadline to any future time, which may reopen comments. If they edit a proposal's words, it says when.
 - A proposal or a summary can be deleted only while it has no comments.

@@ -27,9 +27,10 @@ const delay = 10m
 pub fn ask(edit tx: Tx, comments: [CommentKey]) {
   for (proposal_id, author_id) in comments {
     owner: Text = "{proposal_id}/{author_id}"
-    if Requests {}.count_for(tx, owner) == 0 {
-      Requests {}.add(edit tx, owner, Request { proposal_id, author_id })
-    }
+
+    // An earlier request can't stand in for this one, since it may already have read the rows.
+    Requests {}.remove_for(edit tx, owner)
+    Requests {}.add(edit tx, owner, Request { proposal_id, author_id })
   }
 }
 
