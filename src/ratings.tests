@@ -70,6 +70,20 @@ test "a rating doesn't follow a comment that's moved, and moving it back doesn't
   })
 }
 
+test "a resident whose comment has been moved can still take back their dispute" with test_tabs {
+  play(() => {
+    hearing = open_hearing()
+    (ann, _) = (hearing.commenter("ann"), hearing.commenter("bo"))
+    (sleep, buses) = (hearing.summarize(["ann"], "Sleep."), hearing.summarize(["bo"], "Buses."))
+    hearing.rate(ann, sleep, :wrong)
+    hearing.move(["ann"], buses)
+    tab = ann.open_tab(hearing.comment_page())
+    tab.click("Take it back")
+    hearing.move(["ann"], sleep)
+    expect hearing.standings() == [:unanswered, :unanswered]
+  })
+}
+
 test "changing a comment removes its rating for good" {
   play(() => {
     hearing = open_hearing()
