@@ -2,6 +2,7 @@
 // The server works out each count from revisions. The model has none, and just does to each answer
 // what SPEC.md and NOTES.md say.
 import calls { Edit, Seen }
+import test_tabs
 import server/scenarios { TestClient, anonymous, kill, start }
 import ../share/advice { Advice }
 import ../share/standing { Standing, Verdict }
@@ -16,7 +17,7 @@ import ./comments
 import ./ratings
 import ./summaries
 
-with scenarios
+with scenarios, test_tabs
 
 type Who = ann | bo | cy | di
 
@@ -245,6 +246,21 @@ fn Model.check_own_pages(self) {
   }
 }
 
+// The answer that moving their comment back would revive.
+fn Model.dormant_answer(self, me: Resident) -> Answer? {
+  (left, answer) = try me.set_aside
+  if left != me.summary_id and @find(left) is not none { answer } else { none }
+}
+
+// Nobody is stuck with an answer that counts, or that a clerk could make count again.
+fn Model.check_ways_out(self) {
+  for me in @residents {
+    tab = me.client.open_tab(@hearing.comment_page())
+    expect tab.is_visible("Take it back")
+      == (me.answer is not none or @dormant_answer(me) is not none)
+  }
+}
+
 // Ann and Bo start under one summary, and Cy under another. Di's comment isn't summarized. Ann also
 // disputes a summary of another proposal, which no step may disturb.
 fn play_against_model(steps: [Step]) {
@@ -273,6 +289,7 @@ fn play_against_model(steps: [Step]) {
       model.check_own_pages()
     }
 
+    model.check_ways_out()
     expect anonymous().send(Server.record.get(other.id)) == other_record
   })
 }
@@ -284,6 +301,7 @@ test "the record, the desk and each resident's page match a plain model" (steps:
 
 // Generated steps seldom line up like this, so these are played every time.
 test "they match it as a comment goes away and comes back" {
+  set_time_limit(5m)
   verdict = each(Verdict.fair, :wrong)
   meanwhile: List<Step> = each(
     [],
@@ -300,7 +318,8 @@ test "they match it as a comment goes away and comes back" {
   )
 
   leaving: List<Step> = [:rate(:ann, verdict), :move(:ann, :second)]
-  play_against_model(leaving + meanwhile + [:move(:ann, :first)])
+  returning: List<Step> = each([:move(:ann, :first)], [])
+  play_against_model(leaving + meanwhile + returning)
 }
 
 test "they match it as summaries overtake each other, tie and are deleted" {
