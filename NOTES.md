@@ -7,7 +7,7 @@
 - **Who is a resident?** Anyone who confirms an email address. Nothing checks where they live, or that they have just one account.
 - **Does rating ever close?** No. Comments have a deadline, but a resident can always answer the latest wording, so a clerk never has the last word.
 - **Should a dispute outlast a rewording?** The brief says that it doesn't, so a rewording or a move just before a meeting takes objectors' words off the record until they answer again. They count as unanswered meanwhile, and are emailed. A rewording shows in the summary's public history, but a move doesn't, and deleting an emptied summary deletes its history.
-- **Should moving a comment back republish its dispute?** It does, if its author hasn't answered in between. Meanwhile their page asks about the new summary, and has no button to take the old answer back.
+- **Should moving a comment back republish its dispute?** It does, if its author hasn't answered in between. Meanwhile their page says so, and lets them take the old answer back, but no email tells them when it's republished. The alternative is for a move to clear it for good, so that a clerk's slip couldn't be undone.
 
 ## Rules that always hold
 Who may do what:

@@ -3,7 +3,7 @@
 import calls { Edit, Seen }
 import server/backend { Now, User }
 import server/private_rows { Private }
-import ../share/standing { Standing }
+import ../share/standing { Standing, Verdict }
 import ./access
 import ./counting { Answer }
 import ./facts
@@ -18,6 +18,7 @@ pub data OwnComment {
   written_at: Moment,
   summary: Wording?,
   answer: Answer?,
+  set_aside: Verdict?,
   rated_before: Text?,
 }
 
@@ -48,6 +49,15 @@ export query mine(user: User, db: State, now: Now, proposal_id: Text) -> Partici
     }
   }
 
+  // They're shown their verdict for as long as it counts, or a clerk could make it count again.
+  claim if succeeds and result.comment is some(shown) {
+    own = (proposal_id, user.id)
+    does_count = facts.standing(db, own) is :confirmed | :disputed
+    verdict = facts.uncleared_verdict(db, own)
+    (shown.answer?.verdict, shown.set_aside)
+      == if does_count { (verdict, none) } else { (none, verdict) }
+  }
+
   proposal = access.proposal(db, proposal_id)
   Participation {
     comment: own_comment(db, user, proposal_id),
@@ -66,6 +76,7 @@ fn own_comment(db: State, user: User, proposal_id: Str) -> OwnComment? {
     written_at: comment.written_at,
     summary,
     answer: counting.answer_at(db, key),
+    set_aside: counting.set_aside_at(db, key),
   }
 }
 

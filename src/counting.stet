@@ -21,6 +21,14 @@ pub fn answer_at(db: State, key: CommentKey) -> Answer? {
   Answer { verdict: rating.verdict, note: rating.note }
 }
 
+// A verdict that was left behind by a move, and would count again if the comment were moved back.
+pub fn set_aside_at(db: State, key: CommentKey) -> Verdict? {
+  rating = try db.ratings.get(key)
+  id = rating.wording.summary_id
+  is_current = (try db.summaries.get((key.0, id))).wording(id) == rating.wording
+  if is_current and db.placements.get(key) != id { rating.verdict } else { none }
+}
+
 pub fn standing_at(db: State, key: CommentKey) -> Standing {
   // Silence never counts as agreement.
   claim if not db.ratings.has(key) { result is :unanswered | :unsummarized }

@@ -1,7 +1,7 @@
 // What the saved rows mean, for claims to compare the code with. These read the rows directly, and
 // share no helper with the code, so that one slip can't change both.
 import server/private_rows
-import ../share/standing { Standing }
+import ../share/standing { Standing, Verdict }
 import ../share/tally { Tally }
 import ./state { CommentKey, State, SummaryKey, Wording }
 
@@ -27,6 +27,14 @@ pub spec fn is_wording_over(db: State, key: CommentKey, wording: Wording) -> Boo
   db.placements.row(key) == wording.summary_id
     and wording.revision == summary.earlier.size
     and wording.text == summary.text
+}
+
+// Its author's verdict on words that some summary still has, wherever the comment now is.
+pub spec fn uncleared_verdict(db: State, key: CommentKey) -> Verdict? {
+  rating = try db.ratings.row(key)
+  summary = try db.summaries.row((key.0, rating.wording.summary_id))
+  is_cleared = rating.wording.revision != summary.earlier.size or rating.wording.text != summary.text
+  if is_cleared { none } else { rating.verdict }
 }
 
 // A comment's words, as they're saved.

@@ -78,6 +78,8 @@ test "a resident whose comment has been moved can still take back their dispute"
     hearing.rate(ann, sleep, :wrong)
     hearing.move(["ann"], buses)
     tab = ann.open_tab(hearing.comment_page())
+    expect tab.has_text(css(".set-aside"), "you said: Wrong")
+    expect tab.has_text(css(".set-aside"), "would then be on the public record")
     tab.click("Take it back")
     hearing.move(["ann"], sleep)
     expect hearing.standings() == [:unanswered, :unanswered]

@@ -7,7 +7,7 @@ import ../../src/state { Wording }
 import ./layout { LongField }
 import ./wording_history { WordingChange }
 
-pub view RatingCard(proposal_id: Text, wording: Wording, answer: Answer?, rated_before: Text?) {
+pub view RatingCard(proposal_id: Text, wording: Wording, answer: Answer?, set_aside: Verdict?, rated_before: Text?) {
   var is_changing = false
 
   <article class="card stack asking">
@@ -20,9 +20,7 @@ pub view RatingCard(proposal_id: Text, wording: Wording, answer: Answer?, rated_
       <GivenAnswer answer={given}/>
       <div class="row">
         <button on.click={@is_changing = true}>"Change my answer"</button>
-        <button class="ghost" on.click={await Server.ratings.take_back(proposal_id)}>
-          "Take it back"
-        </button>
+        <TakeBackButton proposal_id={proposal_id}/>
       </div>
     } else {
       <RatingForm
@@ -32,7 +30,24 @@ pub view RatingCard(proposal_id: Text, wording: Wording, answer: Answer?, rated_
         on.close={@is_changing = false}
       />
     }
+    if set_aside is some(verdict) { <SetAsideAnswer proposal_id={proposal_id} verdict={verdict}/> }
   </article>
+}
+
+view TakeBackButton(proposal_id: Text) {
+  <button class="ghost" on.click={await Server.ratings.take_back(proposal_id)}>
+    "Take it back"
+  </button>
+}
+
+view SetAsideAnswer(proposal_id: Text, verdict: Verdict) {
+  <div class="set-aside">
+    <p class="muted">
+      "Before the clerk moved your comment, you said: {verdict.label}. That counts again if it's moved back before you answer."
+      if verdict is not :fair { " Your name and full words would then be on the public record." }
+    </p>
+    <TakeBackButton proposal_id={proposal_id}/>
+  </div>
 }
 
 view GivenAnswer(answer: Answer) {
