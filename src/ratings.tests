@@ -40,6 +40,20 @@ test "a resident rates their summary, even after the deadline, and can think aga
   })
 }
 
+test "a note is still there after a stray press on Fair" with test_tabs {
+  play(() => {
+    hearing = open_hearing()
+    ann = hearing.commenter("ann")
+    _ = hearing.summarize(["ann"], "Sleep.")
+    tab = ann.open_tab(hearing.comment_page())
+    tab.click("Wrong")
+    tab.type("What did it miss? (optional)", "The buses.")
+    tab.click("Fair")
+    tab.click("Wrong")
+    expect tab.value("What did it miss? (optional)") == "The buses."
+  })
+}
+
 test "nobody can rate a summary that doesn't hold their own comment" {
   play(() => {
     hearing = open_hearing()
