@@ -2,6 +2,7 @@ import calls { Edit }
 import test_tabs { css }
 import server/scenarios
 import ./account { joined }
+import ./counting { Answer }
 import ./hearing { open_hearing }
 import ./main { play }
 import ./proposals { pass_deadline }
@@ -51,6 +52,24 @@ test "a note is still there after a stray press on Fair" with test_tabs {
     tab.click("Fair")
     tab.click("Wrong")
     expect tab.value("What did it miss? (optional)") == "The buses."
+  })
+}
+
+test "the note that's sent is the last one typed, however the verdict wavers" with test_tabs {
+  (had_answered, detour, verdict) = (each(true, false), each(Verdict.all), each(Verdict.all))
+  play(() => {
+    hearing = open_hearing()
+    ann = hearing.commenter("ann")
+    sleep = hearing.summarize(["ann"], "Sleep.")
+    if had_answered { hearing.rate(ann, sleep, :wrong, note: "Sports.") }
+    tab = ann.open_tab(hearing.comment_page())
+    tab.click(if had_answered { "Change my answer" } else { "Wrong" })
+    tab.type("What did it miss? (optional)", "The buses.")
+    for choice in [detour, verdict] { tab.click(choice.label) }
+    tab.click("Send my answer")
+    note = if verdict is :fair { "" } else { "The buses." }
+    expect hearing.desk().comments[0].answer == Answer { verdict, note }
+    expect tab.screen().contains("The buses.") == (verdict is not :fair)
   })
 }
 
