@@ -66,6 +66,7 @@ view GivenAnswer(answer: Answer) {
 view RatingForm(proposal_id: Text, wording: Wording, answer: Answer?, on.close) {
   live decision = calls.deciding_on(wording)
   var chosen: Verdict? = answer?.verdict
+  var note: Text = answer?.note else ""  // This outlasts its field, which Fair removes.
 
   <form
     on.submit={
@@ -93,7 +94,7 @@ view RatingForm(proposal_id: Text, wording: Wording, answer: Answer?, on.close) 
       }
     </fieldset>
     if @chosen is some(:partly_fair | :wrong) {
-      <LongField label="What did it miss? (optional)" name="note" value={answer?.note else ""}/>
+      <LongField label="What did it miss? (optional)" name="note" value={edit @note}/>
       <p class="alert warning">
         "Your name, your full comment and this note will be shown to everyone, under the summary."
       </p>
