@@ -2,10 +2,10 @@
 import fields
 import icons { Icon }
 import extra/data_table { DataTable }
-import widgets/dialog
 import widgets/menus
 import ../../src/people { Person }
 import ../../src/roles { Role }
+import ./form_dialog { FormDialog }
 import ./layout { Field, Shell }
 
 data Row { person: Person, role: Text, status: Text }
@@ -76,8 +76,9 @@ view PersonMenu(person: Person) {
 }
 
 view InviteDialog(on.close) {
-  <dialog.Dialog aria-label="Invitation" on.close={on.close()}>
+  <FormDialog form_id="invitation" aria-label="Invitation" on.close={on.close()}>
     <form
+      id="invitation"
       on.submit={
         await Server.people.invite(form)
         on.close()
@@ -98,5 +99,5 @@ view InviteDialog(on.close) {
         <button class="primary">"Invite"</button>
       </footer>
     </form>
-  </dialog.Dialog>
+  </FormDialog>
 }

@@ -1,15 +1,16 @@
 // The clerk's forms for a proposal.
 import editing { Draft }
 import router
-import widgets/dialog
 import ../../src/proposals { Details, ShownProposal }
+import ./form_dialog { FormDialog }
 import ./layout { Field, LongField }
 
 pub view NewProposalDialog(on.close) {
   var draft = Draft<Details>.blank()
 
-  <dialog.Dialog class="roomy" aria-label="New proposal" on.close={on.close()}>
+  <FormDialog form_id="new-proposal" class="roomy" aria-label="New proposal" on.close={on.close()}>
     <form
+      id="new-proposal"
       edits={edit @draft}
       key="new proposal"
       on.submit={
@@ -24,14 +25,15 @@ pub view NewProposalDialog(on.close) {
         <button class="primary">"Post it"</button>
       </footer>
     </form>
-  </dialog.Dialog>
+  </FormDialog>
 }
 
 pub view EditProposalDialog(proposal: ShownProposal, on.close) {
   var draft = Draft.of(proposal.details)
 
-  <dialog.Dialog class="roomy" aria-label="Edit the proposal" on.close={on.close()}>
+  <FormDialog form_id="edit-proposal" class="roomy" aria-label="Edit the proposal" on.close={on.close()}>
     <form
+      id="edit-proposal"
       edits={edit @draft}
       key={proposal.id}
       on.submit={
@@ -46,7 +48,7 @@ pub view EditProposalDialog(proposal: ShownProposal, on.close) {
         <button class="primary">"Save"</button>
       </footer>
     </form>
-  </dialog.Dialog>
+  </FormDialog>
 }
 
 view ProposalFields(edit details: Draft<Details>) {

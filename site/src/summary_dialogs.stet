@@ -1,17 +1,18 @@
 // The dialogs in which a clerk writes a summary, with the words that it has to cover in view.
 import calls { Seen }
 import editing { Draft }
-import widgets/dialog
 import widgets/toasts
 import ../../src/desk { DeskComment }
 import ../../src/summaries { Wording }
 import ./desk_summary { Quotations }
+import ./form_dialog { FormDialog }
 import ./layout { LongField }
 import ./quotation { Quotation }
 
 pub view NewSummaryDialog(proposal_id: Text, comments: List<DeskComment>, on.save, on.close) {
-  <dialog.Dialog class="roomy" aria-label="New summary" on.close={on.close()}>
+  <FormDialog form_id="new-summary" class="roomy" aria-label="New summary" on.close={on.close()}>
     <form
+      id="new-summary"
       on.submit={
         // allow(unchecked-edit): these comments are as they were ticked, and no refresh changes them.
         _ = await Server.summaries.add(proposal_id, Seen.of(comments.map(it => it.pick)), form)
@@ -30,15 +31,16 @@ pub view NewSummaryDialog(proposal_id: Text, comments: List<DeskComment>, on.sav
         <button class="primary">"Save the summary"</button>
       </footer>
     </form>
-  </dialog.Dialog>
+  </FormDialog>
 }
 
 pub view RewordDialog(proposal_id: Text, wording: Wording, comments: List<DeskComment>, on.close) {
   live rated = comments.count(comment => comment.answer is not none)
   var draft = Draft.of(wording.text)
 
-  <dialog.Dialog class="roomy" aria-label="Reword the summary" on.close={on.close()}>
+  <FormDialog form_id="reword" class="roomy" aria-label="Reword the summary" on.close={on.close()}>
     <form
+      id="reword"
       edits={edit @draft}
       key={wording.summary_id}
       on.submit={
@@ -63,7 +65,7 @@ pub view RewordDialog(proposal_id: Text, wording: Wording, comments: List<DeskCo
         <button class="primary">"Save the wording"</button>
       </footer>
     </form>
-  </dialog.Dialog>
+  </FormDialog>
 }
 
 // Those who called the summary wrong start out ticked.
@@ -72,8 +74,9 @@ pub view SplitDialog(proposal_id: Text, comments: List<DeskComment>, on.close) {
   live picks = comments.map(it => it.pick).filter(pick => @leaving.has(pick.author_id))
   live decision = calls.deciding_on(@picks)
 
-  <dialog.Dialog class="roomy" aria-label="Split the summary" on.close={on.close()}>
+  <FormDialog form_id="split" class="roomy" aria-label="Split the summary" on.close={on.close()}>
     <form
+      id="split"
       on.submit={
         _ = await Server.summaries.add(proposal_id, @decision.seen, form)
         on.close()
@@ -106,7 +109,7 @@ pub view SplitDialog(proposal_id: Text, comments: List<DeskComment>, on.close) {
         <button class="primary">"Split off {@picks.size.with_noun("comment", "comments")}"</button>
       </footer>
     </form>
-  </dialog.Dialog>
+  </FormDialog>
 }
 
 view Excerpt(comment: DeskComment) {
