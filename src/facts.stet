@@ -33,7 +33,8 @@ pub spec fn is_wording_over(db: State, key: CommentKey, wording: Wording) -> Boo
 pub spec fn uncleared_verdict(db: State, key: CommentKey) -> Verdict? {
   rating = try db.ratings.row(key)
   summary = try db.summaries.row((key.0, rating.wording.summary_id))
-  is_cleared = rating.wording.revision != summary.earlier.size or rating.wording.text != summary.text
+  is_cleared =
+    rating.wording.revision != summary.earlier.size or rating.wording.text != summary.text
   if is_cleared { none } else { rating.verdict }
 }
 

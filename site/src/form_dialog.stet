@@ -1,4 +1,4 @@
-// A dialog around a form. Escape or a click outside may be a slip, so it asks before typing is lost.
+// A dialog around a form. Escape or a click outside may be a slip, so it asks before losing text.
 import form_state
 import widgets/dialog
 
@@ -7,12 +7,13 @@ pub view FormDialog(form_id: Str, on.close, children: view(), ...dialog) {
   action dismiss() {
     skip if running
 
-    if not form_state.is_dirty(form_id) or await dialog.confirm(
-      "Discard what you've written?",
-      accept: "Discard it",
-      decline: "Keep writing",
-      is_destructive: true,
-    ) {
+    if not form_state.is_dirty(form_id)
+        or await dialog.confirm(
+          "Discard what you've written?",
+          accept: "Discard it",
+          decline: "Keep writing",
+          is_destructive: true,
+        ) {
       await on.close()
     }
   }

@@ -31,7 +31,12 @@ pub view NewProposalDialog(on.close) {
 pub view EditProposalDialog(proposal: ShownProposal, on.close) {
   var draft = Draft.of(proposal.details)
 
-  <FormDialog form_id="edit-proposal" class="roomy" aria-label="Edit the proposal" on.close={on.close()}>
+  <FormDialog
+    form_id="edit-proposal"
+    class="roomy"
+    aria-label="Edit the proposal"
+    on.close={on.close()}
+  >
     <form
       id="edit-proposal"
       edits={edit @draft}

@@ -7,7 +7,13 @@ import ../../src/state { Wording }
 import ./layout { LongField }
 import ./wording_history { WordingChange }
 
-pub view RatingCard(proposal_id: Text, wording: Wording, answer: Answer?, set_aside: Verdict?, rated_before: Text?) {
+pub view RatingCard(
+  proposal_id: Text,
+  wording: Wording,
+  answer: Answer?,
+  set_aside: Verdict?,
+  rated_before: Text?,
+) {
   var is_changing = false
 
   <article class="card stack asking">
@@ -30,7 +36,9 @@ pub view RatingCard(proposal_id: Text, wording: Wording, answer: Answer?, set_as
         on.close={@is_changing = false}
       />
     }
-    if set_aside is some(verdict) { <SetAsideAnswer proposal_id={proposal_id} verdict={verdict}/> }
+    if set_aside is some(verdict) {
+      <SetAsideAnswer proposal_id={proposal_id} verdict={verdict}/>
+    }
   </article>
 }
 
@@ -44,7 +52,9 @@ view SetAsideAnswer(proposal_id: Text, verdict: Verdict) {
   <div class="set-aside">
     <p class="muted">
       "Before the clerk moved your comment, you said: {verdict.label}. That counts again if it's moved back before you answer."
-      if verdict is not :fair { " Your name and full words would then be on the public record." }
+      if verdict is not :fair {
+        " Your name and full words would then be on the public record."
+      }
     </p>
     <TakeBackButton proposal_id={proposal_id}/>
   </div>
