@@ -38,6 +38,8 @@ export query standings(user: User?, db: State) -> List<OwnStanding> by anyone {
 }
 
 export query mine(user: User, db: State, now: Now, proposal_id: Text) -> Participation {
+  claim succeeds == db.proposals.has(proposal_id)
+
   // They're shown their own words, and the very wording that `ratings.give` accepts.
   claim if succeeds {
     result.comment?.text == facts.words(db, (proposal_id, user.id))
@@ -114,6 +116,10 @@ export mutation change(
   typed: Edit<CommentText>,
 ) -> CommentText {
   claim if succeeds { facts.words(db, (proposal_id, user.id)) == result }
+  claim facts.others_stand_as_before(old db, db, (proposal_id, user.id))
+
+  // Saving a comment is never taken for an answer.
+  claim db.ratings.row((proposal_id, user.id)) is none or identical(db.ratings, (old db).ratings)
 
   saved = access.comment_to_change(db, user, proposal_id, now)
   text = typed.over(saved.text)

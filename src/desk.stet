@@ -48,7 +48,7 @@ export query get(user: User, db: State, proposal_id: Text) -> Desk {
 
 fn desk_summary(db: State, key: SummaryKey, summary: Summary) -> DeskSummary {
   claim result.wording.summary_id == key.1
-  claim if db.is_valid() { is_true_summary(db, key, result) }
+  claim if db.is_valid() and db.summaries.row(key) == summary { is_true_summary(db, key, result) }
 
   held = counting.comments_under(db, key)
   DeskSummary {
@@ -68,11 +68,12 @@ fn desk_comment(db: State, user: User, key: CommentKey) -> DeskComment? {
   }
 }
 
-// Its counts are right, it's flagged exactly when it's disputed, and it's "confirmed by all"
-// exactly when that's so.
+// Its words and counts are right, it's flagged exactly when it's disputed, and it's "confirmed by
+// all" exactly when that's so.
 spec fn is_true_summary(db: State, key: SummaryKey, shown: DeskSummary) -> Bool {
   Tally { confirmed, disputed, unanswered, .. } = shown.tally
-  facts.is_tally_under(db, key, shown.tally)
+  db.summaries.row(key)?.text == shown.wording.text
+    and facts.is_tally_under(db, key, shown.tally)
     and shown.advice.needs_work() == (disputed > 0)
     and (shown.advice is :keep) == (confirmed > 0 and disputed + unanswered == 0)
 }

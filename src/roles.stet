@@ -15,6 +15,10 @@ pub table Role.rank(self) -> Int {
   :admin        => 5
 }
 
+// The rules and their claims both go by these ranks, so neither would notice a slip in them.
+claim Role.resident.rank() == 0
+claim Role.resident.rank() < Role.board_member.rank() < Role.clerk.rank() < Role.admin.rank()
+
 pub fn with_rank(rank: Int) -> Role {
   Role.all.filter(role => role.rank() <= rank).max_by(role => role.rank()) else :resident
 }

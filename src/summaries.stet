@@ -73,6 +73,15 @@ export mutation reword(
   id: Text,
   typed: Edit<SummaryText>,
 ) -> SummaryText {
+  // The clerk is told what's saved, and answers are lost only under words that have changed.
+  claim if succeeds { db.summaries.row((proposal_id, id))?.text == result }
+  claim every comment: CommentKey {
+    is_reworded = facts.is_under(old db, comment, (proposal_id, id))
+      and db.summaries.row((proposal_id, id))?.text
+        != (old db).summaries.row((proposal_id, id))?.text
+    is_reworded or facts.standing(db, comment) == facts.standing(old db, comment)
+  }
+
   saved = access.summary_for_clerk(db, user, (proposal_id, id))
   text = typed.over(saved.text)
 
