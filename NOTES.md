@@ -1,17 +1,21 @@
 # Notes
 
 ## Open questions
+Each of the first three lets one person do harm, so settle them before a real hearing.
+- **Should a clerk be able to take an objection off the record without a trace?** They can. If they split the objectors off under a new summary, even one with the very same words, and delete the emptied one, the record shows no dispute and no history. A rewording takes objections off too, as the brief says, but it shows in the summary's history. Either way the objectors count as unanswered, and are emailed, which may be too late for a meeting. The alternatives are to keep quoting them until they answer again, or to show under each summary how many disputes were moved away, and never delete one that had any.
+- **Should an admin be able to silence a resident?** An admin is a clerk too, and can disable an objector and then reword their summary. The objector can't answer again, and isn't emailed. The alternatives are to keep a clerk's work from admins, or to let a disabled account still rate.
+- **Can anything be kept off the record?** No. A disputed comment, its note and whatever name its author chose are published as typed, even if they name a child or are abusive. One comment of line breaks pushes everyone after it down by over a hundred screens. The alternative is a redaction that the record shows, which is one more power for the clerk.
+- **Should a proposal be fixed once it has comments?** A clerk can still rewrite it, and its confirmed supporters stay. The record says when, but not what it said before. They can also bring the deadline forward to the next minute, and nothing shows that. The alternatives are to freeze both, or to keep a public history.
 - **Is "partly fair" confirmed or disputed?** The brief has three ratings and no count for the middle one. It counts as disputed, and its author is quoted in full, so that agreement is never overstated.
 - **Who is a "confirmed supporter"?** Someone who says that the summary is fair to their comment. It isn't a vote on the proposal.
 - **Are all comments public?** The brief publishes only the words of the misheard, so the rest are seen by their authors and the clerks alone. A district whose law makes every comment public needs that changed.
-- **Who is a resident?** Anyone who confirms an email address. Nothing checks where they live, or that they have just one account.
+- **Who is a resident?** Anyone who confirms an email address. Nothing checks where they live, or that they have just one account: ann+1@ and ann+2@ count as two people. The alternative is for everyone to be invited, which share/joining.stet allows.
 - **Does rating ever close?** No. Comments have a deadline, but a resident can always answer the latest wording, so a clerk never has the last word.
-- **Should a dispute outlast a rewording?** The brief says that it doesn't, so a rewording or a move just before a meeting takes objectors' words off the record until they answer again. They count as unanswered meanwhile, and are emailed. A rewording shows in the summary's public history, but a move doesn't, and deleting an emptied summary deletes its history.
 - **Should moving a comment back republish its dispute?** It does, if its author hasn't answered in between. Meanwhile their page says so, and lets them take the old answer back, but no email tells them when it's republished. The alternative is for a move to clear it for good, so that a clerk's slip couldn't be undone.
 
 ## Rules that always hold
 Who may do what:
-- A **visitor** or a **board member** reads the proposals and their public records, and changes nothing.
+- A **visitor** or a **board member** reads the proposals and their public records, and changes nothing, apart from a comment that they sent as a resident.
 - A **resident** also sends comments, and rates the summaries over them.
 - A **clerk** posts proposals, reads every comment, writes summaries and puts comments under them.
 - An **admin** counts as a clerk, and alone manages accounts.
@@ -27,7 +31,7 @@ What must be true:
 8. Silence never counts as agreement. I'm counted as confirmed only if I called these very words fair.
 9. If I say that I was misheard, everyone sees my full words under that summary.
 10. Otherwise, nobody but me and the clerks can read my comment, or see my name or my answer.
-11. Once my comment is summarized, a clerk can move it only to another summary, so I can always object.
+11. Once my comment is summarized, a clerk can move it only to another summary, so I can object for as long as I can sign in.
 12. A comment is never under a missing summary.
 
 ## Other rules
@@ -37,9 +41,10 @@ What must be true:
 - Changing a comment returns it to "not yet summarized", and removes its rating. Withdrawing it removes it from every count.
 - A moved comment is unanswered. If it's moved back to the same wording before its author answers again, their rating counts again.
 - A cleared rating is never counted or published. It's kept only to show its author what has changed. An earlier wording still says how many had confirmed and disputed it.
-- Changing only a summary's spacing isn't a rewording, and is ignored. Changing it back to an earlier text is one.
+- Changing only a summary's spacing isn't a rewording, and is ignored. That covers no-break and zero-width spaces, but not parting or joining words. Changing it back to an earlier text is one.
 - A resident is emailed about ten minutes after their summary was last written, reworded or swapped, unless they've answered by then.
-- Someone who is given another role keeps their comments, and can still rate the summaries over them.
+- Someone who is given another role keeps their comments, and can still change, withdraw and answer for them. So a new clerk can confirm their own summary.
 - A clerk can move a deadline to any future time, which may reopen comments. If they edit a proposal's words, it says when.
-- A proposal or a summary can be deleted only while it has no comments.
+- A proposal or a summary can be deleted only while it has no comments. A summary's history goes with it.
+- Escape or a click outside a dialog asks before it discards typing. Cancel doesn't ask.
 - A comment or a proposal's description has at most 5,000 characters, a note 1,000, a summary 300 and a title 150.

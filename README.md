@@ -20,12 +20,12 @@ For every change that the server can make:
 - Only its author can give, change or remove a rating, and it's always of the summary that holds their comment, as that's then worded.
 - A changed comment loses its summary and its rating.
 - Only a clerk or an admin can change a proposal or a summary, or put a comment under one. They can't return someone else's comment to "not yet summarized", or delete a proposal that has comments.
-- A reworded summary keeps its earlier wordings.
+- A reworded summary keeps its earlier wordings, until it's emptied and deleted.
 - Everyone under a new or reworded summary is unanswered, whatever they were before.
 - The rows stay valid: a comment is never under a missing summary, no summary holds a missing comment, and no rating is of a wording that's yet to be written. The server won't start on rows that aren't valid, and the proofs below rest on that.
 
 For the public record (src/record_claims.stet and src/record_privacy.stet):
-- A comment is confirmed exactly when its author called the current wording fair, and disputed exactly when they called it partly fair or wrong. With no rating it's neither.
+- A comment is confirmed exactly when its author's latest rating calls the current wording fair, and disputed exactly when that calls it partly fair or wrong. With no rating it's neither.
 - The proposal's four counts are those of its comments, and add up to their number.
 - Each summary is listed once, the most confirmed first, with its saved wording and history. Its counts are those of the comments under it.
 - The summaries' confirmed, disputed and unanswered counts add up to the proposal's.
@@ -33,19 +33,23 @@ For the public record (src/record_claims.stet and src/record_privacy.stet):
 - The record doesn't depend on who confirmed, on a rating that no longer counts, or on the name or words behind an undisputed comment, beyond the counts. Nor does its refusal. This proof keeps the same accounts under each summary, and covers no other query.
 
 For what people ask for:
-- A resident's first comment is always taken before the deadline, and saved as written. They're shown their own words, and the summary that's over them.
+- A resident's first comment is always taken before the deadline, and saved as written. They're always shown their own words, the summary that's over them, and their verdict for as long as it counts or a move could revive it.
+- Changing a comment never saves a rating, and moves nobody else to another count.
 - An answer is taken exactly when it's of the words that are now over the caller's comment. It's saved as given, apart from a blank note or one sent with "fair", and moves nobody else to another count. It can always be taken back.
 - Writing a summary, or moving comments under one, moves just the picked comments.
-- The function that rewords affects nobody under another summary, and keeps the old wording's counts as they stood.
+- A rewording affects nobody under another summary, and nobody at all if the saved text stays the same. The function that replaces a wording keeps its counts as they stood.
 - Deleting a proposal deletes its summaries, and no others.
-- The desk opens for a clerk or an admin, and nobody else. It has every summary with its true counts, flagged exactly when someone objects, and "confirmed by all" exactly when it has comments and all are confirmed.
+- The desk opens for a clerk or an admin, and nobody else. It has every summary with its saved words and true counts, flagged exactly when someone objects, and "confirmed by all" exactly when it has comments and all are confirmed.
 - Just one function can open a saved comment, and it opens an undisputed one only for its author, a clerk or an admin. That each query passes it the real reader is only tested.
+
+Nothing proves that an objection stays on the record, and it needn't: a clerk who moves a disputed comment takes it off, and can leave no trace. See the top of NOTES.md. Nor would a proof stop a new mutation from saving a rating for its caller that they didn't give.
 
 ## What's checked as it runs
 That only an admin can set someone else's name is checked on every save. That a new summary's id has never been rated is checked on every call that adds one, which the proofs about new summaries rely on.
 
 ## What's only tested
-- Everything on the page, including each figure and list.
+- Everything on the page, including each figure and list, the button that takes an answer back, and keeping what's typed.
+- Which changes to a summary are only spacing.
 - The order of tied summaries, the desk's list of comments, the choice between splitting and rewriting, and that a clerk's actions and changes to a comment succeed. src/model.tests compares these, and the whole record, with a plain model after every step of a hearing.
 - That no other query, and no refusal, gives away an undisputed comment, who commented or confirmed, a dispute that has ended, or an email address. src/access.tests plays each in two worlds, and compares what outsiders are sent. Someone who knows who commented may still work out an answer from a small count.
 - Refusing an out-of-date screen, the limits on length, email, accounts, and what happens through races, lost replies, crashes and restarts.
@@ -65,3 +69,5 @@ For a hosting service, run `stet release --verify --target x86_64-linux-gnu` and
 - DATA is the folder that it saves in, which has to be on a disk that lasts. After the first start, set DATA_THERE=1, so that it won't start empty if that disk is missing. Back it up with `out/backup --from FOLDER --to NEW_FOLDER`, and never with cp.
 - ADMIN_EMAIL and ADMIN_PASSWORD add an admin. Use an address that's yours, since its mail can reset the password. If no admin can sign in, a new address adds another.
 - SMTP is the mail relay's HOST:PORT, and SMTP_LOGIN is user:password@HOST if it needs a login. MAIL_FROM is the sender's address, and SITE_URL is where a mail's links lead.
+
+Each request to rate waits ten minutes on purpose. So the log's warning that the oldest of `rating_requests` has waited only means trouble if it says longer than that.
