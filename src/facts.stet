@@ -38,6 +38,11 @@ pub spec fn uncleared_verdict(db: State, key: CommentKey) -> Verdict? {
   if is_cleared { none } else { rating.verdict }
 }
 
+// Whether its author's latest answer is partly fair or wrong, whatever has become of the summary.
+pub spec fn has_objection(db: State, key: CommentKey) -> Bool {
+  db.ratings.row(key)?.verdict is some(:partly_fair | :wrong)
+}
+
 // A comment's words, as they're saved.
 pub spec fn words(db: State, key: CommentKey) -> Text? {
   stored = try db.comments.row(key)

@@ -38,6 +38,7 @@ type Step =
   | restart
 
 // `set_aside` is the answer that they left behind in a move, under the id of its summary.
+// `objection` has the words that they objected to, and no step of a clerk's touches it.
 data Resident {
   name: Text,
   client: TestClient,
@@ -46,6 +47,7 @@ data Resident {
   came_from: Text? = none,
   answer: Answer? = none,
   set_aside: (Text, Answer)? = none,
+  objection: (Text, Answer)? = none,
 }
 
 // Each earlier wording has its text, and how many had confirmed and disputed it.
@@ -62,7 +64,7 @@ fn Model.take_step(edit self, step: Step) {
     :take_back(who) => {
       edit me = @residents[Int(who)]
       me.client.send(Server.ratings.take_back(@hearing.id))
-      me = Resident { ..me, answer: none, set_aside: none }
+      me = Resident { ..me, answer: none, set_aside: none, objection: none }
     }
     :change(who) => @write(who, "{who.name}'s words at step {@steps}")
     :withdraw(who) => @write(who, none)
@@ -101,6 +103,7 @@ fn Model.rate(edit self, who: Who, verdict: Verdict) {
       @hearing.rate(me.client, summary.wording, verdict, note: note)
       me.answer = Answer { verdict, note: if verdict is :fair { "" } else { note } }
       me.set_aside = none
+      me.objection = if verdict is :fair { none } else { (summary.text, Answer { verdict, note }) }
     } else {
       expect @hearing.rate(me.client, summary.wording, verdict) fails _
     }
@@ -220,6 +223,17 @@ fn Model.check_record(self) {
   }
 }
 
+// A visitor is sent each standing objection once, and nothing of anyone else's.
+fn Model.check_objections(self) {
+  sent = anonymous().post_call(Server.record.get(@hearing.id)).body
+  for me in @residents {
+    times = if me.objection is none { 0 } else { 1 }
+    for part in [`"` + me.name + `"`, "{me.name}'s words", "{me.name}'s note"] {
+      expect sent.split_text(part).list().size - 1 == times
+    }
+  }
+}
+
 fn Model.check_desk(self) {
   desk = @hearing.desk()
   expect desk.tally == tally_of(@residents)
@@ -285,6 +299,7 @@ fn play_against_model(steps: [Step]) {
     for step in steps {
       model.take_step(step)
       model.check_record()
+      model.check_objections()
       model.check_desk()
       model.check_own_pages()
     }

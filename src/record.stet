@@ -33,6 +33,9 @@ export query get(db: State, proposal_id: Text) -> Record by anyone {
   // No comment is lost between the summaries, or counted under two.
   claim if succeeds and db.is_valid() { adds_up(result) }
 
+  // Nobody who has objected is left off it.
+  claim if succeeds and db.is_valid() { has_every_objection(db, proposal_id, result) }
+
   _ = access.proposal(db, proposal_id)
   record = Record {
     tally: counting.proposal_tally(db, proposal_id),

@@ -68,6 +68,18 @@ spec fn is_quote_of(db: State, key: CommentKey, quote: Dispute) -> Bool {
     and quote.answer.note == rating.note
 }
 
+spec fn has_every_objection(db: State, proposal_id: Text, record: Record) -> Bool {
+  every key: CommentKey {
+    if key.0 == proposal_id and facts.has_objection(db, key) {
+      any shown in record.summaries { is_quoted_under(db, key, shown) }
+    }
+  }
+}
+
+spec fn is_quoted_under(db: State, key: CommentKey, shown: PublicSummary) -> Bool {
+  any quote in shown.disputes { is_quote_of(db, key, quote) }
+}
+
 spec fn adds_up(record: Record) -> Bool {
   record.summaries.sum(shown => shown.tally.confirmed) == record.tally.confirmed
     and record.summaries.sum(shown => shown.tally.disputed) == record.tally.disputed

@@ -105,6 +105,18 @@ pub fn ratings_by_author(before: State, after: State, tx: Tx) -> Bool {
   after.ratings.all_changes(before.ratings, ((_, author_id), _, _) => author_id == tx.user_id)
 }
 
+// The record finds an objection through the summary that holds its comment.
+pub fn rated_comments_are_placed(before: State, after: State) -> Bool {
+  after.ratings.all_changes(
+    before.ratings,
+    (key, _, rating) => rating is none or after.placements.has(key),
+  )
+    and after.placements.all_changes(
+      before.placements,
+      (key, _, placed) => placed is not none or not after.ratings.has(key),
+    )
+}
+
 pub fn ratings_of_own_summary(before: State, after: State) -> Bool {
   after.ratings.all_changes(before.ratings, (key, _, rating) => {
     rated = rating?.wording else return true
@@ -112,6 +124,18 @@ pub fn ratings_of_own_summary(before: State, after: State) -> Bool {
       and before.summaries.get((key.0, id)) is some(summary)
       and rated == summary.wording(id)
   })
+}
+
+// Whatever anyone else does, an objection stays saved with its comment and its proposal, which is
+// all that the record needs to quote it. This is only for the prover.
+pub spec fn objections_stay(before: State, after: State, user_id: Text) -> Bool {
+  every key: CommentKey {
+    if key.1 != user_id and facts.has_objection(before, key) {
+      after.ratings.row(key) == before.ratings.row(key)
+        and facts.words(after, key) == facts.words(before, key)
+        and (after.proposals.has(key.0) or not before.proposals.has(key.0))
+    }
+  }
 }
 
 // Such a rating wouldn't count yet, but a rewording could make it count.

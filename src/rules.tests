@@ -140,6 +140,16 @@ test "a placement has a comment and a summary" {
   expect broken_by("clerk", db => db.summaries.remove(("late", "sleep"))) == rule
 }
 
+test "a rated comment is under a summary" {
+  expect broken_by("ann", db => db.placements.remove(anns)) == "a rated comment is under a summary"
+
+  // Another rule stops a mutation from rating a loose comment, so this asks the check itself.
+  before = sample_state()
+  var after = copy before
+  after.ratings.put(("late", "zed"), rating_of("sleep", :wrong))
+  expect not rated_comments_are_placed(before, after)
+}
+
 test "only its author can change a rating" {
   user = each("ann", "bo", "clerk", "admin")
   expected: Text? = if user == "ann" { none } else { "only its author can change a rating" }

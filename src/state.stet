@@ -183,6 +183,7 @@ pub State is saved_state.Stored {
     if not tx.skips_proof {
       proved require if before.is_valid() { after.is_valid() }
       proved require if before.is_valid() { rules.new_wordings_start_unanswered(before, after) }
+      proved require if before.is_valid() { rules.objections_stay(before, after, tx.user_id) }
     }
   }
 
@@ -190,6 +191,11 @@ pub State is saved_state.Stored {
     checks.guard_rule(
       "a placement has a comment and a summary",
       rules.placements_are_whole(before, after),
+    )
+
+    checks.guard_rule(
+      "a rated comment is under a summary",
+      rules.rated_comments_are_placed(before, after),
     )
 
     checks.guard_rule(
@@ -208,6 +214,10 @@ pub spec fn State.is_valid(self) -> Bool {
     if @placements.row(key) is some(id) { @comments.has(key) and @summaries.has((key.0, id)) }
   }
 
+  rated_comments_are_placed = every key: CommentKey {
+    if @ratings.has(key) { @placements.has(key) }
+  }
+
   ratings_are_not_ahead = every key: CommentKey {
     if @ratings.row(key) is some(rating)
         and @summaries.row((key.0, rating.wording.summary_id)) is some(summary) {
@@ -215,7 +225,7 @@ pub spec fn State.is_valid(self) -> Bool {
     }
   }
 
-  placements_are_whole and ratings_are_not_ahead
+  placements_are_whole and rated_comments_are_placed and ratings_are_not_ahead
 }
 
 pub proof fn new_state_is_valid() { claim State {}.is_valid() }
