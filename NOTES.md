@@ -1,8 +1,6 @@
 # Notes
 
 ## Open questions
-Each of the first three lets one person do harm, so settle them before a real hearing.
-- **Should a clerk be able to take an objection off the record without a trace?** They can. If they split the objectors off under a new summary, even one with the very same words, and delete the emptied one, the record shows no dispute and no history. A rewording takes objections off too, as the brief says, but it shows in the summary's history. Either way the objectors count as unanswered, and are emailed, which may be too late for a meeting. The alternatives are to keep quoting them until they answer again, or to show under each summary how many disputes were moved away, and never delete one that had any.
 - **Should an admin be able to silence a resident?** An admin is a clerk too, and can disable an objector and then reword their summary. The objector can't answer again, and isn't emailed. The alternatives are to keep a clerk's work from admins, or to let a disabled account still rate.
 - **Can anything be kept off the record?** No. A disputed comment, its note and whatever name its author chose are published as typed, even if they name a child or are abusive. One comment of line breaks pushes everyone after it down by over a hundred screens. The alternative is a redaction that the record shows, which is one more power for the clerk.
 - **Should a proposal be fixed once it has comments?** A clerk can still rewrite it, and its confirmed supporters stay. The record says when, but not what it said before. They can also bring the deadline forward to the next minute, and nothing shows that. The alternatives are to freeze both, or to keep a public history.
@@ -11,7 +9,6 @@ Each of the first three lets one person do harm, so settle them before a real he
 - **Are all comments public?** The brief publishes only the words of the misheard, so the rest are seen by their authors and the clerks alone. A district whose law makes every comment public needs that changed.
 - **Who is a resident?** Anyone who confirms an email address. Nothing checks where they live, or that they have just one account: ann+1@ and ann+2@ count as two people. The alternative is for everyone to be invited, which share/joining.stet allows.
 - **Does rating ever close?** No. Comments have a deadline, but a resident can always answer the latest wording, so a clerk never has the last word.
-- **Should moving a comment back republish its dispute?** It does, if its author hasn't answered in between. Meanwhile their page says so, and lets them take the old answer back, but no email tells them when it's republished. The alternative is for a move to clear it for good, so that a clerk's slip couldn't be undone.
 
 ## Rules that always hold
 Who may do what:
@@ -28,9 +25,9 @@ What must be true:
 5. I can rate only the summary that holds my own comment, as it's worded now.
 6. Rewording a summary clears its ratings, and its earlier wording stays with it.
 7. Every comment is in exactly one count: confirmed, disputed, unanswered or not yet summarized.
-8. Silence never counts as agreement. I'm counted as confirmed only if I called these very words fair.
-9. If I say that I was misheard, everyone sees my full words under that summary.
-10. Otherwise, nobody but me and the clerks can read my comment, or see my name or my answer.
+8. Silence never counts as agreement. I'm counted as confirmed or disputed only for the words that are over my comment now.
+9. If I object, by saying partly fair or wrong, everyone sees my name, full words, verdict and note under the summary that holds my comment now. That lasts until I answer again, take it back, or change or withdraw my comment. Nothing that a clerk or an admin does takes it off the record.
+10. Unless I have an objection standing, nobody but me and the clerks can read my comment, or see my name or my answer.
 11. Once my comment is summarized, a clerk can move it only to another summary, so I can object for as long as I can sign in.
 12. A comment is never under a missing summary.
 
@@ -39,8 +36,10 @@ What must be true:
 - The record lists summaries by confirmed supporters, most first. Ties stay in the order that they were written.
 - A dispute shows its author's name and optional note. They're told so first, and can take their answer back at any time.
 - Changing a comment returns it to "not yet summarized", and removes its rating. Withdrawing it removes it from every count.
-- A moved comment is unanswered. If it's moved back to the same wording before its author answers again, their rating counts again.
-- A cleared rating is never counted or published. It's kept only to show its author what has changed. An earlier wording still says how many had confirmed and disputed it.
+- A moved comment is unanswered. If it's moved back to the same wording before its author answers again, their rating counts again, so an earlier objection is a dispute again.
+- An objection to a wording that's no longer over the comment is an *earlier objection*, even if the new one reads the same. It's counted as unanswered. The record shows it after the disputes, with the words objected to, even if their summary has been deleted, and never folds it away.
+- Only a resident's latest answer is ever shown, and once.
+- A cleared rating is never counted, and a cleared "fair" stays private. An earlier wording still says how many had confirmed and disputed it.
 - Changing only a summary's spacing isn't a rewording, and is ignored. That covers no-break and zero-width spaces, but not parting or joining words. Changing it back to an earlier text is one.
 - A resident is emailed about ten minutes after their summary was last written, reworded or swapped, unless they've answered by then.
 - Someone who is given another role keeps their comments, and can still change, withdraw and answer for them. So a new clerk can confirm their own summary.

@@ -2,7 +2,7 @@
 
 A school board's summaries of public comment, rated by the people whose comments they cover.
 
-Residents comment on a proposal, and the clerk groups their comments under short summaries. Each resident is then asked, by email and on the site, whether theirs is fair, partly fair or wrong. The clerk's desk shows which summaries need rewriting or splitting. The board and the public read, or print, each summary with its confirmed supporters, followed by the full words of everyone who says that they were misheard.
+Residents comment on a proposal, and the clerk groups their comments under short summaries. Each resident is then asked, by email and on the site, whether theirs is fair, partly fair or wrong. The clerk's desk shows which summaries need rewriting or splitting. The board and the public read, or print, each summary with its confirmed supporters, followed by the full words of everyone who says that they were misheard. An objection stays there until its author ends it, however the clerk rewords or regroups.
 
 ## Starting it
 
@@ -18,19 +18,20 @@ The proofs stop at the server's queries and mutations. They trust Stet's store a
 For every change that the server can make:
 - Only its author can write, change or withdraw a comment, and only before the deadline. Only a resident can send one.
 - Only its author can give, change or remove a rating, and it's always of the summary that holds their comment, as that's then worded.
+- Nobody but its author can alter or remove a standing objection or its comment, and nobody else can delete the proposal from under it.
 - A changed comment loses its summary and its rating.
 - Only a clerk or an admin can change a proposal or a summary, or put a comment under one. They can't return someone else's comment to "not yet summarized", or delete a proposal that has comments.
 - A reworded summary keeps its earlier wordings, until it's emptied and deleted.
 - Everyone under a new or reworded summary is unanswered, whatever they were before.
-- The rows stay valid: a comment is never under a missing summary, no summary holds a missing comment, and no rating is of a wording that's yet to be written. The server won't start on rows that aren't valid, and the proofs below rest on that.
+- The rows stay valid: a comment is never under a missing summary, no summary holds a missing comment, a rated comment is always under a summary, and no rating is of a wording that's yet to be written. The server won't start on rows that aren't valid, and the proofs below rest on that.
 
 For the public record (src/record_claims.stet and src/record_privacy.stet):
 - A comment is confirmed exactly when its author's latest rating calls the current wording fair, and disputed exactly when that calls it partly fair or wrong. With no rating it's neither.
 - The proposal's four counts are those of its comments, and add up to their number.
 - Each summary is listed once, the most confirmed first, with its saved wording and history. Its counts are those of the comments under it.
 - The summaries' confirmed, disputed and unanswered counts add up to the proposal's.
-- Every disputed comment is quoted once, in full, under its own summary, with its own author's name, verdict and note. No other is quoted.
-- The record doesn't depend on who confirmed, on a rating that no longer counts, or on the name or words behind an undisputed comment, beyond the counts. Nor does its refusal. This proof keeps the same accounts under each summary, and covers no other query.
+- Every disputed comment is quoted once, in full, under its own summary, with its own author's name, verdict and note. So is every earlier objection, with the words objected to, under the summary that holds its comment now. No other comment is quoted, and nobody with an objection standing is left off.
+- The record doesn't depend on who confirmed, on a "fair" that no longer counts, or on the name or words of anyone with no objection standing, beyond the counts. Nor does its refusal. This proof keeps the same accounts under each summary, and covers no other query.
 
 For what people ask for:
 - A resident's first comment is always taken before the deadline, and saved as written. They're always shown their own words, the summary that's over them, and their verdict for as long as it counts or a move could revive it.
@@ -40,18 +41,19 @@ For what people ask for:
 - A rewording affects nobody under another summary, and nobody at all if the saved text stays the same. The function that replaces a wording keeps its counts as they stood.
 - Deleting a proposal deletes its summaries, and no others.
 - The desk opens for a clerk or an admin, and nobody else. It has every summary with its saved words and true counts, flagged exactly when someone objects, and "confirmed by all" exactly when it has comments and all are confirmed.
-- Just one function can open a saved comment, and it opens an undisputed one only for its author, a clerk or an admin. That each query passes it the real reader is only tested.
+- Just one function can open a saved comment, and unless an objection stands, it opens one only for its author, a clerk or an admin. That each query passes it the real reader is only tested.
 
-Nothing proves that an objection stays on the record, and it needn't: a clerk who moves a disputed comment takes it off, and can leave no trace. See the top of NOTES.md. Nor would a proof stop a new mutation from saving a rating for its caller that they didn't give.
+No proof would stop a new mutation from saving a rating for its caller that they didn't give.
 
 ## What's checked as it runs
 That only an admin can set someone else's name is checked on every save. That a new summary's id has never been rated is checked on every call that adds one, which the proofs about new summaries rely on.
 
 ## What's only tested
 - Everything on the page, including each figure and list, the button that takes an answer back, and keeping what's typed.
+- That an admin can't rename or remove an objector by way of an invitation.
 - Which changes to a summary are only spacing.
 - The order of tied summaries, the desk's list of comments, the choice between splitting and rewriting, and that a clerk's actions and changes to a comment succeed. src/model.tests compares these, and the whole record, with a plain model after every step of a hearing.
-- That no other query, and no refusal, gives away an undisputed comment, who commented or confirmed, a dispute that has ended, or an email address. src/access.tests plays each in two worlds, and compares what outsiders are sent. Someone who knows who commented may still work out an answer from a small count.
+- That no other query, and no refusal, gives away a comment with no objection standing, who commented or confirmed, a cleared "fair", an objection that has ended, or an email address. src/access.tests plays each in two worlds, and compares what outsiders are sent. Someone who knows who commented may still work out an answer from a small count.
 - Refusing an out-of-date screen, the limits on length, email, accounts, and what happens through races, lost replies, crashes and restarts.
 
 ## Stet's parts

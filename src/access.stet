@@ -37,14 +37,14 @@ const closed = "Comments on this proposal have closed."
 // The only way to a comment's words. It gives none if the reader may not see them.
 pub fn comment(db: State, reader: User?, key: CommentKey) -> Comment? {
   claim if result is not none {
-    counting.standing_at(db, key) is :disputed
+    facts.has_objection(db, key)
       or (reader is some(user) and (user.id == key.1 or user.role >= Role.clerk.rank()))
   }
 
   claim if result is some(comment) { comment.text == facts.words(db, key) }
 
   stored = try db.comments.get(key)
-  is_public = counting.standing_at(db, key) is :disputed
+  is_public = db.ratings.get(key)?.verdict is some(:partly_fair | :wrong)
   is_trusted = reader is some(user) and (user.id == key.1 or is_clerk(user))
   if is_public or is_trusted { stored.read(private_rows.read_as(stored.owner)) } else { none }
 }

@@ -92,11 +92,34 @@ test "no outsider can tell whose comment is behind a confirmation" with scenario
   })
 }
 
-type Ending = reworded | moved | taken_back | now_fair | comment_changed | withdrawn
-
-test "a dispute that has ended leaves no trace of its words, verdict or note" with scenarios {
+test "a cleared \"fair\" leaves no trace of who gave it" with scenarios {
   set_time_limit(5m)
-  ending = each(Ending.all)
+  is_moved = each(true, false)
+  two_worlds.run(play, worlds => {
+    (hearing, (olga, _)) = (open_hearing(), invited("olga", :board_member))
+    (ann, cy, bo) = (joined("ann"), joined("cy"), hearing.commenter("bo"))
+    sleep = hearing.summarize(["bo"], "Sleep.")
+    hearing.rate(bo, sleep, :wrong)
+    _ = worlds.secretly_either(
+      owner: copy ann,
+      outsiders: [copy bo, olga, anonymous()],
+      () => comment_and_rate(hearing, ann, "ann", "I am for it", sleep, :fair, ""),
+      () => comment_and_rate(hearing, cy, "cy", "I am against it", sleep, :fair, ""),
+    )
+
+    _ = if is_moved {
+      hearing.summarize(["ann", "cy"], "Rest.")
+    } else {
+      hearing.reword(sleep, "Rest.")
+    }
+  })
+}
+
+type Ending = taken_back | now_fair | comment_changed | withdrawn
+
+test "an objection that has ended leaves no trace of its words, verdict or note" with scenarios {
+  set_time_limit(5m)
+  (ending, was_earlier) = (each(Ending.all), each(true, false))
   two_worlds.run(play, worlds => {
     (hearing, (olga, _)) = (open_hearing(), invited("olga", :board_member))
     (ann, bo) = (joined("ann"), hearing.commenter("bo"))
@@ -118,11 +141,10 @@ test "a dispute that has ended leaves no trace of its words, verdict or note" wi
     )
 
     words = hearing.desk().comments[1].text
+    if was_earlier { hearing.move(["ann"], buses) }
     match ending {
-      :reworded => _ = hearing.reword(sleep, "Rest.")
-      :moved => hearing.move(["ann"], buses)
       :taken_back => ann.send(Server.ratings.take_back(hearing.id))
-      :now_fair => hearing.rate(ann, sleep, :fair)
+      :now_fair => hearing.rate(ann, if was_earlier { buses } else { sleep }, :fair)
       :comment_changed =>
         _ = ann.send(Server.comments.change(hearing.id, Edit.of(words, "{words}!")))
       :withdrawn => {

@@ -3,10 +3,13 @@ import ../share/standing { Standing, Verdict, standing_of }
 import ../share/tally { Tally }
 import ./facts
 import ./lemmas
-import ./state { CommentKey, State, Summary, SummaryKey, Wording }
+import ./state { CommentKey, Rating, State, Summary, SummaryKey, Wording }
 
-// A rating that counts.
+// What a resident said of a summary.
 pub data Answer { verdict: Verdict, note: Text }
+
+// An objection to words that are no longer over the comment. It's public, but isn't counted.
+pub data EarlierObjection { objected_to: Text, answer: Answer }
 
 // The summary that holds this comment, as it reads now.
 pub fn wording_over(db: State, key: CommentKey) -> Wording? {
@@ -19,6 +22,20 @@ pub fn answer_at(db: State, key: CommentKey) -> Answer? {
   rating = try db.ratings.get(key)
   if wording_over(db, key) != rating.wording { return none }
   Answer { verdict: rating.verdict, note: rating.note }
+}
+
+pub fn earlier_objection_at(db: State, key: CommentKey) -> EarlierObjection? {
+  claim (result is not none) == facts.has_earlier_objection(db, key)
+  claim if result is some(objection) {
+    db.ratings.row(key) is some(saved)
+      and objection.objected_to == saved.wording.text
+      and objection.answer.verdict == saved.verdict
+      and objection.answer.note == saved.note
+  }
+
+  Rating { wording, verdict, note } = try db.ratings.get(key)
+  if verdict is :fair or wording_over(db, key) == wording { return none }
+  EarlierObjection { objected_to: wording.text, answer: Answer { verdict, note } }
 }
 
 // A verdict that was left behind by a move, and would count again if the comment were moved back.

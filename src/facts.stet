@@ -43,6 +43,11 @@ pub spec fn has_objection(db: State, key: CommentKey) -> Bool {
   db.ratings.row(key)?.verdict is some(:partly_fair | :wrong)
 }
 
+// Whether that objection is to words that are no longer over the comment.
+pub spec fn has_earlier_objection(db: State, key: CommentKey) -> Bool {
+  has_objection(db, key) and standing(db, key) is not :disputed
+}
+
 // A comment's words, as they're saved.
 pub spec fn words(db: State, key: CommentKey) -> Text? {
   stored = try db.comments.row(key)

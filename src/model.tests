@@ -7,11 +7,11 @@ import server/scenarios { TestClient, anonymous, kill, start }
 import ../share/advice { Advice }
 import ../share/standing { Standing, Verdict }
 import ../share/tally { Tally }
-import ./counting { Answer }
+import ./counting { Answer, EarlierObjection }
 import ./hearing { Hearing, open_hearing }
 import ./main { play }
 import ./proposals { post_proposal }
-import ./record { Dispute }
+import ./record { Dispute, EarlierQuote }
 import ./state { Wording }
 import ./comments
 import ./ratings
@@ -194,6 +194,15 @@ fn Resident.quote(self) -> Dispute? {
   Dispute { author: @name, text: try @words, answer: try @answer }
 }
 
+fn Resident.earlier_objection(self) -> EarlierObjection? {
+  (objected_to, answer) = try @objection
+  if @answer is none { EarlierObjection { objected_to, answer } } else { none }
+}
+
+fn Resident.earlier_quote(self) -> EarlierQuote? {
+  EarlierQuote { author: @name, text: try @words, objection: try @earlier_objection() }
+}
+
 fn advice_for(residents: [Resident]) -> Advice {
   tally = tally_of(residents)
   if residents.is_empty() { return :remove }
@@ -219,6 +228,8 @@ fn Model.check_record(self) {
     expect shown.wording.text == summary.text
     expect shown.tally == tally_of(held)
     expect shown.disputes.sorted_by(it => it.author) == held.filter_map(it => it.quote())
+    expect shown.earlier_objections.sorted_by(it => it.author)
+      == held.filter_map(it => it.earlier_quote())
     expect shown.earlier.map(it => (it.text, it.confirmed, it.disputed)) == summary.earlier
   }
 }

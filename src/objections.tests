@@ -25,7 +25,11 @@ fn ann_objects() -> Scene {
 
 fn visit(hearing: Hearing) -> BrowserTab { open_tab(hearing.record_page(), browser: "visitor") }
 
-fn expect_only_anns_objection(tab: BrowserTab) {
+const one_earlier = "1 resident objected to an earlier summary and hasn't answered since"
+
+fn expect_only_anns_earlier_objection(tab: BrowserTab) {
+  expect tab.texts(css("h4")) == [one_earlier]
+  expect tab.texts(css(".objected-to")) == ["Objected to: “Sleep.”"]
   expect tab.texts(css("blockquote")) == ["ann's words"]
   expect tab.texts(css("figcaption strong")) == ["ann"]
   expect tab.texts(css("figcaption .badge")) == ["Wrong"]
@@ -39,7 +43,12 @@ test "an objection outlasts a move, and the deletion of the summary that it was 
     hearing.clerk.send(Server.summaries.delete(hearing.id, Seen.of(sleep)))
     tab = visit(hearing)
     expect tab.texts(css(".figure")) == ["0", "0", "2", "0"]
-    expect_only_anns_objection(tab)
+    expect tab.texts(css(".summary h3")) == ["Sleep."]
+    expect_only_anns_earlier_objection(tab)
+    for secret in ["bo's words", `"bo"`] { expect not tab.received_text().contains(secret) }
+
+    tab.set_printing(true)
+    expect_only_anns_earlier_objection(tab)
   })
 }
 
@@ -51,6 +60,49 @@ test "an objection outlasts its author being disabled, and two rewordings" {
     _ = as_admin.reword(as_admin.reword(sleep, "Sleep!"), "More sleep.")
     tab = visit(hearing)
     expect tab.texts(css(".figure")) == ["0", "0", "2", "0"]
-    expect_only_anns_objection(tab)
+    expect_only_anns_earlier_objection(tab)
+  })
+}
+
+test "an admin can't rename or remove an objector, by way of an invitation" {
+  play(() => {
+    (Scene { hearing, sleep, .. }, admin) = (ann_objects(), signed_in("admin"))
+    ann_id = copy hearing.picks(["ann"]).value[0].author_id
+    _ = hearing.reword(sleep, "Buses.")
+    admin.send(Server.people.set_role(ann_id, :board_member))
+    admin.send(Server.people.set_disabled(ann_id, each(true, false)))
+    expect admin.send(Server.people.invite("Nobody", "ann@example.com", :resident)) fails _
+    expect admin.send(Server.people.withdraw(ann_id)) fails _
+    expect_only_anns_earlier_objection(visit(hearing))
+  })
+}
+
+test "an objection follows its comment, and is a dispute again once that's moved back" {
+  play(() => {
+    Scene { hearing, sleep, .. } = ann_objects()
+    _ = hearing.summarize(["ann"], "Buses.")
+    tab = visit(hearing)
+    expect tab.texts(css(".summary h3")) == ["Sleep.", "Buses."]
+    expect tab.texts(css(".counts")) == ["1 confirmed", "1 unanswered"]
+    expect tab.texts(css(".summary:last-of-type h4")) == [one_earlier]
+    expect_only_anns_earlier_objection(tab)
+
+    hearing.move(["ann"], sleep)
+    tab.reload()
+    expect tab.texts(css(".counts"))[0] == "1 confirmed, 1 disputed"
+    expect tab.texts(css("h4")) == ["1 resident says they were misheard"]
+    expect tab.texts(css("blockquote")) == ["ann's words"] and tab.count(css(".objected-to")) == 0
+  })
+}
+
+test "earlier objections come after the disputes" {
+  play(() => {
+    Scene { hearing, sleep, .. } = ann_objects()
+    (cy, buses) = (hearing.commenter("cy"), hearing.reword(sleep, "Buses."))
+    hearing.move(["cy"], buses)
+    hearing.rate(cy, buses, :partly_fair)
+    tab = visit(hearing)
+    expect tab.texts(css("h4")) == ["1 resident says they were misheard", one_earlier]
+    expect tab.texts(css("blockquote")) == ["cy's words", "ann's words"]
   })
 }

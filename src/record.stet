@@ -8,12 +8,13 @@ import ../share/standing { Standing }
 import ../share/tally { Tally }
 import ./access
 import ./account
-import ./counting { Answer }
+import ./counting { Answer, EarlierObjection }
 import ./facts
 import ./lemmas
 import ./state { CommentKey, PastWording, State, Summary, SummaryKey, Wording }
 
 pub data Dispute { author: Text, text: Text, answer: Answer }
+pub data EarlierQuote { author: Text, text: Text, objection: EarlierObjection }
 pub data EarlierWording { text: Text, replaced_at: Moment, confirmed: Size, disputed: Size }
 
 pub data PublicSummary {
@@ -21,6 +22,7 @@ pub data PublicSummary {
   earlier: List<EarlierWording>,
   tally: Tally,
   disputes: List<Dispute>,
+  earlier_objections: List<EarlierQuote>,
 }
 
 pub data Record { tally: Tally, summaries: List<PublicSummary> }
@@ -43,6 +45,7 @@ export query get(db: State, proposal_id: Text) -> Record by anyone {
   }
 
   proof true_record_adds_up(db, proposal_id, record)
+  proof true_record_has_every_objection(db, proposal_id, record)
   record
 }
 
@@ -73,6 +76,7 @@ fn public_summary(db: State, key: SummaryKey, summary: Summary) -> PublicSummary
     earlier: summary.earlier.map(earlier_wording),
     tally: counting.tally_of(db, held),
     disputes,
+    earlier_objections: earlier_quotes(db, key),
   }
 }
 
@@ -93,4 +97,28 @@ fn dispute(db: State, key: CommentKey) -> Dispute? {
     text: comment.text,
     answer: try counting.answer_at(db, key),
   }
+}
+
+fn earlier_quotes(db: State, summary: SummaryKey) -> List<EarlierQuote> {
+  claim if db.is_valid() { quotes_each_earlier_objection_once(db, summary, result) }
+
+  held = counting.comments_under(db, summary)
+  quotes = held.filter_map(key => earlier_quote(db, key))
+  spec objectors = held.filter(key => facts.has_earlier_objection(db, key))
+  prove objectors.all_distinct(key => key)
+  prove if db.is_valid() { quotes.size == objectors.size }
+  prove if db.is_valid() {
+    are_quotes_of_earlier_objections(db, summary, objectors, quotes)
+  }
+
+  quotes
+}
+
+fn earlier_quote(db: State, key: CommentKey) -> EarlierQuote? {
+  claim (result is not none) == (db.comments.has(key) and facts.has_earlier_objection(db, key))
+  claim if result is some(quoted) { is_earlier_quote_of(db, key, quoted) }
+
+  objection = try counting.earlier_objection_at(db, key)
+  comment = try access.comment(db, none, key)
+  EarlierQuote { author: account.name_of(db, key.1), text: comment.text, objection }
 }

@@ -36,6 +36,7 @@ spec fn is_true_summary(db: State, proposal_id: Text, shown: PublicSummary) -> B
     and facts.is_tally_under(db, key, shown.tally)
     and quotes_each_dispute_once(db, key, shown.disputes)
     and shown.disputes.size == shown.tally.disputed
+    and quotes_each_earlier_objection_once(db, key, shown.earlier_objections)
 }
 
 // The quotes pair off with the disputed comments under this summary, and none is left over.
@@ -68,6 +69,40 @@ spec fn is_quote_of(db: State, key: CommentKey, quote: Dispute) -> Bool {
     and quote.answer.note == rating.note
 }
 
+// The same goes for the comments under it whose authors objected to other words.
+spec fn quotes_each_earlier_objection_once(
+  db: State,
+  summary: SummaryKey,
+  quotes: [EarlierQuote],
+) -> Bool {
+  any keys: List<CommentKey> { are_quotes_of_earlier_objections(db, summary, keys, quotes) }
+}
+
+spec fn are_quotes_of_earlier_objections(
+  db: State,
+  summary: SummaryKey,
+  keys: [CommentKey],
+  quotes: [EarlierQuote],
+) -> Bool {
+  are_the_objections = every key: CommentKey {
+    keys.has(key) == (facts.is_under(db, key, summary) and facts.has_earlier_objection(db, key))
+  }
+
+  are_the_objections
+    and keys.all_distinct(key => key)
+    and quotes.size == keys.size
+    and every i, key in keys { is_earlier_quote_of(db, key, quotes[i]) }
+}
+
+spec fn is_earlier_quote_of(db: State, key: CommentKey, quote: EarlierQuote) -> Bool {
+  rating = db.ratings.row(key) else return false
+  quote.author == (db.names.row(key.1) else "")
+    and quote.text == facts.words(db, key)
+    and quote.objection.objected_to == rating.wording.text
+    and quote.objection.answer.verdict == rating.verdict
+    and quote.objection.answer.note == rating.note
+}
+
 spec fn has_every_objection(db: State, proposal_id: Text, record: Record) -> Bool {
   every key: CommentKey {
     if key.0 == proposal_id and facts.has_objection(db, key) {
@@ -77,7 +112,8 @@ spec fn has_every_objection(db: State, proposal_id: Text, record: Record) -> Boo
 }
 
 spec fn is_quoted_under(db: State, key: CommentKey, shown: PublicSummary) -> Bool {
-  any quote in shown.disputes { is_quote_of(db, key, quote) }
+  (any quote in shown.disputes { is_quote_of(db, key, quote) })
+    or any quote in shown.earlier_objections { is_earlier_quote_of(db, key, quote) }
 }
 
 spec fn adds_up(record: Record) -> Bool {
@@ -105,6 +141,33 @@ proof fn true_record_adds_up(db: State, proposal_id: Text, record: Record) {
     == ids.sum(id => facts.count_under(db, (proposal_id, id), :disputed))
   prove record.summaries.sum(shown => shown.tally.unanswered)
     == ids.sum(id => facts.count_under(db, (proposal_id, id), :unanswered))
+}
+
+proof fn true_record_has_every_objection(db: State, proposal_id: Text, record: Record) {
+  claim if db.is_valid() and is_true_record(db, proposal_id, record) {
+    has_every_objection(db, proposal_id, record)
+  }
+
+  if not (db.is_valid() and is_true_record(db, proposal_id, record)) { return }
+  prove every key: CommentKey {
+    if key.0 == proposal_id and facts.has_objection(db, key) {
+      any shown in record.summaries { is_quoted_under(db, key, shown) }
+    }
+  } by {
+    if key.0 == proposal_id and facts.has_objection(db, key) {
+      prove any shown in record.summaries { db.placements.row(key) == shown.wording.summary_id }
+      prove every shown in record.summaries {
+        if db.placements.row(key) == shown.wording.summary_id { is_quoted_under(db, key, shown) }
+      } by {
+        true_summary_quotes(db, key, shown)
+      }
+    }
+  }
+}
+
+proof fn true_summary_quotes(db: State, key: CommentKey, shown: PublicSummary) {
+  require is_true_summary(db, key.0, shown), facts.has_objection(db, key)
+  claim if db.placements.row(key) == shown.wording.summary_id { is_quoted_under(db, key, shown) }
 }
 
 proof fn summaries_cover(db: State, proposal_id: Text, ids: [Text], kind: Standing) {

@@ -1,4 +1,4 @@
-// Proves that the record gives away nothing but its counts and its disputes. None of this runs.
+// Proves that the record gives away nothing but its counts and its objections. None of this runs.
 part of record
 
 type Outcome = replied(Record) | refused(CallError) | failed(error.Error)
@@ -25,8 +25,8 @@ pub proof fn record_keeps_secrets(a: State, b: State, proposal_id: Text) {
   same_summaries(a, b, proposal_id)
 }
 
-// What this leaves free is secret: who confirmed and who didn't, every rating that doesn't count,
-// and the name and the words behind any comment that isn't disputed.
+// What this leaves free is secret: who confirmed and who didn't, every "fair" that no longer
+// counts, and the name and the words behind any comment whose author has no objection standing.
 pub spec fn differ_only_in_secret(a: State, b: State) -> Bool {
   same_counts = every kind: Standing {
     (every id: Text { facts.count_on(a, id, kind) == facts.count_on(b, id, kind) })
@@ -35,8 +35,8 @@ pub spec fn differ_only_in_secret(a: State, b: State) -> Bool {
       }
   }
 
-  same_disputes = every key: CommentKey {
-    if facts.standing(a, key) is :disputed or facts.standing(b, key) is :disputed {
+  same_objections = every key: CommentKey {
+    if facts.has_objection(a, key) or facts.has_objection(b, key) {
       a.ratings.row(key) == b.ratings.row(key)
         and a.names.row(key.1) == b.names.row(key.1)
         and facts.words(a, key) == facts.words(b, key)
@@ -47,7 +47,7 @@ pub spec fn differ_only_in_secret(a: State, b: State) -> Bool {
     and identical(a.summaries, b.summaries)
     and identical(a.placements, b.placements)
     and same_counts
-    and same_disputes
+    and same_objections
 }
 
 // ## Proofs
@@ -55,6 +55,11 @@ pub spec fn differ_only_in_secret(a: State, b: State) -> Bool {
 proof fn same_dispute(a: State, b: State, key: CommentKey) {
   require differ_only_in_secret(a, b)
   claim if dispute(a, key) returns x and dispute(b, key) returns y { identical(x, y) }
+}
+
+proof fn same_earlier_quote(a: State, b: State, key: CommentKey) {
+  require differ_only_in_secret(a, b)
+  claim if earlier_quote(a, key) returns x and earlier_quote(b, key) returns y { identical(x, y) }
 }
 
 proof fn same_summary(a: State, b: State, key: SummaryKey, summary: Summary) {
@@ -73,6 +78,17 @@ proof fn same_summary(a: State, b: State, key: SummaryKey, summary: Summary) {
     prove identical(
       held.filter_map(comment => dispute(a, comment)),
       held.filter_map(comment => dispute(b, comment)),
+    )
+
+    prove every comment in held {
+      identical(earlier_quote(a, comment), earlier_quote(b, comment))
+    } by {
+      same_earlier_quote(a, b, comment)
+    }
+
+    prove identical(
+      held.filter_map(comment => earlier_quote(a, comment)),
+      held.filter_map(comment => earlier_quote(b, comment)),
     )
   }
 }

@@ -85,7 +85,8 @@ pub type State {
   // The id of the summary that each comment is under, if it's under one.
   pub placements: store.Table<CommentKey, Text, store.InMemory, PlacementIndexes> = store.Table(),
 
-  // Each author's latest rating. `counting.answer_at` says whether it still counts.
+  // Each author's latest rating. `counting.answer_at` says whether it still counts. An objection
+  // stays public either way.
   pub ratings: store.Table<CommentKey, Rating, store.InMemory, RatingIndexes> = store.Table(),
 }
 

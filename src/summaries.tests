@@ -106,7 +106,11 @@ test "rewording clears just that summary's ratings, and the record says so" with
     _ = hearing.reword(hearing.desk().summaries[0].wording, "Buses, and walkers.")
     tab = open_tab(hearing.record_page())
     expect tab.texts(css(".figure")) == ["3", "1", "5", "1"]
-    expect tab.texts(css("blockquote")) == ["ivy's words"]
+    expect tab.texts(css("blockquote")) == ["ivy's words", "bo's words", "cy's words"]
+    expect tab.texts(css("h4")) == [
+      "1 resident says they were misheard",
+      "2 residents objected to an earlier summary and haven't answered since",
+    ]
     tab.click("Reworded 1 time, which cleared its ratings")
     expect tab.is_visible("“Buses.”")
     expect tab.is_visible("Replaced Mar 1, 2027, with 1 confirmed and 2 disputed")

@@ -1,9 +1,9 @@
 // A proposal's public record, which board members and visitors read.
 import icons { Icon }
 import ../../src/proposals
-import ../../src/record { Dispute, PublicSummary }
+import ../../src/record { Dispute, EarlierQuote, PublicSummary }
 import ./proposal_layout { ProposalLayout, ProposalText }
-import ./quotation { Quotation }
+import ./quotation { Quotation, earlier_objections_heading }
 import ./tally_views { TallyFigures, TallyLine, TallyMarks }
 import ./wording_history { WordingHistory }
 
@@ -52,6 +52,9 @@ view SummaryCard(summary: PublicSummary) {
       <TallyLine tally={summary.tally}/>
       <WordingHistory earlier={summary.earlier}/>
       if not summary.disputes.is_empty() { <Disputes disputes={summary.disputes}/> }
+      if not summary.earlier_objections.is_empty() {
+        <EarlierObjections quotes={summary.earlier_objections}/>
+      }
     </div>
   </article>
 }
@@ -61,6 +64,20 @@ view Disputes(disputes: List<Dispute>) {
     <h4>"{disputes.size.with_noun("resident says", "residents say")} they were misheard"</h4>
     for i, dispute in disputes key i {
       <Quotation author={dispute.author} text={dispute.text} answer={dispute.answer}/>
+    }
+  </div>
+}
+
+view EarlierObjections(quotes: List<EarlierQuote>) {
+  <div class="stack earlier-objections">
+    <h4>{earlier_objections_heading(quotes.size)}</h4>
+    for i, quote in quotes key i {
+      <Quotation
+        author={quote.author}
+        text={quote.text}
+        answer={quote.objection.answer}
+        objected_to={quote.objection.objected_to}
+      />
     }
   </div>
 }
