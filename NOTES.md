@@ -34,7 +34,7 @@ What must be true:
 ## Other rules
 - A summary needs splitting if someone calls it fair and someone calls it wrong. With any other objection, it needs rewriting.
 - The record lists summaries by confirmed supporters, most first. Ties stay in the order that they were written.
-- A dispute shows its author's name and optional note. They're told so first, and can take their answer back at any time.
+- Before a resident objects, they're told what will be public, and for how long. While an earlier objection stands, their page says that it's public. They can take any answer back at any time.
 - Changing a comment returns it to "not yet summarized", and removes its rating. Withdrawing it removes it from every count.
 - A moved comment is unanswered. If it's moved back to the same wording before its author answers again, their rating counts again, so an earlier objection is a dispute again.
 - An objection to a wording that's no longer over the comment is an *earlier objection*, even if the new one reads the same. It's counted as unanswered. The record shows it after the disputes, with the words objected to, even if their summary has been deleted, and never folds it away.

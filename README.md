@@ -34,9 +34,9 @@ For the public record (src/record_claims.stet and src/record_privacy.stet):
 - The record doesn't depend on who confirmed, on a "fair" that no longer counts, or on the name or words of anyone with no objection standing, beyond the counts. Nor does its refusal. This proof keeps the same accounts under each summary, and covers no other query.
 
 For what people ask for:
-- A resident's first comment is always taken before the deadline, and saved as written. They're always shown their own words, the summary that's over them, and their verdict for as long as it counts or a move could revive it.
+- A resident's first comment is always taken before the deadline, and saved as written. They're always shown their own words, the summary that's over them, and their verdict for as long as it counts or a move could revive it. They're sent an earlier objection for exactly as long as it stands.
 - Changing a comment never saves a rating, and moves nobody else to another count.
-- An answer is taken exactly when it's of the words that are now over the caller's comment. It's saved as given, apart from a blank note or one sent with "fair", and moves nobody else to another count. It can always be taken back.
+- An answer is taken exactly when it's of the words that are now over the caller's comment. It's saved as given, apart from a blank note or one sent with "fair", and moves nobody else to another count. It can always be taken back, which ends any objection.
 - Writing a summary, or moving comments under one, moves just the picked comments.
 - A rewording affects nobody under another summary, and nobody at all if the saved text stays the same. The function that replaces a wording keeps its counts as they stood.
 - Deleting a proposal deletes its summaries, and no others.

@@ -5,7 +5,7 @@ import server/backend { Now, User }
 import server/private_rows { Private }
 import ../share/standing { Standing, Verdict }
 import ./access
-import ./counting { Answer }
+import ./counting { Answer, EarlierObjection }
 import ./facts
 import ./roles { Role }
 import ./state { Comment, CommentKey, State, Wording }
@@ -18,6 +18,7 @@ pub data OwnComment {
   written_at: Moment,
   summary: Wording?,
   answer: Answer?,
+  earlier_objection: EarlierObjection?,
   set_aside: Verdict?,
   rated_before: Text?,
 }
@@ -60,6 +61,11 @@ export query mine(user: User, db: State, now: Now, proposal_id: Text) -> Partici
       == if does_count { (verdict, none) } else { (none, verdict) }
   }
 
+  // They're shown an earlier objection for exactly as long as it's public.
+  claim if succeeds and result.comment is some(shown) {
+    (shown.earlier_objection is not none) == facts.has_earlier_objection(db, (proposal_id, user.id))
+  }
+
   proposal = access.proposal(db, proposal_id)
   Participation {
     comment: own_comment(db, user, proposal_id),
@@ -78,6 +84,7 @@ fn own_comment(db: State, user: User, proposal_id: Str) -> OwnComment? {
     written_at: comment.written_at,
     summary,
     answer: counting.answer_at(db, key),
+    earlier_objection: counting.earlier_objection_at(db, key),
     set_aside: counting.set_aside_at(db, key),
   }
 }

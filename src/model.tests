@@ -265,7 +265,7 @@ fn Model.check_own_pages(self) {
   for me in @residents {
     own = me.client.send(Server.comments.mine(@hearing.id)).comment
     expect own?.text == me.words and own?.summary?.summary_id == me.summary_id
-    expect own?.answer == me.answer
+    expect own?.answer == me.answer and own?.earlier_objection == me.earlier_objection()
     standings = me.client.send(Server.comments.standings())
     expect standings.first_where(it => it.proposal_id == @hearing.id)?.standing == me.standing()
   }
@@ -277,12 +277,14 @@ fn Model.dormant_answer(self, me: Resident) -> Answer? {
   if left != me.summary_id and @find(left) is not none { answer } else { none }
 }
 
-// Nobody is stuck with an answer that counts, or that a clerk could make count again.
+// Nobody is stuck with an answer that counts, is public, or that a clerk could make count again.
 fn Model.check_ways_out(self) {
   for me in @residents {
     tab = me.client.open_tab(@hearing.comment_page())
     expect tab.is_visible("Take it back")
-      == (me.answer is not none or @dormant_answer(me) is not none)
+      == (me.answer is not none or me.objection is not none or @dormant_answer(me) is not none)
+    expect tab.is_visible("Your earlier objection is still public")
+      == (me.earlier_objection() is not none)
   }
 }
 

@@ -1,11 +1,13 @@
 // An objection stays on the record until its author ends it.
-import calls { Seen }
+import calls { Edit, Seen }
 import test_tabs { BrowserTab, css, open_tab }
 import server/scenarios { TestClient }
 import ./account { signed_in }
 import ./hearing { Hearing, open_hearing }
 import ./main { play }
+import ./proposals { pass_deadline }
 import ./state { Wording }
+import ./comments
 import ./people
 import ./summaries
 
@@ -104,5 +106,80 @@ test "earlier objections come after the disputes" {
     tab = visit(hearing)
     expect tab.texts(css("h4")) == ["1 resident says they were misheard", one_earlier]
     expect tab.texts(css("blockquote")) == ["cy's words", "ann's words"]
+  })
+}
+
+// ## Its author
+
+const still_public = "Your earlier objection is still public"
+
+fn expect_nothing_of_anns(tab: BrowserTab) {
+  for secret in [`"ann"`, "ann's", "about buses"] {
+    expect not tab.received_text().contains(secret)
+  }
+}
+
+test "a resident is told how long an objection stays public before they send it" {
+  play(() => {
+    hearing = open_hearing()
+    ann = hearing.commenter("ann")
+    _ = hearing.summarize(["ann"], "Sleep.")
+    tab = ann.open_tab(hearing.comment_page())
+    tab.click(each("Partly fair", "Wrong"))
+    expect tab.has_text(
+      css("form .alert"),
+      "stays public until you answer again, take it back, or change or withdraw your comment",
+    )
+  })
+}
+
+test "a new answer takes the place of an earlier objection" {
+  play(() => {
+    Scene { hearing, ann, sleep } = ann_objects()
+    _ = hearing.reword(sleep, "Buses.")
+    own = ann.open_tab(hearing.comment_page())
+    expect own.is_visible(still_public) and own.is_visible("Of “Sleep.”, you said: Wrong")
+    expect own.is_visible("“It's about buses”")
+
+    own.click("Partly fair")
+    own.click("Send my answer")
+    expect not own.is_visible(still_public)
+    tab = visit(hearing)
+    expect tab.texts(css(".figure")) == ["0", "1", "1", "0"]
+    expect tab.texts(css("h4")) == ["1 resident says they were misheard"]
+    expect tab.texts(css("blockquote")) == ["ann's words"]
+    expect tab.texts(css("figcaption .badge")) == ["Partly fair"]
+    expect not tab.received_text().contains("about buses")
+
+    own.click("Change my answer")
+    own.click("Fair")
+    own.click("Send my answer")
+    tab.reload()
+    expect tab.texts(css(".figure")) == ["1", "0", "1", "0"] and tab.count(css("blockquote")) == 0
+  })
+}
+
+test "an earlier objection can be taken back after comments close" {
+  play(() => {
+    Scene { hearing, ann, sleep } = ann_objects()
+    _ = hearing.reword(sleep, "Buses.")
+    pass_deadline()
+    own = ann.open_tab(hearing.comment_page())
+    own.click("Take it back")
+    expect not own.is_visible(still_public)
+    tab = visit(hearing)
+    expect tab.texts(css(".figure")) == ["0", "0", "2", "0"]
+    expect_nothing_of_anns(tab)
+  })
+}
+
+test "changing a comment ends its earlier objection" {
+  play(() => {
+    Scene { hearing, ann, sleep } = ann_objects()
+    _ = hearing.reword(sleep, "Buses.")
+    _ = ann.send(Server.comments.change(hearing.id, Edit.of("ann's words", "ann's other words")))
+    tab = visit(hearing)
+    expect tab.texts(css(".figure")) == ["0", "0", "1", "1"]
+    expect_nothing_of_anns(tab)
   })
 }

@@ -47,6 +47,7 @@ export mutation give(
 export mutation take_back(user: User, edit db: State, proposal_id: Text) {
   spec own = (proposal_id, user.id)
   claim succeeds and facts.standing(db, own) is :unanswered | :unsummarized
+  claim not facts.has_objection(db, own)
   claim facts.others_stand_as_before(old db, db, own)
 
   db.ratings.remove((proposal_id, user.id))

@@ -112,10 +112,27 @@ test "a resident whose comment has been moved can still take back their dispute"
     hearing.move(["ann"], buses)
     tab = ann.open_tab(hearing.comment_page())
     expect tab.has_text(css(".set-aside"), "you said: Wrong")
-    expect tab.has_text(css(".set-aside"), "would then be on the public record")
+    expect tab.has_text(css(".set-aside"), "Your earlier objection is still public")
     tab.click("Take it back")
     hearing.move(["ann"], sleep)
     expect hearing.standings() == [:unanswered, :unanswered]
+  })
+}
+
+test "a \"fair\" that a move has set aside can be taken back, and isn't called public"
+    with test_tabs {
+  play(() => {
+    hearing = open_hearing()
+    ann = hearing.commenter("ann")
+    sleep = hearing.summarize(["ann"], "Sleep.")
+    hearing.rate(ann, sleep, :fair)
+    _ = hearing.summarize(["ann"], "Buses.")
+    tab = ann.open_tab(hearing.comment_page())
+    expect tab.has_text(css(".set-aside"), "you said: Fair")
+    expect not tab.has_text(css(".set-aside"), "public")
+    tab.click("Take it back")
+    hearing.move(["ann"], sleep)
+    expect hearing.standings() == [:unanswered]
   })
 }
 

@@ -17,6 +17,7 @@ view CommentScreen(id: Text) at "/proposals/{id}/my-comment" in ProposalLayout {
           proposal_id={id}
           wording={wording}
           answer={comment.answer}
+          earlier_objection={comment.earlier_objection}
           set_aside={comment.set_aside}
           rated_before={comment.rated_before}
         />

@@ -1,16 +1,19 @@
 // The question that the app is named for, and the resident's answer.
 import calls
 import ../../share/standing { Verdict }
-import ../../src/counting { Answer }
+import ../../src/counting { Answer, EarlierObjection }
 import ../../src/ratings
 import ../../src/state { Wording }
 import ./layout { LongField }
 import ./wording_history { WordingChange }
 
+const how_long = "An objection stays public until you answer again, take it back, or change or withdraw your comment, even if the clerk rewords the summary or moves your comment."
+
 pub view RatingCard(
   proposal_id: Text,
   wording: Wording,
   answer: Answer?,
+  earlier_objection: EarlierObjection?,
   set_aside: Verdict?,
   rated_before: Text?,
 ) {
@@ -36,7 +39,9 @@ pub view RatingCard(
         on.close={@is_changing = false}
       />
     }
-    if set_aside is some(verdict) {
+    if earlier_objection is some(objection) {
+      <StandingObjection proposal_id={proposal_id} objection={objection}/>
+    } else if set_aside is some(verdict) {
       <SetAsideAnswer proposal_id={proposal_id} verdict={verdict}/>
     }
   </article>
@@ -48,13 +53,24 @@ view TakeBackButton(proposal_id: Text) {
   </button>
 }
 
+view StandingObjection(proposal_id: Text, objection: EarlierObjection) {
+  Answer { verdict, note } = objection.answer
+
+  <div class="set-aside">
+    <div class="answer objection">
+      <strong>"Your earlier objection is still public"</strong>
+      <p>"Of “{objection.objected_to}”, you said: {verdict.label}"</p>
+      if not note.is_empty() { <p class="written">"“{note}”"</p> }
+      <p>"It's on the record with your name and full words. {how_long}"</p>
+    </div>
+    <TakeBackButton proposal_id={proposal_id}/>
+  </div>
+}
+
 view SetAsideAnswer(proposal_id: Text, verdict: Verdict) {
   <div class="set-aside">
     <p class="muted">
       "Before the clerk moved your comment, you said: {verdict.label}. That counts again if it's moved back before you answer."
-      if verdict is not :fair {
-        " Your name and full words would then be on the public record."
-      }
     </p>
     <TakeBackButton proposal_id={proposal_id}/>
   </div>
@@ -106,7 +122,7 @@ view RatingForm(proposal_id: Text, wording: Wording, answer: Answer?, on.close) 
     if @chosen is some(:partly_fair | :wrong) {
       <LongField label="What did it miss? (optional)" name="note" value={edit @note}/>
       <p class="alert warning">
-        "Your name, your full comment and this note will be shown to everyone, under the summary."
+        "Your name, your full comment and this note will be shown to everyone, under the summary. {how_long}"
       </p>
     }
     <footer>
