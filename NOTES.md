@@ -37,7 +37,7 @@ What must be true:
 - Before a resident objects, they're told what will be public, and for how long. While an earlier objection stands, their page says that it's public. They can take any answer back at any time.
 - Changing a comment returns it to "not yet summarized", and removes its rating. Withdrawing it removes it from every count.
 - A moved comment is unanswered. If it's moved back to the same wording before its author answers again, their rating counts again, so an earlier objection is a dispute again.
-- An objection to a wording that's no longer over the comment is an *earlier objection*, even if the new one reads the same. It's counted as unanswered. The record shows it after the disputes, with the words objected to, even if their summary has been deleted, and never folds it away.
+- An objection to a wording that's no longer over the comment is an *earlier objection*, even if the new one reads the same. It's counted as unanswered. The record shows it after the disputes, with the words objected to, even if their summary has been deleted, and never folds it away. The desk shows it too, but doesn't go by it for advice.
 - Only a resident's latest answer is ever shown, and once.
 - A cleared rating is never counted, and a cleared "fair" stays private. An earlier wording still says how many had confirmed and disputed it.
 - Changing only a summary's spacing isn't a rewording, and is ignored. That covers no-break and zero-width spaces, but not parting or joining words. Changing it back to an earlier text is one.

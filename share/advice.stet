@@ -5,7 +5,7 @@ import ./standing { Verdict }
 pub table Advice | label: Str            | reason: Str {
   split          | "Needs splitting"     | "It fits some of these people, and others say it's wrong. Give those a summary of their own."
   rewrite        | "Needs rewriting"     | "The wording misses something. Read what they say below, and try again."
-  wait           | "Waiting for answers" | "Nobody has objected, but not everyone has answered."
+  wait           | "Waiting for answers" | "Nobody has objected to these words, but not everyone has answered."
   keep           | "Confirmed by all"    | "Everyone under it says that it's fair."
   remove         | "Empty"               | "No comments are under it any more."
 }

@@ -5,13 +5,21 @@ import ../share/standing { Standing }
 import ../share/tally { Tally }
 import ./access
 import ./account
-import ./counting { Answer }
+import ./counting { Answer, EarlierObjection }
 import ./facts
 import ./roles { Role }
 import ./state { CommentKey, State, Summary, SummaryKey }
 import ./summaries { Pick, Wording }
 
-pub data DeskComment { pick: Pick, author: Text, text: Text, standing: Standing, answer: Answer? }
+pub data DeskComment {
+  pick: Pick,
+  author: Text,
+  text: Text,
+  standing: Standing,
+  answer: Answer?,
+  earlier_objection: EarlierObjection?,
+}
+
 pub data DeskSummary { wording: Wording, tally: Tally, advice: Advice }
 pub data Desk { tally: Tally, comments: List<DeskComment>, summaries: List<DeskSummary> }
 
@@ -65,6 +73,7 @@ fn desk_comment(db: State, user: User, key: CommentKey) -> DeskComment? {
     text: (try access.comment(db, user, key)).text,
     standing: counting.standing_at(db, key),
     answer: counting.answer_at(db, key),
+    earlier_objection: counting.earlier_objection_at(db, key),
   }
 }
 

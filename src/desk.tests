@@ -1,7 +1,7 @@
 import calls { Edit }
-import test_tabs { BrowserTab, css, role }
+import test_tabs { css, role }
 import server/scenarios { wait }
-import ./hearing { Hearing, busy_hearing, open_hearing }
+import ./hearing { busy_hearing, open_hearing }
 import ./main { play }
 import ./comments
 
@@ -77,17 +77,13 @@ test "a resident has no link to the desk, and is turned away from it" {
 
 // ## Mending summaries
 
-fn open_summaries(hearing: Hearing) -> BrowserTab {
-  hearing.clerk.open_tab("{hearing.record_page()}/desk?show=summaries")
-}
-
 test "the desk says which summaries need splitting or rewriting, and lists those first" {
   play(() => {
     hearing = busy_hearing()
     expect hearing.open_desk().texts(role(:tab))
       == ["Comments 1 to summarize", "Summaries 2 to fix"]
     _ = hearing.summarize(["jo"], "Cost.")
-    tab = open_summaries(hearing)
+    tab = hearing.open_summaries()
     expect tab.texts(role(:tab)) == ["Comments", "Summaries 2 to fix"]
     expect tab.texts(css(".summary-text")) == ["Sleep.", "Buses.", "Cost."]
     expect tab.texts(css(".advice"))
@@ -100,7 +96,7 @@ test "the desk says which summaries need splitting or rewriting, and lists those
 
 test "a split moves those who were misheard, and the rest keep their ratings" {
   play(() => {
-    tab = open_summaries(busy_hearing())
+    tab = busy_hearing().open_summaries()
     tab.click("Split Sleep.")
     expect tab.is_checked("Move ivy") and not tab.is_checked("Move flo")
     tab.type("Their new summary", "Sports.")
@@ -118,7 +114,7 @@ test "a split moves those who were misheard, and the rest keep their ratings" {
 
 test "the clerk is told how many ratings a rewording clears" {
   play(() => {
-    tab = open_summaries(busy_hearing())
+    tab = busy_hearing().open_summaries()
     tab.click("Reword Buses.")
     expect tab.has_text(css("dialog .alert"), "This clears 3 ratings")
     tab.type("New wording", "Buses, and walkers.")
@@ -132,7 +128,7 @@ test "one clerk's rewording doesn't silently replace another's" {
     hearing = open_hearing()
     _ = hearing.commenter("ann")
     first = hearing.summarize(["ann"], "Sleep.")
-    tab = open_summaries(hearing)
+    tab = hearing.open_summaries()
     tab.click("Reword Sleep.")
     tab.type("New wording", "Naps.")
     _ = hearing.reword(first, "Rest.")
@@ -147,7 +143,7 @@ test "the clerk deletes a summary once it's empty" {
     hearing = open_hearing()
     _ = hearing.commenter("ann")
     _ = (hearing.summarize(["ann"], "Sleep."), hearing.summarize(["ann"], "Buses."))
-    tab = open_summaries(hearing)
+    tab = hearing.open_summaries()
     expect not tab.is_visible("Delete Buses.")
     tab.click("Delete Sleep.")
     expect tab.texts(css(".summary-text")) == ["Buses."]

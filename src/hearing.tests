@@ -27,6 +27,10 @@ pub fn Hearing.open_desk(self) -> BrowserTab {
   tab
 }
 
+pub fn Hearing.open_summaries(self) -> BrowserTab {
+  @clerk.open_tab("{@record_page()}/desk?show=summaries")
+}
+
 // Returns a new resident, who has sent the comment "NAME's words".
 pub fn Hearing.commenter(self, name: Str) -> TestClient {
   resident = joined(name)

@@ -258,6 +258,7 @@ fn Model.check_desk(self) {
     expect shown.author == me.name and shown.text == me.words
     expect shown.pick.summary_id == me.summary_id
     expect shown.standing == me.standing() and shown.answer == me.answer
+    expect shown.earlier_objection == me.earlier_objection()
   }
 }
 

@@ -30,7 +30,7 @@ fn visit(hearing: Hearing) -> BrowserTab { open_tab(hearing.record_page(), brows
 const one_earlier = "1 resident objected to an earlier summary and hasn't answered since"
 
 fn expect_only_anns_earlier_objection(tab: BrowserTab) {
-  expect tab.texts(css("h4")) == [one_earlier]
+  expect tab.is_visible(one_earlier) and not tab.screen().contains("misheard")
   expect tab.texts(css(".objected-to")) == ["Objected to: “Sleep.”"]
   expect tab.texts(css("blockquote")) == ["ann's words"]
   expect tab.texts(css("figcaption strong")) == ["ann"]
@@ -63,6 +63,10 @@ test "an objection outlasts its author being disabled, and two rewordings" {
     tab = visit(hearing)
     expect tab.texts(css(".figure")) == ["0", "0", "2", "0"]
     expect_only_anns_earlier_objection(tab)
+
+    desk = hearing.open_summaries()
+    expect desk.texts(css(".advice")) == ["Waiting for answers"]
+    expect_only_anns_earlier_objection(desk)
   })
 }
 
@@ -106,6 +110,19 @@ test "earlier objections come after the disputes" {
     tab = visit(hearing)
     expect tab.texts(css("h4")) == ["1 resident says they were misheard", one_earlier]
     expect tab.texts(css("blockquote")) == ["cy's words", "ann's words"]
+  })
+}
+
+test "the desk quotes an earlier objection once, and in the dialogs that mend its summary" {
+  play(() => {
+    Scene { hearing, sleep, .. } = ann_objects()
+    _ = hearing.reword(sleep, "Buses.")
+    desk = hearing.open_summaries()
+    desk.click("Read the confirmed and unanswered comments (1)")
+    expect desk.texts(css("blockquote")) == ["ann's words", "bo's words"]
+    desk.click(each("Reword Buses.", "Split Buses."))
+    expect desk.texts(css("dialog figcaption .badge")) == ["Wrong", "No answer"]
+    expect desk.texts(css("dialog .objected-to")) == ["Objected to: “Sleep.”"]
   })
 }
 

@@ -3,13 +3,14 @@ import calls
 import icons { Icon }
 import ../../src/desk { DeskComment, DeskSummary }
 import ../../src/summaries
-import ./quotation { Quotation }
+import ./quotation { Quotation, earlier_objections_heading }
 import ./summary_dialogs { RewordDialog, SplitDialog }
 import ./tally_views { TallyLine }
 
 pub view DeskSummaryCard(proposal_id: Text, summary: DeskSummary, comments: List<DeskComment>) {
   live advice = summary.advice
-  live others = comments.filter(comment => comment.standing is not :disputed)
+  live objected_earlier = comments.filter(comment => comment.earlier_objection is not none)
+  live others = comments.filter(it => it.standing is not :disputed and it.earlier_objection is none)
 
   <article class="card stack">
     <div class="row">
@@ -28,6 +29,10 @@ pub view DeskSummaryCard(proposal_id: Text, summary: DeskSummary, comments: List
       <SummaryButtons proposal_id={proposal_id} summary={summary} comments={comments}/>
     </div>
     <Quotations comments={comments.filter(comment => comment.standing is :disputed)}/>
+    if not @objected_earlier.is_empty() {
+      <h3 class="earlier">{earlier_objections_heading(@objected_earlier.size)}</h3>
+      <Quotations comments={@objected_earlier}/>
+    }
     if not @others.is_empty() {
       <details class="aside">
         <summary>"Read the confirmed and unanswered comments ({@others.size})"</summary>
@@ -85,7 +90,14 @@ view SummaryButtons(proposal_id: Text, summary: DeskSummary, comments: List<Desk
 }
 
 pub view Quotations(comments: List<DeskComment>) {
-  for comment in comments key comment.pick.author_id {
-    <Quotation author={comment.author} text={comment.text} answer={comment.answer}/>
-  }
+  for comment in comments key comment.pick.author_id { <DeskQuotation comment={comment}/> }
+}
+
+pub view DeskQuotation(comment: DeskComment) {
+  <Quotation
+    author={comment.author}
+    text={comment.text}
+    answer={if comment.earlier_objection is some(earlier) { earlier.answer } else { comment.answer }}
+    objected_to={comment.earlier_objection?.objected_to}
+  />
 }

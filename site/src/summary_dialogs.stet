@@ -4,10 +4,9 @@ import editing { Draft }
 import widgets/toasts
 import ../../src/desk { DeskComment }
 import ../../src/summaries { Wording }
-import ./desk_summary { Quotations }
+import ./desk_summary { DeskQuotation, Quotations }
 import ./form_dialog { FormDialog }
 import ./layout { LongField }
-import ./quotation { Quotation }
 
 pub view NewSummaryDialog(proposal_id: Text, comments: List<DeskComment>, on.save, on.close) {
   <FormDialog form_id="new-summary" class="roomy" aria-label="New summary" on.close={on.close()}>
@@ -57,7 +56,7 @@ pub view RewordDialog(proposal_id: Text, wording: Wording, comments: List<DeskCo
       <LongField label="New wording" value={edit @draft} required autofocus/>
       if @rated > 0 {
         <p class="alert warning">
-          "This clears {@rated.with_noun("rating", "ratings")}, and everyone under it is asked again. The old wording stays on the record."
+          "This clears {@rated.with_noun("rating", "ratings")}, and everyone under it is asked again. The old wording stays on the record, and so does any objection to it."
         </p>
       }
       <footer>
@@ -99,7 +98,7 @@ pub view SplitDialog(proposal_id: Text, comments: List<DeskComment>, on.close) {
                 if checked { @leaving.push(id) } else { @leaving.retain(other => other != id) }
               }
             />
-            <Quotation author={comment.author} text={comment.text} answer={comment.answer}/>
+            <DeskQuotation comment={comment}/>
           </label>
         }
       </div>

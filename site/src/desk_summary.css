@@ -1,0 +1,1 @@
+.earlier { color: var(--disputed); font-size: 1rem }
