@@ -57,3 +57,55 @@ test "blank lines show as one, and over sixty lines as a paragraph, but are save
     }
   })
 }
+
+// Texts that fit in a note too, and how many lines each should take.
+fn samples() -> List<(Text, Int)> {
+  [
+    ("One line", 1),
+    ("a\nb\n\nc", 4),
+    ("a{"\n".repeat(900)}b\n\n\nc", 5),
+    ("a{"\r\n".repeat(400)}b", 3),
+    ("a{"\r".repeat(900)}b", 3),
+    ("a\n{" \t\u{a0}\u{3000}\u{200b}\n".repeat(150)}b", 3),
+    ("{"\n".repeat(900)}a", 2),
+    (repeated("i", 30, "\n\n\n"), 59),
+    (repeated("i", 31, "\n\n\n"), 1),
+  ]
+}
+
+// Takes the selector of each kind of text that's on the screen.
+fn expect_lines_of_samples(tab: BrowserTab, selectors: [Str]) {
+  for selector in selectors {
+    expect line_counts(tab, selector) == samples().map(it => it.1)
+  }
+}
+
+test "comments and notes are kept short wherever the record or the desk shows them" {
+  set_time_limit(2m)
+  is_earlier = each(false, true)
+  play(() => {
+    hearing = open_hearing()
+    residents = send_comments(hearing, samples().map(it => it.0))
+    sleep = hearing.summarize(residents.map(it => it.0[..]), "Sleep.")
+    for i, (_, resident) in residents {
+      hearing.rate(resident, sleep, :wrong, note: samples()[i].0)
+    }
+
+    summary = if is_earlier { hearing.reword(sleep, "Rest.").text } else { sleep.text }
+    expect_lines_of_samples(open_tab(hearing.record_page()), ["blockquote", ".note"])
+
+    desk = hearing.open_summaries()
+    expect_lines_of_samples(desk, ["blockquote", ".note"])
+    for button in ["Reword", "Split"] {
+      desk.click("{button} {summary}")
+      expect_lines_of_samples(desk, ["dialog blockquote", "dialog .note"])
+      desk.click("Cancel")
+    }
+
+    table = hearing.open_desk()
+    expect_lines_of_samples(table, ["blockquote"])
+    for (name, _) in residents { table.click("Select {name}") }
+    table.click("Write a summary")
+    expect_lines_of_samples(table, [".excerpts p"])
+  })
+}
