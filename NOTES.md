@@ -2,7 +2,7 @@
 
 ## Open questions
 - **Should an admin be able to silence a resident?** An admin is a clerk too, and can disable an objector and then reword their summary. The objector can't answer again, and isn't emailed. The alternatives are to keep a clerk's work from admins, or to let a disabled account still rate.
-- **Can anything be kept off the record?** No. A disputed comment, its note and whatever name its author chose are published as typed, even if they name a child or are abusive. One comment of line breaks pushes everyone after it down by over a hundred screens. The alternative is a redaction that the record shows, which is one more power for the clerk.
+- **Can anything be kept off the record?** No. A disputed comment, its note and whatever name its author chose are published as typed, even if they name a child or are abusive. The alternative is a redaction that the record shows, which is one more power for the clerk.
 - **Should a proposal be fixed once it has comments?** A clerk can still rewrite it, and its confirmed supporters stay. The record says when, but not what it said before. They can also bring the deadline forward to the next minute, and nothing shows that. The alternatives are to freeze both, or to keep a public history.
 - **Is "partly fair" confirmed or disputed?** The brief has three ratings and no count for the middle one. It counts as disputed, and its author is quoted in full, so that agreement is never overstated.
 - **Who is a "confirmed supporter"?** Someone who says that the summary is fair to their comment. It isn't a vote on the proposal.
@@ -35,6 +35,7 @@ What must be true:
 - A summary needs splitting if someone calls it fair and someone calls it wrong. With any other objection, it needs rewriting.
 - The record lists summaries by confirmed supporters, most first. Ties stay in the order that they were written.
 - Before a resident objects, they're told what will be public, and for how long. While an earlier objection stands, their page says that it's public. They can take any answer back at any time.
+- The record and the desk show each run of blank lines in a comment or a note as one. A line with only spaces, of any kind, is blank. If over 60 lines are left, they're shown as one paragraph. No word is dropped, and what's saved and what its author sees stay as typed.
 - Changing a comment returns it to "not yet summarized", and removes its rating. Withdrawing it removes it from every count.
 - A moved comment is unanswered. If it's moved back to the same wording before its author answers again, their rating counts again, so an earlier objection is a dispute again.
 - An objection to a wording that's no longer over the comment is an *earlier objection*, even if the new one reads the same. It's counted as unanswered. The record shows it after the disputes, with the words objected to, even if their summary has been deleted, and never folds it away. The desk shows it too, but doesn't go by it for advice.

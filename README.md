@@ -8,7 +8,7 @@ Residents comment on a proposal, and the clerk groups their comments under short
 
     ADMIN_EMAIL=you@example.com ADMIN_PASSWORD=a-long-password stet run --watch
 
-Open http://127.0.0.1:8081, sign in, and post a proposal. Then create an account in a private window, and comment as a resident. Emails are printed in the terminal. Clerks and board members are invited from People, in the account menu, where any admin can also demote or disable another. This and `stet test` need Node 22.15 or later.
+Open http://127.0.0.1:8081, sign in, and post a proposal. Then create an account in a private window, and comment as a resident. Emails are printed in the terminal. Clerks and board members are invited from People, in the account menu, where any admin can also demote or disable another. This and `stet test` need Node 22.15 or later, and a few tests need Chromium.
 
 NOTES.md has the rules and the open questions. In the code, start with src/state.stet for the data, src/rules.stet for how it may change, src/counting.stet for the four counts, and src/access.stet for who sees what. src/facts.stet says what the rows mean, for the proofs. The page is in site/.
 
@@ -50,6 +50,7 @@ That only an admin can set someone else's name is checked on every save. That a 
 
 ## What's only tested
 - Everything on the page, including each figure and list, the button that takes an answer back, and keeping what's typed.
+- That a comment or a note is shown in at most 60 lines, before wrapping, with every word kept. src/long_comments.tests measures that in Chromium.
 - That an admin can't rename or remove an objector by way of an invitation.
 - Which changes to a summary are only spacing.
 - The order of tied summaries, the desk's list of comments, the choice between splitting and rewriting, and that a clerk's actions and changes to a comment succeed. src/model.tests compares these, and the whole record, with a plain model after every step of a hearing.

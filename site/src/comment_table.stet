@@ -7,6 +7,7 @@ import widgets/menus
 import widgets/toasts
 import ../../src/desk { Desk, DeskComment }
 import ../../src/summaries { Wording }
+import ./compact { compact }
 import ./summary_dialogs { NewSummaryDialog }
 
 data Row { author: Text, text: Text, counted_as: Text, summary: Text, comment: DeskComment }
@@ -80,7 +81,7 @@ pub view CommentTable(proposal_id: Text, desk: Desk) {
     }
     view cell(row, field) {
       match field {
-        "text" => <blockquote class="written">{row.text}</blockquote>
+        "text" => <blockquote class="written">{compact(row.text)}</blockquote>
         "counted_as" => <span
           class="badge"
           class.success={row.comment.standing is :confirmed}

@@ -97,7 +97,9 @@ pub view DeskQuotation(comment: DeskComment) {
   <Quotation
     author={comment.author}
     text={comment.text}
-    answer={if comment.earlier_objection is some(earlier) { earlier.answer } else { comment.answer }}
+    answer={
+      if comment.earlier_objection is some(earlier) { earlier.answer } else { comment.answer }
+    }
     objected_to={comment.earlier_objection?.objected_to}
   />
 }

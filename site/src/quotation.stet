@@ -1,5 +1,6 @@
 // A resident's words in full, with what they said of their summary.
 import ../../src/counting { Answer }
+import ./compact { compact }
 
 // `objected_to` is the summary that they were answering, if it's no longer over their comment.
 pub view Quotation(author: Str, text: Str, answer: Answer?, objected_to: Text? = none) {
@@ -18,9 +19,9 @@ pub view Quotation(author: Str, text: Str, answer: Answer?, objected_to: Text? =
     if objected_to is some(words) {
       <p class="objected-to"><strong>"Objected to: "</strong>"“{words}”"</p>
     }
-    <blockquote class="written">{text}</blockquote>
+    <blockquote class="written">{compact(text)}</blockquote>
     if answer?.note is some(note) and not note.is_empty() {
-      <p class="written note"><strong>"What the summary missed: "</strong>{note}</p>
+      <p class="written note"><strong>"What the summary missed: "</strong>{compact(note)}</p>
     }
   </figure>
 }

@@ -4,6 +4,7 @@ import editing { Draft }
 import widgets/toasts
 import ../../src/desk { DeskComment }
 import ../../src/summaries { Wording }
+import ./compact { compact }
 import ./desk_summary { DeskQuotation, Quotations }
 import ./form_dialog { FormDialog }
 import ./layout { LongField }
@@ -112,5 +113,5 @@ pub view SplitDialog(proposal_id: Text, comments: List<DeskComment>, on.close) {
 }
 
 view Excerpt(comment: DeskComment) {
-  <p class="written"><strong>"{comment.author}: "</strong>{comment.text}</p>
+  <p class="written"><strong>"{comment.author}: "</strong>{compact(comment.text)}</p>
 }
