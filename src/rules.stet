@@ -3,7 +3,7 @@
 import server/saved_state { Tx }
 import ./facts
 import ./roles { Role }
-import ./state { CommentKey, State }
+import ./state { CommentKey, ProposalChange, State }
 
 pub fn only_own_name(before: State, after: State, tx: Tx) -> Bool {
   tx.role >= Role.admin.rank()
@@ -17,6 +17,28 @@ pub fn proposals_by_clerk(before: State, after: State, tx: Tx) -> Bool {
 pub fn commented_proposals_stay(before: State, after: State) -> Bool {
   after.proposals.all_changes(before.proposals, (id, _, proposal) => {
     proposal is not none or after.comments.count_under(id) == 0
+  })
+}
+
+// A change under comments adds one true entry, and nothing else ever adds, edits or removes one.
+pub fn proposal_changes_are_kept(before: State, after: State, tx: Tx) -> Bool {
+  after.proposals.all_changes(before.proposals, (id, old_proposal, new_proposal) => {
+    now = new_proposal else return true
+    was = old_proposal else return now.history.is_empty()
+    is_same = now.title == was.title
+      and now.description == was.description
+      and now.closes_at == was.closes_at
+    if is_same or before.comments.count_under(id) == 0 { return now.history == was.history }
+
+    kept = was.history.size
+    now.history.size == kept + 1
+      and now.history[..kept] == was.history
+      and now.history[kept] == ProposalChange {
+        changed_at: tx.now,
+        title: if now.title == was.title { none } else { was.title },
+        description: if now.description == was.description { none } else { was.description },
+        closes_at: if now.closes_at == was.closes_at { none } else { was.closes_at },
+      }
   })
 }
 

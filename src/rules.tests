@@ -2,7 +2,7 @@
 // rule were weakened or removed.
 import server/private_rows { Private }
 import ../share/standing { Verdict }
-import ./state { Comment, PastWording, Proposal, Rating, Summary, Wording }
+import ./state { Comment, PastWording, Proposal, ProposalChange, Rating, Summary, Wording }
 
 const start = Moment.epoch()
 const anns: state.CommentKey = ("late", "ann")
@@ -22,6 +22,14 @@ fn sample_state() -> State {
   db.ratings.insert(anns, rating_of("sleep", :wrong))
   db.summaries.insert(("pool", "swimming"), reworded("swim"))
   db
+}
+
+fn retitled() -> Proposal {
+  Proposal { title: "Earlier", description: "Soon.", closes_at: deadline }
+}
+
+fn title_was(title: Str) -> ProposalChange {
+  ProposalChange { changed_at: start, title: Text(title), description: none, closes_at: none }
 }
 
 fn past(text: Str) -> PastWording {
@@ -65,8 +73,8 @@ test "only an admin can set someone else's name" {
 
 test "only a clerk can change a proposal" {
   rule = "only a clerk can change a proposal"
-  changed = Proposal { title: "Start earlier", description: "At 7.", closes_at: deadline }
   (clerk, other, id) = (each("clerk", "admin"), each("ann", "board_member"), each("late", "new"))
+  changed = Proposal { ..retitled(), history: if id == "late" { [title_was("late")] } else { [] } }
   expect broken_by(clerk, db => db.proposals.put(id, changed)) is none
   expect broken_by(other, db => db.proposals.put(id, changed)) == rule
   expect broken_by(clerk, db => db.proposals.remove("pool")) is none
@@ -76,6 +84,55 @@ test "only a clerk can change a proposal" {
 test "a proposal that has comments stays" {
   expect broken_by("clerk", db => db.proposals.remove("late"))
     == "a proposal that has comments stays"
+}
+
+const history_rule = "a proposal's history has just the changes made under its comments"
+
+test "a change to a proposal that has comments adds a true entry to its history" {
+  var changed = sample_state().proposals.get("late") else panic("it's in the sample")
+  var entry = ProposalChange { changed_at: start, title: none, description: none, closes_at: none }
+  match each(0..3) {
+    0 => (changed.title, entry.title) = ("Earlier", "late")
+    1 => (changed.description, entry.description) = ("At 7.", "Soon.")
+    else => (changed.closes_at, entry.closes_at) = (deadline - 1h, deadline)
+  }
+
+  expect broken_by("clerk", db => db.proposals.put("late", Proposal {
+    ..changed,
+    history: [entry],
+  })) is none
+
+  history: List<ProposalChange> = each(
+    [],
+    [entry, entry],
+    [ProposalChange { ..entry, changed_at: deadline }],
+    [ProposalChange { ..entry, title: "Other." }],
+    [ProposalChange { ..entry, description: "Other." }],
+    [ProposalChange { ..entry, closes_at: start }],
+  )
+  expect broken_by("clerk", db => db.proposals.put("late", Proposal { ..changed, history }))
+    == history_rule
+}
+
+test "nothing else adds an entry to a proposal's history" {
+  (id, title) = each(("pool", "Earlier"), ("new", "Earlier"), ("late", "late"))
+  forged = Proposal { ..retitled(), title, history: [title_was(id)] }
+  expect broken_by("clerk", db => db.proposals.put(id, forged)) == history_rule
+}
+
+test "an entry can't be edited or removed, even once the comments have gone" {
+  var before = sample_state(), proposal = Proposal { ..retitled(), history: [title_was("late")] }
+  (id, tx) = (each("late", "pool"), saved_state.fake_tx("clerk", start, Role.clerk.rank()))
+  before.proposals.put(id, proposal)
+  if each(true, false) { proposal.history.clear() } else { proposal.history[0].title = "Other." }
+  if id == "late" and each(true, false) {
+    proposal.history.push(title_was(proposal.title))
+    proposal.title = "Earlier still"
+  }
+
+  var after = copy before
+  after.proposals.put(id, proposal)
+  expect not proposal_changes_are_kept(before, after, tx)
 }
 
 test "only its author can change a comment" {

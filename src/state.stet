@@ -26,12 +26,22 @@ pub type SummaryText = Text
 
 pub type Note = Text where it.char_count() <= 1_000, "Keep it to 1,000 characters."
 
+// What each part of a proposal was before one change, or none if that part stayed the same.
+pub data ProposalChange {
+  changed_at: Moment,
+  title: Title?,
+  description: Description?,
+  closes_at: Moment?,
+}
+
 // `edited_at` is when its words last changed, since people may have commented on the earlier ones.
+// `history` has each change that was made while it had a comment, oldest first.
 pub data Proposal {
   title: Title,
   description: Description,
   closes_at: Moment,
   edited_at: Moment? = none,
+  history: List<ProposalChange> = [],
 }
 
 // Whether it's still taking comments.
@@ -131,6 +141,12 @@ pub State is saved_state.Stored {
       rules.commented_proposals_stay(before, after),
     )
     proved require kept_commented
+
+    kept_changes = tx.keeps_rule(
+      "a proposal's history has just the changes made under its comments",
+      rules.proposal_changes_are_kept(before, after, tx),
+    )
+    proved require kept_changes
 
     kept_authors = tx.keeps_rule(
       "only its author can change a comment",
