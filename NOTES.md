@@ -3,7 +3,6 @@
 ## Open questions
 - **Should an admin be able to silence a resident?** An admin is a clerk too, and can disable an objector and then reword their summary. The objector can't answer again, and isn't emailed. The alternatives are to keep a clerk's work from admins, or to let a disabled account still rate.
 - **Can anything be kept off the record?** No. A disputed comment, its note and whatever name its author chose are published as typed, even if they name a child or are abusive. The alternative is a redaction that the record shows, which is one more power for the clerk.
-- **Should a proposal be fixed once it has comments?** A clerk can still rewrite it, and its confirmed supporters stay. The record says when, but not what it said before. They can also bring the deadline forward to the next minute, and nothing shows that. The alternatives are to freeze both, or to keep a public history.
 - **Is "partly fair" confirmed or disputed?** The brief has three ratings and no count for the middle one. It counts as disputed, and its author is quoted in full, so that agreement is never overstated.
 - **Who is a "confirmed supporter"?** Someone who says that the summary is fair to their comment. It isn't a vote on the proposal.
 - **Are all comments public?** The brief publishes only the words of the misheard, so the rest are seen by their authors and the clerks alone. A district whose law makes every comment public needs that changed.
@@ -30,6 +29,7 @@ What must be true:
 10. Unless I have an objection standing, nobody but me and the clerks can read my comment, or see my name or my answer.
 11. Once my comment is summarized, a clerk can move it only to another summary, so I can object for as long as I can sign in.
 12. A comment is never under a missing summary.
+13. Each change to a proposal's title, description or deadline, made while it has a comment, adds to its public history: when, and what each changed part was before. Nobody can edit or remove an entry, short of deleting a proposal that has no comments.
 
 ## Other rules
 - A summary needs splitting if someone calls it fair and someone calls it wrong. With any other objection, it needs rewriting.
@@ -45,6 +45,7 @@ What must be true:
 - A resident is emailed about ten minutes after their summary was last written, reworded or swapped, unless they've answered by then.
 - Someone who is given another role keeps their comments, and can still change, withdraw and answer for them. So a new clerk can confirm their own summary.
 - A clerk can move a deadline to any future time, which may reopen comments. If they edit a proposal's words, it says when.
+- A proposal's history is at the end of its record, oldest first, and a notice at the top leads to it. Saving with nothing changed adds nothing, and no change affects a count. Changes that were made before histories were kept have no entry.
 - A proposal or a summary can be deleted only while it has no comments. A summary's history goes with it.
 - Escape or a click outside a dialog asks before it discards typing. Cancel doesn't ask.
 - A comment or a proposal's description has at most 5,000 characters, a note 1,000, a summary 300 and a title 150.

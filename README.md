@@ -21,6 +21,7 @@ For every change that the server can make:
 - Nobody but its author can alter or remove a standing objection or its comment, and nobody else can delete the proposal from under it.
 - A changed comment loses its summary and its rating.
 - Only a clerk or an admin can change a proposal or a summary, or put a comment under one. They can't return someone else's comment to "not yet summarized", or delete a proposal that has comments.
+- A change to a proposal that has a comment adds one entry to its history, with the time and what each changed part was. Nothing else adds, edits or removes an entry, short of deleting the proposal.
 - A reworded summary keeps its earlier wordings, until it's emptied and deleted.
 - Everyone under a new or reworded summary is unanswered, whatever they were before.
 - The rows stay valid: a comment is never under a missing summary, no summary holds a missing comment, a rated comment is always under a summary, and no rating is of a wording that's yet to be written. The server won't start on rows that aren't valid, and the proofs below rest on that.
@@ -39,6 +40,7 @@ For what people ask for:
 - An answer is taken exactly when it's of the words that are now over the caller's comment. It's saved as given, apart from a blank note or one sent with "fair", and moves nobody else to another count. It can always be taken back, which ends any objection.
 - Writing a summary, or moving comments under one, moves just the picked comments.
 - A rewording affects nobody under another summary, and nobody at all if the saved text stays the same. The function that replaces a wording keeps its counts as they stood.
+- Anyone who asks is sent a proposal's whole history, in order. Editing a proposal moves no comment to another count.
 - Deleting a proposal deletes its summaries, and no others.
 - The desk opens for a clerk or an admin, and nobody else. It has every summary with its saved words and true counts, flagged exactly when someone objects, and "confirmed by all" exactly when it has comments and all are confirmed.
 - Just one function can open a saved comment, and unless an objection stands, it opens one only for its author, a clerk or an admin. That each query passes it the real reader is only tested.

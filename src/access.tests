@@ -20,6 +20,7 @@ test "each route keeps users apart" with scenarios {
     :shared("/_calls/reset/*"),
     :shared("/_calls/proposals/list"),
     :shared("/_calls/proposals/one"),
+    :shared("/_calls/proposals/history"),
     :shared("/_calls/record/get"),
     :shared_input("/_calls/comments/*", "proposal_id"),
   ])

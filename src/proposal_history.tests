@@ -1,10 +1,13 @@
 // Whatever a proposal said while it had comments can still be read.
-import calls { Edit }
+import calls { Edit, Seen }
+import tasks
 import test_tabs { css, open_tab }
-import server/scenarios { anonymous, day, wait }
+import server/scenarios { anonymous, day, kill, start, wait }
 import ./hearing { Hearing, open_hearing }
 import ./main { play }
-import ./proposals { Details }
+import ./people { invited }
+import ./proposals { Change, Details, sample_details }
+import ./comments
 
 with scenarios, test_tabs
 
@@ -30,6 +33,7 @@ test "a visitor reads what a proposal said before each change that was made unde
       office.click("Manage the proposal")
       office.click("Edit the proposal")
       if is_changed { office.type("What the board proposes", "Start at 7") }
+      expect office.has_text(css("dialog"), "stays in the proposal's public history")
       office.click("Save")
     }
 
@@ -43,5 +47,65 @@ test "a visitor reads what a proposal said before each change that was made unde
       == ["Changed Mar 1, 2027, 9:00 AM", "Changed Mar 1, 2027, 11:00 AM"]
     expect tab.texts(css(".description")) == ["Start at 7"]
     expect tab.texts(css(".figure")) == ["1", "1", "0", "0"]
+    expect tab.has_text(css(".alert"), "changed 2 times after residents had commented")
+  })
+}
+
+fn history_of(hearing: Hearing) -> List<Change> {
+  anonymous().send(Server.proposals.history(hearing.id))
+}
+
+test "one save is one entry, with every part that it changed" {
+  play(() => {
+    hearing = open_hearing()
+    _ = hearing.commenter("ann")
+    tab = open_tab(hearing.record_page())
+    expect tab.count(css(".history")) == 0 and not tab.is_visible("Read what it said before")
+    edit_proposal(hearing, it => {
+      it = Details { title: "Start earlier", description: "At 7.", closes_at: it.closes_at + 1h }
+    })
+
+    tab.reload()
+    expect tab.count(css(".history h3")) == 1
+    expect tab.texts(css(".history dd"))
+      == ["Start school later", "The first bell would ring at 8:45.", "Mar 2, 2027, 5:00 PM"]
+  })
+}
+
+test "the history outlasts the comments and a restart, and goes only with its proposal" {
+  play(() => {
+    hearing = open_hearing()
+    ann = hearing.commenter("ann")
+    edit_proposal(hearing, it => { it.title = "Second" })
+    ann.send(Server.comments.withdraw(hearing.id, Seen.of("ann's words")))
+    edit_proposal(hearing, it => { it.title = "Third" })
+    kill()
+    start([])
+    expect history_of(hearing).map(it => it.title) == [some("Start school later")]
+
+    hearing.clerk.send(Server.proposals.delete(hearing.id, Seen.of(sample_details("Third"))))
+    expect history_of(hearing) fails e and e.kind is :not_found
+  })
+}
+
+test "of two clerks who change a proposal at once, the one who succeeds leaves an entry" {
+  play(() => {
+    hearing = open_hearing()
+    _ = hearing.commenter("ann")
+    clerks = [copy hearing.clerk, invited("deputy", :clerk).0]
+    _ = simulate(
+      only: [],
+      () => tasks.map_index(
+        2,
+        i => clerks[i].post_call(
+          Server.proposals.update(
+            hearing.id,
+            Edit.of(sample_details(), sample_details("Title {i}")),
+          )
+        ),
+      ),
+    )
+
+    expect history_of(hearing).map(it => it.title) == [some("Start school later")]
   })
 }

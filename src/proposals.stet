@@ -5,7 +5,7 @@ import ../share/tally { Tally }
 import ./access
 import ./counting
 import ./facts
-import ./state { Description, Proposal, State, SummaryKey, Title }
+import ./state { CommentKey, Description, Proposal, ProposalChange, State, SummaryKey, Title }
 
 pub data Details { title: Title, description: Description, closes_at: Moment }
 
@@ -16,6 +16,9 @@ pub data ShownProposal {
   edited_at: Moment?,
   tally: Tally,
 }
+
+// Each part is what it was before, or none if it stayed the same.
+pub data Change { changed_at: Moment, title: Text?, description: Text?, closes_at: Moment? }
 
 fn Details.new(proposal: Proposal) -> Details {
   Details {
@@ -46,6 +49,24 @@ export query one(db: State, now: Now, id: Text) -> ShownProposal by anyone {
   shown(db, id, access.proposal(db, id), now)
 }
 
+// Gives the changes that were made while it had a comment, oldest first.
+export query history(db: State, id: Text) -> List<Change> by anyone {
+  claim succeeds == db.proposals.has(id)
+  claim if succeeds and db.proposals.row(id) is some(saved) {
+    result.size == saved.history.size and every i, past in saved.history {
+      result[i].changed_at == past.changed_at
+        and result[i].title == past.title
+        and result[i].description == past.description
+        and result[i].closes_at == past.closes_at
+    }
+  }
+
+  access.proposal(db, id).history.map(past => {
+    ProposalChange { changed_at, title, description, closes_at } = past
+    Change { changed_at, title, description, closes_at }
+  })
+}
+
 export mutation add(user: User, edit db: State, edit tx: Tx, details: Details) -> Text {
   access.check_clerk(user)
   Details { title, description, closes_at } = details
@@ -62,12 +83,23 @@ export mutation update(
   id: Text,
   change: Edit<Details>,
 ) -> Details {
+  claim every key: CommentKey { facts.standing(db, key) == facts.standing(old db, key) }
+
   saved = access.proposal_for_clerk(db, user, id)
   Details { title, description, closes_at } = change.over(Details(saved))
   if closes_at != saved.closes_at { check_deadline(closes_at, now) }
 
   var edited = Proposal { ..saved, title, description, closes_at }
   if title != saved.title or description != saved.description { edited.edited_at = now }
+  if Details(edited) != Details(saved) and db.comments.count_under(id) > 0 {
+    edited.history.push(ProposalChange {
+      changed_at: now,
+      title: if title != saved.title { saved.title } else { none },
+      description: if description != saved.description { saved.description } else { none },
+      closes_at: if closes_at != saved.closes_at { saved.closes_at } else { none },
+    })
+  }
+
   db.proposals.put(id, edited)
   Details(edited)
 }

@@ -48,6 +48,11 @@ pub view EditProposalDialog(proposal: ShownProposal, on.close) {
     >
       <h2>"Edit the proposal"</h2>
       <ProposalFields details={edit @draft}/>
+      if proposal.tally.total() > 0 {
+        <p class="alert warning">
+          "Residents have commented, so what you replace stays in the proposal's public history."
+        </p>
+      }
       <footer>
         <button type="button" on.click={on.close()}>"Cancel"</button>
         <button class="primary">"Save"</button>

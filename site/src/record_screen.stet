@@ -2,6 +2,7 @@
 import icons { Icon }
 import ../../src/proposals
 import ../../src/record { Dispute, EarlierQuote, PublicSummary }
+import ./proposal_history { HistoryNotice, ProposalHistory }
 import ./proposal_layout { ProposalLayout, ProposalText }
 import ./quotation { Quotation, earlier_objections_heading }
 import ./tally_views { TallyFigures, TallyLine, TallyMarks }
@@ -10,9 +11,11 @@ import ./wording_history { WordingHistory }
 view RecordScreen(id: Text) at "/proposals/{id}" in ProposalLayout {
   live proposal = await Server.proposals.one(id)
   live shown = await Server.record.get(id)
+  live changes = await Server.proposals.history(id)
   live total = @shown.tally.total()
 
   <ProposalText proposal={@proposal}/>
+  <HistoryNotice changes={@changes}/>
   <div class="card stack overview">
     if @total == 0 {
       <h2>"No comments yet"</h2>
@@ -37,6 +40,7 @@ view RecordScreen(id: Text) at "/proposals/{id}" in ProposalLayout {
   for summary in @shown.summaries key summary.wording.summary_id {
     <SummaryCard summary={summary}/>
   }
+  <ProposalHistory changes={@changes}/>
 }
 
 view SummaryCard(summary: PublicSummary) {
