@@ -118,7 +118,7 @@ test "the desk quotes an earlier objection once, and in the dialogs that mend it
     Scene { hearing, sleep, .. } = ann_objects()
     _ = hearing.reword(sleep, "Buses.")
     desk = hearing.open_summaries()
-    desk.click("Read the confirmed and unanswered comments (1)")
+    desk.click("Read the other confirmed and unanswered comments (1)")
     expect desk.texts(css("blockquote")) == ["ann's words", "bo's words"]
     desk.click(each("Reword Buses.", "Split Buses."))
     expect desk.texts(css("dialog figcaption .badge")) == ["Wrong", "No answer"]

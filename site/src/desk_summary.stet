@@ -35,7 +35,8 @@ pub view DeskSummaryCard(proposal_id: Text, summary: DeskSummary, comments: List
     }
     if not @others.is_empty() {
       <details class="aside">
-        <summary>"Read the confirmed and unanswered comments ({@others.size})"</summary>
+        other = if @objected_earlier.is_empty() { "" } else { "other " }
+        <summary>"Read the {other}confirmed and unanswered comments ({@others.size})"</summary>
         <div class="stack"><Quotations comments={@others}/></div>
       </details>
     }
