@@ -1,20 +1,14 @@
 # Notes
 
 ## Open questions
-- **Should an admin be able to silence a resident?** An admin is a clerk too, and can disable an objector and then reword their summary. The objector can't answer again, and isn't emailed. The alternatives are to keep a clerk's work from admins, or to let a disabled account still rate.
-- **Can anything be kept off the record?** No. A disputed comment, its note and whatever name its author chose are published as typed, even if they name a child or are abusive. The alternative is a redaction that the record shows, which is one more power for the clerk.
-- **Is "partly fair" confirmed or disputed?** The brief has three ratings and no count for the middle one. It counts as disputed, and its author is quoted in full, so that agreement is never overstated.
-- **Who is a "confirmed supporter"?** Someone who says that the summary is fair to their comment. It isn't a vote on the proposal.
-- **Are all comments public?** The brief publishes only the words of the misheard, so the rest are seen by their authors and the clerks alone. A district whose law makes every comment public needs that changed.
-- **Who is a resident?** Anyone who confirms an email address. Nothing checks where they live, or that they have just one account: ann+1@ and ann+2@ count as two people. The alternative is for everyone to be invited, which share/joining.stet allows.
-- **Does rating ever close?** No. Comments have a deadline, but a resident can always answer the latest wording, so a clerk never has the last word.
+None.
 
 ## Rules that always hold
 Who may do what:
 - A **visitor** or a **board member** reads the proposals and their public records, and changes nothing, apart from a comment that they sent as a resident.
-- A **resident** also sends comments, and rates the summaries over them.
+- A **resident** is anyone who confirms an email address. They also send comments, and rate the summaries over them.
 - A **clerk** posts proposals, reads every comment, writes summaries and puts comments under them.
-- An **admin** counts as a clerk, and alone manages accounts.
+- An **admin** counts as a clerk, and alone manages accounts. They can disable a resident, who then can't answer or take an answer back.
 
 What must be true:
 1. Only I can write, change or withdraw my comment, and only before the deadline.
@@ -32,9 +26,13 @@ What must be true:
 13. Each change to a proposal's title, description or deadline, made while it has a comment, adds to its public history: when, and what each changed part was before. Nobody can edit or remove an entry, short of deleting a proposal that has no comments.
 
 ## Other rules
-- A summary needs splitting if someone calls it fair and someone calls it wrong. With any other objection, it needs rewriting.
+- "Partly fair" counts as disputed, just as "wrong" does.
+- A confirmed supporter is someone who says that the summary is fair to their comment. It isn't a vote on the proposal.
+- Rating doesn't close. A resident can answer the latest wording, or take an answer back, after the deadline too.
+- Nothing can be redacted from the record.
+- A summary needs splitting if someone calls it fair and someone calls it wrong. With any other dispute, it needs rewriting.
 - The record lists summaries by confirmed supporters, most first. Ties stay in the order that they were written.
-- Before a resident objects, they're told what will be public, and for how long. While an earlier objection stands, their page says that it's public. They can take any answer back at any time.
+- Before a resident objects, they're told what will be public, and for how long. While an earlier objection stands, their page says that it's public, and lets them take it back.
 - The record and the desk show each run of blank lines in a comment or a note as one. A line with only spaces, of any kind, is blank. If over 60 lines are left, they're shown as one paragraph. No word is dropped, and what's saved and what its author sees stay as typed.
 - Changing a comment returns it to "not yet summarized", and removes its rating. Withdrawing it removes it from every count.
 - A moved comment is unanswered. If it's moved back to the same wording before its author answers again, their rating counts again, so an earlier objection is a dispute again.

@@ -10,7 +10,12 @@ Residents comment on a proposal, and the clerk groups their comments under short
 
 Open http://127.0.0.1:8081, sign in, and post a proposal. Then create an account in a private window, and comment as a resident. Emails are printed in the terminal. Clerks and board members are invited from People, in the account menu, where any admin can also demote or disable another. This and `stet test` need Node 22.15 or later, and a few tests need Chromium.
 
-NOTES.md has the rules and the open questions. In the code, start with src/state.stet for the data, src/rules.stet for how it may change, src/counting.stet for the four counts, and src/access.stet for who sees what. src/facts.stet says what the rows mean, for the proofs. The page is in site/.
+NOTES.md has the rules. In the code, start with src/state.stet for the data, src/rules.stet for how it may change, src/counting.stet for the four counts, and src/access.stet for who sees what. src/facts.stet says what the rows mean, for the proofs. The page is in site/.
+
+## Limits
+- A resident is anyone who confirms an email address. Nothing checks where they live, or that they have just one account: ann+1@ and ann+2@ count as two people.
+- An admin can disable a resident, who then can't answer or take an answer back. An objection of theirs stays public.
+- Nothing can be redacted yet. An objector's name, comment and note are published even if they name a child or are abusive, and so is a proposal's history.
 
 ## What's proved
 The proofs stop at the server's queries and mutations. They trust Stet's store and sign-in, and say nothing of the page, of timing, or of a call that panics.
@@ -35,14 +40,14 @@ For the public record (src/record_claims.stet and src/record_privacy.stet):
 - The record doesn't depend on who confirmed, on a "fair" that no longer counts, or on the name or words of anyone with no objection standing, beyond the counts. Nor does its refusal. This proof keeps the same accounts under each summary, and covers no other query.
 
 For what people ask for:
-- A resident's first comment is always taken before the deadline, and saved as written. They're always shown their own words, the summary that's over them, and their verdict for as long as it counts or a move could revive it. They're sent an earlier objection for exactly as long as it stands.
+- A resident's first comment is always taken before the deadline, and saved as written. They're always shown their own words, the summary that's over them, and their verdict for as long as it counts or a move could revive it. They're told of an earlier objection for exactly as long as it stands.
 - Changing a comment never saves a rating, and moves nobody else to another count.
 - An answer is taken exactly when it's of the words that are now over the caller's comment. It's saved as given, apart from a blank note or one sent with "fair", and moves nobody else to another count. It can always be taken back, which ends any objection.
 - Writing a summary, or moving comments under one, moves just the picked comments.
 - A rewording affects nobody under another summary, and nobody at all if the saved text stays the same. The function that replaces a wording keeps its counts as they stood.
 - Anyone who asks is sent a proposal's whole history, in order. Editing a proposal moves no comment to another count.
 - Deleting a proposal deletes its summaries, and no others.
-- The desk opens for a clerk or an admin, and nobody else. It has every summary with its saved words and true counts, flagged exactly when someone objects, and "confirmed by all" exactly when it has comments and all are confirmed.
+- The desk opens for a clerk or an admin, and nobody else. It has every summary with its saved words and true counts, flagged exactly when someone disputes its current words, and "confirmed by all" exactly when it has comments and all are confirmed.
 - Just one function can open a saved comment, and unless an objection stands, it opens one only for its author, a clerk or an admin. That each query passes it the real reader is only tested.
 
 No proof would stop a new mutation from saving a rating for its caller that they didn't give.
@@ -55,7 +60,7 @@ That only an admin can set someone else's name is checked on every save. That a 
 - That a comment or a note is shown in at most 60 lines, before wrapping, with every word kept. src/long_comments.tests measures that in Chromium.
 - That an admin can't rename or remove an objector by way of an invitation.
 - Which changes to a summary are only spacing.
-- The order of tied summaries, the desk's list of comments, the choice between splitting and rewriting, and that a clerk's actions and changes to a comment succeed. src/model.tests compares these, and the whole record, with a plain model after every step of a hearing.
+- The order of tied summaries, the desk's list of comments and their earlier objections, the choice between splitting and rewriting, and that a clerk's actions and changes to a comment succeed. src/model.tests compares these, and the whole record, with a plain model after every step of a hearing.
 - That no other query, and no refusal, gives away a comment with no objection standing, who commented or confirmed, a cleared "fair", an objection that has ended, or an email address. src/access.tests plays each in two worlds, and compares what outsiders are sent. Someone who knows who commented may still work out an answer from a small count.
 - Refusing an out-of-date screen, the limits on length, email, accounts, and what happens through races, lost replies, crashes and restarts.
 
@@ -74,5 +79,7 @@ For a hosting service, run `stet release --verify --target x86_64-linux-gnu` and
 - DATA is the folder that it saves in, which has to be on a disk that lasts. After the first start, set DATA_THERE=1, so that it won't start empty if that disk is missing. Back it up with `out/backup --from FOLDER --to NEW_FOLDER`, and never with cp.
 - ADMIN_EMAIL and ADMIN_PASSWORD add an admin. Use an address that's yours, since its mail can reset the password. If no admin can sign in, a new address adds another.
 - SMTP is the mail relay's HOST:PORT, and SMTP_LOGIN is user:password@HOST if it needs a login. MAIL_FROM is the sender's address, and SITE_URL is where a mail's links lead.
+
+Data from before earlier objections were shown opens as it is, and each objection in it that a rewording or a move had hidden is public again. Nobody is emailed about that. Older builds can't read a proposal that this one has saved, so back up before you upgrade.
 
 Each request to rate waits ten minutes on purpose. So the log's warning that the oldest of `rating_requests` has waited only means trouble if it says longer than that.

@@ -9,6 +9,7 @@ import ./proposals { pass_deadline }
 import ./state { Wording }
 import ./comments
 import ./people
+import ./ratings
 import ./summaries
 
 with scenarios, test_tabs
@@ -198,5 +199,16 @@ test "changing a comment ends its earlier objection" {
     tab = visit(hearing)
     expect tab.texts(css(".figure")) == ["0", "0", "1", "1"]
     expect_nothing_of_anns(tab)
+  })
+}
+
+test "a disabled resident can't answer, or take their objection back" {
+  play(() => {
+    Scene { hearing, ann, sleep } = ann_objects()
+    ann_id = copy hearing.picks(["ann"]).value[0].author_id
+    signed_in("admin").send(Server.people.set_disabled(ann_id, true))
+    expect hearing.rate(ann, sleep, :fair) fails e and e.kind is :signed_out
+    expect ann.send(Server.ratings.take_back(hearing.id)) fails e and e.kind is :signed_out
+    expect hearing.standings() == [:disputed, :confirmed]
   })
 }
