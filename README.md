@@ -80,6 +80,6 @@ For a hosting service, run `stet release --verify --target x86_64-linux-gnu` and
 - ADMIN_EMAIL and ADMIN_PASSWORD add an admin. Use an address that's yours, since its mail can reset the password. If no admin can sign in, a new address adds another.
 - SMTP is the mail relay's HOST:PORT, and SMTP_LOGIN is user:password@HOST if it needs a login. MAIL_FROM is the sender's address, and SITE_URL is where a mail's links lead.
 
-Data from before earlier objections were shown opens as it is, and each objection in it that a rewording or a move had hidden is public again. Nobody is emailed about that. Older builds can't read a proposal that this one has saved, so back up before you upgrade.
+Data from before earlier objections were shown opens as it is, and each objection in it that a rewording or a move had hidden is public again. Nobody is emailed about that. An older build won't start on data that has a proposal's history, so back up before you upgrade.
 
 Each request to rate waits ten minutes on purpose. So the log's warning that the oldest of `rating_requests` has waited only means trouble if it says longer than that.

@@ -18,7 +18,13 @@ pub data ShownProposal {
 }
 
 // Each part is what it was before, or none if it stayed the same.
-pub data Change { changed_at: Moment, title: Text?, description: Text?, closes_at: Moment? }
+pub data Change {
+  key position: Int,
+  changed_at: Moment,
+  title: Text?,
+  description: Text?,
+  closes_at: Moment?,
+}
 
 fn Details.new(proposal: Proposal) -> Details {
   Details {
@@ -52,19 +58,42 @@ export query one(db: State, now: Now, id: Text) -> ShownProposal by anyone {
 // Gives the changes that were made while it had a comment, oldest first.
 export query history(db: State, id: Text) -> List<Change> by anyone {
   claim succeeds == db.proposals.has(id)
-  claim if succeeds and db.proposals.row(id) is some(saved) {
-    result.size == saved.history.size and every i, past in saved.history {
-      result[i].changed_at == past.changed_at
-        and result[i].title == past.title
-        and result[i].description == past.description
-        and result[i].closes_at == past.closes_at
+
+  // Every entry is sent once, in order, as it's saved.
+  claim if succeeds {
+    every position: Int {
+      db.history.has((id, position)) == any change in result { change.position == position }
     }
   }
 
-  access.proposal(db, id).history.map(past => {
-    ProposalChange { changed_at, title, description, closes_at } = past
-    Change { changed_at, title, description, closes_at }
+  claim if succeeds {
+    every i in 1..result.size { result[i - 1].position < result[i].position }
+  }
+
+  claim if succeeds {
+    every change in result {
+      db.history.row((id, change.position)) is some(saved)
+        and change.changed_at == saved.changed_at
+        and change.title == saved.title
+        and change.description == saved.description
+        and change.closes_at == saved.closes_at
+    }
+  }
+
+  _ = access.proposal(db, id)
+  rows = db.history.all().under(id).to_list()
+  prove every row in rows { row.0.0 == id and db.history.row(row.0) == row.1 }
+  prove every position: Int {
+    if db.history.has((id, position)) { rows.map(row => row.0).has((id, position)) }
+  }
+
+  changes = rows.map(((key, saved)) => {
+    ProposalChange { changed_at, title, description, closes_at } = saved
+    Change { position: key.1, changed_at, title, description, closes_at }
   })
+
+  prove every i, row in rows { changes[i].position == row.0.1 }
+  changes
 }
 
 export mutation add(user: User, edit db: State, edit tx: Tx, details: Details) -> Text {
@@ -92,7 +121,7 @@ export mutation update(
   var edited = Proposal { ..saved, title, description, closes_at }
   if title != saved.title or description != saved.description { edited.edited_at = now }
   if Details(edited) != Details(saved) and db.comments.count_under(id) > 0 {
-    edited.history.push(ProposalChange {
+    db.history.insert((id, db.history.count_under(id)), ProposalChange {
       changed_at: now,
       title: if title != saved.title { saved.title } else { none },
       description: if description != saved.description { saved.description } else { none },
@@ -112,12 +141,15 @@ export mutation delete(user: User, edit db: State, id: Text, seen: Seen<Details>
     }
   }
 
+  claim if succeeds { db.history.count_under(id) == 0 }
+
   seen.check_unchanged(Details(access.proposal_for_clerk(db, user, id)))
   if db.comments.count_under(id) > 0 {
     fail calls.invalid("Residents have commented on this proposal, so it can't be deleted.")
   }
 
   _ = db.summaries.remove_range(:under(id))
+  _ = db.history.remove_range(:under(id))
   db.proposals.remove(id)
 }
 

@@ -20,26 +20,34 @@ pub fn commented_proposals_stay(before: State, after: State) -> Bool {
   })
 }
 
-// A change under comments adds one true entry, and nothing else ever adds, edits or removes one.
+// A change under comments adds one true entry at the end. Nothing else adds or edits one, and one
+// is removed only with its proposal.
 pub fn proposal_changes_are_kept(before: State, after: State, tx: Tx) -> Bool {
-  after.proposals.all_changes(before.proposals, (id, old_proposal, new_proposal) => {
-    now = new_proposal else return true
-    was = old_proposal else return now.history.is_empty()
-    is_same = now.title == was.title
-      and now.description == was.description
-      and now.closes_at == was.closes_at
-    if is_same or before.comments.count_under(id) == 0 { return now.history == was.history }
-
-    kept = was.history.size
-    now.history.size == kept + 1
-      and now.history[..kept] == was.history
-      and now.history[kept] == ProposalChange {
-        changed_at: tx.now,
-        title: if now.title == was.title { none } else { was.title },
-        description: if now.description == was.description { none } else { was.description },
-        closes_at: if now.closes_at == was.closes_at { none } else { was.closes_at },
-      }
+  has_due_entries = after.proposals.all_changes(before.proposals, (id, _, _) => {
+    due = due_entry(before, after, id, tx) else return true
+    next = (id, Int(before.history.count_under(id)))
+    not before.history.has(next) and after.history.get(next) == due
   })
+
+  has_due_entries
+    and after.history.all_changes(before.history, ((id, position), old_entry, entry) => {
+      if old_entry is not none { return entry is none and not after.proposals.has(id) }
+      position == before.history.count_under(id) and entry == due_entry(before, after, id, tx)
+    })
+}
+
+fn due_entry(before: State, after: State, id: Str, tx: Tx) -> ProposalChange? {
+  (was, now) = (try before.proposals.get(id), try after.proposals.get(id))
+  is_same =
+    now.title == was.title and now.description == was.description and now.closes_at == was.closes_at
+  if is_same or before.comments.count_under(id) == 0 { return none }
+
+  ProposalChange {
+    changed_at: tx.now,
+    title: if now.title == was.title { none } else { was.title },
+    description: if now.description == was.description { none } else { was.description },
+    closes_at: if now.closes_at == was.closes_at { none } else { was.closes_at },
+  }
 }
 
 // ## Comments

@@ -9,7 +9,7 @@ const anns: state.CommentKey = ("late", "ann")
 const deadline = start + 24h
 
 // Ann's comment is under the summary "sleep", which she calls wrong. Nothing is under "buses". The
-// other proposal has no comments, and one summary that has been reworded.
+// other proposal has no comments now, an entry in its history, and a reworded summary.
 fn sample_state() -> State {
   var db = State {}
   for id in ["late", "pool"] {
@@ -21,11 +21,13 @@ fn sample_state() -> State {
   db.placements.insert(anns, "sleep")
   db.ratings.insert(anns, rating_of("sleep", :wrong))
   db.summaries.insert(("pool", "swimming"), reworded("swim"))
+  db.history.insert(("pool", 0), title_was("swimming"))
   db
 }
 
-fn retitled() -> Proposal {
-  Proposal { title: "Earlier", description: "Soon.", closes_at: deadline }
+fn retitle(edit db: State, id: Str) {
+  db.proposals.put(id, Proposal { title: "Earlier", description: "Soon.", closes_at: deadline })
+  if id == "late" { db.history.insert(("late", 0), title_was("late")) }
 }
 
 fn title_was(title: Str) -> ProposalChange {
@@ -74,9 +76,8 @@ test "only an admin can set someone else's name" {
 test "only a clerk can change a proposal" {
   rule = "only a clerk can change a proposal"
   (clerk, other, id) = (each("clerk", "admin"), each("ann", "board_member"), each("late", "new"))
-  changed = Proposal { ..retitled(), history: if id == "late" { [title_was("late")] } else { [] } }
-  expect broken_by(clerk, db => db.proposals.put(id, changed)) is none
-  expect broken_by(other, db => db.proposals.put(id, changed)) == rule
+  expect broken_by(clerk, db => retitle(edit db, id)) is none
+  expect broken_by(other, db => retitle(edit db, id)) == rule
   expect broken_by(clerk, db => db.proposals.remove("pool")) is none
   expect broken_by(other, db => db.proposals.remove("pool")) == rule
 }
@@ -97,12 +98,8 @@ test "a change to a proposal that has comments adds a true entry to its history"
     else => (changed.closes_at, entry.closes_at) = (deadline - 1h, deadline)
   }
 
-  expect broken_by("clerk", db => db.proposals.put("late", Proposal {
-    ..changed,
-    history: [entry],
-  })) is none
-
   history: List<ProposalChange> = each(
+    [entry],
     [],
     [entry, entry],
     [ProposalChange { ..entry, changed_at: deadline }],
@@ -110,29 +107,34 @@ test "a change to a proposal that has comments adds a true entry to its history"
     [ProposalChange { ..entry, description: "Other." }],
     [ProposalChange { ..entry, closes_at: start }],
   )
-  expect broken_by("clerk", db => db.proposals.put("late", Proposal { ..changed, history }))
-    == history_rule
+  broken = broken_by("clerk", db => {
+    db.proposals.put("late", changed)
+    for i, added in history { db.history.insert(("late", i), added) }
+  })
+
+  expect broken == if history == [entry] { none } else { some(Text(history_rule)) }
 }
 
 test "nothing else adds an entry to a proposal's history" {
-  (id, title) = each(("pool", "Earlier"), ("new", "Earlier"), ("late", "late"))
-  forged = Proposal { ..retitled(), title, history: [title_was(id)] }
-  expect broken_by("clerk", db => db.proposals.put(id, forged)) == history_rule
+  expect broken_by("clerk", db => db.history.insert(("late", 0), title_was("late"))) == history_rule
+  (id, position) = each(("pool", 1), ("new", 0))
+  broken = broken_by("clerk", db => {
+    retitle(edit db, id)
+    db.history.insert((id, position), title_was(id))
+  })
+
+  expect broken == history_rule
 }
 
-test "an entry can't be edited or removed, even once the comments have gone" {
-  var before = sample_state(), proposal = Proposal { ..retitled(), history: [title_was("late")] }
-  (id, tx) = (each("late", "pool"), saved_state.fake_tx("clerk", start, Role.clerk.rank()))
-  before.proposals.put(id, proposal)
-  if each(true, false) { proposal.history.clear() } else { proposal.history[0].title = "Other." }
-  if id == "late" and each(true, false) {
-    proposal.history.push(title_was(proposal.title))
-    proposal.title = "Earlier still"
-  }
+test "an entry can't be edited, and is removed only with its proposal" {
+  expect broken_by("admin", db => db.history.put(("pool", 0), title_was("Other."))) == history_rule
+  expect broken_by("admin", db => db.history.remove(("pool", 0))) == history_rule
+  broken = broken_by("admin", db => {
+    db.history.remove(("pool", 0))
+    db.proposals.remove("pool")
+  })
 
-  var after = copy before
-  after.proposals.put(id, proposal)
-  expect not proposal_changes_are_kept(before, after, tx)
+  expect broken is none
 }
 
 test "only its author can change a comment" {

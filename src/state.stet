@@ -35,13 +35,11 @@ pub data ProposalChange {
 }
 
 // `edited_at` is when its words last changed, since people may have commented on the earlier ones.
-// `history` has each change that was made while it had a comment, oldest first.
 pub data Proposal {
   title: Title,
   description: Description,
   closes_at: Moment,
   edited_at: Moment? = none,
-  history: List<ProposalChange> = [],
 }
 
 // Whether it's still taking comments.
@@ -98,6 +96,9 @@ pub type State {
   // Each author's latest rating. `counting.answer_at` says whether it still counts. An objection
   // stays public either way.
   pub ratings: store.Table<CommentKey, Rating, store.InMemory, RatingIndexes> = store.Table(),
+
+  // Each change that was made while its proposal had a comment, by proposal id and position.
+  pub history: store.Table<(Text, Int), ProposalChange> = store.Table(),
 }
 
 pub State is store.Tables
@@ -124,7 +125,16 @@ pub State is saved_state.Stored {
   // mutation can break it.
   fn rules(before: State, after: State, edit tx: saved_state.Tx) {
     // A new table won't compile until it's listed here. Give it a rule too.
-    State { names: _, proposals: _, comments: _, summaries: _, placements: _, ratings: _ } = after
+    State {
+      names: _,
+      proposals: _,
+      comments: _,
+      summaries: _,
+      placements: _,
+      ratings: _,
+      history: _,
+    } = after
+
     tx.guard_rule(
       "only an admin can set someone else's name",
       rules.only_own_name(before, after, tx),

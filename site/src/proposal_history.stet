@@ -20,7 +20,7 @@ pub view ProposalHistory(changes: List<Change>) {
       <h2>"Changes to this proposal"</h2>
       <p>"These were made after residents had commented. The oldest comes first."</p>
     </hgroup>
-    for i, change in changes key i {
+    for change in changes {
       <article class="card stack">
         <h3>"Changed {locale.date_time(change.changed_at)}"</h3>
         <dl>
