@@ -230,29 +230,42 @@ pub State is saved_state.Stored {
       rules.ratings_are_not_ahead(before, after),
     )
 
-    // A start runs these checks on all the rows, and they let through none that are invalid.
+    // A start runs these checks on all the rows, and they let through none that are invalid. The
+    // prover needs that a part at a time.
+    proved require if before.is_valid() and checks.have_passed() { after.placements_are_whole() }
+    proved require if before.is_valid() and checks.have_passed() {
+      after.rated_comments_are_placed()
+    }
+
+    proved require if before.is_valid() and checks.have_passed() { after.ratings_are_not_ahead() }
     proved require if before.is_valid() and checks.have_passed() { after.is_valid() }
   }
 }
 
 // What's true of all the saved rows, at a start and after every change. Claims may rest on it.
 pub spec fn State.is_valid(self) -> Bool {
-  placements_are_whole = every key: CommentKey {
+  @placements_are_whole() and @rated_comments_are_placed() and @ratings_are_not_ahead()
+}
+
+spec fn State.placements_are_whole(self) -> Bool {
+  every key: CommentKey {
     if @placements.row(key) is some(id) { @comments.has(key) and @summaries.has((key.0, id)) }
   }
+}
 
-  rated_comments_are_placed = every key: CommentKey {
+spec fn State.rated_comments_are_placed(self) -> Bool {
+  every key: CommentKey {
     if @ratings.has(key) { @placements.has(key) }
   }
+}
 
-  ratings_are_not_ahead = every key: CommentKey {
+spec fn State.ratings_are_not_ahead(self) -> Bool {
+  every key: CommentKey {
     if @ratings.row(key) is some(rating)
         and @summaries.row((key.0, rating.wording.summary_id)) is some(summary) {
       rating.wording.revision <= summary.earlier.size
     }
   }
-
-  placements_are_whole and rated_comments_are_placed and ratings_are_not_ahead
 }
 
 pub proof fn new_state_is_valid() { claim State {}.is_valid() }
