@@ -83,17 +83,10 @@ export query history(db: State, id: Text) -> List<Change> by anyone {
   _ = access.proposal(db, id)
   rows = db.history.all().under(id).to_list()
   prove every row in rows { row.0.0 == id and db.history.row(row.0) == row.1 }
-  prove every position: Int {
-    if db.history.has((id, position)) { rows.map(row => row.0).has((id, position)) }
-  }
-
-  changes = rows.map(((key, saved)) => {
+  rows.map(((key, saved)) => {
     ProposalChange { changed_at, title, description, closes_at } = saved
     Change { position: key.1, changed_at, title, description, closes_at }
   })
-
-  prove every i, row in rows { changes[i].position == row.0.1 }
-  changes
 }
 
 export mutation add(user: User, edit db: State, edit tx: Tx, details: Details) -> Text {

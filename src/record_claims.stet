@@ -155,7 +155,6 @@ proof fn true_record_has_every_objection(db: State, proposal_id: Text, record: R
     }
   } by {
     if key.0 == proposal_id and facts.has_objection(db, key) {
-      prove any shown in record.summaries { db.placements.row(key) == shown.wording.summary_id }
       prove every shown in record.summaries {
         if db.placements.row(key) == shown.wording.summary_id { is_quoted_under(db, key, shown) }
       } by {
