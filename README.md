@@ -42,10 +42,10 @@ For the public record (src/record_claims.stet and src/record_privacy.stet):
 For what people ask for:
 - A resident's first comment is always taken before the deadline, and saved as written. They're always shown their own words, the summary that's over them, and their verdict for as long as it counts or a move could revive it. They're told of an earlier objection for exactly as long as it stands.
 - Changing a comment never saves a rating, and moves nobody else to another count.
-- An answer is taken exactly when it's of the words that are now over the caller's comment. It's saved as given, apart from a blank note or one sent with "fair", and moves nobody else to another count. It can always be taken back, which ends any objection.
+- An answer is taken exactly when it's of the words that are now over the caller's comment. It's saved as given, apart from a blank note or one sent with "fair", and moves nobody else to another count. Anyone who can sign in can always take theirs back, which ends any objection.
 - Writing a summary, or moving comments under one, moves just the picked comments.
 - A rewording affects nobody under another summary, and nobody at all if the saved text stays the same. The function that replaces a wording keeps its counts as they stood.
-- Anyone who asks is sent a proposal's whole history, in order. Editing a proposal moves no comment to another count.
+- Anyone who asks is sent a proposal's whole history, in order. Editing a proposal moves no comment to another count. That an edit saves what the clerk typed is only tested.
 - Deleting a proposal deletes its summaries, and no others.
 - The desk opens for a clerk or an admin, and nobody else. It has every summary with its saved words and true counts, flagged exactly when someone disputes its current words, and "confirmed by all" exactly when it has comments and all are confirmed.
 - Just one function can open a saved comment, and unless an objection stands, it opens one only for its author, a clerk or an admin. That each query passes it the real reader is only tested.
