@@ -5,9 +5,9 @@ None.
 
 ## Rules that always hold
 Who may do what:
-- A **visitor** or a **board member** reads the proposals and their public records, and changes nothing, apart from a comment that they sent as a resident.
+- A **visitor** or a **board member** reads the proposals and their public records, and changes nothing, apart from a comment that they sent as a resident. A board member can also open an objection that has words withheld.
 - A **resident** is anyone who confirms an email address. They also send comments, and rate the summaries over them.
-- A **clerk** posts proposals, reads every comment, writes summaries and puts comments under them.
+- A **clerk** posts proposals, reads every comment, writes summaries and puts comments under them, and makes and lifts redactions.
 - An **admin** counts as a clerk, and alone manages accounts. They can disable a resident, who then can't answer or take an answer back.
 
 What must be true:
@@ -19,20 +19,22 @@ What must be true:
 6. Rewording a summary clears its ratings, and its earlier wording stays with it.
 7. Every comment is in exactly one count: confirmed, disputed, unanswered or not yet summarized.
 8. Silence never counts as agreement. I'm counted as confirmed or disputed only for the words that are over my comment now.
-9. If I object, by saying partly fair or wrong, everyone sees my name, full words, verdict and note under the summary that holds my comment now. That lasts until I answer again, take it back, or change or withdraw my comment. Nothing that a clerk or an admin does takes it off the record.
+9. If I object, by saying partly fair or wrong, everyone sees my name, words, verdict and note under the summary that holds my comment now, with a mark in place of anything that's withheld. That lasts until I answer again, take it back, or change or withdraw my comment. Nothing that a clerk or an admin does takes it off the record.
 10. Unless I have an objection standing, nobody but me and the clerks can read my comment, or see my name or my answer.
 11. Once my comment is summarized, a clerk can move it only to another summary, so I can object for as long as I can sign in.
 12. A comment is never under a missing summary.
 13. Each change to a proposal's title, description or deadline, made while it has a comment, adds to its public history: when, and what each changed part was before. Nobody can edit or remove an entry, short of deleting a proposal that has no comments.
+14. What's withheld from my comment, note or name reaches nobody but me, the clerks and, while my objection stands, the board.
+15. A redaction never hides that I objected. Each of my words is on the record, or under a mark with a reason.
+16. Only a clerk can make or lift a redaction, and neither changes what I wrote or how I'm counted.
 
 ## Other rules
 - "Partly fair" counts as disputed, just as "wrong" does.
 - A confirmed supporter is someone who says that the summary is fair to their comment. It isn't a vote on the proposal.
 - Rating doesn't close. A resident can answer the latest wording, or take an answer back, after the deadline too.
-- Nothing can be redacted from the record.
 - A summary needs splitting if someone calls it fair and someone calls it wrong. With any other dispute, it needs rewriting.
 - The record lists summaries by confirmed supporters, most first. Ties stay in the order that they were written.
-- Before a resident objects, they're told what will be public, and for how long. While an earlier objection stands, their page says that it's public, and lets them take it back.
+- Before a resident objects, they're told what will be public, for how long, and that the clerk may withhold passages from the public, though not from the board. While an earlier objection stands, their page says above the question that it's public, and lets them take it back.
 - The record and the desk show each run of blank lines in a comment or a note as one. A line with only spaces, of any kind, is blank. If over 60 lines are left, they're shown as one paragraph. No word is dropped, and what's saved and what its author sees stay as typed.
 - Changing a comment returns it to "not yet summarized", and removes its rating. Withdrawing it removes it from every count.
 - A moved comment is unanswered. If it's moved back to the same wording before its author answers again, their rating counts again, so an earlier objection is a dispute again.
@@ -42,8 +44,21 @@ What must be true:
 - Changing only a summary's spacing isn't a rewording, and is ignored. That covers no-break and zero-width spaces, but not parting or joining words. Changing it back to an earlier text is one.
 - A resident is emailed about ten minutes after their summary was last written, reworded or swapped, unless they've answered by then.
 - Someone who is given another role keeps their comments, and can still change, withdraw and answer for them. So a new clerk can confirm their own summary.
-- A clerk can move a deadline to any future time, which may reopen comments. If they edit a proposal's words, it says when.
+- A clerk can move a deadline to any future time, which may reopen comments. If they edit a proposal's words, it says when, except on a record that has the history's notice.
 - A proposal's history is at the end of its record, oldest first, and a notice at the top leads to it. Saving with nothing changed adds nothing, and no change affects a count. Changes that were made before histories were kept have no entry.
 - A proposal or a summary can be deleted only while it has no comments. A summary's history goes with it.
 - Escape or a click outside a dialog asks before it discards typing. Cancel doesn't ask.
 - A comment or a proposal's description has at most 5,000 characters, a note 1,000, a summary 300 and a title 150.
+
+### Redactions
+- A *redaction* is a passage and a reason: identifies a pupil, private details or abuse. A clerk can make one from any comment on the desk, public or not, and sees the result before saving. It covers every match in that comment, its note, and its author's name as shown with it.
+- Matching ignores capitals, and spaces at the passage's ends. Any run of spaces or line breaks counts as one space. A match can't begin or end inside a run of letters and digits, of any alphabet.
+- Accents count, but not whether one was typed as a character of its own. Invisible characters are ignored, and Turkish dotted and dotless i count as one letter.
+- A passage is refused, with the reason, if it's blank, has no match when it's saved, or is already withheld from that comment. That means the same passage, so one inside or around another is taken. A comment has at most 20 redactions.
+- The desk shows the full words, and each redaction with its reason, who made it and when. Any clerk can lift one, and is asked first.
+- Redactions last through rewordings, moves, new answers and changes to the comment, even while they match nothing. Withdrawing the comment deletes them.
+- The public sees each match as a *mark*, such as "withheld: identifies a pupil", which says nothing of its length and looks unlike anything typed, in print too. Overlapping matches are one mark, with each of their reasons once, in the order above. Matches that only touch stay apart. Blank lines and long texts are dealt with after that.
+- The top of the record says how many objections have a mark, if any do. A redaction on a comment with no objection standing leaves no public trace.
+- A board member can open the full name, comment and note of a standing objection that has a mark, and nothing else that's private. A printed record always has the marks.
+- If a redaction matches a resident's words, their page also shows how the public sees them, or would if they objected. It doesn't say which clerk made it.
+- About ten minutes after a clerk last adds a redaction to a standing objection, its author gets one email, unless that record has no mark of theirs by then. It links to their page, and quotes nothing of theirs. A disabled author gets it too, so that disabling someone can't keep a redaction from them.
