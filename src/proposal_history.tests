@@ -3,6 +3,7 @@ import calls { Edit, Seen }
 import tasks
 import test_tabs { css, open_tab }
 import server/scenarios { anonymous, day, kill, start, wait }
+import ./account { joined }
 import ./hearing { Hearing, open_hearing }
 import ./main { play }
 import ./people { invited }
@@ -48,6 +49,22 @@ test "a visitor reads what a proposal said before each change that was made unde
     expect tab.texts(css(".description")) == ["Start at 7"]
     expect tab.texts(css(".figure")) == ["1", "1", "0", "0"]
     expect tab.has_text(css(".alert"), "changed 2 times after residents had commented")
+  })
+}
+
+test "an edited proposal has one notice, which is the history's wherever that's shown" {
+  play(() => {
+    hearing = open_hearing()
+    edited = "The clerk edited this proposal on Mar 1, 2027."
+    edit_proposal(hearing, it => { it.title = "Second" })
+    _ = hearing.commenter("ann")
+    tab = open_tab(hearing.record_page())
+    expect tab.is_visible(edited) and not tab.is_visible("Read what it said before")
+
+    edit_proposal(hearing, it => { it.title = "Third" })
+    tab.reload()
+    expect not tab.is_visible(edited) and tab.is_visible("Read what it said before")
+    expect joined("bo").open_tab(hearing.comment_page()).is_visible(edited)
   })
 }
 

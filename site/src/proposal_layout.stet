@@ -87,10 +87,11 @@ view ProposalMenu(proposal: ShownProposal) {
   }
 }
 
-pub view ProposalText(proposal: ShownProposal) {
+// The history's notice says more than this one, so the two aren't shown together.
+pub view ProposalText(proposal: ShownProposal, has_history_notice: Bool = false) {
   <div>
     <p class="written description">{proposal.details.description}</p>
-    if proposal.edited_at is some(edited_at) {
+    if not has_history_notice and proposal.edited_at is some(edited_at) {
       <small class="muted">
         "The clerk edited this proposal on {locale.moment_date(edited_at)}."
       </small>

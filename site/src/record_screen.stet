@@ -14,7 +14,7 @@ view RecordScreen(id: Text) at "/proposals/{id}" in ProposalLayout {
   live changes = await Server.proposals.history(id)
   live total = @shown.tally.total()
 
-  <ProposalText proposal={@proposal}/>
+  <ProposalText proposal={@proposal} has_history_notice={not @changes.is_empty()}/>
   <HistoryNotice changes={@changes}/>
   <div class="card stack overview">
     if @total == 0 {
