@@ -2,7 +2,7 @@
 import calls { Edit, Seen }
 import test_tabs { BrowserTab, css, open_tab }
 import server/scenarios { TestClient }
-import ./account { signed_in }
+import ./account { joined, signed_in }
 import ./hearing { Hearing, open_hearing }
 import ./main { play }
 import ./proposals { pass_deadline }
@@ -148,6 +148,23 @@ test "a resident is told how long an objection stays public before they send it"
       css("form .alert"),
       "stays public until you answer again, take it back, or change or withdraw your comment",
     )
+  })
+}
+
+test "a resident is told of an earlier objection on the first screen, above the question" {
+  set_time_limit(2m)
+  play(() => {
+    (hearing, ann) = (open_hearing(), joined("ann"))
+    ann.send(Server.comments.send(hearing.id, "Let them sleep. ".repeat(300)))
+    sleep = hearing.summarize(["ann"], "Sleep.")
+    hearing.rate(ann, sleep, :wrong)
+    _ = hearing.reword(sleep, "Buses.")
+    own = ann.open_tab(hearing.comment_page())
+    for (width, height) in [(390, 660), (1280, 660)] {
+      own.resize(width, height)
+      notice = own.bounding_box(css("strong", text: still_public))
+      expect notice.y + notice.height < min(F64(height), own.bounding_box(css("legend")).y)
+    }
   })
 }
 

@@ -3,13 +3,17 @@ import ../../src/comments
 import ../../src/proposals
 import ./comment_forms { CommentCard, NewCommentForm }
 import ./proposal_layout { ProposalLayout, ProposalText }
-import ./rating_card { RatingCard }
+import ./rating_card { RatingCard, StandingObjection }
 
 view CommentScreen(id: Text) at "/proposals/{id}/my-comment" in ProposalLayout {
   live proposal = await Server.proposals.one(id)
   live mine = await Server.comments.mine(id)
 
   if @mine.comment is some(comment) {
+    // On a phone, a long comment would push this off the first screen if it were in a column.
+    if comment.earlier_objection is some(objection) {
+      <StandingObjection proposal_id={id} objection={objection}/>
+    }
     <div class="columns">
       <CommentCard proposal={@proposal} comment={comment}/>
       if comment.summary is some(wording) {
@@ -17,8 +21,7 @@ view CommentScreen(id: Text) at "/proposals/{id}/my-comment" in ProposalLayout {
           proposal_id={id}
           wording={wording}
           answer={comment.answer}
-          earlier_objection={comment.earlier_objection}
-          set_aside={comment.set_aside}
+          set_aside={if comment.earlier_objection is none { comment.set_aside } else { none }}
           rated_before={comment.rated_before}
         />
       } else {

@@ -13,7 +13,6 @@ pub view RatingCard(
   proposal_id: Text,
   wording: Wording,
   answer: Answer?,
-  earlier_objection: EarlierObjection?,
   set_aside: Verdict?,
   rated_before: Text?,
 ) {
@@ -39,9 +38,7 @@ pub view RatingCard(
         on.close={@is_changing = false}
       />
     }
-    if earlier_objection is some(objection) {
-      <StandingObjection proposal_id={proposal_id} objection={objection}/>
-    } else if set_aside is some(verdict) {
+    if set_aside is some(verdict) {
       <SetAsideAnswer proposal_id={proposal_id} verdict={verdict}/>
     }
   </article>
@@ -53,17 +50,15 @@ view TakeBackButton(proposal_id: Text) {
   </button>
 }
 
-view StandingObjection(proposal_id: Text, objection: EarlierObjection) {
+pub view StandingObjection(proposal_id: Text, objection: EarlierObjection) {
   Answer { verdict, note } = objection.answer
 
-  <div class="set-aside">
-    <div class="answer objection">
-      <strong>"Your earlier objection is still public"</strong>
-      <p>"Of “{objection.objected_to}”, you said: {verdict.label}"</p>
-      if not note.is_empty() { <p class="written">"“{note}”"</p> }
-      <p>"It's on the record with your name and full words. {how_long}"</p>
-    </div>
-    <TakeBackButton proposal_id={proposal_id}/>
+  <div class="answer objection">
+    <strong>"Your earlier objection is still public"</strong>
+    <p>"Of “{objection.objected_to}”, you said: {verdict.label}"</p>
+    if not note.is_empty() { <p class="written">"“{note}”"</p> }
+    <p>"It's on the record with your name and full words. {how_long}"</p>
+    <div><TakeBackButton proposal_id={proposal_id}/></div>
   </div>
 }
 
