@@ -33,7 +33,7 @@ pub fn Quote.has_mark(self) -> Bool {
   not (@author.marks.is_empty() and @text.marks.is_empty() and @note.marks.is_empty())
 }
 
-data Sought { keys: List<Text>, reason: Reason }
+data Sought { keys: List<matching.Key>, reason: Reason }
 data Match { span: Span, reason: Reason }
 
 // What one mark covers.

@@ -1,4 +1,4 @@
-import ./matching { Key, slow_find, typed }
+import ./matching { Press, slow_find, typed }
 
 // Writes a mark as the ticket's cases do, such as [pupil], or [pupil+abuse] for two reasons.
 pub fn written(text: Marked) -> Text {
@@ -74,7 +74,7 @@ fn slow_marked(text: Str, matches: [Match]) -> Marked {
   }
 }
 
-test "the marks are those of a slow model" (half: List<Key>, cuts: List<(u8, u8, Reason)>) {
+test "the marks are those of a slow model" (half: List<Press>, cuts: List<(u8, u8, Reason)>) {
   text = half[..min(half.size, 10)] + half[..min(half.size, 10)]
   var withheld = List<Withheld>(), matches = List<Match>()
   for (from, length, reason) in cuts[..min(cuts.size, 20)] {

@@ -13,6 +13,7 @@ test "capitals and spacing are ignored" {
 test "a match can't begin or end inside a run of letters and digits" {
   expect matches("Tom's Tomorrow atom Tom2 Tomé (tom) _Tom_", "Tom") == ["Tom", "tom", "Tom"]
   expect matches("555-0142 1555-0142 555-01423", "555-0142") == ["555-0142"]
+  expect matches("1\u{fe0f}\u{20e3}Tom", "Tom") == ["Tom"]
   expect matches("Tom's", "'s") == ["'s"]
 }
 
@@ -37,23 +38,23 @@ test "a blank passage matches nothing" {
 
 // ## A slow model, from the rules' own words
 
-pub table Key | text: Str {
-  a           | "a"
-  capital_a   | "A"
-  accented    | "é"
-  digit       | "1"
-  space       | " "
-  line_break  | "\n"
-  dash        | "-"
+pub table Press | text: Str {
+  a             | "a"
+  capital_a     | "A"
+  accented      | "é"
+  digit         | "1"
+  space         | " "
+  line_break    | "\n"
+  dash          | "-"
 }
 
-pub fn typed(keys: [Key]) -> Text { keys.map(key => key.text).join("") }
+pub fn typed(presses: [Press]) -> Text { presses.map(press => press.text).join("") }
 
-fn is_blank(key: Key) -> Bool { key is :space | :line_break }
-fn is_in_word(key: Key) -> Bool { key is :a | :capital_a | :accented | :digit }
-fn plain(keys: [Key]) -> Text { typed(keys).lower_ascii().words().list().join(" ") }
+fn is_blank(press: Press) -> Bool { press is :space | :line_break }
+fn is_in_word(press: Press) -> Bool { press is :a | :capital_a | :accented | :digit }
+fn plain(presses: [Press]) -> Text { typed(presses).lower_ascii().words().list().join(" ") }
 
-pub fn slow_find(text: [Key], passage: [Key]) -> List<Span> {
+pub fn slow_find(text: [Press], passage: [Press]) -> List<Span> {
   var found = List<Span>()
   for start in 0..text.size {
     for end in start + 1..=text.size {
@@ -71,7 +72,7 @@ pub fn slow_find(text: [Key], passage: [Key]) -> List<Span> {
 }
 
 // A random passage would seldom match, so it's cut from the text, which is written out twice.
-test "it finds just what a slow search does" (half: List<Key>, from: u8, length: u8) {
+test "it finds just what a slow search does" (half: List<Press>, from: u8, length: u8) {
   text = half[..min(half.size, 15)] + half[..min(half.size, 15)]
   rest = text[Int(from) % (text.size + 1)..]
   passage = rest[..Int(length) % (rest.size + 1)]
