@@ -3,10 +3,12 @@
 import calls
 import server/backend { User }
 import server/private_rows
+import ../share/marks { Words }
+import ./account
 import ./counting
 import ./facts
 import ./roles { Role }
-import ./state { Comment, CommentKey, Proposal, State, Summary, SummaryKey, Wording }
+import ./state { Comment, CommentKey, Proposal, Redaction, State, Summary, SummaryKey, Wording }
 
 pub fn is_clerk(user: User) -> Bool { roles.is_clerk(user.role) }
 
@@ -47,6 +49,21 @@ pub fn comment(db: State, reader: User?, key: CommentKey) -> Comment? {
   is_public = db.ratings.get(key)?.verdict is some(:partly_fair | :wrong)
   is_trusted = reader is some(user) and (user.id == key.1 or is_clerk(user))
   if is_public or is_trusted { stored.read(private_rows.read_as(stored.owner)) } else { none }
+}
+
+// Its author's name, its words, and the note with their latest answer.
+pub fn words(db: State, user: User, key: CommentKey) -> Words? {
+  Words {
+    author: account.name_of(db, key.1),
+    text: (try comment(db, user, key)).text,
+    note: db.ratings.get(key)?.note else "",
+  }
+}
+
+// Gives none to anyone but a clerk.
+pub fn redactions(db: State, user: User, key: CommentKey) -> List<Redaction> {
+  stored = db.redactions.get(key) else return []
+  if is_clerk(user) { stored.read(private_rows.read_as(stored.owner)) else [] } else { [] }
 }
 
 // Returns why the user can't send a comment, or none if they can. The page asks this too.

@@ -180,12 +180,14 @@ fn set_up_users(name: Str) -> Customer {
   sleep = hearing.summarize([name], "Sleep.")
   hearing.move([name], sleep)
   hearing.rate(user, sleep, :fair)
+  for passage in ["words", name] { hearing.withhold(name, passage, :abuse) }
+  hearing.lift(name, "words")
   Customer {
     people: [user],
     staff: [copy admin, copy clerk],  // They may see every user's data.
     staff_only: [
       "/_calls/people/*", "/_calls/proposals/add", "/_calls/proposals/update",
-      "/_calls/proposals/delete", "/_calls/desk/*", "/_calls/summaries/*",
+      "/_calls/proposals/delete", "/_calls/desk/*", "/_calls/summaries/*", "/_calls/redactions/*",
     ],
     refused: [(clerk, "/_calls/people/*")],
     leavers: [(leaver, admin.new_call(Server.people.set_disabled(leaver_id, true)))],

@@ -148,9 +148,10 @@ export mutation withdraw(
 
   seen.check_unchanged(access.comment_to_change(db, user, proposal_id, now).text)
   remove(edit db, (proposal_id, user.id))
+  db.redactions.remove((proposal_id, user.id))
 }
 
-// New words start afresh, with nothing left over from any that they replace.
+// New words start afresh, with nothing left over from any that they replace but the redactions.
 fn save(edit db: State, key: CommentKey, comment: Comment) {
   remove(edit db, key)
   db.comments.insert(key, Private(key.1, comment))

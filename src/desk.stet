@@ -1,6 +1,7 @@
 // What a clerk sees of a proposal: every comment, and every summary.
 import server/backend { User }
 import ../share/advice { Advice, advise }
+import ../share/marks { Withheld }
 import ../share/standing { Standing }
 import ../share/tally { Tally }
 import ./access
@@ -11,6 +12,8 @@ import ./roles { Role }
 import ./state { CommentKey, State, Summary, SummaryKey }
 import ./summaries { Pick, Wording }
 
+pub data DeskRedaction { key id: Text, withheld: Withheld, clerk: Text, made_at: Moment }
+
 pub data DeskComment {
   pick: Pick,
   author: Text,
@@ -18,6 +21,7 @@ pub data DeskComment {
   standing: Standing,
   answer: Answer?,
   earlier_objection: EarlierObjection?,
+  redactions: List<DeskRedaction>,
 }
 
 pub data DeskSummary { wording: Wording, tally: Tally, advice: Advice }
@@ -74,6 +78,12 @@ fn desk_comment(db: State, user: User, key: CommentKey) -> DeskComment? {
     standing: counting.standing_at(db, key),
     answer: counting.answer_at(db, key),
     earlier_objection: counting.earlier_objection_at(db, key),
+    redactions: access.redactions(db, user, key).map(made => DeskRedaction {
+      id: made.id,
+      withheld: made.withheld,
+      clerk: account.name_of(db, made.clerk_id),
+      made_at: made.made_at,
+    }),
   }
 }
 

@@ -2,13 +2,15 @@
 import calls { Edit, Seen }
 import test_tabs { BrowserTab }
 import server/scenarios { TestClient }
+import ../share/marks { Reason }
 import ../share/standing { Standing, Verdict }
 import ./account { joined }
 import ./comments
-import ./desk { Desk }
+import ./desk { Desk, DeskComment }
 import ./people { invited }
 import ./proposals { post_proposal }
 import ./ratings
+import ./redactions
 import ./summaries { Pick, SummaryText, Wording }
 
 pub data Hearing { clerk: TestClient, id: Text }
@@ -69,6 +71,21 @@ pub fn Hearing.rate(
   note: Str = "",
 ) {
   resident.send(Server.ratings.give(@id, Seen.of(wording), verdict, note))
+}
+
+pub fn Hearing.comment_by(self, author: Str) -> DeskComment {
+  @desk().comments.first_where(comment => comment.author == author) else panic("they've sent none")
+}
+
+pub fn Hearing.withhold(self, author: Str, passage: Str, reason: Reason) {
+  @clerk.send(Server.redactions.add(@id, @comment_by(author).pick.author_id, passage, reason))
+}
+
+pub fn Hearing.lift(self, author: Str, passage: Str) {
+  comment = @comment_by(author)
+  made = comment.redactions.first_where(it => it.withheld.passage == passage)
+    else panic("it isn't withheld")
+  @clerk.send(Server.redactions.lift(@id, comment.pick.author_id, made.id))
 }
 
 // Where each comment stands, in the order of their authors' names.

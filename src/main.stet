@@ -17,8 +17,8 @@ import ./people
 import ./routes
 import ./state { database }
 
-// Only access.comment can look inside a saved comment.
-claim never uses private_rows.read_as except [access.comment]
+// Only these can look inside a saved comment or redaction.
+claim never uses private_rows.read_as except [access.comment, access.redactions]
 
 fn main() {
   system.private_file_modes()  // so that this machine's other users can't read what it saves

@@ -10,6 +10,7 @@ import ./proposals
 import ./rating_mail
 import ./ratings
 import ./record
+import ./redactions
 import ./reset
 import ./state { database }
 import ./summaries
@@ -29,6 +30,7 @@ pub fn add(edit router: backend.Router) {
   proposals.add_routes(edit router)
   ratings.add_routes(edit router)
   record.add_routes(edit router)
+  redactions.add_routes(edit router)
   reset.add_routes(edit router)
   summaries.add_routes(edit router)
   backend.add_sign_out(edit router, database)

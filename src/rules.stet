@@ -176,3 +176,30 @@ pub fn ratings_are_not_ahead(before: State, after: State) -> Bool {
     rated.revision <= summary.earlier.size
   })
 }
+
+// ## Redactions
+
+// The one exception is that they're deleted along with their comment.
+pub fn redactions_by_clerk(before: State, after: State, tx: Tx) -> Bool {
+  after.redactions.all_changes(before.redactions, (key, _, redactions) => {
+    if not after.comments.has(key) { return redactions is none }
+    tx.role >= Role.clerk.rank()
+      and (redactions is none or redactions?.owner == key.1)
+      and leaves_words_and_counts(before, after)
+  })
+}
+
+fn leaves_words_and_counts(before: State, after: State) -> Bool {
+  after.names.all_changes(before.names, (_, _, _) => false)
+    and after.comments.all_changes(before.comments, (_, _, _) => false)
+    and after.summaries.all_changes(before.summaries, (_, _, _) => false)
+    and after.placements.all_changes(before.placements, (_, _, _) => false)
+    and after.ratings.all_changes(before.ratings, (_, _, _) => false)
+}
+
+pub fn redactions_go_with_comment(before: State, after: State) -> Bool {
+  after.comments.all_changes(
+    before.comments,
+    (key, _, comment) => comment is not none or not after.redactions.has(key),
+  )
+}

@@ -1,15 +1,19 @@
 // These tests break each rule on purpose. The mutations never do, so nothing else would notice if a
 // rule were weakened or removed.
 import server/private_rows { Private }
+import ../share/marks { Withheld }
 import ../share/standing { Verdict }
-import ./state { Comment, PastWording, Proposal, ProposalChange, Rating, Summary, Wording }
+import ./state {
+  Comment, PastWording, Proposal, ProposalChange, Rating, Redaction, Redactions, Summary, Wording,
+}
 
 const start = Moment.epoch()
 const anns: state.CommentKey = ("late", "ann")
 const deadline = start + 24h
 
-// Ann's comment is under the summary "sleep", which she calls wrong. Nothing is under "buses". The
-// other proposal has no comments now, an entry in its history, and a reworded summary.
+// Ann's comment is under the summary "sleep", which she calls wrong, and has a redaction. Nothing
+// is under "buses". The other proposal has no comments now, an entry in its history, and a reworded
+// summary.
 fn sample_state() -> State {
   var db = State {}
   for id in ["late", "pool"] {
@@ -20,6 +24,7 @@ fn sample_state() -> State {
   for id in ["sleep", "buses"] { db.summaries.insert(("late", id), Summary { text: id }) }
   db.placements.insert(anns, "sleep")
   db.ratings.insert(anns, rating_of("sleep", :wrong))
+  db.redactions.insert(anns, withholding("please"))
   db.summaries.insert(("pool", "swimming"), reworded("swim"))
   db.history.insert(("pool", 0), title_was("swimming"))
   db
@@ -44,6 +49,12 @@ fn rating_of(summary_id: Str, verdict: Verdict) -> Rating {
   Rating { wording: Summary { text: summary_id }.wording(summary_id), verdict, note: "" }
 }
 
+fn withholding(passage: Str, owner: Str = "ann") -> Private<Redactions> {
+  withheld = Withheld { passage, reason: :abuse }
+  redactions: Redactions = [Redaction { id: passage, withheld, clerk_id: "clerk", made_at: start }]
+  Private(owner, redactions)
+}
+
 fn put_comment(edit db: State, author_id: Str, text: Str) {
   db.comments.put(("late", author_id), Private(author_id, Comment { text, written_at: start }))
   db.placements.remove(("late", author_id))
@@ -54,6 +65,7 @@ fn withdraw_anns(edit db: State) {
   db.comments.remove(anns)
   db.placements.remove(anns)
   db.ratings.remove(anns)
+  db.redactions.remove(anns)
 }
 
 // Returns the first rule that this user would break by this edit to the sample. A test names the
@@ -253,4 +265,62 @@ test "no rating is of a wording that's yet to be written" {
   rating.wording.revision = each(0, 1)
   after.ratings.put(anns, rating)
   expect ratings_are_not_ahead(before, after) == (rating.wording.revision == 0)
+}
+
+const redacting_rule = "only a clerk can redact, and that changes nothing else"
+
+test "only a clerk can make or lift a redaction" {
+  user = each("clerk", "admin", "ann", "bo", "board_member")
+  expected: Text? = if user is "clerk" | "admin" { none } else { redacting_rule }
+  expect broken_by(user, db => db.redactions.put(anns, withholding("Yes"))) == expected
+  expect broken_by(user, db => db.redactions.remove(anns)) == expected
+}
+
+test "a redaction belongs to a comment, and to its author" {
+  expect broken_by(
+    "clerk",
+    db => db.redactions.put(("late", "zed"), withholding("Yes", owner: "zed")),
+  ) == redacting_rule
+  expect broken_by("clerk", db => db.redactions.put(anns, withholding("Yes", owner: "bo")))
+    == redacting_rule
+}
+
+test "redacting changes nothing that was written or is counted" {
+  broken = broken_by("admin", db => {
+    db.redactions.remove(anns)
+    match each(0..3) {
+      0 => db.names.put("ann", "Nobody")
+      1 => db.placements.put(anns, "buses")
+      else => db.summaries.put(("late", "sleep"), reworded("sleep"))
+    }
+  })
+
+  expect broken == redacting_rule
+
+  // Other rules stop a clerk from touching someone else's, so this asks the check itself.
+  before = sample_state()
+  var after = copy before
+  if each(true, false) {
+    after.ratings.remove(anns)
+  } else {
+    after.comments.put(anns, Private("ann", Comment { text: "No.", written_at: start }))
+  }
+
+  expect not leaves_words_and_counts(before, after)
+}
+
+test "redactions last for just as long as their comment" {
+  changed = broken_by("ann", db => {
+    put_comment(edit db, "ann", "No.")
+    db.redactions.remove(anns)
+  })
+
+  expect changed == redacting_rule
+
+  withdrawn = broken_by("ann", db => {
+    withdraw_anns(edit db)
+    db.redactions.put(anns, withholding("please"))
+  })
+
+  expect withdrawn == "a withdrawn comment leaves no redactions"
 }

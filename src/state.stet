@@ -4,6 +4,7 @@ import server/members
 import server/private_rows { Private }
 import server/saved_state
 import server/store
+import ../share/marks { Withheld }
 import ../share/standing { Verdict }
 import ./roles { Role }
 import ./rules
@@ -49,6 +50,13 @@ pub fn Proposal.is_open(self, now: Moment) -> Bool { now < @closes_at }
 pub type CommentKey = (Text, Text)
 
 pub data Comment { text: CommentText, written_at: Moment }
+
+pub data Redaction { id: Text, withheld: Withheld, clerk_id: Text, made_at: Moment }
+
+pub const max_redactions = 20
+
+// One comment's, oldest first.
+pub type Redactions = List<Redaction> where it.size <= max_redactions
 
 // A proposal's id, and then the summary's own.
 pub type SummaryKey = (Text, Text)
@@ -99,6 +107,9 @@ pub type State {
 
   // Each change that was made while its proposal had a comment, by proposal id and position.
   pub history: store.Table<(Text, Int), ProposalChange> = store.Table(),
+
+  // A passage is as private as the comment that it's from, so each row's owner is that author.
+  pub redactions: store.Table<CommentKey, Private<Redactions>> = store.Table(),
 }
 
 pub State is store.Tables
@@ -133,6 +144,7 @@ pub State is saved_state.Stored {
       placements: _,
       ratings: _,
       history: _,
+      redactions: _,
     } = after
 
     tx.guard_rule(
@@ -205,6 +217,18 @@ pub State is saved_state.Stored {
       rules.ratings_of_own_summary(before, after),
     )
     proved require kept_own
+
+    kept_redactions = tx.keeps_rule(
+      "only a clerk can redact, and that changes nothing else",
+      rules.redactions_by_clerk(before, after, tx),
+    )
+    proved require kept_redactions
+
+    kept_withdrawn = tx.keeps_rule(
+      "a withdrawn comment leaves no redactions",
+      rules.redactions_go_with_comment(before, after),
+    )
+    proved require kept_withdrawn
 
     // No mutation can make valid rows invalid. Only tests skip this, as package.stet ensures.
     if not tx.skips_proof {
