@@ -3,7 +3,7 @@
 import calls
 import server/backend { User }
 import server/private_rows
-import ../share/marks { Words }
+import ../share/marks { Quote, Words }
 import ./account
 import ./counting
 import ./facts
@@ -36,34 +36,59 @@ pub fn summary_for_clerk(db: State, user: User, key: SummaryKey) -> Summary {
 
 const closed = "Comments on this proposal have closed."
 
-// The only way to a comment's words. It gives none if the reader may not see them.
-pub fn comment(db: State, reader: User?, key: CommentKey) -> Comment? {
+// A comment as it was typed. It's none for anyone but its author and the clerks.
+pub fn comment(db: State, user: User, key: CommentKey) -> Comment? {
+  claim if result is not none { user.id == key.1 or user.role >= Role.clerk.rank() }
+  claim if result is some(comment) { comment.text == facts.words(db, key) }
+
+  if is_trusted(user, key) { saved_comment(db, key) } else { none }
+}
+
+// The same, with its author's name and the note of their latest answer.
+pub fn words(db: State, user: User, key: CommentKey) -> Words? {
+  claim if result is not none { user.id == key.1 or user.role >= Role.clerk.rank() }
+
+  if is_trusted(user, key) { saved_words(db, key) } else { none }
+}
+
+// Those words with their marks. Anyone may read this while an objection stands.
+pub fn quote(db: State, reader: User?, key: CommentKey) -> Quote? {
   claim if result is not none {
     facts.has_objection(db, key)
       or (reader is some(user) and (user.id == key.1 or user.role >= Role.clerk.rank()))
   }
 
-  claim if result is some(comment) { comment.text == facts.words(db, key) }
+  claim if result is not none { result == facts.quote(db, key) }
 
-  stored = try db.comments.get(key)
   is_public = db.ratings.get(key)?.verdict is some(:partly_fair | :wrong)
-  is_trusted = reader is some(user) and (user.id == key.1 or is_clerk(user))
-  if is_public or is_trusted { stored.read(private_rows.read_as(stored.owner)) } else { none }
+  if not (is_public or (reader is some(user) and is_trusted(user, key))) { return none }
+  (try saved_words(db, key)).quoted(saved_redactions(db, key).map(made => made.withheld))
 }
 
-// Its author's name, its words, and the note with their latest answer.
-pub fn words(db: State, user: User, key: CommentKey) -> Words? {
+pub fn redactions(db: State, user: User, key: CommentKey) -> List<Redaction> {
+  claim result.is_empty() or user.role >= Role.clerk.rank()
+
+  if is_clerk(user) { saved_redactions(db, key) } else { [] }
+}
+
+fn is_trusted(user: User, key: CommentKey) -> Bool { user.id == key.1 or is_clerk(user) }
+
+fn saved_comment(db: State, key: CommentKey) -> Comment? {
+  stored = try db.comments.get(key)
+  stored.read(private_rows.read_as(stored.owner))
+}
+
+fn saved_words(db: State, key: CommentKey) -> Words? {
   Words {
     author: account.name_of(db, key.1),
-    text: (try comment(db, user, key)).text,
+    text: (try saved_comment(db, key)).text,
     note: db.ratings.get(key)?.note else "",
   }
 }
 
-// Gives none to anyone but a clerk.
-pub fn redactions(db: State, user: User, key: CommentKey) -> List<Redaction> {
+fn saved_redactions(db: State, key: CommentKey) -> List<Redaction> {
   stored = db.redactions.get(key) else return []
-  if is_clerk(user) { stored.read(private_rows.read_as(stored.owner)) else [] } else { [] }
+  stored.read(private_rows.read_as(stored.owner)) else panic("it's read as its owner")
 }
 
 // Returns why the user can't send a comment, or none if they can. The page asks this too.

@@ -1,9 +1,10 @@
 // What the saved rows mean, for claims to compare the code with. These read the rows directly, and
 // share no helper with the code, so that one slip can't change both.
 import server/private_rows
+import ../share/marks { Quote, Words }
 import ../share/standing { Standing, Verdict }
 import ../share/tally { Tally }
-import ./state { CommentKey, State, SummaryKey, Wording }
+import ./state { CommentKey, Redaction, State, SummaryKey, Wording }
 
 // Which of the four counts a comment is in.
 pub spec fn standing(db: State, key: CommentKey) -> Standing {
@@ -52,6 +53,26 @@ pub spec fn has_earlier_objection(db: State, key: CommentKey) -> Bool {
 pub spec fn words(db: State, key: CommentKey) -> Text? {
   stored = try db.comments.row(key)
   stored.read(private_rows.read_as(stored.owner))?.text
+}
+
+// Those words, with its author's name and note.
+pub spec fn all_words(db: State, key: CommentKey) -> Words? {
+  Words {
+    author: db.names.row(key.1) else "",
+    text: try words(db, key),
+    note: db.ratings.row(key)?.note else "",
+  }
+}
+
+pub spec fn redactions(db: State, key: CommentKey) -> [Redaction] {
+  stored = db.redactions.row(key) else return []
+  stored.read(private_rows.read_as(stored.owner)) else []
+}
+
+// What's left of them under its redactions. The code calls `quoted` too, so that has claims of its
+// own, in share/marks.stet.
+pub spec fn quote(db: State, key: CommentKey) -> Quote? {
+  (try all_words(db, key)).quoted(redactions(db, key).map(made => made.withheld))
 }
 
 // The key of every comment, once each.

@@ -58,6 +58,18 @@ test "blank lines show as one, and over sixty lines as a paragraph, but are save
   })
 }
 
+test "lines are counted once the marks are in, so that they don't tell how much is withheld" {
+  set_time_limit(2m)
+  play(() => {
+    (hearing, secret) = (open_hearing(), repeated("Tom", 70, "\n"))
+    residents = send_comments(hearing, ["Al", "a\n\n\n{secret}\n\n\nb", "a\n\nAl\n\nb"])
+    sleep = hearing.summarize(residents.map(it => it.0[..]), "Sleep.")
+    for (_, resident) in residents { hearing.rate(resident, sleep, :wrong) }
+    for i, passage in ["Al", secret[..], "Al"] { hearing.withhold("r{i}", passage, :abuse) }
+    expect line_counts(open_tab(hearing.record_page()), "blockquote") == [1, 5, 5]
+  })
+}
+
 // Texts that fit in a note too, and how many lines each should take.
 fn samples() -> List<(Text, Int)> {
   [

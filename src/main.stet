@@ -17,8 +17,13 @@ import ./people
 import ./routes
 import ./state { database }
 
-// Only these can look inside a saved comment or redaction.
-claim never uses private_rows.read_as except [access.comment, access.redactions]
+// Only these can look inside a saved comment or redaction, and each claims whom it does that for.
+claim never uses private_rows.read_as except [
+  access.comment,
+  access.words,
+  access.quote,
+  access.redactions,
+]
 
 fn main() {
   system.private_file_modes()  // so that this machine's other users can't read what it saves

@@ -5,13 +5,14 @@ import calls { Edit, Seen }
 import test_tabs
 import server/scenarios { TestClient, anonymous, kill, start }
 import ../share/advice { Advice }
+import ../share/marks { Marked, Quote }
 import ../share/standing { Standing, Verdict }
 import ../share/tally { Tally }
 import ./counting { Answer, EarlierObjection }
 import ./hearing { Hearing, open_hearing }
 import ./main { play }
 import ./proposals { post_proposal }
-import ./record { Dispute, EarlierQuote }
+import ./record { EarlierQuote, Objection }
 import ./state { Wording }
 import ./comments
 import ./ratings
@@ -189,9 +190,17 @@ fn tally_of(residents: [Resident]) -> Tally {
   }
 }
 
-fn Resident.quote(self) -> Dispute? {
+fn Resident.quote(self) -> Quote? {
+  Quote {
+    author: Marked { start: @name },
+    text: Marked { start: try @words },
+    note: Marked { start: @objection?.1.note else "" },
+  }
+}
+
+fn Resident.dispute(self) -> Objection? {
   if @standing() != :disputed { return none }
-  Dispute { author: @name, text: try @words, answer: try @answer }
+  Objection { quote: try @quote(), verdict: (try @answer).verdict }
 }
 
 fn Resident.earlier_objection(self) -> EarlierObjection? {
@@ -200,7 +209,11 @@ fn Resident.earlier_objection(self) -> EarlierObjection? {
 }
 
 fn Resident.earlier_quote(self) -> EarlierQuote? {
-  EarlierQuote { author: @name, text: try @words, objection: try @earlier_objection() }
+  EarlierObjection { objected_to, answer } = try @earlier_objection()
+  EarlierQuote {
+    objected_to,
+    objection: Objection { quote: try @quote(), verdict: answer.verdict },
+  }
 }
 
 fn advice_for(residents: [Resident]) -> Advice {
@@ -227,9 +240,8 @@ fn Model.check_record(self) {
     (summary, held) = (in_order[i], @under(in_order[i]))
     expect shown.wording.text == summary.text
     expect shown.tally == tally_of(held)
-    expect shown.disputes.sorted_by(it => it.author) == held.filter_map(it => it.quote())
-    expect shown.earlier_objections.sorted_by(it => it.author)
-      == held.filter_map(it => it.earlier_quote())
+    expect shown.disputes == held.filter_map(it => it.dispute())
+    expect shown.earlier_objections == held.filter_map(it => it.earlier_quote())
     expect shown.earlier.map(it => (it.text, it.confirmed, it.disputed)) == summary.earlier
   }
 }

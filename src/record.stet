@@ -4,24 +4,24 @@ part record_privacy
 
 import calls { CallError }
 import error
-import ../share/standing { Standing }
+import ../share/marks { Quote }
+import ../share/standing { Standing, Verdict }
 import ../share/tally { Tally }
 import ./access
-import ./account
-import ./counting { Answer, EarlierObjection }
+import ./counting
 import ./facts
 import ./lemmas
 import ./state { CommentKey, PastWording, State, Summary, SummaryKey, Wording }
 
-pub data Dispute { author: Text, text: Text, answer: Answer }
-pub data EarlierQuote { author: Text, text: Text, objection: EarlierObjection }
+pub data Objection { quote: Quote, verdict: Verdict }
+pub data EarlierQuote { objected_to: Text, objection: Objection }
 pub data EarlierWording { text: Text, replaced_at: Moment, confirmed: Size, disputed: Size }
 
 pub data PublicSummary {
   wording: Wording,
   earlier: List<EarlierWording>,
   tally: Tally,
-  disputes: List<Dispute>,
+  disputes: List<Objection>,
   earlier_objections: List<EarlierQuote>,
 }
 
@@ -85,18 +85,17 @@ fn earlier_wording(past: PastWording) -> EarlierWording {
   EarlierWording { text, replaced_at, confirmed, disputed }
 }
 
-fn dispute(db: State, key: CommentKey) -> Dispute? {
-  // Everyone who disputes their summary is quoted in full, and nobody else is.
+fn dispute(db: State, key: CommentKey) -> Objection? {
+  // Everyone who disputes their summary is quoted, and nobody else is.
   claim (result is not none)
     == (db.comments.has(key) and counting.standing_at(db, key) is :disputed)
   claim if result is some(quoted) { is_quote_of(db, key, quoted) }
 
-  comment = try access.comment(db, none, key)
-  Dispute {
-    author: account.name_of(db, key.1),
-    text: comment.text,
-    answer: try counting.answer_at(db, key),
-  }
+  objection(db, key, (try counting.answer_at(db, key)).verdict)
+}
+
+fn objection(db: State, key: CommentKey, verdict: Verdict) -> Objection? {
+  Objection { quote: try access.quote(db, none, key), verdict }
 }
 
 fn earlier_quotes(db: State, summary: SummaryKey) -> List<EarlierQuote> {
@@ -118,7 +117,9 @@ fn earlier_quote(db: State, key: CommentKey) -> EarlierQuote? {
   claim (result is not none) == (db.comments.has(key) and facts.has_earlier_objection(db, key))
   claim if result is some(quoted) { is_earlier_quote_of(db, key, quoted) }
 
-  objection = try counting.earlier_objection_at(db, key)
-  comment = try access.comment(db, none, key)
-  EarlierQuote { author: account.name_of(db, key.1), text: comment.text, objection }
+  earlier = try counting.earlier_objection_at(db, key)
+  EarlierQuote {
+    objected_to: earlier.objected_to,
+    objection: try objection(db, key, earlier.answer.verdict),
+  }
 }

@@ -40,7 +40,7 @@ spec fn is_true_summary(db: State, proposal_id: Text, shown: PublicSummary) -> B
 }
 
 // The quotes pair off with the disputed comments under this summary, and none is left over.
-spec fn quotes_each_dispute_once(db: State, summary: SummaryKey, quotes: [Dispute]) -> Bool {
+spec fn quotes_each_dispute_once(db: State, summary: SummaryKey, quotes: [Objection]) -> Bool {
   any keys: List<CommentKey> { are_quotes_of_disputes(db, summary, keys, quotes) }
 }
 
@@ -48,7 +48,7 @@ spec fn are_quotes_of_disputes(
   db: State,
   summary: SummaryKey,
   keys: [CommentKey],
-  quotes: [Dispute],
+  quotes: [Objection],
 ) -> Bool {
   are_the_disputes = every key: CommentKey {
     keys.has(key) == (facts.is_under(db, key, summary) and facts.standing(db, key) is :disputed)
@@ -60,13 +60,10 @@ spec fn are_quotes_of_disputes(
     and every i, key in keys { is_quote_of(db, key, quotes[i]) }
 }
 
-// The name, the words, the verdict and the note are all this comment's author's.
-spec fn is_quote_of(db: State, key: CommentKey, quote: Dispute) -> Bool {
-  rating = db.ratings.row(key) else return false
-  quote.author == (db.names.row(key.1) else "")
-    and quote.text == facts.words(db, key)
-    and quote.answer.verdict == rating.verdict
-    and quote.answer.note == rating.note
+// The name, the words, the verdict and the note are all this comment's author's, and the marks are
+// from its own redactions.
+spec fn is_quote_of(db: State, key: CommentKey, shown: Objection) -> Bool {
+  shown.quote == facts.quote(db, key) and shown.verdict == db.ratings.row(key)?.verdict
 }
 
 // The same goes for the comments under it whose authors objected to other words.
@@ -95,12 +92,7 @@ spec fn are_quotes_of_earlier_objections(
 }
 
 spec fn is_earlier_quote_of(db: State, key: CommentKey, quote: EarlierQuote) -> Bool {
-  rating = db.ratings.row(key) else return false
-  quote.author == (db.names.row(key.1) else "")
-    and quote.text == facts.words(db, key)
-    and quote.objection.objected_to == rating.wording.text
-    and quote.objection.answer.verdict == rating.verdict
-    and quote.objection.answer.note == rating.note
+  is_quote_of(db, key, quote.objection) and quote.objected_to == db.ratings.row(key)?.wording.text
 }
 
 spec fn has_every_objection(db: State, proposal_id: Text, record: Record) -> Bool {

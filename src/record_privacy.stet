@@ -26,7 +26,8 @@ pub proof fn record_keeps_secrets(a: State, b: State, proposal_id: Text) {
 }
 
 // What this leaves free is secret: who confirmed and who didn't, every "fair" that no longer
-// counts, and the name and the words behind any comment whose author has no objection standing.
+// counts, the name, the words and the redactions of any comment whose author has no objection
+// standing, and whatever is under a mark.
 pub spec fn differ_only_in_secret(a: State, b: State) -> Bool {
   same_counts = every kind: Standing {
     (every id: Text { facts.count_on(a, id, kind) == facts.count_on(b, id, kind) })
@@ -37,9 +38,9 @@ pub spec fn differ_only_in_secret(a: State, b: State) -> Bool {
 
   same_objections = every key: CommentKey {
     if facts.has_objection(a, key) or facts.has_objection(b, key) {
-      a.ratings.row(key) == b.ratings.row(key)
-        and a.names.row(key.1) == b.names.row(key.1)
-        and facts.words(a, key) == facts.words(b, key)
+      a.ratings.row(key)?.wording == b.ratings.row(key)?.wording
+        and a.ratings.row(key)?.verdict == b.ratings.row(key)?.verdict
+        and facts.quote(a, key) == facts.quote(b, key)
     }
   }
 

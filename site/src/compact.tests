@@ -1,3 +1,5 @@
+import ../../share/marks { Mark }
+
 fn rows(count: Size, between: Str) -> Text { List.filled(count, Text("x")).join(between) }
 
 test compact {
@@ -27,6 +29,7 @@ table Piece  | text: Str {
   line_feed  | "\n"
   carriage   | "\r"
   separator  | "\u{2028}"
+  star       | "*"
 }
 
 test "every word is kept in order, in at most sixty lines" (pieces: List<Piece>, repeats: u8) {
@@ -37,4 +40,27 @@ test "every word is kept in order, in at most sixty lines" (pieces: List<Piece>,
   lines = shown.lines()
   expect lines.size <= 60 and not shown.contains("\r") and not shown.contains("\u{2028}")
   for i in 1..lines.size { expect not (lines[i - 1].is_blank() and lines[i].is_blank()) }
+}
+
+fn with_marks_as_words(text: Marked) -> Text {
+  text.start + text.marks.map(mark => "[{mark.reasons[0].name}]{mark.rest}").join("")
+}
+
+test "a mark is treated as a word" (start: List<Piece>, rests: List<(marks.Reason, List<Piece>)>) {
+  text = Marked {
+    start: start.map(piece => piece.text).join(""),
+    marks: rests.map(((reason, rest)) => Mark {
+      reasons: [reason],
+      rest: rest.map(piece => piece.text).join(""),
+    }),
+  }
+
+  expect with_marks_as_words(compact_marked(text)) == compact(with_marks_as_words(text))
+}
+
+test "lines are counted across marks" {
+  (count, between) = each((60, "\n"), (61, " "))
+  text = Marked { start: "", marks: List.filled(count, Mark { reasons: [:abuse], rest: "\n" }) }
+  expect with_marks_as_words(compact_marked(text))
+    == List.filled(count, Text("[abuse]")).join(between)
 }

@@ -1,6 +1,7 @@
 // One summary on the clerk's desk: how it's been rated, and what to do about that.
 import calls
 import icons { Icon }
+import ../../share/marks { Words }
 import ../../src/desk { DeskComment, DeskSummary }
 import ../../src/summaries
 import ./quotation { Quotation, earlier_objections_heading }
@@ -95,12 +96,17 @@ pub view Quotations(comments: List<DeskComment>) {
 }
 
 pub view DeskQuotation(comment: DeskComment) {
+  answer = if comment.earlier_objection is some(earlier) {
+    some(earlier.answer)
+  } else {
+    comment.answer
+  }
+
+  words = Words { author: comment.author, text: comment.text, note: answer?.note else "" }
+
   <Quotation
-    author={comment.author}
-    text={comment.text}
-    answer={
-      if comment.earlier_objection is some(earlier) { earlier.answer } else { comment.answer }
-    }
+    quote={words.quoted([])}
+    verdict={answer?.verdict}
     objected_to={comment.earlier_objection?.objected_to}
   />
 }

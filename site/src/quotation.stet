@@ -1,15 +1,17 @@
-// A resident's words in full, with what they said of their summary.
-import ../../src/counting { Answer }
-import ./compact { compact }
+// A resident's words, with what they said of their summary.
+import ../../share/marks { Marked, Quote }
+import ../../share/standing { Verdict }
+import ./compact { compact_marked }
+import ./marked_text { MarkedText }
 
 // `objected_to` is the summary that they were answering, if it's no longer over their comment.
-pub view Quotation(author: Str, text: Str, answer: Answer?, objected_to: Text? = none) {
-  live is_objection = answer is some(given) and given.verdict is not :fair
+pub view Quotation(quote: Quote, verdict: Verdict?, objected_to: Text? = none) {
+  live is_objection = verdict is some(:partly_fair | :wrong)
 
   <figure class.objection={@is_objection}>
     <figcaption>
-      <strong>{author}</strong>
-      match answer?.verdict {
+      <strong><MarkedText text={quote.author}/></strong>
+      match verdict {
         none => <span class="badge">"No answer"</span>
         some(:fair) => <span class="badge success">"Fair"</span>
         some(:partly_fair) => <span class="badge warning">"Partly fair"</span>
@@ -19,9 +21,11 @@ pub view Quotation(author: Str, text: Str, answer: Answer?, objected_to: Text? =
     if objected_to is some(words) {
       <p class="objected-to"><strong>"Objected to: "</strong>"“{words}”"</p>
     }
-    <blockquote class="written">{compact(text)}</blockquote>
-    if answer?.note is some(note) and not note.is_empty() {
-      <p class="written note"><strong>"What the summary missed: "</strong>{compact(note)}</p>
+    <blockquote class="written"><MarkedText text={compact_marked(quote.text)}/></blockquote>
+    if quote.note != (Marked { start: "" }) {
+      <p class="written note">
+        <strong>"What the summary missed: "</strong><MarkedText text={compact_marked(quote.note)}/>
+      </p>
     }
   </figure>
 }

@@ -1,7 +1,7 @@
 // A proposal's public record, which board members and visitors read.
 import icons { Icon }
 import ../../src/proposals
-import ../../src/record { Dispute, EarlierQuote, PublicSummary }
+import ../../src/record { EarlierQuote, Objection, PublicSummary }
 import ./proposal_history { HistoryNotice, ProposalHistory }
 import ./proposal_layout { ProposalLayout, ProposalText }
 import ./quotation { Quotation, earlier_objections_heading }
@@ -16,6 +16,7 @@ view RecordScreen(id: Text) at "/proposals/{id}" in ProposalLayout {
 
   <ProposalText proposal={@proposal} has_history_notice={not @changes.is_empty()}/>
   <HistoryNotice changes={@changes}/>
+  <WithheldNotice summaries={@shown.summaries}/>
   <div class="card stack overview">
     if @total == 0 {
       <h2>"No comments yet"</h2>
@@ -43,6 +44,18 @@ view RecordScreen(id: Text) at "/proposals/{id}" in ProposalLayout {
   <ProposalHistory changes={@changes}/>
 }
 
+view WithheldNotice(summaries: List<PublicSummary>) {
+  live count = summaries.sum(
+    summary => summary.disputes.count(it => it.quote.has_mark())
+      + summary.earlier_objections.count(it => it.objection.quote.has_mark())
+  )
+
+  if @count == 0 { return }
+  <p class="alert">
+    "{@count.with_noun("objection has", "objections have")} words withheld by the clerk. A mark shows where, and why."
+  </p>
+}
+
 view SummaryCard(summary: PublicSummary) {
   live confirmed = summary.tally.confirmed
 
@@ -63,11 +76,11 @@ view SummaryCard(summary: PublicSummary) {
   </article>
 }
 
-view Disputes(disputes: List<Dispute>) {
+view Disputes(disputes: List<Objection>) {
   <div class="stack disputes">
     <h4>"{disputes.size.with_noun("resident says", "residents say")} they were misheard"</h4>
     for i, dispute in disputes key i {
-      <Quotation author={dispute.author} text={dispute.text} answer={dispute.answer}/>
+      <Quotation quote={dispute.quote} verdict={dispute.verdict}/>
     }
   </div>
 }
@@ -77,10 +90,9 @@ view EarlierObjections(quotes: List<EarlierQuote>) {
     <h4>{earlier_objections_heading(quotes.size)}</h4>
     for i, quote in quotes key i {
       <Quotation
-        author={quote.author}
-        text={quote.text}
-        answer={quote.objection.answer}
-        objected_to={quote.objection.objected_to}
+        quote={quote.objection.quote}
+        verdict={quote.objection.verdict}
+        objected_to={quote.objected_to}
       />
     }
   </div>

@@ -1,0 +1,199 @@
+// What the public sees of a comment that has redactions.
+import calls { Edit, Seen }
+import test_tabs { BrowserTab, css, open_tab }
+import server/scenarios { TestClient, anonymous, becomes_true, kill, start }
+import ./account { joined }
+import ./hearing { Hearing }
+import ./main { play }
+import ./people { invited }
+import ./redactions { Scene, dana_objects, danas_words, passages, withhold_name_and_number }
+import ./comments
+import ./ratings
+import ./record
+
+with scenarios, test_tabs
+
+pub fn visit(hearing: Hearing) -> BrowserTab { open_tab(hearing.record_page(), browser: "visitor") }
+
+// Writes marks as the ticket's cases do, such as [pupil].
+pub fn shown(tab: BrowserTab, selector: Str) -> List<Text> {
+  tab.texts(css(selector)).map(
+    text => text
+      .replace("withheld: identifies a pupil, private details", "[pupil+private]")
+      .replace("withheld: identifies a pupil", "[pupil]")
+      .replace("withheld: private details", "[private]")
+      .replace("withheld: abuse", "[abuse]")
+  )
+}
+
+pub const danas_marked_words =
+  "[pupil] had a seizure on bus 14. Tomorrow it could be [pupil] again. Call [private]."
+
+const one_withheld = "1 objection has words withheld"
+
+fn expect_no_name_or_number(tab: BrowserTab) {
+  for secret in ["reyes", "555-0142"] {
+    expect not tab.received_text().lower_ascii().contains(secret)
+  }
+}
+
+fn sent_record(hearing: Hearing, reader: TestClient) -> Text {
+  reader.post_call(Server.record.get(hearing.id)).body
+}
+
+test "the public reads marks in place of a pupil's name and a phone number" {
+  play(() => {
+    Scene { hearing, dana, bo, .. } = dana_objects()
+    withhold_name_and_number(hearing)
+    for is_restarted in [false, true] {
+      if is_restarted {
+        kill()
+        start([])
+      }
+
+      for tab in [visit(hearing), bo.open_tab(hearing.record_page())] {
+        expect shown(tab, "blockquote") == [danas_marked_words]
+        expect tab.count(css(".withheld")) == 3
+        expect shown(tab, "figcaption strong") == ["Dana Cole"]
+        expect shown(tab, "figcaption .badge") == ["Wrong"]
+        expect shown(tab, ".note") == ["What the summary missed: Ask Tom's mother"]
+        expect tab.has_text(css(".alert"), one_withheld)
+        expect tab.texts(css(".figure")) == ["1", "1", "0", "0"]
+        expect_no_name_or_number(tab)
+        tab.close()
+      }
+
+      own = dana.open_tab(hearing.comment_page())
+      own.click("Change my comment")
+      expect own.value("Your words") == danas_words
+    }
+  })
+}
+
+test "an open record follows redactions as they overlap, and is as it was once they're lifted" {
+  play(() => {
+    hearing = dana_objects().hearing
+    (tab, at_first) = (visit(hearing), sent_record(hearing, anonymous()))
+    first_screen = tab.screen()
+    hearing.withhold("Dana Cole", "Tom", :identifies_pupil)
+    expect becomes_true(5s, () => tab.count(css("blockquote .withheld")) == 2)
+    expect shown(tab, "blockquote") == [
+      "[pupil] Reyes had a seizure on bus 14. Tomorrow it could be [pupil] REYES again. Call 555-0142.",
+    ]
+    expect shown(tab, ".note") == ["What the summary missed: Ask [pupil]'s mother"]
+
+    hearing.withhold("Dana Cole", "Tom Reyes had", :identifies_pupil)
+    hearing.withhold("Dana Cole", "had a seizure", :private_details)
+    expect becomes_true(
+      5s,
+      () => shown(tab, "blockquote")[0].starts_with("[pupil+private] on bus 14."),
+    )
+
+    for passage in passages(hearing) { hearing.lift("Dana Cole", passage) }
+    expect becomes_true(5s, () => tab.screen() == first_screen)
+    expect sent_record(hearing, anonymous()) == at_first
+  })
+}
+
+test "marks last through a rewording, a new answer, a changed comment and a move" {
+  play(() => {
+    Scene { hearing, dana, sleep, .. } = dana_objects()
+    withhold_name_and_number(hearing)
+    buses = hearing.reword(sleep, "Buses.")
+    tab = visit(hearing)
+    expect shown(tab, ".earlier-objections blockquote") == [danas_marked_words]
+    expect tab.has_text(css(".alert"), one_withheld)
+
+    hearing.rate(dana, buses, :partly_fair, note: "Tom Reyes is eight")
+    tab.reload()
+    expect shown(tab, ".note") == ["What the summary missed: [pupil] is eight"]
+
+    seat = "Tom Reyes needs a seat."
+    _ = dana.send(Server.comments.change(hearing.id, Edit.of(danas_words, seat)))
+    hearing.move(["Dana Cole"], buses)
+    hearing.rate(dana, buses, :wrong)
+    tab.reload()
+    expect shown(tab, "blockquote") == ["[pupil] needs a seat."]
+    expect passages(hearing) == ["tom reyes", "555-0142"]
+    expect_no_name_or_number(tab)
+
+    dana.send(Server.comments.withdraw(hearing.id, Seen.of(seat)))
+    dana.send(Server.comments.send(hearing.id, "Tom Reyes is fine."))
+    hearing.move(["Dana Cole"], buses)
+    hearing.rate(dana, buses, :wrong)
+    tab.reload()
+    expect shown(tab, "blockquote") == ["Tom Reyes is fine."]
+    expect not tab.screen().contains("withheld")
+  })
+}
+
+test "a redaction leaves no public trace until its comment's author objects" {
+  play(() => {
+    Scene { hearing, bo, sleep, .. } = dana_objects()
+    readers = [anonymous(), invited("olga", :board_member).0]
+    before = readers.map(reader => sent_record(hearing, reader))
+    hearing.withhold("Bo", "words", :abuse)
+    expect readers.map(reader => sent_record(hearing, reader)) == before
+
+    tab = visit(hearing)
+    hearing.rate(bo, sleep, :wrong)
+    expect becomes_true(5s, () => shown(tab, "blockquote").has("Bo's [abuse]"))
+    expect not tab.received_text().contains("Bo's words")
+
+    hearing.withhold("Dana Cole", "mother", :abuse)
+    expect becomes_true(5s, () => tab.has_text(css(".alert"), "2 objections have words withheld"))
+  })
+}
+
+pub fn withhold_everything(hearing: Hearing) {
+  for passage in [danas_words, "Ask Tom's mother", "Dana Cole"] {
+    hearing.withhold("Dana Cole", passage, :abuse)
+  }
+}
+
+test "withholding everything doesn't hide that she objected" {
+  play(() => {
+    Scene { hearing, dana, .. } = dana_objects()
+    withhold_everything(hearing)
+    tab = visit(hearing)
+    expect shown(tab, "h4") == ["1 resident says they were misheard"]
+    expect shown(tab, "figcaption strong") == ["[abuse]"]
+      and shown(tab, "blockquote") == ["[abuse]"]
+    expect shown(tab, ".note") == ["What the summary missed: [abuse]"]
+    expect shown(tab, "figcaption .badge") == ["Wrong"]
+    expect tab.texts(css(".figure")) == ["1", "1", "0", "0"]
+    expect hearing.open_summaries().texts(css(".advice")) == ["Needs splitting"]
+    expect not tab.received_text().contains("Dana")
+
+    dana.send(Server.ratings.take_back(hearing.id))
+    expect becomes_true(5s, () => not tab.screen().contains("withheld"))
+  })
+}
+
+test "a comment that reads like a mark isn't drawn as one" {
+  play(() => {
+    Scene { hearing, sleep, .. } = dana_objects()
+    withhold_name_and_number(hearing)
+    (cy, typed) = (joined("cy"), "withheld: abuse, said Tom Reyes")
+    cy.send(Server.comments.send(hearing.id, typed))
+    hearing.move(["cy"], sleep)
+    hearing.rate(cy, sleep, :wrong)
+    tab = visit(hearing)
+    expect tab.texts(css("figure:last-of-type blockquote")) == [typed]
+    expect tab.count(css("figure:last-of-type blockquote *")) == 0
+    expect tab.has_text(css(".alert"), one_withheld)
+  })
+}
+
+test "a mark has an icon, on the screen and in print" {
+  set_time_limit(2m)
+  play(() => {
+    hearing = dana_objects().hearing
+    hearing.withhold("Dana Cole", "555-0142", :private_details)
+    tab = visit(hearing)
+    for is_printing in [false, true] {
+      tab.set_printing(is_printing)
+      expect tab.is_visible(css(".withheld svg")) and tab.has_text(css(".alert"), one_withheld)
+    }
+  })
+}
