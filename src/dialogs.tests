@@ -13,6 +13,7 @@ table Writing  | field: Str {
   new_summary  | "What they said, in a sentence or two"
   rewording    | "New wording"
   split        | "Their new summary"
+  redaction    | "Passage"
   invitation   | "Their name"
 }
 
@@ -27,6 +28,7 @@ fn open_dialog(writing: Writing) -> test_tabs.BrowserTab {
     :new_summary => ["Select ann", "Write a summary"]
     :rewording => ["Summaries", "Reword Sleep."]
     :split => ["Summaries", "Split Sleep."]
+    :redaction => ["Withhold words from ann's comment"]
     :invitation => ["Account", "People", "Invite someone"]
   }
 

@@ -116,6 +116,14 @@ test "comments and notes are kept short wherever the record or the desk shows th
 
     table = hearing.open_desk()
     expect_lines_of_samples(table, ["blockquote"])
+    var previews = List<F64>()
+    for (name, _) in residents {
+      table.click("Withhold words from {name}'s comment")
+      previews.push(table.bounding_box(css(".preview blockquote")).height)
+      table.click("Cancel")
+    }
+
+    expect previews.map(height => (height / previews[0]).round()) == samples().map(it => F64(it.1))
     for (name, _) in residents { table.click("Select {name}") }
     table.click("Write a summary")
     expect_lines_of_samples(table, [".excerpts p"])

@@ -8,6 +8,7 @@ import widgets/toasts
 import ../../src/desk { Desk, DeskComment }
 import ../../src/summaries { Wording }
 import ./compact { compact }
+import ./redaction_dialog { RedactionList }
 import ./summary_dialogs { NewSummaryDialog }
 
 data Row { author: Text, text: Text, counted_as: Text, summary: Text, comment: DeskComment }
@@ -30,7 +31,8 @@ fn rows_of(desk: Desk) -> List<Row> {
   })
 }
 
-pub view CommentTable(proposal_id: Text, desk: Desk) {
+// `on.redact` is given the id of a comment's author.
+pub view CommentTable(proposal_id: Text, desk: Desk, on.redact: Text) {
   live columns = [
     data_table.column("author", "Resident"),
     data_table.column("text", "Comment", sortable: false, cell_class: "wrap"),
@@ -81,7 +83,10 @@ pub view CommentTable(proposal_id: Text, desk: Desk) {
     }
     view cell(row, field) {
       match field {
-        "text" => <blockquote class="written">{compact(row.text)}</blockquote>
+        "text" => <div>
+          <blockquote class="written">{compact(row.text)}</blockquote>
+          <RedactionList proposal_id={proposal_id} comment={row.comment} on.redact={on.redact(row.comment.pick.author_id)}/>
+        </div>
         "counted_as" => <span
           class="badge"
           class.success={row.comment.standing is :confirmed}

@@ -4,6 +4,7 @@ import ../../src/desk
 import ./comment_table { CommentTable }
 import ./desk_summary { DeskSummaryCard }
 import ./proposal_layout { ProposalLayout }
+import ./redaction_dialog { RedactionDialog }
 import ./tally_views { TallyLine }
 
 type Part = comments | summaries
@@ -11,6 +12,10 @@ type Part = comments | summaries
 view DeskScreen(id: Text, edit show: Part = :comments) at "/proposals/{id}/desk" in ProposalLayout {
   live work = await Server.desk.get(id)
   live to_mend = @work.summaries.count(summary => summary.advice.needs_work())
+
+  // The id of the author whose comment is being redacted. The dialog is drawn here, and not by the
+  // comment, so that it stays open if an answer or a move puts the comment somewhere else.
+  var redacting: Text? = none
 
   <div class="row">
     <tabs.Tabs
@@ -35,7 +40,7 @@ view DeskScreen(id: Text, edit show: Part = :comments) at "/proposals/{id}/desk"
   </div>
   <tabs.Panel id="desk" class="stack">
     if @show is :comments {
-      <CommentTable proposal_id={id} desk={@work}/>
+      <CommentTable proposal_id={id} desk={@work} on.redact={@redacting = value}/>
     } else {
       if @work.summaries.is_empty() {
         <p class="empty">"There are no summaries yet. Start by ticking some comments."</p>
@@ -44,10 +49,17 @@ view DeskScreen(id: Text, edit show: Part = :comments) at "/proposals/{id}/desk"
           key summary.wording.summary_id {
         held =
           @work.comments.filter(comment => comment.pick.summary_id == summary.wording.summary_id)
-        <DeskSummaryCard proposal_id={id} summary={summary} comments={held}/>
+        <DeskSummaryCard proposal_id={id} summary={summary} comments={held} on.redact={@redacting = value}/>
       }
     }
   </tabs.Panel>
+  if @redacting is some(author_id) {
+    <RedactionDialog
+      proposal_id={id}
+      comment={@work.comments.first_where(comment => comment.pick.author_id == author_id)}
+      on.close={@redacting = none}
+    />
+  }
 }
 
 view TabLabel(title: Str, count: Int, chore: Str) {

@@ -1,14 +1,16 @@
 // One summary on the clerk's desk: how it's been rated, and what to do about that.
 import calls
 import icons { Icon }
-import ../../share/marks { Words }
+import ../../share/marks { Withheld, Words }
 import ../../src/desk { DeskComment, DeskSummary }
 import ../../src/summaries
 import ./quotation { Quotation, earlier_objections_heading }
+import ./redaction_dialog { RedactionList }
 import ./summary_dialogs { RewordDialog, SplitDialog }
 import ./tally_views { TallyLine }
 
-pub view DeskSummaryCard(proposal_id: Text, summary: DeskSummary, comments: List<DeskComment>) {
+// `on.redact` is given the id of a comment's author.
+pub view DeskSummaryCard(proposal_id: Text, summary: DeskSummary, comments: List<DeskComment>, on.redact: Text) {
   live advice = summary.advice
   live objected_earlier = comments.filter(comment => comment.earlier_objection is not none)
   live others = comments.filter(it => it.standing is not :disputed and it.earlier_objection is none)
@@ -29,16 +31,16 @@ pub view DeskSummaryCard(proposal_id: Text, summary: DeskSummary, comments: List
       <TallyLine tally={summary.tally}/>
       <SummaryButtons proposal_id={proposal_id} summary={summary} comments={comments}/>
     </div>
-    <Quotations comments={comments.filter(comment => comment.standing is :disputed)}/>
+    <Redactable proposal_id={proposal_id} comments={comments.filter(comment => comment.standing is :disputed)} on.redact={on.redact(value)}/>
     if not @objected_earlier.is_empty() {
       <h3 class="earlier">{earlier_objections_heading(@objected_earlier.size)}</h3>
-      <Quotations comments={@objected_earlier}/>
+      <Redactable proposal_id={proposal_id} comments={@objected_earlier} on.redact={on.redact(value)}/>
     }
     if not @others.is_empty() {
       <details class="aside">
         other = if @objected_earlier.is_empty() { "" } else { "other " }
         <summary>"Read the {other}confirmed and unanswered comments ({@others.size})"</summary>
-        <div class="stack"><Quotations comments={@others}/></div>
+        <div class="stack"><Redactable proposal_id={proposal_id} comments={@others} on.redact={on.redact(value)}/></div>
       </details>
     }
   </article>
@@ -91,11 +93,21 @@ view SummaryButtons(proposal_id: Text, summary: DeskSummary, comments: List<Desk
   }
 }
 
+view Redactable(proposal_id: Text, comments: List<DeskComment>, on.redact: Text) {
+  for comment in comments key comment.pick.author_id {
+    <div>
+      <DeskQuotation comment={comment}/>
+      <RedactionList proposal_id={proposal_id} comment={comment} on.redact={on.redact(comment.pick.author_id)}/>
+    </div>
+  }
+}
+
 pub view Quotations(comments: List<DeskComment>) {
   for comment in comments key comment.pick.author_id { <DeskQuotation comment={comment}/> }
 }
 
-pub view DeskQuotation(comment: DeskComment) {
+// The desk shows the full words, so only a preview passes `withheld`.
+pub view DeskQuotation(comment: DeskComment, withheld: List<Withheld> = []) {
   answer = if comment.earlier_objection is some(earlier) {
     some(earlier.answer)
   } else {
@@ -105,7 +117,7 @@ pub view DeskQuotation(comment: DeskComment) {
   words = Words { author: comment.author, text: comment.text, note: answer?.note else "" }
 
   <Quotation
-    quote={words.quoted([])}
+    quote={words.quoted(withheld)}
     verdict={answer?.verdict}
     objected_to={comment.earlier_objection?.objected_to}
   />

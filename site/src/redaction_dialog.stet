@@ -1,0 +1,110 @@
+// Where a clerk withholds a passage of one comment, and lifts what's withheld.
+import icons { Icon }
+import locale
+import widgets/dialog
+import widgets/toasts
+import ../../share/marks { Reason, Withheld }
+import ../../src/desk { DeskComment, DeskRedaction }
+import ../../src/redactions
+import ./desk_summary { DeskQuotation }
+import ./form_dialog { FormDialog }
+import ./layout { LongField }
+
+// This goes under a comment's words.
+pub view RedactionList(proposal_id: Text, comment: DeskComment, on.redact) {
+  <div class="redactions">
+    if not comment.redactions.is_empty() {
+      <ul aria-label="Withheld from {comment.author}'s comment">
+        for made in comment.redactions {
+          <RedactionRow proposal_id={proposal_id} author_id={comment.pick.author_id} made={made}/>
+        }
+      </ul>
+    }
+    <button
+      class="small ghost"
+      aria-label="Withhold words from {comment.author}'s comment"
+      on.click={on.redact()}
+    >
+      <Icon name={icons.eye_off}/>"Withhold words"
+    </button>
+  </div>
+}
+
+view RedactionRow(proposal_id: Text, author_id: Text, made: DeskRedaction) {
+  Withheld { passage, reason } = made.withheld
+
+  fn lift() {
+    if await dialog.confirm(
+      "Lift this redaction?",
+      detail: "If its author objects, everyone will be able to read what it covers.",
+      accept: "Lift it",
+      is_destructive: true,
+    ) {
+      await Server.redactions.lift(proposal_id, author_id, made.id)
+    }
+  }
+
+  <li>
+    <div>
+      <q>{passage}</q>
+      <p class="muted">
+        "Withheld by {made.clerk}, {locale.date_time(made.made_at)}: {reason.label}"
+      </p>
+    </div>
+    <button class="small" aria-label="Lift {passage}" on.click={await lift()}>"Lift"</button>
+  </li>
+}
+
+// `comment` is none if it's withdrawn while this is open.
+pub view RedactionDialog(proposal_id: Text, comment: DeskComment?, on.close) {
+  <FormDialog form_id="redact" class="roomy" aria-label="Withhold words" on.close={on.close()}>
+    if comment is some(found) {
+      <RedactionForm proposal_id={proposal_id} comment={found} on.close={on.close()}/>
+    } else {
+      <p>"That comment has been withdrawn."</p>
+      <button on.click={on.close()}>"Close"</button>
+    }
+  </FormDialog>
+}
+
+view RedactionForm(proposal_id: Text, comment: DeskComment, on.close) {
+  var passage = ""
+  var reason = Reason.identifies_pupil
+  live withheld = comment.redactions.map(made => made.withheld) + [Withheld { passage: @passage, reason: @reason }]
+
+  // What's typed here is just what mustn't get out, so it's kept off the device.
+  <form
+    id="redact"
+    data-never-store=""
+    on.submit={
+      await Server.redactions.add(proposal_id, comment.pick.author_id, form)
+      toasts.show("That passage is withheld.", kind: :success)
+      on.close()
+    }
+  >
+    <hgroup>
+      <h2>"Withhold words"</h2>
+      <p>"Every match in this comment, its note and its author's name becomes a mark. Board members can still read an objection in full."</p>
+    </hgroup>
+    <div class="excerpt typed"><DeskQuotation comment={comment}/></div>
+    <LongField label="Passage" name="passage" value={edit @passage} required autofocus/>
+    <label>
+      "Reason"
+      <select name="reason" value={edit @reason}>
+        for choice in Reason.all { <option value={choice.name}>{choice.label}</option> }
+      </select>
+    </label>
+    <h3>
+      if comment.standing is :disputed or comment.earlier_objection is not none {
+        "What the public will see"
+      } else {
+        "What the public would see, if they objected"
+      }
+    </h3>
+    <div class="excerpt preview"><DeskQuotation comment={comment} withheld={@withheld}/></div>
+    <footer>
+      <button type="button" on.click={on.close()}>"Cancel"</button>
+      <button class="primary">"Withhold it"</button>
+    </footer>
+  </form>
+}
