@@ -16,6 +16,12 @@ pub fn check_clerk(user: User) {
   if not is_clerk(user) { fail calls.forbidden("Only the clerk can do that.") }
 }
 
+pub fn is_board_member(user: User) -> Bool { user.role == Role.board_member.rank() }
+
+pub fn check_board_member(user: User) {
+  if not is_board_member(user) { fail calls.forbidden("Only a board member can do that.") }
+}
+
 // Anyone may read a proposal.
 pub fn proposal(db: State, id: Str) -> Proposal {
   db.proposals.get(id)
@@ -44,11 +50,17 @@ pub fn comment(db: State, user: User, key: CommentKey) -> Comment? {
   if is_trusted(user, key) { saved_comment(db, key) } else { none }
 }
 
-// The same, with its author's name and the note of their latest answer.
+// The same, with its author's name and the note of their latest answer. The board may read these
+// too, while the record has a mark on them.
 pub fn words(db: State, user: User, key: CommentKey) -> Words? {
-  claim if result is not none { user.id == key.1 or user.role >= Role.clerk.rank() }
+  claim if result is not none {
+    user.id == key.1
+      or user.role >= Role.clerk.rank()
+      or (user.role == Role.board_member.rank() and facts.has_public_mark(db, key))
+  }
 
-  if is_trusted(user, key) { saved_words(db, key) } else { none }
+  may_read = is_trusted(user, key) or (is_board_member(user) and has_public_mark(db, key))
+  if may_read { saved_words(db, key) } else { none }
 }
 
 // Those words with their marks. Anyone may read this while an objection stands.
@@ -63,6 +75,20 @@ pub fn quote(db: State, reader: User?, key: CommentKey) -> Quote? {
   is_public = db.ratings.get(key)?.verdict is some(:partly_fair | :wrong)
   if not (is_public or (reader is some(user) and is_trusted(user, key))) { return none }
   (try saved_words(db, key)).quoted(saved_redactions(db, key).map(made => made.withheld))
+}
+
+pub fn has_public_mark(db: State, key: CommentKey) -> Bool {
+  claim result == facts.has_public_mark(db, key)
+
+  quote(db, none, key) is some(public) and public.has_mark()
+}
+
+// What the board asks for a comment by, which is the id of its oldest redaction. Its author's id
+// would tie a withheld name to their other objections.
+pub fn handle(db: State, key: CommentKey) -> Text? {
+  claim result == facts.redactions(db, key).first()?.id
+
+  saved_redactions(db, key).first()?.id
 }
 
 pub fn redactions(db: State, user: User, key: CommentKey) -> List<Redaction> {

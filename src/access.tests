@@ -8,6 +8,7 @@ import ./hearing { Hearing, open_hearing }
 import ./main { play }
 import ./people { invited }
 import ./proposals { post_proposal }
+import ./board
 import ./comments
 import ./ratings
 
@@ -182,14 +183,19 @@ fn set_up_users(name: Str) -> Customer {
   hearing.rate(user, sleep, :fair)
   for passage in ["words", name] { hearing.withhold(name, passage, :abuse) }
   hearing.lift(name, "words")
+  (board_member, _) = invited("board-{name}", :board_member)
+  _ = board_member.send(Server.board.in_full(hearing.id, hearing.comment_by(name).redactions[0].id))
   Customer {
     people: [user],
-    staff: [copy admin, copy clerk],  // They may see every user's data.
+    staff: [copy admin, copy clerk, copy board_member],  // `refused` says what each may not use.
     staff_only: [
       "/_calls/people/*", "/_calls/proposals/add", "/_calls/proposals/update",
       "/_calls/proposals/delete", "/_calls/desk/*", "/_calls/summaries/*", "/_calls/redactions/*",
+      "/_calls/board/*",
     ],
-    refused: [(clerk, "/_calls/people/*")],
+    refused: [(clerk, "/_calls/people/*")] + ["people", "desk", "summaries", "redactions"].map(
+      file => (copy board_member, Text("/_calls/{file}/*"))
+    ),
     leavers: [(leaver, admin.new_call(Server.people.set_disabled(leaver_id, true)))],
   }
 }

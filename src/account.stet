@@ -11,7 +11,7 @@ pub type UserName = state.UserName
 
 pub fn name_of(db: State, user_id: Str) -> Text { db.names.get(user_id) else "" }
 
-pub data Me { name: Text, role: Role, is_clerk: Bool }
+pub data Me { name: Text, role: Role, is_clerk: Bool, is_board_member: Bool }
 
 // Gives none to a visitor.
 export query me(user: User?, db: State) -> Me? by anyone {
@@ -20,6 +20,7 @@ export query me(user: User?, db: State) -> Me? by anyone {
     name: name_of(db, known.id),
     role: roles.with_rank(known.role),
     is_clerk: access.is_clerk(known),
+    is_board_member: access.is_board_member(known),
   }
 }
 

@@ -75,6 +75,18 @@ pub spec fn quote(db: State, key: CommentKey) -> Quote? {
   (try all_words(db, key)).quoted(redactions(db, key).map(made => made.withheld))
 }
 
+// Whether it has an objection standing, with a mark somewhere in it.
+pub spec fn has_public_mark(db: State, key: CommentKey) -> Bool {
+  has_objection(db, key)
+    and quote(db, key) is some(shown)
+    and shown.author.marks.size + shown.text.marks.size + shown.note.marks.size > 0
+}
+
+// What the board can open it by, if they can.
+pub spec fn handle(db: State, key: CommentKey) -> Text? {
+  if has_public_mark(db, key) { redactions(db, key).first()?.id } else { none }
+}
+
 // The key of every comment, once each.
 pub spec fn comments(db: State) -> [CommentKey] {
   claim result.all_distinct(key => key)

@@ -17,11 +17,11 @@ import ./people
 import ./routes
 import ./state { database }
 
-// Only these can look inside a saved comment or redaction, and each claims whom it does that for.
+// Only these can look inside a saved comment or redaction, and each claims what it lets out.
 claim never uses private_rows.read_as except [
   access.comment,
   access.words,
-  access.quote,
+  access.quote, access.handle,
   access.redactions,
 ]
 

@@ -200,7 +200,7 @@ fn Resident.quote(self) -> Quote? {
 
 fn Resident.dispute(self) -> Objection? {
   if @standing() != :disputed { return none }
-  Objection { quote: try @quote(), verdict: (try @answer).verdict }
+  Objection { quote: try @quote(), verdict: (try @answer).verdict, handle: none }
 }
 
 fn Resident.earlier_objection(self) -> EarlierObjection? {
@@ -212,7 +212,7 @@ fn Resident.earlier_quote(self) -> EarlierQuote? {
   EarlierObjection { objected_to, answer } = try @earlier_objection()
   EarlierQuote {
     objected_to,
-    objection: Objection { quote: try @quote(), verdict: answer.verdict },
+    objection: Objection { quote: try @quote(), verdict: answer.verdict, handle: none },
   }
 }
 

@@ -13,7 +13,9 @@ import ./facts
 import ./lemmas
 import ./state { CommentKey, PastWording, State, Summary, SummaryKey, Wording }
 
-pub data Objection { quote: Quote, verdict: Verdict }
+// If it has a mark, it has a handle too, by which a board member can open it.
+pub data Objection { quote: Quote, verdict: Verdict, handle: Text? }
+
 pub data EarlierQuote { objected_to: Text, objection: Objection }
 pub data EarlierWording { text: Text, replaced_at: Moment, confirmed: Size, disputed: Size }
 
@@ -95,7 +97,8 @@ fn dispute(db: State, key: CommentKey) -> Objection? {
 }
 
 fn objection(db: State, key: CommentKey, verdict: Verdict) -> Objection? {
-  Objection { quote: try access.quote(db, none, key), verdict }
+  quote = try access.quote(db, none, key)
+  Objection { verdict, handle: if quote.has_mark() { access.handle(db, key) } else { none }, quote }
 }
 
 fn earlier_quotes(db: State, summary: SummaryKey) -> List<EarlierQuote> {

@@ -41,6 +41,7 @@ pub spec fn differ_only_in_secret(a: State, b: State) -> Bool {
       a.ratings.row(key)?.wording == b.ratings.row(key)?.wording
         and a.ratings.row(key)?.verdict == b.ratings.row(key)?.verdict
         and facts.quote(a, key) == facts.quote(b, key)
+        and facts.handle(a, key) == facts.handle(b, key)
     }
   }
 

@@ -1,7 +1,9 @@
 // A proposal's public record, which board members and visitors read.
 import icons { Icon }
+import ../../src/account
 import ../../src/proposals
 import ../../src/record { EarlierQuote, Objection, PublicSummary }
+import ./full_words { FullWords }
 import ./proposal_history { HistoryNotice, ProposalHistory }
 import ./proposal_layout { ProposalLayout, ProposalText }
 import ./quotation { Quotation, earlier_objections_heading }
@@ -9,6 +11,7 @@ import ./tally_views { TallyFigures, TallyLine, TallyMarks }
 import ./wording_history { WordingHistory }
 
 view RecordScreen(id: Text) at "/proposals/{id}" in ProposalLayout {
+  live me = await Server.account.me()
   live proposal = await Server.proposals.one(id)
   live shown = await Server.record.get(id)
   live changes = await Server.proposals.history(id)
@@ -39,7 +42,7 @@ view RecordScreen(id: Text) at "/proposals/{id}" in ProposalLayout {
     <p class="empty">"The clerk hasn't written any summaries yet."</p>
   }
   for summary in @shown.summaries key summary.wording.summary_id {
-    <SummaryCard summary={summary}/>
+    <SummaryCard proposal_id={id} summary={summary} may_open={@me?.is_board_member == true}/>
   }
   <ProposalHistory changes={@changes}/>
 }
@@ -56,7 +59,7 @@ view WithheldNotice(summaries: List<PublicSummary>) {
   </p>
 }
 
-view SummaryCard(summary: PublicSummary) {
+view SummaryCard(proposal_id: Text, summary: PublicSummary, may_open: Bool) {
   live confirmed = summary.tally.confirmed
 
   <article class="card summary">
@@ -68,32 +71,42 @@ view SummaryCard(summary: PublicSummary) {
       <h3 class="summary-text">{summary.wording.text}</h3>
       <TallyLine tally={summary.tally}/>
       <WordingHistory earlier={summary.earlier}/>
-      if not summary.disputes.is_empty() { <Disputes disputes={summary.disputes}/> }
+      if not summary.disputes.is_empty() {
+        <Disputes disputes={summary.disputes} proposal_id={proposal_id} may_open={may_open}/>
+      }
       if not summary.earlier_objections.is_empty() {
-        <EarlierObjections quotes={summary.earlier_objections}/>
+        <EarlierObjections quotes={summary.earlier_objections} proposal_id={proposal_id} may_open={may_open}/>
       }
     </div>
   </article>
 }
 
-view Disputes(disputes: List<Objection>) {
+view Disputes(proposal_id: Text, disputes: List<Objection>, may_open: Bool) {
   <div class="stack disputes">
     <h4>"{disputes.size.with_noun("resident says", "residents say")} they were misheard"</h4>
     for i, dispute in disputes key i {
-      <Quotation quote={dispute.quote} verdict={dispute.verdict}/>
+      <QuotedObjection proposal_id={proposal_id} objection={dispute} may_open={may_open}/>
     }
   </div>
 }
 
-view EarlierObjections(quotes: List<EarlierQuote>) {
+view EarlierObjections(proposal_id: Text, quotes: List<EarlierQuote>, may_open: Bool) {
   <div class="stack earlier-objections">
     <h4>{earlier_objections_heading(quotes.size)}</h4>
     for i, quote in quotes key i {
-      <Quotation
-        quote={quote.objection.quote}
-        verdict={quote.objection.verdict}
+      <QuotedObjection
+        proposal_id={proposal_id}
+        objection={quote.objection}
+        may_open={may_open}
         objected_to={quote.objected_to}
       />
     }
   </div>
+}
+
+view QuotedObjection(proposal_id: Text, objection: Objection, may_open: Bool, objected_to: Text? = none) {
+  <Quotation quote={objection.quote} verdict={objection.verdict} objected_to={objected_to}/>
+  if may_open and objection.handle is some(handle) {
+    <FullWords key={handle} proposal_id={proposal_id} handle={handle} verdict={objection.verdict}/>
+  }
 }
