@@ -111,8 +111,8 @@ test "a resident whose comment has been moved can still take back their dispute"
     hearing.rate(ann, sleep, :wrong)
     hearing.move(["ann"], buses)
     tab = ann.open_tab(hearing.comment_page())
-    expect tab.has_text(css(".set-aside"), "you said: Wrong")
-    expect tab.has_text(css(".set-aside"), "Your earlier objection is still public")
+    expect tab.has_text(css(".answer.objection"), "you said: Wrong")
+    expect tab.has_text(css(".answer.objection"), "Your earlier objection is still public")
     tab.click("Take it back")
     hearing.move(["ann"], sleep)
     expect hearing.standings() == [:unanswered, :unanswered]
