@@ -3,6 +3,7 @@
 import calls { Edit, Seen }
 import server/backend { Now, User }
 import server/private_rows { Private }
+import ../share/marks { Quote }
 import ../share/standing { Standing, Verdict }
 import ./access
 import ./counting { Answer, EarlierObjection }
@@ -13,6 +14,7 @@ import ./state { Comment, CommentKey, State, Wording }
 pub type CommentText = state.CommentText
 
 // `rated_before` is the summary that they last rated, if it read differently from this one.
+// `redacted` is what the public sees, or would if they objected, if that has any marks.
 pub data OwnComment {
   text: CommentText,
   written_at: Moment,
@@ -21,6 +23,7 @@ pub data OwnComment {
   earlier_objection: EarlierObjection?,
   set_aside: Verdict?,
   rated_before: Text?,
+  redacted: Quote?,
 }
 
 // `refusal` says why they can't send a comment, if they can't.
@@ -66,6 +69,12 @@ export query mine(user: User, db: State, now: Now, proposal_id: Text) -> Partici
     (shown.earlier_objection is not none) == facts.has_earlier_objection(db, (proposal_id, user.id))
   }
 
+  // They're shown every mark that's in their words, whether or not those are public.
+  claim if succeeds and result.comment is some(shown) {
+    quote = facts.quote(db, (proposal_id, user.id))
+    shown.redacted == if quote is some(marked) and facts.has_mark(marked) { quote } else { none }
+  }
+
   proposal = access.proposal(db, proposal_id)
   Participation {
     comment: own_comment(db, user, proposal_id),
@@ -78,6 +87,7 @@ fn own_comment(db: State, user: User, proposal_id: Str) -> OwnComment? {
   comment = try access.comment(db, user, key)
   summary = counting.wording_over(db, key)
   last_rated = db.ratings.get(key)?.wording.text
+  quote = try access.quote(db, user, key)
   OwnComment {
     rated_before: if last_rated != summary?.text { last_rated } else { none },
     text: comment.text,
@@ -86,6 +96,7 @@ fn own_comment(db: State, user: User, proposal_id: Str) -> OwnComment? {
     answer: counting.answer_at(db, key),
     earlier_objection: counting.earlier_objection_at(db, key),
     set_aside: counting.set_aside_at(db, key),
+    redacted: if quote.has_mark() { quote } else { none },
   }
 }
 

@@ -75,11 +75,12 @@ pub spec fn quote(db: State, key: CommentKey) -> Quote? {
   (try all_words(db, key)).quoted(redactions(db, key).map(made => made.withheld))
 }
 
-// Whether it has an objection standing, with a mark somewhere in it.
+pub spec fn has_mark(shown: Quote) -> Bool {
+  shown.author.marks.size + shown.text.marks.size + shown.note.marks.size > 0
+}
+
 pub spec fn has_public_mark(db: State, key: CommentKey) -> Bool {
-  has_objection(db, key)
-    and quote(db, key) is some(shown)
-    and shown.author.marks.size + shown.text.marks.size + shown.note.marks.size > 0
+  has_objection(db, key) and quote(db, key) is some(shown) and has_mark(shown)
 }
 
 // What the board can open it by, if they can.

@@ -1,4 +1,4 @@
-// What the public sees of a comment that has redactions.
+// What the public and its author see of a comment that has redactions.
 import calls { Edit, Seen }
 import test_tabs { BrowserTab, css, open_tab }
 import server/scenarios { TestClient, anonymous, becomes_true, kill, start }
@@ -195,5 +195,52 @@ test "a mark has an icon, on the screen and in print" {
       tab.set_printing(is_printing)
       expect tab.is_visible(css(".withheld svg")) and tab.has_text(css(".alert"), one_withheld)
     }
+  })
+}
+
+// ## Its author
+
+test "an author's page keeps their words as typed, and shows how the public sees them" {
+  play(() => {
+    Scene { hearing, dana, sleep, .. } = dana_objects()
+    own = dana.open_tab(hearing.comment_page())
+    expect own.count(css(".redacted")) == 0
+
+    withhold_name_and_number(hearing)
+    for passage in ["Cole", "mother"] { hearing.withhold("Dana Cole", passage, :abuse) }
+    if each(false, true) { _ = hearing.reword(sleep, "Buses.") }
+    own.reload()
+    expect shown(own, "blockquote") == [danas_words.replace("\n", " "), danas_marked_words]
+    expect own.is_visible("“Ask Tom's mother”")
+    expect shown(own, ".redacted figcaption strong") == ["Dana [abuse]"]
+    expect shown(own, ".redacted .note") == ["What the summary missed: Ask Tom's [abuse]"]
+    expect own.has_text(css(".redacted"), "This is what the public sees.")
+  })
+}
+
+test "someone who hasn't objected is shown what the public would see" {
+  play(() => {
+    Scene { hearing, bo, .. } = dana_objects()
+    hearing.withhold("Bo", "words", :abuse)
+    own = bo.open_tab(hearing.comment_page())
+    expect shown(own, "blockquote") == ["Bo's words", "Bo's [abuse]"]
+    expect own.has_text(css(".redacted"), "This is what the public would see if you objected.")
+
+    own.click("Change my answer")
+    own.click("Wrong")
+    own.click("Send my answer")
+    expect own.has_text(css(".redacted"), "This is what the public sees.")
+  })
+}
+
+test "a resident is told before commenting, and before objecting, that words may be withheld" {
+  play(() => {
+    Scene { hearing, bo, .. } = dana_objects()
+    warning = "The clerk may withhold passages from the public, though not from the board."
+    expect joined("cy").open_tab(hearing.comment_page()).has_text(css("form"), warning)
+    own = bo.open_tab(hearing.comment_page())
+    own.click("Change my answer")
+    own.click(each("Partly fair", "Wrong"))
+    expect own.has_text(css("form .alert"), warning)
   })
 }

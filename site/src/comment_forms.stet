@@ -20,7 +20,7 @@ pub view NewCommentForm(proposal_id: Text) {
     <LongField label="What do you want the board to know?" value={edit @draft} required/>
     <drafts.Autosave name="comment"/>
     <p class="muted">
-      "Only the clerk's office sees your name and your words. If you later say that your summary is wrong or only partly fair, both are shown to everyone."
+      "Only the clerk's office sees your name and your words. If you later say that your summary is wrong or only partly fair, both are shown to everyone. The clerk may withhold passages from the public, though not from the board."
     </p>
     <footer><button class="primary">"Send my comment"</button></footer>
   </form>

@@ -1,8 +1,10 @@
 // Where a resident sends their comment, and follows what becomes of it.
-import ../../src/comments
+import ../../share/marks { Quote }
+import ../../src/comments { OwnComment }
 import ../../src/proposals
 import ./comment_forms { CommentCard, NewCommentForm }
 import ./proposal_layout { ProposalLayout, ProposalText }
+import ./quotation { Quotation }
 import ./rating_card { RatingCard, StandingObjection }
 
 view CommentScreen(id: Text) at "/proposals/{id}/my-comment" in ProposalLayout {
@@ -15,7 +17,10 @@ view CommentScreen(id: Text) at "/proposals/{id}/my-comment" in ProposalLayout {
       <StandingObjection proposal_id={id} objection={objection}/>
     }
     <div class="columns">
-      <CommentCard proposal={@proposal} comment={comment}/>
+      <div class="stack">
+        <CommentCard proposal={@proposal} comment={comment}/>
+        if comment.redacted is some(quote) { <RedactedCard comment={comment} quote={quote}/> }
+      </div>
       if comment.summary is some(wording) {
         <RatingCard
           proposal_id={id}
@@ -39,4 +44,20 @@ view CommentScreen(id: Text) at "/proposals/{id}/my-comment" in ProposalLayout {
     <ProposalText proposal={@proposal}/>
     <NewCommentForm proposal_id={id}/>
   }
+}
+
+view RedactedCard(comment: OwnComment, quote: Quote) {
+  verdict = if comment.earlier_objection is some(earlier) { some(earlier.answer.verdict) } else { comment.answer?.verdict }
+
+  <article class="card stack redacted">
+    <hgroup>
+      <h2>"The clerk has withheld some of your words"</h2>
+      if verdict is some(:partly_fair | :wrong) {
+        <p>"This is what the public sees. Board members can read it in full."</p>
+      } else {
+        <p>"This is what the public would see if you objected. Board members could then read it in full."</p>
+      }
+    </hgroup>
+    <Quotation quote={quote} verdict={verdict}/>
+  </article>
 }
