@@ -1,13 +1,10 @@
 // The email that asks a resident to rate their summary. Silence isn't agreement, so a summary is
 // only ever confirmed if its residents come back.
-import error
 import json { Json }
-import smtp
 import server/jobs
-import server/mail
 import server/saved_state { Tx }
 import ./counting
-import ./mail_settings
+import ./resident_mail
 import ./state { CommentKey, database, State }
 
 data Request { proposal_id: Text, author_id: Text }
@@ -20,9 +17,6 @@ Requests is jobs.Queue {
   name = "rating_requests"
   Value = Request
 }
-
-// A clerk often corrects a summary straight away, and one email can cover all of that.
-const delay = 10m
 
 pub fn ask(edit tx: Tx, comments: [CommentKey]) {
   for (proposal_id, author_id) in comments {
@@ -39,24 +33,13 @@ pub fn send_queued() { Requests {}.run_calls(database, :one_peer, send) }
 
 // If this fails, it's called again later.
 fn send(job: jobs.Job<Request>) {
-  left = job.added_at + delay - Clock.now()
-  if left > 0s { fail jobs.again_in(left) }
-
+  resident_mail.check_due(job.added_at)
   title = title_if_unanswered(database.state(), job.value) else return
   author = database.members().get(job.value.author_id) else return
   if author.disabled { return }
 
-  address = smtp.Address.parse_international(author.name)
-    else fail jobs.give_up(error.other("the address isn't valid"))
-  mailer = mail_settings.mailer()
-  message = smtp.Mail {
-    sender: smtp.Mailbox { name: "", address: mailer.sender },
-    to: [smtp.Mailbox { name: "", address }],
-    subject: "Did we hear you right?",
-    text: body(title, "{mail_settings.site_url()}/proposals/{job.value.proposal_id}/my-comment"),
-  }
-
-  with mail.Transport = mailer.relay { jobs.require_sent(mail.try_send("", message)) }
+  link = resident_mail.own_page(job.value.proposal_id)
+  resident_mail.send(author.name, "Did we hear you right?", body(title, link))
 }
 
 fn title_if_unanswered(db: State, request: Request) -> Text? {

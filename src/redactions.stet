@@ -6,6 +6,7 @@ import server/private_rows { Private }
 import ../share/marks { Reason, Withheld }
 import ../share/matching
 import ./access
+import ./redaction_mail
 import ./state { CommentKey, Redaction, Redactions, State, max_redactions }
 
 export mutation add(
@@ -39,6 +40,7 @@ export mutation add(
     "A comment can have at most {max_redactions} redactions. Lift one first."
   )
   db.redactions.put(key, Private(author_id, redactions))
+  if access.has_public_mark(db, key) { redaction_mail.tell(edit tx, key) }
 }
 
 fn refuse(why: Str) { fail calls.invalid(why, field: "passage") }

@@ -11,6 +11,7 @@ import ./proposals
 import ./rating_mail
 import ./ratings
 import ./record
+import ./redaction_mail
 import ./redactions
 import ./reset
 import ./state { database }
@@ -39,6 +40,7 @@ pub fn add(edit router: backend.Router) {
   router.background(() => account_mail.send_codes(database))
   router.background(() => account_mail.send_links(database))
   router.background(() => rating_mail.send_queued())
+  router.background(() => redaction_mail.send_queued())
 }
 
 // Says who sent each request.

@@ -1,0 +1,111 @@
+import calls { Edit, Seen }
+import server/scenarios { Checkpoint, checkpoint, kill, last_as_reply, start, wait }
+import ./account { signed_in }
+import ./main { play }
+import ./redactions { Scene, dana_objects, danas_words, passages, withhold_name_and_number }
+import ./withheld { withhold_everything }
+import ./comments
+import ./people
+import ./ratings
+
+with scenarios
+
+// The requests to rate are out of the way by the time that this returns.
+fn quiet_scene() -> (Scene, Checkpoint) {
+  scene = dana_objects()
+  wait(30m)
+  (scene, checkpoint())
+}
+
+fn mail_count(since: Checkpoint, name: Str = "dana") -> Int {
+  since.outgoing_calls("MAIL {name}@example.com").size
+}
+
+test "an objector gets one email, which links to their page and quotes nothing of theirs" {
+  play(() => {
+    (Scene { hearing, .. }, since) = quiet_scene()
+    withhold_everything(hearing)
+    wait(10m + 30s)
+    expect mail_count(since) == 1
+    sent = last_as_reply(since.outgoing_calls("MAIL dana@example.com"))
+    expect sent.contains("https://app.example{hearing.comment_page()}")
+    for secret in ["Tom", "seizure", "555-0142", "mother", "Dana", "Cole"] {
+      expect not sent.contains(secret)
+    }
+
+    wait(1h)
+    expect mail_count(since) == 1 and mail_count(since, name: "bo") == 0
+  })
+}
+
+test "the ten minutes run from the last redaction that's added, even across a restart" {
+  play(() => {
+    (Scene { hearing, .. }, since) = quiet_scene()
+    withhold_name_and_number(hearing)
+    wait(8m)
+    hearing.withhold("Dana Cole", "seizure", :private_details)
+    wait(5m)
+    hearing.lift("Dana Cole", "seizure")
+    expect hearing.withhold("Dana Cole", "Zed", :abuse) fails _
+    kill()
+    start([])
+    wait(4m)
+    expect mail_count(since) == 0
+    wait(2m)
+    expect mail_count(since) == 1
+
+    hearing.withhold("Dana Cole", "bus", :private_details)
+    wait(1h)
+    expect mail_count(since) == 2
+  })
+}
+
+type Ending = lifted | taken_back | now_fair | note_dropped | comment_changed | withdrawn
+
+test "no email is sent if the record has no mark of theirs by then" {
+  ending = each(Ending.all)
+  play(() => {
+    (Scene { hearing, dana, sleep, .. }, since) = quiet_scene()
+    for passage in ["Ask Tom", "Tom's mother", "mother"] {
+      hearing.withhold("Dana Cole", passage, :identifies_pupil)
+    }
+
+    wait(9m)
+    match ending {
+      :lifted => for passage in passages(hearing) { hearing.lift("Dana Cole", passage) }
+      :taken_back => dana.send(Server.ratings.take_back(hearing.id))
+      :now_fair => hearing.rate(dana, sleep, :fair)
+      :note_dropped => hearing.rate(dana, sleep, :wrong)
+      :comment_changed =>
+        _ = dana.send(Server.comments.change(hearing.id, Edit.of(danas_words, "Ask Tom")))
+      :withdrawn => dana.send(Server.comments.withdraw(hearing.id, Seen.of(danas_words)))
+    }
+
+    wait(1h)
+    expect mail_count(since) == 0
+  })
+}
+
+test "no email follows a redaction that was made with no objection standing" {
+  play(() => {
+    (Scene { hearing, bo, sleep, .. }, since) = quiet_scene()
+    hearing.withhold("Bo", "words", :abuse)
+    if each(true, false) { hearing.rate(bo, sleep, :wrong) }
+    wait(1h)
+    expect mail_count(since, name: "bo") == 0
+  })
+}
+
+test "the author of an earlier objection is told, even if they've been disabled" {
+  play(() => {
+    Scene { hearing, sleep, .. } = dana_objects()
+    _ = hearing.reword(sleep, "Buses.")
+    dana_id = copy hearing.comment_by("Dana Cole").pick.author_id
+    signed_in("admin").send(Server.people.set_disabled(dana_id, each(false, true)))
+    wait(30m)
+    since = checkpoint()
+    withhold_name_and_number(hearing)
+    wait(1h)
+    expect mail_count(since) == 1
+  })
+}
