@@ -11,6 +11,8 @@ import ./proposals { post_proposal }
 import ./board
 import ./comments
 import ./ratings
+import ./redactions
+import ./state { Wording }
 
 // This fails if a user can see or change what's another's, or use what's only for staff. It finds
 // each export by itself, and what's meant for everyone is listed here.
@@ -154,6 +156,47 @@ test "an objection that has ended leaves no trace of its words, verdict or note"
         ann.send(Server.comments.send(hearing.id, "{words}!"))
       }
     }
+  })
+}
+
+test "no resident or visitor can tell what's under a mark, or how long it is" with scenarios {
+  set_time_limit(5m)
+  two_worlds.run(play, worlds => {
+    (hearing, ann) = (open_hearing(), joined("ann"))
+    bo = hearing.commenter("bo")
+    sleep = hearing.summarize(["bo"], "Sleep.")
+    _ = worlds.secretly_either(
+      owner: copy ann,
+      outsiders: [copy bo, anonymous()],
+      () => withhold_and_object(hearing, ann, "Al", sleep),
+      () => withhold_and_object(hearing, ann, "Tom\nReyes, of class 4", sleep),
+    )
+  })
+}
+
+fn withhold_and_object(hearing: Hearing, ann: TestClient, pupil: Str, wording: Wording) -> Reply {
+  ann.send(Server.comments.send(hearing.id, "{pupil} is ill"))
+  hearing.move(["ann"], wording)
+  hearing.withhold("ann", pupil, :identifies_pupil)
+  ann.post_call(Server.ratings.give(hearing.id, Seen.of(wording), :wrong, "Ask {pupil}"))
+}
+
+test "with no objection standing, not even the board can tell of a redaction" with scenarios {
+  set_time_limit(5m)
+  two_worlds.run(play, worlds => {
+    (hearing, (olga, _)) = (open_hearing(), invited("olga", :board_member))
+    (ann, bo) = (hearing.commenter("ann"), hearing.commenter("bo"))
+    sleep = hearing.summarize(["ann", "bo"], "Sleep.")
+    for resident in [copy ann, copy bo] { hearing.rate(resident, sleep, :wrong) }
+    hearing.withhold("bo", "words", :abuse)
+    ann_id = copy hearing.comment_by("ann").pick.author_id
+    _ = worlds.secretly(
+      owner: copy ann,
+      outsiders: [copy bo, olga, anonymous()],
+      () => hearing.clerk.post_call(Server.redactions.add(hearing.id, ann_id, "words", :abuse)),
+    )
+
+    ann.send(Server.ratings.take_back(hearing.id))
   })
 }
 

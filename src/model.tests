@@ -5,15 +5,17 @@ import calls { Edit, Seen }
 import test_tabs
 import server/scenarios { TestClient, anonymous, kill, start }
 import ../share/advice { Advice }
-import ../share/marks { Marked, Quote }
+import ../share/marks { Mark, Marked, Quote, Reason, Words }
 import ../share/standing { Standing, Verdict }
 import ../share/tally { Tally }
 import ./counting { Answer, EarlierObjection }
 import ./hearing { Hearing, open_hearing }
 import ./main { play }
+import ./people { invited }
 import ./proposals { post_proposal }
 import ./record { EarlierQuote, Objection }
 import ./state { Wording }
+import ./board
 import ./comments
 import ./ratings
 import ./summaries
@@ -24,6 +26,14 @@ type Who = ann | bo | cy | di
 
 // Counts from the oldest summary that's left, and wraps around.
 type Which = first | second | third
+
+// What a clerk may withhold. Each is one word, and `author` is the resident's name.
+table Secret | reason: Reason {
+  author     | :identifies_pupil
+  words      | :abuse
+  note       | :private_details
+  step       | :abuse
+}
 
 type Step =
   | rate(Who, Verdict)
@@ -36,10 +46,13 @@ type Step =
   | reword(Which)
   | respace(Which)
   | delete(Which)
+  | withhold(Who, Secret)
+  | lift_oldest(Who)
   | restart
 
 // `set_aside` is the answer that they left behind in a move, under the id of its summary.
 // `objection` has the words that they objected to, and no step of a clerk's touches it.
+// `withheld` has the id of each redaction, oldest first.
 data Resident {
   name: Text,
   client: TestClient,
@@ -49,12 +62,19 @@ data Resident {
   answer: Answer? = none,
   set_aside: (Text, Answer)? = none,
   objection: (Text, Answer)? = none,
+  withheld: List<(Text, Secret)> = [],
 }
 
 // Each earlier wording has its text, and how many had confirmed and disputed it.
 data Summary { wording: Wording, text: Text, earlier: List<(Text, Size, Size)> = [] }
 
-data Model { hearing: Hearing, residents: List<Resident>, summaries: List<Summary>, steps: Int }
+data Model {
+  hearing: Hearing,
+  board_member: TestClient,
+  residents: List<Resident>,
+  summaries: List<Summary>,
+  steps: Int,
+}
 
 // ## The steps
 
@@ -78,6 +98,13 @@ fn Model.take_step(edit self, step: Step) {
       expect @hearing.reword(summary.wording, " {summary.text} ") == summary.wording
     }
     :delete(which) => @delete(@position(which) else return)
+    :withhold(who, secret) => @withhold(who, secret)
+    :lift_oldest(who) => {
+      edit me = @residents[Int(who)]
+      if me.withheld.is_empty() { return }
+      (_, secret) = me.withheld.remove(0)
+      @hearing.lift(me.name, me.word(secret))
+    }
     :restart => {
       kill()
       start([])
@@ -122,7 +149,12 @@ fn Model.write(edit self, who: Who, words: Text?) {
       _ = me.client.send(Server.comments.change(@hearing.id, Edit.of(was, new)))
   }
 
-  me = Resident { name: me.name, client: me.client, words }
+  me = Resident {
+    name: me.name,
+    client: me.client,
+    words,
+    withheld: if words is none { [] } else { me.withheld },
+  }
 }
 
 // Every summary starts out reading the same, so that only which one it is can tell them apart.
@@ -172,6 +204,23 @@ fn Model.delete(edit self, at: Int) {
   }
 }
 
+fn Resident.word(self, secret: Secret) -> Text {
+  if secret is :author { @name } else { secret.name }
+}
+
+fn Model.withhold(edit self, who: Who, secret: Secret) {
+  edit me = @residents[Int(who)]
+  typed = me.typed() else return
+  word = me.word(secret)
+  if me.withheld.any(it => it.1 == secret) or not "{typed.text} {typed.note}".contains(word) {
+    expect @hearing.withhold(me.name, word, secret.reason) fails e and e.kind is :invalid
+    return
+  }
+
+  @hearing.withhold(me.name, word, secret.reason)
+  me.withheld.push((@hearing.comment_by(me.name).redactions[me.withheld.size].id, secret))
+}
+
 // ## What everyone should then see
 
 fn Resident.standing(self) -> Standing? {
@@ -190,17 +239,37 @@ fn tally_of(residents: [Resident]) -> Tally {
   }
 }
 
-fn Resident.quote(self) -> Quote? {
-  Quote {
-    author: Marked { start: @name },
-    text: Marked { start: try @words },
-    note: Marked { start: @objection?.1.note else "" },
+fn Resident.typed(self) -> Words? {
+  Words { author: @name, text: try @words, note: @objection?.1.note else "" }
+}
+
+fn Resident.with_marks(self, typed: Text) -> Marked {
+  var text = typed
+  for (_, secret) in @withheld { text = text.replace(@word(secret), "|{Int(secret.reason)}:") }
+  parts = text.split_text("|")
+  Marked {
+    start: parts[0],
+    marks: parts[1..].map(part => Mark { reasons: [Reason.all[part[0] - '0']], rest: part[2..] }),
   }
 }
 
+fn Resident.quote(self) -> Quote? {
+  Words { author, text, note } = try @typed()
+  Quote { author: @with_marks(author), text: @with_marks(text), note: @with_marks(note) }
+}
+
+// Their name is in their comment too.
+fn Resident.has_mark(self) -> Bool {
+  @quote() is some(quote) and quote.text.marks.size + quote.note.marks.size > 0
+}
+
+fn Resident.on_record(self, answer: Answer) -> Objection? {
+  handle: Text? = if @has_mark() { @withheld[0].0 } else { none }
+  Objection { quote: try @quote(), verdict: answer.verdict, handle }
+}
+
 fn Resident.dispute(self) -> Objection? {
-  if @standing() != :disputed { return none }
-  Objection { quote: try @quote(), verdict: (try @answer).verdict, handle: none }
+  if @standing() == :disputed { @on_record(try @answer) } else { none }
 }
 
 fn Resident.earlier_objection(self) -> EarlierObjection? {
@@ -210,10 +279,7 @@ fn Resident.earlier_objection(self) -> EarlierObjection? {
 
 fn Resident.earlier_quote(self) -> EarlierQuote? {
   EarlierObjection { objected_to, answer } = try @earlier_objection()
-  EarlierQuote {
-    objected_to,
-    objection: Objection { quote: try @quote(), verdict: answer.verdict, handle: none },
-  }
+  EarlierQuote { objected_to, objection: try @on_record(answer) }
 }
 
 fn advice_for(residents: [Resident]) -> Advice {
@@ -246,13 +312,26 @@ fn Model.check_record(self) {
   }
 }
 
-// A visitor is sent each standing objection once, and nothing of anyone else's.
+// A visitor is sent each standing objection once, less what's withheld, and nothing of anyone
+// else's.
 fn Model.check_objections(self) {
   sent = anonymous().post_call(Server.record.get(@hearing.id)).body
   for me in @residents {
-    times = if me.objection is none { 0 } else { 1 }
     for part in [`"` + me.name + `"`, "{me.name}'s words", "{me.name}'s note"] {
+      is_withheld = me.withheld.any(((_, secret)) => part.contains(me.word(secret)))
+      times = if me.objection is none or is_withheld { 0 } else { 1 }
       expect sent.split_text(part).list().size - 1 == times
+    }
+  }
+}
+
+// Whatever id a board member tries, they get only what the record has a mark on.
+fn Model.check_board(self) {
+  for me in @residents {
+    for i, (id, _) in me.withheld {
+      is_open = i == 0 and me.objection is not none and me.has_mark()
+      expect @board_member.send(Server.board.in_full(@hearing.id, id))
+        == if is_open { me.typed() } else { none }
     }
   }
 }
@@ -271,6 +350,8 @@ fn Model.check_desk(self) {
     expect shown.pick.summary_id == me.summary_id
     expect shown.standing == me.standing() and shown.answer == me.answer
     expect shown.earlier_objection == me.earlier_objection()
+    expect shown.redactions.map(it => (it.id, it.withheld.passage, it.withheld.reason))
+      == me.withheld.map(((id, secret)) => (id, me.word(secret), secret.reason))
   }
 }
 
@@ -279,6 +360,7 @@ fn Model.check_own_pages(self) {
     own = me.client.send(Server.comments.mine(@hearing.id)).comment
     expect own?.text == me.words and own?.summary?.summary_id == me.summary_id
     expect own?.answer == me.answer and own?.earlier_objection == me.earlier_objection()
+    expect own?.redacted == if me.has_mark() { me.quote() } else { none }
     standings = me.client.send(Server.comments.standings())
     expect standings.first_where(it => it.proposal_id == @hearing.id)?.standing == me.standing()
   }
@@ -317,7 +399,8 @@ fn play_against_model(steps: [Step]) {
     other.rate(residents[0].client, other.summarize(["ann"], "Sleep."), :wrong)
     other_record = anonymous().send(Server.record.get(other.id))
 
-    var model = Model { hearing, residents, summaries: [], steps: 0 }
+    (board_member, _) = invited("olga", :board_member)
+    var model = Model { hearing, board_member, residents, summaries: [], steps: 0 }
     opening: List<Step> = [
       :split_off(:ann, :bo), :split_off(:cy, :cy), :rate(:bo, :wrong), :rate(:cy, :fair),
     ]
@@ -326,6 +409,7 @@ fn play_against_model(steps: [Step]) {
       model.take_step(step)
       model.check_record()
       model.check_objections()
+      model.check_board()
       model.check_desk()
       model.check_own_pages()
     }
@@ -368,5 +452,15 @@ test "they match it as summaries overtake each other, tie and are deleted" {
     :rate(:ann, :fair), :rate(:bo, :fair), :split_off(:di, :bo), :rate(:di, :fair),
     :rate(:bo, :fair), :rate(:bo, :wrong), :rate(:di, :partly_fair), :reword(:third),
     :delete(:second), :change(:cy), :delete(:second), :withdraw(:ann), :delete(:first),
+  ])
+}
+
+test "they match it as redactions are made, lose their matches, find others and are lifted" {
+  play_against_model([
+    :withhold(:bo, :note), :withhold(:bo, :note), :withhold(:cy, :note), :withhold(:cy, :author),
+    :reword(:first), :rate(:bo, :fair), :withhold(:bo, :step), :rate(:bo, :partly_fair),
+    :withhold(:bo, :step), :change(:bo), :move(:bo, :second), :rate(:bo, :wrong), :restart,
+    :rate(:cy, :wrong), :withhold(:cy, :words), :lift_oldest(:cy), :take_back(:cy),
+    :lift_oldest(:bo), :withdraw(:bo), :change(:bo), :move(:bo, :first), :rate(:bo, :wrong),
   ])
 }
