@@ -29,6 +29,15 @@ pub fn Words.quoted(self, withheld: [Withheld]) -> Quote {
   }
 }
 
+// The record's screen uses this, so that visitors needn't download what `quoted` needs of Unicode.
+pub fn Words.unmarked(self) -> Quote {
+  Quote {
+    author: Marked { start: @author },
+    text: Marked { start: @text },
+    note: Marked { start: @note },
+  }
+}
+
 pub fn Quote.has_mark(self) -> Bool {
   not (@author.marks.is_empty() and @text.marks.is_empty() and @note.marks.is_empty())
 }

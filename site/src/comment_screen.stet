@@ -47,7 +47,11 @@ view CommentScreen(id: Text) at "/proposals/{id}/my-comment" in ProposalLayout {
 }
 
 view RedactedCard(comment: OwnComment, quote: Quote) {
-  verdict = if comment.earlier_objection is some(earlier) { some(earlier.answer.verdict) } else { comment.answer?.verdict }
+  verdict = if comment.earlier_objection is some(earlier) {
+    some(earlier.answer.verdict)
+  } else {
+    comment.answer?.verdict
+  }
 
   <article class="card stack redacted">
     <hgroup>
@@ -55,7 +59,9 @@ view RedactedCard(comment: OwnComment, quote: Quote) {
       if verdict is some(:partly_fair | :wrong) {
         <p>"This is what the public sees. Board members can read it in full."</p>
       } else {
-        <p>"This is what the public would see if you objected. Board members could then read it in full."</p>
+        <p>
+          "This is what the public would see if you objected. Board members could then read it in full."
+        </p>
       }
     </hgroup>
     <Quotation quote={quote} verdict={verdict}/>

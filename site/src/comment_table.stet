@@ -85,7 +85,11 @@ pub view CommentTable(proposal_id: Text, desk: Desk, on.redact: Text) {
       match field {
         "text" => <div>
           <blockquote class="written">{compact(row.text)}</blockquote>
-          <RedactionList proposal_id={proposal_id} comment={row.comment} on.redact={on.redact(row.comment.pick.author_id)}/>
+          <RedactionList
+            proposal_id={proposal_id}
+            comment={row.comment}
+            on.redact={on.redact(row.comment.pick.author_id)}
+          />
         </div>
         "counted_as" => <span
           class="badge"

@@ -49,7 +49,12 @@ view DeskScreen(id: Text, edit show: Part = :comments) at "/proposals/{id}/desk"
           key summary.wording.summary_id {
         held =
           @work.comments.filter(comment => comment.pick.summary_id == summary.wording.summary_id)
-        <DeskSummaryCard proposal_id={id} summary={summary} comments={held} on.redact={@redacting = value}/>
+        <DeskSummaryCard
+          proposal_id={id}
+          summary={summary}
+          comments={held}
+          on.redact={@redacting = value}
+        />
       }
     }
   </tabs.Panel>

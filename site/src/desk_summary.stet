@@ -10,7 +10,12 @@ import ./summary_dialogs { RewordDialog, SplitDialog }
 import ./tally_views { TallyLine }
 
 // `on.redact` is given the id of a comment's author.
-pub view DeskSummaryCard(proposal_id: Text, summary: DeskSummary, comments: List<DeskComment>, on.redact: Text) {
+pub view DeskSummaryCard(
+  proposal_id: Text,
+  summary: DeskSummary,
+  comments: List<DeskComment>,
+  on.redact: Text,
+) {
   live advice = summary.advice
   live objected_earlier = comments.filter(comment => comment.earlier_objection is not none)
   live others = comments.filter(it => it.standing is not :disputed and it.earlier_objection is none)
@@ -31,16 +36,26 @@ pub view DeskSummaryCard(proposal_id: Text, summary: DeskSummary, comments: List
       <TallyLine tally={summary.tally}/>
       <SummaryButtons proposal_id={proposal_id} summary={summary} comments={comments}/>
     </div>
-    <Redactable proposal_id={proposal_id} comments={comments.filter(comment => comment.standing is :disputed)} on.redact={on.redact(value)}/>
+    <Redactable
+      proposal_id={proposal_id}
+      comments={comments.filter(comment => comment.standing is :disputed)}
+      on.redact={on.redact(value)}
+    />
     if not @objected_earlier.is_empty() {
       <h3 class="earlier">{earlier_objections_heading(@objected_earlier.size)}</h3>
-      <Redactable proposal_id={proposal_id} comments={@objected_earlier} on.redact={on.redact(value)}/>
+      <Redactable
+        proposal_id={proposal_id}
+        comments={@objected_earlier}
+        on.redact={on.redact(value)}
+      />
     }
     if not @others.is_empty() {
       <details class="aside">
         other = if @objected_earlier.is_empty() { "" } else { "other " }
         <summary>"Read the {other}confirmed and unanswered comments ({@others.size})"</summary>
-        <div class="stack"><Redactable proposal_id={proposal_id} comments={@others} on.redact={on.redact(value)}/></div>
+        <div class="stack">
+          <Redactable proposal_id={proposal_id} comments={@others} on.redact={on.redact(value)}/>
+        </div>
       </details>
     }
   </article>
@@ -97,7 +112,11 @@ view Redactable(proposal_id: Text, comments: List<DeskComment>, on.redact: Text)
   for comment in comments key comment.pick.author_id {
     <div>
       <DeskQuotation comment={comment}/>
-      <RedactionList proposal_id={proposal_id} comment={comment} on.redact={on.redact(comment.pick.author_id)}/>
+      <RedactionList
+        proposal_id={proposal_id}
+        comment={comment}
+        on.redact={on.redact(comment.pick.author_id)}
+      />
     </div>
   }
 }

@@ -12,7 +12,9 @@ pub view FullWords(proposal_id: Text, handle: Text, verdict: Verdict) {
     <button class="small" aria-expanded={@is_open} on.click={@is_open = not @is_open}>
       <Icon name={icons.eye}/>if @is_open { "Close the full words" } else { "Read it in full" }
     </button>
-    if @is_open { <Opened proposal_id={proposal_id} handle={handle} verdict={verdict}/> }
+    if @is_open {
+      <Opened proposal_id={proposal_id} handle={handle} verdict={verdict}/>
+    }
   </div>
 }
 
@@ -21,8 +23,10 @@ view Opened(proposal_id: Text, handle: Text, verdict: Verdict) {
 
   if @opened is some(some(words)) {
     <div class="in-full">
-      <small class="muted">"For the board only. The public sees the marks, and so does a printout."</small>
-      <Quotation quote={words.quoted([])} verdict={verdict}/>
+      <small class="muted">
+        "For the board only. The public sees the marks, and so does a printout."
+      </small>
+      <Quotation quote={words.unmarked()} verdict={verdict}/>
     </div>
   }
 }

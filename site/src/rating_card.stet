@@ -57,7 +57,9 @@ pub view StandingObjection(proposal_id: Text, objection: EarlierObjection) {
     <strong>"Your earlier objection is still public"</strong>
     <p>"Of “{objection.objected_to}”, you said: {verdict.label}"</p>
     if not note.is_empty() { <p class="written">"“{note}”"</p> }
-    <p>"It's on the record with your name and full words, apart from any that the clerk withholds. {how_long}"</p>
+    <p>
+      "It's on the record with your name and full words, apart from any that the clerk withholds. {how_long}"
+    </p>
     <div><TakeBackButton proposal_id={proposal_id}/></div>
   </div>
 }
@@ -78,7 +80,9 @@ view GivenAnswer(answer: Answer) {
     if answer.verdict is :fair {
       <p>"You're counted as confirming it. Your name and words stay off the public record."</p>
     } else {
-      <p>"You're counted as disputing it. Your name and full words are on the public record, apart from any that the clerk withholds."</p>
+      <p>
+        "You're counted as disputing it. Your name and full words are on the public record, apart from any that the clerk withholds."
+      </p>
     }
   </div>
 }

@@ -75,7 +75,11 @@ view SummaryCard(proposal_id: Text, summary: PublicSummary, may_open: Bool) {
         <Disputes disputes={summary.disputes} proposal_id={proposal_id} may_open={may_open}/>
       }
       if not summary.earlier_objections.is_empty() {
-        <EarlierObjections quotes={summary.earlier_objections} proposal_id={proposal_id} may_open={may_open}/>
+        <EarlierObjections
+          quotes={summary.earlier_objections}
+          proposal_id={proposal_id}
+          may_open={may_open}
+        />
       }
     </div>
   </article>
@@ -104,7 +108,12 @@ view EarlierObjections(proposal_id: Text, quotes: List<EarlierQuote>, may_open: 
   </div>
 }
 
-view QuotedObjection(proposal_id: Text, objection: Objection, may_open: Bool, objected_to: Text? = none) {
+view QuotedObjection(
+  proposal_id: Text,
+  objection: Objection,
+  may_open: Bool,
+  objected_to: Text? = none,
+) {
   <Quotation quote={objection.quote} verdict={objection.verdict} objected_to={objected_to}/>
   if may_open and objection.handle is some(handle) {
     <FullWords key={handle} proposal_id={proposal_id} handle={handle} verdict={objection.verdict}/>

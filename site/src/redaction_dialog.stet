@@ -70,13 +70,15 @@ pub view RedactionDialog(proposal_id: Text, comment: DeskComment?, on.close) {
 view RedactionForm(proposal_id: Text, comment: DeskComment, on.close) {
   var passage = ""
   var reason = Reason.identifies_pupil
-  live withheld = comment.redactions.map(made => made.withheld) + [Withheld { passage: @passage, reason: @reason }]
+  live withheld = comment.redactions.map(made => made.withheld)
+    + [Withheld { passage: @passage, reason: @reason }]
 
   // What's typed here is just what mustn't get out, so it's kept off the device.
   <form
     id="redact"
     data-never-store=""
     on.submit={
+      // allow(unchecked-edit): this adds a redaction, and its fields start from nothing that's saved.
       await Server.redactions.add(proposal_id, comment.pick.author_id, form)
       toasts.show("That passage is withheld.", kind: :success)
       on.close()
@@ -84,7 +86,9 @@ view RedactionForm(proposal_id: Text, comment: DeskComment, on.close) {
   >
     <hgroup>
       <h2>"Withhold words"</h2>
-      <p>"Every match in this comment, its note and its author's name becomes a mark. Board members can still read an objection in full."</p>
+      <p>
+        "Every match in this comment, its note and its author's name becomes a mark. Board members can still read an objection in full."
+      </p>
     </hgroup>
     <div class="excerpt typed"><DeskQuotation comment={comment}/></div>
     <LongField label="Passage" name="passage" value={edit @passage} required autofocus/>
