@@ -21,7 +21,8 @@ import ./state { database }
 claim never uses private_rows.read_as except [
   access.comment,
   access.words,
-  access.quote, access.handle,
+  access.quote,
+  access.handle,
   access.redactions,
 ]
 

@@ -63,7 +63,9 @@ spec fn are_quotes_of_disputes(
 // The name, the words, the verdict and the note are all this comment's author's, and the marks are
 // from its own redactions.
 spec fn is_quote_of(db: State, key: CommentKey, shown: Objection) -> Bool {
-  shown.quote == facts.quote(db, key) and shown.verdict == db.ratings.row(key)?.verdict and shown.handle == facts.handle(db, key)
+  shown.quote == facts.quote(db, key)
+    and shown.verdict == db.ratings.row(key)?.verdict
+    and shown.handle == facts.handle(db, key)
 }
 
 // The same goes for the comments under it whose authors objected to other words.
