@@ -7,14 +7,26 @@ pub table Reason   | label: Str {
   abuse            | "abuse"
 }
 
+// One or more reasons, with a bit for each. Their order can't hint at what's under a mark.
+pub type Reasons = u8 where 1 <= it <= 7
+
+pub table Reason.bit(self) -> Reasons {
+  :identifies_pupil => 1
+  :private_details  => 2
+  :abuse            => 4
+}
+
+pub fn Reason.is_in(self, reasons: Reasons) -> Bool { reasons & @bit() != 0 }
+
 pub data Withheld { passage: Text, reason: Reason }
 
 // A text as the public reads it. Marks are kept apart from words, so nothing typed can pass for
 // one, and they hold nothing of what they cover.
 pub data Marked { start: Text, marks: List<Mark> = [] }
 
-// `rest` is the words from this mark to the next.
-pub data Mark { reasons: List<Reason>, rest: Text }
+// A mark's reasons, and the words from it to the next. One comment can have thousands, so they're
+// kept small, both in memory and as they're sent.
+pub type Mark = (Reasons, Text)
 
 // All that a redaction covers, as it was typed and as the public reads it.
 pub data Words { author: Text, text: Text, note: Text }
@@ -46,7 +58,7 @@ data Sought { keys: List<matching.Key>, reason: Reason }
 data Match { span: Span, reason: Reason }
 
 // What one mark covers.
-data Cover { span: Span, reasons: List<Reason> }
+data Cover { span: Span, reasons: Reasons }
 
 fn marked(text: Str, sought: [Sought]) -> Marked {
   if sought.is_empty() { return Marked { start: text } }
@@ -68,27 +80,26 @@ fn covers_of(matches: [Match]) -> List<Cover> {
   var covers = List<Cover>()
   for Match { span, reason } in matches {
     if covers.is_empty() or covers[covers.size - 1].span.end <= span.start {
-      covers.push(Cover { span, reasons: [reason] })
+      covers.push(Cover { span, reasons: reason.bit() })
       continue
     }
 
-    // The order of the reasons mustn't hint at what's under the mark.
     edit last = covers[covers.size - 1]
     last.span.end = max(last.span.end, span.end)
-    if not last.reasons.has(reason) {
-      last.reasons = Reason.all.filter(it => it == reason or last.reasons.has(it))
-    }
+    last.reasons |= reason.bit()
   }
 
   covers
 }
 
 fn cut(text: Str, covers: [Cover]) -> Marked {
-  var marks = List<Mark>()
-  for i, cover in covers {
-    next = covers.get(i + 1)?.span.start else text.size
-    marks.push(Mark { reasons: cover.reasons, rest: text[cover.span.end..next] })
+  Marked {
+    start: text[..start_of(text, covers, 0)],
+    marks: List.filled_by(
+      covers.size,
+      i => (covers[i].reasons, Text(text[covers[i].span.end..start_of(text, covers, i + 1)])),
+    ),
   }
-
-  Marked { start: text[..covers.first()?.span.start else text.size], marks }
 }
+
+fn start_of(text: Str, covers: [Cover], i: Int) -> Size { covers.get(i)?.span.start else text.size }

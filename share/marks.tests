@@ -1,9 +1,13 @@
 import ./matching { Press, slow_find, typed }
 
 // Writes a mark as the ticket's cases do, such as [pupil], or [pupil+abuse] for two reasons.
-pub fn written(text: Marked) -> Text {
-  text.start
-    + text.marks.map(mark => "[{mark.reasons.map(short_name).join("+")}]{mark.rest}").join("")
+fn written(text: Marked) -> Text {
+  var all = copy text.start
+  for (reasons, rest) in text.marks {
+    all += "[{Reason.all.filter(it => it.is_in(reasons)).map(short_name).join("+")}]{rest}"
+  }
+
+  all
 }
 
 table short_name(reason: Reason) -> Str {
@@ -52,7 +56,7 @@ test "a mark says nothing of the length of what it covers" {
 }
 
 // Goes a byte at a time, and starts a new mark wherever no match runs on from the byte before.
-fn slow_marked(text: Str, matches: [Match]) -> Marked {
+fn slow_marked(text: Str, matches: [Match]) -> Text {
   var before = List<u8>(), marks = List<(Set<Reason>, List<u8>)>()
   for at, byte in text.bytes {
     over = matches.filter(it => it.span.start <= at < it.span.end)
@@ -65,13 +69,15 @@ fn slow_marked(text: Str, matches: [Match]) -> Marked {
     for it in over { marks[marks.size - 1].0.add(it.reason) }
   }
 
-  Marked {
-    start: before.utf8_lossy(),
-    marks: marks.map(((reasons, rest)) => Mark {
-      reasons: Reason.all.filter(it => reasons.has(it)),
-      rest: rest.utf8_lossy(),
-    }),
-  }
+  before.utf8_lossy()
+    + marks
+      .map(
+        ((
+          reasons,
+          rest,
+        )) => "[{Reason.all.filter(it => reasons.has(it)).map(short_name).join("+")}]{rest.utf8_lossy()}"
+      )
+      .join("")
 }
 
 test "the marks are those of a slow model" (half: List<Press>, cuts: List<(u8, u8, Reason)>) {
@@ -84,7 +90,7 @@ test "the marks are those of a slow model" (half: List<Press>, cuts: List<(u8, u
     matches += slow_find(text, passage).map(span => Match { span, reason })
   }
 
-  expect as_quoted(typed(text), withheld) == slow_marked(typed(text), matches)
+  expect written(as_quoted(typed(text), withheld)) == slow_marked(typed(text), matches)
 }
 
 test "no text or passage makes it panic" (text: Text, passage: Text) {

@@ -5,7 +5,7 @@ import calls { Edit, Seen }
 import test_tabs
 import server/scenarios { TestClient, anonymous, kill, start }
 import ../share/advice { Advice }
-import ../share/marks { Mark, Marked, Quote, Reason, Words }
+import ../share/marks { Marked, Quote, Reason, Words }
 import ../share/standing { Standing, Verdict }
 import ../share/tally { Tally }
 import ./counting { Answer, EarlierObjection }
@@ -249,7 +249,7 @@ fn Resident.with_marks(self, typed: Text) -> Marked {
   parts = text.split_text("|")
   Marked {
     start: parts[0],
-    marks: parts[1..].map(part => Mark { reasons: [Reason.all[part[0] - '0']], rest: part[2..] }),
+    marks: parts[1..].map(part => (Reason.all[part[0] - '0'].bit(), Text(part[2..]))),
   }
 }
 

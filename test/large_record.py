@@ -1,12 +1,17 @@
 #!/usr/bin/env python3
 """The built server sends the record of 500 longest objections, each with five redactions, within a
 second. This also runs the longest passage, and the most redactions, through the other routes."""
+import contextlib
 import http.client
+import itertools
 import json
 import os
 import re
+import socket
+import socketserver
 import subprocess
 import tempfile
+import threading
 import time
 import uuid
 from concurrent.futures import ThreadPoolExecutor
@@ -18,15 +23,12 @@ RESIDENTS = 500
 # Each has 5,000 characters, its five passages, and how many marks those leave.
 SAMPLES = [
     (
-        "Tom Reyes had a seizure on bus 14. Call 555-0142.\n" * 100,
-        ["tom reyes", "reyes had", "seizure", "14", "555-0142"],
+        "Tom Reyes had a seizure on bus 14. Ещё: 555-0142.\n" * 100,
+        ["tom reyes", "reyes had", "14", "ещё", "555-0142"],
         400,
     ),
-    (
-        "Том Рейес заболел в автобусе 14. Звоните Ñandú 55\n" * 100,
-        ["том рейес", "рейес заболел", "автобусе", "14", "ñandú"],
-        400,
-    ),
+    # A mark for every character has to fit in a request's memory.
+    ("!?.,;" * 1000, list("!?.,;"), 5000),
     # A search that starts over at each word would take minutes on this.
     ("a " * 2500, ["a " * count for count in [2, 3, 10, 100, 1250]], 1),
 ]
@@ -65,17 +67,40 @@ class Client:
         return json.loads(body)
 
 
-def wait_for(log, pattern, count=1):
-    for _ in range(600):
-        with open(log, encoding="utf-8", errors="replace") as lines:
-            found = re.findall(pattern, lines.read())
-        if len(found) >= count:
-            return found
+codes = {}
+
+
+# Just enough of a mail relay to get each code to join, which is its mail's first line.
+class Relay(socketserver.StreamRequestHandler):
+    def handle(self):
+        with contextlib.suppress(ConnectionResetError):  # The server is killed at the end.
+            self.converse()
+
+    def converse(self):
+        self.wfile.write(b"220 ready\r\n")
+        for line in self.rfile:
+            if line.startswith(b"RCPT"):
+                name = re.search(rb"<(\w+)@", line)[1].decode()
+            if line.startswith(b"DATA"):
+                self.wfile.write(b"354 go on\r\n")
+                lines = list(itertools.takewhile(lambda it: it != b".\r\n", self.rfile))
+                codes.setdefault(name, lines[lines.index(b"\r\n") + 1].decode().strip())
+            self.wfile.write(b"221 bye\r\n" if line.startswith(b"QUIT") else b"250 ok\r\n")
+
+
+def wait_until(what, is_done):
+    deadline = time.monotonic() + 120
+    while not is_done():
+        assert time.monotonic() < deadline, f"gave up waiting for {what}"
         time.sleep(0.1)
-    raise AssertionError(f"the log has {len(found)} of {count} lines like {pattern}")
 
 
-def join_all(names, log, pool):
+def is_listening():
+    with socket.socket() as probe:
+        return probe.connect_ex(("127.0.0.1", PORT)) == 0
+
+
+def join_all(names, pool):
     def join(name, code=None):
         client = Client()
         email = f"{name}@example.com"
@@ -83,15 +108,14 @@ def join_all(names, log, pool):
         return client
 
     list(pool.map(join, names))
-    mailed = r'to "(\w+)@example.com": "Your code to join"\n.*mail: +(\S+)'
-    codes = dict(wait_for(log, mailed, len(names)))
+    wait_until("the codes", lambda: len(codes) == len(names))
     return list(pool.map(lambda name: join(name, codes[name]), names))
 
 
-def run(log, pool):
+def run(pool):
     clerk = Client()
     clerk.call("account/sign_in", email="admin@example.com", password=PASSWORD)
-    *residents, _ = join_all([f"r{i}" for i in range(RESIDENTS)] + ["olga"], log, pool)
+    *residents, _ = join_all([f"r{i}" for i in range(RESIDENTS)] + ["olga"], pool)
     olga_id = next(it["id"] for it in clerk.call("people/list") if it["name"] == "olga")
     clerk.call("people/set_role", id=olga_id, role="board_member")
     olga = Client()
@@ -126,21 +150,25 @@ def run(log, pool):
     assert author.call_within_a_second("comments/mine", **on)["comment"]["text"] == text
 
 
+socketserver.ThreadingTCPServer.daemon_threads = True
+relay = socketserver.ThreadingTCPServer(("127.0.0.1", 0), Relay)
+threading.Thread(target=relay.serve_forever, daemon=True).start()
+
 with tempfile.TemporaryDirectory() as folder, ThreadPoolExecutor(4) as pool:
-    log = os.path.join(folder, "log")
     settings = {
         "ADMIN_EMAIL": "admin@example.com",
         "ADMIN_PASSWORD": PASSWORD,
-        "SMTP": "log",
+        "SMTP": f"127.0.0.1:{relay.server_address[1]}",
+        "MAIL_FROM": "app@example.com",
+        "SITE_URL": "https://app.example",
         "DATA": os.path.join(folder, "data"),
     }
-    with open(log, "w") as output:
-        server = subprocess.Popen(
-            [os.environ["PROGRAM"]], env=os.environ | settings, stdout=output, stderr=output
-        )
+    server = subprocess.Popen(
+        [os.environ["PROGRAM"]], env=os.environ | settings, stderr=subprocess.DEVNULL
+    )
     try:
-        wait_for(log, r"ready \d+")
-        run(log, pool)
+        wait_until("the server", is_listening)
+        run(pool)
     finally:
         server.kill()
         server.wait()

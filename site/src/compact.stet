@@ -18,13 +18,13 @@ pub fn compact(typed: Str) -> Text {
 pub fn compact_marked(text: Marked) -> Marked {
   // While it's compacted, a star stands in for each mark. No star is dropped, so counting those
   // that were typed tells the two apart.
-  typed = [text.start] + text.marks.map(mark => mark.rest)
+  typed = [text.start] + text.marks.map(((_, rest)) => rest)
   pieces = compact(typed.join("*")).split('*').list()
   var shown = copy text, from = 0
   for i, part in typed {
     to = from + part.count("*") + 1
     compacted = pieces[from..to].join("*")
-    if i == 0 { shown.start = compacted } else { shown.marks[i - 1].rest = compacted }
+    if i == 0 { shown.start = compacted } else { shown.marks[i - 1].1 = compacted }
     from = to
   }
 

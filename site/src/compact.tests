@@ -1,4 +1,4 @@
-import ../../share/marks { Mark }
+import ../../share/marks { Mark, Reasons }
 
 fn rows(count: Size, between: Str) -> Text { List.filled(count, Text("x")).join(between) }
 
@@ -43,16 +43,13 @@ test "every word is kept in order, in at most sixty lines" (pieces: List<Piece>,
 }
 
 fn with_marks_as_words(text: Marked) -> Text {
-  text.start + text.marks.map(mark => "[{mark.reasons[0].name}]{mark.rest}").join("")
+  text.start + text.marks.map(((reasons, rest)) => "[{reasons}]{rest}").join("")
 }
 
-test "a mark is treated as a word" (start: List<Piece>, rests: List<(marks.Reason, List<Piece>)>) {
+test "a mark is treated as a word" (start: List<Piece>, rests: List<(Reasons, List<Piece>)>) {
   text = Marked {
     start: start.map(piece => piece.text).join(""),
-    marks: rests.map(((reason, rest)) => Mark {
-      reasons: [reason],
-      rest: rest.map(piece => piece.text).join(""),
-    }),
+    marks: rests.map(((reasons, rest)) => (reasons, rest.map(piece => piece.text).join(""))),
   }
 
   expect with_marks_as_words(compact_marked(text)) == compact(with_marks_as_words(text))
@@ -60,7 +57,7 @@ test "a mark is treated as a word" (start: List<Piece>, rests: List<(marks.Reaso
 
 test "lines are counted across marks" {
   (count, between) = each((60, "\n"), (61, " "))
-  text = Marked { start: "", marks: List.filled(count, Mark { reasons: [:abuse], rest: "\n" }) }
-  expect with_marks_as_words(compact_marked(text))
-    == List.filled(count, Text("[abuse]")).join(between)
+  mark: Mark = (4, "\n")
+  text = Marked { start: "", marks: List.filled(count, mark) }
+  expect with_marks_as_words(compact_marked(text)) == List.filled(count, Text("[4]")).join(between)
 }
