@@ -1,4 +1,6 @@
 // Puts marks in place of the passages that a clerk has withheld. The desk's preview uses this too.
+part marks_claims
+
 import ./matching { Span }
 
 pub table Reason   | label: Str {
@@ -33,7 +35,11 @@ pub data Words { author: Text, text: Text, note: Text }
 pub data Quote { author: Marked, text: Marked, note: Marked }
 
 pub fn Words.quoted(self, withheld: [Withheld]) -> Quote {
-  sought = withheld.map(it => Sought { keys: matching.keys_of(it.passage), reason: it.reason })
+  claim is_true_marking(@author, withheld.map(sought_for), result.author)
+  claim is_true_marking(@text, withheld.map(sought_for), result.text)
+  claim is_true_marking(@note, withheld.map(sought_for), result.note)
+
+  sought = withheld.map(sought_for)
   Quote {
     author: marked(@author, sought),
     text: marked(@text, sought),
@@ -60,25 +66,48 @@ data Match { span: Span, reason: Reason }
 // What one mark covers.
 data Cover { span: Span, reasons: Reasons }
 
+fn sought_for(it: Withheld) -> Sought {
+  Sought { keys: matching.keys_of(it.passage), reason: it.reason }
+}
+
 fn marked(text: Str, sought: [Sought]) -> Marked {
-  if sought.is_empty() { return Marked { start: text } }
-  cut(text, covers_of(matches_in(text, sought).sorted_by(it => it.span.start)))
+  claim is_true_marking(text, sought, result)
+
+  matches = matches_in(text, sought).sorted_by(it => it.span.start)
+  covers = covers_of(matches)
+  shown = cut(text, covers)
+  prove is_marking_by(text, sought, matches, covers, shown)
+  shown
 }
 
 fn matches_in(text: Str, sought: [Sought]) -> List<Match> {
-  tokens = matching.tokens_of(text)
-  var found = List<Match>()
-  for Sought { keys, reason } in sought {
-    for span in matching.find(tokens, keys) { found.push(Match { span, reason }) }
-  }
+  claim every found: Match { result.has(found) == is_sought(text, sought, found) }
 
-  found
+  if sought.is_empty() { return [] }
+  tokens = matching.tokens_of(text)
+  sought.flat_map(it => matches_of(tokens, it))
 }
 
-// Joins the matches that overlap. They have to be in order of their starts.
+fn matches_of(tokens: [matching.Token], sought: Sought) -> List<Match> {
+  claim every found: Match {
+    result.has(found)
+      == (found.reason == sought.reason and matching.is_match(tokens, sought.keys, found.span))
+  }
+
+  matching.find(tokens, sought.keys).map(span => Match { span, reason: sought.reason })
+}
+
+// Joins the matches that overlap.
 fn covers_of(matches: [Match]) -> List<Cover> {
+  proved require every i in 1..matches.size { matches[i - 1].span.start <= matches[i].span.start }
+  claim are_covers_of(matches, result)
+
   var covers = List<Cover>()
-  for Match { span, reason } in matches {
+  for i, Match { span, reason } in matches {
+    invariant are_covers_of(matches[..i], covers)
+    invariant covers.is_empty()
+      or (i > 0 and covers[covers.size - 1].span.start <= matches[i - 1].span.start)
+
     if covers.is_empty() or covers[covers.size - 1].span.end <= span.start {
       covers.push(Cover { span, reasons: reason.bit() })
       continue
@@ -93,6 +122,8 @@ fn covers_of(matches: [Match]) -> List<Cover> {
 }
 
 fn cut(text: Str, covers: [Cover]) -> Marked {
+  claim is_cut_at(text, covers, result)
+
   Marked {
     start: text[..start_of(text, covers, 0)],
     marks: List.filled_by(

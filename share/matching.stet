@@ -3,7 +3,7 @@
 import unicode
 
 // Offsets are in bytes, and `end` is just past the last one.
-pub data Span { start: Size, end: Size }
+pub data Span { start: Size, end: Size } where start <= end
 
 // A token is a run of letters and digits, a run of spaces, or any other character. Two are the same
 // if their keys are.
@@ -66,13 +66,31 @@ pub fn keys_of(passage: Str) -> List<Key> {
   keys
 }
 
+// Whether the span is that of some tokens in a row, which have just these keys.
+pub spec fn is_match(tokens: [Token], keys: [Key], span: Span) -> Bool {
+  any i in 0..tokens.size { is_match_from(tokens, keys, i, span) }
+}
+
+spec fn is_match_from(tokens: [Token], keys: [Key], i: Int, span: Span) -> Bool {
+  0 <= i < i + keys.size <= tokens.size
+    and span.start == tokens[i].span.start
+    and span.end == tokens[i + keys.size - 1].span.end
+    and every j, key in keys { tokens[i + j].key == key }
+}
+
 // Gives every match, even those that overlap.
 pub fn find(tokens: [Token], keys: [Key]) -> List<Span> {
+  claim every span: Span { result.has(span) == is_match(tokens, keys, span) }
+
   var found = List<Span>()
   if keys.is_empty() { return found }
 
   lengths = common_lengths(keys, tokens)
   for i, first in tokens {
+    invariant every span: Span {
+      found.has(span) == any earlier in 0..i { is_match_from(tokens, keys, earlier, span) }
+    }
+
     if lengths[keys.size + i] == keys.size {
       found.push(Span { start: first.span.start, end: tokens[i + keys.size - 1].span.end })
     }
@@ -84,16 +102,26 @@ pub fn find(tokens: [Token], keys: [Key]) -> List<Span> {
 // Goes through the keys and then the tokens, and says how many of the first keys are repeated from
 // each position. This is the Z algorithm, which takes linear time even on one word over and over.
 fn common_lengths(keys: [Key], tokens: [Token]) -> List<Size> {
+  require keys.size > 0
+  claim result.size == keys.size + tokens.size
+  claim every i, length in result { is_common_length(keys, tokens, i, length) }
+
   size = keys.size + tokens.size
   var lengths: List<Size> = [keys.size]
 
   // Of the repeats so far, this one reaches furthest.
   var from = 0, to = 0
   for i in 1..size {
+    invariant lengths.size == i and 0 <= from < i and (to == 0 or from > 0)
+    invariant repeats(keys, tokens, from, to - from)
+    invariant every at, length in lengths { is_common_length(keys, tokens, at, length) }
+
     var length = if i < to { min(lengths[i - from], to - i) } else { 0 }
     while length < keys.size
         and i + length < size
         and key_at(keys, tokens, i + length) == keys[length] {
+      invariant repeats(keys, tokens, i, length)
+
       length += 1
     }
 
@@ -106,4 +134,17 @@ fn common_lengths(keys: [Key], tokens: [Token]) -> List<Size> {
 
 fn key_at(keys: [Key], tokens: [Token], i: Int) -> read Key {
   if i < keys.size { keys[i] } else { tokens[i - keys.size].key }
+}
+
+spec fn repeats(keys: [Key], tokens: [Token], from: Int, length: Int) -> Bool {
+  0 <= from <= from + length <= keys.size + tokens.size
+    and length <= keys.size
+    and every at in from..from + length { key_at(keys, tokens, at) == keys[at - from] }
+}
+
+spec fn is_common_length(keys: [Key], tokens: [Token], from: Int, length: Int) -> Bool {
+  repeats(keys, tokens, from, length)
+    and (length == keys.size
+      or from + length == keys.size + tokens.size
+      or key_at(keys, tokens, from + length) != keys[length])
 }

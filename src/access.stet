@@ -53,14 +53,18 @@ pub fn comment(db: State, user: User, key: CommentKey) -> Comment? {
 // The same, with its author's name and the note of their latest answer. The board may read these
 // too, while the record has a mark on them.
 pub fn words(db: State, user: User, key: CommentKey) -> Words? {
-  claim if result is not none {
-    user.id == key.1
-      or user.role >= Role.clerk.rank()
-      or (user.role == Role.board_member.rank() and facts.has_public_mark(db, key))
-  }
+  spec is_allowed = user.id == key.1
+    or user.role >= Role.clerk.rank()
+    or (user.role == Role.board_member.rank() and facts.has_public_mark(db, key))
+  claim result == if is_allowed { facts.all_words(db, key) } else { none }
 
   may_read = is_trusted(user, key) or (is_board_member(user) and has_public_mark(db, key))
   if may_read { saved_words(db, key) } else { none }
+}
+
+pub fn words_for_clerk(db: State, user: User, key: CommentKey) -> ignorable Words {
+  check_clerk(user)
+  words(db, user, key) else fail calls.not_found("That comment has been withdrawn.")
 }
 
 // Those words with their marks. Anyone may read this while an objection stands.

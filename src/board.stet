@@ -26,11 +26,10 @@ export query in_full(user: User, db: State, proposal_id: Text, handle: Text) -> 
 
   access.check_board_member(user)
   redacted = db.redactions.all().under(proposal_id).keys()
-  access.words(
-    db,
-    user,
-    try redacted.first_where(
-      key => access.handle(db, key) == handle and access.has_public_mark(db, key)
-    ),
+  prove every key in redacted { key.0 == proposal_id }
+  key = try redacted.first_where(
+    it => access.handle(db, it) == handle and access.has_public_mark(db, it)
   )
+  prove key.0 == proposal_id and facts.handle(db, key) == handle
+  access.words(db, user, key)
 }

@@ -135,6 +135,7 @@ export mutation change(
 ) -> CommentText {
   claim if succeeds { facts.words(db, (proposal_id, user.id)) == result }
   claim facts.others_stand_as_before(old db, db, (proposal_id, user.id))
+  claim identical(db.redactions, (old db).redactions)
 
   // Saving a comment is never taken for an answer.
   claim db.ratings.row((proposal_id, user.id)) is none or identical(db.ratings, (old db).ratings)

@@ -11,7 +11,7 @@ import ./access
 import ./counting
 import ./facts
 import ./lemmas
-import ./state { CommentKey, PastWording, State, Summary, SummaryKey, Wording }
+import ./state { CommentKey, PastWording, Rating, State, Summary, SummaryKey, Wording }
 
 // If it has a mark, it has a handle too, by which a board member can open it.
 pub data Objection { quote: Quote, verdict: Verdict, handle: Text? }
@@ -67,18 +67,19 @@ fn public_summary(db: State, key: SummaryKey, summary: Summary) -> PublicSummary
   claim result.wording.summary_id == key.1
   claim if db.is_valid() and db.summaries.row(key) == summary { is_true_summary(db, key.0, result) }
 
+  (disputing, objected_earlier) = (disputers(db, key), earlier_objectors(db, key))
+  disputes = disputing.map(comment => objection(db, comment))
+  earlier_objections = objected_earlier.map(comment => earlier_quote(db, comment))
   held = counting.comments_under(db, key)
-  disputes = held.filter_map(comment_key => dispute(db, comment_key))
-  spec disputed = held.filter(it => facts.standing(db, it) == :disputed)
-  prove disputed.size == held.count(it => facts.standing(db, it) == :disputed)
-  prove if db.is_valid() { disputes.size == disputed.size }
-  prove if db.is_valid() { are_quotes_of_disputes(db, key, disputed, disputes) }
+  prove disputing.size == held.count(it => facts.standing(db, it) == :disputed)
+  prove are_quotes_of_disputes(db, key, disputing, disputes)
+  prove are_quotes_of_earlier_objections(db, key, objected_earlier, earlier_objections)
   PublicSummary {
     wording: summary.wording(key.1),
     earlier: summary.earlier.map(earlier_wording),
     tally: counting.tally_of(db, held),
     disputes,
-    earlier_objections: earlier_quotes(db, key),
+    earlier_objections,
   }
 }
 
@@ -87,42 +88,35 @@ fn earlier_wording(past: PastWording) -> EarlierWording {
   EarlierWording { text, replaced_at, confirmed, disputed }
 }
 
-fn dispute(db: State, key: CommentKey) -> Objection? {
-  // Everyone who disputes their summary is quoted, and nobody else is.
-  claim (result is not none)
-    == (db.comments.has(key) and counting.standing_at(db, key) is :disputed)
-  claim if result is some(quoted) { is_quote_of(db, key, quoted) }
+fn disputers(db: State, summary: SummaryKey) -> List<CommentKey> {
+  claim result
+    == counting.comments_under(db, summary).filter(key => facts.standing(db, key) == :disputed)
 
-  objection(db, key, (try counting.answer_at(db, key)).verdict)
+  counting.comments_under(db, summary).filter(key => counting.standing_at(db, key) == :disputed)
 }
 
-fn objection(db: State, key: CommentKey, verdict: Verdict) -> Objection? {
-  quote = try access.quote(db, none, key)
-  Objection { verdict, handle: if quote.has_mark() { access.handle(db, key) } else { none }, quote }
+fn earlier_objectors(db: State, summary: SummaryKey) -> List<CommentKey> {
+  claim result
+    == counting.comments_under(db, summary).filter(key => facts.has_earlier_objection(db, key))
+
+  counting.comments_under(db, summary)
+    .filter(key => counting.earlier_objection_at(db, key) is not none)
 }
 
-fn earlier_quotes(db: State, summary: SummaryKey) -> List<EarlierQuote> {
-  claim if db.is_valid() { quotes_each_earlier_objection_once(db, summary, result) }
+fn objection(db: State, key: CommentKey) -> Objection {
+  claim facts.has_objection(db, key) and is_quote_of(db, key, result)
 
-  held = counting.comments_under(db, summary)
-  quotes = held.filter_map(key => earlier_quote(db, key))
-  spec objectors = held.filter(key => facts.has_earlier_objection(db, key))
-  prove objectors.all_distinct(key => key)
-  prove if db.is_valid() { quotes.size == objectors.size }
-  prove if db.is_valid() {
-    are_quotes_of_earlier_objections(db, summary, objectors, quotes)
-  }
-
-  quotes
+  quote = access.quote(db, none, key) else panic("an objection's comment is public")
+  handle = if quote.has_mark() { access.handle(db, key) } else { none }
+  Objection { quote, verdict: rating_at(db, key).verdict, handle }
 }
 
-fn earlier_quote(db: State, key: CommentKey) -> EarlierQuote? {
-  claim (result is not none) == (db.comments.has(key) and facts.has_earlier_objection(db, key))
-  claim if result is some(quoted) { is_earlier_quote_of(db, key, quoted) }
+fn earlier_quote(db: State, key: CommentKey) -> EarlierQuote {
+  claim facts.has_objection(db, key) and is_earlier_quote_of(db, key, result)
 
-  earlier = try counting.earlier_objection_at(db, key)
-  EarlierQuote {
-    objected_to: earlier.objected_to,
-    objection: try objection(db, key, earlier.answer.verdict),
-  }
+  EarlierQuote { objected_to: rating_at(db, key).wording.text, objection: objection(db, key) }
+}
+
+fn rating_at(db: State, key: CommentKey) -> Rating {
+  db.ratings.get(key) else panic("an objection is a rating")
 }

@@ -54,14 +54,30 @@ pub spec fn differ_only_in_secret(a: State, b: State) -> Bool {
 
 // ## Proofs
 
-proof fn same_dispute(a: State, b: State, key: CommentKey) {
+proof fn same_objection(a: State, b: State, key: CommentKey) {
   require differ_only_in_secret(a, b)
-  claim if dispute(a, key) returns x and dispute(b, key) returns y { identical(x, y) }
+  claim if objection(a, key) returns x and objection(b, key) returns y { identical(x, y) }
+  claim if earlier_quote(a, key) returns x and earlier_quote(b, key) returns y { identical(x, y) }
 }
 
-proof fn same_earlier_quote(a: State, b: State, key: CommentKey) {
+proof fn same_objectors(a: State, b: State, summary: SummaryKey) {
   require differ_only_in_secret(a, b)
-  claim if earlier_quote(a, key) returns x and earlier_quote(b, key) returns y { identical(x, y) }
+  claim if disputers(a, summary) returns x and disputers(b, summary) returns y { identical(x, y) }
+  claim if earlier_objectors(a, summary) returns x and earlier_objectors(b, summary) returns y {
+    identical(x, y)
+  }
+
+  held = counting.comments_under(a, summary)
+  prove identical(held, counting.comments_under(b, summary))
+  prove every key in held {
+    (facts.standing(a, key) == :disputed) == (facts.standing(b, key) == :disputed)
+      and facts.has_earlier_objection(a, key) == facts.has_earlier_objection(b, key)
+  }
+
+  prove held.filter(key => facts.standing(a, key) == :disputed)
+    == held.filter(key => facts.standing(b, key) == :disputed)
+  prove held.filter(key => facts.has_earlier_objection(a, key))
+    == held.filter(key => facts.has_earlier_objection(b, key))
 }
 
 proof fn same_summary(a: State, b: State, key: SummaryKey, summary: Summary) {
@@ -70,28 +86,17 @@ proof fn same_summary(a: State, b: State, key: SummaryKey, summary: Summary) {
     identical(x, y)
   }
 
-  if public_summary(a, key, summary) returns _ and public_summary(b, key, summary) returns _ {
-    held = counting.comments_under(a, key)
-    prove identical(held, counting.comments_under(b, key))
-    prove every comment in held { identical(dispute(a, comment), dispute(b, comment)) } by {
-      same_dispute(a, b, comment)
+  if public_summary(a, key, summary) returns x and public_summary(b, key, summary) returns y {
+    same_objectors(a, b, key)
+    prove every i, comment in disputers(a, key) { identical(x.disputes[i], y.disputes[i]) } by {
+      same_objection(a, b, comment)
     }
 
-    prove identical(
-      held.filter_map(comment => dispute(a, comment)),
-      held.filter_map(comment => dispute(b, comment)),
-    )
-
-    prove every comment in held {
-      identical(earlier_quote(a, comment), earlier_quote(b, comment))
+    prove every i, comment in earlier_objectors(a, key) {
+      identical(x.earlier_objections[i], y.earlier_objections[i])
     } by {
-      same_earlier_quote(a, b, comment)
+      same_objection(a, b, comment)
     }
-
-    prove identical(
-      held.filter_map(comment => earlier_quote(a, comment)),
-      held.filter_map(comment => earlier_quote(b, comment)),
-    )
   }
 }
 
