@@ -244,3 +244,16 @@ test "a resident is told before commenting, and before objecting, that words may
     expect own.has_text(css("form .alert"), warning)
   })
 }
+
+test "a comment with a mark for every character is shown whole" {
+  set_time_limit(2m)
+  play(() => {
+    Scene { hearing, sleep, .. } = dana_objects()
+    cy = joined("cy")
+    cy.send(Server.comments.send(hearing.id, "*".repeat(5_000)))
+    hearing.move(["cy"], sleep)
+    hearing.rate(cy, sleep, :wrong)
+    hearing.withhold("cy", "*", :abuse)
+    expect shown(visit(hearing), "blockquote")[1] == "[abuse]".repeat(5_000)
+  })
+}

@@ -7,6 +7,9 @@ legend { margin-bottom: .5rem; font-size: 1rem; font-weight: 600 }
 
 .answer { --tone: var(--confirmed); display: grid; gap: .25rem; padding: .875rem 1rem; border-radius: var(--radius); background: color-mix(in srgb, var(--tone) 11%, transparent) }
 .answer.objection { --tone: var(--disputed) }
+.answer p { margin: 0 }
+.answer > div { margin-top: .375rem }
+.answer :global(button) { border: 1px solid var(--tone) }
 .answer strong { color: var(--tone) }
 
 .set-aside { display: grid; justify-items: start; gap: .5rem; padding-top: 1rem; border-top: 1px solid var(--border) }
