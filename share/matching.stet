@@ -49,7 +49,7 @@ pub fn tokens_of(text: Str) -> List<Token> {
   }
 
   for edit token in tokens {
-    if edit token.key is :word(letters) { letters = unicode.name_key(letters) }
+    if edit token.key is :word(letters) { letters = unicode.fold_full(unicode.nfd(letters)) }
   }
 
   tokens
@@ -83,7 +83,7 @@ pub fn find(tokens: [Token], keys: [Key]) -> List<Span> {
   claim every span: Span { result.has(span) == is_match(tokens, keys, span) }
 
   var found = List<Span>()
-  if keys.is_empty() { return found }
+  if keys.is_empty() or keys.size > tokens.size { return found }
 
   lengths = common_lengths(keys, tokens)
   for i, first in tokens {
