@@ -4,18 +4,23 @@ A school board's summaries of public comment, rated by the people whose comments
 
 Residents comment on a proposal, and the clerk groups their comments under short summaries. Each resident is then asked, by email and on the site, whether theirs is fair, partly fair or wrong. The clerk's desk shows which summaries need rewriting or splitting. The board and the public read, or print, each summary with its confirmed supporters, followed by the full words of everyone who says that they were misheard. An objection stays there until its author ends it, however the clerk rewords or regroups.
 
+The clerk can withhold a passage that identifies a pupil, gives private details or is abusive. The public then sees a mark with that reason in its place, the author is told, and a board member can still read the objection in full.
+
 ## Starting it
 
     ADMIN_EMAIL=you@example.com ADMIN_PASSWORD=a-long-password stet run --watch
 
-Open http://127.0.0.1:8081, sign in, and post a proposal. Then create an account in a private window, and comment as a resident. Emails are printed in the terminal. Clerks and board members are invited from People, in the account menu, where any admin can also demote or disable another. This and `stet test` need Node 22.15 or later, and a few tests need Chromium.
+Open http://127.0.0.1:8081, sign in, and post a proposal. Then create an account in a private window, and comment as a resident. Emails are printed in the terminal. Clerks and board members are invited from People, in the account menu, where any admin can also demote or disable another. This and `stet test` need Node 22.15 or later, a few tests need Chromium, and `--scripts` needs Python 3.9.
 
-NOTES.md has the rules. In the code, start with src/state.stet for the data, src/rules.stet for how it may change, src/counting.stet for the four counts, and src/access.stet for who sees what. src/facts.stet says what the rows mean, for the proofs. The page is in site/.
+NOTES.md has the rules. In the code, start with src/state.stet for the data, src/rules.stet for how it may change, src/counting.stet for the four counts, share/marks.stet for what a redaction hides, and src/access.stet for who sees what. src/facts.stet says what the rows mean, for the proofs. The page is in site/.
 
 ## Limits
 - A resident is anyone who confirms an email address. Nothing checks where they live, or that they have just one account: ann+1@ and ann+2@ count as two people.
 - An admin can disable a resident, who then can't answer or take an answer back. An objection of theirs stays public.
-- Nothing can be redacted yet. An objector's name, comment and note are published even if they name a child or are abusive, and so is a proposal's history.
+- Each comment is redacted separately. Withholding a name from one does nothing to another, or to a comment that's withdrawn and sent again.
+- A new spelling needs a new redaction. "Tom Reyes" doesn't cover "Tom", "T. Reyes" or "Tom Réyes".
+- Summaries and proposals can't be redacted, and nor can their earlier wordings.
+- An objection is public at once, so people may read it before a clerk has redacted it.
 
 ## What's proved
 The proofs stop at the server's queries and mutations. They trust Stet's store and sign-in, and say nothing of the page, of timing, or of a call that panics.
@@ -27,6 +32,7 @@ For every change that the server can make:
 - A changed comment loses its summary and its rating.
 - Only a clerk or an admin can change a proposal or a summary, or put a comment under one. They can't return someone else's comment to "not yet summarized", or delete a proposal that has comments.
 - A change to a proposal that has a comment adds one entry to its history, with the time and what each changed part was. Nothing else adds, edits or removes an entry, short of deleting the proposal.
+- Only a clerk or an admin can make or lift a redaction, and a change that does touches no name, comment, summary or rating, and moves no comment. Redactions otherwise stay until their comment is withdrawn, and go with it.
 - A reworded summary keeps its earlier wordings, until it's emptied and deleted.
 - Everyone under a new or reworded summary is unanswered, whatever they were before.
 - The rows stay valid: a comment is never under a missing summary, no summary holds a missing comment, a rated comment is always under a summary, and no rating is of a wording that's yet to be written. The server won't start on rows that aren't valid, and the proofs below rest on that.
@@ -36,39 +42,48 @@ For the public record (src/record_claims.stet and src/record_privacy.stet):
 - The proposal's four counts are those of its comments, and add up to their number.
 - Each summary is listed once, the most confirmed first, with its saved wording and history. Its counts are those of the comments under it.
 - The summaries' confirmed, disputed and unanswered counts add up to the proposal's.
-- Every disputed comment is quoted once, in full, under its own summary, with its own author's name, verdict and note. So is every earlier objection, with the words objected to, under the summary that holds its comment now. No other comment is quoted, and nobody with an objection standing is left off.
-- The record doesn't depend on who confirmed, on a "fair" that no longer counts, or on the name or words of anyone with no objection standing, beyond the counts. Nor does its refusal. This proof keeps the same accounts under each summary, and covers no other query.
+- Every disputed comment is quoted once, under its own summary, with its own author's name, verdict and note, marked by its own redactions. So is every earlier objection, with the words objected to, under the summary that holds its comment now. No other comment is quoted, and nobody with an objection standing is left off.
+- The record doesn't depend on who confirmed, on a "fair" that no longer counts, on what's under a mark, or on the name, words or redactions of anyone with no objection standing, beyond the counts. Nor does its refusal. This proof keeps the same accounts under each summary, and covers no other query. An objection that has a mark is sent with the id of its oldest redaction, for the board to open it by, and an id shows when it was made.
+
+For a name, a comment or a note that has redactions (share/marks_claims.stet):
+- Every match is under a mark that gives its reason. A mark covers nothing but matches, and gives no other reason. Everything else is there in order, as it was typed.
+- A match there is any run of words, spaces and symbols that equals the passage's. How a text is cut into those, and which count as equal, is only tested.
 
 For what people ask for:
-- A resident's first comment is always taken before the deadline, and saved as written. They're always shown their own words, the summary that's over them, and their verdict for as long as it counts or a move could revive it. They're told of an earlier objection for exactly as long as it stands.
+- A resident's first comment is always taken before the deadline, and saved as written. They're always shown their own words, the summary that's over them, and their verdict for as long as it counts or a move could revive it. They're told of an earlier objection for exactly as long as it stands, and sent their words with any marks in them.
 - Changing a comment never saves a rating, and moves nobody else to another count.
 - An answer is taken exactly when it's of the words that are now over the caller's comment. It's saved as given, apart from a blank note or one sent with "fair", and moves nobody else to another count. Anyone who can sign in can always take theirs back, which ends any objection.
 - Writing a summary, or moving comments under one, moves just the picked comments.
 - A rewording affects nobody under another summary, and nobody at all if the saved text stays the same. The function that replaces a wording keeps its counts as they stood.
 - Anyone who asks is sent a proposal's whole history, in order. Editing a proposal moves no comment to another count. That an edit saves what the clerk typed is only tested.
+- A new redaction is added after the comment's others, with the reason given, the clerk who made it and the time. Any clerk can lift any redaction, and the others stay. Neither affects another comment's, or moves anyone to another count. That a fitting passage is taken, and saved as typed apart from its spacing, is only tested.
+- A board member who asks for an objection in full gets its name, comment and note exactly while it stands and has a mark. Anyone else is refused.
 - Deleting a proposal deletes its summaries, and no others.
 - The desk opens for a clerk or an admin, and nobody else. It has every summary with its saved words and true counts, flagged exactly when someone disputes its current words, and "confirmed by all" exactly when it has comments and all are confirmed.
-- Just one function can open a saved comment, and unless an objection stands, it opens one only for its author, a clerk or an admin. That each query passes it the real reader is only tested.
+- Just five functions can open a saved comment or redaction. They give a comment's full words only to its author, a clerk or an admin, or to a board member while its objection stands and has a mark. Anyone else gets the marked words, and only while an objection stands. Only a clerk or an admin gets the redactions. That each query passes them the real reader is only tested, and so is that no other query gives away a name or a note, since any code can read those.
 
 No proof would stop a new mutation from saving a rating for its caller that they didn't give.
 
 ## What's checked as it runs
-That only an admin can set someone else's name is checked on every save. That a new summary's id has never been rated is checked on every call that adds one, which the proofs about new summaries rely on.
+That only an admin can set someone else's name is checked on every save. That a comment has at most 20 redactions is checked on every call that adds one. That a new summary's id has never been rated is checked on every call that adds one, which the proofs about new summaries rely on.
 
 ## What's only tested
-- Everything on the page, including each figure and list, the button that takes an answer back, and keeping what's typed.
+- Everything on the page, including each figure and list, the button that takes an answer back, keeping what's typed, how a mark looks, and that a printed record has only the marks.
 - That a comment or a note is shown in at most 60 lines, before wrapping, with every word kept. src/long_comments.tests measures that in Chromium.
 - That an admin can't rename or remove an objector by way of an invitation.
 - Which changes to a summary are only spacing.
-- The order of tied summaries, the desk's list of comments and their earlier objections, the choice between splitting and rewriting, and that a clerk's actions and changes to a comment succeed. src/model.tests compares these, and the whole record, with a plain model after every step of a hearing.
-- That no other query, and no refusal, gives away a comment with no objection standing, who commented or confirmed, a cleared "fair", an objection that has ended, or an email address. src/access.tests plays each in two worlds, and compares what outsiders are sent. Someone who knows who commented may still work out an answer from a small count.
+- Which passages are refused, and what matches one. share/marks.tests compares the marks with a slow model.
+- That the record of 500 longest objections, with five redactions each, is sent within a second. test/large_record.py times the built server.
+- The order of tied summaries, the desk's list of comments with their earlier objections and redactions, the choice between splitting and rewriting, and that a clerk's actions and changes to a comment succeed. src/model.tests compares these, and the whole record, with a plain model after every step of a hearing.
+- That no other query, and no refusal, gives away a comment with no objection standing, who commented or confirmed, a cleared "fair", an objection that has ended, what's under a mark, or an email address. src/access.tests plays each in two worlds, and compares what outsiders are sent. Someone who knows who commented may still work out an answer from a small count.
 - Refusing an out-of-date screen, the limits on length, email, accounts, and what happens through races, lost replies, crashes and restarts.
 
 ## Stet's parts
 The page uses the look, data_table, diff_view, dialog, menus, tabs, toasts and icons. It leaves out:
 - sortable, since it drags one row at a time, and a clerk moves many comments at once, in no order.
 - panes, since no screen has two areas that compete for room.
-- combobox, since a proposal has few enough summaries for a menu.
+- combobox, since a proposal has few enough summaries for a menu, and a redaction has three reasons.
+- dialog for a board member's full view of an objection, since an open one is printed in place of the page.
 - tooltips and shortcuts, since most people come rarely and on a phone, so explanations are written out.
 - tabs for a proposal's own screens, which are links so that an email can lead to one.
 
@@ -80,6 +95,6 @@ For a hosting service, run `stet release --verify --target x86_64-linux-gnu` and
 - ADMIN_EMAIL and ADMIN_PASSWORD add an admin. Use an address that's yours, since its mail can reset the password. If no admin can sign in, a new address adds another.
 - SMTP is the mail relay's HOST:PORT, and SMTP_LOGIN is user:password@HOST if it needs a login. MAIL_FROM is the sender's address, and SITE_URL is where a mail's links lead.
 
-Data from before earlier objections were shown opens as it is, and each objection in it that a rewording or a move had hidden is public again. Nobody is emailed about that. An older build won't start on data that has a proposal's history, so back up before you upgrade.
+Data from before earlier objections were shown opens as it is, and each objection in it that a rewording or a move had hidden is public again. Nobody is emailed about that. An older build won't start on data that has a proposal's history or a redaction, so back up before you upgrade.
 
-Each request to rate waits ten minutes on purpose. So the log's warning that the oldest of `rating_requests` has waited only means trouble if it says longer than that.
+Each request to rate, and each notice of a redaction, waits ten minutes on purpose. So the log's warning that the oldest of `rating_requests` or `redaction_notices` has waited only means trouble if it says longer than that.
