@@ -1,13 +1,14 @@
 # Notes
 
 ## Open questions
-None.
+- **Should an objection outlast its author's wish on a kept record?** The ticket says that a kept record reads as the record did then. Rules 9, 10 and 14 say that an objection is public only until its author ends it, and that withheld words reach nobody, and residents are promised both before they object. The rules win: a kept record loses an objection that has ended, and gains the marks of a later redaction. To keep the words for good, those rules and that promise would have to change first.
+- **Should a lifted redaction stay on a kept record?** It doesn't. The board could read those words at the time, and otherwise a clerk could redact, keep and lift, leaving a mark that nobody can lift and its author is never told of.
 
 ## Rules that always hold
 Who may do what:
 - A **visitor** or a **board member** reads the proposals and their public records, and changes nothing, apart from a comment that they sent as a resident. A board member can also open an objection that has words withheld.
 - A **resident** is anyone who confirms an email address. They also send comments, and rate the summaries over them.
-- A **clerk** posts proposals, reads every comment, writes summaries and puts comments under them, and makes and lifts redactions.
+- A **clerk** posts proposals, reads every comment, writes summaries and puts comments under them, makes and lifts redactions, and keeps records for the minutes.
 - An **admin** counts as a clerk, and alone manages accounts. They can disable a resident, who then can't answer or take an answer back.
 
 What must be true:
@@ -27,6 +28,8 @@ What must be true:
 14. What's withheld from my comment, note or name reaches nobody but me, the clerks and, while my objection stands, the board.
 15. A redaction never hides that I objected. Each of my words is on the record, or under a mark with a reason.
 16. Only a clerk can make or lift a redaction, and neither changes what I wrote or how I'm counted.
+17. A kept record's summaries, their order and its counts are always those of the moment when it was kept. Nobody can delete one, short of deleting a proposal that has no comments.
+18. Only a clerk can keep a record, and that changes nobody's comment, answer or count.
 
 ## Other rules
 - "Partly fair" counts as disputed, just as "wrong" does.
@@ -62,3 +65,12 @@ What must be true:
 - A board member can open the full name, comment and note of a standing objection that has a mark, and nothing else that's private. A printed record always has the marks.
 - If a redaction matches a resident's words, their page also shows how the public sees them, or would if they objected. It doesn't say which clerk made it.
 - About ten minutes after a clerk last adds a redaction to a standing objection, its author gets one email, unless that record has no mark of theirs by then. It links to their page, and quotes nothing of theirs. A disabled author gets it too, so that disabling someone can't keep a redaction from them.
+
+### Kept records
+- A clerk can press "Keep for the minutes" on a proposal's record, before or after the deadline, and is asked first. A proposal has at most 10, and an 11th is refused, saying why. Keeping one sends no email.
+- Today's record lists them above the description, by date and time, oldest first.
+- Each has its own address, which anyone can open. It's headed "As it stood on", with the date and time in the reader's time zone, in print too, and links to today's record. An address with no kept record says so.
+- It has the title, the description, the four counts and the summaries as they were, each with its wordings, its counts and the objections that were under it. It has neither the deadline nor the proposal's history, and nothing that came later.
+- It's the same for every reader, and its only button prints it. So it has no account menu, and a board member opens a marked objection from today's record.
+- An objection is on it only until its author answers differently, takes it back, or changes or withdraws their comment. Objecting again doesn't bring it back. The counts stay, and its summary says how many objections have ended since, but not whose or how.
+- Its marks are always those of today's redactions, so making or lifting one shows there too.
