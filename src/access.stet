@@ -8,7 +8,7 @@ import ./account
 import ./counting
 import ./facts
 import ./roles { Role }
-import ./state { Comment, CommentKey, Proposal, Redaction, State, Summary, SummaryKey, Wording }
+import ./state { Comment, CommentKey, KeptKey, KeptRecord, Proposal, Redaction, State, Summary, SummaryKey, Wording }
 
 pub fn is_clerk(user: User) -> Bool { roles.is_clerk(user.role) }
 
@@ -36,6 +36,11 @@ pub fn proposal_for_clerk(db: State, user: User, id: Str) -> ignorable Proposal 
 pub fn summary_for_clerk(db: State, user: User, key: SummaryKey) -> Summary {
   check_clerk(user)
   db.summaries.get(key) else fail calls.not_found("That summary has been deleted.")
+}
+
+// Anyone may read a kept record.
+pub fn kept_record(db: State, key: KeptKey) -> KeptRecord {
+  db.kept_records.get(key) else fail calls.not_found("There's no such kept record.")
 }
 
 // ## Comments

@@ -25,6 +25,8 @@ test "each route keeps users apart" with scenarios {
     :shared("/_calls/proposals/one"),
     :shared("/_calls/proposals/history"),
     :shared("/_calls/record/get"),
+    :shared("/_calls/minutes/list"),
+    :shared("/_calls/minutes/get"),
     :shared_input("/_calls/comments/*", "proposal_id"),
   ])
 }
@@ -226,6 +228,7 @@ fn set_up_users(name: Str) -> Customer {
   hearing.rate(user, sleep, :fair)
   for passage in ["words", name] { hearing.withhold(name, passage, :abuse) }
   hearing.lift(name, "words")
+  _ = hearing.kept(hearing.keep())
   (board_member, _) = invited("board-{name}", :board_member)
   _ = board_member.send(Server.board.in_full(hearing.id, hearing.comment_by(name).redactions[0].id))
   Customer {
@@ -234,9 +237,9 @@ fn set_up_users(name: Str) -> Customer {
     staff_only: [
       "/_calls/people/*", "/_calls/proposals/add", "/_calls/proposals/update",
       "/_calls/proposals/delete", "/_calls/desk/*", "/_calls/summaries/*", "/_calls/redactions/*",
-      "/_calls/board/*",
+      "/_calls/board/*", "/_calls/minutes/keep",
     ],
-    refused: [(clerk, "/_calls/people/*")] + ["people", "desk", "summaries", "redactions"].map(
+    refused: [(clerk, "/_calls/people/*"), (copy board_member, "/_calls/minutes/keep")] + ["people", "desk", "summaries", "redactions"].map(
       file => (copy board_member, Text("/_calls/{file}/*"))
     ),
     leavers: [(leaver, admin.new_call(Server.people.set_disabled(leaver_id, true)))],

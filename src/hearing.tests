@@ -1,12 +1,13 @@
 // The setting that most scenes share: a clerk, and a proposal that's open for comment.
 import calls { Edit, Seen }
 import test_tabs { BrowserTab }
-import server/scenarios { TestClient }
+import server/scenarios { TestClient, anonymous }
 import ../share/marks { Reason }
 import ../share/standing { Standing, Verdict }
 import ./account { joined }
 import ./comments
 import ./desk { Desk, DeskComment }
+import ./minutes { ShownRecord }
 import ./people { invited }
 import ./proposals { post_proposal }
 import ./ratings
@@ -87,6 +88,11 @@ pub fn Hearing.lift(self, author: Str, passage: Str) {
     else panic("it isn't withheld")
   @clerk.send(Server.redactions.lift(@id, comment.pick.author_id, made.id))
 }
+
+// Returns the kept record's id.
+pub fn Hearing.keep(self) -> Text { @clerk.send(Server.minutes.keep(@id)) }
+
+pub fn Hearing.kept(self, id: Str) -> ShownRecord { anonymous().send(Server.minutes.get(@id, id)) }
 
 // Where each comment stands, in the order of their authors' names.
 pub fn Hearing.standings(self) -> List<Standing> {

@@ -143,6 +143,7 @@ export mutation delete(user: User, edit db: State, id: Text, seen: Seen<Details>
 
   _ = db.summaries.remove_range(:under(id))
   _ = db.history.remove_range(:under(id))
+  _ = db.kept_records.remove_range(:under(id))
   db.proposals.remove(id)
 }
 

@@ -83,7 +83,7 @@ fn public_summary(db: State, key: SummaryKey, summary: Summary) -> PublicSummary
   }
 }
 
-fn earlier_wording(past: PastWording) -> EarlierWording {
+pub fn earlier_wording(past: PastWording) -> EarlierWording {
   PastWording { text, replaced_at, confirmed, disputed } = past
   EarlierWording { text, replaced_at, confirmed, disputed }
 }

@@ -6,6 +6,7 @@ import ./account_mail
 import ./board
 import ./comments
 import ./desk
+import ./minutes
 import ./people
 import ./proposals
 import ./rating_mail
@@ -29,6 +30,7 @@ pub fn add(edit router: backend.Router) {
   board.add_routes(edit router)
   comments.add_routes(edit router)
   desk.add_routes(edit router)
+  minutes.add_routes(edit router)
   people.add_routes(edit router)
   proposals.add_routes(edit router)
   ratings.add_routes(edit router)

@@ -203,3 +203,26 @@ pub fn redactions_go_with_comment(before: State, after: State) -> Bool {
     (key, _, comment) => comment is not none or not after.redactions.has(key),
   )
 }
+
+// ## Kept records
+
+pub fn records_kept_by_clerk(before: State, after: State, tx: Tx) -> Bool {
+  after.kept_records.all_changes(before.kept_records, ((proposal_id, _), _, kept) => {
+    kept_at = kept?.kept_at else return true
+    tx.role >= Role.clerk.rank()
+      and kept_at == tx.now
+      and after.proposals.has(proposal_id)
+      and leaves_words_and_counts(before, after)
+  })
+}
+
+pub fn kept_records_are_fixed(before: State, after: State) -> Bool {
+  after.kept_records.all_changes(
+    before.kept_records,
+    ((proposal_id, _), old_kept, _) => old_kept is none or not after.proposals.has(proposal_id),
+  )
+    and after.proposals.all_changes(
+      before.proposals,
+      (id, _, proposal) => proposal is not none or after.kept_records.count_under(id) == 0,
+    )
+}

@@ -3,8 +3,10 @@
 import server/private_rows { Private }
 import ../share/marks { Withheld }
 import ../share/standing { Verdict }
+import ../share/tally { Tally }
 import ./state {
-  Comment, PastWording, Proposal, ProposalChange, Rating, Redaction, Redactions, Summary, Wording,
+  Comment, KeptRecord, PastWording, Proposal, ProposalChange, Rating, Redaction, Redactions,
+  Summary, Wording,
 }
 
 const start = Moment.epoch()
@@ -13,11 +15,12 @@ const deadline = start + 24h
 
 // Ann's comment is under the summary "sleep", which she calls wrong, and has a redaction. Nothing
 // is under "buses". The other proposal has no comments now, an entry in its history, and a reworded
-// summary.
+// summary. Each has a kept record.
 fn sample_state() -> State {
   var db = State {}
   for id in ["late", "pool"] {
     db.proposals.insert(id, Proposal { title: id, description: "Soon.", closes_at: deadline })
+    db.kept_records.insert((id, "first"), kept_record())
   }
 
   put_comment(edit db, "ann", "Yes, please.")
@@ -28,6 +31,15 @@ fn sample_state() -> State {
   db.summaries.insert(("pool", "swimming"), reworded("swim"))
   db.history.insert(("pool", 0), title_was("swimming"))
   db
+}
+
+fn kept_record(kept_at: Moment = start) -> KeptRecord {
+  KeptRecord { kept_at, title: "Later", description: "Soon.", tally: Tally([]), summaries: [] }
+}
+
+fn delete_pool(edit db: State) {
+  db.proposals.remove("pool")
+  db.kept_records.remove(("pool", "first"))
 }
 
 fn retitle(edit db: State, id: Str) {
@@ -90,8 +102,8 @@ test "only a clerk can change a proposal" {
   (clerk, other, id) = (each("clerk", "admin"), each("ann", "board_member"), each("late", "new"))
   expect broken_by(clerk, db => retitle(edit db, id)) is none
   expect broken_by(other, db => retitle(edit db, id)) == rule
-  expect broken_by(clerk, db => db.proposals.remove("pool")) is none
-  expect broken_by(other, db => db.proposals.remove("pool")) == rule
+  expect broken_by(clerk, db => delete_pool(edit db)) is none
+  expect broken_by(other, db => delete_pool(edit db)) == rule
 }
 
 test "a proposal that has comments stays" {
@@ -143,7 +155,7 @@ test "an entry can't be edited, and is removed only with its proposal" {
   expect broken_by("admin", db => db.history.remove(("pool", 0))) == history_rule
   broken = broken_by("admin", db => {
     db.history.remove(("pool", 0))
-    db.proposals.remove("pool")
+    delete_pool(edit db)
   })
 
   expect broken is none
@@ -323,4 +335,33 @@ test "redactions last for just as long as their comment" {
   })
 
   expect withdrawn == "a withdrawn comment leaves no redactions"
+}
+
+const keeping_rule = "only a clerk can keep a record, and that changes nothing else"
+
+test "only a clerk can keep a record" {
+  user = each("clerk", "admin", "ann", "board_member")
+  expected: Text? = if user is "clerk" | "admin" { none } else { keeping_rule }
+  expect broken_by(user, db => db.kept_records.put(("late", "new"), kept_record())) == expected
+}
+
+test "a kept record has a proposal and its true time, and keeping it changes no count" {
+  broken = broken_by("clerk", db => {
+    db.kept_records.put(("late", "new"), kept_record())
+    match each(0..3) {
+      0 => db.kept_records.put(("missing", "new"), kept_record())
+      1 => db.kept_records.put(("late", "new"), kept_record(kept_at: deadline))
+      else => db.placements.put(anns, "buses")
+    }
+  })
+
+  expect broken == keeping_rule
+}
+
+test "a kept record never changes, and lasts as long as its proposal" {
+  rule = "a kept record never changes, and lasts as long as its proposal"
+  recounted = KeptRecord { ..kept_record(), tally: Tally([:confirmed]) }
+  expect broken_by("admin", db => db.kept_records.put(("late", "first"), recounted)) == rule
+  expect broken_by("admin", db => db.kept_records.remove(("pool", "first"))) == rule
+  expect broken_by("admin", db => db.proposals.remove("pool")) == rule
 }

@@ -6,6 +6,7 @@ import server/saved_state
 import server/store
 import ../share/marks { Withheld }
 import ../share/standing { Verdict }
+import ../share/tally { Tally }
 import ./roles { Role }
 import ./rules
 
@@ -77,6 +78,23 @@ pub fn Summary.wording(self, id: Str) -> Wording {
 // A rating names the wording that it judged, and never counts for any other.
 pub data Rating { wording: Wording, verdict: Verdict, note: Note }
 
+// A proposal's id, and then the kept record's own.
+pub type KeptKey = (Text, Text)
+
+pub const max_kept_records = 10
+
+pub data KeptSummary { id: Text, summary: Summary, tally: Tally }
+
+// A record as it stood, with its summaries in their order. It never changes, so it holds no
+// resident's name or words, which have to stay theirs to take back.
+pub data KeptRecord {
+  kept_at: Moment,
+  title: Title,
+  description: Description,
+  tally: Tally,
+  summaries: List<KeptSummary>,
+}
+
 pub data PlacementIndexes { summary: store.Index<SummaryKey> }
 
 pub PlacementIndexes is store.Indexes<CommentKey, Text> {
@@ -110,6 +128,8 @@ pub type State {
 
   // A passage is as private as the comment that it's from, so each row's owner is that author.
   pub redactions: store.Table<CommentKey, Private<Redactions>> = store.Table(),
+
+  pub kept_records: store.Table<KeptKey, KeptRecord> = store.Table(),
 }
 
 pub State is store.Tables
@@ -145,6 +165,7 @@ pub State is saved_state.Stored {
       ratings: _,
       history: _,
       redactions: _,
+      kept_records: _,
     } = after
 
     tx.guard_rule(
@@ -229,6 +250,18 @@ pub State is saved_state.Stored {
       rules.redactions_go_with_comment(before, after),
     )
     proved require kept_withdrawn
+
+    kept_minutes = tx.keeps_rule(
+      "only a clerk can keep a record, and that changes nothing else",
+      rules.records_kept_by_clerk(before, after, tx),
+    )
+    proved require kept_minutes
+
+    kept_fixed = tx.keeps_rule(
+      "a kept record never changes, and lasts as long as its proposal",
+      rules.kept_records_are_fixed(before, after),
+    )
+    proved require kept_fixed
 
     // No mutation can make valid rows invalid. Only tests skip this, as package.stet ensures.
     if not tx.skips_proof {

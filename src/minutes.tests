@@ -1,0 +1,135 @@
+// Keeping a record for the minutes.
+import calls { Seen }
+import tasks
+import server/scenarios { TestClient, anonymous, checkpoint, kill, start, wait }
+import ./account { joined, signed_in }
+import ./hearing { Hearing, open_hearing }
+import ./main { play }
+import ./people { invited }
+import ./proposals { post_proposal, sample_details }
+import ./state { Wording }
+import ./comments
+import ./desk
+
+with scenarios
+
+// ## The setting of the ticket's cases
+
+pub data Meeting {
+  hearing: Hearing,
+  dana: TestClient,
+  bo: TestClient,
+  cy: TestClient,
+  sleep: Wording,
+  buses: Wording,
+}
+
+// Dana and Bo are under "Sleep.", and Cy is under "Buses.". Ed's comment isn't summarized. Dana has
+// said wrong, and Bo has said fair.
+pub fn meeting() -> Meeting {
+  hearing = open_hearing()
+  (dana, bo, cy) = (hearing.commenter("dana"), hearing.commenter("bo"), hearing.commenter("cy"))
+  _ = hearing.commenter("ed")
+  (sleep, buses) =
+    (hearing.summarize(["dana", "bo"], "Sleep."), hearing.summarize(["cy"], "Buses."))
+  hearing.rate(dana, sleep, :wrong, note: "I meant sports.")
+  hearing.rate(bo, sleep, :fair)
+  Meeting { hearing, dana, bo, cy, sleep, buses }
+}
+
+fn kept_ids(hearing: Hearing) -> List<Text> {
+  anonymous().send(Server.minutes.list(hearing.id)).map(it => it.id)
+}
+
+// ## The clerk
+
+test "a kept record has the summaries and counts of its moment, even after a restart" {
+  play(() => {
+    Meeting { hearing, cy, sleep, buses, .. } = meeting()
+    id = hearing.keep()
+    _ = hearing.reword(sleep, "Rest.")
+    hearing.rate(cy, buses, :fair)
+    kill()
+    start([])
+
+    kept = hearing.kept(id)
+    expect kept.tally == Tally { confirmed: 1, disputed: 1, unanswered: 1, unsummarized: 1 }
+    expect kept.summaries.map(it => (it.wording, it.tally.confirmed, it.tally.total()))
+      == [(sleep, 1, 2), (buses, 0, 1)]
+  })
+}
+
+test "keeping a record changes no comment, answer or count, and sends no email" {
+  play(() => {
+    Meeting { hearing, cy, buses, .. } = meeting()
+    wait(30m)
+    (since, before) = (checkpoint(), hearing.desk())
+    _ = hearing.keep()
+    wait(30m)
+    expect hearing.desk() == before
+    for name in ["dana", "bo", "cy", "ed", "clerk", "admin"] {
+      expect since.outgoing_calls("MAIL {name}@example.com").is_empty()
+    }
+
+    hearing.rate(cy, buses, :fair)
+  })
+}
+
+test "only a clerk or an admin can keep a record" {
+  play(() => {
+    Meeting { hearing, dana, .. } = meeting()
+    for user in [dana, invited("olga", :board_member).0, anonymous()] {
+      expect user.send(Server.minutes.keep(hearing.id)) fails e
+        and e.kind is :forbidden | :signed_out
+    }
+
+    expect hearing.clerk.send(Server.minutes.keep("made-up")) fails e and e.kind is :not_found
+    id = signed_in("admin").send(Server.minutes.keep(hearing.id))
+    expect kept_ids(hearing) == [id]
+  })
+}
+
+test "each proposal can have ten, which are listed oldest first" {
+  play(() => {
+    first = open_hearing()
+    second = Hearing { ..first, id: post_proposal(first.clerk, "Close the pool") }
+    for hearing in [copy first, copy second] {
+      ids = List.filled_by(10, _ => hearing.keep())
+      expect hearing.keep() fails e and e.kind is :invalid
+      expect kept_ids(hearing) == ids
+    }
+
+    expect second.kept(kept_ids(first)[0]) fails e and e.kind is :not_found
+  })
+}
+
+test "of two clerks who keep the tenth at once, one is refused" {
+  play(() => {
+    hearing = open_hearing()
+    for _ in 0..9 { _ = hearing.keep() }
+    clerks = [copy hearing.clerk, invited("deputy", :clerk).0]
+    replies = simulate(
+      only: [],
+      () => tasks.map_index(2, i => clerks[i].post_call(Server.minutes.keep(hearing.id))),
+    )
+
+    expect replies.count(reply => reply.status() == 200) == 1 and kept_ids(hearing).size == 10
+  })
+}
+
+test "a kept record outlasts the comments, and goes only with its own proposal" {
+  play(() => {
+    hearing = open_hearing()
+    other = Hearing { ..hearing, id: post_proposal(hearing.clerk, "Close the pool") }
+    ann = hearing.commenter("ann")
+    (id, other_id) = (hearing.keep(), other.keep())
+    deleting = Server.proposals.delete(hearing.id, Seen.of(sample_details()))
+    expect hearing.clerk.send(deleting) fails e and e.kind is :invalid
+    ann.send(Server.comments.withdraw(hearing.id, Seen.of("ann's words")))
+    expect hearing.kept(id).tally.unsummarized == 1
+
+    hearing.clerk.send(deleting)
+    expect hearing.kept(id) fails e and e.kind is :not_found
+    expect other.kept(other_id).title == "Close the pool"
+  })
+}
