@@ -8,6 +8,7 @@ import ../share/standing { Standing, Verdict }
 import ./access
 import ./counting { Answer, EarlierObjection }
 import ./facts
+import ./minutes
 import ./roles { Role }
 import ./state { Comment, CommentKey, State, Wording }
 
@@ -173,4 +174,5 @@ fn remove(edit db: State, key: CommentKey) {
   db.comments.remove(key)
   db.placements.remove(key)
   db.ratings.remove(key)
+  minutes.end_objection(edit db, key)
 }

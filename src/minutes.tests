@@ -1,5 +1,5 @@
 // Keeping a record for the minutes.
-import calls { Seen }
+import calls { Edit, Seen }
 import tasks
 import server/scenarios { TestClient, anonymous, checkpoint, kill, start, wait }
 import ./account { joined, signed_in }
@@ -10,6 +10,8 @@ import ./proposals { post_proposal, sample_details }
 import ./state { Wording }
 import ./comments
 import ./desk
+import ./ratings
+import ./record
 
 with scenarios
 
@@ -54,8 +56,9 @@ test "a kept record has the summaries and counts of its moment, even after a res
 
     kept = hearing.kept(id)
     expect kept.tally == Tally { confirmed: 1, disputed: 1, unanswered: 1, unsummarized: 1 }
-    expect kept.summaries.map(it => (it.wording, it.tally.confirmed, it.tally.total()))
-      == [(sleep, 1, 2), (buses, 0, 1)]
+    expect kept.summaries.map(
+      it => (it.summary.wording, it.summary.tally.confirmed, it.summary.tally.total())
+    ) == [(sleep, 1, 2), (buses, 0, 1)]
   })
 }
 
@@ -131,5 +134,82 @@ test "a kept record outlasts the comments, and goes only with its own proposal" 
     hearing.clerk.send(deleting)
     expect hearing.kept(id) fails e and e.kind is :not_found
     expect other.kept(other_id).title == "Close the pool"
+  })
+}
+
+// ## The objections
+
+test "a record that has just been kept is today's, and stays so whatever a clerk regroups" {
+  play(() => {
+    Meeting { hearing, bo, cy, sleep, buses, .. } = meeting()
+    hearing.rate(cy, buses, :partly_fair)
+    hearing.move(["cy"], sleep)
+    (today, id) = (anonymous().send(Server.record.get(hearing.id)), hearing.keep())
+    expect today.summaries[0].disputes.size == 1 and today.summaries[0].earlier_objections.size == 1
+
+    // Cy's is a dispute again, and Dana's is an earlier objection.
+    hearing.move(["dana", "bo", "cy"], buses)
+    hearing.rate(bo, buses, :wrong)
+    hearing.rate(cy, buses, :partly_fair)
+    expect hearing.kept(id).summaries
+      == today.summaries.map(summary => ShownSummary { summary, ended: 0 })
+  })
+}
+
+type Ending =
+  | taken_back
+  | now_fair
+  | new_note
+  | new_verdict
+  | new_wording
+  | comment_changed
+  | withdrawn
+
+test "an objection that ends leaves every kept record for good, and the counts stay" {
+  ending = each(Ending.all)
+  play(() => {
+    Meeting { hearing, dana, cy, sleep, buses, .. } = meeting()
+    hearing.rate(cy, buses, :wrong)
+    ids = [hearing.keep(), hearing.keep()]
+    var expected = ids.map(id => hearing.kept(id))
+    for edit kept in expected {
+      kept.summaries[0].summary.disputes.clear()
+      kept.summaries[0].ended = 1
+    }
+
+    match ending {
+      :taken_back => dana.send(Server.ratings.take_back(hearing.id))
+      :now_fair => hearing.rate(dana, sleep, :fair)
+      :new_note => hearing.rate(dana, sleep, :wrong, note: "I meant music.")
+      :new_verdict => hearing.rate(dana, sleep, :partly_fair, note: "I meant sports.")
+      :new_wording => {
+        hearing.move(["dana"], buses)
+        hearing.rate(dana, buses, :wrong, note: "I meant sports.")
+      }
+      :comment_changed =>
+        _ = dana.send(Server.comments.change(hearing.id, Edit.of("dana's words", "Other words")))
+      :withdrawn => {
+        dana.send(Server.comments.withdraw(hearing.id, Seen.of("dana's words")))
+        dana.send(Server.comments.send(hearing.id, "dana's words"))
+      }
+    }
+
+    expect ids.map(id => hearing.kept(id)) == expected
+    hearing.move(["dana"], sleep)
+    hearing.rate(dana, sleep, :wrong, note: "I meant sports.")
+    expect ids.map(id => hearing.kept(id)) == expected
+  })
+}
+
+test "an objection that's taken back just as the record is kept isn't quoted on it" {
+  play(() => {
+    Meeting { hearing, dana, .. } = meeting()
+    _ = simulate(only: [], () => tasks.map_index(2, i => {
+      if i == 0 { _ = hearing.keep() } else { dana.send(Server.ratings.take_back(hearing.id)) }
+    }))
+
+    kept = hearing.kept(kept_ids(hearing)[0])
+    expect kept.summaries[0].summary.disputes.is_empty()
+    expect kept.summaries[0].ended == kept.tally.disputed
   })
 }

@@ -4,6 +4,7 @@ import server/backend { User }
 import ../share/standing { Standing, Verdict }
 import ./access
 import ./facts
+import ./minutes
 import ./state { CommentKey, Rating, State, Wording }
 
 pub type Note = state.Note
@@ -41,7 +42,10 @@ export mutation give(
 
   // A note is an objection, so none is kept with "fair".
   objection: Note = if verdict is :fair or note.is_blank() { "" } else { note }
-  db.ratings.put((proposal_id, user.id), Rating { wording, verdict, note: objection })
+  key = (proposal_id, user.id)
+  rating = Rating { wording, verdict, note: objection }
+  if db.ratings.get(key) != rating { minutes.end_objection(edit db, key) }
+  db.ratings.put(key, rating)
 }
 
 export mutation take_back(user: User, edit db: State, proposal_id: Text) {
@@ -51,4 +55,5 @@ export mutation take_back(user: User, edit db: State, proposal_id: Text) {
   claim facts.others_stand_as_before(old db, db, own)
 
   db.ratings.remove((proposal_id, user.id))
+  minutes.end_objection(edit db, (proposal_id, user.id))
 }

@@ -103,7 +103,7 @@ fn earlier_objectors(db: State, summary: SummaryKey) -> List<CommentKey> {
     .filter(key => counting.earlier_objection_at(db, key) is not none)
 }
 
-fn objection(db: State, key: CommentKey) -> Objection {
+pub fn objection(db: State, key: CommentKey) -> Objection {
   claim facts.has_objection(db, key) and is_quote_of(db, key, result)
 
   quote = access.quote(db, none, key) else panic("an objection's comment is public")
@@ -111,7 +111,7 @@ fn objection(db: State, key: CommentKey) -> Objection {
   Objection { quote, verdict: rating_at(db, key).verdict, handle }
 }
 
-fn earlier_quote(db: State, key: CommentKey) -> EarlierQuote {
+pub fn earlier_quote(db: State, key: CommentKey) -> EarlierQuote {
   claim facts.has_objection(db, key) and is_earlier_quote_of(db, key, result)
 
   EarlierQuote { objected_to: rating_at(db, key).wording.text, objection: objection(db, key) }

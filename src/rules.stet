@@ -226,3 +226,25 @@ pub fn kept_records_are_fixed(before: State, after: State) -> Bool {
       (id, _, proposal) => proposal is not none or after.kept_records.count_under(id) == 0,
     )
 }
+
+// Only its author can change a rating, and a changed comment loses its own. So a kept record never
+// quotes other words than it did, and no clerk can take an objection off it.
+pub fn kept_objections_last_while_standing(before: State, after: State) -> Bool {
+  are_called_for = after.kept_objections.all_changes(
+    before.kept_objections,
+    ((proposal_id, author_id, id), old_kept, kept) => {
+      rating = after.ratings.get((proposal_id, author_id))
+      if old_kept is not none {
+        return kept is none and rating != before.ratings.get((proposal_id, author_id))
+      }
+
+      rating?.verdict is some(:partly_fair | :wrong)
+        and after.kept_records.has((proposal_id, id))
+        and not before.kept_records.has((proposal_id, id))
+    },
+  )
+
+  are_called_for and after.ratings.all_changes(before.ratings, (key, old_rating, rating) => {
+    rating == old_rating or after.kept_objections.count_under(key) == 0
+  })
+}

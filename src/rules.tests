@@ -5,8 +5,8 @@ import ../share/marks { Withheld }
 import ../share/standing { Verdict }
 import ../share/tally { Tally }
 import ./state {
-  Comment, KeptRecord, PastWording, Proposal, ProposalChange, Rating, Redaction, Redactions,
-  Summary, Wording,
+  Comment, KeptObjection, KeptRecord, PastWording, Proposal, ProposalChange, Rating, Redaction,
+  Redactions, Summary, Wording,
 }
 
 const start = Moment.epoch()
@@ -364,4 +364,34 @@ test "a kept record never changes, and lasts as long as its proposal" {
   expect broken_by("admin", db => db.kept_records.put(("late", "first"), recounted)) == rule
   expect broken_by("admin", db => db.kept_records.remove(("pool", "first"))) == rule
   expect broken_by("admin", db => db.proposals.remove("pool")) == rule
+}
+
+const objection_rule = "an objection joins a record only as it's kept, and leaves just when it ends"
+const under_sleep = KeptObjection { summary_id: "sleep", is_earlier: false }
+
+test "only a standing objection joins a kept record, and only as that's kept" {
+  (author_id, id) = (each("ann", "zed"), each("new", "first", "missing"))
+  broken = broken_by("clerk", db => {
+    db.kept_records.put(("late", "new"), kept_record())
+    db.kept_objections.put(("late", author_id, id), under_sleep)
+  })
+
+  expect broken
+    == if author_id == "ann" and id == "new" { none } else { some(Text(objection_rule)) }
+}
+
+// The sample has no kept objection, so this asks the check itself.
+test "a kept objection never moves, and goes just when its rating changes" {
+  key: state.KeptObjectionKey = ("late", "ann", "first")
+  var before = sample_state()
+  before.kept_objections.insert(key, under_sleep)
+  rating: Rating? = each(rating_of("sleep", :wrong), rating_of("sleep", :partly_fair), none)
+  kept: KeptObjection? = each(under_sleep, KeptObjection { ..under_sleep, is_earlier: true }, none)
+
+  var after = copy before
+  if rating is some(given) { after.ratings.put(anns, given) } else { after.ratings.remove(anns) }
+  after.kept_objections.remove(key)
+  if kept is some(place) { after.kept_objections.put(key, place) }
+  expect kept_objections_last_while_standing(before, after)
+    == if rating == rating_of("sleep", :wrong) { kept == under_sleep } else { kept is none }
 }

@@ -83,7 +83,7 @@ pub type KeptKey = (Text, Text)
 
 pub const max_kept_records = 10
 
-pub data KeptSummary { id: Text, summary: Summary, tally: Tally }
+pub data KeptSummary { id: Text, summary: Summary, tally: Tally, objection_count: Size }
 
 // A record as it stood, with its summaries in their order. It never changes, so it holds no
 // resident's name or words, which have to stay theirs to take back.
@@ -93,6 +93,20 @@ pub data KeptRecord {
   description: Description,
   tally: Tally,
   summaries: List<KeptSummary>,
+}
+
+// A comment's key, and then a kept record's id.
+pub type KeptObjectionKey = (Text, Text, Text)
+
+// Where an objection was when a record was kept.
+pub data KeptObjection { summary_id: Text, is_earlier: Bool }
+
+pub data KeptObjectionIndexes { place: store.Index<(Text, Text, Text, Bool)> }
+
+pub KeptObjectionIndexes is store.Indexes<KeptObjectionKey, KeptObjection> {
+  fn add_keys(edit self, key: KeptObjectionKey, kept: KeptObjection) {
+    @place.add((key.0, key.2, kept.summary_id, kept.is_earlier))
+  }
 }
 
 pub data PlacementIndexes { summary: store.Index<SummaryKey> }
@@ -130,6 +144,9 @@ pub type State {
   pub redactions: store.Table<CommentKey, Private<Redactions>> = store.Table(),
 
   pub kept_records: store.Table<KeptKey, KeptRecord> = store.Table(),
+
+  // The objections on each kept record that still stand. They're quoted from today's rows.
+  pub kept_objections: store.Table<KeptObjectionKey, KeptObjection, store.InMemory, KeptObjectionIndexes> = store.Table(),
 }
 
 pub State is store.Tables
@@ -166,6 +183,7 @@ pub State is saved_state.Stored {
       history: _,
       redactions: _,
       kept_records: _,
+      kept_objections: _,
     } = after
 
     tx.guard_rule(
@@ -262,6 +280,12 @@ pub State is saved_state.Stored {
       rules.kept_records_are_fixed(before, after),
     )
     proved require kept_fixed
+
+    kept_standing = tx.keeps_rule(
+      "an objection joins a record only as it's kept, and leaves just when it ends",
+      rules.kept_objections_last_while_standing(before, after),
+    )
+    proved require kept_standing
 
     // No mutation can make valid rows invalid. Only tests skip this, as package.stet ensures.
     if not tx.skips_proof {
