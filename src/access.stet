@@ -8,7 +8,10 @@ import ./account
 import ./counting
 import ./facts
 import ./roles { Role }
-import ./state { Comment, CommentKey, KeptKey, KeptRecord, Proposal, Redaction, State, Summary, SummaryKey, Wording }
+import ./state {
+  Comment, CommentKey, KeptKey, KeptRecord, Proposal, Redaction, State, Summary, SummaryKey,
+  Wording,
+}
 
 pub fn is_clerk(user: User) -> Bool { roles.is_clerk(user.role) }
 

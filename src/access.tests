@@ -239,9 +239,10 @@ fn set_up_users(name: Str) -> Customer {
       "/_calls/proposals/delete", "/_calls/desk/*", "/_calls/summaries/*", "/_calls/redactions/*",
       "/_calls/board/*", "/_calls/minutes/keep",
     ],
-    refused: [(clerk, "/_calls/people/*"), (copy board_member, "/_calls/minutes/keep")] + ["people", "desk", "summaries", "redactions"].map(
-      file => (copy board_member, Text("/_calls/{file}/*"))
-    ),
+    refused: [(clerk, "/_calls/people/*"), (copy board_member, "/_calls/minutes/keep")]
+      + ["people", "desk", "summaries", "redactions"].map(
+        file => (copy board_member, Text("/_calls/{file}/*"))
+      ),
     leavers: [(leaver, admin.new_call(Server.people.set_disabled(leaver_id, true)))],
   }
 }

@@ -1,4 +1,4 @@
-// Where each comment stands. Today's counts aren't saved, so none can fall out of step with the rows.
+// Where each comment stands. No live count is saved, so none can fall out of step with the rows.
 import ../share/standing { Standing, Verdict, standing_of }
 import ../share/tally { Tally }
 import ./facts

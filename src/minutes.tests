@@ -9,7 +9,6 @@ import ./people { invited }
 import ./proposals { post_proposal, sample_details }
 import ./state { Wording }
 import ./comments
-import ./desk
 import ./ratings
 import ./record
 

@@ -101,9 +101,9 @@ pub type KeptObjectionKey = (Text, Text, Text)
 // Where an objection was when a record was kept.
 pub data KeptObjection { summary_id: Text, is_earlier: Bool }
 
-pub data KeptObjectionIndexes { place: store.Index<(Text, Text, Text, Bool)> }
+pub data KeptIndexes { place: store.Index<(Text, Text, Text, Bool)> }
 
-pub KeptObjectionIndexes is store.Indexes<KeptObjectionKey, KeptObjection> {
+pub KeptIndexes is store.Indexes<KeptObjectionKey, KeptObjection> {
   fn add_keys(edit self, key: KeptObjectionKey, kept: KeptObjection) {
     @place.add((key.0, key.2, kept.summary_id, kept.is_earlier))
   }
@@ -146,7 +146,8 @@ pub type State {
   pub kept_records: store.Table<KeptKey, KeptRecord> = store.Table(),
 
   // The objections on each kept record that still stand. They're quoted from today's rows.
-  pub kept_objections: store.Table<KeptObjectionKey, KeptObjection, store.InMemory, KeptObjectionIndexes> = store.Table(),
+  pub kept_objections: store.Table<KeptObjectionKey, KeptObjection, store.InMemory, KeptIndexes> =
+    store.Table(),
 }
 
 pub State is store.Tables

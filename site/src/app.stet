@@ -5,6 +5,7 @@ import ./account_screen
 import ./comment_screen
 import ./desk_screen
 import ./home_screen
+import ./kept_screen
 import ./people_screen
 import ./record_screen
 import ./reset_screens

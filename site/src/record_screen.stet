@@ -1,5 +1,6 @@
 // A proposal's public record, which board members and visitors read.
 import icons { Icon }
+import ../../share/tally { Tally }
 import ../../src/account
 import ../../src/proposals
 import ../../src/record { EarlierQuote, Objection, PublicSummary }
@@ -15,39 +16,48 @@ view RecordScreen(id: Text) at "/proposals/{id}" in ProposalLayout {
   live proposal = await Server.proposals.one(id)
   live shown = await Server.record.get(id)
   live changes = await Server.proposals.history(id)
-  live total = @shown.tally.total()
 
   <ProposalText proposal={@proposal} has_history_notice={not @changes.is_empty()}/>
   <HistoryNotice changes={@changes}/>
   <WithheldNotice summaries={@shown.summaries}/>
-  <div class="card stack overview">
-    if @total == 0 {
-      <h2>"No comments yet"</h2>
-    } else {
-      <h2>"{@total.with_noun("resident has", "residents have")} commented"</h2>
-      <TallyMarks tally={@shown.tally}/>
-    }
-    <TallyFigures tally={@shown.tally}/>
-  </div>
-  <header>
-    <hgroup>
-      <h2>"What residents said"</h2>
-      <p>"The clerk wrote these summaries. Only the people under each one can confirm it."</p>
-    </hgroup>
+  <Overview tally={@shown.tally}/>
+  <SummariesHeader is_empty={@shown.summaries.is_empty()}>
     <button class="screen-only wide-only" on.click={Window.print()}>
       <Icon name={icons.printer}/>"Print for the meeting"
     </button>
-  </header>
-  if @shown.summaries.is_empty() {
-    <p class="empty">"The clerk hasn't written any summaries yet."</p>
-  }
+  </SummariesHeader>
   for summary in @shown.summaries key summary.wording.summary_id {
     <SummaryCard proposal_id={id} summary={summary} may_open={@me?.is_board_member == true}/>
   }
   <ProposalHistory changes={@changes}/>
 }
 
-view WithheldNotice(summaries: List<PublicSummary>) {
+pub view Overview(tally: Tally) {
+  <div class="card stack overview">
+    if tally.total() == 0 {
+      <h2>"No comments yet"</h2>
+    } else {
+      <h2>"{tally.total().with_noun("resident has", "residents have")} commented"</h2>
+      <TallyMarks tally={tally}/>
+    }
+    <TallyFigures tally={tally}/>
+  </div>
+}
+
+pub view SummariesHeader(is_empty: Bool, children: view()) {
+  <header>
+    <hgroup>
+      <h2>"What residents said"</h2>
+      <p>"The clerk wrote these summaries. Only the people under each one can confirm it."</p>
+    </hgroup>
+    children()
+  </header>
+  if is_empty {
+    <p class="empty">"The clerk hasn't written any summaries yet."</p>
+  }
+}
+
+pub view WithheldNotice(summaries: List<PublicSummary>) {
   live count = summaries.sum(
     summary => summary.disputes.count(it => it.quote.has_mark())
       + summary.earlier_objections.count(it => it.objection.quote.has_mark())
@@ -59,7 +69,8 @@ view WithheldNotice(summaries: List<PublicSummary>) {
   </p>
 }
 
-view SummaryCard(proposal_id: Text, summary: PublicSummary, may_open: Bool) {
+// `ended` is how many objections a kept record no longer shows under it.
+pub view SummaryCard(proposal_id: Text, summary: PublicSummary, may_open: Bool, ended: Size = 0) {
   live confirmed = summary.tally.confirmed
 
   <article class="card summary">
@@ -81,8 +92,17 @@ view SummaryCard(proposal_id: Text, summary: PublicSummary, may_open: Bool) {
           may_open={may_open}
         />
       }
+      if ended > 0 { <EndedObjections count={ended}/> }
     </div>
   </article>
+}
+
+view EndedObjections(count: Size) {
+  who = if count == 1 { "Its author" } else { "Each author" }
+
+  <p class="muted ended">
+    "{count.with_noun("objection that was here is", "objections that were here are")} no longer shown. {who} has since answered again, taken it back, or changed or withdrawn their comment."
+  </p>
 }
 
 view Disputes(proposal_id: Text, disputes: List<Objection>, may_open: Bool) {

@@ -1,0 +1,170 @@
+// What a reader sees of a kept record.
+import calls { Edit, Seen }
+import test_tabs { BrowserTab, css, open_tab }
+import server/scenarios { becomes_true, kill, start, wait }
+import ./hearing { Hearing, open_hearing }
+import ./main { play }
+import ./minutes { Meeting, meeting }
+import ./people { invited }
+import ./proposals { Details, pass_deadline, sample_details }
+import ./redactions { dana_objects, danas_words, withhold_name_and_number }
+import ./withheld { danas_marked_words, shown, visit }
+import ./ratings
+import ./summaries
+
+with scenarios, test_tabs
+
+fn kept_page(hearing: Hearing, id: Str) -> Text { "{hearing.record_page()}/kept/{id}" }
+
+fn visit_kept(hearing: Hearing, id: Str) -> BrowserTab {
+  open_tab(kept_page(hearing, id), browser: "visitor")
+}
+
+fn counts(tab: BrowserTab) -> Text { tab.texts(css(".figure")).join(" ") }
+
+fn expect_first_meeting(tab: BrowserTab) {
+  expect tab.texts(css("h1")) == ["As it stood on Mar 1, 2027, 9:00 AM"]
+  expect tab.is_visible("Start school later")
+    and tab.is_visible("The first bell would ring at 8:45.")
+  expect counts(tab) == "1 1 1 1"
+  expect tab.texts(css(".summary h3")) == ["Sleep.", "Buses."]
+  expect tab.texts(css(".supporters")) == ["1 confirmed supporter", "0 confirmed supporters"]
+  expect tab.texts(css(".counts")) == ["1 confirmed, 1 disputed", "1 unanswered"]
+  expect tab.texts(css("h4")) == ["1 resident says they were misheard"]
+  expect tab.texts(css(".summary:first-of-type figcaption strong")) == ["dana"]
+  expect tab.texts(css("figcaption .badge")) == ["Wrong"]
+  expect tab.texts(css("blockquote")) == ["dana's words"]
+  expect tab.texts(css(".note")) == ["What the summary missed: I meant sports."]
+  expect tab.count(css("details, .ended, .objected-to, .alert, .history")) == 0
+}
+
+test "a visitor reads and prints a kept record, and it's the same after a restart" {
+  set_time_limit(2m)
+  play(() => {
+    hearing = meeting().hearing
+    tab = visit_kept(hearing, hearing.keep())
+    expect_first_meeting(tab)
+    tab.set_printing(true)
+    expect_first_meeting(tab)
+    expect tab.is_visible("As it stood on Mar 1, 2027, 9:00 AM") and not tab.is_visible("Print")
+    tab.set_printing(false)
+
+    wait(2h)
+    kill()
+    start([])
+    tab.reload()
+    expect_first_meeting(tab)
+  })
+}
+
+test "a rewording and a new answer change today's record, and not the kept one" {
+  play(() => {
+    Meeting { hearing, cy, sleep, buses, .. } = meeting()
+    id = hearing.keep()
+    _ = hearing.reword(sleep, "Rest.")
+    hearing.rate(cy, buses, :fair)
+    tab = visit_kept(hearing, id)
+    expect_first_meeting(tab)
+    expect not tab.received_text().contains("Rest.")
+
+    tab.click("See today's record")
+    expect counts(tab) == "1 0 2 1" and tab.texts(css(".summary h3")) == ["Buses.", "Rest."]
+    expect tab.texts(css(".summary:last-of-type .earlier-objections blockquote"))
+      == ["dana's words"]
+  })
+}
+
+test "a kept record outlasts a regrouping, a deleted summary and an edit to the proposal" {
+  play(() => {
+    Meeting { hearing, sleep, buses, .. } = meeting()
+    id = hearing.keep()
+    hearing.move(["dana", "bo"], buses)
+    hearing.clerk.send(Server.summaries.delete(hearing.id, Seen.of(sleep)))
+    edited = Details { ..sample_details("Start earlier"), description: "At 7." }
+    _ = hearing.clerk.send(Server.proposals.update(hearing.id, Edit.of(sample_details(), edited)))
+
+    tab = visit_kept(hearing, id)
+    expect_first_meeting(tab)
+    for later in ["Start earlier", "At 7."] { expect not tab.received_text().contains(later) }
+    expect counts(visit(hearing)) == "0 0 3 1"
+  })
+}
+
+test "a kept record has the earlier wordings and earlier objections of its moment" {
+  play(() => {
+    Meeting { hearing, sleep, .. } = meeting()
+    rest = hearing.reword(sleep, "Rest.")
+    id = hearing.keep()
+    _ = hearing.reword(rest, "Naps.")
+    tab = visit_kept(hearing, id)
+    expect counts(tab) == "0 0 3 1" and tab.texts(css(".summary h3")) == ["Rest.", "Buses."]
+    expect tab.texts(css(".summary:first-of-type .earlier-objections blockquote"))
+      == ["dana's words"]
+    expect tab.texts(css(".objected-to")) == ["Objected to: “Sleep.”"]
+    tab.click("Reworded 1 time, which cleared its ratings")
+    expect tab.texts(css("details li p")) == ["“Sleep.”"]
+    expect tab.is_visible("Replaced Mar 1, 2027, with 1 confirmed and 1 disputed")
+  })
+}
+
+test "an open kept record drops an objection that ends, and says that it has" {
+  is_earlier = each(false, true)
+  play(() => {
+    Meeting { hearing, dana, sleep, .. } = meeting()
+    if is_earlier { _ = hearing.reword(sleep, "Rest.") }
+    tab = visit_kept(hearing, hearing.keep())
+    before = counts(tab)
+    dana.send(Server.ratings.take_back(hearing.id))
+    expect becomes_true(5s, () => tab.count(css("figure")) == 0)
+    expect counts(tab) == before and not tab.screen().contains("dana")
+    expect tab.texts(css(".ended")) == [
+      "1 objection that was here is no longer shown. Its author has since answered again, taken it back, or changed or withdrawn their comment.",
+    ]
+  })
+}
+
+test "a kept record's marks follow the redactions, whichever came first" {
+  is_redacted_first = each(false, true)
+  play(() => {
+    hearing = dana_objects().hearing
+    if is_redacted_first { withhold_name_and_number(hearing) }
+    id = hearing.keep()
+    if not is_redacted_first { withhold_name_and_number(hearing) }
+    tab = visit_kept(hearing, id)
+    expect shown(tab, "blockquote") == [danas_marked_words]
+    expect tab.has_text(css(".alert"), "1 objection has words withheld")
+    for secret in ["reyes", "555-0142"] {
+      expect not tab.received_text().lower_ascii().contains(secret)
+    }
+
+    for passage in ["tom reyes", "555-0142"] { hearing.lift("Dana Cole", passage) }
+    expect becomes_true(5s, () => shown(tab, "blockquote") == [danas_words.replace("\n", " ")])
+  })
+}
+
+test "every reader sees the same kept record, and its only button prints it" {
+  play(() => {
+    Meeting { hearing, dana, cy, .. } = meeting()
+    hearing.withhold("dana", "sports", :abuse)
+    id = hearing.keep()
+    public = visit_kept(hearing, id)
+    expect public.texts(css("button, .button")) == ["Print"]
+    for reader in [dana, cy, copy hearing.clerk, invited("olga", :board_member).0] {
+      expect reader.open_tab(kept_page(hearing, id)).screen() == public.screen()
+    }
+  })
+}
+
+test "a record can be kept with no comments, and an address with no kept record says so" {
+  play(() => {
+    hearing = open_hearing()
+    id = hearing.keep()
+    tab = visit_kept(hearing, id)
+    expect counts(tab) == "0 0 0 0"
+      and tab.is_visible("The clerk hasn't written any summaries yet.")
+    for address in [kept_page(hearing, "made-up"), "/proposals/made-up/kept/{id}"] {
+      tab.visit(address)
+      expect tab.is_visible("There's no such kept record.")
+    }
+  })
+}
