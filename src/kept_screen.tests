@@ -1,7 +1,7 @@
-// What a reader sees of a kept record.
+// Keeping a record from the page, and what a reader then sees.
 import calls { Edit, Seen }
 import test_tabs { BrowserTab, css, open_tab }
-import server/scenarios { becomes_true, kill, start, wait }
+import server/scenarios { anonymous, becomes_true, kill, start, wait }
 import ./hearing { Hearing, open_hearing }
 import ./main { play }
 import ./minutes { Meeting, meeting }
@@ -18,6 +18,11 @@ fn kept_page(hearing: Hearing, id: Str) -> Text { "{hearing.record_page()}/kept/
 
 fn visit_kept(hearing: Hearing, id: Str) -> BrowserTab {
   open_tab(kept_page(hearing, id), browser: "visitor")
+}
+
+fn press_keep(office: BrowserTab) {
+  office.click("Keep for the minutes")
+  office.click("Keep it")
 }
 
 fn counts(tab: BrowserTab) -> Text { tab.texts(css(".figure")).join(" ") }
@@ -42,7 +47,9 @@ test "a visitor reads and prints a kept record, and it's the same after a restar
   set_time_limit(2m)
   play(() => {
     hearing = meeting().hearing
-    tab = visit_kept(hearing, hearing.keep())
+    press_keep(hearing.clerk.open_tab(hearing.record_page()))
+    tab = visit(hearing)
+    tab.click("Mar 1, 2027, 9:00 AM")
     expect_first_meeting(tab)
     tab.set_printing(true)
     expect_first_meeting(tab)
@@ -87,6 +94,58 @@ test "a kept record outlasts a regrouping, a deleted summary and an edit to the 
     expect_first_meeting(tab)
     for later in ["Start earlier", "At 7."] { expect not tab.received_text().contains(later) }
     expect counts(visit(hearing)) == "0 0 3 1"
+  })
+}
+
+test "today's record lists two kept ones, and what came later is only on the second" {
+  play(() => {
+    Meeting { hearing, cy, buses, .. } = meeting()
+    expect not visit(hearing).is_visible("Kept for the minutes")
+    _ = hearing.keep()
+    hearing.rate(cy, buses, :wrong)
+    _ = hearing.commenter("flo")
+    pass_deadline()
+    press_keep(hearing.clerk.open_tab(hearing.record_page()))
+
+    tab = visit(hearing)
+    expect tab.texts(css(".kept a")) == ["Mar 1, 2027, 9:00 AM", "Mar 3, 2027, 9:00 AM"]
+    tab.click("Mar 1, 2027, 9:00 AM")
+    expect_first_meeting(tab)
+    expect not tab.screen().contains("cy's")
+
+    tab.click("See today's record")
+    tab.click("Mar 3, 2027, 9:00 AM")
+    expect tab.texts(css("h1")) == ["As it stood on Mar 3, 2027, 9:00 AM"]
+    expect counts(tab) == "1 2 0 2" and tab.texts(css(".summary h3")) == ["Sleep.", "Buses."]
+    expect tab.texts(css(".summary:last-of-type .disputes blockquote")) == ["cy's words"]
+  })
+}
+
+test "only a clerk has the button, which asks first, and an eleventh is refused" {
+  play(() => {
+    Meeting { hearing, dana, .. } = meeting()
+    for reader in [dana, invited("olga", :board_member).0, anonymous()] {
+      expect not reader.open_tab(hearing.record_page()).is_visible("Keep for the minutes")
+    }
+
+    office = hearing.clerk.open_tab(hearing.record_page())
+    office.click("Keep for the minutes")
+    expect office.has_text(css("dialog"), "This can't be undone.")
+    office.click("Cancel")
+    expect anonymous().send(Server.minutes.list(hearing.id)).is_empty()
+
+    // A lost reply doesn't use up two.
+    office.set_network(:lost_reply(1))
+    press_keep(office)
+    wait(1m)
+    office.set_network(:ok)
+    expect office.count(css(".kept a")) == 1
+
+    refusal = "This proposal already has 10 kept records, which is the most that it can have."
+    for _ in 1..10 { press_keep(office) }
+    expect not office.screen().contains(refusal)
+    press_keep(office)
+    expect office.screen().contains(refusal) and visit(hearing).count(css(".kept a")) == 10
   })
 }
 

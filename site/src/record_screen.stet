@@ -2,9 +2,11 @@
 import icons { Icon }
 import ../../share/tally { Tally }
 import ../../src/account
+import ../../src/minutes
 import ../../src/proposals
 import ../../src/record { EarlierQuote, Objection, PublicSummary }
 import ./full_words { FullWords }
+import ./kept_records { KeepButton, KeptList }
 import ./proposal_history { HistoryNotice, ProposalHistory }
 import ./proposal_layout { ProposalLayout, ProposalText }
 import ./quotation { Quotation, earlier_objections_heading }
@@ -16,12 +18,15 @@ view RecordScreen(id: Text) at "/proposals/{id}" in ProposalLayout {
   live proposal = await Server.proposals.one(id)
   live shown = await Server.record.get(id)
   live changes = await Server.proposals.history(id)
+  live kept = await Server.minutes.list(id)
 
+  <KeptList proposal_id={id} kept={@kept}/>
   <ProposalText proposal={@proposal} has_history_notice={not @changes.is_empty()}/>
   <HistoryNotice changes={@changes}/>
   <WithheldNotice summaries={@shown.summaries}/>
   <Overview tally={@shown.tally}/>
   <SummariesHeader is_empty={@shown.summaries.is_empty()}>
+    if @me?.is_clerk == true { <KeepButton proposal_id={id}/> }
     <button class="screen-only wide-only" on.click={Window.print()}>
       <Icon name={icons.printer}/>"Print for the meeting"
     </button>
