@@ -61,6 +61,7 @@ test "no other resident, board member or visitor can read an undisputed comment"
     sleep = hearing.summarize(["ann", "bo"], "Sleep.")
     hearing.rate(ann, sleep, :fair)
     hearing.rate(bo, sleep, :wrong)
+    _ = hearing.kept(hearing.keep())
   })
 }
 
@@ -78,6 +79,8 @@ test "no other resident, board member or visitor can tell who confirmed" with sc
       () => ann.post_call(confirming),
       () => cy.post_call(confirming),
     )
+
+    _ = hearing.kept(hearing.keep())
   })
 }
 
@@ -148,6 +151,7 @@ test "an objection that has ended leaves no trace of its words, verdict or note"
 
     words = hearing.desk().comments[1].text
     if was_earlier { hearing.move(["ann"], buses) }
+    kept_id = hearing.keep()
     match ending {
       :taken_back => ann.send(Server.ratings.take_back(hearing.id))
       :now_fair => hearing.rate(ann, if was_earlier { buses } else { sleep }, :fair)
@@ -158,6 +162,8 @@ test "an objection that has ended leaves no trace of its words, verdict or note"
         ann.send(Server.comments.send(hearing.id, "{words}!"))
       }
     }
+
+    _ = hearing.kept(kept_id)
   })
 }
 
@@ -173,6 +179,8 @@ test "no resident or visitor can tell what's under a mark, or how long it is" wi
       () => withhold_and_object(hearing, ann, "Al", sleep),
       () => withhold_and_object(hearing, ann, "Tom\nReyes, of class 4", sleep),
     )
+
+    _ = hearing.kept(hearing.keep())
   })
 }
 

@@ -23,6 +23,7 @@ pub fn open_hearing() -> Hearing {
 
 pub fn Hearing.record_page(self) -> Text { "/proposals/{@id}" }
 pub fn Hearing.comment_page(self) -> Text { "/proposals/{@id}/my-comment" }
+pub fn Hearing.kept_page(self, id: Str) -> Text { "{@record_page()}/kept/{id}" }
 
 pub fn Hearing.open_desk(self) -> BrowserTab {
   tab = @clerk.open_tab(@record_page())

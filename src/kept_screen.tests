@@ -14,10 +14,8 @@ import ./summaries
 
 with scenarios, test_tabs
 
-fn kept_page(hearing: Hearing, id: Str) -> Text { "{hearing.record_page()}/kept/{id}" }
-
 fn visit_kept(hearing: Hearing, id: Str) -> BrowserTab {
-  open_tab(kept_page(hearing, id), browser: "visitor")
+  open_tab(hearing.kept_page(id), browser: "visitor")
 }
 
 fn press_keep(office: BrowserTab) {
@@ -209,7 +207,7 @@ test "every reader sees the same kept record, and its only button prints it" {
     public = visit_kept(hearing, id)
     expect public.texts(css("button, .button")) == ["Print"]
     for reader in [dana, cy, copy hearing.clerk, invited("olga", :board_member).0] {
-      expect reader.open_tab(kept_page(hearing, id)).screen() == public.screen()
+      expect reader.open_tab(hearing.kept_page(id)).screen() == public.screen()
     }
   })
 }
@@ -221,7 +219,7 @@ test "a record can be kept with no comments, and an address with no kept record 
     tab = visit_kept(hearing, id)
     expect counts(tab) == "0 0 0 0"
       and tab.is_visible("The clerk hasn't written any summaries yet.")
-    for address in [kept_page(hearing, "made-up"), "/proposals/made-up/kept/{id}"] {
+    for address in [hearing.kept_page("made-up"), "/proposals/made-up/kept/{id}"] {
       tab.visit(address)
       expect tab.is_visible("There's no such kept record.")
     }

@@ -104,7 +104,9 @@ test "comments and notes are kept short wherever the record or the desk shows th
     }
 
     summary = if is_earlier { hearing.reword(sleep, "Rest.").text } else { sleep.text }
-    expect_lines_of_samples(open_tab(hearing.record_page()), ["blockquote", ".note"])
+    for page in [hearing.record_page(), hearing.kept_page(hearing.keep())] {
+      expect_lines_of_samples(open_tab(page), ["blockquote", ".note"])
+    }
 
     desk = hearing.open_summaries()
     expect_lines_of_samples(desk, ["blockquote", ".note"])

@@ -11,9 +11,10 @@ import ../share/tally { Tally }
 import ./counting { Answer, EarlierObjection }
 import ./hearing { Hearing, open_hearing }
 import ./main { play }
+import ./minutes { ShownSummary }
 import ./people { invited }
 import ./proposals { post_proposal }
-import ./record { EarlierQuote, Objection }
+import ./record { EarlierQuote, Objection, PublicSummary, Record }
 import ./state { Wording }
 import ./board
 import ./comments
@@ -48,6 +49,7 @@ type Step =
   | delete(Which)
   | withhold(Who, Secret)
   | lift_oldest(Who)
+  | keep
   | restart
 
 // `set_aside` is the answer that they left behind in a move, under the id of its summary.
@@ -68,12 +70,16 @@ data Resident {
 // Each earlier wording has its text, and how many had confirmed and disputed it.
 data Summary { wording: Wording, text: Text, earlier: List<(Text, Size, Size)> = [] }
 
+// The record and the residents, as they were when it was kept.
+data Kept { id: Text, record: Record, residents: List<Resident> }
+
 data Model {
   hearing: Hearing,
   board_member: TestClient,
   residents: List<Resident>,
   summaries: List<Summary>,
   steps: Int,
+  kept: List<Kept> = [],
 }
 
 // ## The steps
@@ -105,6 +111,7 @@ fn Model.take_step(edit self, step: Step) {
       (_, secret) = me.withheld.remove(0)
       @hearing.lift(me.name, me.word(secret))
     }
+    :keep => @keep()
     :restart => {
       kill()
       start([])
@@ -221,6 +228,16 @@ fn Model.withhold(edit self, who: Who, secret: Secret) {
   me.withheld.push((@hearing.comment_by(me.name).redactions[me.withheld.size].id, secret))
 }
 
+fn Model.keep(edit self) {
+  if @kept.size == 10 {
+    expect @hearing.keep() fails e and e.kind is :invalid
+    return
+  }
+
+  record = anonymous().send(Server.record.get(@hearing.id))
+  @kept.push(Kept { id: @hearing.keep(), record, residents: @residents })
+}
+
 // ## What everyone should then see
 
 fn Resident.standing(self) -> Standing? {
@@ -312,6 +329,34 @@ fn Model.check_record(self) {
   }
 }
 
+// No two answers have the same note, so an objection that reads the same has never ended.
+fn Model.check_kept(self) {
+  expect anonymous().send(Server.minutes.list(@hearing.id)).map(it => it.id)
+    == @kept.map(it => it.id)
+  for Kept { id, record, residents } in @kept {
+    var still_objecting = List<Resident>()
+    for i, was in residents {
+      if was.objection is not none and was.objection == @residents[i].objection {
+        still_objecting.push(Resident { ..was, withheld: @residents[i].withheld })
+      }
+    }
+
+    shown = @hearing.kept(id)
+    expect shown.tally == record.tally
+    expect shown.summaries == record.summaries.map(then => {
+      held = still_objecting.filter(it => it.summary_id == then.wording.summary_id)
+      ShownSummary {
+        summary: PublicSummary {
+          ..then,
+          disputes: held.filter_map(it => it.dispute()),
+          earlier_objections: held.filter_map(it => it.earlier_quote()),
+        },
+        ended: then.disputes.size + then.earlier_objections.size - held.size,
+      }
+    })
+  }
+}
+
 // A visitor is sent each standing objection once, less what's withheld, and nothing of anyone
 // else's.
 fn Model.check_objections(self) {
@@ -384,7 +429,7 @@ fn Model.check_ways_out(self) {
 }
 
 // Ann and Bo start under one summary, and Cy under another. Di's comment isn't summarized. Ann also
-// disputes a summary of another proposal, which no step may disturb.
+// disputes a summary of another proposal, which no step may disturb. Each has a kept record.
 fn play_against_model(steps: [Step]) {
   play(() => {
     hearing = open_hearing()
@@ -398,16 +443,19 @@ fn play_against_model(steps: [Step]) {
     residents[0].client.send(Server.comments.send(other.id, "Keep it open"))
     other.rate(residents[0].client, other.summarize(["ann"], "Sleep."), :wrong)
     other_record = anonymous().send(Server.record.get(other.id))
+    other_id = other.keep()
+    other_kept = other.kept(other_id)
 
     (board_member, _) = invited("olga", :board_member)
     var model = Model { hearing, board_member, residents, summaries: [], steps: 0 }
     opening: List<Step> = [
-      :split_off(:ann, :bo), :split_off(:cy, :cy), :rate(:bo, :wrong), :rate(:cy, :fair),
+      :split_off(:ann, :bo), :split_off(:cy, :cy), :rate(:bo, :wrong), :rate(:cy, :fair), :keep,
     ]
     for step in opening { model.take_step(step) }
     for step in steps {
       model.take_step(step)
       model.check_record()
+      model.check_kept()
       model.check_objections()
       model.check_board()
       model.check_desk()
@@ -416,6 +464,7 @@ fn play_against_model(steps: [Step]) {
 
     model.check_ways_out()
     expect anonymous().send(Server.record.get(other.id)) == other_record
+    expect other.kept(other_id) == other_kept
   })
 }
 
@@ -462,5 +511,14 @@ test "they match it as redactions are made, lose their matches, find others and 
     :withhold(:bo, :step), :change(:bo), :move(:bo, :second), :rate(:bo, :wrong), :restart,
     :rate(:cy, :wrong), :withhold(:cy, :words), :lift_oldest(:cy), :take_back(:cy),
     :lift_oldest(:bo), :withdraw(:bo), :change(:bo), :move(:bo, :first), :rate(:bo, :wrong),
+  ])
+}
+
+test "they match it as records are kept between objections, regroupings and redactions" {
+  play_against_model([
+    :rate(:ann, :partly_fair), :withhold(:bo, :note), :keep, :move(:ann, :second), :keep,
+    :reword(:first), :lift_oldest(:bo), :keep, :move(:bo, :second), :delete(:first),
+    :withhold(:ann, :author), :restart, :rate(:bo, :wrong), :keep, :take_back(:ann),
+    :rate(:ann, :wrong), :keep, :change(:bo), :withdraw(:ann),
   ])
 }
