@@ -1,6 +1,7 @@
 #!/usr/bin/env python3
 """The built server sends the record of 500 longest objections, each with five redactions, within a
-second. This also runs the longest passage, and the most redactions, through the other routes."""
+second, and a kept one too. This also runs the longest passage, the most redactions and the most kept
+records through the other routes."""
 import contextlib
 import http.client
 import itertools
@@ -140,6 +141,10 @@ def run(pool):
         disputes = Client().call_within_a_second("record/get", **on)["summaries"][0]["disputes"]
         assert [len(it["quote"]["text"]["marks"]) for it in disputes] == [mark_count] * RESIDENTS
 
+        kept_id = clerk.call("minutes/keep", **on)
+        kept = Client().call_within_a_second("minutes/get", id=kept_id, **on)["summaries"][0]
+        assert kept["summary"]["disputes"] == disputes
+
     most = [text[: 5000 - 2 * i] for i in range(15)]
     withhold(next(it for it in picks if it["author_id"] == max(p["author_id"] for p in picks)), most)
     opened = olga.call_within_a_second("board/in_full", handle=disputes[-1]["handle"], **on)
@@ -148,6 +153,13 @@ def run(pool):
     assert max(len(it["redactions"]) for it in comments) == 20
     author = residents[int(opened["author"][1:])]
     assert author.call_within_a_second("comments/mine", **on)["comment"]["text"] == text
+
+    for _ in range(9):
+        clerk.call("minutes/keep", **on)
+    listed = Client().call_within_a_second("minutes/list", **on)
+    author.call("ratings/take_back", **on)
+    kept = Client().call_within_a_second("minutes/get", id=listed[9]["id"], **on)["summaries"][0]
+    assert kept["ended"] == 1 and kept["summary"]["disputes"] == disputes[:-1]
 
 
 socketserver.ThreadingTCPServer.daemon_threads = True
