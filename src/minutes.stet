@@ -1,12 +1,17 @@
 // The records that a clerk keeps for the minutes, each as it stood at one moment.
+part minutes_claims
+
 import calls
 import server/backend { Tx, User }
 import ../share/tally { Tally }
 import ./access
 import ./counting
-import ./record { PublicSummary }
+import ./facts
+import ./record { EarlierQuote, Objection, PublicSummary }
+import ./roles { Role }
 import ./state {
-  CommentKey, KeptKey, KeptObjection, KeptRecord, KeptSummary, State, max_kept_records,
+  CommentKey, KeptKey, KeptObjection, KeptObjectionKey, KeptRecord, KeptSummary, State,
+  max_kept_records,
 }
 
 pub data Listed { key id: Text, kept_at: Moment }
@@ -23,6 +28,23 @@ pub data ShownRecord {
 }
 
 export mutation keep(user: User, edit db: State, edit tx: Tx, proposal_id: Text) -> Text {
+  // No deadline stops a clerk, and nothing else does but the limit.
+  claim succeeds
+    == (user.role >= Role.clerk.rank()
+      and (old db).proposals.has(proposal_id)
+      and (old db).kept_records.count_under(proposal_id) < 10)
+
+  // It saves the record as it stands, in the order that a visitor would be sent it.
+  claim if succeeds and (old db).is_valid() {
+    db.kept_records.row((proposal_id, result)) is some(kept)
+      and is_true_keeping(old db, proposal_id, kept)
+      and if record.get(old db, proposal_id) returns today {
+        kept.summaries.map(it => it.id) == today.summaries.map(it => it.wording.summary_id)
+      }
+  }
+
+  claim if succeeds { adds_the_objections(old db, db, (proposal_id, result)) }
+
   proposal = access.proposal_for_clerk(db, user, proposal_id)
   if db.kept_records.count_under(proposal_id) >= max_kept_records {
     fail calls.invalid(
@@ -54,7 +76,26 @@ fn kept_summary(db: State, proposal_id: Text, shown: PublicSummary) -> KeptSumma
 }
 
 fn keep_objections(edit db: State, proposal_id: Text, id: Text) {
-  for key in db.ratings.all().under(proposal_id).keys() {
+  claim adds_the_objections(old db, db, (proposal_id, id))
+
+  rated = db.ratings.all().under(proposal_id).keys()
+  prove every key: CommentKey {
+    rated.has(key) == (key.0 == proposal_id and db.ratings.has(key))
+  }
+
+  for done, key in rated {
+    invariant every other: KeptObjectionKey {
+      comment = (other.0, other.1)
+      place = if other.2 == id and rated[..done].has(comment) {
+        place_today(old db, comment)
+      } else {
+        none
+      }
+
+      db.kept_objections.row(other)
+        == if place is none { (old db).kept_objections.row(other) } else { place }
+    }
+
     if place_of_objection(db, key) is some(place) {
       db.kept_objections.insert((key.0, key.1, id), place)
     }
@@ -62,6 +103,8 @@ fn keep_objections(edit db: State, proposal_id: Text, id: Text) {
 }
 
 fn place_of_objection(db: State, key: CommentKey) -> KeptObjection? {
+  claim result == place_today(db, key)
+
   is_earlier = counting.earlier_objection_at(db, key) is not none
   if not is_earlier and counting.standing_at(db, key) is not :disputed { return none }
   KeptObjection { summary_id: try db.placements.get(key), is_earlier }
@@ -74,14 +117,33 @@ pub fn end_objection(edit db: State, key: CommentKey) {
 
 // Gives the oldest first.
 export query list(db: State, proposal_id: Text) -> List<Listed> by anyone {
+  claim if succeeds {
+    every id: Text {
+      db.kept_records.has((proposal_id, id)) == any it in result { it.id == id }
+    }
+  }
+
+  claim if succeeds {
+    every it in result {
+      db.kept_records.row((proposal_id, it.id))?.kept_at == it.kept_at
+    }
+  }
+
   _ = access.proposal(db, proposal_id)
-  db.kept_records.all()
-    .under(proposal_id)
-    .map(row => Listed { id: row.key().1, kept_at: row.value().kept_at })
+  rows = db.kept_records.all().under(proposal_id).to_list()
+  rows.map(((key, kept)) => Listed { id: key.1, kept_at: kept.kept_at })
 }
 
 // This takes no user, so every reader is sent the same.
 export query get(db: State, proposal_id: Text, id: Text) -> ShownRecord by anyone {
+  claim succeeds == db.kept_records.has((proposal_id, id))
+  claim if succeeds { is_true_showing(db, (proposal_id, id), result) }
+
+  // Keeping a record is no way round an author who ends an objection, or a clerk who redacts it.
+  claim if succeeds {
+    every it in result.summaries { quotes_only_what_is_public(db, it.summary) }
+  }
+
   KeptRecord { kept_at, title, description, tally, summaries } =
     access.kept_record(db, (proposal_id, id))
   ShownRecord {
@@ -94,6 +156,9 @@ export query get(db: State, proposal_id: Text, id: Text) -> ShownRecord by anyon
 }
 
 fn shown_summary(db: State, key: KeptKey, kept: KeptSummary) -> ShownSummary {
+  claim is_true_summary(db, key, kept, result.summary)
+  claim quotes_only_what_is_public(db, result.summary)
+
   (disputing, objected_earlier) =
     (objectors(db, key, kept.id, false), objectors(db, key, kept.id, true))
   ShownSummary {
@@ -109,6 +174,8 @@ fn shown_summary(db: State, key: KeptKey, kept: KeptSummary) -> ShownSummary {
 }
 
 fn objectors(db: State, key: KeptKey, summary_id: Text, is_earlier: Bool) -> List<CommentKey> {
+  claim are_kept_at(db, key, KeptObjection { summary_id, is_earlier }, result)
+
   db.kept_objections
     .all_with_key(it => it.place, (key.0, key.1, summary_id, is_earlier))
     .keys()

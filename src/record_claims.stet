@@ -22,21 +22,23 @@ spec fn lists_each_once(db: State, proposal_id: Text, summaries: [PublicSummary]
 spec fn is_true_summary(db: State, proposal_id: Text, shown: PublicSummary) -> Bool {
   key = (proposal_id, shown.wording.summary_id)
   saved = db.summaries.row(key) else return false
-  has_its_history = shown.earlier.size == saved.earlier.size and every i, past in saved.earlier {
-    shown.earlier[i] == EarlierWording {
+  shown.wording.text == saved.text
+    and has_history(saved, shown.earlier)
+    and facts.is_tally_under(db, key, shown.tally)
+    and quotes_each_dispute_once(db, key, shown.disputes)
+    and shown.disputes.size == shown.tally.disputed
+    and quotes_each_earlier_objection_once(db, key, shown.earlier_objections)
+}
+
+pub spec fn has_history(saved: Summary, shown: [EarlierWording]) -> Bool {
+  shown.size == saved.earlier.size and every i, past in saved.earlier {
+    shown[i] == EarlierWording {
       text: past.text,
       replaced_at: past.replaced_at,
       confirmed: past.confirmed,
       disputed: past.disputed,
     }
   }
-
-  shown.wording.text == saved.text
-    and has_its_history
-    and facts.is_tally_under(db, key, shown.tally)
-    and quotes_each_dispute_once(db, key, shown.disputes)
-    and shown.disputes.size == shown.tally.disputed
-    and quotes_each_earlier_objection_once(db, key, shown.earlier_objections)
 }
 
 // The quotes pair off with the disputed comments under this summary, and none is left over.
@@ -62,7 +64,7 @@ spec fn are_quotes_of_disputes(
 
 // The name, the words, the verdict and the note are all this comment's author's, and the marks are
 // from its own redactions.
-spec fn is_quote_of(db: State, key: CommentKey, shown: Objection) -> Bool {
+pub spec fn is_quote_of(db: State, key: CommentKey, shown: Objection) -> Bool {
   shown.quote == facts.quote(db, key)
     and shown.verdict == db.ratings.row(key)?.verdict
     and shown.handle == facts.handle(db, key)
@@ -93,7 +95,7 @@ spec fn are_quotes_of_earlier_objections(
     and every i, key in keys { is_earlier_quote_of(db, key, quotes[i]) }
 }
 
-spec fn is_earlier_quote_of(db: State, key: CommentKey, quote: EarlierQuote) -> Bool {
+pub spec fn is_earlier_quote_of(db: State, key: CommentKey, quote: EarlierQuote) -> Bool {
   is_quote_of(db, key, quote.objection) and quote.objected_to == db.ratings.row(key)?.wording.text
 }
 

@@ -235,7 +235,8 @@ pub fn kept_objections_last_while_standing(before: State, after: State) -> Bool 
     ((proposal_id, author_id, id), old_kept, kept) => {
       rating = after.ratings.get((proposal_id, author_id))
       if old_kept is not none {
-        return kept is none and rating != before.ratings.get((proposal_id, author_id))
+        return kept is none
+          and (rating is none or rating != before.ratings.get((proposal_id, author_id)))
       }
 
       rating?.verdict is some(:partly_fair | :wrong)
