@@ -6,13 +6,15 @@ Residents comment on a proposal, and the clerk groups their comments under short
 
 The clerk can withhold a passage that identifies a pupil, gives private details or is abusive. The public then sees a mark with that reason in its place, the author is told, and a board member can still read the objection in full.
 
+The clerk can also keep the record for the minutes, which gives it an address where its summaries and counts stay as they were. Its objections stay for as long as their authors stand by them.
+
 ## Starting it
 
     ADMIN_EMAIL=you@example.com ADMIN_PASSWORD=a-long-password stet run --watch
 
 Open http://127.0.0.1:8081, sign in, and post a proposal. Then create an account in a private window, and comment as a resident. Emails are printed in the terminal. Clerks and board members are invited from People, in the account menu, where any admin can also demote or disable another. This and `stet test` need Node 22.15 or later, a few tests need Chromium, and `--scripts` needs Python 3.9.
 
-NOTES.md has the rules. In the code, start with src/state.stet for the data, src/rules.stet for how it may change, src/counting.stet for the four counts, share/marks.stet for what a redaction hides, and src/access.stet for who sees what. src/facts.stet says what the rows mean, for the proofs. The page is in site/.
+NOTES.md has the rules. In the code, start with src/state.stet for the data, src/rules.stet for how it may change, src/counting.stet for the four counts, share/marks.stet for what a redaction hides, src/minutes.stet for kept records, and src/access.stet for who sees what. src/facts.stet says what the rows mean, for the proofs. The page is in site/.
 
 ## Limits
 - A resident is anyone who confirms an email address. Nothing checks where they live, or that they have just one account: ann+1@ and ann+2@ count as two people.
@@ -21,6 +23,7 @@ NOTES.md has the rules. In the code, start with src/state.stet for the data, src
 - A new spelling needs a new redaction. "Tom Reyes" doesn't cover "Tom", "T. Reyes" or "Tom Réyes".
 - Summaries and proposals can't be redacted, and nor can their earlier wordings.
 - An objection is public at once, so people may read it before a clerk has redacted it.
+- A kept record loses an objection once its author ends it, even by objecting again in other words, and its marks follow today's redactions. So an earlier printout of it may differ in those.
 
 ## What's proved
 The proofs stop at the server's queries and mutations. They trust Stet's store and sign-in, and say nothing of the page, of timing, or of a call that panics.
@@ -33,6 +36,8 @@ For every change that the server can make:
 - Only a clerk or an admin can change a proposal or a summary, or put a comment under one. They can't return someone else's comment to "not yet summarized", or delete a proposal that has comments.
 - A change to a proposal that has a comment adds one entry to its history, with the time and what each changed part was. Nothing else adds, edits or removes an entry, short of deleting the proposal.
 - Only a clerk or an admin can make or lift a redaction, and a change that does touches no name, comment, summary or rating, and moves no comment. Redactions otherwise stay until their comment is withdrawn, and go with it.
+- Only a clerk or an admin can keep a record. It has the true time, and a change that keeps one touches no name, comment, summary or rating, and moves no comment. What it saved never changes, and is deleted just when its proposal is.
+- An objection joins a kept record only as that's kept, and never moves on it. It leaves just when its author's rating changes or goes, so nobody else can take it off.
 - A reworded summary keeps its earlier wordings, until it's emptied and deleted.
 - Everyone under a new or reworded summary is unanswered, whatever they were before.
 - The rows stay valid: a comment is never under a missing summary, no summary holds a missing comment, a rated comment is always under a summary, and no rating is of a wording that's yet to be written. The server won't start on rows that aren't valid, and the proofs below rest on that.
@@ -44,6 +49,13 @@ For the public record (src/record_claims.stet and src/record_privacy.stet):
 - The summaries' confirmed, disputed and unanswered counts add up to the proposal's.
 - Every disputed comment is quoted once, under its own summary, with its own author's name, verdict and note, marked by its own redactions. So is every earlier objection, with the words objected to, under the summary that holds its comment now. No other comment is quoted, and nobody with an objection standing is left off.
 - The record doesn't depend on who confirmed, on a "fair" that no longer counts, on what's under a mark, or on the name, words or redactions of anyone with no objection standing, beyond the counts. Nor does its refusal. This proof keeps the same accounts under each summary, and covers no other query. An objection that has a mark is sent with the id of its oldest redaction, for the board to open it by, and an id shows when it was made.
+
+For a kept record (src/minutes_claims.stet):
+- A clerk or an admin can keep one exactly when the proposal has fewer than 10.
+- It saves the proposal's title, description and four counts, and each summary once, with its wordings and counts, in the record's order. It saves where every standing objection is.
+- Anyone who asks is sent those words, counts and summaries as they were saved. Each objection that's still on it is quoted once, in the place that it had, and no other is.
+- Every quote is of an objection that stands today, with today's marks.
+- The list has each of the proposal's kept records, with its time. Its order, and the number of objections that have ended, are only tested.
 
 For a name, a comment or a note that has redactions (share/marks_claims.stet):
 - Every match is under a mark that gives its reason. A mark covers nothing but matches, and gives no other reason. Everything else is there in order, as it was typed.
@@ -68,15 +80,15 @@ No proof would stop a new mutation from saving a rating for its caller that they
 That only an admin can set someone else's name is checked on every save. That a comment has at most 20 redactions is checked on every call that adds one. That a new summary's id has never been rated is checked on every call that adds one, which the proofs about new summaries rely on.
 
 ## What's only tested
-- Everything on the page, including each figure and list, the button that takes an answer back, keeping what's typed, how a mark looks, and that a printed record has only the marks.
+- Everything on the page, including each figure and list, that a kept record looks the same to every reader, the button that takes an answer back, keeping what's typed, how a mark looks, and that a printed record has only the marks.
 - That a comment or a note is shown in at most 60 lines, before wrapping, with every word kept. src/long_comments.tests measures that in Chromium.
 - That an admin can't rename or remove an objector by way of an invitation.
 - Which changes to a summary are only spacing.
 - Which passages are refused, and what matches one. share/marks.tests compares the marks with a slow model.
-- That the record of 500 longest objections, with five redactions each, is sent within a second. test/large_record.py times the built server.
-- The order of tied summaries, the desk's list of comments with their earlier objections and redactions, the choice between splitting and rewriting, and that a clerk's actions and changes to a comment succeed. src/model.tests compares these, and the whole record, with a plain model after every step of a hearing.
+- That the record of 500 longest objections, with five redactions each, is sent within a second, and a kept one too. test/large_record.py times the built server.
+- The order of tied summaries, the desk's list of comments with their earlier objections and redactions, the choice between splitting and rewriting, and that a clerk's actions and changes to a comment succeed. src/model.tests compares these, the whole record and each kept one with a plain model after every step of a hearing.
 - That no other query, and no refusal, gives away a comment with no objection standing, who commented or confirmed, a cleared "fair", an objection that has ended, what's under a mark, or an email address. src/access.tests plays each in two worlds, and compares what outsiders are sent. Someone who knows who commented may still work out an answer from a small count.
-- Refusing an out-of-date screen, the limits on length, email, accounts, and what happens through races, lost replies, crashes and restarts.
+- Refusing an out-of-date screen, the limits on length, email (including that keeping a record sends none), accounts, and what happens through races, lost replies, crashes and restarts.
 
 ## Stet's parts
 The page uses the look, data_table, diff_view, dialog, menus, tabs, toasts and icons. It leaves out:
@@ -95,6 +107,6 @@ For a hosting service, run `stet release --verify --target x86_64-linux-gnu` and
 - ADMIN_EMAIL and ADMIN_PASSWORD add an admin. Use an address that's yours, since its mail can reset the password. If no admin can sign in, a new address adds another.
 - SMTP is the mail relay's HOST:PORT, and SMTP_LOGIN is user:password@HOST if it needs a login. MAIL_FROM is the sender's address, and SITE_URL is where a mail's links lead.
 
-Data from before earlier objections were shown opens as it is, and each objection in it that a rewording or a move had hidden is public again. Nobody is emailed about that. An older build won't start on data that has a proposal's history or a redaction, so back up before you upgrade.
+Data from before earlier objections were shown opens as it is, and each objection in it that a rewording or a move had hidden is public again. Nobody is emailed about that. An older build won't start on data that has a proposal's history, a redaction or a kept record, so back up before you upgrade.
 
 Each request to rate, and each notice of a redaction, waits ten minutes on purpose. So the log's warning that the oldest of `rating_requests` or `redaction_notices` has waited only means trouble if it says longer than that.
