@@ -6,7 +6,7 @@ Residents comment on a proposal, and the clerk groups their comments under short
 
 The clerk can withhold a passage that identifies a pupil, gives private details or is abusive. The public then sees a mark with that reason in its place, the author is told, and a board member can still read the objection in full.
 
-The clerk can also keep the record for the minutes, which gives it an address where its summaries and counts stay as they were. Its objections stay for as long as their authors stand by them.
+The clerk can also keep the record for the minutes, which gives it an address where its summaries and counts stay as they were. An objection leaves it as soon as its author gives a new answer, even another objection, or takes it back, or changes or withdraws their comment.
 
 ## Starting it
 
@@ -26,21 +26,23 @@ NOTES.md has the rules. In the code, start with src/state.stet for the data, src
 - A kept record loses an objection once its author ends it, even by objecting again in other words, and its marks follow today's redactions. So an earlier printout of it may differ in those.
 
 ## What's proved
-The proofs stop at the server's queries and mutations. They trust Stet's store and sign-in, and say nothing of the page, of timing, or of a call that panics.
+The proofs cover what the server saves and sends. They trust Stet's store and sign-in, and say nothing of the page, of email, of timing, or of a call that panics. Here "a clerk" includes an admin. An objection is an answer of partly fair or wrong, and it *stands* until its author ends it.
 
 For every change that the server can make:
 - Only its author can write, change or withdraw a comment, and only before the deadline. Only a resident can send one.
 - Only its author can give, change or remove a rating, and it's always of the summary that holds their comment, as that's then worded.
-- Nobody but its author can alter or remove a standing objection or its comment, and nobody else can delete the proposal from under it.
+- Nobody but its author can alter or remove a standing objection or its comment. A clerk can still withhold all of its words. That the name on it stays the same is only tested.
 - A changed comment loses its summary and its rating.
-- Only a clerk or an admin can change a proposal or a summary, or put a comment under one. They can't return someone else's comment to "not yet summarized", or delete a proposal that has comments.
+- Only a clerk can change a proposal or a summary, or put a comment under one. They can't return someone else's comment to "not yet summarized", or delete a proposal that has comments.
 - A change to a proposal that has a comment adds one entry to its history, with the time and what each changed part was. Nothing else adds, edits or removes an entry, short of deleting the proposal.
-- Only a clerk or an admin can make or lift a redaction, and a change that does touches no name, comment, summary or rating, and moves no comment. Redactions otherwise stay until their comment is withdrawn, and go with it.
-- Only a clerk or an admin can keep a record. It has the true time, and a change that keeps one touches no name, comment, summary or rating, and moves no comment. What it saved never changes, and is deleted just when its proposal is.
-- An objection joins a kept record only as that's kept, and never moves on it. It leaves just when its author's rating changes or goes, so nobody else can take it off.
+- Only a clerk can make or lift a redaction, and doing so changes no name, comment, summary or rating, and moves no comment. A redaction stays until it's lifted or its comment is withdrawn.
+- Only a clerk can keep a record, and doing so changes none of those either. It has the true time. Its title, description, summaries and counts never change, and it's deleted only with its proposal.
+- No objection is added to a kept record later, or moved on it. One leaves exactly when its author's rating changes or goes, even if they object again. Nobody else can take it off, though a later redaction can hide its words.
 - A reworded summary keeps its earlier wordings, until it's emptied and deleted.
 - Everyone under a new or reworded summary is unanswered, whatever they were before.
-- The rows stay valid: a comment is never under a missing summary, no summary holds a missing comment, a rated comment is always under a summary, and no rating is of a wording that's yet to be written. The server won't start on rows that aren't valid, and the proofs below rest on that.
+- A comment is never under a missing summary, no summary holds a missing comment, a rated comment is always under a summary, and no rating is of a wording that's yet to be written. The server won't start on data that breaks these, and the proofs below rest on that.
+
+Those rules say who can make a change, and not that they asked for it. So they wouldn't stop new code from saving or removing its caller's own rating unasked.
 
 For the public record (src/record_claims.stet and src/record_privacy.stet):
 - A comment is confirmed exactly when its author's latest rating calls the current wording fair, and disputed exactly when that calls it partly fair or wrong. With no rating it's neither.
@@ -48,33 +50,39 @@ For the public record (src/record_claims.stet and src/record_privacy.stet):
 - Each summary is listed once, the most confirmed first, with its saved wording and history. Its counts are those of the comments under it.
 - The summaries' confirmed, disputed and unanswered counts add up to the proposal's.
 - Every disputed comment is quoted once, under its own summary, with its own author's name, verdict and note, marked by its own redactions. So is every earlier objection, with the words objected to, under the summary that holds its comment now. No other comment is quoted, and nobody with an objection standing is left off.
-- The record doesn't depend on who confirmed, on a "fair" that no longer counts, on what's under a mark, or on the name, words or redactions of anyone with no objection standing, beyond the counts. Nor does its refusal. This proof keeps the same accounts under each summary, and covers no other query. An objection that has a mark is sent with the id of its oldest redaction, for the board to open it by, and an id shows when it was made.
+- Beyond its counts, today's record gives away nothing of who confirmed, a "fair" that no longer counts, or what's under a mark. Nor does it give away the name, words or redactions of anyone with no objection standing. That it hides which accounts commented is only tested.
+- An objection that has a mark is sent with the id of its oldest redaction, for the board to open it by. That id shows when the redaction was made.
 
 For a kept record (src/minutes_claims.stet):
-- A clerk or an admin can keep one exactly when the proposal has fewer than 10.
+- A clerk can keep one exactly when the proposal has fewer than 10.
 - It saves the proposal's title, description and four counts, and each summary once, with its wordings and counts, in the record's order. It saves where every standing objection is.
 - Anyone who asks is sent those words, counts and summaries as they were saved. Each objection that's still on it is quoted once, in the place that it had, and no other is.
 - Every quote is of an objection that stands today, with today's marks.
-- The list has each of the proposal's kept records, with its time. Its order, and the number of objections that have ended, are only tested.
+- The list of a proposal's kept records has each one, with its time. That anyone can get the list, its order, and the number of objections that have ended are only tested.
 
 For a name, a comment or a note that has redactions (share/marks_claims.stet):
-- Every match is under a mark that gives its reason. A mark covers nothing but matches, and gives no other reason. Everything else is there in order, as it was typed.
-- A match there is any run of words, spaces and symbols that equals the passage's. How a text is cut into those, and which count as equal, is only tested.
+- Every match of a withheld passage is under a mark that gives its reason. A mark covers nothing but matches, and gives no other reason. Everything else is there in order, as it was typed.
+- What counts as a match is only tested: where words begin and end, and how capitals, accents and spaces are compared. So it isn't proved that a withheld name is hidden everywhere that a reader would see it. REVIEWS.md has a case where it's missed.
 
 For what people ask for:
-- A resident's first comment is always taken before the deadline, and saved as written. They're always shown their own words, the summary that's over them, and their verdict for as long as it counts or a move could revive it. They're told of an earlier objection for exactly as long as it stands, and sent their words with any marks in them.
+- A resident's first comment is always taken before the deadline, and saved as written.
+- They're always sent their own words, any marks in them, and the summary that's over them. They're sent their verdict while it counts, or would count if the comment were moved back. They're told of an earlier objection for exactly as long as it stands.
 - Changing a comment never saves a rating, and moves nobody else to another count.
 - An answer is taken exactly when it's of the words that are now over the caller's comment. It's saved as given, apart from a blank note or one sent with "fair", and moves nobody else to another count. Anyone who can sign in can always take theirs back, which ends any objection.
 - Writing a summary, or moving comments under one, moves just the picked comments.
-- A rewording affects nobody under another summary, and nobody at all if the saved text stays the same. The function that replaces a wording keeps its counts as they stood.
-- Anyone who asks is sent a proposal's whole history, in order. Editing a proposal moves no comment to another count. That an edit saves what the clerk typed is only tested.
+- A rewording affects nobody under another summary, and nobody at all if the saved text stays the same. The code that replaces a wording keeps the old one's counts as they stood. That every rewording uses it is only tested.
+- Anyone who asks is sent a proposal's whole history, in order. Editing a proposal moves no comment to another count.
 - A new redaction is added after the comment's others, with the reason given, the clerk who made it and the time. Any clerk can lift any redaction, and the others stay. Neither affects another comment's, or moves anyone to another count. That a fitting passage is taken, and saved as typed apart from its spacing, is only tested.
 - A board member who asks for an objection in full gets its name, comment and note exactly while it stands and has a mark. Anyone else is refused.
 - Deleting a proposal deletes its summaries, and no others.
-- The desk opens for a clerk or an admin, and nobody else. It has every summary with its saved words and true counts, flagged exactly when someone disputes its current words, and "confirmed by all" exactly when it has comments and all are confirmed.
-- Just five functions can open a saved comment or redaction. They give a comment's full words only to its author, a clerk or an admin, or to a board member while its objection stands and has a mark. Anyone else gets the marked words, and only while an objection stands. Only a clerk or an admin gets the redactions. That each query passes them the real reader is only tested, and so is that no other query gives away a name or a note, since any code can read those.
+- The desk opens for a clerk, and nobody else. It has every summary, with its saved words and true counts. A summary is flagged exactly when someone disputes its current words. It's "confirmed by all" exactly when it has comments and all are confirmed.
 
-No proof would stop a new mutation from saving a rating for its caller that they didn't give.
+That changing a comment, rewording a summary or editing a proposal saves what was typed is only tested.
+
+For who can read a comment (src/access.stet):
+- Just five functions can open a saved comment or redaction. They give a comment's full words only to its author, a clerk, or a board member while its objection stands and has a mark.
+- Anyone else can get only the marked words from them, and only while an objection stands. Only a clerk can get the list of what's withheld.
+- That the rest of the server tells them truly who is asking is only tested. Names, answers and notes have no such guard, so outside today's record, their privacy is only tested too.
 
 ## What's checked as it runs
 That only an admin can set someone else's name is checked on every save. That a comment has at most 20 redactions is checked on every call that adds one. That a new summary's id has never been rated is checked on every call that adds one, which the proofs about new summaries rely on.
