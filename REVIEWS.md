@@ -32,3 +32,40 @@ This showed nothing beyond the above. It ran on the built server, with Chromium 
 - **Accounts:** joining with an address that's invited or taken, and starting with a resident's address as ADMIN_EMAIL.
 - **Email:** 200 residents, with a kill during the wait and six addresses that the relay refused. Everyone else who was due one got just one, after ten minutes.
 - **Size:** with 3,000 longest objections, each redacted once, every call that I timed took under a second. The record's page took under 3 s to open with 500, and 11 s with 3,000.
+
+## 2027-01-09, again, at 98d6de8
+This looked where the review above didn't. I found three bugs, all in how the page draws things, and no wrong count or lost data.
+
+### Bug 1: one resident's comment can draw over another's objection
+- **Input.** Ann joins, and then Bo. Ann's comment is "Our bus already comes at 6:10, and my son can't get up any earlier." Bo's is `("i" + "\u0304" * 40) * 120`, in Python's notation, which is 4,920 characters of letters with stacked accents. The form takes it. Both are put under one summary, and say wrong.
+- **Right answer.** Bo's words stay in their own space. Rule 9 says that everyone sees Ann's words, and no resident should be able to deface another's.
+- **What it did.** Bo's accents made a dark block over Ann's line and his own name, so that hers was barely legible on the record in its print layout. On the desk, the block covered Bo's name and Ann's "Withhold words". With 30 of U+030C on each of 160 letters, it covered part of her words on a kept record. Which accents stack depends on the reader's fonts. The clerk can clear it from the record by withholding Bo's whole comment.
+
+### Bug 2: an Arabic comment with an English word in it is shown out of order
+- **Input.** A resident objects, with the comment `أنا لا أؤيد اقتراح Lincoln لأن الحافلات تتأخر.` That's "I don't support the Lincoln proposal, because the buses run late."
+- **Right answer.** It reads from the right: the first four words, then Lincoln, then the last three. The spec promises the board the full words of the misheard, and a school's name in English is ordinary in such a comment.
+- **What it did.** The first four words are left of Lincoln, and the last three are right of it. So from the right it reads "because the buses run late Lincoln I don't support the proposal", with the full stop first. That's so on today's record, a kept one, the desk and the author's own page.
+
+### Bug 3, a small one: the sign-in that an email leads to has two headers
+- **Input.** Open `/proposals/ID/my-comment` while signed out, which is where the link in a request to rate leads.
+- **Right answer.** The site's header, once.
+- **What it did.** A second "Did We Hear You Right?" header is drawn under the proposal's tabs, above the form. A resident who is on the desk's address gets it too. Signing in works.
+
+### For the owner to decide
+I saw each of these. They're deliberate or allowed, but could hurt someone. The worst comes first.
+1. **A clerk can change which summary leads the minutes, and then undo the moves.** "Against." has 3 confirmed supporters, and "For." has 1. The clerk moves the three under "For.", keeps the record, and moves them back. The kept record has "For." first, and "Against." with 0 and "No comments", for good. Today's has 3 and 1 again, and neither says that anyone was moved. Their answers count again, so no email is due.
+2. **Fixing a typo undoes a redaction, and the desk still calls it withheld.** The clerk withholds "Tom Reyes has epilepsey". Its author corrects the spelling, and objects to their next summary. The whole sentence is then public. The desk lists the passage as "Withheld by …", with no sign that it now matches nothing.
+3. **A clerk can erase a summary's history.** They put its comments under a new summary, and delete the empty one, which doesn't ask. The record then has no "Reworded 1 time", and no trace that 3 had confirmed other words. Objections do stay.
+4. **The order of objections can give away a withheld name.** They're listed in the order that their authors joined. With Ann, Bo, Cy and Di on one proposal, another had Ann, a mark, Cy and Di.
+5. **An invisible character can clear a summary's ratings.** Saving "Against." again with a soft hyphen in it, as pasted text may have, cleared all three. The old and new wordings look the same.
+6. **More spellings slip past a redaction.** `Reyes` leaves `Reyesʼs` (U+02BC) and `Ｒｅｙｅｓ` public. `محمد` leaves `ومحمد`, which is "and Muhammad", as Arabic joins "and" to the next word.
+7. **A request to rate is dropped if mail is down for three days.** After a 73-hour outage, none came in the next hour, and by Stet's guide the job has been given up. After a 6-hour one, it came.
+
+### What else I tried
+This showed nothing beyond the above. It ran on the built server, with Chromium for the pages, apart from the timing of email, which was simulated.
+- **Saved data:** data from the builds at a849c09, 732d031 and c9b4685 opens with the same counts, and can be kept. Each of those builds then refuses it. A log that's cut short or has a flipped bit is refused, and so is a second server on one folder. A linked folder works.
+- **The desk:** a dialog keeps its typing and its focus while answers reorder the summaries under it. With 500 comments, I searched, selected across pages, summarized 450 and split off 151, each in under 2 s. A menu of 63 summaries works at a phone's width.
+- **Typing:** an overlong comment is refused and not cut. Drafts stay with their own proposal. Typing outlasts a reload, the deadline and a session's end. A chosen "Fair" isn't sent for new words at the first press.
+- **Losing access:** an open desk or a board member's full view goes within 3 s of a demotion, as does the full view when they're disabled. Back shows nothing private after signing out. An invitation's link works once.
+- **Odd input:** deadlines in the years 27, 2727, 9999 and 20277, and in the hour that the clocks skip. `%SCRIPTS%`, `</script>` and NUL in a title or a comment, 13 more texts to redact, and ten kept records open in one browser.
+- **Email:** with a new summary every four minutes, no resident's email is held up by the later ones.
