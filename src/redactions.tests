@@ -20,10 +20,10 @@ pub const danas_words =
 pub data Scene { hearing: Hearing, dana: TestClient, bo: TestClient, sleep: Wording }
 
 // Dana Cole and Bo are under "Sleep.". She has called it wrong, and he has called it fair.
-pub fn dana_objects() -> Scene {
+pub fn dana_objects(words: Str = danas_words) -> Scene {
   hearing = open_hearing()
   (dana, bo) = (joined("dana", full_name: "Dana Cole"), joined("bo", full_name: "Bo"))
-  dana.send(Server.comments.send(hearing.id, danas_words))
+  dana.send(Server.comments.send(hearing.id, words))
   bo.send(Server.comments.send(hearing.id, "Bo's words"))
   sleep = hearing.summarize(["Dana Cole", "Bo"], "Sleep.")
   hearing.rate(dana, sleep, :wrong, note: "Ask Tom's mother")
