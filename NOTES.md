@@ -56,7 +56,8 @@ What must be true:
 ### Redactions
 - A *redaction* is a passage and a reason: identifies a pupil, private details or abuse. A clerk can make one from any comment on the desk, public or not, and sees the result before saving. It covers every match in that comment, its note, and its author's name as shown with it.
 - Matching ignores capitals, and spaces at the passage's ends. Any run of spaces or line breaks counts as one space. A match can't begin or end inside a run of letters and digits, of any alphabet.
-- Accents count, but not whether one was typed as a character of its own. Invisible characters are ignored, and Turkish dotted and dotless i count as one letter.
+- Accents count, but never how they were typed. An accent belongs to the letter or symbol that it's on. Invisible characters are ignored, and Turkish dotted and dotless i count as one letter.
+- The apostrophes U+0027, U+2018, U+2019 and U+02BC count as one character, which isn't a letter. The hyphen, U+2010 to U+2015 and U+2212 count as another. Saved redactions match in the same way, and all stay, even two that are now the same passage.
 - A passage is refused, with the reason, if it's blank, has no match when it's saved, or is already withheld from that comment. That means the same passage, so one inside or around another is taken. A comment has at most 20 redactions.
 - The desk shows the full words, and each redaction with its reason, who made it and when. Any clerk can lift one, and is asked first.
 - Redactions last through rewordings, moves, new answers and changes to the comment, even while they match nothing. Withdrawing the comment deletes them.

@@ -20,7 +20,8 @@ NOTES.md has the rules. In the code, start with src/state.stet for the data, src
 - A resident is anyone who confirms an email address. Nothing checks where they live, or that they have just one account: ann+1@ and ann+2@ count as two people.
 - An admin can disable a resident, who then can't answer or take an answer back. An objection of theirs stays public.
 - Each comment is redacted separately. Withholding a name from one does nothing to another, or to a comment that's withdrawn and sent again.
-- A new spelling needs a new redaction. "Tom Reyes" doesn't cover "Tom", "T. Reyes" or "Tom Réyes".
+- A new spelling needs a new redaction. "Tom Reyes" doesn't cover "Tom", "T. Reyes" or "Tom Réyes". Apart from apostrophes and hyphens, so does a look-alike, such as "Ｒｅｙｅｓ" in wide letters.
+- Only whole words match, so a name that's joined to other letters, as in Chinese, is withheld with the whole run.
 - Summaries and proposals can't be redacted, and nor can their earlier wordings.
 - An objection is public at once, so people may read it before a clerk has redacted it.
 - A kept record loses an objection once its author ends it, even by objecting again in other words, and its marks follow today's redactions. So an earlier printout of it may differ in those.
@@ -62,7 +63,7 @@ For a kept record (src/minutes_claims.stet):
 
 For a name, a comment or a note that has redactions (share/marks_claims.stet):
 - Every match of a withheld passage is under a mark that gives its reason. A mark covers nothing but matches, and gives no other reason. Everything else is there in order, as it was typed.
-- What counts as a match is only tested: where words begin and end, and how capitals, accents and spaces are compared. So it isn't proved that a withheld name is hidden everywhere that a reader would see it. REVIEWS.md has a case where it's missed.
+- What counts as a match is only tested: where words begin and end, and how capitals, accents, apostrophes, hyphens and spaces are compared. So it isn't proved that a withheld name is hidden everywhere that a reader would see it.
 
 For what people ask for:
 - A resident's first comment is always taken before the deadline, and saved as written.
@@ -92,7 +93,7 @@ That only an admin can set someone else's name is checked on every save. That a 
 - That a comment or a note is shown in at most 60 lines, before wrapping, with every word kept. src/long_comments.tests measures that in Chromium.
 - That an admin can't rename or remove an objector by way of an invitation.
 - Which changes to a summary are only spacing.
-- Which passages are refused, and what matches one. share/marks.tests compares the marks with a slow model.
+- Which passages are refused, and what matches one. share/marks.tests compares the marks with a slow model, and share/matching.tests tries each character that Unicode can spell two ways.
 - That the record of 500 longest objections, with five redactions each, is sent within a second, and a kept one too. slow/large_record.py times the built server. It can take over a minute, so `stet test --scripts` leaves it out. Run it, with Python 3.9 or later, by `stet build && PORT=8090 PROGRAM=tmp/main slow/large_record.py`.
 - The order of tied summaries, the desk's list of comments with their earlier objections and redactions, the choice between splitting and rewriting, and that a clerk's actions and changes to a comment succeed. src/model.tests compares these, the whole record and each kept one with a plain model after every step of a hearing.
 - That no other query, and no refusal, gives away a comment with no objection standing, who commented or confirmed, a cleared "fair", an objection that has ended, what's under a mark, or an email address. src/access.tests plays each in two worlds, and compares what outsiders are sent. Someone who knows who commented may still work out an answer from a small count.

@@ -5,54 +5,70 @@ import unicode
 // Offsets are in bytes, and `end` is just past the last one.
 pub data Span { start: Size, end: Size } where start <= end
 
-// A token is a run of letters and digits, a run of spaces, or any other character. Two are the same
-// if their keys are.
+// A token is a run of letters and digits, a run of spaces, or any other character with its accents.
+// Two are the same if their keys are.
 pub data Token { span: Span, key: Key }
-pub type Key = word(Text) | space | symbol(Char)
+pub type Key = word(Text) | space | symbol(Text)
 
 // This turns a digit into an emoji, so unlike an accent, it ends a word.
 const keycap: Char = '\u{20e3}'
 
+const dot_above: Char = '\u{307}'
+
 pub fn tokens_of(text: Str) -> List<Token> {
   var tokens = List<Token>()
-  for (start, c) in unicode.char_indices(text) {
+  for (start, typed) in unicode.char_indices(text) {
     // A clerk can't see these, and so can't be expected to type them.
-    if unicode.is_default_ignorable(c) { continue }
+    if unicode.is_default_ignorable(typed) { continue }
 
-    end = start + c.utf8_size()
+    (c, end) = (counted_as(typed), start + typed.utf8_size())
     is_in_word = unicode.is_word_char(c) and c != keycap
     runs_on = match tokens.last()?.key {
       some(:word(_)) => is_in_word
       some(:space) => c.is_space()
-      else => false
+      some(:symbol(_)) => is_in_word and unicode.mark_category(c) is not none
+      none => false
     }
 
     if not runs_on {
-      key: Key = if is_in_word {
-        :word("")
-      } else if c.is_space() {
-        :space
-      } else {
-        :symbol(unicode.fold_char(c))
-      }
-
+      key: Key = if is_in_word { :word("") } else if c.is_space() { :space } else { :symbol("") }
       tokens.push(Token { span: Span { start, end }, key })
     }
 
     edit token = tokens[tokens.size - 1]
     token.span.end = end
-
-    // Turkish pairs its capital i's differently, and a name has to match in either.
-    if edit token.key is :word(letters) {
-      letters.push_char(if c is 'İ' | 'ı' { 'i' } else { c })
-    }
+    if edit token.key is :word(chars) | :symbol(chars) { chars.push_char(c) }
   }
 
   for edit token in tokens {
-    if edit token.key is :word(letters) { letters = unicode.fold_full(unicode.nfd(letters)) }
+    if edit token.key is :word(chars) | :symbol(chars) { chars = folded(chars) }
   }
 
   tokens
+}
+
+// A character that has an accent can't go here, since it can also be typed as two.
+fn counted_as(c: Char) -> Char {
+  match c {
+    '\u{2018}' | '\u{2019}' | '\u{2bc}' => '\''
+    '\u{2010}'..='\u{2015}' | '\u{2212}' => '-'
+    'ı' => 'i'
+    else => c
+  }
+}
+
+// Turkish pairs its capital i's differently, and a name has to match in either. So besides losing
+// its capital, an i loses any dot that's among its accents.
+fn folded(chars: Str) -> Text {
+  if chars.is_ascii() { return chars.lower_ascii() }  // This only saves time.
+
+  var kept = "", is_on_i = false
+  for c in unicode.fold_full(unicode.nfd(chars)).chars {
+    if unicode.mark_category(c) is none { is_on_i = c == 'i' }
+    if not (is_on_i and c == dot_above) { kept.push_char(c) }
+  }
+
+  kept
 }
 
 // What a passage is compared by. It's empty if the passage is blank.
