@@ -36,8 +36,12 @@ table Secret | reason: Reason {
   step       | :abuse
 }
 
+// The note that comes with an answer. `stock` reads the same each time, so it can come back.
+type Noting = fresh | same | stock | blank
+
 type Step =
   | rate(Who, Verdict)
+  | rate_noting(Who, Verdict, Noting)
   | take_back(Who)
   | change(Who)
   | withdraw(Who)
@@ -70,8 +74,8 @@ data Resident {
 // Each earlier wording has its text, and how many had confirmed and disputed it.
 data Summary { wording: Wording, text: Text, earlier: List<(Text, Size, Size)> = [] }
 
-// The record and the residents, as they were when it was kept.
-data Kept { id: Text, record: Record, residents: List<Resident> }
+// The record as it was when it was kept, and those who have objected ever since, as they were then.
+data Kept { id: Text, record: Record, objectors: List<Resident> }
 
 data Model {
   hearing: Hearing,
@@ -87,7 +91,8 @@ data Model {
 fn Model.take_step(edit self, step: Step) {
   @steps += 1
   match step {
-    :rate(who, verdict) => @rate(who, verdict)
+    :rate(who, verdict) => @rate(who, verdict, :fresh)
+    :rate_noting(who, verdict, noting) => @rate(who, verdict, noting)
     :take_back(who) => {
       edit me = @residents[Int(who)]
       me.client.send(Server.ratings.take_back(@hearing.id))
@@ -117,6 +122,18 @@ fn Model.take_step(edit self, step: Step) {
       start([])
     }
   }
+
+  for edit kept in @kept {
+    kept.objectors = kept.objectors.filter_map(was => was.still_kept(@residents))
+  }
+}
+
+// What's left of them on a kept record, now that these are the residents.
+fn Resident.still_kept(self, residents: [Resident]) -> Resident? {
+  now = try residents.first_where(it => it.name == @name)
+  ((objected_to, answer), (_, latest)) = (try @objection, try now.objection)
+  note: Text = if answer.note == latest.note { answer.note } else { "" }
+  Resident { ..self, objection: (objected_to, Answer { ..answer, note }), withheld: now.withheld }
 }
 
 fn Model.position(self, which: Which) -> Int? {
@@ -129,10 +146,16 @@ fn Model.under(self, summary: Summary) -> List<Resident> {
   @residents.filter(it => it.summary_id == summary.wording.summary_id)
 }
 
-fn Model.rate(edit self, who: Who, verdict: Verdict) {
+fn Model.rate(edit self, who: Who, verdict: Verdict, noting: Noting) {
   at = @find(@residents[Int(who)].summary_id)
   edit me = @residents[Int(who)]
-  note: Text = "{who.name}'s note at step {@steps}"
+  note: Text = match noting {
+    :fresh => "{who.name}'s note at step {@steps}"
+    :same => me.objection?.1.note else ""
+    :stock => "{who.name}'s note"
+    :blank => ""
+  }
+
   for i, summary in @summaries {
     if i == at {
       @hearing.rate(me.client, summary.wording, verdict, note: note)
@@ -235,7 +258,7 @@ fn Model.keep(edit self) {
   }
 
   record = anonymous().send(Server.record.get(@hearing.id))
-  @kept.push(Kept { id: @hearing.keep(), record, residents: @residents })
+  @kept.push(Kept { id: @hearing.keep(), record, objectors: @residents })
 }
 
 // ## What everyone should then see
@@ -329,22 +352,14 @@ fn Model.check_record(self) {
   }
 }
 
-// No two answers have the same note, so an objection that reads the same has never ended.
 fn Model.check_kept(self) {
   expect anonymous().send(Server.minutes.list(@hearing.id)).map(it => it.id)
     == @kept.map(it => it.id)
-  for Kept { id, record, residents } in @kept {
-    var still_objecting = List<Resident>()
-    for i, was in residents {
-      if was.objection is not none and was.objection == @residents[i].objection {
-        still_objecting.push(Resident { ..was, withheld: @residents[i].withheld })
-      }
-    }
-
+  for Kept { id, record, objectors } in @kept {
     shown = @hearing.kept(id)
     expect shown.tally == record.tally
     expect shown.summaries == record.summaries.map(then => {
-      held = still_objecting.filter(it => it.summary_id == then.wording.summary_id)
+      held = objectors.filter(it => it.summary_id == then.wording.summary_id)
       ShownSummary {
         summary: PublicSummary {
           ..then,
@@ -364,7 +379,8 @@ fn Model.check_objections(self) {
   for me in @residents {
     for part in [`"` + me.name + `"`, "{me.name}'s words", "{me.name}'s note"] {
       is_withheld = me.withheld.any(((_, secret)) => part.contains(me.word(secret)))
-      times = if me.objection is none or is_withheld { 0 } else { 1 }
+      is_blank = part.ends_with("note") and me.objection?.1.note == ""
+      times = if me.objection is none or is_withheld or is_blank { 0 } else { 1 }
       expect sent.split_text(part).list().size - 1 == times
     }
   }
@@ -520,5 +536,16 @@ test "they match it as records are kept between objections, regroupings and reda
     :reword(:first), :lift_oldest(:bo), :keep, :move(:bo, :second), :delete(:first),
     :withhold(:ann, :author), :restart, :rate(:bo, :wrong), :keep, :take_back(:ann),
     :rate(:ann, :wrong), :keep, :change(:bo), :withdraw(:ann),
+  ])
+}
+
+test "they match it as a resident goes on objecting, with each note after each other" {
+  set_time_limit(5m)
+  (first, second) = (each(Noting.stock, :blank), each(Noting.all))
+  play_against_model([
+    :rate_noting(:bo, :partly_fair, first), :keep, :reword(:first), :keep,
+    :rate_noting(:bo, :wrong, second), :withhold(:bo, :note), :keep, :move(:bo, :second),
+    :rate_noting(:bo, :partly_fair, first), :restart, :rate(:bo, :fair),
+    :rate_noting(:bo, :wrong, first),
   ])
 }

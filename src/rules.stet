@@ -227,25 +227,33 @@ pub fn kept_records_are_fixed(before: State, after: State) -> Bool {
     )
 }
 
-// Only its author can change a rating, and a changed comment loses its own. So a kept record never
-// quotes other words than it did, and no clerk can take an objection off it.
+// An objector stays in their place for just as long as they go on objecting. Only they can change
+// their rating, and a changed comment loses its own. So a kept record never quotes another comment
+// than it did, and no clerk can take an objection off it.
 pub fn kept_objections_last_while_standing(before: State, after: State) -> Bool {
   are_called_for = after.kept_objections.all_changes(
     before.kept_objections,
     ((proposal_id, author_id, id), old_kept, kept) => {
-      rating = after.ratings.get((proposal_id, author_id))
+      comment = (proposal_id, author_id)
       if old_kept is not none {
-        return kept is none
-          and (rating is none or rating != before.ratings.get((proposal_id, author_id)))
+        return kept is none and not goes_on_objecting(before, after, comment)
       }
 
-      rating?.verdict is some(:partly_fair | :wrong)
+      is_objecting(after, comment)
         and after.kept_records.has((proposal_id, id))
         and not before.kept_records.has((proposal_id, id))
     },
   )
 
-  are_called_for and after.ratings.all_changes(before.ratings, (key, old_rating, rating) => {
-    rating == old_rating or after.kept_objections.count_under(key) == 0
+  are_called_for and after.ratings.all_changes(before.ratings, (key, _, _) => {
+    goes_on_objecting(before, after, key) or after.kept_objections.count_under(key) == 0
   })
+}
+
+fn goes_on_objecting(before: State, after: State, key: CommentKey) -> Bool {
+  is_objecting(before, key) and is_objecting(after, key)
+}
+
+fn is_objecting(db: State, key: CommentKey) -> Bool {
+  db.ratings.get(key)?.verdict is some(:partly_fair | :wrong)
 }

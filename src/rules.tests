@@ -381,11 +381,16 @@ test "only a standing objection joins a kept record, and only as that's kept" {
 }
 
 // The sample has no kept objection, so this asks the check itself.
-test "a kept objection never moves, and goes just when its rating changes" {
+test "a kept objection never moves, and goes just when its author stops objecting" {
   key: state.KeptObjectionKey = ("late", "ann", "first")
   var before = sample_state()
   before.kept_objections.insert(key, under_sleep)
-  rating: Rating? = each(rating_of("sleep", :wrong), rating_of("sleep", :partly_fair), none)
+  rating: Rating? = each(
+    rating_of("sleep", :wrong),
+    rating_of("buses", :partly_fair),
+    rating_of("sleep", :fair),
+    none,
+  )
   kept: KeptObjection? = each(under_sleep, KeptObjection { ..under_sleep, is_earlier: true }, none)
 
   var after = copy before
@@ -393,5 +398,9 @@ test "a kept objection never moves, and goes just when its rating changes" {
   after.kept_objections.remove(key)
   if kept is some(place) { after.kept_objections.put(key, place) }
   expect kept_objections_last_while_standing(before, after)
-    == if rating == rating_of("sleep", :wrong) { kept == under_sleep } else { kept is none }
+    == if rating?.verdict is some(:partly_fair | :wrong) {
+      kept == under_sleep
+    } else {
+      kept is none
+    }
 }
