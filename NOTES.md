@@ -1,8 +1,7 @@
 # Notes
 
 ## Open questions
-- **Should an objection outlast its author's wish on a kept record?** The ticket says that a kept record reads as the record did then. Rules 9, 10 and 14 say that an objection is public only until its author ends it, and that withheld words reach nobody, and residents are promised both before they object. The rules win: a kept record loses an objection that has ended, and gains the marks of a later redaction. To keep the words for good, those rules and that promise would have to change first.
-- **Should a lifted redaction stay on a kept record?** It doesn't. The board could read those words at the time, and otherwise a clerk could redact, keep and lift, leaving a mark that nobody can lift and its author is never told of.
+- **Should the form offer a resident their earlier note?** After a rewording or a move, its note field starts empty, as it always has. So someone who objects again without typing the same note takes it off the minutes for good. They're told so before they send it, and the old note is on the same page to copy. Filling it in would keep more notes in the minutes, but would also put an old note under new words unless they cleared it.
 
 ## Rules that always hold
 Who may do what:
@@ -30,6 +29,8 @@ What must be true:
 16. Only a clerk can make or lift a redaction, and neither changes what I wrote or how I'm counted.
 17. A kept record's summaries, their order and its counts are always those of the moment when it was kept. Nobody can delete one, short of deleting a proposal that has no comments.
 18. Only a clerk can keep a record, and that changes nobody's comment, answer or count.
+19. While I go on objecting, I stay on every kept record that had me, with the verdict that I had then.
+20. A note that I've replaced, or an objection that I've ended, is on no record.
 
 ## Other rules
 - "Partly fair" counts as disputed, just as "wrong" does.
@@ -37,12 +38,12 @@ What must be true:
 - Rating doesn't close. A resident can answer the latest wording, or take an answer back, after the deadline too.
 - A summary needs splitting if someone calls it fair and someone calls it wrong. With any other dispute, it needs rewriting.
 - The record lists summaries by confirmed supporters, most first. Ties stay in the order that they were written.
-- Before a resident objects, they're told what will be public, for how long, and that the clerk may withhold passages from the public, though not from the board. While an earlier objection stands, their page says above the question that it's public, and lets them take it back.
+- Before a resident objects, they're told what will be public, for how long, and that the clerk may withhold passages from the public, though not from the board. They're also told that it may be kept for the minutes, and what takes it off. While an earlier objection stands, their page says above the question that it's public, and lets them take it back.
 - The record and the desk show each run of blank lines in a comment or a note as one. A line with only spaces, of any kind, is blank. If over 60 lines are left, they're shown as one paragraph. No word is dropped, and what's saved and what its author sees stay as typed.
 - Changing a comment returns it to "not yet summarized", and removes its rating. Withdrawing it removes it from every count.
 - A moved comment is unanswered. If it's moved back to the same wording before its author answers again, their rating counts again, so an earlier objection is a dispute again.
 - An objection to a wording that's no longer over the comment is an *earlier objection*, even if the new one reads the same. It's counted as unanswered. The record shows it after the disputes, with the words objected to, even if their summary has been deleted, and never folds it away. The desk shows it too, but doesn't go by it for advice.
-- Only a resident's latest answer is ever shown, and once.
+- Today's record shows only a resident's latest answer, and once.
 - A cleared rating is never counted, and a cleared "fair" stays private. An earlier wording still says how many had confirmed and disputed it.
 - Changing only a summary's spacing isn't a rewording, and is ignored. That covers no-break and zero-width spaces, but not parting or joining words. Changing it back to an earlier text is one.
 - A resident is emailed about ten minutes after their summary was last written, reworded or swapped, unless they've answered by then.
@@ -68,10 +69,12 @@ What must be true:
 - About ten minutes after a clerk last adds a redaction to a standing objection, its author gets one email, unless that record has no mark of theirs by then. It links to their page, and quotes nothing of theirs. A disabled author gets it too, so that disabling someone can't keep a redaction from them.
 
 ### Kept records
-- A clerk can press "Keep for the minutes" on a proposal's record, before or after the deadline, and is asked first. A proposal has at most 10, and an 11th is refused, saying why. Keeping one sends no email.
+- A clerk can press "Keep for the minutes" on a proposal's record, before or after the deadline, and is asked first, and told that objections can later leave it. A proposal has at most 10, and an 11th is refused, saying why. Keeping one sends no email.
 - Today's record lists them above the description, by date and time, oldest first.
 - Each has its own address, which anyone can open. It's headed "As it stood on", with the date and time in the reader's time zone, in print too, and links to today's record. An address with no kept record says so.
 - It has the title, the description, the four counts and the summaries as they were, each with its wordings, its counts and the objections that were under it. It has neither the deadline nor the proposal's history, and nothing that came later.
 - It's the same for every reader, and its only button prints it. So it has no account menu, and a board member opens a marked objection from today's record.
-- An objection is on it only until its author answers differently, takes it back, or changes or withdraws their comment. Objecting again doesn't bring it back. The counts stay, and its summary says how many objections have ended since, but not whose or how.
-- Its marks are always those of today's redactions, so making or lifting one shows there too.
+- Answering partly fair or wrong again, to any summary, leaves a resident in their place on it, with the verdict that they had then, and for an earlier objection the words then objected to. Nothing of the later answer is added.
+- Their note stays until they give an answer with a different note, or none. Any difference counts, even in spacing. It then goes for good, and the record says that they've since taken it down. If they had no note, adding one changes nothing there.
+- Saying fair, taking the answer back, or changing or withdrawing the comment takes them off for good. Objecting again doesn't bring back an objection that has left. The counts stay, and its summary says how many objections have ended since, but not whose or how.
+- Its marks are always those of today's redactions, so making or lifting one shows there too, and a lifted one doesn't stay.

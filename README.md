@@ -6,7 +6,7 @@ Residents comment on a proposal, and the clerk groups their comments under short
 
 The clerk can withhold a passage that identifies a pupil, gives private details or is abusive. The public then sees a mark with that reason in its place, the author is told, and a board member can still read the objection in full.
 
-The clerk can also keep the record for the minutes, which gives it an address where its summaries and counts stay as they were. An objection leaves it as soon as its author gives a new answer, even another objection, or takes it back, or changes or withdraws their comment.
+The clerk can also keep the record for the minutes, which gives it an address where its summaries and counts stay as they were. A resident stays on it, with the verdict that they had then, for as long as they go on objecting. They leave it for good by saying fair, taking their answer back, or changing or withdrawing their comment, and their note leaves it once they replace it.
 
 ## Starting it
 
@@ -24,7 +24,7 @@ NOTES.md has the rules. In the code, start with src/state.stet for the data, src
 - Only whole words match, so a name that's joined to other letters, as in Chinese, is withheld with the whole run.
 - Summaries and proposals can't be redacted, and nor can their earlier wordings.
 - An objection is public at once, so people may read it before a clerk has redacted it.
-- A kept record loses an objection once its author ends it, even by objecting again in other words, and its marks follow today's redactions. So an earlier printout of it may differ in those.
+- A kept record loses an objection once its author ends it, and a note once they replace it, and its marks follow today's redactions. So an earlier printout of it may differ in those.
 
 ## What's proved
 The proofs cover what the server saves and sends. They trust Stet's store and sign-in, and say nothing of the page, of email, of timing, or of a call that panics. Here "a clerk" includes an admin. An objection is an answer of partly fair or wrong, and it *stands* until its author ends it.
@@ -38,7 +38,8 @@ For every change that the server can make:
 - A change to a proposal that has a comment adds one entry to its history, with the time and what each changed part was. Nothing else adds, edits or removes an entry, short of deleting the proposal.
 - Only a clerk can make or lift a redaction, and doing so changes no name, comment, summary or rating, and moves no comment. A redaction stays until it's lifted or its comment is withdrawn.
 - Only a clerk can keep a record, and doing so changes none of those either. It has the true time. Its title, description, summaries and counts never change, and it's deleted only with its proposal.
-- No objection is added to a kept record later, or moved on it. One leaves exactly when its author's rating changes or goes, even if they object again. Nobody else can take it off, though a later redaction can hide its words.
+- No objection is added to a kept record later. One leaves exactly when its author's rating becomes fair or goes, so it stays while they go on objecting. Nobody else can take it off, though a later redaction can hide its words.
+- While it stays, it keeps its place, its verdict and the words objected to. Its note stays until its author gives a different one or none, and is then saved as taken down, for good. No later note is added.
 - A reworded summary keeps its earlier wordings, until it's emptied and deleted.
 - Everyone under a new or reworded summary is unanswered, whatever they were before.
 - A comment is never under a missing summary, no summary holds a missing comment, a rated comment is always under a summary, and no rating is of a wording that's yet to be written. The server won't start on data that breaks these, and the proofs below rest on that.
@@ -57,8 +58,8 @@ For the public record (src/record_claims.stet and src/record_privacy.stet):
 For a kept record (src/minutes_claims.stet):
 - A clerk can keep one exactly when the proposal has fewer than 10.
 - It saves the proposal's title, description and four counts, and each summary once, with its wordings and counts, in the record's order. It saves where every standing objection is.
-- Anyone who asks is sent those words, counts and summaries as they were saved. Each objection that's still on it is quoted once, in the place that it had, and no other is.
-- Every quote is of an objection that stands today, with today's marks.
+- Anyone who asks is sent those words, counts and summaries as they were saved. Each objection that's still on it is quoted once, in the place that it had, and no other is. It has the verdict, the note and any words objected to that are saved for it, and says whether its note was taken down.
+- Every quote is of a resident who objects today, with today's marks. Its note is their latest one, or none.
 - The list of a proposal's kept records has each one, with its time. That anyone can get the list, its order, and the number of objections that have ended are only tested.
 
 For a name, a comment or a note that has redactions (share/marks_claims.stet):
@@ -96,7 +97,7 @@ That only an admin can set someone else's name is checked on every save. That a 
 - Which passages are refused, and what matches one. share/marks.tests compares the marks with a slow model, and share/matching.tests tries each character that Unicode can spell two ways.
 - That the record of 500 longest objections, with five redactions each, is sent within a second, and a kept one too. slow/large_record.py times the built server. It can take over a minute, so `stet test --scripts` leaves it out. Run it, with Python 3.9 or later, by `stet build && PORT=8090 PROGRAM=tmp/main slow/large_record.py`.
 - The order of tied summaries, the desk's list of comments with their earlier objections and redactions, the choice between splitting and rewriting, and that a clerk's actions and changes to a comment succeed. src/model.tests compares these, the whole record and each kept one with a plain model after every step of a hearing.
-- That no other query, and no refusal, gives away a comment with no objection standing, who commented or confirmed, a cleared "fair", an objection that has ended, what's under a mark, or an email address. src/access.tests plays each in two worlds, and compares what outsiders are sent. Someone who knows who commented may still work out an answer from a small count.
+- That no other query, and no refusal, gives away a comment with no objection standing, who commented or confirmed, a cleared "fair", an objection that has ended, a note that's been replaced, what's under a mark, or an email address. src/access.tests plays each in two worlds, and compares what outsiders are sent. Someone who knows who commented may still work out an answer from a small count.
 - Refusing an out-of-date screen, the limits on length, email (including that keeping a record sends none), accounts, and what happens through races, lost replies, crashes and restarts.
 
 ## Stet's parts
@@ -116,6 +117,6 @@ For a hosting service, run `stet release --verify --target x86_64-linux-gnu` and
 - ADMIN_EMAIL and ADMIN_PASSWORD add an admin. Use an address that's yours, since its mail can reset the password. If no admin can sign in, a new address adds another.
 - SMTP is the mail relay's HOST:PORT, and SMTP_LOGIN is user:password@HOST if it needs a login. MAIL_FROM is the sender's address, and SITE_URL is where a mail's links lead.
 
-Data from before earlier objections were shown opens as it is, and each objection in it that a rewording or a move had hidden is public again. Nobody is emailed about that. An older build won't start on data that has a proposal's history, a redaction or a kept record, so back up before you upgrade.
+Data from before earlier objections were shown opens as it is, and each objection in it that a rewording or a move had hidden is public again. Nobody is emailed about that. An objection that an older build took off a kept record stays off. An older build won't start on data that has a proposal's history, a redaction, a kept record or a new objection from someone who is on one, so back up before you upgrade.
 
 Each request to rate, and each notice of a redaction, waits ten minutes on purpose. So the log's warning that the oldest of `rating_requests` or `redaction_notices` has waited only means trouble if it says longer than that.

@@ -167,6 +167,26 @@ test "an objection that has ended leaves no trace of its words, verdict or note"
   })
 }
 
+test "a note that has been replaced leaves no trace of what it said" with scenarios {
+  set_time_limit(5m)
+  two_worlds.run(play, worlds => {
+    (hearing, (olga, _)) = (open_hearing(), invited("olga", :board_member))
+    (ann, bo) = (joined("ann"), hearing.commenter("bo"))
+    sleep = hearing.summarize(["bo"], "Sleep.")
+    _ = worlds.secretly_either(
+      owner: copy ann,
+      outsiders: [copy bo, olga, anonymous()],
+      () => comment_and_rate(hearing, ann, "ann", "My words", sleep, :wrong, "Sports."),
+      () => comment_and_rate(hearing, ann, "ann", "My words", sleep, :wrong, "My job."),
+    )
+
+    _ = ann.send(Server.comments.mine(hearing.id))  // The test needs its owner to read a secret.
+    kept_id = hearing.keep()
+    hearing.rate(ann, sleep, :partly_fair, note: "Buses.")
+    _ = hearing.kept(kept_id)
+  })
+}
+
 test "no resident or visitor can tell what's under a mark, or how long it is" with scenarios {
   set_time_limit(5m)
   two_worlds.run(play, worlds => {

@@ -4,7 +4,7 @@ import server/private_rows
 import ../share/marks { Quote, Words }
 import ../share/standing { Standing, Verdict }
 import ../share/tally { Tally }
-import ./state { CommentKey, Redaction, State, SummaryKey, Wording }
+import ./state { CommentKey, KeptObjectionKey, Redaction, State, SummaryKey, Wording }
 
 // Which of the four counts a comment is in.
 pub spec fn standing(db: State, key: CommentKey) -> Standing {
@@ -86,6 +86,29 @@ pub spec fn has_public_mark(db: State, key: CommentKey) -> Bool {
 // What the board can open it by, if they can.
 pub spec fn handle(db: State, key: CommentKey) -> Text? {
   if has_public_mark(db, key) { redactions(db, key).first()?.id } else { none }
+}
+
+// What a kept record has of an objector, besides their name and their comment.
+pub data KeptAs {
+  summary_id: Text,
+  is_earlier: Bool,
+  verdict: Verdict,
+  objected_to: Text,
+  note: Text,
+  is_note_taken_down: Bool,
+}
+
+// This one runs, since a rule checks it on every save.
+pub fn kept_as(db: State, key: KeptObjectionKey) -> KeptAs? {
+  (kept, rating) = (try db.kept_objections.get(key), try db.ratings.get((key.0, key.1)))
+  KeptAs {
+    summary_id: kept.summary_id,
+    is_earlier: kept.is_earlier,
+    verdict: kept.answer?.verdict else rating.verdict,
+    objected_to: kept.answer?.objected_to else rating.wording.text,
+    note: if kept.answer?.note is none | some(:same) { rating.note } else { "" },
+    is_note_taken_down: kept.answer?.note is some(:taken_down),
+  }
 }
 
 // The key of every comment, once each.

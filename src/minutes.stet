@@ -3,6 +3,7 @@ part minutes_claims
 
 import calls
 import server/backend { Tx, User }
+import ../share/marks { Marked, Quote }
 import ../share/tally { Tally }
 import ./access
 import ./counting
@@ -10,8 +11,8 @@ import ./facts
 import ./record { EarlierQuote, Objection, PublicSummary }
 import ./roles { Role }
 import ./state {
-  CommentKey, KeptKey, KeptObjection, KeptObjectionKey, KeptRecord, KeptSummary, State,
-  max_kept_records,
+  CommentKey, KeptAnswer, KeptKey, KeptObjection, KeptObjectionKey, KeptRecord, KeptSummary, Rating,
+  State, max_kept_records,
 }
 
 pub data Listed { key id: Text, kept_at: Moment }
@@ -115,6 +116,60 @@ pub fn end_objection(edit db: State, key: CommentKey) {
   _ = db.kept_objections.remove_range(:under(key))
 }
 
+// Call this just before `rating` is saved. If it's another objection, each kept record goes on
+// showing the answer that it had.
+pub fn prepare_for_answer(edit db: State, key: CommentKey, rating: Rating) {
+  was = db.ratings.get(key) else return end_objection(edit db, key)
+  if was.verdict is :fair or rating.verdict is :fair { return end_objection(edit db, key) }
+
+  save_answers(edit db, key, was, rating.note)
+}
+
+fn save_answers(edit db: State, key: CommentKey, was: Rating, new_note: Str) {
+  claim every other: KeptObjectionKey {
+    before = (old db).kept_objections.row(other)
+    db.kept_objections.row(other)
+      == if (other.0, other.1) == key {
+        before.map(it => with_answer(it, was, new_note))
+      } else {
+        before
+      }
+  }
+
+  keys = db.kept_objections.all().under(key).keys()
+  for done, kept_key in keys {
+    invariant every other: KeptObjectionKey {
+      before = (old db).kept_objections.row(other)
+      db.kept_objections.row(other)
+        == if keys[..done].has(other) {
+          before.map(it => with_answer(it, was, new_note))
+        } else {
+          before
+        }
+    }
+
+    db.kept_objections.put(kept_key, with_answer(kept_row(db, kept_key), was, new_note))
+  }
+}
+
+fn with_answer(kept: KeptObjection, was: Rating, new_note: Str) -> KeptObjection {
+  var answer = answer_of(kept, was)
+  if answer.note is :same and new_note != was.note {
+    answer.note = if was.note == "" { :added_since } else { :taken_down }
+  }
+
+  KeptObjection { ..kept, answer }
+}
+
+fn answer_of(kept: KeptObjection, latest: Rating) -> KeptAnswer {
+  kept.answer
+    else KeptAnswer { verdict: latest.verdict, objected_to: latest.wording.text, note: :same }
+}
+
+fn kept_row(db: State, key: KeptObjectionKey) -> KeptObjection {
+  db.kept_objections.get(key) else panic("its key was just listed")
+}
+
 // Gives the oldest first.
 export query list(db: State, proposal_id: Text) -> List<Listed> by anyone {
   claim if succeeds {
@@ -166,18 +221,41 @@ fn shown_summary(db: State, key: KeptKey, kept: KeptSummary) -> ShownSummary {
       wording: kept.summary.wording(kept.id),
       earlier: kept.summary.earlier.map(record.earlier_wording),
       tally: kept.tally,
-      disputes: disputing.map(comment => record.objection(db, comment)),
-      earlier_objections: objected_earlier.map(comment => record.earlier_quote(db, comment)),
+      disputes: disputing.map(it => kept_objection(db, it)),
+      earlier_objections: objected_earlier.map(it => EarlierQuote {
+        objected_to: kept_answer(db, it).objected_to,
+        objection: kept_objection(db, it),
+      }),
     },
     ended: kept.objection_count - disputing.size - objected_earlier.size,
   }
 }
 
-fn objectors(db: State, key: KeptKey, summary_id: Text, is_earlier: Bool) -> List<CommentKey> {
-  claim are_kept_at(db, key, KeptObjection { summary_id, is_earlier }, result)
+fn objectors(
+  db: State,
+  key: KeptKey,
+  summary_id: Text,
+  is_earlier: Bool,
+) -> List<KeptObjectionKey> {
+  claim are_kept_at(db, key, summary_id, is_earlier, result)
 
-  db.kept_objections
-    .all_with_key(it => it.place, (key.0, key.1, summary_id, is_earlier))
-    .keys()
-    .map(it => (it.0, it.1))
+  db.kept_objections.all_with_key(it => it.place, (key.0, key.1, summary_id, is_earlier)).keys()
+}
+
+fn kept_answer(db: State, key: KeptObjectionKey) -> KeptAnswer {
+  answer_of(kept_row(db, key), record.rating_at(db, (key.0, key.1)))
+}
+
+fn kept_objection(db: State, key: KeptObjectionKey) -> Objection {
+  claim is_kept_quote_of(db, key, result)
+
+  answer = kept_answer(db, key)
+  var shown = record.objection(db, (key.0, key.1))
+  shown.verdict = answer.verdict
+  shown.is_note_taken_down = answer.note is :taken_down
+  if answer.note is not :same { shown.quote.note = Marked { start: "" } }
+
+  // A handle would give away that a later note has a mark.
+  if not shown.quote.has_mark() { shown.handle = none }
+  shown
 }

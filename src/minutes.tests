@@ -2,6 +2,7 @@
 import calls { Edit, Seen }
 import tasks
 import server/scenarios { TestClient, anonymous, checkpoint, kill, start, wait }
+import ../share/standing { Verdict }
 import ./account { joined, signed_in }
 import ./hearing { Hearing, open_hearing }
 import ./main { play }
@@ -155,21 +156,18 @@ test "a record that has just been kept is today's, and stays so whatever a clerk
   })
 }
 
-type Ending =
-  | taken_back
-  | now_fair
-  | new_note
-  | new_verdict
-  | new_wording
-  | comment_changed
-  | withdrawn
+type Ending = taken_back | now_fair | comment_changed | withdrawn
 
 test "an objection that ends leaves every kept record for good, and the counts stay" {
-  ending = each(Ending.all)
+  (ending, has_objected_again) = (each(Ending.all), each(false, true))
   play(() => {
     Meeting { hearing, dana, cy, sleep, buses, .. } = meeting()
     hearing.rate(cy, buses, :wrong)
     ids = [hearing.keep(), hearing.keep()]
+    if has_objected_again {
+      hearing.rate(dana, sleep, :partly_fair, note: "I meant music.")
+    }
+
     var expected = ids.map(id => hearing.kept(id))
     for edit kept in expected {
       kept.summaries[0].summary.disputes.clear()
@@ -179,12 +177,6 @@ test "an objection that ends leaves every kept record for good, and the counts s
     match ending {
       :taken_back => dana.send(Server.ratings.take_back(hearing.id))
       :now_fair => hearing.rate(dana, sleep, :fair)
-      :new_note => hearing.rate(dana, sleep, :wrong, note: "I meant music.")
-      :new_verdict => hearing.rate(dana, sleep, :partly_fair, note: "I meant sports.")
-      :new_wording => {
-        hearing.move(["dana"], buses)
-        hearing.rate(dana, buses, :wrong, note: "I meant sports.")
-      }
       :comment_changed =>
         _ = dana.send(Server.comments.change(hearing.id, Edit.of("dana's words", "Other words")))
       :withdrawn => {
@@ -197,6 +189,46 @@ test "an objection that ends leaves every kept record for good, and the counts s
     hearing.move(["dana"], sleep)
     hearing.rate(dana, sleep, :wrong, note: "I meant sports.")
     expect ids.map(id => hearing.kept(id)) == expected
+  })
+}
+
+test "objecting again, with a new note or verdict or to new words, ends nothing on any kept record" {
+  (is_moved, verdict, note) = (
+    each(false, true),
+    each(Verdict.wrong, :partly_fair),
+    each("I meant sports.", "I meant music."),
+  )
+  play(() => {
+    Meeting { hearing, dana, cy, sleep, buses, .. } = meeting()
+    hearing.rate(cy, buses, :wrong, note: "I meant trains.")
+    ids = [hearing.keep(), hearing.keep()]
+    var expected = ids.map(id => hearing.kept(id))
+    for edit kept in expected {
+      if note == "I meant sports." { continue }
+      edit hers = kept.summaries[0].summary.disputes[0]
+      (hers.quote.note.start, hers.is_note_taken_down) = ("", true)
+    }
+
+    if is_moved { hearing.move(["dana"], buses) }
+    hearing.rate(dana, if is_moved { buses } else { sleep }, verdict, note: note)
+    expect ids.map(id => hearing.kept(id)) == expected
+  })
+}
+
+test "a record that's kept just as she objects again has one answer or the other, and no mix" {
+  play(() => {
+    Meeting { hearing, dana, sleep, .. } = meeting()
+    _ = simulate(only: [], () => tasks.map_index(2, i => {
+      if i == 0 {
+        _ = hearing.keep()
+      } else {
+        hearing.rate(dana, sleep, :partly_fair, note: "Jobs.")
+      }
+    }))
+
+    hers = hearing.kept(kept_ids(hearing)[0]).summaries[0].summary.disputes[0]
+    expect (hers.verdict, hers.quote.note.start[..], hers.is_note_taken_down) is (:wrong, "", true)
+      | (:partly_fair, "Jobs.", false)
   })
 }
 

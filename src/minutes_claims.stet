@@ -50,11 +50,11 @@ spec fn is_true_showing(db: State, key: KeptKey, shown: ShownRecord) -> Bool {
 }
 
 spec fn is_true_summary(db: State, key: KeptKey, kept: KeptSummary, shown: PublicSummary) -> Bool {
-  has_its_disputes = any keys: List<CommentKey> {
+  has_its_disputes = any keys: List<KeptObjectionKey> {
     are_its_disputes(db, key, kept.id, keys, shown.disputes)
   }
 
-  has_its_earlier_objections = any keys: List<CommentKey> {
+  has_its_earlier_objections = any keys: List<KeptObjectionKey> {
     are_its_earlier_objections(db, key, kept.id, keys, shown.earlier_objections)
   }
 
@@ -69,42 +69,78 @@ spec fn are_its_disputes(
   db: State,
   key: KeptKey,
   summary_id: Text,
-  keys: [CommentKey],
+  keys: [KeptObjectionKey],
   quotes: [Objection],
 ) -> Bool {
-  are_kept_at(db, key, KeptObjection { summary_id, is_earlier: false }, keys)
+  are_kept_at(db, key, summary_id, false, keys)
     and quotes.size == keys.size
-    and every i, comment in keys { record.is_quote_of(db, comment, quotes[i]) }
+    and every i, it in keys { is_kept_quote_of(db, it, quotes[i]) }
 }
 
 spec fn are_its_earlier_objections(
   db: State,
   key: KeptKey,
   summary_id: Text,
-  keys: [CommentKey],
+  keys: [KeptObjectionKey],
   quotes: [EarlierQuote],
 ) -> Bool {
-  are_kept_at(db, key, KeptObjection { summary_id, is_earlier: true }, keys)
+  are_kept_at(db, key, summary_id, true, keys)
     and quotes.size == keys.size
-    and every i, comment in keys { record.is_earlier_quote_of(db, comment, quotes[i]) }
+    and every i, it in keys {
+      is_kept_quote_of(db, it, quotes[i].objection)
+        and quotes[i].objected_to == facts.kept_as(db, it)?.objected_to
+    }
 }
 
-// Whether these are the comments that have this place on this record, once each.
-spec fn are_kept_at(db: State, key: KeptKey, place: KeptObjection, keys: [CommentKey]) -> Bool {
-  keys.all_distinct(comment => comment) and every comment: CommentKey {
-    keys.has(comment)
-      == (comment.0 == key.0 and db.kept_objections.row((key.0, comment.1, key.1)) == place)
+// Whether these are the objections that have this place on this record, once each.
+spec fn are_kept_at(
+  db: State,
+  key: KeptKey,
+  summary_id: Text,
+  is_earlier: Bool,
+  keys: [KeptObjectionKey],
+) -> Bool {
+  keys.all_distinct(it => it) and every it: KeptObjectionKey {
+    keys.has(it)
+      == ((it.0, it.2) == key
+        and db.kept_objections.row(it) is some(kept)
+        and kept.summary_id == summary_id
+        and kept.is_earlier == is_earlier)
   }
 }
 
-// Whatever was kept, each quote is of a standing objection, with the marks that it has today.
+// It has its author's name and comment as they're public today, and the answer that was kept. So it
+// has today's note if that's the kept one, and otherwise none.
+spec fn is_kept_quote_of(db: State, key: KeptObjectionKey, shown: Objection) -> Bool {
+  comment = (key.0, key.1)
+  (some(kept), some(today)) = (facts.kept_as(db, key), facts.quote(db, comment)) else return false
+  has_its_note = (kept.note == db.ratings.row(comment)?.note and shown.quote.note == today.note)
+    or (kept.note == "" and shown.quote.note == (Marked { start: "" }))
+
+  facts.has_objection(db, comment)
+    and shown.quote.author == today.author
+    and shown.quote.text == today.text
+    and has_its_note
+    and shown.is_note_taken_down == kept.is_note_taken_down
+    and shown.verdict == kept.verdict
+    and shown.handle == if facts.has_mark(shown.quote) { facts.handle(db, comment) } else { none }
+}
+
+// Whatever was kept, each quote is of a standing objection, with the marks that it has today. So
+// none has a note that's been replaced.
 spec fn quotes_only_what_is_public(db: State, shown: PublicSummary) -> Bool {
   (every it in shown.disputes { is_public(db, it) })
     and every it in shown.earlier_objections { is_public(db, it.objection) }
 }
 
 spec fn is_public(db: State, shown: Objection) -> Bool {
-  any key: CommentKey {
-    facts.has_objection(db, key) and record.is_quote_of(db, key, shown)
-  }
+  any key: CommentKey { has_only_public_words_of(db, key, shown.quote) }
+}
+
+spec fn has_only_public_words_of(db: State, key: CommentKey, shown: Quote) -> Bool {
+  today = facts.quote(db, key) else return false
+  facts.has_objection(db, key)
+    and shown.author == today.author
+    and shown.text == today.text
+    and (shown.note == today.note or shown.note == (Marked { start: "" }))
 }

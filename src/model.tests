@@ -58,7 +58,7 @@ type Step =
 
 // `set_aside` is the answer that they left behind in a move, under the id of its summary.
 // `objection` has the words that they objected to, and no step of a clerk's touches it.
-// `withheld` has the id of each redaction, oldest first.
+// `withheld` has the id of each redaction, oldest first. Only a kept record takes down a note.
 data Resident {
   name: Text,
   client: TestClient,
@@ -69,6 +69,7 @@ data Resident {
   set_aside: (Text, Answer)? = none,
   objection: (Text, Answer)? = none,
   withheld: List<(Text, Secret)> = [],
+  is_note_taken_down: Bool = false,
 }
 
 // Each earlier wording has its text, and how many had confirmed and disputed it.
@@ -133,7 +134,12 @@ fn Resident.still_kept(self, residents: [Resident]) -> Resident? {
   now = try residents.first_where(it => it.name == @name)
   ((objected_to, answer), (_, latest)) = (try @objection, try now.objection)
   note: Text = if answer.note == latest.note { answer.note } else { "" }
-  Resident { ..self, objection: (objected_to, Answer { ..answer, note }), withheld: now.withheld }
+  Resident {
+    ..self,
+    objection: (objected_to, Answer { ..answer, note }),
+    withheld: now.withheld,
+    is_note_taken_down: @is_note_taken_down or note != answer.note,
+  }
 }
 
 fn Model.position(self, which: Which) -> Int? {
@@ -305,7 +311,12 @@ fn Resident.has_mark(self) -> Bool {
 
 fn Resident.on_record(self, answer: Answer) -> Objection? {
   handle: Text? = if @has_mark() { @withheld[0].0 } else { none }
-  Objection { quote: try @quote(), verdict: answer.verdict, handle }
+  Objection {
+    quote: try @quote(),
+    verdict: answer.verdict,
+    handle,
+    is_note_taken_down: @is_note_taken_down,
+  }
 }
 
 fn Resident.dispute(self) -> Objection? {

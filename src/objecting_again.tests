@@ -100,7 +100,7 @@ test "an earlier objection keeps the words that it was to, until she says fair" 
 
     for is_fair in [true, false] {
       hearing.rate(dana, rest, if is_fair { :fair } else { :wrong }, note: sports)
-      ended = open_tab(page)
+      ended = open_tab(page, browser: "later")
       expect counts(ended) == "0 0 2 0" and ended.has_text(css(".ended"), "1 objection that was")
       for hers in ["dana", "sports"] { expect not ended.received_text().contains(hers) }
     }

@@ -44,7 +44,7 @@ export mutation give(
   objection: Note = if verdict is :fair or note.is_blank() { "" } else { note }
   key = (proposal_id, user.id)
   rating = Rating { wording, verdict, note: objection }
-  if db.ratings.get(key) != rating { minutes.end_objection(edit db, key) }
+  minutes.prepare_for_answer(edit db, key, rating)
   db.ratings.put(key, rating)
 }
 

@@ -13,8 +13,14 @@ import ./facts
 import ./lemmas
 import ./state { CommentKey, PastWording, Rating, State, Summary, SummaryKey, Wording }
 
-// If it has a mark, it has a handle too, by which a board member can open it.
-pub data Objection { quote: Quote, verdict: Verdict, handle: Text? }
+// If it has a mark, it has a handle too, by which a board member can open it. Only a kept record
+// says that a note has been taken down.
+pub data Objection {
+  quote: Quote,
+  verdict: Verdict,
+  handle: Text?,
+  is_note_taken_down: Bool = false,
+}
 
 pub data EarlierQuote { objected_to: Text, objection: Objection }
 pub data EarlierWording { text: Text, replaced_at: Moment, confirmed: Size, disputed: Size }
@@ -111,12 +117,12 @@ pub fn objection(db: State, key: CommentKey) -> Objection {
   Objection { quote, verdict: rating_at(db, key).verdict, handle }
 }
 
-pub fn earlier_quote(db: State, key: CommentKey) -> EarlierQuote {
+fn earlier_quote(db: State, key: CommentKey) -> EarlierQuote {
   claim facts.has_objection(db, key) and is_earlier_quote_of(db, key, result)
 
   EarlierQuote { objected_to: rating_at(db, key).wording.text, objection: objection(db, key) }
 }
 
-fn rating_at(db: State, key: CommentKey) -> Rating {
+pub fn rating_at(db: State, key: CommentKey) -> Rating {
   db.ratings.get(key) else panic("an objection is a rating")
 }

@@ -64,10 +64,11 @@ spec fn are_quotes_of_disputes(
 
 // The name, the words, the verdict and the note are all this comment's author's, and the marks are
 // from its own redactions.
-pub spec fn is_quote_of(db: State, key: CommentKey, shown: Objection) -> Bool {
+spec fn is_quote_of(db: State, key: CommentKey, shown: Objection) -> Bool {
   shown.quote == facts.quote(db, key)
     and shown.verdict == db.ratings.row(key)?.verdict
     and shown.handle == facts.handle(db, key)
+    and not shown.is_note_taken_down
 }
 
 // The same goes for the comments under it whose authors objected to other words.
@@ -95,7 +96,7 @@ spec fn are_quotes_of_earlier_objections(
     and every i, key in keys { is_earlier_quote_of(db, key, quotes[i]) }
 }
 
-pub spec fn is_earlier_quote_of(db: State, key: CommentKey, quote: EarlierQuote) -> Bool {
+spec fn is_earlier_quote_of(db: State, key: CommentKey, quote: EarlierQuote) -> Bool {
   is_quote_of(db, key, quote.objection) and quote.objected_to == db.ratings.row(key)?.wording.text
 }
 

@@ -1,9 +1,9 @@
 // The rules that every change has to follow, whichever mutation or job made it. Each function says
 // whether a change kept one rule, and `State.rules` applies them all.
 import server/saved_state { Tx }
-import ./facts
+import ./facts { KeptAs }
 import ./roles { Role }
-import ./state { CommentKey, ProposalChange, State }
+import ./state { CommentKey, KeptObjectionKey, ProposalChange, State }
 
 pub fn only_own_name(before: State, after: State, tx: Tx) -> Bool {
   tx.role >= Role.admin.rank()
@@ -227,7 +227,7 @@ pub fn kept_records_are_fixed(before: State, after: State) -> Bool {
     )
 }
 
-// An objector stays in their place for just as long as they go on objecting. Only they can change
+// An objector stays on a kept record for just as long as they go on objecting. Only they can change
 // their rating, and a changed comment loses its own. So a kept record never quotes another comment
 // than it did, and no clerk can take an objection off it.
 pub fn kept_objections_last_while_standing(before: State, after: State) -> Bool {
@@ -236,10 +236,11 @@ pub fn kept_objections_last_while_standing(before: State, after: State) -> Bool 
     ((proposal_id, author_id, id), old_kept, kept) => {
       comment = (proposal_id, author_id)
       if old_kept is not none {
-        return kept is none and not goes_on_objecting(before, after, comment)
+        return (kept is not none) == goes_on_objecting(before, after, comment)
       }
 
       is_objecting(after, comment)
+        and kept?.answer is none
         and after.kept_records.has((proposal_id, id))
         and not before.kept_records.has((proposal_id, id))
     },
@@ -248,6 +249,24 @@ pub fn kept_objections_last_while_standing(before: State, after: State) -> Bool 
   are_called_for and after.ratings.all_changes(before.ratings, (key, _, _) => {
     goes_on_objecting(before, after, key) or after.kept_objections.count_under(key) == 0
   })
+}
+
+// They keep their place, their verdict and the words that they objected to. Their note stays until
+// they give another or none, and nothing comes in its place.
+pub fn kept_objections_stay_as_they_were(before: State, after: State) -> Bool {
+  after.kept_objections.all_changes(
+    before.kept_objections,
+    (key, _, _) => is_as_it_was(before, after, key),
+  )
+    and after.ratings.all_changes(before.ratings, (comment, _, _) => {
+      after.kept_objections.all().under(comment).keys().all(key => is_as_it_was(before, after, key))
+    })
+}
+
+fn is_as_it_was(before: State, after: State, key: KeptObjectionKey) -> Bool {
+  (some(was), some(now)) = (facts.kept_as(before, key), facts.kept_as(after, key)) else return true
+  is_replaced = was.note != "" and after.ratings.get((key.0, key.1))?.note != was.note
+  now == if is_replaced { KeptAs { ..was, note: "", is_note_taken_down: true } } else { was }
 }
 
 fn goes_on_objecting(before: State, after: State, key: CommentKey) -> Bool {

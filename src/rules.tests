@@ -5,8 +5,8 @@ import ../share/marks { Withheld }
 import ../share/standing { Verdict }
 import ../share/tally { Tally }
 import ./state {
-  Comment, KeptObjection, KeptRecord, PastWording, Proposal, ProposalChange, Rating, Redaction,
-  Redactions, Summary, Wording,
+  Comment, KeptAnswer, KeptNote, KeptObjection, KeptRecord, PastWording, Proposal, ProposalChange,
+  Rating, Redaction, Redactions, Summary, Wording,
 }
 
 const start = Moment.epoch()
@@ -83,8 +83,13 @@ fn withdraw_anns(edit db: State) {
 // Returns the first rule that this user would break by this edit to the sample. A test names the
 // rule, since another one may refuse the same edit and hide a hole. A user who is named after a
 // role has it, and any other is a resident.
-fn broken_by(user_id: Str, now: Moment = start, make_edit: fn(edit State)) -> Text? {
-  (before, role) = (sample_state(), Role.from_name(user_id) else :resident)
+fn broken_by(
+  user_id: Str,
+  now: Moment = start,
+  before: State = sample_state(),
+  make_edit: fn(edit State),
+) -> Text? {
+  role = Role.from_name(user_id) else :resident
   var after = copy before, tx = saved_state.fake_tx(user_id, now, role.rank())
   make_edit(edit after)
   saved_state.run_rules(before, after, edit tx)
@@ -380,27 +385,66 @@ test "only a standing objection joins a kept record, and only as that's kept" {
     == if author_id == "ann" and id == "new" { none } else { some(Text(objection_rule)) }
 }
 
-// The sample has no kept objection, so this asks the check itself.
-test "a kept objection never moves, and goes just when its author stops objecting" {
+test "an objection joins a kept record with the answer that it has" {
+  broken = broken_by("clerk", db => {
+    db.kept_records.put(("late", "new"), kept_record())
+    answer = KeptAnswer { verdict: :partly_fair, objected_to: "sleep", note: :same }
+    db.kept_objections.put(("late", "ann", "new"), KeptObjection { ..under_sleep, answer })
+  })
+
+  expect broken == objection_rule
+}
+
+// Ann's objection is on a kept record, with this note. Returns the first rule that she would break
+// by leaving this rating, and this on that record.
+fn broken_by_answer(note: Str, rating: Rating?, kept: KeptObjection?) -> Text? {
   key: state.KeptObjectionKey = ("late", "ann", "first")
   var before = sample_state()
+  before.ratings.put(anns, Rating { ..rating_of("sleep", :wrong), note })
   before.kept_objections.insert(key, under_sleep)
-  rating: Rating? = each(
-    rating_of("sleep", :wrong),
-    rating_of("buses", :partly_fair),
-    rating_of("sleep", :fair),
-    none,
-  )
-  kept: KeptObjection? = each(under_sleep, KeptObjection { ..under_sleep, is_earlier: true }, none)
-
-  var after = copy before
-  if rating is some(given) { after.ratings.put(anns, given) } else { after.ratings.remove(anns) }
-  after.kept_objections.remove(key)
-  if kept is some(place) { after.kept_objections.put(key, place) }
-  expect kept_objections_last_while_standing(before, after)
-    == if rating?.verdict is some(:partly_fair | :wrong) {
-      kept == under_sleep
+  broken_by("ann", before: before, db => {
+    if rating is some(given) { db.ratings.put(anns, given) } else { db.ratings.remove(anns) }
+    if kept is some(place) {
+      db.kept_objections.put(key, place)
     } else {
-      kept is none
+      db.kept_objections.remove(key)
     }
+  })
+}
+
+const was_wrong = KeptAnswer { verdict: :wrong, objected_to: "sleep", note: :same }
+const answer_rule = "a kept objection stays as it was, apart from losing a note that's replaced"
+
+test "a kept objection goes just when its author stops objecting" {
+  verdict: Verdict? = each(Verdict.wrong, :partly_fair, :fair, none)
+  kept: KeptObjection? = each(KeptObjection { ..under_sleep, answer: was_wrong }, none)
+  is_right = (kept is not none) == (verdict is some(:wrong | :partly_fair))
+  expect broken_by_answer("", verdict.map(it => rating_of("sleep", it)), kept)
+    == if is_right { none } else { some(Text(objection_rule)) }
+}
+
+test "a kept objection keeps its place, its verdict and the words objected to" {
+  verdict = each(Verdict.wrong, :partly_fair)
+  right = KeptObjection { ..under_sleep, answer: was_wrong }
+  kept = each(
+    KeptObjection { ..right, summary_id: "buses" },
+    KeptObjection { ..right, is_earlier: true },
+    KeptObjection { ..right, answer: KeptAnswer { ..was_wrong, verdict: :partly_fair } },
+    KeptObjection { ..right, answer: KeptAnswer { ..was_wrong, objected_to: "Rest." } },
+  )
+  expect broken_by_answer("", rating_of("sleep", verdict), kept) == answer_rule
+  expect broken_by_answer("", rating_of("sleep", :partly_fair), under_sleep) == answer_rule
+}
+
+test "a kept note stays until it's replaced, and no later one is added" {
+  (was, now, right) = each(
+    ("Sports.", "Sports.", KeptNote.same),
+    ("Sports.", "Jobs.", :taken_down),
+    ("Sports.", "", :taken_down),
+    ("", "Jobs.", :added_since),
+  )
+  note = each(KeptNote.all)
+  kept = KeptObjection { ..under_sleep, answer: KeptAnswer { ..was_wrong, note } }
+  expect broken_by_answer(was, Rating { ..rating_of("sleep", :wrong), note: now }, kept)
+    == if note == right { none } else { some(Text(answer_rule)) }
 }

@@ -98,8 +98,15 @@ pub data KeptRecord {
 // A comment's key, and then a kept record's id.
 pub type KeptObjectionKey = (Text, Text, Text)
 
-// Where an objection was when a record was kept.
-pub data KeptObjection { summary_id: Text, is_earlier: Bool }
+// Whether an objector's note is the one that they had when a record was kept. If it isn't, they had
+// none then, or have taken that one down.
+pub type KeptNote = same | added_since | taken_down
+
+pub data KeptAnswer { verdict: Verdict, objected_to: SummaryText, note: KeptNote }
+
+// Where an objection was when a record was kept. Until its author answers again, their rating says
+// what it was, and `answer` is none.
+pub data KeptObjection { summary_id: Text, is_earlier: Bool, answer: KeptAnswer? = none }
 
 pub data KeptIndexes { place: store.Index<(Text, Text, Text, Bool)> }
 
@@ -145,7 +152,7 @@ pub type State {
 
   pub kept_records: store.Table<KeptKey, KeptRecord> = store.Table(),
 
-  // The objections on each kept record that still stand. They're quoted from today's rows.
+  // Who is on each kept record, and has objected ever since. Their words come from today's rows.
   pub kept_objections: store.Table<KeptObjectionKey, KeptObjection, store.InMemory, KeptIndexes> =
     store.Table(),
 }
@@ -287,6 +294,12 @@ pub State is saved_state.Stored {
       rules.kept_objections_last_while_standing(before, after),
     )
     proved require kept_standing
+
+    kept_answers = tx.keeps_rule(
+      "a kept objection stays as it was, apart from losing a note that's replaced",
+      rules.kept_objections_stay_as_they_were(before, after),
+    )
+    proved require kept_answers
 
     // No mutation can make valid rows invalid. Only tests skip this, as package.stet ensures.
     if not tx.skips_proof {

@@ -23,7 +23,7 @@ pub view KeepButton(proposal_id: Text) {
   fn keep() {
     if await dialog.confirm(
       "Keep this record for the minutes?",
-      detail: "Anyone will be able to read it as it stands now, at an address of its own. This can't be undone.",
+      detail: "Anyone will be able to read it as it stands now, at an address of its own. This can't be undone. An objection can still leave it later, if its author says fair, takes it back, or changes or withdraws their comment.",
       accept: "Keep it",
     ) {
       _ = await Server.minutes.keep(proposal_id)

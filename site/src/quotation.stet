@@ -5,7 +5,12 @@ import ./compact { compact_marked }
 import ./marked_text { MarkedText }
 
 // `objected_to` is the summary that they were answering, if it's no longer over their comment.
-pub view Quotation(quote: Quote, verdict: Verdict?, objected_to: Text? = none) {
+pub view Quotation(
+  quote: Quote,
+  verdict: Verdict?,
+  objected_to: Text? = none,
+  is_note_taken_down: Bool = false,
+) {
   live is_objection = verdict is some(:partly_fair | :wrong)
 
   <figure class.objection={@is_objection}>
@@ -26,6 +31,9 @@ pub view Quotation(quote: Quote, verdict: Verdict?, objected_to: Text? = none) {
       <p class="written note">
         <strong>"What the summary missed: "</strong><MarkedText text={compact_marked(quote.note)}/>
       </p>
+    }
+    if is_note_taken_down {
+      <p class="taken-down">"They have since taken down their note."</p>
     }
   </figure>
 }

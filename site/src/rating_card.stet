@@ -8,6 +8,7 @@ import ./layout { LongField }
 import ./wording_history { WordingChange }
 
 const how_long = "An objection stays public until you answer again, take it back, or change or withdraw your comment, even if the clerk rewords the summary or moves your comment."
+const in_the_minutes = "It may also be kept for the minutes. It stays there even if you object again, until you say fair, take it back, or change or withdraw your comment. Answering with a different note, or none, takes just your note off the minutes, for good."
 
 pub view RatingCard(
   proposal_id: Text,
@@ -60,6 +61,7 @@ pub view StandingObjection(proposal_id: Text, objection: EarlierObjection) {
     <p>
       "It's on the record with your name and full words, apart from any that the clerk withholds. {how_long}"
     </p>
+    <p>{in_the_minutes}</p>
     <div><TakeBackButton proposal_id={proposal_id}/></div>
   </div>
 }
@@ -121,7 +123,7 @@ view RatingForm(proposal_id: Text, wording: Wording, answer: Answer?, on.close) 
     if @chosen is some(:partly_fair | :wrong) {
       <LongField label="What did it miss? (optional)" name="note" value={edit @note}/>
       <p class="alert warning">
-        "Your name, your full comment and this note will be shown to everyone, under the summary. The clerk may withhold passages from the public, though not from the board. {how_long}"
+        "Your name, your full comment and this note will be shown to everyone, under the summary. The clerk may withhold passages from the public, though not from the board. {how_long} {in_the_minutes}"
       </p>
     }
     <footer>

@@ -139,7 +139,12 @@ view QuotedObjection(
   may_open: Bool,
   objected_to: Text? = none,
 ) {
-  <Quotation quote={objection.quote} verdict={objection.verdict} objected_to={objected_to}/>
+  <Quotation
+    quote={objection.quote}
+    verdict={objection.verdict}
+    objected_to={objected_to}
+    is_note_taken_down={objection.is_note_taken_down}
+  />
   if may_open and objection.handle is some(handle) {
     <FullWords key={handle} proposal_id={proposal_id} handle={handle} verdict={objection.verdict}/>
   }
