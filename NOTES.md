@@ -51,6 +51,7 @@ What must be true:
 - A clerk can move a deadline to any future time, which may reopen comments. If they edit a proposal's words, it says when, except on a record that has the history's notice.
 - A proposal's history is at the end of its record, oldest first, and a notice at the top leads to it. Saving with nothing changed adds nothing, and no change affects a count. Changes that were made before histories were kept have no entry.
 - A proposal or a summary can be deleted only while it has no comments. A summary's history goes with it.
+- Every screen has one header, with the site's name at the left, even one that's refused or asks for a sign-in.
 - Escape or a click outside a dialog asks before it discards typing. Cancel doesn't ask.
 - A comment or a proposal's description has at most 5,000 characters, a note 1,000, a summary 300 and a title 150.
 

@@ -53,6 +53,12 @@ test "every address has one header, whoever opens it and whether or not they're 
       tab.visit(address)
       expect_one_header(tab)
     }
+
+    tab.set_printing(true)
+    for address in [hearing.record_page(), hearing.kept_page(kept_id)] {
+      tab.visit(address)
+      expect_one_header(tab)
+    }
   })
 }
 

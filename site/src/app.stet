@@ -1,6 +1,6 @@
 // The page. Each screen is a view with an address, in one of the files that's imported here.
 import calls { CallError }
-import ./layout { Brand, Layout }
+import ./layout { Shell }
 import ./account_screen
 import ./comment_screen
 import ./desk_screen
@@ -12,18 +12,13 @@ import ./reset_screens
 import ./sign_in { SignInForm }
 
 // This takes a screen's place if there's no such address, or if a query that the screen awaits is
-// refused.
-view ErrorPage(error: CallError) at else in Layout {
-  <div class="shell">
-    <header><Brand/></header>
-    <main class="flow narrow">
-      // If a session has just ended, the layout is already offering a sign-in.
-      if error.kind is :signed_out and not Server.session_ended {
-        <SignInForm/>
-      } else {
-        <h1>{error.message}</h1>
-        <a href="/">"See all proposals"</a>
-      }
-    </main>
-  </div>
+// refused. It's then drawn inside that screen's layouts.
+view ErrorPage(error: CallError) at else in Shell {
+  // If a session has just ended, the layout is already offering a sign-in.
+  if error.kind is :signed_out and not Server.session_ended {
+    <SignInForm/>
+  } else {
+    <h1>{error.message}</h1>
+    <a href="/">"See all proposals"</a>
+  }
 }

@@ -2,47 +2,38 @@
 import icons { Icon }
 import locale
 import ../../src/minutes
-import ./layout { Brand, Layout }
+import ./layout { PublicShell }
 import ./record_screen { Overview, SummariesHeader, SummaryCard, WithheldNotice }
 
-// This is the same for every reader, so it's outside the Shell, which has their account's menu.
-view KeptScreen(proposal_id: Text, id: Text) at "/proposals/{proposal_id}/kept/{id}" in Layout {
+view KeptScreen(proposal_id: Text, id: Text) at "/proposals/{proposal_id}/kept/{id}" in PublicShell {
   live kept = await Server.minutes.get(proposal_id, id)
   live heading: Text = "As it stood on {locale.date_time(@kept.kept_at)}"
 
-  // An objection may end, or be redacted, while this is open.
-  task live { await Server.follow_changes() }
-
   <title>"{@heading}: {@kept.title}"</title>
-  <div class="shell">
-    <header><Brand/><div class="end"></div></header>
-    <main class="flow">
-      <header>
-        <hgroup>
-          <h1>{@heading}</h1>
-          <p>
-            "The clerk kept this record for the minutes. "
-            <a class="screen-only" href="/proposals/{proposal_id}">"See today's record"</a>
-          </p>
-        </hgroup>
-      </header>
-      <h2 class="proposal-title">{@kept.title}</h2>
-      <p class="written description">{@kept.description}</p>
-      <WithheldNotice summaries={@kept.summaries.map(it => it.summary)}/>
-      <Overview tally={@kept.tally}/>
-      <SummariesHeader is_empty={@kept.summaries.is_empty()}>
-        <button class="screen-only" on.click={Window.print()}>
-          <Icon name={icons.printer}/>"Print"
-        </button>
-      </SummariesHeader>
-      for shown in @kept.summaries key shown.summary.wording.summary_id {
-        <SummaryCard
-          proposal_id={proposal_id}
-          summary={shown.summary}
-          may_open={false}
-          ended={shown.ended}
-        />
-      }
-    </main>
-  </div>
+  <header>
+    <hgroup>
+      <h1>{@heading}</h1>
+      <p>
+        "The clerk kept this record for the minutes. "
+        <a class="screen-only" href="/proposals/{proposal_id}">"See today's record"</a>
+      </p>
+    </hgroup>
+  </header>
+  <h2 class="proposal-title">{@kept.title}</h2>
+  <p class="written description">{@kept.description}</p>
+  <WithheldNotice summaries={@kept.summaries.map(it => it.summary)}/>
+  <Overview tally={@kept.tally}/>
+  <SummariesHeader is_empty={@kept.summaries.is_empty()}>
+    <button class="screen-only" on.click={Window.print()}>
+      <Icon name={icons.printer}/>"Print"
+    </button>
+  </SummariesHeader>
+  for shown in @kept.summaries key shown.summary.wording.summary_id {
+    <SummaryCard
+      proposal_id={proposal_id}
+      summary={shown.summary}
+      may_open={false}
+      ended={shown.ended}
+    />
+  }
 }

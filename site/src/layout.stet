@@ -22,31 +22,37 @@ pub view Layout(children: view()) {
   if Server.session_ended { <title>"Sign in again"</title> }
 }
 
+// Each screen is in one of these two, which draw the header. Neither may await a query, since the
+// error page would then take its place, and have no header.
 pub view Shell(children: view()) in Layout {
-  live me = await Server.account.me()
+  live me = Server.account.me()
 
+  <Frame>
+    view account() {
+      match @me {
+        some(some(me)) => <AccountMenu me={me}/>
+        some(none) => <a class="button" href="/sign-in" aria-label="Sign in or join">"Sign in"</a>
+        none => {}
+      }
+    }
+    children()
+    <drafts.UnsavedDrafts/>
+  </Frame>
+}
+
+// For a screen that's the same for every reader.
+pub view PublicShell(children: view()) in Layout { <Frame>children()</Frame> }
+
+view Frame(account: view() = view() {}, children: view()) {
   task live { await Server.follow_changes() }
 
   <div class="shell">
     <header>
-      <Brand/>
-      <div class="row end screen-only">
-        if @me is some(me) {
-          <AccountMenu me={me}/>
-        } else {
-          <a class="button" href="/sign-in" aria-label="Sign in or join">"Sign in"</a>
-        }
-      </div>
+      <a class="brand" href="/"><Icon name={icons.ear}/>"Did We Hear You Right?"</a>
+      <div class="row end screen-only">account()</div>
     </header>
-    <main class="flow">
-      children()
-      <drafts.UnsavedDrafts/>
-    </main>
+    <main class="flow">children()</main>
   </div>
-}
-
-pub view Brand() {
-  <a class="brand" href="/"><Icon name={icons.ear}/>"Did We Hear You Right?"</a>
 }
 
 view AccountMenu(me: Me) {
