@@ -95,6 +95,7 @@ That only an admin can set someone else's name is checked on every save. That a 
 - That an admin can't rename or remove an objector by way of an invitation.
 - Which changes to a summary are only spacing.
 - Which passages are refused, and what matches one. share/marks.tests compares the marks with a slow model, and share/matching.tests tries each character that Unicode can spell two ways.
+- That a record of long, redacted objections, or a kept one, hasn't become about three times as slow. test/record_speed.py checks that in a few seconds on Linux, with 40 residents, by the server's processor time.
 - That the record of 500 longest objections, with five redactions each, is sent within a second, and a kept one too. slow/large_record.py times the built server. It can take over a minute, so `stet test --scripts` leaves it out. Run it, with Python 3.9 or later, by `stet build && PORT=8090 PROGRAM=tmp/main slow/large_record.py`.
 - The order of tied summaries, the desk's list of comments with their earlier objections and redactions, the choice between splitting and rewriting, and that a clerk's actions and changes to a comment succeed. src/model.tests compares these, the whole record and each kept one with a plain model after every step of a hearing.
 - That no other query, and no refusal, gives away a comment with no objection standing, who commented or confirmed, a cleared "fair", an objection that has ended, a note that's been replaced, what's under a mark, or an email address. src/access.tests plays each in two worlds, and compares what outsiders are sent. Someone who knows who commented may still work out an answer from a small count.
