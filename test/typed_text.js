@@ -1,0 +1,112 @@
+// What typed_text.py asks of a page. It goes by what's drawn, and not by the page's classes.
+
+// Waits until the page has stopped moving.
+async function settle() {
+  await Promise.allSettled(document.getAnimations().map(it => it.finished));
+  for (let i = 0; i < 2; i++) await new Promise(requestAnimationFrame);
+}
+
+// Whatever is open in front of the page hides the rest.
+function front() {
+  const open = document.querySelectorAll("dialog[open], [role=menu]");
+  return [...open].findLast(it => it.checkVisibility()) ?? document.body;
+}
+
+// Presses the control whose label begins with this, if it's there yet.
+function press(label) {
+  const control = [...front().querySelectorAll("button, input, summary")].find(
+    it => !it.disabled && (it.ariaLabel ?? it.textContent).trim().startsWith(label),
+  );
+  control?.click();
+  return !!control;
+}
+
+function textNodes() {
+  const walker = document.createTreeWalker(front(), NodeFilter.SHOW_TEXT), nodes = [];
+  while (walker.nextNode()) nodes.push(walker.currentNode);
+  return nodes.filter(it => it.parentElement.checkVisibility() && !it.parentElement.closest("textarea"));
+}
+
+function ancestors(node) {
+  return node.parentElement ? [node.parentElement, ...ancestors(node.parentElement)] : [];
+}
+
+// The boxes that a text or an element fills, less any part that's scrolled away or cut off.
+function boxesOf(node) {
+  const range = new Range();
+  range.selectNode(node);
+  const limits = ancestors(node)
+    .filter(it => getComputedStyle(it).overflow !== "visible")
+    .map(it => it.getBoundingClientRect());
+  return [...range.getClientRects()].map(box => {
+    const inner = (pick, side) => pick(...[box, ...limits].map(it => it[side]));
+    const [left, top] = [inner(Math.max, "left"), inner(Math.max, "top")];
+    return { left, top, right: inner(Math.min, "right"), bottom: inner(Math.min, "bottom") };
+  });
+}
+
+// ## Ink
+
+const isStacked = node => /\p{M}{20}/u.test(node.data);
+let undoing = [];
+
+// A picture that's taken after this lacks just the ink of the stacked texts. Returns how many there are.
+function hideStacked() {
+  const stacked = textNodes().filter(isStacked);
+  for (const node of stacked) {
+    const cover = document.createElement("span");
+    cover.style.cssText = "all: unset; color: transparent";
+    node.replaceWith(cover);
+    cover.append(node);
+    undoing.push(() => cover.replaceWith(node));
+  }
+
+  return stacked.length;
+}
+
+// One that's taken after this has any ink that was cut off this text.
+function uncut(text) {
+  for (const element of textNodes().filter(it => it.data.includes(text)).flatMap(ancestors)) {
+    const { overflow, clipPath } = getComputedStyle(element), was = element.style.cssText;
+    if (!overflow.includes("clip") && clipPath === "none") continue;
+    element.style.cssText += "; overflow: visible; clip-path: none";
+    undoing.push(() => (element.style.cssText = was));
+  }
+}
+
+function undo() {
+  for (const step of undoing.splice(0).reverse()) step();
+}
+
+async function pixelsOf(png) {
+  const image = await createImageBitmap(new Blob([Uint8Array.from(atob(png), c => c.charCodeAt(0))]));
+  const canvas = new OffscreenCanvas(image.width, image.height).getContext("2d");
+  canvas.drawImage(image, 0, 0);
+  return new Uint32Array(canvas.getImageData(0, 0, image.width, image.height).data.buffer);
+}
+
+// The other texts and controls that look different in these two pictures.
+async function drawnOver(png, otherPng) {
+  const [a, b] = [await pixelsOf(png), await pixelsOf(otherPng)];
+  const differs = ({ left, top, right, bottom }) => {
+    for (let y = Math.ceil(top); y < Math.floor(bottom); y++) {
+      for (let x = Math.ceil(left); x < Math.floor(right); x++) {
+        if (a[y * innerWidth + x] !== b[y * innerWidth + x]) return true;
+      }
+    }
+  };
+
+  const [stacked, others] = [textNodes().filter(isStacked), textNodes().filter(it => !isStacked(it))];
+  const controls = [...front().querySelectorAll("button, input, select, textarea")].filter(
+    control => control.checkVisibility() && !stacked.some(it => control.contains(it)),
+  );
+  return [...others.filter(it => it.data.trim()), ...controls]
+    .filter(it => boxesOf(it).some(differs))
+    .map(it => (it.textContent || it.tagName).slice(0, 40));
+}
+
+// How far the page, or what's in front of it, runs past the window's right edge and its bottom.
+function excess() {
+  const page = front() === document.body ? document.documentElement : front();
+  return [page.scrollWidth - page.clientWidth, page.scrollHeight - page.clientHeight];
+}
