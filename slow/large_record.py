@@ -8,7 +8,7 @@ import sys
 import time
 
 sys.path.append(str(pathlib.Path(__file__).resolve().parent.parent / "test"))
-from built_server import Client, board_member, joined, pool, serving, signed_in
+from built_server import Client, joined, pool, serving, signed_in, staff
 from record_speed import SAMPLES, redacted_proposal, withhold
 
 RESIDENTS = 500
@@ -29,7 +29,7 @@ def within_a_second(client, export, **arguments):
 with serving():
     clerk = signed_in("admin")
     residents = list(pool.map(joined, [f"r{i}" for i in range(RESIDENTS)]))
-    olga = board_member(clerk, "olga")
+    olga = staff(clerk, "olga", "board_member")
 
     for text, passages, mark_count in SAMPLES:
         on, picks = redacted_proposal(clerk, residents, text, passages)

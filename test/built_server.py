@@ -91,10 +91,10 @@ def joined(name, full_name=None):
     return client
 
 
-def board_member(admin, name):
-    joined(name)
-    person_id = next(it["id"] for it in admin.call("people/list") if it["name"] == name)
-    admin.call("people/set_role", id=person_id, role="board_member")
+def staff(admin, name, role, full_name=None):
+    joined(name, full_name)
+    person = next(it for it in admin.call("people/list") if it["email"] == f"{name}@example.com")
+    admin.call("people/set_role", id=person["id"], role=role)
     return signed_in(name)
 
 

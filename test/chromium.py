@@ -55,10 +55,10 @@ class Browser:
             name, _, value = client.cookie.partition("=")
             self.send("Network.setCookie", name=name, value=value, url=SITE)
         self.send("Page.navigate", url=SITE + address)
-        self.wait_for("main :is(.card, table)")
+        wait_until(address, lambda: self.count("main :is(.card, td)"))
 
-    def wait_for(self, selector):
-        wait_until(selector, lambda: self.call("(it => !!document.querySelector(it))", selector))
+    def count(self, selector):
+        return self.call("(it => document.querySelectorAll(it).length)", selector)
 
     def set_medium(self, medium, width, height):
         calm = {"name": "prefers-reduced-motion", "value": "reduce"}

@@ -12,6 +12,10 @@ function front() {
   return [...open].findLast(it => it.checkVisibility()) ?? document.body;
 }
 
+function isCovered() {
+  return front() !== document.body;
+}
+
 // Presses the control whose label begins with this, if it's there yet.
 function press(label) {
   const control = [...front().querySelectorAll("button, input, summary")].find(
@@ -107,6 +111,6 @@ async function drawnOver(png, otherPng) {
 
 // How far the page, or what's in front of it, runs past the window's right edge and its bottom.
 function excess() {
-  const page = front() === document.body ? document.documentElement : front();
+  const page = isCovered() ? front() : document.documentElement;
   return [page.scrollWidth - page.clientWidth, page.scrollHeight - page.clientHeight];
 }

@@ -3,18 +3,29 @@
 pictures of the built page in Chromium. typed_text.js does the looking."""
 import pathlib
 
-from built_server import Client, joined, post_proposal, serving, signed_in
+from built_server import Client, joined, post_proposal, serving, signed_in, staff, wait_until
 from chromium import open_browser
 
-STACKED = ("i" + "\u0304" * 40) * 120
+# Letters whose accents go up, and down, and one that no line break can part from a long row of signs.
+STACKED = "i" + "\u0304" * 40
+SUNKEN = "q" + "\u0316" * 40
+WIDE = "\u0915" + "\u093e" * 900
 ORDINARY = "Nguyễn Thị Hồng"
 
 # Each has a name, a comment and a note. They're listed in this order.
 RESIDENTS = {
     "ann": ("Ann", "Our bus already comes at 6:10.", ""),
-    "cy": ("Cy", STACKED, ""),
-    "di": ("Di", ORDINARY, ""),
+    "cy": ("Cy", STACKED * 120, "Sports."),
+    "di": (f"{ORDINARY} ỄẨỴ", f"{ORDINARY} ỄẨỴ", f"{ORDINARY} ỄẨỴ"),
+    "ed": (STACKED + SUNKEN, "Ask Al first.", "Jobs."),
+    "flo": ("Flo", "Ask Al too.", f"{STACKED}{SUNKEN} " + (SUNKEN + STACKED) * 11),
+    "gus": (WIDE[:100], f"Al {WIDE}", WIDE),
 }
+SUMMARY = f"Buses {STACKED}{SUNKEN}"
+WITHHELD = [("ed", "Al"), ("flo", f"{STACKED}{SUNKEN}"), ("gus", "Al")]
+
+# Whose own pages are opened.
+AUTHORS = ["cy", "ed", "flo", "gus"]
 
 faults = []
 
@@ -26,7 +37,8 @@ def ink_faults(browser):
         yield "ordinary accents are cut off"
     browser.call("undo")
 
-    assert browser.call("hideStacked") > 0, "it has no stacked accents to check"
+    if not browser.call("hideStacked"):
+        yield "it has no stacked accents to check"
     unstacked = browser.picture()
     browser.call("undo")
     if covered := browser.call("drawnOver", whole, unstacked):
@@ -41,7 +53,8 @@ def check(browser, where, medium="screen", width=1280):
     if too_wide:
         faults.append(f"{where}: it's {too_wide} px too wide")
 
-    browser.set_medium(medium, width, 800 + too_tall)
+    # The picture has to take in all of it, and a dialog's height is a share of the window's.
+    browser.set_medium(medium, width, 2400 if browser.call("isCovered") else 800 + too_tall)
 
     # Pictures also differ if a button is enabled between them, as its code arrives. A fault lasts.
     for _ in range(3):
@@ -51,14 +64,21 @@ def check(browser, where, medium="screen", width=1280):
     faults.extend(f"{where}: {fault}" for fault in found)
 
 
-def check_record(browser, where, address):
-    browser.visit(Client(), address)
-    for medium, width in [("screen", 1280), ("print", 720)]:
+def press(browser, *labels):
+    for label in labels:
+        wait_until(label, lambda: browser.call("press", label))
+
+
+def check_each_medium(browser, where):
+    for medium, width in [("screen", 1280), ("screen", 390), ("print", 720)]:
         check(browser, where, medium, width)
 
 
+# List here each new place that shows a name, a comment, a note or a summary.
 def run(browser):
-    clerk = signed_in("admin")
+    admin = signed_in("admin")
+    clerk = staff(admin, "clerk", "clerk", STACKED + SUNKEN)
+    olga = staff(admin, "olga", "board_member")
     on = post_proposal(clerk)
     page = f"/proposals/{on['proposal_id']}"
     clients = {who: joined(who, name) for who, (name, _, _) in RESIDENTS.items()}
@@ -66,16 +86,59 @@ def run(browser):
         clients[who].call("comments/send", text=comment, **on)
 
     picks = [it["pick"] for it in clerk.call("desk/get", **on)["comments"]]
-    wording = clerk.call("summaries/add", picks=picks, text="Buses.", **on)
+    wording = clerk.call("summaries/add", picks=picks, text=SUMMARY, **on)
     for who, (_, _, note) in RESIDENTS.items():
         clients[who].call("ratings/give", seen=wording, verdict="wrong", note=note, **on)
 
-    check_record(browser, "today's record", page)
-    check_record(browser, "a kept record", f"{page}/kept/{clerk.call('minutes/keep', **on)}")
-    browser.visit(clerk, f"{page}/desk?show=summaries")
-    check(browser, "the desk's summaries")
-    browser.visit(clerk, f"{page}/desk")
-    check(browser, "the desk's comments")
+    authors = dict(zip(RESIDENTS, [it["author_id"] for it in picks]))
+    for who, passage in WITHHELD:
+        clerk.call("redactions/add", author_id=authors[who], passage=passage, reason="abuse", **on)
+
+    kept_page = f"{page}/kept/{clerk.call('minutes/keep', **on)}"
+    for where, address in [("today's record", page), ("a kept record", kept_page)]:
+        browser.visit(Client(), address)
+        check_each_medium(browser, where)
+
+    browser.visit(olga, page)
+    press(browser, *["Read it in full"] * len(WITHHELD))
+    wait_until("the full words", lambda: browser.count(".in-full") == len(WITHHELD))
+    check(browser, "a board member's record")
+
+    for who in AUTHORS:
+        browser.visit(clients[who], f"{page}/my-comment")
+        check(browser, f"{who}'s page")
+
+    browser.visit(admin, "/people")
+    check_each_medium(browser, "the people")
+
+    desk, summaries = f"{page}/desk", f"{page}/desk?show=summaries"
+    for where, address in [("the desk's comments", desk), ("the desk's summaries", summaries)]:
+        browser.visit(clerk, address)
+        check_each_medium(browser, where)
+
+    select_all = [f"Select {name}" for name, _, _ in RESIDENTS.values()]
+    for address, labels in [
+        (desk, select_all + ["Write a summary"]),
+        (desk, select_all + ["Put under"]),
+        (desk, ["Withhold words from Cy"]),
+        (summaries, ["Reword"]),
+        (summaries, ["Split"]),
+    ]:
+        browser.visit(clerk, address)
+        press(browser, *labels)
+        wait_until(labels[-1], lambda: browser.call("isCovered"))
+        check(browser, labels[-1])
+
+    # Every objection is now an earlier one.
+    typed = {"was": SUMMARY, "now": f"{SUMMARY} again"}
+    clerk.call("summaries/reword", id=wording["summary_id"], typed=typed, **on)
+    browser.visit(Client(), page)
+    press(browser, "Reworded")
+    check(browser, "the reworded record")
+    for who in AUTHORS:
+        browser.visit(clients[who], f"{page}/my-comment")
+        press(browser, "This has changed")
+        check(browser, f"{who}'s page after a rewording")
 
 
 script = pathlib.Path(__file__).with_suffix(".js").read_text()
