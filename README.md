@@ -12,7 +12,7 @@ The clerk can also keep the record for the minutes, which gives it an address wh
 
     ADMIN_EMAIL=you@example.com ADMIN_PASSWORD=a-long-password stet run --watch
 
-Open http://127.0.0.1:8081, sign in, and post a proposal. Then create an account in a private window, and comment as a resident. Emails are printed in the terminal. Clerks and board members are invited from People, in the account menu, where any admin can also demote or disable another. This and `stet test` need Node 22.15 or later, and a few tests need Chromium.
+Open http://127.0.0.1:8081, sign in, and post a proposal. Then create an account in a private window, and comment as a resident. Emails are printed in the terminal. Clerks and board members are invited from People, in the account menu, where any admin can also demote or disable another. This and `stet test` need Node 22.15 or later, a few tests need Chromium, and `stet test --scripts` needs Python 3.9 or later.
 
 NOTES.md has the rules. In the code, start with src/state.stet for the data, src/rules.stet for how it may change, src/counting.stet for the four counts, share/marks.stet for what a redaction hides, src/minutes.stet for kept records, and src/access.stet for who sees what. src/facts.stet says what the rows mean, for the proofs. The page is in site/.
 
@@ -92,11 +92,12 @@ That only an admin can set someone else's name is checked on every save. That a 
 ## What's only tested
 - Everything on the page, including each figure and list, that a kept record looks the same to every reader, the button that takes an answer back, keeping what's typed, how a mark looks, and that a printed record has only the marks.
 - That a comment or a note is shown in at most 60 lines, before wrapping, with every word kept. src/long_comments.tests measures that in Chromium.
+- That no name, comment, note or summary is drawn over other words or a button, and that ordinary accents are whole. test/typed_text.py compares pictures of each screen, in Chromium only, and with the fonts of the machine that runs it.
 - That an admin can't rename or remove an objector by way of an invitation.
 - Which changes to a summary are only spacing.
 - Which passages are refused, and what matches one. share/marks.tests compares the marks with a slow model, and share/matching.tests tries each character that Unicode can spell two ways.
 - That a record of long, redacted objections, or a kept one, hasn't become about three times as slow. test/record_speed.py checks that in a few seconds on Linux, with 40 residents, by the server's processor time.
-- That the record of 500 longest objections, with five redactions each, is sent within a second, and a kept one too. slow/large_record.py times the built server. It can take over a minute, so `stet test --scripts` leaves it out. Run it, with Python 3.9 or later, by `stet build && PORT=8090 PROGRAM=tmp/main slow/large_record.py`.
+- That the record of 500 longest objections, with five redactions each, is sent within a second, and a kept one too. slow/large_record.py times the built server. It can take over a minute, so `stet test --scripts` leaves it out. Run it by `stet build && PORT=8090 PROGRAM=tmp/main slow/large_record.py`.
 - The order of tied summaries, the desk's list of comments with their earlier objections and redactions, the choice between splitting and rewriting, and that a clerk's actions and changes to a comment succeed. src/model.tests compares these, the whole record and each kept one with a plain model after every step of a hearing.
 - That no other query, and no refusal, gives away a comment with no objection standing, who commented or confirmed, a cleared "fair", an objection that has ended, a note that's been replaced, what's under a mark, or an email address. src/access.tests plays each in two worlds, and compares what outsiders are sent. Someone who knows who commented may still work out an answer from a small count.
 - Refusing an out-of-date screen, the limits on length, email (including that keeping a record sends none), accounts, and what happens through races, lost replies, crashes and restarts.

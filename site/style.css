@@ -23,9 +23,17 @@ dialog.roomy { width: 42rem }
 @media (width >= 48rem) { .comment-table tbody :is(td, th) { padding-block: .625rem; vertical-align: baseline } }
 form.card.short { max-width: 28rem }
 
-/* Text that a person wrote keeps its line breaks. */
+/* What a person typed is `written` if it keeps its line breaks, and otherwise `verbatim`. It has a
+   box to itself, and is cut off just outside its lines, since a letter's accents can stack to any
+   height. They can also make it too wide to wrap, so a grid around it needs `minmax(0, 1fr)`. */
+.written, .verbatim, .summary-text, .draft dd, .prose-diff p { min-width: 0; overflow: clip }
+.written, .draft dd, .prose-diff p { overflow-clip-margin: .2em }
+.verbatim, .summary-text { padding: .2em .1em }
+:is(span, q).verbatim { display: inline-block; max-width: 100% }
+td > span.verbatim { width: max-content; max-width: 14rem; white-space: normal }
+.labeled { display: flex; flex-wrap: wrap; align-items: baseline; gap: .25em .35em }
 .written { max-width: 46rem; white-space: pre-line }
-.summary-text { max-width: 46rem; font: 600 1.3rem / 1.35 var(--font-heading); text-wrap: pretty }
+.summary-text { max-width: 46rem; margin-inline: -.1em; font: 600 1.3rem / 1.35 var(--font-heading); text-wrap: pretty }
 blockquote { margin: 0; padding: 0; border: 0; color: var(--foreground); font: 1.0625rem / 1.55 var(--font-heading) }
 
 details.aside { padding: 0; border: 0; font-size: .9375rem }

@@ -82,6 +82,7 @@ def open_browser(script):
     command = ["sh", "-c", 'exec "$@" 3<&0 4>&1 </dev/null >/dev/null 2>&1', "sh", program]
     command += ["--headless", "--no-sandbox", "--remote-debugging-pipe", "--hide-scrollbars"]
     command += ["--disable-gpu", "--disable-dev-shm-usage", f"--user-data-dir={profile}"]
+    command += ["--disable-partial-raster"]  # or repainting one part can shade its neighbors anew
     pipes = {"stdin": subprocess.PIPE, "stdout": subprocess.PIPE}
     process = subprocess.Popen(command, start_new_session=True, **pipes)
     try:

@@ -2,6 +2,7 @@
 
 // Waits until the page has stopped moving.
 async function settle() {
+  document.body.style.caretColor = "transparent";
   await Promise.allSettled(document.getAnimations().map(it => it.finished));
   for (let i = 0; i < 2; i++) await new Promise(requestAnimationFrame);
 }
@@ -86,20 +87,30 @@ async function pixelsOf(png) {
   const image = await createImageBitmap(new Blob([Uint8Array.from(atob(png), c => c.charCodeAt(0))]));
   const canvas = new OffscreenCanvas(image.width, image.height).getContext("2d");
   canvas.drawImage(image, 0, 0);
-  return new Uint32Array(canvas.getImageData(0, 0, image.width, image.height).data.buffer);
+  return canvas.getImageData(0, 0, image.width, image.height).data;
+}
+
+// Returns a test of whether two pictures differ in a box. A curve's shades can come out a level or
+// two apart each time that it's drawn, so it takes more than that.
+async function comparing(png, otherPng) {
+  const [a, b] = [await pixelsOf(png), await pixelsOf(otherPng)];
+  return ({ left, top, right, bottom }) => {
+    for (let y = Math.ceil(top); y < Math.floor(bottom); y++) {
+      const row = y * innerWidth;
+      for (let i = 4 * (row + Math.ceil(left)); i < 4 * (row + Math.floor(right)); i++) {
+        if (Math.abs(a[i] - b[i]) > 4) return true;
+      }
+    }
+  };
+}
+
+async function differ(png, otherPng) {
+  return !!(await comparing(png, otherPng))({ left: 0, top: 0, right: innerWidth, bottom: innerHeight });
 }
 
 // The other texts and controls that look different in these two pictures.
 async function drawnOver(png, otherPng) {
-  const [a, b] = [await pixelsOf(png), await pixelsOf(otherPng)];
-  const differs = ({ left, top, right, bottom }) => {
-    for (let y = Math.ceil(top); y < Math.floor(bottom); y++) {
-      for (let x = Math.ceil(left); x < Math.floor(right); x++) {
-        if (a[y * innerWidth + x] !== b[y * innerWidth + x]) return true;
-      }
-    }
-  };
-
+  const differs = await comparing(png, otherPng);
   const [stacked, others] = [textNodes().filter(isStacked), textNodes().filter(it => !isStacked(it))];
   const controls = [...front().querySelectorAll("button, input, select, textarea")].filter(
     control => control.checkVisibility() && !stacked.some(it => control.contains(it)),

@@ -33,7 +33,7 @@ faults = []
 def ink_faults(browser):
     whole = browser.picture()
     browser.call("uncut", ORDINARY)
-    if browser.picture() != whole:
+    if browser.call("differ", whole, browser.picture()):
         yield "ordinary accents are cut off"
     browser.call("undo")
 

@@ -1,3 +1,4 @@
+.words { display: grid; grid-template-columns: minmax(0, 1fr) }
 blockquote { font-size: 1rem }
 small { display: block }
 

@@ -73,7 +73,7 @@ pub view CommentTable(proposal_id: Text, desk: Desk, on.redact: Text) {
         view label() { "Put under" <Icon name={icons.chevron_down}/> }
         for summary in desk.summaries key summary.wording.summary_id {
           <menus.MenuItem on.click={move_under(summary.wording)}>
-            {summary.wording.text}
+            <span class="verbatim">{summary.wording.text}</span>
           </menus.MenuItem>
         }
       </menus.Menu>
@@ -83,7 +83,8 @@ pub view CommentTable(proposal_id: Text, desk: Desk, on.redact: Text) {
     }
     view cell(row, field) {
       match field {
-        "text" => <div>
+        "author" => <span class="verbatim">{row.author}</span>
+        "text" => <div class="words">
           <blockquote class="written">{compact(row.text)}</blockquote>
           <RedactionList
             proposal_id={proposal_id}
@@ -99,7 +100,7 @@ pub view CommentTable(proposal_id: Text, desk: Desk, on.redact: Text) {
         >
           {row.counted_as}
         </span>
-        "summary" => <small class="muted">{row.summary}</small>
+        "summary" => <small class="muted verbatim">{row.summary}</small>
         else => "{@table.cell_text(row, field)}"
       }
     }

@@ -5,7 +5,10 @@ import ../../src/minutes
 import ./layout { PublicShell }
 import ./record_screen { Overview, SummariesHeader, SummaryCard, WithheldNotice }
 
-view KeptScreen(proposal_id: Text, id: Text) at "/proposals/{proposal_id}/kept/{id}" in PublicShell {
+view KeptScreen(
+  proposal_id: Text,
+  id: Text,
+) at "/proposals/{proposal_id}/kept/{id}" in PublicShell {
   live kept = await Server.minutes.get(proposal_id, id)
   live heading: Text = "As it stood on {locale.date_time(@kept.kept_at)}"
 

@@ -59,7 +59,7 @@ view AccountMenu(me: Me) {
   <menus.Menu class="ghost" aria-label="Account">
     view label() {
       <Avatar name={me.name}/>
-      <span class="wide-only">{me.name}</span>
+      <span class="wide-only"><span class="verbatim">{me.name}</span></span>
       <span class="wide-only badge">{me.role.title}</span>
     }
     <menus.MenuLink href="/account">"Your account"</menus.MenuLink>

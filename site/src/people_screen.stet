@@ -46,7 +46,9 @@ view PeopleScreen() at "/people" in Shell {
   </header>
   <DataTable table={@table} label="Accounts">
     view cell(row, field) {
-      if field != "actions" {
+      if field == "person.name" {
+        <span class="verbatim">{row.person.name}</span>
+      } else if field != "actions" {
         "{@table.cell_text(row, field)}"
       } else if row.person.may_change {
         <PersonMenu person={row.person}/>

@@ -15,7 +15,7 @@ pub view Quotation(
 
   <figure class.objection={@is_objection}>
     <figcaption>
-      <strong><MarkedText text={quote.author}/></strong>
+      <strong class="verbatim"><MarkedText text={quote.author}/></strong>
       match verdict {
         none => <span class="badge">"No answer"</span>
         some(:fair) => <span class="badge success">"Fair"</span>
@@ -24,12 +24,15 @@ pub view Quotation(
       }
     </figcaption>
     if objected_to is some(words) {
-      <p class="objected-to"><strong>"Objected to: "</strong>"“{words}”"</p>
+      <p class="labeled objected-to">
+        <strong>"Objected to: "</strong><span class="verbatim">"“{words}”"</span>
+      </p>
     }
     <blockquote class="written"><MarkedText text={compact_marked(quote.text)}/></blockquote>
     if quote.note != (Marked { start: "" }) {
-      <p class="written note">
-        <strong>"What the summary missed: "</strong><MarkedText text={compact_marked(quote.note)}/>
+      <p class="labeled note">
+        <strong>"What the summary missed: "</strong>
+        <span class="written"><MarkedText text={compact_marked(quote.note)}/></span>
       </p>
     }
     if is_note_taken_down {

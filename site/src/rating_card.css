@@ -5,7 +5,7 @@ legend { margin-bottom: .5rem; font-size: 1rem; font-weight: 600 }
 .choice:has(:checked) { border-color: var(--primary); background: var(--accent) }
 .choice small { display: block }
 
-.answer { --tone: var(--confirmed); display: grid; gap: .25rem; padding: .875rem 1rem; border-radius: var(--radius); background: color-mix(in srgb, var(--tone) 11%, transparent) }
+.answer { --tone: var(--confirmed); display: grid; grid-template-columns: minmax(0, 1fr); gap: .25rem; padding: .875rem 1rem; border-radius: var(--radius); background: color-mix(in srgb, var(--tone) 11%, transparent) }
 .answer.objection { --tone: var(--disputed) }
 .answer p { margin: 0 }
 .answer > div { margin-top: .375rem }

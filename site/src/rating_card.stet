@@ -56,7 +56,9 @@ pub view StandingObjection(proposal_id: Text, objection: EarlierObjection) {
 
   <div class="answer objection">
     <strong>"Your earlier objection is still public"</strong>
-    <p>"Of “{objection.objected_to}”, you said: {verdict.label}"</p>
+    <p>
+      "Of " <span class="verbatim">"“{objection.objected_to}”"</span>", you said: {verdict.label}"
+    </p>
     if not note.is_empty() { <p class="written">"“{note}”"</p> }
     <p>
       "It's on the record with your name and full words, apart from any that the clerk withholds. {how_long}"

@@ -46,9 +46,10 @@ view RedactionRow(proposal_id: Text, author_id: Text, made: DeskRedaction) {
 
   <li>
     <div>
-      <q>{passage}</q>
+      <q class="verbatim">{passage}</q>
       <p class="muted">
-        "Withheld by {made.clerk}, {locale.date_time(made.made_at)}: {reason.label}"
+        "Withheld by " <span class="verbatim">{made.clerk}</span>
+        ", {locale.date_time(made.made_at)}: {reason.label}"
       </p>
     </div>
     <button class="small" aria-label="Lift {passage}" on.click={await lift()}>"Lift"</button>

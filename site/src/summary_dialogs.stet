@@ -113,5 +113,8 @@ pub view SplitDialog(proposal_id: Text, comments: List<DeskComment>, on.close) {
 }
 
 view Excerpt(comment: DeskComment) {
-  <p class="written"><strong>"{comment.author}: "</strong>{compact(comment.text)}</p>
+  <p class="labeled">
+    <strong><span class="verbatim">{comment.author}</span>": "</strong>
+    <span class="written">{compact(comment.text)}</span>
+  </p>
 }

@@ -13,7 +13,7 @@ pub view WordingHistory(earlier: List<EarlierWording>) {
     <ol>
       for i, past in earlier key i {
         <li>
-          <p>"“{past.text}”"</p>
+          <p class="verbatim">"“{past.text}”"</p>
           <small class="muted">
             "Replaced {locale.moment_date(past.replaced_at)}, with {past.confirmed} confirmed and {past.disputed} disputed"
           </small>
