@@ -125,3 +125,27 @@ function excess() {
   const page = isCovered() ? front() : document.documentElement;
   return [page.scrollWidth - page.clientWidth, page.scrollHeight - page.clientHeight];
 }
+
+// ## Direction
+
+// Finds these pieces wherever they come one after another. For each place, says whether each piece
+// that shares a line with the one before is on the right side of it.
+function areInOrder(pieces, direction) {
+  const nodes = textNodes();
+  const places = nodes.flatMap(node => node.data.split("").map((_, at) => [node, at]));
+  const pattern = pieces.map(it => `(${it.replaceAll(".", "\\.")})`).join("\\s*");
+  return [...nodes.map(it => it.data).join("").matchAll(new RegExp(pattern, "dg"))].map(match => {
+    const boxes = match.indices.slice(1).map(([start, end]) => {
+      const [range, [last, at]] = [new Range(), places[end - 1]];
+      range.setStart(...places[start]);
+      range.setEnd(last, at + 1);
+      return range.getBoundingClientRect();
+    });
+
+    return boxes.slice(1).every((box, i) => {
+      const [before, middle] = [boxes[i], (box.top + box.bottom) / 2];
+      const isOnItsLine = before.top < middle && middle < before.bottom;
+      return !isOnItsLine || (box.left < before.left) === (direction === "rtl");
+    });
+  });
+}

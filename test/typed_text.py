@@ -1,6 +1,7 @@
 #!/usr/bin/env python3
-"""What one person types stays in its own space. Stet's page tests can't see ink, so this compares
-pictures of the built page in Chromium. typed_text.js does the looking."""
+"""What one person types stays in its own space, and runs in its own direction. Stet's page tests
+can't see ink, or where a word is, so this opens the built page in Chromium.
+typed_text.js does the looking."""
 import pathlib
 
 from built_server import Client, joined, post_proposal, serving, signed_in, staff, wait_until
@@ -12,6 +13,17 @@ SUNKEN = "q" + "\u0316" * 40
 WIDE = "\u0915" + "\u093e" * 900
 ORDINARY = "Nguyễn Thị Hồng"
 
+ARABIC = "أنا لا أؤيد اقتراح Lincoln لأن الحافلات تتأخر."
+ENGLISH = "I meant sports."
+ARABIC_PIECES = [*ARABIC[:-1].split(), "."]
+
+# The way that each of these has to run, wherever it's shown.
+RUNS = [
+    (ARABIC_PIECES, "rtl"),
+    (["withheld: abuse", *ARABIC_PIECES[1:]], "rtl"),
+    (["I", "meant", "sports", "."], "ltr"),
+]
+
 # Each has a name, a comment and a note. They're listed in this order.
 RESIDENTS = {
     "ann": ("Ann", "Our bus already comes at 6:10.", ""),
@@ -20,12 +32,14 @@ RESIDENTS = {
     "ed": (STACKED + SUNKEN, "Ask Al first.", "Jobs."),
     "flo": ("Flo", "Ask Al too.", f"{STACKED}{SUNKEN} " + (SUNKEN + STACKED) * 11),
     "gus": (WIDE[:100], f"Al {WIDE}", WIDE),
+    "dana": ("Dana", ARABIC, ENGLISH),
+    "hal": ("Hal", ARABIC, ""),
 }
 SUMMARY = f"Buses {STACKED}{SUNKEN}"
-WITHHELD = [("ed", "Al"), ("flo", f"{STACKED}{SUNKEN}"), ("gus", "Al")]
+WITHHELD = [("ed", "Al"), ("flo", f"{STACKED}{SUNKEN}"), ("gus", "Al"), ("dana", "أنا")]
 
 # Whose own pages are opened.
-AUTHORS = ["cy", "ed", "flo", "gus"]
+AUTHORS = ["cy", "ed", "flo", "gus", "dana"]
 
 faults = []
 
@@ -45,6 +59,12 @@ def ink_faults(browser):
         yield f"accents are drawn over {covered}"
 
 
+def check_direction(browser, where):
+    for pieces, direction in RUNS:
+        if not all(browser.call("areInOrder", pieces, direction)):
+            faults.append(f"{where}: {' '.join(pieces)} doesn't run {direction}")
+
+
 def check(browser, where, medium="screen", width=1280):
     where = f"{where} ({medium}, {width} wide)"
     browser.set_medium(medium, width, 800)
@@ -52,6 +72,8 @@ def check(browser, where, medium="screen", width=1280):
     too_wide, too_tall = browser.call("excess")
     if too_wide:
         faults.append(f"{where}: it's {too_wide} px too wide")
+
+    check_direction(browser, where)
 
     # The picture has to take in all of it, and a dialog's height is a share of the window's.
     browser.set_medium(medium, width, 2400 if browser.call("isCovered") else 800 + too_tall)
