@@ -19,7 +19,7 @@ function isCovered() {
 
 // Presses the control whose label begins with this, if it's there yet.
 function press(label) {
-  const control = [...front().querySelectorAll("button, input, summary")].find(
+  const control = [...front().querySelectorAll("button, input, label, summary")].find(
     it => !it.disabled && (it.ariaLabel ?? it.textContent).trim().startsWith(label),
   );
   control?.click();
@@ -148,4 +148,11 @@ function areInOrder(pieces, direction) {
       return !isOnItsLine || (box.left < before.left) === (direction === "rtl");
     });
   });
+}
+
+// A script can't see where a field draws its words, so this asks the browser how it lays them out.
+function fieldsWithFixedDirection() {
+  return [...front().querySelectorAll("textarea, input[name=name], input[type=search]")]
+    .filter(it => getComputedStyle(it).unicodeBidi !== "plaintext")
+    .map(it => it.ariaLabel ?? it.labels[0].textContent);
 }

@@ -33,13 +33,14 @@ RESIDENTS = {
     "flo": ("Flo", "Ask Al too.", f"{STACKED}{SUNKEN} " + (SUNKEN + STACKED) * 11),
     "gus": (WIDE[:100], f"Al {WIDE}", WIDE),
     "dana": ("Dana", ARABIC, ENGLISH),
-    "hal": ("Hal", ARABIC, ""),
+    "hal": (ARABIC, f"{ARABIC}\n{ENGLISH}\n\n{ARABIC}", f"{ARABIC}\n{ENGLISH}\n{ARABIC}"),
+    "ivy": ("Ivy", ARABIC, ""),
 }
-SUMMARY = f"Buses {STACKED}{SUNKEN}"
-WITHHELD = [("ed", "Al"), ("flo", f"{STACKED}{SUNKEN}"), ("gus", "Al"), ("dana", "أنا")]
+SUMMARY = f"{ARABIC} {STACKED}{SUNKEN}"
+WITHHELD = {"ed": "Al", "flo": STACKED + SUNKEN, "gus": "Al", "dana": "أنا", "ivy": ARABIC}
 
 # Whose own pages are opened.
-AUTHORS = ["cy", "ed", "flo", "gus", "dana"]
+AUTHORS = ["cy", "ed", "flo", "gus", "dana", "hal", "ivy"]
 
 faults = []
 
@@ -63,6 +64,8 @@ def check_direction(browser, where):
     for pieces, direction in RUNS:
         if not all(browser.call("areInOrder", pieces, direction)):
             faults.append(f"{where}: {' '.join(pieces)} doesn't run {direction}")
+    if fields := browser.call("fieldsWithFixedDirection"):
+        faults.append(f"{where}: {fields} can't run right to left")
 
 
 def check(browser, where, medium="screen", width=1280):
@@ -99,7 +102,7 @@ def check_each_medium(browser, where):
 # List here each new place that shows a name, a comment, a note or a summary.
 def run(browser):
     admin = signed_in("admin")
-    clerk = staff(admin, "clerk", "clerk", STACKED + SUNKEN)
+    clerk = staff(admin, "clerk", "clerk", f"{ARABIC} {STACKED}")
     olga = staff(admin, "olga", "board_member")
     on = post_proposal(clerk)
     page = f"/proposals/{on['proposal_id']}"
@@ -108,12 +111,22 @@ def run(browser):
         clients[who].call("comments/send", text=comment, **on)
 
     picks = [it["pick"] for it in clerk.call("desk/get", **on)["comments"]]
-    wording = clerk.call("summaries/add", picks=picks, text=SUMMARY, **on)
+    wording = clerk.call("summaries/add", picks=picks, text="Buses.", **on)
+
+    def reword(text):
+        typed = {"was": wording["text"], "now": text}
+        clerk.call("summaries/reword", id=wording["summary_id"], typed=typed, **on)
+        return clerk.call("desk/get", **on)["summaries"][0]["wording"]
+
+    # Ivy last rated an English summary, so her page shows it being changed to an Arabic one.
+    clients["ivy"].call("ratings/give", seen=wording, verdict="wrong", note="", **on)
+    wording = reword(SUMMARY)
     for who, (_, _, note) in RESIDENTS.items():
-        clients[who].call("ratings/give", seen=wording, verdict="wrong", note=note, **on)
+        if who != "ivy":
+            clients[who].call("ratings/give", seen=wording, verdict="wrong", note=note, **on)
 
     authors = dict(zip(RESIDENTS, [it["author_id"] for it in picks]))
-    for who, passage in WITHHELD:
+    for who, passage in WITHHELD.items():
         clerk.call("redactions/add", author_id=authors[who], passage=passage, reason="abuse", **on)
 
     kept_page = f"{page}/kept/{clerk.call('minutes/keep', **on)}"
@@ -152,8 +165,7 @@ def run(browser):
         check(browser, labels[-1])
 
     # Every objection is now an earlier one.
-    typed = {"was": SUMMARY, "now": f"{SUMMARY} again"}
-    clerk.call("summaries/reword", id=wording["summary_id"], typed=typed, **on)
+    reword(f"{SUMMARY} again")
     browser.visit(Client(), page)
     press(browser, "Reworded")
     check(browser, "the reworded record")
@@ -161,6 +173,26 @@ def run(browser):
         browser.visit(clients[who], f"{page}/my-comment")
         press(browser, "This has changed")
         check(browser, f"{who}'s page after a rewording")
+
+    for client, address, labels in [
+        (clients["hal"], f"{page}/my-comment", ["Change my comment", "Wrong"]),
+        (Client(), "/sign-in", ["Create an account"]),
+        (admin, "/people", ["Invite someone"]),
+    ]:
+        browser.visit(client, address)
+        press(browser, *labels)
+        wait_until("a field", lambda: browser.count("textarea, [name=name]") >= len(labels))
+        check_direction(browser, labels[0])
+
+    # A draft is shown apart from its form once a comment has been sent from somewhere else.
+    other = post_proposal(clerk)
+    browser.visit(clients["ann"], f"/proposals/{other['proposal_id']}/my-comment")
+    check_direction(browser, "a new comment")
+    press(browser, "What do you want")
+    browser.send("Input.insertText", text=f"{ARABIC}\n{ENGLISH} {STACKED}{SUNKEN}")
+    clients["ann"].call("comments/send", text="Yes.", **other)
+    wait_until("the draft", lambda: browser.count(".draft dd"))
+    check(browser, "an unsent draft")
 
 
 script = pathlib.Path(__file__).with_suffix(".js").read_text()
