@@ -42,6 +42,7 @@ What must be true:
 - Before a resident objects, they're told what will be public, for how long, and that the clerk may withhold passages from the public, though not from the board. They're also told that it may be kept for the minutes, and what takes it off. While an earlier objection stands, their page says above the question that it's public, and lets them take it back.
 - The record and the desk show each run of blank lines in a comment or a note as one. A line with only spaces, of any kind, is blank. If over 60 lines are left, they're shown as one paragraph. No word is dropped, and what's saved and what its author sees stay as typed.
 - A name, comment, note or summary is cut off just outside its own lines, so a tall stack of accents or a letter that's wider than the page is only partly drawn. Ordinary accents are whole, and what's saved stays as typed.
+- Wherever one is shown or typed, each paragraph runs in the direction of its first letter. Marks, what's under them, and a label such as "What the summary missed" don't count. A proposal's description is treated in both of these ways too.
 - Changing a comment returns it to "not yet summarized", and removes its rating. Withdrawing it removes it from every count.
 - A moved comment is unanswered. If it's moved back to the same wording before its author answers again, their rating counts again, so an earlier objection is a dispute again.
 - An objection to a wording that's no longer over the comment is an *earlier objection*, even if the new one reads the same. It's counted as unanswered. The record shows it after the disputes, with the words objected to, even if their summary has been deleted, and never folds it away. The desk shows it too, but doesn't go by it for advice.

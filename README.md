@@ -25,6 +25,7 @@ NOTES.md has the rules. In the code, start with src/state.stet for the data, src
 - Summaries and proposals can't be redacted, and nor can their earlier wordings.
 - An objection is public at once, so people may read it before a clerk has redacted it.
 - A kept record loses an objection once its author ends it, and a note once they replace it, and its marks follow today's redactions. So an earlier printout of it may differ in those.
+- A paragraph runs in the direction of its first letter, so an Arabic one that begins with an English word runs left to right. So does one that begins with an invisible left-to-right mark, or that's quoted in the notice that it changed while you were editing.
 
 ## What's proved
 The proofs cover what the server saves and sends. They trust Stet's store and sign-in, and say nothing of the page, of email, of timing, or of a call that panics. Here "a clerk" includes an admin. An objection is an answer of partly fair or wrong, and it *stands* until its author ends it.
@@ -92,7 +93,7 @@ That only an admin can set someone else's name is checked on every save. That a 
 ## What's only tested
 - Everything on the page, including each figure and list, that a kept record looks the same to every reader, the button that takes an answer back, keeping what's typed, how a mark looks, and that a printed record has only the marks.
 - That a comment or a note is shown in at most 60 lines, before wrapping, with every word kept. src/long_comments.tests measures that in Chromium.
-- That no name, comment, note or summary is drawn over other words or a button, and that ordinary accents are whole. test/typed_text.py compares pictures of each screen, in Chromium only, and with the fonts of the machine that runs it.
+- That no name, comment, note or summary is drawn over other words or a button, that ordinary accents are whole, and that each paragraph runs in its own direction. test/typed_text.py looks at each screen, in Chromium only, and with the fonts of the machine that runs it.
 - That an admin can't rename or remove an objector by way of an invitation.
 - Which changes to a summary are only spacing.
 - Which passages are refused, and what matches one. share/marks.tests compares the marks with a slow model, and share/matching.tests tries each character that Unicode can spell two ways.

@@ -31,6 +31,11 @@ form.card.short { max-width: 28rem }
 .verbatim, .summary-text { padding: .2em .1em }
 :is(span, q).verbatim { display: inline-block; max-width: 100% }
 td > span.verbatim { width: max-content; max-width: 14rem; white-space: normal }
+
+/* Each paragraph runs in the direction of its first letter. Unlike dir="auto", this goes paragraph
+   by paragraph, and skips a mark. In a rewording it skips the old words. */
+.written, .verbatim, .summary-text, .draft dd, .prose-diff :is(p, del), input[type=search] { unicode-bidi: plaintext }
+
 .labeled { display: flex; flex-wrap: wrap; align-items: baseline; gap: .25em .35em }
 .written { max-width: 46rem; white-space: pre-line }
 .summary-text { max-width: 46rem; margin-inline: -.1em; font: 600 1.3rem / 1.35 var(--font-heading); text-wrap: pretty }

@@ -153,6 +153,6 @@ function areInOrder(pieces, direction) {
 // A script can't see where a field draws its words, so this asks the browser how it lays them out.
 function fieldsWithFixedDirection() {
   return [...front().querySelectorAll("textarea, input[name=name], input[type=search]")]
-    .filter(it => getComputedStyle(it).unicodeBidi !== "plaintext")
+    .filter(it => !it.matches("input[dir=auto]") && getComputedStyle(it).unicodeBidi !== "plaintext")
     .map(it => it.ariaLabel ?? it.labels[0].textContent);
 }

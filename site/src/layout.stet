@@ -73,5 +73,5 @@ view AccountMenu(me: Me) {
 pub view Field(label: Str, ...input) {<div><label>{label} <input .../></label></div>}
 
 pub view LongField(label: Str, ...textarea) {
-  <div><label>{label} <textarea ...></textarea></label></div>
+  <div><label>{label} <textarea dir="auto" ...></textarea></label></div>
 }

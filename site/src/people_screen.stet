@@ -87,7 +87,7 @@ view InviteDialog(on.close) {
       }
     >
       <h2>"Invitation"</h2>
-      <Field label="Their name" name="name" required autocomplete="off"/>
+      <Field label="Their name" name="name" dir="auto" required autocomplete="off"/>
       <Field label="Their email" name="email" type="email" required autocomplete="off"/>
       <label>
         "Their role"
