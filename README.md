@@ -17,14 +17,35 @@ Open http://127.0.0.1:8081, sign in, and post a proposal. Then create an account
 NOTES.md has the rules. In the code, start with src/state.stet for the data, src/rules.stet for how it may change, src/counting.stet for the four counts, share/marks.stet for what a redaction hides, src/minutes.stet for kept records, and src/access.stet for who sees what. src/facts.stet says what the rows mean, for the proofs. The page is in site/.
 
 ## Limits
-- A resident is anyone who confirms an email address. Nothing checks where they live, or that they have just one account: ann+1@ and ann+2@ count as two people.
-- An admin can disable a resident, who then can't answer or take an answer back. An objection of theirs stays public.
+REVIEWS.md has examples of most of these.
+
+People:
+- A resident is anyone who confirms an email address. Nothing checks where they live, or that they have just one account: ann+1@ and ann+2@ count as two people. They can take another's name, or one that shows as blank.
+- An admin can disable a resident, who then can't answer or take an answer back. An objection of theirs stays public, on kept records too.
+- An unsent comment stays in the browser's storage after its author signs out.
+- A request to rate is dropped if mail is down for three days.
+
+Redactions:
 - Each comment is redacted separately. Withholding a name from one does nothing to another, or to a comment that's withdrawn and sent again.
-- A new spelling needs a new redaction. "Tom Reyes" doesn't cover "Tom", "T. Reyes" or "Tom Réyes". Apart from apostrophes and hyphens, so does a look-alike, such as "Ｒｅｙｅｓ" in wide letters.
-- Only whole words match, so a name that's joined to other letters, as in Chinese, is withheld with the whole run.
-- Summaries and proposals can't be redacted, and nor can their earlier wordings.
+- A new spelling needs a new redaction. "Tom Reyes" doesn't cover "Tom", "T. Reyes" or "Tom Réyes", and "Νίκος" doesn't cover "ΝΙΚΟΣ". Apart from apostrophes and hyphens, a look-alike needs its own too, such as "Ｒｅｙｅｓ" in wide letters.
+- Only whole words match, so a name that's joined to other letters, as in Chinese, Korean or Arabic, is withheld with the whole run. A few emoji, such as ℹ️, count as letters.
+- If an author edits a withheld passage, even to fix a typo, it's public the next time that they object. The desk still lists the redaction.
+- Summaries and proposals can't be redacted, and nor can their earlier wordings. So a summary that names a pupil stays on a kept record for good, and over any objection to it.
 - An objection is public at once, so people may read it before a clerk has redacted it.
-- A kept record loses an objection once its author ends it, and a note once they replace it, and its marks follow today's redactions. So an earlier printout of it may differ in those.
+- Objections are listed in the order that their authors joined, which can give away a withheld name.
+
+Summaries:
+- A clerk can erase a summary's earlier wordings from today's record, by regrouping its comments and deleting it.
+- Some invisible characters, such as a soft hyphen, count as a rewording, and clear its ratings.
+- A printout has a summary's earlier wordings only if the reader has opened them.
+
+Kept records:
+- One loses an objection once its author ends it, and a note once they replace it. Its marks follow today's redactions, so a clerk can withhold all of an objection's words after the meeting, or lift a mark, and it doesn't say when. So an earlier printout may differ in those.
+- A clerk can move supporters away, keep the record and move them back. That changes which summary leads it, and nothing says that they were moved.
+- Its time names no zone, and two that are kept in the same minute have the same label.
+- Deleting a proposal that has no comments deletes its kept records, without mentioning them.
+
+Direction:
 - A paragraph runs in the direction of its first letter, so an Arabic one that begins with an English word runs left to right. So does one that begins with an invisible left-to-right mark, or that's quoted in the notice that it changed while you were editing.
 
 ## What's proved
