@@ -126,6 +126,7 @@ pub fn prepare_for_answer(edit db: State, key: CommentKey, rating: Rating) {
 }
 
 fn save_answers(edit db: State, key: CommentKey, was: Rating, new_note: Str) {
+  // This only carries the loop's work to the proof of the rules, which say what's right.
   claim every other: KeptObjectionKey {
     before = (old db).kept_objections.row(other)
     db.kept_objections.row(other)

@@ -132,6 +132,7 @@ def run(browser):
     kept_page = f"{page}/kept/{clerk.call('minutes/keep', **on)}"
     for where, address in [("today's record", page), ("a kept record", kept_page)]:
         browser.visit(Client(), address)
+        assert all(browser.call("areInOrder", *run) for run in RUNS), f"{where} lacks a sample"
         check_each_medium(browser, where)
 
     browser.visit(olga, page)
