@@ -46,7 +46,8 @@ Kept records:
 - Deleting a proposal that has no comments deletes its kept records, without mentioning them.
 
 Direction:
-- A paragraph runs in the direction of its first letter, so an Arabic one that begins with an English word runs left to right. So does one that begins with an invisible left-to-right mark, or that's quoted in the notice that it changed while you were editing.
+- A paragraph runs in the direction of its first letter, so an Arabic one that begins with an English word runs left to right. So does one that begins with an invisible left-to-right mark.
+- Two of Stet's own notices quote a text inside an English sentence, so it runs left to right there: that it changed while you were editing, and that your typing may not have been saved.
 
 ## What's proved
 The proofs cover what the server saves and sends. They trust Stet's store and sign-in, and say nothing of the page, of email, of timing, or of a call that panics. Here "a clerk" includes an admin. An objection is an answer of partly fair or wrong, and it *stands* until its author ends it.

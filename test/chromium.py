@@ -17,6 +17,7 @@ class Browser:
     def __init__(self, process, script):
         self.process, self.script, self.ids = process, script, itertools.count(1)
         self.unread, self.tab, self.session = b"", None, {}
+        self.profiles = {}
 
     def send(self, method, **params):
         request = {"id": next(self.ids), "method": method, "params": params} | self.session
@@ -45,12 +46,15 @@ class Browser:
         self.session = {}
         if self.tab:
             self.send("Target.closeTarget", **self.tab)
-        self.tab = self.send("Target.createTarget", url="about:blank")
+
+        # Each person has their own, since a page loads afresh if it hears that someone else signed in.
+        if client.cookie not in self.profiles:
+            self.profiles[client.cookie] = self.send("Target.createBrowserContext")
+        self.tab = self.send("Target.createTarget", url="about:blank", **self.profiles[client.cookie])
         self.session = self.send("Target.attachToTarget", flatten=True, **self.tab)
         self.send("Page.enable")
         self.send("Page.addScriptToEvaluateOnNewDocument", source=self.script)
         self.set_medium("screen", 1280, 800)
-        self.send("Network.clearBrowserCookies")
         if client.cookie:
             name, _, value = client.cookie.partition("=")
             self.send("Network.setCookie", name=name, value=value, url=SITE)

@@ -26,6 +26,18 @@ function press(label) {
   return !!control;
 }
 
+// Returns what's in it.
+function selectField() {
+  const field = document.querySelector("textarea");
+  field.focus();
+  field.select();
+  return field.value;
+}
+
+function isStored(text) {
+  return Object.values(localStorage).some(it => it.includes(text));
+}
+
 function textNodes() {
   const walker = document.createTreeWalker(front(), NodeFilter.SHOW_TEXT), nodes = [];
   while (walker.nextNode()) nodes.push(walker.currentNode);

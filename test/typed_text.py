@@ -94,6 +94,22 @@ def press(browser, *labels):
         wait_until(label, lambda: browser.call("press", label))
 
 
+# Says whether the page has stored it. On a busy machine, a form that has only just been drawn can
+# lose what's typed, so this types it again if need be.
+def type_draft(browser, text):
+    if browser.call("selectField") != text:
+        browser.send("Input.insertText", text=text)
+        return False
+    return browser.call("isStored", ENGLISH)
+
+
+# Returns how many objections are open in full.
+def open_one_more(browser):
+    browser.call("settle")
+    browser.call("press", "Read it in full")
+    return browser.count(".in-full")
+
+
 def check_each_medium(browser, where):
     for medium, width in [("screen", 1280), ("screen", 390), ("print", 720)]:
         check(browser, where, medium, width)
@@ -136,8 +152,7 @@ def run(browser):
         check_each_medium(browser, where)
 
     browser.visit(olga, page)
-    press(browser, *["Read it in full"] * len(WITHHELD))
-    wait_until("the full words", lambda: browser.count(".in-full") == len(WITHHELD))
+    wait_until("the full words", lambda: open_one_more(browser) == len(WITHHELD))
     check(browser, "a board member's record")
 
     for who in AUTHORS:
@@ -187,11 +202,13 @@ def run(browser):
 
     # A draft is shown apart from its form once a comment has been sent from somewhere else.
     other = post_proposal(clerk)
-    browser.visit(clients["ann"], f"/proposals/{other['proposal_id']}/my-comment")
+    address = f"/proposals/{other['proposal_id']}/my-comment"
+    browser.visit(clients["ann"], address)
     check_direction(browser, "a new comment")
-    press(browser, "What do you want")
-    browser.send("Input.insertText", text=f"{ARABIC}\n{ENGLISH} {STACKED}{SUNKEN}")
+    wait_until("a stored draft", lambda: type_draft(browser, f"{ARABIC}\n{ENGLISH} {STACKED}{SUNKEN}"))
+    browser.visit(clients["ann"], "/")
     clients["ann"].call("comments/send", text="Yes.", **other)
+    browser.visit(clients["ann"], address)
     wait_until("the draft", lambda: browser.count(".draft dd"))
     check(browser, "an unsent draft")
 
