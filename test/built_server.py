@@ -63,11 +63,17 @@ class Relay(socketserver.StreamRequestHandler):
             self.wfile.write(b"221 bye\r\n" if line.startswith(b"QUIT") else b"250 ok\r\n")
 
 
-def wait_until(what, is_done):
-    deadline = time.monotonic() + 120
+def becomes_true(seconds, is_done):
+    deadline = time.monotonic() + seconds
     while not is_done():
-        assert time.monotonic() < deadline, f"gave up waiting for {what}"
+        if time.monotonic() > deadline:
+            return False
         time.sleep(0.02)
+    return True
+
+
+def wait_until(what, is_done):
+    assert becomes_true(120, is_done), f"gave up waiting for {what}"
 
 
 def is_listening():

@@ -81,7 +81,7 @@ function hideStacked() {
   return stacked.length;
 }
 
-// One that's taken after this has any ink that was cut off this text.
+// One that's taken after this has any ink that was cut off this text. Says whether it could differ.
 function uncut(text) {
   for (const element of textNodes().filter(it => it.data.includes(text)).flatMap(ancestors)) {
     const { overflow, clipPath } = getComputedStyle(element), was = element.style.cssText;
@@ -89,6 +89,8 @@ function uncut(text) {
     element.style.cssText += "; overflow: visible; clip-path: none";
     undoing.push(() => (element.style.cssText = was));
   }
+
+  return undoing.length > 0;
 }
 
 function undo() {

@@ -4,7 +4,9 @@ can't see ink, or where a word is, so this opens the built page in Chromium.
 typed_text.js does the looking."""
 import pathlib
 
-from built_server import Client, joined, post_proposal, serving, signed_in, staff, wait_until
+from built_server import (
+    Client, becomes_true, joined, post_proposal, serving, signed_in, staff, wait_until,
+)
 from chromium import open_browser
 
 # Letters whose accents go up, and down, and one that no line break can part from a long row of signs.
@@ -47,8 +49,8 @@ faults = []
 
 def ink_faults(browser):
     whole = browser.picture()
-    browser.call("uncut", ORDINARY)
-    if browser.call("differ", whole, browser.picture()):
+    uncut = browser.picture() if browser.call("uncut", ORDINARY) else whole
+    if uncut != whole and browser.call("differ", whole, uncut):
         yield "ordinary accents are cut off"
     browser.call("undo")
 
@@ -89,25 +91,26 @@ def check(browser, where, medium="screen", width=1280):
     faults.extend(f"{where}: {fault}" for fault in found)
 
 
-def press(browser, *labels):
-    for label in labels:
-        wait_until(label, lambda: browser.call("press", label))
+# Presses each label, and waits for `count` matches of the selector. On a busy machine, a page that
+# has only just been drawn can lose a press, so this starts over if they don't come.
+def visit_and_press(browser, client, address, labels, selector, count=1):
+    def press(label):
+        browser.call("settle")
+        return becomes_true(10, lambda: browser.call("press", label))
+
+    def has_opened():
+        browser.visit(client, address)
+        return all(map(press, labels)) and becomes_true(10, lambda: browser.count(selector) == count)
+
+    wait_until(f"{selector} after {labels[-1]}", has_opened)
 
 
-# Says whether the page has stored it. On a busy machine, a form that has only just been drawn can
-# lose what's typed, so this types it again if need be.
+# Says whether the page has stored it. Typing can be lost in the same way, so this may repeat it.
 def type_draft(browser, text):
     if browser.call("selectField") != text:
         browser.send("Input.insertText", text=text)
         return False
     return browser.call("isStored", ENGLISH)
-
-
-# Returns how many objections are open in full.
-def open_one_more(browser):
-    browser.call("settle")
-    browser.call("press", "Read it in full")
-    return browser.count(".in-full")
 
 
 def check_each_medium(browser, where):
@@ -151,8 +154,7 @@ def run(browser):
         assert all(browser.call("areInOrder", *run) for run in RUNS), f"{where} lacks a sample"
         check_each_medium(browser, where)
 
-    browser.visit(olga, page)
-    wait_until("the full words", lambda: open_one_more(browser) == len(WITHHELD))
+    visit_and_press(browser, olga, page, ["Read it in full"] * len(WITHHELD), ".in-full", len(WITHHELD))
     check(browser, "a board member's record")
 
     for who in AUTHORS:
@@ -175,19 +177,15 @@ def run(browser):
         (summaries, ["Reword"]),
         (summaries, ["Split"]),
     ]:
-        browser.visit(clerk, address)
-        press(browser, *labels)
-        wait_until(labels[-1], lambda: browser.call("isCovered"))
+        visit_and_press(browser, clerk, address, labels, "dialog[open] form, .summary-menu [role=menuitem]")
         check(browser, labels[-1])
 
     # Every objection is now an earlier one.
     reword(f"{SUMMARY} again")
-    browser.visit(Client(), page)
-    press(browser, "Reworded")
+    visit_and_press(browser, Client(), page, ["Reworded"], "details[open]")
     check(browser, "the reworded record")
     for who in AUTHORS:
-        browser.visit(clients[who], f"{page}/my-comment")
-        press(browser, "This has changed")
+        visit_and_press(browser, clients[who], f"{page}/my-comment", ["This has changed"], "[open] .prose-diff")
         check(browser, f"{who}'s page after a rewording")
 
     for client, address, labels in [
@@ -195,9 +193,7 @@ def run(browser):
         (Client(), "/sign-in", ["Create an account"]),
         (admin, "/people", ["Invite someone"]),
     ]:
-        browser.visit(client, address)
-        press(browser, *labels)
-        wait_until("a field", lambda: browser.count("textarea, [name=name]") >= len(labels))
+        visit_and_press(browser, client, address, labels, "textarea, [name=name]", len(labels))
         check_direction(browser, labels[0])
 
     # A draft is shown apart from its form once a comment has been sent from somewhere else.
