@@ -17,7 +17,6 @@ Open http://127.0.0.1:8081, sign in, and post a proposal. Then create an account
 NOTES.md has the rules. In the code, start with src/state.stet for the data, src/rules.stet for how it may change, src/counting.stet for the four counts, share/marks.stet for what a redaction hides, src/minutes.stet for kept records, and src/access.stet for who sees what. src/facts.stet says what the rows mean, for the proofs. The page is in site/.
 
 ## Limits
-REVIEWS.md has examples of most of these.
 
 People:
 - A resident is anyone who confirms an email address. Nothing checks where they live, or that they have just one account: ann+1@ and ann+2@ count as two people. They can take another's name, or one that shows as blank.
@@ -41,6 +40,7 @@ Summaries:
 
 Kept records:
 - One loses an objection once its author ends it, and a note once they replace it. Its marks follow today's redactions, so a clerk can withhold all of an objection's words after the meeting, or lift a mark, and it doesn't say when. So an earlier printout may differ in those.
+- After a rewording or a move, the note field starts empty, so that an old note can't slip under new words. A resident who objects again without retyping the same note therefore takes it off the minutes for good. They're told so before they send it.
 - A clerk can move supporters away, keep the record and move them back. That changes which summary leads it, and nothing says that they were moved.
 - Its time names no zone, and two that are kept in the same minute have the same label.
 - Deleting a proposal that has no comments deletes its kept records, without mentioning them.
