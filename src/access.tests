@@ -219,7 +219,7 @@ test "with no objection standing, not even the board can tell of a redaction" wi
     sleep = hearing.summarize(["ann", "bo"], "Sleep.")
     for resident in [copy ann, copy bo] { hearing.rate(resident, sleep, :wrong) }
     hearing.withhold("bo", "words", :abuse)
-    ann_id = copy hearing.comment_by("ann").pick.author_id
+    ann_id = hearing.author_id("ann")
     _ = worlds.secretly(
       owner: copy ann,
       outsiders: [copy bo, olga, anonymous()],

@@ -2,21 +2,19 @@ import calls { Edit, Seen }
 import test_tabs { css }
 import server/scenarios { TestClient, anonymous, becomes_true }
 import ./account { signed_in }
-import ./hearing { Hearing }
+import ./hearing { Hearing, shown }
 import ./main { play }
 import ./people { invited }
 import ./proposals { post_proposal }
 import ./redactions { Scene, dana_objects, danas_words, withhold_name_and_number }
-import ./withheld { shown, visit, withhold_everything }
+import ./withheld { withhold_everything }
 import ./comments
 import ./ratings
-import ./record
 
 with scenarios, test_tabs
 
 fn danas_handle(hearing: Hearing) -> Text {
-  copy anonymous().send(Server.record.get(hearing.id)).summaries[0].disputes[0].handle
-    else panic("it has a mark")
+  copy hearing.record().summaries[0].disputes[0].handle else panic("it has a mark")
 }
 
 test "a board member reads a withheld objection in full, and prints only its marks" {

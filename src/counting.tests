@@ -4,15 +4,12 @@ import tasks
 import test_tabs { css }
 import server/scenarios { TestClient, anonymous, kill, start, wait }
 import ./account { joined }
-import ./hearing { Hearing, busy_hearing, open_hearing }
+import ./hearing { busy_hearing, open_hearing }
 import ./main { play }
-import ./record { Record }
 import ./ratings
 import ./summaries
 
 with scenarios
-
-fn public_record(hearing: Hearing) -> Record { anonymous().send(Server.record.get(hearing.id)) }
 
 test "ratings that race a rewording never count for the new words" {
   play(() => {
@@ -52,7 +49,7 @@ test "a summary is saved once, even if the server crashes or its disk fails" {
     same_call = hearing.clerk.with_header("idempotency-key", "first-summary")
     _ = simulate(() => same_call.post_call(adding))
     _ = same_call.send(adding)
-    expect public_record(hearing).summaries.map(it => it.tally.unanswered) == [2]
+    expect hearing.record().summaries.map(it => it.tally.unanswered) == [2]
   })
 }
 
@@ -60,9 +57,9 @@ test "the record is the same after a restart" {
   play(() => {
     hearing = busy_hearing()
     _ = hearing.reword(hearing.desk().summaries[0].wording, "Buses, and walkers.")
-    before = public_record(hearing)
+    before = hearing.record()
     kill()
     start([])
-    expect public_record(hearing) == before
+    expect hearing.record() == before
   })
 }

@@ -2,28 +2,22 @@
 import calls { Edit, Seen }
 import test_tabs { BrowserTab, css, open_tab }
 import server/scenarios { anonymous, becomes_true, kill, start, wait }
-import ./hearing { Hearing, open_hearing }
+import ./hearing { counts, open_hearing, shown }
 import ./main { play }
 import ./minutes { Meeting, meeting }
 import ./people { invited }
 import ./proposals { Details, pass_deadline, sample_details }
 import ./redactions { dana_objects, danas_words, withhold_name_and_number }
-import ./withheld { danas_marked_words, shown, visit }
+import ./withheld { danas_marked_words }
 import ./ratings
 import ./summaries
 
 with scenarios, test_tabs
 
-fn visit_kept(hearing: Hearing, id: Str) -> BrowserTab {
-  open_tab(hearing.kept_page(id), browser: "visitor")
-}
-
 fn press_keep(office: BrowserTab) {
   office.click("Keep for the minutes")
   office.click("Keep it")
 }
-
-fn counts(tab: BrowserTab) -> Text { tab.texts(css(".figure")).join(" ") }
 
 fn expect_first_meeting(tab: BrowserTab) {
   expect tab.texts(css("h1")) == ["As it stood on Mar 1, 2027, 9:00 AM"]
@@ -46,7 +40,7 @@ test "a visitor reads and prints a kept record, and it's the same after a restar
   play(() => {
     hearing = meeting().hearing
     press_keep(hearing.clerk.open_tab(hearing.record_page()))
-    tab = visit(hearing)
+    tab = hearing.visit()
     tab.click("Mar 1, 2027, 9:00 AM")
     expect_first_meeting(tab)
     tab.set_printing(true)
@@ -68,7 +62,7 @@ test "a rewording and a new answer change today's record, and not the kept one" 
     id = hearing.keep()
     _ = hearing.reword(sleep, "Rest.")
     hearing.rate(cy, buses, :fair)
-    tab = visit_kept(hearing, id)
+    tab = hearing.visit_kept(id)
     expect_first_meeting(tab)
     expect not tab.received_text().contains("Rest.")
 
@@ -88,24 +82,24 @@ test "a kept record outlasts a regrouping, a deleted summary and an edit to the 
     edited = Details { ..sample_details("Start earlier"), description: "At 7." }
     _ = hearing.clerk.send(Server.proposals.update(hearing.id, Edit.of(sample_details(), edited)))
 
-    tab = visit_kept(hearing, id)
+    tab = hearing.visit_kept(id)
     expect_first_meeting(tab)
     for later in ["Start earlier", "At 7."] { expect not tab.received_text().contains(later) }
-    expect counts(visit(hearing)) == "0 0 3 1"
+    expect counts(hearing.visit()) == "0 0 3 1"
   })
 }
 
 test "today's record lists two kept ones, and what came later is only on the second" {
   play(() => {
     Meeting { hearing, cy, buses, .. } = meeting()
-    expect not visit(hearing).is_visible("Kept for the minutes")
+    expect not hearing.visit().is_visible("Kept for the minutes")
     _ = hearing.keep()
     hearing.rate(cy, buses, :wrong)
     _ = hearing.commenter("flo")
     pass_deadline()
     press_keep(hearing.clerk.open_tab(hearing.record_page()))
 
-    tab = visit(hearing)
+    tab = hearing.visit()
     expect tab.texts(css(".kept a")) == ["Mar 1, 2027, 9:00 AM", "Mar 3, 2027, 9:00 AM"]
     tab.click("Mar 1, 2027, 9:00 AM")
     expect_first_meeting(tab)
@@ -143,7 +137,7 @@ test "only a clerk has the button, which asks first, and an eleventh is refused"
     for _ in 1..10 { press_keep(office) }
     expect not office.screen().contains(refusal)
     press_keep(office)
-    expect office.screen().contains(refusal) and visit(hearing).count(css(".kept a")) == 10
+    expect office.screen().contains(refusal) and hearing.visit().count(css(".kept a")) == 10
   })
 }
 
@@ -153,7 +147,7 @@ test "a kept record has the earlier wordings and earlier objections of its momen
     rest = hearing.reword(sleep, "Rest.")
     id = hearing.keep()
     _ = hearing.reword(rest, "Naps.")
-    tab = visit_kept(hearing, id)
+    tab = hearing.visit_kept(id)
     expect counts(tab) == "0 0 3 1" and tab.texts(css(".summary h3")) == ["Rest.", "Buses."]
     expect tab.texts(css(".summary:first-of-type .earlier-objections blockquote"))
       == ["dana's words"]
@@ -169,7 +163,7 @@ test "an open kept record drops an objection that ends, and says that it has" {
   play(() => {
     Meeting { hearing, dana, sleep, .. } = meeting()
     if is_earlier { _ = hearing.reword(sleep, "Rest.") }
-    tab = visit_kept(hearing, hearing.keep())
+    tab = hearing.visit_kept(hearing.keep())
     before = counts(tab)
     dana.send(Server.ratings.take_back(hearing.id))
     expect becomes_true(5s, () => tab.count(css("figure")) == 0)
@@ -187,7 +181,7 @@ test "a kept record's marks follow the redactions, whichever came first" {
     if is_redacted_first { withhold_name_and_number(hearing) }
     id = hearing.keep()
     if not is_redacted_first { withhold_name_and_number(hearing) }
-    tab = visit_kept(hearing, id)
+    tab = hearing.visit_kept(id)
     expect shown(tab, "blockquote") == [danas_marked_words]
     expect tab.has_text(css(".alert"), "1 objection has words withheld")
     for secret in ["reyes", "555-0142"] {
@@ -204,7 +198,7 @@ test "every reader sees the same kept record, and its only button prints it" {
     Meeting { hearing, dana, cy, .. } = meeting()
     hearing.withhold("dana", "sports", :abuse)
     id = hearing.keep()
-    public = visit_kept(hearing, id)
+    public = hearing.visit_kept(id)
     expect public.texts(css("button, .button")) == ["Print"]
     for reader in [dana, cy, copy hearing.clerk, invited("olga", :board_member).0] {
       expect reader.open_tab(hearing.kept_page(id)).screen() == public.screen()
@@ -216,7 +210,7 @@ test "a record can be kept with no comments, and an address with no kept record 
   play(() => {
     hearing = open_hearing()
     id = hearing.keep()
-    tab = visit_kept(hearing, id)
+    tab = hearing.visit_kept(id)
     expect counts(tab) == "0 0 0 0"
       and tab.is_visible("The clerk hasn't written any summaries yet.")
     for address in [hearing.kept_page("made-up"), "/proposals/made-up/kept/{id}"] {

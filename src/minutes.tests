@@ -4,14 +4,13 @@ import tasks
 import server/scenarios { TestClient, anonymous, checkpoint, kill, start, wait }
 import ../share/standing { Verdict }
 import ./account { joined, signed_in }
-import ./hearing { Hearing, open_hearing }
+import ./hearing { Hearing, mail_counts, open_hearing }
 import ./main { play }
 import ./people { invited }
 import ./proposals { post_proposal, sample_details }
 import ./state { Wording }
 import ./comments
 import ./ratings
-import ./record
 
 with scenarios
 
@@ -70,9 +69,7 @@ test "keeping a record changes no comment, answer or count, and sends no email" 
     _ = hearing.keep()
     wait(30m)
     expect hearing.desk() == before
-    for name in ["dana", "bo", "cy", "ed", "clerk", "admin"] {
-      expect since.outgoing_calls("MAIL {name}@example.com").is_empty()
-    }
+    expect mail_counts(since, ["dana", "bo", "cy", "ed", "clerk", "admin"]) == [0, 0, 0, 0, 0, 0]
 
     hearing.rate(cy, buses, :fair)
   })
@@ -144,7 +141,7 @@ test "a record that has just been kept is today's, and stays so whatever a clerk
     Meeting { hearing, bo, cy, sleep, buses, .. } = meeting()
     hearing.rate(cy, buses, :partly_fair)
     hearing.move(["cy"], sleep)
-    (today, id) = (anonymous().send(Server.record.get(hearing.id)), hearing.keep())
+    (today, id) = (hearing.record(), hearing.keep())
     expect today.summaries[0].disputes.size == 1 and today.summaries[0].earlier_objections.size == 1
 
     // Cy's is a dispute again, and Dana's is an earlier objection.

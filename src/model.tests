@@ -9,7 +9,7 @@ import ../share/marks { Marked, Quote, Reason, Words }
 import ../share/standing { Standing, Verdict }
 import ../share/tally { Tally }
 import ./counting { Answer, EarlierObjection }
-import ./hearing { Hearing, open_hearing }
+import ./hearing { Hearing, open_hearing, shown }
 import ./main { play }
 import ./minutes { ShownSummary }
 import ./people { invited }
@@ -263,7 +263,7 @@ fn Model.keep(edit self) {
     return
   }
 
-  record = anonymous().send(Server.record.get(@hearing.id))
+  record = @hearing.record()
   @kept.push(Kept { id: @hearing.keep(), record, objectors: @residents })
 }
 
@@ -342,7 +342,7 @@ fn advice_for(residents: [Resident]) -> Advice {
 }
 
 fn Model.check_record(self) {
-  record = anonymous().send(Server.record.get(@hearing.id))
+  record = @hearing.record()
   expect record.tally == tally_of(@residents)
   expect anonymous().send(Server.proposals.one(@hearing.id)).tally == record.tally
 
@@ -469,7 +469,7 @@ fn play_against_model(steps: [Step]) {
     other = Hearing { ..hearing, id: post_proposal(hearing.clerk, "Close the pool") }
     residents[0].client.send(Server.comments.send(other.id, "Keep it open"))
     other.rate(residents[0].client, other.summarize(["ann"], "Sleep."), :wrong)
-    other_record = anonymous().send(Server.record.get(other.id))
+    other_record = other.record()
     other_id = other.keep()
     other_kept = other.kept(other_id)
 
@@ -490,7 +490,7 @@ fn play_against_model(steps: [Step]) {
     }
 
     model.check_ways_out()
-    expect anonymous().send(Server.record.get(other.id)) == other_record
+    expect other.record() == other_record
     expect other.kept(other_id) == other_kept
   })
 }

@@ -1,10 +1,9 @@
 // What a kept record shows of a resident who goes on objecting.
 import test_tabs { BrowserTab, css, open_tab }
 import server/scenarios { kill, start }
-import ./hearing { open_hearing }
+import ./hearing { counts, open_hearing, shown }
 import ./main { play }
 import ./redactions { Scene }
-import ./withheld { shown, visit }
 
 with scenarios, test_tabs
 
@@ -20,8 +19,6 @@ fn dana_disputes(note: Str = sports) -> Scene {
   hearing.rate(bo, sleep, :fair)
   Scene { hearing, dana, bo, sleep }
 }
-
-fn counts(tab: BrowserTab) -> Text { tab.texts(css(".figure")).join(" ") }
 
 fn expect_danas_objection(tab: BrowserTab, verdict: Str, notes: [Str]) {
   expect tab.texts(css("figcaption strong")) == ["dana"]
@@ -42,7 +39,7 @@ test "she stays on a kept record with the verdict that she had, and her note if 
         start([])
       }
 
-      (today, kept) = (visit(hearing), open_tab(page))
+      (today, kept) = (hearing.visit(), open_tab(page))
       expect counts(today) == "0 1 1 0" and counts(kept) == "1 1 0 0"
       expect_danas_objection(today, "Partly fair", [sports])
       expect_danas_objection(kept, "Wrong", [sports])
@@ -52,7 +49,7 @@ test "she stays on a kept record with the verdict that she had, and her note if 
     }
 
     hearing.withhold("dana", "sports", :abuse)
-    expect_danas_objection(visit(hearing), "Partly fair", ["I meant [abuse]."])
+    expect_danas_objection(hearing.visit(), "Partly fair", ["I meant [abuse]."])
     expect_danas_objection(open_tab(page), "Wrong", ["I meant [abuse]."])
   })
 }
@@ -69,8 +66,8 @@ test "a note that she replaces leaves a kept record for good, which says so" {
       expect kept.is_visible(taken_down) and not kept.received_text().contains("I meant")
     }
 
-    expect_danas_objection(visit(hearing), "Wrong", [sports])
-    expect not visit(hearing).is_visible(taken_down)
+    expect_danas_objection(hearing.visit(), "Wrong", [sports])
+    expect not hearing.visit().is_visible(taken_down)
   })
 }
 

@@ -3,7 +3,7 @@ import calls { Edit, Seen }
 import test_tabs { BrowserTab, css, open_tab }
 import server/scenarios { TestClient }
 import ./account { joined, signed_in }
-import ./hearing { Hearing, open_hearing }
+import ./hearing { Hearing, counts, open_hearing }
 import ./main { play }
 import ./proposals { pass_deadline }
 import ./state { Wording }
@@ -26,8 +26,6 @@ fn ann_objects() -> Scene {
   Scene { hearing, ann, sleep }
 }
 
-fn visit(hearing: Hearing) -> BrowserTab { open_tab(hearing.record_page(), browser: "visitor") }
-
 const one_earlier = "1 resident objected to an earlier summary and hasn't answered since"
 
 fn expect_only_anns_earlier_objection(tab: BrowserTab) {
@@ -44,8 +42,8 @@ test "an objection outlasts a move, and the deletion of the summary that it was 
     Scene { hearing, sleep, .. } = ann_objects()
     _ = hearing.summarize(["ann", "bo"], "Sleep.")
     hearing.clerk.send(Server.summaries.delete(hearing.id, Seen.of(sleep)))
-    tab = visit(hearing)
-    expect tab.texts(css(".figure")) == ["0", "0", "2", "0"]
+    tab = hearing.visit()
+    expect counts(tab) == "0 0 2 0"
     expect tab.texts(css(".summary h3")) == ["Sleep."]
     expect_only_anns_earlier_objection(tab)
     for secret in ["bo's words", `"bo"`] { expect not tab.received_text().contains(secret) }
@@ -58,11 +56,11 @@ test "an objection outlasts a move, and the deletion of the summary that it was 
 test "an objection outlasts its author being disabled, and two rewordings" {
   play(() => {
     (Scene { hearing, sleep, .. }, admin) = (ann_objects(), signed_in("admin"))
-    admin.send(Server.people.set_disabled(hearing.picks(["ann"]).value[0].author_id, true))
+    admin.send(Server.people.set_disabled(hearing.author_id("ann"), true))
     as_admin = Hearing { ..hearing, clerk: admin }
     _ = as_admin.reword(as_admin.reword(sleep, "Sleep!"), "More sleep.")
-    tab = visit(hearing)
-    expect tab.texts(css(".figure")) == ["0", "0", "2", "0"]
+    tab = hearing.visit()
+    expect counts(tab) == "0 0 2 0"
     expect_only_anns_earlier_objection(tab)
 
     desk = hearing.open_summaries()
@@ -74,13 +72,13 @@ test "an objection outlasts its author being disabled, and two rewordings" {
 test "an admin can't rename or remove an objector, by way of an invitation" {
   play(() => {
     (Scene { hearing, sleep, .. }, admin) = (ann_objects(), signed_in("admin"))
-    ann_id = copy hearing.picks(["ann"]).value[0].author_id
+    ann_id = hearing.author_id("ann")
     _ = hearing.reword(sleep, "Buses.")
     admin.send(Server.people.set_role(ann_id, :board_member))
     admin.send(Server.people.set_disabled(ann_id, each(true, false)))
     expect admin.send(Server.people.invite("Nobody", "ann@example.com", :resident)) fails _
     expect admin.send(Server.people.withdraw(ann_id)) fails _
-    expect_only_anns_earlier_objection(visit(hearing))
+    expect_only_anns_earlier_objection(hearing.visit())
   })
 }
 
@@ -88,7 +86,7 @@ test "an objection follows its comment, and is a dispute again once that's moved
   play(() => {
     Scene { hearing, sleep, .. } = ann_objects()
     _ = hearing.summarize(["ann"], "Buses.")
-    tab = visit(hearing)
+    tab = hearing.visit()
     expect tab.texts(css(".summary h3")) == ["Sleep.", "Buses."]
     expect tab.texts(css(".counts")) == ["1 confirmed", "1 unanswered"]
     expect tab.texts(css(".summary:last-of-type h4")) == [one_earlier]
@@ -108,7 +106,7 @@ test "earlier objections come after the disputes" {
     (cy, buses) = (hearing.commenter("cy"), hearing.reword(sleep, "Buses."))
     hearing.move(["cy"], buses)
     hearing.rate(cy, buses, :partly_fair)
-    tab = visit(hearing)
+    tab = hearing.visit()
     expect tab.texts(css("h4")) == ["1 resident says they were misheard", one_earlier]
     expect tab.texts(css("blockquote")) == ["cy's words", "ann's words"]
   })
@@ -179,8 +177,8 @@ test "a new answer takes the place of an earlier objection" {
     own.click("Partly fair")
     own.click("Send my answer")
     expect not own.is_visible(still_public)
-    tab = visit(hearing)
-    expect tab.texts(css(".figure")) == ["0", "1", "1", "0"]
+    tab = hearing.visit()
+    expect counts(tab) == "0 1 1 0"
     expect tab.texts(css("h4")) == ["1 resident says they were misheard"]
     expect tab.texts(css("blockquote")) == ["ann's words"]
     expect tab.texts(css("figcaption .badge")) == ["Partly fair"]
@@ -190,7 +188,7 @@ test "a new answer takes the place of an earlier objection" {
     own.click("Fair")
     own.click("Send my answer")
     tab.reload()
-    expect tab.texts(css(".figure")) == ["1", "0", "1", "0"] and tab.count(css("blockquote")) == 0
+    expect counts(tab) == "1 0 1 0" and tab.count(css("blockquote")) == 0
   })
 }
 
@@ -202,8 +200,8 @@ test "an earlier objection can be taken back after comments close" {
     own = ann.open_tab(hearing.comment_page())
     own.click("Take it back")
     expect not own.is_visible(still_public)
-    tab = visit(hearing)
-    expect tab.texts(css(".figure")) == ["0", "0", "2", "0"]
+    tab = hearing.visit()
+    expect counts(tab) == "0 0 2 0"
     expect_nothing_of_anns(tab)
   })
 }
@@ -213,8 +211,8 @@ test "changing a comment ends its earlier objection" {
     Scene { hearing, ann, sleep } = ann_objects()
     _ = hearing.reword(sleep, "Buses.")
     _ = ann.send(Server.comments.change(hearing.id, Edit.of("ann's words", "ann's other words")))
-    tab = visit(hearing)
-    expect tab.texts(css(".figure")) == ["0", "0", "1", "1"]
+    tab = hearing.visit()
+    expect counts(tab) == "0 0 1 1"
     expect_nothing_of_anns(tab)
   })
 }
@@ -222,7 +220,7 @@ test "changing a comment ends its earlier objection" {
 test "a disabled resident can't answer, or take their objection back" {
   play(() => {
     Scene { hearing, ann, sleep } = ann_objects()
-    ann_id = copy hearing.picks(["ann"]).value[0].author_id
+    ann_id = hearing.author_id("ann")
     signed_in("admin").send(Server.people.set_disabled(ann_id, true))
     expect hearing.rate(ann, sleep, :fair) fails e and e.kind is :signed_out
     expect ann.send(Server.ratings.take_back(hearing.id)) fails e and e.kind is :signed_out

@@ -4,7 +4,7 @@ import tasks
 import test_tabs { css, open_tab }
 import server/scenarios { anonymous, day, kill, start, wait }
 import ./account { joined }
-import ./hearing { Hearing, open_hearing }
+import ./hearing { Hearing, counts, open_hearing }
 import ./main { play }
 import ./people { invited }
 import ./proposals { Change, Details, sample_details }
@@ -41,13 +41,13 @@ test "a visitor reads what a proposal said before each change that was made unde
     wait(2h)
     edit_proposal(hearing, it => { it.closes_at -= day })
 
-    tab = open_tab(hearing.record_page(), browser: "visitor")
+    tab = hearing.visit()
     expect tab.texts(css(".history dd")) == ["Start at 9", "Mar 4, 2027, 5:00 PM"]
     expect tab.texts(css(".history dt")) == ["The description was", "The deadline was"]
     expect tab.texts(css(".history h3"))
       == ["Changed Mar 1, 2027, 9:00 AM", "Changed Mar 1, 2027, 11:00 AM"]
     expect tab.texts(css(".description")) == ["Start at 7"]
-    expect tab.texts(css(".figure")) == ["1", "1", "0", "0"]
+    expect counts(tab) == "1 1 0 0"
     expect tab.has_text(css(".alert"), "changed 2 times after residents had commented")
   })
 }

@@ -1,15 +1,11 @@
 import server/scenarios { Checkpoint, checkpoint, kill, last_as_reply, set_peer, start, wait }
 import ./account { signed_in }
-import ./hearing { open_hearing }
+import ./hearing { mail_counts, open_hearing }
 import ./main { play }
 import ./people { invited }
 import ./comments
 
 with scenarios
-
-fn mail_counts(since: Checkpoint, names: [Str]) -> List<Int> {
-  names.map(name => Int(since.outgoing_calls("MAIL {name}@example.com").size))
-}
 
 test "each resident who hasn't answered gets one email, even across a restart" {
   play(() => {

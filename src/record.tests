@@ -1,7 +1,7 @@
 import test_tabs { css, open_tab }
 import server/scenarios { becomes_true }
 import ./account { joined }
-import ./hearing { Hearing, busy_hearing, open_hearing }
+import ./hearing { Hearing, busy_hearing, counts, open_hearing }
 import ./main { play }
 import ./people { invited }
 import ./proposals { post_proposal }
@@ -23,7 +23,7 @@ test "a visitor and a board member see each summary's count, and then the mishea
     expect tab.is_visible("10 residents have commented")
     expect tab.texts(css(".figures dt"))
       == ["Confirmed", "Disputed", "Unanswered", "Not yet summarized"]
-    expect tab.texts(css(".figure")) == ["4", "3", "2", "1"]
+    expect counts(tab) == "4 3 2 1"
     marks = ["confirmed", "disputed", "unanswered", "unsummarized"].map(
       kind => tab.count(css(".overview .marks .{kind}"))
     )
@@ -51,17 +51,17 @@ test "an open record follows a comment from one count to the next" {
   play(() => {
     hearing = open_hearing()
     tab = open_tab(hearing.record_page())
-    expect tab.is_visible("No comments yet") and tab.texts(css(".figure")) == ["0", "0", "0", "0"]
+    expect tab.is_visible("No comments yet") and counts(tab) == "0 0 0 0"
     ann = hearing.commenter("ann")
-    expect becomes_true(5s, () => tab.texts(css(".figure")) == ["0", "0", "0", "1"])
+    expect becomes_true(5s, () => counts(tab) == "0 0 0 1")
     sleep = hearing.summarize(["ann"], "Sleep.")
-    expect becomes_true(5s, () => tab.texts(css(".figure")) == ["0", "0", "1", "0"])
+    expect becomes_true(5s, () => counts(tab) == "0 0 1 0")
     expect tab.texts(css(".supporters")) == ["0 confirmed supporters"]
     hearing.rate(ann, sleep, :wrong)
-    expect becomes_true(5s, () => tab.texts(css(".figure")) == ["0", "1", "0", "0"])
+    expect becomes_true(5s, () => counts(tab) == "0 1 0 0")
     expect tab.is_visible("ann's words")
     hearing.rate(ann, sleep, :fair)
-    expect becomes_true(5s, () => tab.texts(css(".figure")) == ["1", "0", "0", "0"])
+    expect becomes_true(5s, () => counts(tab) == "1 0 0 0")
     expect not tab.is_visible("ann's words")
   })
 }

@@ -2,9 +2,10 @@
 import calls { Edit, Seen }
 import test_tabs { css }
 import server/scenarios { becomes_true }
+import ./hearing { shown }
 import ./main { play }
-import ./redactions { Scene, dana_objects, danas_words, passages, withhold_name_and_number }
-import ./withheld { danas_marked_words, shown, visit }
+import ./redactions { Scene, dana_objects, danas_words, withhold_name_and_number }
+import ./withheld { danas_marked_words }
 import ./comments
 
 with scenarios, test_tabs
@@ -25,10 +26,10 @@ test "a clerk sees the result, saves it, and lifts it again, on either tab of th
     expect desk.is_visible("What the public will see")
     expect shown(desk, ".typed blockquote") == [in_full]
     expect shown(desk, ".preview blockquote") == [danas_marked_words]
-    expect passages(hearing) == ["tom reyes"]
+    expect hearing.passages("Dana Cole") == ["tom reyes"]
 
     desk.click("Withhold it")
-    expect shown(visit(hearing), "blockquote") == [danas_marked_words]
+    expect shown(hearing.visit(), "blockquote") == [danas_marked_words]
     expect shown(desk, "blockquote").has(in_full) and desk.count(css(".withheld")) == 0
     expect desk.texts(css(".redactions q")) == ["tom reyes", "555-0142"]
     expect desk.texts(css(".redactions p")) == [
@@ -37,9 +38,10 @@ test "a clerk sees the result, saves it, and lifts it again, on either tab of th
     ]
 
     desk.click("Lift tom reyes")
-    expect passages(hearing).size == 2
+    expect hearing.passages("Dana Cole").size == 2
     desk.click("Lift it")
-    expect passages(hearing) == ["555-0142"] and desk.texts(css(".redactions q")) == ["555-0142"]
+    expect hearing.passages("Dana Cole") == ["555-0142"]
+      and desk.texts(css(".redactions q")) == ["555-0142"]
   })
 }
 
@@ -71,7 +73,7 @@ test "a comment that isn't public can be redacted, and a refusal says why and ke
 
     desk.type("Passage", "words")
     desk.click("Withhold it")
-    expect passages(hearing, author: "Bo") == ["words"]
+    expect hearing.passages("Bo") == ["words"]
   })
 }
 
@@ -103,6 +105,6 @@ test "a lost reply doesn't make a saved redaction look refused" {
     desk.set_network(:lost_reply(1))
     desk.click("Withhold it")
     expect becomes_true(20s, () => desk.is_visible("That passage is withheld."))
-    expect passages(hearing) == ["Tom"]
+    expect hearing.passages("Dana Cole") == ["Tom"]
   })
 }

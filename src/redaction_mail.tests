@@ -1,8 +1,9 @@
 import calls { Edit, Seen }
 import server/scenarios { Checkpoint, checkpoint, kill, last_as_reply, start, wait }
 import ./account { signed_in }
+import ./hearing { mail_counts }
 import ./main { play }
-import ./redactions { Scene, dana_objects, danas_words, passages, withhold_name_and_number }
+import ./redactions { Scene, dana_objects, danas_words, withhold_name_and_number }
 import ./withheld { withhold_everything }
 import ./comments
 import ./people
@@ -17,16 +18,12 @@ fn quiet_scene() -> (Scene, Checkpoint) {
   (scene, checkpoint())
 }
 
-fn mail_count(since: Checkpoint, name: Str = "dana") -> Int {
-  since.outgoing_calls("MAIL {name}@example.com").size
-}
-
 test "an objector gets one email, which links to their page and quotes nothing of theirs" {
   play(() => {
     (Scene { hearing, .. }, since) = quiet_scene()
     withhold_everything(hearing)
     wait(10m + 30s)
-    expect mail_count(since) == 1
+    expect mail_counts(since, ["dana"]) == [1]
     sent = last_as_reply(since.outgoing_calls("MAIL dana@example.com"))
     expect sent.contains("https://app.example{hearing.comment_page()}")
     for secret in ["Tom", "seizure", "555-0142", "mother", "Dana", "Cole"] {
@@ -34,7 +31,7 @@ test "an objector gets one email, which links to their page and quotes nothing o
     }
 
     wait(1h)
-    expect mail_count(since) == 1 and mail_count(since, name: "bo") == 0
+    expect mail_counts(since, ["dana", "bo"]) == [1, 0]
   })
 }
 
@@ -50,13 +47,13 @@ test "the ten minutes run from the last redaction that's added, even across a re
     kill()
     start([])
     wait(4m)
-    expect mail_count(since) == 0
+    expect mail_counts(since, ["dana"]) == [0]
     wait(2m)
-    expect mail_count(since) == 1
+    expect mail_counts(since, ["dana"]) == [1]
 
     hearing.withhold("Dana Cole", "bus", :private_details)
     wait(1h)
-    expect mail_count(since) == 2
+    expect mail_counts(since, ["dana"]) == [2]
   })
 }
 
@@ -72,7 +69,7 @@ test "no email is sent if the record has no mark of theirs by then" {
 
     wait(9m)
     match ending {
-      :lifted => for passage in passages(hearing) { hearing.lift("Dana Cole", passage) }
+      :lifted => for passage in hearing.passages("Dana Cole") { hearing.lift("Dana Cole", passage) }
       :taken_back => dana.send(Server.ratings.take_back(hearing.id))
       :now_fair => hearing.rate(dana, sleep, :fair)
       :note_dropped => hearing.rate(dana, sleep, :wrong)
@@ -82,7 +79,7 @@ test "no email is sent if the record has no mark of theirs by then" {
     }
 
     wait(1h)
-    expect mail_count(since) == 0
+    expect mail_counts(since, ["dana"]) == [0]
   })
 }
 
@@ -92,7 +89,7 @@ test "no email follows a redaction that was made with no objection standing" {
     hearing.withhold("Bo", "words", :abuse)
     if each(true, false) { hearing.rate(bo, sleep, :wrong) }
     wait(1h)
-    expect mail_count(since, name: "bo") == 0
+    expect mail_counts(since, ["bo"]) == [0]
   })
 }
 
@@ -100,12 +97,12 @@ test "the author of an earlier objection is told, even if they've been disabled"
   play(() => {
     Scene { hearing, sleep, .. } = dana_objects()
     _ = hearing.reword(sleep, "Buses.")
-    dana_id = copy hearing.comment_by("Dana Cole").pick.author_id
+    dana_id = hearing.author_id("Dana Cole")
     signed_in("admin").send(Server.people.set_disabled(dana_id, each(false, true)))
     wait(30m)
     since = checkpoint()
     withhold_name_and_number(hearing)
     wait(1h)
-    expect mail_count(since) == 1
+    expect mail_counts(since, ["dana"]) == [1]
   })
 }

@@ -36,10 +36,6 @@ pub fn withhold_name_and_number(hearing: Hearing) {
   hearing.withhold("Dana Cole", "555-0142", :private_details)
 }
 
-pub fn passages(hearing: Hearing, author: Str = "Dana Cole") -> List<Text> {
-  hearing.comment_by(author).redactions.map(it => it.withheld.passage)
-}
-
 // ## The clerk
 
 test "the desk keeps the full words, and lists each redaction with who made it and when" {
@@ -64,7 +60,7 @@ test "the desk keeps the full words, and lists each redaction with who made it a
 
     pass_deadline()
     as_admin.lift("Dana Cole", "tom reyes")
-    expect passages(hearing) == ["555-0142"]
+    expect hearing.passages("Dana Cole") == ["555-0142"]
   })
 }
 
@@ -95,8 +91,8 @@ test "a passage may be in just the note or the name, or inside one that's withhe
       hearing.withhold("Dana Cole", passage, :abuse)
     }
 
-    expect passages(hearing) == ["mother", "cole", "Tom Reyes", "Reyes"]
-    expect passages(hearing, author: "Bo").is_empty()
+    expect hearing.passages("Dana Cole") == ["mother", "cole", "Tom Reyes", "Reyes"]
+    expect hearing.passages("Bo").is_empty()
   })
 }
 
@@ -135,7 +131,7 @@ test "a twenty-first redaction is refused until one is lifted" {
     expect hearing.withhold("ann", "21", :abuse) fails e and e.message.contains("at most 20")
     hearing.lift("ann", "7")
     hearing.withhold("ann", "21", :abuse)
-    expect passages(hearing, author: "ann").size == 20
+    expect hearing.passages("ann").size == 20
   })
 }
 
@@ -144,7 +140,7 @@ test "of two clerks who withhold the same passage, or the twentieth, at once, on
   play(() => {
     hearing = numbers_withheld(count)
     clerks = [copy hearing.clerk, invited("deputy", :clerk).0]
-    ann_id = copy hearing.comment_by("ann").pick.author_id
+    ann_id = hearing.author_id("ann")
     replies = simulate(
       only: [],
       () => tasks.map_index(
@@ -156,7 +152,7 @@ test "of two clerks who withhold the same passage, or the twentieth, at once, on
     )
 
     expect replies.count(reply => reply.status() == 200) == 1
-    expect passages(hearing, author: "ann").size == count + 1
+    expect hearing.passages("ann").size == count + 1
   })
 }
 
@@ -169,7 +165,7 @@ test "a stale Lift doesn't undo a redaction that has been made again" {
     hearing.withhold("Dana Cole", "Tom", :identifies_pupil)
     lifting = Server.redactions.lift(hearing.id, hers.pick.author_id, hers.redactions[0].id)
     expect hearing.clerk.send(lifting) fails e and e.kind is :not_found
-    expect passages(hearing) == ["Tom"]
+    expect hearing.passages("Dana Cole") == ["Tom"]
   })
 }
 
@@ -178,13 +174,13 @@ test "redactions outlast a change to their comment, and go when it's withdrawn" 
     Scene { hearing, dana, .. } = dana_objects()
     withhold_name_and_number(hearing)
     _ = dana.send(Server.comments.change(hearing.id, Edit.of(danas_words, "Other words")))
-    expect passages(hearing) == ["tom reyes", "555-0142"]
+    expect hearing.passages("Dana Cole") == ["tom reyes", "555-0142"]
 
-    dana_id = copy hearing.comment_by("Dana Cole").pick.author_id
+    dana_id = hearing.author_id("Dana Cole")
     dana.send(Server.comments.withdraw(hearing.id, Seen.of("Other words")))
     expect hearing.clerk.send(Server.redactions.add(hearing.id, dana_id, "Dana", :abuse)) fails e
       and e.kind is :not_found
     dana.send(Server.comments.send(hearing.id, danas_words))
-    expect passages(hearing).is_empty()
+    expect hearing.passages("Dana Cole").is_empty()
   })
 }

@@ -1,15 +1,14 @@
 // A passage is withheld however its accents, apostrophes and hyphens were typed.
 import test_tabs { open_tab }
 import server/scenarios
-import ./hearing { Hearing }
+import ./hearing { Hearing, shown }
 import ./main { play }
 import ./redactions { dana_objects }
-import ./withheld { shown, visit }
 
 with scenarios, test_tabs
 
 fn expect_on_both_records(hearing: Hearing, kept_id: Str, expected: Str) {
-  for tab in [visit(hearing), open_tab(hearing.kept_page(kept_id))] {
+  for tab in [hearing.visit(), open_tab(hearing.kept_page(kept_id))] {
     expect shown(tab, "blockquote") == [expected]
   }
 }
@@ -33,7 +32,7 @@ test "a passage is withheld with any apostrophe or hyphen" {
     hearing = dana_objects(words: words).hearing
     kept_id = hearing.keep()
     hearing.withhold("Dana Cole", "O'Brien", :identifies_pupil)
-    expect shown(visit(hearing), "blockquote")
+    expect shown(hearing.visit(), "blockquote")
       == ["[pupil], [pupil], [pupil], OBrien. Call 555-0142 or 555–0142. Reyesʼs bus."]
     expect hearing.withhold("Dana Cole", "O’Brien", :identifies_pupil) fails e
       and e.message == "That passage is already withheld from this comment."

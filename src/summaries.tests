@@ -2,7 +2,7 @@ import calls { Edit }
 import tasks
 import test_tabs { css, open_tab }
 import server/scenarios
-import ./hearing { Hearing, busy_hearing, open_hearing }
+import ./hearing { Hearing, busy_hearing, counts, open_hearing }
 import ./main { play }
 import ./people { invited }
 import ./proposals { post_proposal }
@@ -105,7 +105,7 @@ test "rewording clears just that summary's ratings, and the record says so" with
     hearing = busy_hearing()
     _ = hearing.reword(hearing.desk().summaries[0].wording, "Buses, and walkers.")
     tab = open_tab(hearing.record_page())
-    expect tab.texts(css(".figure")) == ["3", "1", "5", "1"]
+    expect counts(tab) == "3 1 5 1"
     expect tab.texts(css("blockquote")) == ["ivy's words", "bo's words", "cy's words"]
     expect tab.texts(css("h4")) == [
       "1 resident says they were misheard",

@@ -3,28 +3,15 @@ import calls { Edit, Seen }
 import test_tabs { BrowserTab, css, open_tab }
 import server/scenarios { TestClient, anonymous, becomes_true, kill, start }
 import ./account { joined }
-import ./hearing { Hearing }
+import ./hearing { Hearing, counts, shown }
 import ./main { play }
 import ./people { invited }
-import ./redactions { Scene, dana_objects, danas_words, passages, withhold_name_and_number }
+import ./redactions { Scene, dana_objects, danas_words, withhold_name_and_number }
 import ./comments
 import ./ratings
 import ./record
 
 with scenarios, test_tabs
-
-pub fn visit(hearing: Hearing) -> BrowserTab { open_tab(hearing.record_page(), browser: "visitor") }
-
-// Writes marks as the ticket's cases do, such as [pupil].
-pub fn shown(tab: BrowserTab, selector: Str) -> List<Text> {
-  tab.texts(css(selector)).map(
-    text => text
-      .replace("withheld: identifies a pupil, private details", "[pupil+private]")
-      .replace("withheld: identifies a pupil", "[pupil]")
-      .replace("withheld: private details", "[private]")
-      .replace("withheld: abuse", "[abuse]")
-  )
-}
 
 pub const danas_marked_words =
   "[pupil] had a seizure on bus 14. Tomorrow it could be [pupil] again. Call [private]."
@@ -51,14 +38,14 @@ test "the public reads marks in place of a pupil's name and a phone number" {
         start([])
       }
 
-      for tab in [visit(hearing), bo.open_tab(hearing.record_page())] {
+      for tab in [hearing.visit(), bo.open_tab(hearing.record_page())] {
         expect shown(tab, "blockquote") == [danas_marked_words]
         expect tab.count(css(".withheld")) == 3
         expect shown(tab, "figcaption strong") == ["Dana Cole"]
         expect shown(tab, "figcaption .badge") == ["Wrong"]
         expect shown(tab, ".note") == ["What the summary missed: Ask Tom's mother"]
         expect tab.has_text(css(".alert"), one_withheld)
-        expect tab.texts(css(".figure")) == ["1", "1", "0", "0"]
+        expect counts(tab) == "1 1 0 0"
         expect_no_name_or_number(tab)
         tab.close()
       }
@@ -73,7 +60,7 @@ test "the public reads marks in place of a pupil's name and a phone number" {
 test "an open record follows redactions as they overlap, and is as it was once they're lifted" {
   play(() => {
     hearing = dana_objects().hearing
-    (tab, at_first) = (visit(hearing), sent_record(hearing, anonymous()))
+    (tab, at_first) = (hearing.visit(), sent_record(hearing, anonymous()))
     first_screen = tab.screen()
     hearing.withhold("Dana Cole", "Tom", :identifies_pupil)
     expect becomes_true(5s, () => tab.count(css("blockquote .withheld")) == 2)
@@ -89,7 +76,7 @@ test "an open record follows redactions as they overlap, and is as it was once t
       () => shown(tab, "blockquote")[0].starts_with("[pupil+private] on bus 14."),
     )
 
-    for passage in passages(hearing) { hearing.lift("Dana Cole", passage) }
+    for passage in hearing.passages("Dana Cole") { hearing.lift("Dana Cole", passage) }
     expect becomes_true(5s, () => tab.screen() == first_screen)
     expect sent_record(hearing, anonymous()) == at_first
   })
@@ -100,7 +87,7 @@ test "marks last through a rewording, a new answer, a changed comment and a move
     Scene { hearing, dana, sleep, .. } = dana_objects()
     withhold_name_and_number(hearing)
     buses = hearing.reword(sleep, "Buses.")
-    tab = visit(hearing)
+    tab = hearing.visit()
     expect shown(tab, ".earlier-objections blockquote") == [danas_marked_words]
     expect tab.has_text(css(".alert"), one_withheld)
 
@@ -114,7 +101,7 @@ test "marks last through a rewording, a new answer, a changed comment and a move
     hearing.rate(dana, buses, :wrong)
     tab.reload()
     expect shown(tab, "blockquote") == ["[pupil] needs a seat."]
-    expect passages(hearing) == ["tom reyes", "555-0142"]
+    expect hearing.passages("Dana Cole") == ["tom reyes", "555-0142"]
     expect_no_name_or_number(tab)
 
     dana.send(Server.comments.withdraw(hearing.id, Seen.of(seat)))
@@ -135,7 +122,7 @@ test "a redaction leaves no public trace until its comment's author objects" {
     hearing.withhold("Bo", "words", :abuse)
     expect readers.map(reader => sent_record(hearing, reader)) == before
 
-    tab = visit(hearing)
+    tab = hearing.visit()
     hearing.rate(bo, sleep, :wrong)
     expect becomes_true(5s, () => shown(tab, "blockquote").has("Bo's [abuse]"))
     expect not tab.received_text().contains("Bo's words")
@@ -155,13 +142,13 @@ test "withholding everything doesn't hide that she objected" {
   play(() => {
     Scene { hearing, dana, .. } = dana_objects()
     withhold_everything(hearing)
-    tab = visit(hearing)
+    tab = hearing.visit()
     expect shown(tab, "h4") == ["1 resident says they were misheard"]
     expect shown(tab, "figcaption strong") == ["[abuse]"]
       and shown(tab, "blockquote") == ["[abuse]"]
     expect shown(tab, ".note") == ["What the summary missed: [abuse]"]
     expect shown(tab, "figcaption .badge") == ["Wrong"]
-    expect tab.texts(css(".figure")) == ["1", "1", "0", "0"]
+    expect counts(tab) == "1 1 0 0"
     expect hearing.open_summaries().texts(css(".advice")) == ["Needs splitting"]
     expect not tab.received_text().contains("Dana")
 
@@ -178,7 +165,7 @@ test "a comment that reads like a mark isn't drawn as one" {
     cy.send(Server.comments.send(hearing.id, typed))
     hearing.move(["cy"], sleep)
     hearing.rate(cy, sleep, :wrong)
-    tab = visit(hearing)
+    tab = hearing.visit()
     expect tab.texts(css("figure:last-of-type blockquote")) == [typed]
     expect tab.count(css("figure:last-of-type blockquote *")) == 0
     expect tab.has_text(css(".alert"), one_withheld)
@@ -190,7 +177,7 @@ test "a mark has an icon, on the screen and in print" {
   play(() => {
     hearing = dana_objects().hearing
     hearing.withhold("Dana Cole", "555-0142", :private_details)
-    tab = visit(hearing)
+    tab = hearing.visit()
     for is_printing in [false, true] {
       tab.set_printing(is_printing)
       expect tab.is_visible(css(".withheld svg")) and tab.has_text(css(".alert"), one_withheld)
@@ -254,6 +241,6 @@ test "a comment with a mark for every character is shown whole" {
     hearing.move(["cy"], sleep)
     hearing.rate(cy, sleep, :wrong)
     hearing.withhold("cy", "*", :abuse)
-    expect shown(visit(hearing), "blockquote")[1] == "[abuse]".repeat(5_000)
+    expect shown(hearing.visit(), "blockquote")[1] == "[abuse]".repeat(5_000)
   })
 }
