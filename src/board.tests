@@ -6,8 +6,9 @@ import ./hearing { Hearing, shown }
 import ./main { play }
 import ./people { invited }
 import ./proposals { post_proposal }
-import ./redactions { Scene, dana_objects, danas_words, withhold_name_and_number }
-import ./withheld { withhold_everything }
+import ./scene {
+  Scene, dana_names_a_pupil, private_words, withhold_everything, withhold_name_and_number,
+}
 import ./comments
 import ./ratings
 
@@ -21,14 +22,14 @@ test "a board member reads a withheld objection in full, and prints only its mar
   set_time_limit(2m)
   is_earlier = each(false, true)
   play(() => {
-    Scene { hearing, dana, sleep, .. } = dana_objects()
+    Scene { hearing, dana, sleep, .. } = dana_names_a_pupil()
     withhold_everything(hearing)
     if is_earlier { _ = hearing.reword(sleep, "Buses.") }
     tab = invited("olga", :board_member).0.open_tab(hearing.record_page())
     expect not tab.received_text().contains("Dana")
     tab.click("Read it in full")
     expect shown(tab, "figcaption strong") == ["[abuse]", "Dana Cole"]
-    expect shown(tab, "blockquote") == ["[abuse]", danas_words.replace("\n", " ")]
+    expect shown(tab, "blockquote") == ["[abuse]", private_words.replace("\n", " ")]
     expect shown(tab, ".in-full .note") == ["What the summary missed: Ask Tom's mother"]
 
     tab.set_printing(true)
@@ -45,15 +46,15 @@ test "a board member reads a withheld objection in full, and prints only its mar
 
 test "each objection opens its own words, even when two look the same" {
   play(() => {
-    Scene { hearing, dana, bo, sleep } = dana_objects()
-    hearing.rate(bo, sleep, :wrong, note: "Bo")
+    Scene { hearing, dana, bo, sleep } = dana_names_a_pupil()
+    hearing.rate(bo, sleep, :wrong, note: "bo")
     withhold_everything(hearing)
-    for passage in ["Bo", "Bo's words"] { hearing.withhold("Bo", passage, :abuse) }
+    for passage in ["bo", "bo's words"] { hearing.withhold("bo", passage, :abuse) }
     tab = invited("olga", :board_member).0.open_tab(hearing.record_page())
     (hers, his) =
       (css(".disputes > div:first-of-type > button"), css(".disputes > div:last-of-type > button"))
     for button in [hers, his] { tab.click(button) }
-    expect shown(tab, ".in-full figcaption strong") == ["Dana Cole", "Bo"]
+    expect shown(tab, ".in-full figcaption strong") == ["Dana Cole", "bo"]
     tab.click(his)
 
     // His moves up into her place, and stays closed.
@@ -67,19 +68,19 @@ type Ending = taken_back | now_fair | comment_changed | withdrawn | marks_lifted
 test "a handle opens nothing once its objection has ended or lost its marks" {
   ending = each(Ending.all)
   play(() => {
-    Scene { hearing, dana, sleep, .. } = dana_objects()
+    Scene { hearing, dana, sleep, .. } = dana_names_a_pupil()
     hearing.withhold("Dana Cole", "Cole", :abuse)
     (olga, handle) = (invited("olga", :board_member).0, danas_handle(hearing))
     expect olga.send(Server.board.in_full(hearing.id, handle))
-      == Words { author: "Dana Cole", text: danas_words, note: "Ask Tom's mother" }
+      == Words { author: "Dana Cole", text: private_words, note: "Ask Tom's mother" }
     expect olga.send(Server.board.in_full(post_proposal(hearing.clerk, "Other"), handle)) is none
 
     match ending {
       :taken_back => dana.send(Server.ratings.take_back(hearing.id))
       :now_fair => hearing.rate(dana, sleep, :fair)
       :comment_changed =>
-        _ = dana.send(Server.comments.change(hearing.id, Edit.of(danas_words, "No")))
-      :withdrawn => dana.send(Server.comments.withdraw(hearing.id, Seen.of(danas_words)))
+        _ = dana.send(Server.comments.change(hearing.id, Edit.of(private_words, "No")))
+      :withdrawn => dana.send(Server.comments.withdraw(hearing.id, Seen.of(private_words)))
       :marks_lifted => hearing.lift("Dana Cole", "Cole")
     }
 
@@ -89,7 +90,7 @@ test "a handle opens nothing once its objection has ended or lost its marks" {
 
 test "nobody but a board member is offered the full words, or can ask for them" {
   play(() => {
-    Scene { hearing, bo, .. } = dana_objects()
+    Scene { hearing, bo, .. } = dana_names_a_pupil()
     (olga, olga_id) = invited("olga", :board_member)
     expect not olga.open_tab(hearing.record_page()).is_visible("Read it in full")
 

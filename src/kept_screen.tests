@@ -4,13 +4,15 @@ import test_tabs { BrowserTab, css, open_tab }
 import server/scenarios { anonymous, becomes_true, kill, start, wait }
 import ./hearing { counts, open_hearing, shown }
 import ./main { play }
-import ./minutes { Meeting, meeting }
 import ./people { invited }
 import ./proposals { Details, pass_deadline, sample_details }
-import ./redactions { dana_objects, danas_words, withhold_name_and_number }
-import ./withheld { danas_marked_words }
+import ./scene {
+  Scene, add_cy_and_ed, dana_names_a_pupil, dana_objects, marked_words, private_words,
+  withhold_name_and_number,
+}
 import ./ratings
 import ./summaries
+import ./minutes
 
 with scenarios, test_tabs
 
@@ -38,7 +40,8 @@ fn expect_first_meeting(tab: BrowserTab) {
 test "a visitor reads and prints a kept record, and it's the same after a restart" {
   set_time_limit(2m)
   play(() => {
-    hearing = meeting().hearing
+    hearing = dana_objects().hearing
+    add_cy_and_ed(hearing)
     press_keep(hearing.clerk.open_tab(hearing.record_page()))
     tab = hearing.visit()
     tab.click("Mar 1, 2027, 9:00 AM")
@@ -58,7 +61,8 @@ test "a visitor reads and prints a kept record, and it's the same after a restar
 
 test "a rewording and a new answer change today's record, and not the kept one" {
   play(() => {
-    Meeting { hearing, cy, sleep, buses, .. } = meeting()
+    Scene { hearing, sleep, .. } = dana_objects()
+    (cy, buses) = add_cy_and_ed(hearing)
     id = hearing.keep()
     _ = hearing.reword(sleep, "Rest.")
     hearing.rate(cy, buses, :fair)
@@ -75,7 +79,8 @@ test "a rewording and a new answer change today's record, and not the kept one" 
 
 test "a kept record outlasts a regrouping, a deleted summary and an edit to the proposal" {
   play(() => {
-    Meeting { hearing, sleep, buses, .. } = meeting()
+    Scene { hearing, sleep, .. } = dana_objects()
+    (_, buses) = add_cy_and_ed(hearing)
     id = hearing.keep()
     hearing.move(["dana", "bo"], buses)
     hearing.clerk.send(Server.summaries.delete(hearing.id, Seen.of(sleep)))
@@ -91,7 +96,8 @@ test "a kept record outlasts a regrouping, a deleted summary and an edit to the 
 
 test "today's record lists two kept ones, and what came later is only on the second" {
   play(() => {
-    Meeting { hearing, cy, buses, .. } = meeting()
+    hearing = dana_objects().hearing
+    (cy, buses) = add_cy_and_ed(hearing)
     expect not hearing.visit().is_visible("Kept for the minutes")
     _ = hearing.keep()
     hearing.rate(cy, buses, :wrong)
@@ -115,7 +121,8 @@ test "today's record lists two kept ones, and what came later is only on the sec
 
 test "only a clerk has the button, which asks first, and an eleventh is refused" {
   play(() => {
-    Meeting { hearing, dana, .. } = meeting()
+    Scene { hearing, dana, .. } = dana_objects()
+    add_cy_and_ed(hearing)
     for reader in [dana, invited("olga", :board_member).0, anonymous()] {
       expect not reader.open_tab(hearing.record_page()).is_visible("Keep for the minutes")
     }
@@ -143,7 +150,8 @@ test "only a clerk has the button, which asks first, and an eleventh is refused"
 
 test "a kept record has the earlier wordings and earlier objections of its moment" {
   play(() => {
-    Meeting { hearing, sleep, .. } = meeting()
+    Scene { hearing, sleep, .. } = dana_objects()
+    add_cy_and_ed(hearing)
     rest = hearing.reword(sleep, "Rest.")
     id = hearing.keep()
     _ = hearing.reword(rest, "Naps.")
@@ -161,7 +169,8 @@ test "a kept record has the earlier wordings and earlier objections of its momen
 test "an open kept record drops an objection that ends, and says that it has" {
   is_earlier = each(false, true)
   play(() => {
-    Meeting { hearing, dana, sleep, .. } = meeting()
+    Scene { hearing, dana, sleep, .. } = dana_objects()
+    add_cy_and_ed(hearing)
     if is_earlier { _ = hearing.reword(sleep, "Rest.") }
     tab = hearing.visit_kept(hearing.keep())
     before = counts(tab)
@@ -177,25 +186,26 @@ test "an open kept record drops an objection that ends, and says that it has" {
 test "a kept record's marks follow the redactions, whichever came first" {
   is_redacted_first = each(false, true)
   play(() => {
-    hearing = dana_objects().hearing
+    hearing = dana_names_a_pupil().hearing
     if is_redacted_first { withhold_name_and_number(hearing) }
     id = hearing.keep()
     if not is_redacted_first { withhold_name_and_number(hearing) }
     tab = hearing.visit_kept(id)
-    expect shown(tab, "blockquote") == [danas_marked_words]
+    expect shown(tab, "blockquote") == [marked_words]
     expect tab.has_text(css(".alert"), "1 objection has words withheld")
     for secret in ["reyes", "555-0142"] {
       expect not tab.received_text().lower_ascii().contains(secret)
     }
 
     for passage in ["tom reyes", "555-0142"] { hearing.lift("Dana Cole", passage) }
-    expect becomes_true(5s, () => shown(tab, "blockquote") == [danas_words.replace("\n", " ")])
+    expect becomes_true(5s, () => shown(tab, "blockquote") == [private_words.replace("\n", " ")])
   })
 }
 
 test "every reader sees the same kept record, and its only button prints it" {
   play(() => {
-    Meeting { hearing, dana, cy, .. } = meeting()
+    Scene { hearing, dana, .. } = dana_objects()
+    (cy, _) = add_cy_and_ed(hearing)
     hearing.withhold("dana", "sports", :abuse)
     id = hearing.keep()
     public = hearing.visit_kept(id)

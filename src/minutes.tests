@@ -8,35 +8,11 @@ import ./hearing { Hearing, mail_counts, open_hearing }
 import ./main { play }
 import ./people { invited }
 import ./proposals { post_proposal, sample_details }
-import ./state { Wording }
+import ./scene { Scene, add_cy_and_ed, dana_objects }
 import ./comments
 import ./ratings
 
 with scenarios
-
-// ## The setting of the ticket's cases
-
-pub data Meeting {
-  hearing: Hearing,
-  dana: TestClient,
-  bo: TestClient,
-  cy: TestClient,
-  sleep: Wording,
-  buses: Wording,
-}
-
-// Dana and Bo are under "Sleep.", and Cy is under "Buses.". Ed's comment isn't summarized. Dana has
-// said wrong, and Bo has said fair.
-pub fn meeting() -> Meeting {
-  hearing = open_hearing()
-  (dana, bo, cy) = (hearing.commenter("dana"), hearing.commenter("bo"), hearing.commenter("cy"))
-  _ = hearing.commenter("ed")
-  (sleep, buses) =
-    (hearing.summarize(["dana", "bo"], "Sleep."), hearing.summarize(["cy"], "Buses."))
-  hearing.rate(dana, sleep, :wrong, note: "I meant sports.")
-  hearing.rate(bo, sleep, :fair)
-  Meeting { hearing, dana, bo, cy, sleep, buses }
-}
 
 fn kept_ids(hearing: Hearing) -> List<Text> {
   anonymous().send(Server.minutes.list(hearing.id)).map(it => it.id)
@@ -46,7 +22,8 @@ fn kept_ids(hearing: Hearing) -> List<Text> {
 
 test "a kept record has the summaries and counts of its moment, even after a restart" {
   play(() => {
-    Meeting { hearing, cy, sleep, buses, .. } = meeting()
+    Scene { hearing, sleep, .. } = dana_objects()
+    (cy, buses) = add_cy_and_ed(hearing)
     id = hearing.keep()
     _ = hearing.reword(sleep, "Rest.")
     hearing.rate(cy, buses, :fair)
@@ -63,7 +40,8 @@ test "a kept record has the summaries and counts of its moment, even after a res
 
 test "keeping a record changes no comment, answer or count, and sends no email" {
   play(() => {
-    Meeting { hearing, cy, buses, .. } = meeting()
+    hearing = dana_objects().hearing
+    (cy, buses) = add_cy_and_ed(hearing)
     wait(30m)
     (since, before) = (checkpoint(), hearing.desk())
     _ = hearing.keep()
@@ -77,7 +55,8 @@ test "keeping a record changes no comment, answer or count, and sends no email" 
 
 test "only a clerk or an admin can keep a record" {
   play(() => {
-    Meeting { hearing, dana, .. } = meeting()
+    Scene { hearing, dana, .. } = dana_objects()
+    add_cy_and_ed(hearing)
     for user in [dana, invited("olga", :board_member).0, anonymous()] {
       expect user.send(Server.minutes.keep(hearing.id)) fails e
         and e.kind is :forbidden | :signed_out
@@ -138,7 +117,8 @@ test "a kept record outlasts the comments, and goes only with its own proposal" 
 
 test "a record that has just been kept is today's, and stays so whatever a clerk regroups" {
   play(() => {
-    Meeting { hearing, bo, cy, sleep, buses, .. } = meeting()
+    Scene { hearing, bo, sleep, .. } = dana_objects()
+    (cy, buses) = add_cy_and_ed(hearing)
     hearing.rate(cy, buses, :partly_fair)
     hearing.move(["cy"], sleep)
     (today, id) = (hearing.record(), hearing.keep())
@@ -158,7 +138,8 @@ type Ending = taken_back | now_fair | comment_changed | withdrawn
 test "an objection that ends leaves every kept record for good, and the counts stay" {
   (ending, has_objected_again) = (each(Ending.all), each(false, true))
   play(() => {
-    Meeting { hearing, dana, cy, sleep, buses, .. } = meeting()
+    Scene { hearing, dana, sleep, .. } = dana_objects()
+    (cy, buses) = add_cy_and_ed(hearing)
     hearing.rate(cy, buses, :wrong)
     ids = [hearing.keep(), hearing.keep()]
     if has_objected_again {
@@ -196,7 +177,8 @@ test "objecting again, with a new note or verdict or to new words, ends nothing 
     each("I meant sports.", "I meant music."),
   )
   play(() => {
-    Meeting { hearing, dana, cy, sleep, buses, .. } = meeting()
+    Scene { hearing, dana, sleep, .. } = dana_objects()
+    (cy, buses) = add_cy_and_ed(hearing)
     hearing.rate(cy, buses, :wrong, note: "I meant trains.")
     ids = [hearing.keep(), hearing.keep()]
     var expected = ids.map(id => hearing.kept(id))
@@ -214,7 +196,8 @@ test "objecting again, with a new note or verdict or to new words, ends nothing 
 
 test "a record that's kept just as she objects again has one answer or the other, and no mix" {
   play(() => {
-    Meeting { hearing, dana, sleep, .. } = meeting()
+    Scene { hearing, dana, sleep, .. } = dana_objects()
+    add_cy_and_ed(hearing)
     _ = simulate(only: [], () => tasks.map_index(2, i => {
       if i == 0 {
         _ = hearing.keep()
@@ -231,7 +214,8 @@ test "a record that's kept just as she objects again has one answer or the other
 
 test "an objection that's taken back just as the record is kept isn't quoted on it" {
   play(() => {
-    Meeting { hearing, dana, .. } = meeting()
+    Scene { hearing, dana, .. } = dana_objects()
+    add_cy_and_ed(hearing)
     _ = simulate(only: [], () => tasks.map_index(2, i => {
       if i == 0 { _ = hearing.keep() } else { dana.send(Server.ratings.take_back(hearing.id)) }
     }))

@@ -3,22 +3,12 @@ import test_tabs { BrowserTab, css, open_tab }
 import server/scenarios { kill, start }
 import ./hearing { counts, open_hearing, shown }
 import ./main { play }
-import ./redactions { Scene }
+import ./scene { Scene, dana_objects }
 
 with scenarios, test_tabs
 
 const sports = "I meant sports."
 const taken_down = "They have since taken down their note."
-
-// Dana and Bo are under "Sleep.". She has called it wrong, and he has called it fair.
-fn dana_disputes(note: Str = sports) -> Scene {
-  hearing = open_hearing()
-  (dana, bo) = (hearing.commenter("dana"), hearing.commenter("bo"))
-  sleep = hearing.summarize(["dana", "bo"], "Sleep.")
-  hearing.rate(dana, sleep, :wrong, note: note)
-  hearing.rate(bo, sleep, :fair)
-  Scene { hearing, dana, bo, sleep }
-}
 
 fn expect_danas_objection(tab: BrowserTab, verdict: Str, notes: [Str]) {
   expect tab.texts(css("figcaption strong")) == ["dana"]
@@ -30,7 +20,7 @@ fn expect_danas_objection(tab: BrowserTab, verdict: Str, notes: [Str]) {
 
 test "she stays on a kept record with the verdict that she had, and her note if it's the same" {
   play(() => {
-    Scene { hearing, dana, sleep, .. } = dana_disputes()
+    Scene { hearing, dana, sleep, .. } = dana_objects()
     page = hearing.kept_page(hearing.keep())
     hearing.rate(dana, hearing.reword(sleep, "Rest."), :partly_fair, note: sports)
     for is_restarted in [false, true] {
@@ -57,7 +47,7 @@ test "she stays on a kept record with the verdict that she had, and her note if 
 test "a note that she replaces leaves a kept record for good, which says so" {
   second = each("I meant jobs.", "", " ")
   play(() => {
-    Scene { hearing, dana, sleep, .. } = dana_disputes()
+    Scene { hearing, dana, sleep, .. } = dana_objects()
     page = hearing.kept_page(hearing.keep())
     for note in [second, sports] {
       hearing.rate(dana, sleep, :wrong, note: note)
@@ -73,7 +63,7 @@ test "a note that she replaces leaves a kept record for good, which says so" {
 
 test "a note that she adds later leaves a kept record as it was, even once it has a mark" {
   play(() => {
-    Scene { hearing, dana, sleep, .. } = dana_disputes(note: "")
+    Scene { hearing, dana, sleep, .. } = dana_objects(note: "")
     id = hearing.keep()
     before = hearing.kept(id)
     hearing.rate(dana, sleep, :wrong, note: sports)
@@ -86,7 +76,7 @@ test "a note that she adds later leaves a kept record as it was, even once it ha
 
 test "an earlier objection keeps the words that it was to, until she says fair" {
   play(() => {
-    Scene { hearing, dana, sleep, .. } = dana_disputes()
+    Scene { hearing, dana, sleep, .. } = dana_objects()
     rest = hearing.reword(sleep, "Rest.")
     page = hearing.kept_page(hearing.keep())
     hearing.rate(dana, rest, :wrong, note: sports)
@@ -106,7 +96,7 @@ test "an earlier objection keeps the words that it was to, until she says fair" 
 
 test "she's told of the minutes before objecting, and the clerk that objections can leave them" {
   play(() => {
-    Scene { hearing, bo, .. } = dana_disputes()
+    Scene { hearing, bo, .. } = dana_objects()
     own = bo.open_tab(hearing.comment_page())
     own.click("Change my answer")
     own.click(each("Partly fair", "Wrong"))

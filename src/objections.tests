@@ -6,7 +6,7 @@ import ./account { joined, signed_in }
 import ./hearing { Hearing, counts, open_hearing }
 import ./main { play }
 import ./proposals { pass_deadline }
-import ./state { Wording }
+import ./scene { Scene, dana_objects }
 import ./comments
 import ./people
 import ./ratings
@@ -14,111 +14,99 @@ import ./summaries
 
 with scenarios, test_tabs
 
-data Scene { hearing: Hearing, ann: TestClient, sleep: Wording }
-
-// Ann and Bo are under "Sleep.". She has called it wrong, and he has called it fair.
-fn ann_objects() -> Scene {
-  hearing = open_hearing()
-  (ann, bo) = (hearing.commenter("ann"), hearing.commenter("bo"))
-  sleep = hearing.summarize(["ann", "bo"], "Sleep.")
-  hearing.rate(ann, sleep, :wrong, note: "It's about buses")
-  hearing.rate(bo, sleep, :fair)
-  Scene { hearing, ann, sleep }
-}
-
 const one_earlier = "1 resident objected to an earlier summary and hasn't answered since"
 
-fn expect_only_anns_earlier_objection(tab: BrowserTab) {
+fn expect_only_danas_earlier_objection(tab: BrowserTab) {
   expect tab.is_visible(one_earlier) and not tab.screen().contains("misheard")
   expect tab.texts(css(".objected-to")) == ["Objected to: “Sleep.”"]
-  expect tab.texts(css("blockquote")) == ["ann's words"]
-  expect tab.texts(css("figcaption strong")) == ["ann"]
+  expect tab.texts(css("blockquote")) == ["dana's words"]
+  expect tab.texts(css("figcaption strong")) == ["dana"]
   expect tab.texts(css("figcaption .badge")) == ["Wrong"]
-  expect tab.texts(css(".note")) == ["What the summary missed: It's about buses"]
+  expect tab.texts(css(".note")) == ["What the summary missed: I meant sports."]
 }
 
 test "an objection outlasts a move, and the deletion of the summary that it was to" {
   play(() => {
-    Scene { hearing, sleep, .. } = ann_objects()
-    _ = hearing.summarize(["ann", "bo"], "Sleep.")
+    Scene { hearing, sleep, .. } = dana_objects()
+    _ = hearing.summarize(["dana", "bo"], "Sleep.")
     hearing.clerk.send(Server.summaries.delete(hearing.id, Seen.of(sleep)))
     tab = hearing.visit()
     expect counts(tab) == "0 0 2 0"
     expect tab.texts(css(".summary h3")) == ["Sleep."]
-    expect_only_anns_earlier_objection(tab)
+    expect_only_danas_earlier_objection(tab)
     for secret in ["bo's words", `"bo"`] { expect not tab.received_text().contains(secret) }
 
     tab.set_printing(true)
-    expect_only_anns_earlier_objection(tab)
+    expect_only_danas_earlier_objection(tab)
   })
 }
 
 test "an objection outlasts its author being disabled, and two rewordings" {
   play(() => {
-    (Scene { hearing, sleep, .. }, admin) = (ann_objects(), signed_in("admin"))
-    admin.send(Server.people.set_disabled(hearing.author_id("ann"), true))
+    (Scene { hearing, sleep, .. }, admin) = (dana_objects(), signed_in("admin"))
+    admin.send(Server.people.set_disabled(hearing.author_id("dana"), true))
     as_admin = Hearing { ..hearing, clerk: admin }
     _ = as_admin.reword(as_admin.reword(sleep, "Sleep!"), "More sleep.")
     tab = hearing.visit()
     expect counts(tab) == "0 0 2 0"
-    expect_only_anns_earlier_objection(tab)
+    expect_only_danas_earlier_objection(tab)
 
     desk = hearing.open_summaries()
     expect desk.texts(css(".advice")) == ["Waiting for answers"]
-    expect_only_anns_earlier_objection(desk)
+    expect_only_danas_earlier_objection(desk)
   })
 }
 
 test "an admin can't rename or remove an objector, by way of an invitation" {
   play(() => {
-    (Scene { hearing, sleep, .. }, admin) = (ann_objects(), signed_in("admin"))
-    ann_id = hearing.author_id("ann")
+    (Scene { hearing, sleep, .. }, admin) = (dana_objects(), signed_in("admin"))
+    dana_id = hearing.author_id("dana")
     _ = hearing.reword(sleep, "Buses.")
-    admin.send(Server.people.set_role(ann_id, :board_member))
-    admin.send(Server.people.set_disabled(ann_id, each(true, false)))
-    expect admin.send(Server.people.invite("Nobody", "ann@example.com", :resident)) fails _
-    expect admin.send(Server.people.withdraw(ann_id)) fails _
-    expect_only_anns_earlier_objection(hearing.visit())
+    admin.send(Server.people.set_role(dana_id, :board_member))
+    admin.send(Server.people.set_disabled(dana_id, each(true, false)))
+    expect admin.send(Server.people.invite("Nobody", "dana@example.com", :resident)) fails _
+    expect admin.send(Server.people.withdraw(dana_id)) fails _
+    expect_only_danas_earlier_objection(hearing.visit())
   })
 }
 
 test "an objection follows its comment, and is a dispute again once that's moved back" {
   play(() => {
-    Scene { hearing, sleep, .. } = ann_objects()
-    _ = hearing.summarize(["ann"], "Buses.")
+    Scene { hearing, sleep, .. } = dana_objects()
+    _ = hearing.summarize(["dana"], "Buses.")
     tab = hearing.visit()
     expect tab.texts(css(".summary h3")) == ["Sleep.", "Buses."]
     expect tab.texts(css(".counts")) == ["1 confirmed", "1 unanswered"]
     expect tab.texts(css(".summary:last-of-type h4")) == [one_earlier]
-    expect_only_anns_earlier_objection(tab)
+    expect_only_danas_earlier_objection(tab)
 
-    hearing.move(["ann"], sleep)
+    hearing.move(["dana"], sleep)
     tab.reload()
     expect tab.texts(css(".counts"))[0] == "1 confirmed, 1 disputed"
     expect tab.texts(css("h4")) == ["1 resident says they were misheard"]
-    expect tab.texts(css("blockquote")) == ["ann's words"] and tab.count(css(".objected-to")) == 0
+    expect tab.texts(css("blockquote")) == ["dana's words"] and tab.count(css(".objected-to")) == 0
   })
 }
 
 test "earlier objections come after the disputes" {
   play(() => {
-    Scene { hearing, sleep, .. } = ann_objects()
+    Scene { hearing, sleep, .. } = dana_objects()
     (cy, buses) = (hearing.commenter("cy"), hearing.reword(sleep, "Buses."))
     hearing.move(["cy"], buses)
     hearing.rate(cy, buses, :partly_fair)
     tab = hearing.visit()
     expect tab.texts(css("h4")) == ["1 resident says they were misheard", one_earlier]
-    expect tab.texts(css("blockquote")) == ["cy's words", "ann's words"]
+    expect tab.texts(css("blockquote")) == ["cy's words", "dana's words"]
   })
 }
 
 test "the desk quotes an earlier objection once, and in the dialogs that mend its summary" {
   play(() => {
-    Scene { hearing, sleep, .. } = ann_objects()
+    Scene { hearing, sleep, .. } = dana_objects()
     _ = hearing.reword(sleep, "Buses.")
     desk = hearing.open_summaries()
     desk.click("Read the other confirmed and unanswered comments (1)")
-    expect desk.texts(css("blockquote")) == ["ann's words", "bo's words"]
+    expect desk.texts(css("blockquote")) == ["dana's words", "bo's words"]
     desk.click(each("Reword Buses.", "Split Buses."))
     expect desk.texts(css("dialog figcaption .badge")) == ["Wrong", "No answer"]
     expect desk.texts(css("dialog .objected-to")) == ["Objected to: “Sleep.”"]
@@ -129,8 +117,8 @@ test "the desk quotes an earlier objection once, and in the dialogs that mend it
 
 const still_public = "Your earlier objection is still public"
 
-fn expect_nothing_of_anns(tab: BrowserTab) {
-  for secret in [`"ann"`, "ann's", "about buses"] {
+fn expect_nothing_of_danas(tab: BrowserTab) {
+  for secret in [`"dana"`, "dana's", "meant sports"] {
     expect not tab.received_text().contains(secret)
   }
 }
@@ -138,9 +126,9 @@ fn expect_nothing_of_anns(tab: BrowserTab) {
 test "a resident is told how long an objection stays public before they send it" {
   play(() => {
     hearing = open_hearing()
-    ann = hearing.commenter("ann")
-    _ = hearing.summarize(["ann"], "Sleep.")
-    tab = ann.open_tab(hearing.comment_page())
+    dana = hearing.commenter("dana")
+    _ = hearing.summarize(["dana"], "Sleep.")
+    tab = dana.open_tab(hearing.comment_page())
     tab.click(each("Partly fair", "Wrong"))
     expect tab.has_text(
       css("form .alert"),
@@ -152,12 +140,12 @@ test "a resident is told how long an objection stays public before they send it"
 test "a resident is told of an earlier objection on the first screen, above the question" {
   set_time_limit(2m)
   play(() => {
-    (hearing, ann) = (open_hearing(), joined("ann"))
-    ann.send(Server.comments.send(hearing.id, "Let them sleep. ".repeat(300)))
-    sleep = hearing.summarize(["ann"], "Sleep.")
-    hearing.rate(ann, sleep, :wrong)
+    (hearing, dana) = (open_hearing(), joined("dana"))
+    dana.send(Server.comments.send(hearing.id, "Let them sleep. ".repeat(300)))
+    sleep = hearing.summarize(["dana"], "Sleep.")
+    hearing.rate(dana, sleep, :wrong)
     _ = hearing.reword(sleep, "Buses.")
-    own = ann.open_tab(hearing.comment_page())
+    own = dana.open_tab(hearing.comment_page())
     for (width, height) in [(390, 660), (1280, 660)] {
       own.resize(width, height)
       notice = own.bounding_box(css("strong", text: still_public))
@@ -168,11 +156,11 @@ test "a resident is told of an earlier objection on the first screen, above the 
 
 test "a new answer takes the place of an earlier objection" {
   play(() => {
-    Scene { hearing, ann, sleep } = ann_objects()
+    Scene { hearing, dana, sleep, .. } = dana_objects()
     _ = hearing.reword(sleep, "Buses.")
-    own = ann.open_tab(hearing.comment_page())
+    own = dana.open_tab(hearing.comment_page())
     expect own.is_visible(still_public) and own.is_visible("Of “Sleep.”, you said: Wrong")
-    expect own.is_visible("“It's about buses”")
+    expect own.is_visible("“I meant sports.”")
 
     own.click("Partly fair")
     own.click("Send my answer")
@@ -180,9 +168,9 @@ test "a new answer takes the place of an earlier objection" {
     tab = hearing.visit()
     expect counts(tab) == "0 1 1 0"
     expect tab.texts(css("h4")) == ["1 resident says they were misheard"]
-    expect tab.texts(css("blockquote")) == ["ann's words"]
+    expect tab.texts(css("blockquote")) == ["dana's words"]
     expect tab.texts(css("figcaption .badge")) == ["Partly fair"]
-    expect not tab.received_text().contains("about buses")
+    expect not tab.received_text().contains("meant sports")
 
     own.click("Change my answer")
     own.click("Fair")
@@ -194,36 +182,36 @@ test "a new answer takes the place of an earlier objection" {
 
 test "an earlier objection can be taken back after comments close" {
   play(() => {
-    Scene { hearing, ann, sleep } = ann_objects()
+    Scene { hearing, dana, sleep, .. } = dana_objects()
     _ = hearing.reword(sleep, "Buses.")
     pass_deadline()
-    own = ann.open_tab(hearing.comment_page())
+    own = dana.open_tab(hearing.comment_page())
     own.click("Take it back")
     expect not own.is_visible(still_public)
     tab = hearing.visit()
     expect counts(tab) == "0 0 2 0"
-    expect_nothing_of_anns(tab)
+    expect_nothing_of_danas(tab)
   })
 }
 
 test "changing a comment ends its earlier objection" {
   play(() => {
-    Scene { hearing, ann, sleep } = ann_objects()
+    Scene { hearing, dana, sleep, .. } = dana_objects()
     _ = hearing.reword(sleep, "Buses.")
-    _ = ann.send(Server.comments.change(hearing.id, Edit.of("ann's words", "ann's other words")))
+    _ = dana.send(Server.comments.change(hearing.id, Edit.of("dana's words", "dana's other words")))
     tab = hearing.visit()
     expect counts(tab) == "0 0 1 1"
-    expect_nothing_of_anns(tab)
+    expect_nothing_of_danas(tab)
   })
 }
 
 test "a disabled resident can't answer, or take their objection back" {
   play(() => {
-    Scene { hearing, ann, sleep } = ann_objects()
-    ann_id = hearing.author_id("ann")
-    signed_in("admin").send(Server.people.set_disabled(ann_id, true))
-    expect hearing.rate(ann, sleep, :fair) fails e and e.kind is :signed_out
-    expect ann.send(Server.ratings.take_back(hearing.id)) fails e and e.kind is :signed_out
-    expect hearing.standings() == [:disputed, :confirmed]
+    Scene { hearing, dana, sleep, .. } = dana_objects()
+    dana_id = hearing.author_id("dana")
+    signed_in("admin").send(Server.people.set_disabled(dana_id, true))
+    expect hearing.rate(dana, sleep, :fair) fails e and e.kind is :signed_out
+    expect dana.send(Server.ratings.take_back(hearing.id)) fails e and e.kind is :signed_out
+    expect hearing.standings() == [:confirmed, :disputed]
   })
 }

@@ -4,8 +4,7 @@ import test_tabs { css }
 import server/scenarios { becomes_true }
 import ./hearing { shown }
 import ./main { play }
-import ./redactions { Scene, dana_objects, danas_words, withhold_name_and_number }
-import ./withheld { danas_marked_words }
+import ./scene { Scene, dana_names_a_pupil, marked_words, private_words, withhold_name_and_number }
 import ./comments
 
 with scenarios, test_tabs
@@ -17,7 +16,7 @@ const in_full =
 
 test "a clerk sees the result, saves it, and lifts it again, on either tab of the desk" {
   play(() => {
-    hearing = dana_objects().hearing
+    hearing = dana_names_a_pupil().hearing
     hearing.withhold("Dana Cole", "tom reyes", :identifies_pupil)
     desk = if each(true, false) { hearing.open_desk() } else { hearing.open_summaries() }
     desk.click(redact_danas)
@@ -25,11 +24,11 @@ test "a clerk sees the result, saves it, and lifts it again, on either tab of th
     desk.type("Reason", "private_details")
     expect desk.is_visible("What the public will see")
     expect shown(desk, ".typed blockquote") == [in_full]
-    expect shown(desk, ".preview blockquote") == [danas_marked_words]
+    expect shown(desk, ".preview blockquote") == [marked_words]
     expect hearing.passages("Dana Cole") == ["tom reyes"]
 
     desk.click("Withhold it")
-    expect shown(hearing.visit(), "blockquote") == [danas_marked_words]
+    expect shown(hearing.visit(), "blockquote") == [marked_words]
     expect shown(desk, "blockquote").has(in_full) and desk.count(css(".withheld")) == 0
     expect desk.texts(css(".redactions q")) == ["tom reyes", "555-0142"]
     expect desk.texts(css(".redactions p")) == [
@@ -47,7 +46,7 @@ test "a clerk sees the result, saves it, and lifts it again, on either tab of th
 
 test "the preview covers the name and the note, of an earlier objection too" {
   play(() => {
-    Scene { hearing, sleep, .. } = dana_objects()
+    Scene { hearing, sleep, .. } = dana_names_a_pupil()
     _ = hearing.reword(sleep, "Buses.")
     hearing.withhold("Dana Cole", "Cole", :private_details)
     desk = hearing.open_summaries()
@@ -60,10 +59,10 @@ test "the preview covers the name and the note, of an earlier objection too" {
 
 test "a comment that isn't public can be redacted, and a refusal says why and keeps the typing" {
   play(() => {
-    hearing = dana_objects().hearing
+    hearing = dana_names_a_pupil().hearing
     desk = hearing.open_summaries()
     desk.click("Read the confirmed and unanswered comments (1)")
-    desk.click("Withhold words from Bo's comment")
+    desk.click("Withhold words from bo's comment")
     expect desk.is_visible("What the public would see, if they objected")
     for (passage, why) in [("word", "Only whole words match."), (" ", "Enter the passage")] {
       desk.type("Passage", passage)
@@ -73,18 +72,18 @@ test "a comment that isn't public can be redacted, and a refusal says why and ke
 
     desk.type("Passage", "words")
     desk.click("Withhold it")
-    expect hearing.passages("Bo") == ["words"]
+    expect hearing.passages("bo") == ["words"]
   })
 }
 
 test "the dialog follows a comment that's changed or withdrawn while it's open" {
   play(() => {
-    Scene { hearing, dana, .. } = dana_objects()
+    Scene { hearing, dana, .. } = dana_names_a_pupil()
     withhold_name_and_number(hearing)
     desk = hearing.open_summaries()
     desk.click(redact_danas)
     desk.type("Passage", "seizure")
-    _ = dana.send(Server.comments.change(hearing.id, Edit.of(danas_words, "Tom Reyes is ill")))
+    _ = dana.send(Server.comments.change(hearing.id, Edit.of(private_words, "Tom Reyes is ill")))
     expect becomes_true(5s, () => shown(desk, ".preview blockquote") == ["[pupil] is ill"])
     desk.click("Withhold it")
     expect desk.has_text(css("dialog"), "That isn't in this comment")
@@ -98,7 +97,7 @@ test "the dialog follows a comment that's changed or withdrawn while it's open" 
 
 test "a lost reply doesn't make a saved redaction look refused" {
   play(() => {
-    hearing = dana_objects().hearing
+    hearing = dana_names_a_pupil().hearing
     desk = hearing.open_desk()
     desk.click(redact_danas)
     desk.type("Passage", "Tom")

@@ -3,8 +3,9 @@ import server/scenarios { Checkpoint, checkpoint, kill, last_as_reply, start, wa
 import ./account { signed_in }
 import ./hearing { mail_counts }
 import ./main { play }
-import ./redactions { Scene, dana_objects, danas_words, withhold_name_and_number }
-import ./withheld { withhold_everything }
+import ./scene {
+  Scene, dana_names_a_pupil, private_words, withhold_everything, withhold_name_and_number,
+}
 import ./comments
 import ./people
 import ./ratings
@@ -13,7 +14,7 @@ with scenarios
 
 // The requests to rate are out of the way by the time that this returns.
 fn quiet_scene() -> (Scene, Checkpoint) {
-  scene = dana_objects()
+  scene = dana_names_a_pupil()
   wait(30m)
   (scene, checkpoint())
 }
@@ -74,8 +75,8 @@ test "no email is sent if the record has no mark of theirs by then" {
       :now_fair => hearing.rate(dana, sleep, :fair)
       :note_dropped => hearing.rate(dana, sleep, :wrong)
       :comment_changed =>
-        _ = dana.send(Server.comments.change(hearing.id, Edit.of(danas_words, "Ask Tom")))
-      :withdrawn => dana.send(Server.comments.withdraw(hearing.id, Seen.of(danas_words)))
+        _ = dana.send(Server.comments.change(hearing.id, Edit.of(private_words, "Ask Tom")))
+      :withdrawn => dana.send(Server.comments.withdraw(hearing.id, Seen.of(private_words)))
     }
 
     wait(1h)
@@ -86,7 +87,7 @@ test "no email is sent if the record has no mark of theirs by then" {
 test "no email follows a redaction that was made with no objection standing" {
   play(() => {
     (Scene { hearing, bo, sleep, .. }, since) = quiet_scene()
-    hearing.withhold("Bo", "words", :abuse)
+    hearing.withhold("bo", "words", :abuse)
     if each(true, false) { hearing.rate(bo, sleep, :wrong) }
     wait(1h)
     expect mail_counts(since, ["bo"]) == [0]
@@ -95,7 +96,7 @@ test "no email follows a redaction that was made with no objection standing" {
 
 test "the author of an earlier objection is told, even if they've been disabled" {
   play(() => {
-    Scene { hearing, sleep, .. } = dana_objects()
+    Scene { hearing, sleep, .. } = dana_names_a_pupil()
     _ = hearing.reword(sleep, "Buses.")
     dana_id = hearing.author_id("Dana Cole")
     signed_in("admin").send(Server.people.set_disabled(dana_id, each(false, true)))

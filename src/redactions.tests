@@ -7,40 +7,14 @@ import ./hearing { Hearing, open_hearing }
 import ./main { play }
 import ./people { invited }
 import ./proposals { pass_deadline }
-import ./state { Wording }
+import ./scene { Scene, dana_names_a_pupil, private_words, withhold_name_and_number }
 import ./comments
 
 with scenarios
 
-// ## The setting of the ticket's cases
-
-pub const danas_words =
-  "Tom Reyes had a seizure on bus 14. Tomorrow it could be TOM\nREYES again. Call 555-0142."
-
-pub data Scene { hearing: Hearing, dana: TestClient, bo: TestClient, sleep: Wording }
-
-// Dana Cole and Bo are under "Sleep.". She has called it wrong, and he has called it fair.
-pub fn dana_objects(words: Str = danas_words) -> Scene {
-  hearing = open_hearing()
-  (dana, bo) = (joined("dana", full_name: "Dana Cole"), joined("bo", full_name: "Bo"))
-  dana.send(Server.comments.send(hearing.id, words))
-  bo.send(Server.comments.send(hearing.id, "Bo's words"))
-  sleep = hearing.summarize(["Dana Cole", "Bo"], "Sleep.")
-  hearing.rate(dana, sleep, :wrong, note: "Ask Tom's mother")
-  hearing.rate(bo, sleep, :fair)
-  Scene { hearing, dana, bo, sleep }
-}
-
-pub fn withhold_name_and_number(hearing: Hearing) {
-  hearing.withhold("Dana Cole", "tom reyes", :identifies_pupil)
-  hearing.withhold("Dana Cole", "555-0142", :private_details)
-}
-
-// ## The clerk
-
 test "the desk keeps the full words, and lists each redaction with who made it and when" {
   play(() => {
-    hearing = dana_objects().hearing
+    hearing = dana_names_a_pupil().hearing
     before = hearing.desk()
     hearing.withhold("Dana Cole", " tom\n reyes ", :identifies_pupil)
     wait(2h)
@@ -66,13 +40,13 @@ test "the desk keeps the full words, and lists each redaction with who made it a
 
 test "a passage that's blank, has no match or is already withheld is refused" {
   play(() => {
-    hearing = dana_objects().hearing
+    hearing = dana_names_a_pupil().hearing
     hearing.withhold("Dana Cole", "Tom Reyes", :identifies_pupil)
     before = hearing.desk()
     for (passage, why) in [
       ("Tomor", "That isn't in this comment"),
       ("Zed", "That isn't in this comment"),
-      ("Bo's words", "That isn't in this comment"),
+      ("bo's words", "That isn't in this comment"),
       ("", "Enter the passage"),
       (" \n\u{200b}", "Enter the passage"),
       (" tom  REYES ", "That passage is already withheld"),
@@ -86,19 +60,19 @@ test "a passage that's blank, has no match or is already withheld is refused" {
 
 test "a passage may be in just the note or the name, or inside one that's withheld" {
   play(() => {
-    hearing = dana_objects().hearing
+    hearing = dana_names_a_pupil().hearing
     for passage in ["mother", "cole", "Tom Reyes", "Reyes"] {
       hearing.withhold("Dana Cole", passage, :abuse)
     }
 
     expect hearing.passages("Dana Cole") == ["mother", "cole", "Tom Reyes", "Reyes"]
-    expect hearing.passages("Bo").is_empty()
+    expect hearing.passages("bo").is_empty()
   })
 }
 
 test "nobody but a clerk can make or lift a redaction" {
   play(() => {
-    Scene { hearing, dana, bo, .. } = dana_objects()
+    Scene { hearing, dana, bo, .. } = dana_names_a_pupil()
     hearing.withhold("Dana Cole", "Tom Reyes", :identifies_pupil)
     (before, hers) = (hearing.desk(), hearing.comment_by("Dana Cole"))
     for user in [dana, bo, invited("olga", :board_member).0, anonymous()] {
@@ -158,7 +132,7 @@ test "of two clerks who withhold the same passage, or the twentieth, at once, on
 
 test "a stale Lift doesn't undo a redaction that has been made again" {
   play(() => {
-    hearing = dana_objects().hearing
+    hearing = dana_names_a_pupil().hearing
     hearing.withhold("Dana Cole", "Tom", :abuse)
     hers = hearing.comment_by("Dana Cole")
     hearing.lift("Dana Cole", "Tom")
@@ -171,16 +145,16 @@ test "a stale Lift doesn't undo a redaction that has been made again" {
 
 test "redactions outlast a change to their comment, and go when it's withdrawn" {
   play(() => {
-    Scene { hearing, dana, .. } = dana_objects()
+    Scene { hearing, dana, .. } = dana_names_a_pupil()
     withhold_name_and_number(hearing)
-    _ = dana.send(Server.comments.change(hearing.id, Edit.of(danas_words, "Other words")))
+    _ = dana.send(Server.comments.change(hearing.id, Edit.of(private_words, "Other words")))
     expect hearing.passages("Dana Cole") == ["tom reyes", "555-0142"]
 
     dana_id = hearing.author_id("Dana Cole")
     dana.send(Server.comments.withdraw(hearing.id, Seen.of("Other words")))
     expect hearing.clerk.send(Server.redactions.add(hearing.id, dana_id, "Dana", :abuse)) fails e
       and e.kind is :not_found
-    dana.send(Server.comments.send(hearing.id, danas_words))
+    dana.send(Server.comments.send(hearing.id, private_words))
     expect hearing.passages("Dana Cole").is_empty()
   })
 }

@@ -3,7 +3,7 @@ import test_tabs { open_tab }
 import server/scenarios
 import ./hearing { Hearing, shown }
 import ./main { play }
-import ./redactions { dana_objects }
+import ./scene { dana_objects }
 
 with scenarios, test_tabs
 
@@ -18,7 +18,7 @@ test "a dotted capital I is withheld in either form" {
   play(() => {
     hearing = dana_objects(words: "\u{130}pek fell. I\u{307}pek has epilepsy.").hearing
     (kept_id, desk) = (hearing.keep(), hearing.open_desk())
-    desk.click("Withhold words from Dana Cole's comment")
+    desk.click("Withhold words from dana's comment")
     desk.type("Passage", passage)
     expect shown(desk, ".preview blockquote") == ["[pupil] fell. [pupil] has epilepsy."]
     desk.click("Withhold it")
@@ -31,14 +31,14 @@ test "a passage is withheld with any apostrophe or hyphen" {
     words = "O'Brien, O’Brien, Oʼbrien, OBrien. Call 555-0142 or 555–0142. Reyesʼs bus."
     hearing = dana_objects(words: words).hearing
     kept_id = hearing.keep()
-    hearing.withhold("Dana Cole", "O'Brien", :identifies_pupil)
+    hearing.withhold("dana", "O'Brien", :identifies_pupil)
     expect shown(hearing.visit(), "blockquote")
       == ["[pupil], [pupil], [pupil], OBrien. Call 555-0142 or 555–0142. Reyesʼs bus."]
-    expect hearing.withhold("Dana Cole", "O’Brien", :identifies_pupil) fails e
+    expect hearing.withhold("dana", "O’Brien", :identifies_pupil) fails e
       and e.message == "That passage is already withheld from this comment."
 
-    hearing.withhold("Dana Cole", "555-0142", :private_details)
-    hearing.withhold("Dana Cole", "Reyes", :identifies_pupil)
+    hearing.withhold("dana", "555-0142", :private_details)
+    hearing.withhold("dana", "Reyes", :identifies_pupil)
     expect_on_both_records(
       hearing,
       kept_id,

@@ -6,15 +6,15 @@ import ./account { joined }
 import ./hearing { Hearing, counts, shown }
 import ./main { play }
 import ./people { invited }
-import ./redactions { Scene, dana_objects, danas_words, withhold_name_and_number }
+import ./scene {
+  Scene, dana_names_a_pupil, marked_words, private_words, withhold_everything,
+  withhold_name_and_number,
+}
 import ./comments
 import ./ratings
 import ./record
 
 with scenarios, test_tabs
-
-pub const danas_marked_words =
-  "[pupil] had a seizure on bus 14. Tomorrow it could be [pupil] again. Call [private]."
 
 const one_withheld = "1 objection has words withheld"
 
@@ -30,7 +30,7 @@ fn sent_record(hearing: Hearing, reader: TestClient) -> Text {
 
 test "the public reads marks in place of a pupil's name and a phone number" {
   play(() => {
-    Scene { hearing, dana, bo, .. } = dana_objects()
+    Scene { hearing, dana, bo, .. } = dana_names_a_pupil()
     withhold_name_and_number(hearing)
     for is_restarted in [false, true] {
       if is_restarted {
@@ -39,7 +39,7 @@ test "the public reads marks in place of a pupil's name and a phone number" {
       }
 
       for tab in [hearing.visit(), bo.open_tab(hearing.record_page())] {
-        expect shown(tab, "blockquote") == [danas_marked_words]
+        expect shown(tab, "blockquote") == [marked_words]
         expect tab.count(css(".withheld")) == 3
         expect shown(tab, "figcaption strong") == ["Dana Cole"]
         expect shown(tab, "figcaption .badge") == ["Wrong"]
@@ -52,14 +52,14 @@ test "the public reads marks in place of a pupil's name and a phone number" {
 
       own = dana.open_tab(hearing.comment_page())
       own.click("Change my comment")
-      expect own.value("Your words") == danas_words
+      expect own.value("Your words") == private_words
     }
   })
 }
 
 test "an open record follows redactions as they overlap, and is as it was once they're lifted" {
   play(() => {
-    hearing = dana_objects().hearing
+    hearing = dana_names_a_pupil().hearing
     (tab, at_first) = (hearing.visit(), sent_record(hearing, anonymous()))
     first_screen = tab.screen()
     hearing.withhold("Dana Cole", "Tom", :identifies_pupil)
@@ -84,11 +84,11 @@ test "an open record follows redactions as they overlap, and is as it was once t
 
 test "marks last through a rewording, a new answer, a changed comment and a move" {
   play(() => {
-    Scene { hearing, dana, sleep, .. } = dana_objects()
+    Scene { hearing, dana, sleep, .. } = dana_names_a_pupil()
     withhold_name_and_number(hearing)
     buses = hearing.reword(sleep, "Buses.")
     tab = hearing.visit()
-    expect shown(tab, ".earlier-objections blockquote") == [danas_marked_words]
+    expect shown(tab, ".earlier-objections blockquote") == [marked_words]
     expect tab.has_text(css(".alert"), one_withheld)
 
     hearing.rate(dana, buses, :partly_fair, note: "Tom Reyes is eight")
@@ -96,7 +96,7 @@ test "marks last through a rewording, a new answer, a changed comment and a move
     expect shown(tab, ".note") == ["What the summary missed: [pupil] is eight"]
 
     seat = "Tom Reyes needs a seat."
-    _ = dana.send(Server.comments.change(hearing.id, Edit.of(danas_words, seat)))
+    _ = dana.send(Server.comments.change(hearing.id, Edit.of(private_words, seat)))
     hearing.move(["Dana Cole"], buses)
     hearing.rate(dana, buses, :wrong)
     tab.reload()
@@ -116,31 +116,25 @@ test "marks last through a rewording, a new answer, a changed comment and a move
 
 test "a redaction leaves no public trace until its comment's author objects" {
   play(() => {
-    Scene { hearing, bo, sleep, .. } = dana_objects()
+    Scene { hearing, bo, sleep, .. } = dana_names_a_pupil()
     readers = [anonymous(), invited("olga", :board_member).0]
     before = readers.map(reader => sent_record(hearing, reader))
-    hearing.withhold("Bo", "words", :abuse)
+    hearing.withhold("bo", "words", :abuse)
     expect readers.map(reader => sent_record(hearing, reader)) == before
 
     tab = hearing.visit()
     hearing.rate(bo, sleep, :wrong)
-    expect becomes_true(5s, () => shown(tab, "blockquote").has("Bo's [abuse]"))
-    expect not tab.received_text().contains("Bo's words")
+    expect becomes_true(5s, () => shown(tab, "blockquote").has("bo's [abuse]"))
+    expect not tab.received_text().contains("bo's words")
 
     hearing.withhold("Dana Cole", "mother", :abuse)
     expect becomes_true(5s, () => tab.has_text(css(".alert"), "2 objections have words withheld"))
   })
 }
 
-pub fn withhold_everything(hearing: Hearing) {
-  for passage in [danas_words, "Ask Tom's mother", "Dana Cole"] {
-    hearing.withhold("Dana Cole", passage, :abuse)
-  }
-}
-
 test "withholding everything doesn't hide that she objected" {
   play(() => {
-    Scene { hearing, dana, .. } = dana_objects()
+    Scene { hearing, dana, .. } = dana_names_a_pupil()
     withhold_everything(hearing)
     tab = hearing.visit()
     expect shown(tab, "h4") == ["1 resident says they were misheard"]
@@ -159,7 +153,7 @@ test "withholding everything doesn't hide that she objected" {
 
 test "a comment that reads like a mark isn't drawn as one" {
   play(() => {
-    Scene { hearing, sleep, .. } = dana_objects()
+    Scene { hearing, sleep, .. } = dana_names_a_pupil()
     withhold_name_and_number(hearing)
     (cy, typed) = (joined("cy"), "withheld: abuse, said Tom Reyes")
     cy.send(Server.comments.send(hearing.id, typed))
@@ -175,7 +169,7 @@ test "a comment that reads like a mark isn't drawn as one" {
 test "a mark has an icon, on the screen and in print" {
   set_time_limit(2m)
   play(() => {
-    hearing = dana_objects().hearing
+    hearing = dana_names_a_pupil().hearing
     hearing.withhold("Dana Cole", "555-0142", :private_details)
     tab = hearing.visit()
     for is_printing in [false, true] {
@@ -189,7 +183,7 @@ test "a mark has an icon, on the screen and in print" {
 
 test "an author's page keeps their words as typed, and shows how the public sees them" {
   play(() => {
-    Scene { hearing, dana, sleep, .. } = dana_objects()
+    Scene { hearing, dana, sleep, .. } = dana_names_a_pupil()
     own = dana.open_tab(hearing.comment_page())
     expect own.count(css(".redacted")) == 0
 
@@ -197,7 +191,7 @@ test "an author's page keeps their words as typed, and shows how the public sees
     for passage in ["Cole", "mother"] { hearing.withhold("Dana Cole", passage, :abuse) }
     if each(false, true) { _ = hearing.reword(sleep, "Buses.") }
     own.reload()
-    expect shown(own, "blockquote") == [danas_words.replace("\n", " "), danas_marked_words]
+    expect shown(own, "blockquote") == [private_words.replace("\n", " "), marked_words]
     expect own.is_visible("“Ask Tom's mother”")
     expect shown(own, ".redacted figcaption strong") == ["Dana [abuse]"]
     expect shown(own, ".redacted .note") == ["What the summary missed: Ask Tom's [abuse]"]
@@ -207,10 +201,10 @@ test "an author's page keeps their words as typed, and shows how the public sees
 
 test "someone who hasn't objected is shown what the public would see" {
   play(() => {
-    Scene { hearing, bo, .. } = dana_objects()
-    hearing.withhold("Bo", "words", :abuse)
+    Scene { hearing, bo, .. } = dana_names_a_pupil()
+    hearing.withhold("bo", "words", :abuse)
     own = bo.open_tab(hearing.comment_page())
-    expect shown(own, "blockquote") == ["Bo's words", "Bo's [abuse]"]
+    expect shown(own, "blockquote") == ["bo's words", "bo's [abuse]"]
     expect own.has_text(css(".redacted"), "This is what the public would see if you objected.")
 
     own.click("Change my answer")
@@ -222,7 +216,7 @@ test "someone who hasn't objected is shown what the public would see" {
 
 test "a resident is told before commenting, and before objecting, that words may be withheld" {
   play(() => {
-    Scene { hearing, bo, .. } = dana_objects()
+    Scene { hearing, bo, .. } = dana_names_a_pupil()
     warning = "The clerk may withhold passages from the public, though not from the board."
     expect joined("cy").open_tab(hearing.comment_page()).has_text(css("form"), warning)
     own = bo.open_tab(hearing.comment_page())
@@ -235,7 +229,7 @@ test "a resident is told before commenting, and before objecting, that words may
 test "a comment with a mark for every character is shown whole" {
   set_time_limit(2m)
   play(() => {
-    Scene { hearing, sleep, .. } = dana_objects()
+    Scene { hearing, sleep, .. } = dana_names_a_pupil()
     cy = joined("cy")
     cy.send(Server.comments.send(hearing.id, "*".repeat(5_000)))
     hearing.move(["cy"], sleep)
