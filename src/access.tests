@@ -4,7 +4,7 @@ import server/scenarios { Reply, TestClient, anonymous }
 import server/two_worlds
 import ../share/standing { Verdict }
 import ./account { joined, signed_in }
-import ./hearing { Hearing, open_hearing }
+import ./hearing { Ending, Hearing, open_hearing }
 import ./main { play }
 import ./people { invited }
 import ./proposals { post_proposal }
@@ -124,8 +124,6 @@ test "a cleared \"fair\" leaves no trace of who gave it" with scenarios {
   })
 }
 
-type Ending = taken_back | now_fair | comment_changed | withdrawn
-
 test "an objection that has ended leaves no trace of its words, verdict or note" with scenarios {
   set_time_limit(5m)
   (ending, was_earlier) = (each(Ending.all), each(true, false))
@@ -152,17 +150,8 @@ test "an objection that has ended leaves no trace of its words, verdict or note"
     words = hearing.desk().comments[1].text
     if was_earlier { hearing.move(["ann"], buses) }
     kept_id = hearing.keep()
-    match ending {
-      :taken_back => ann.send(Server.ratings.take_back(hearing.id))
-      :now_fair => hearing.rate(ann, if was_earlier { buses } else { sleep }, :fair)
-      :comment_changed =>
-        _ = ann.send(Server.comments.change(hearing.id, Edit.of(words, "{words}!")))
-      :withdrawn => {
-        ann.send(Server.comments.withdraw(hearing.id, Seen.of(words)))
-        ann.send(Server.comments.send(hearing.id, "{words}!"))
-      }
-    }
-
+    hearing.end_objection(ann, ending, changed_to: "{words}!")
+    if ending is :withdrawn { ann.send(Server.comments.send(hearing.id, "{words}!")) }
     _ = hearing.kept(kept_id)
   })
 }

@@ -2,7 +2,7 @@ import calls { Edit, Seen }
 import test_tabs { css }
 import server/scenarios { TestClient, anonymous, becomes_true }
 import ./account { signed_in }
-import ./hearing { Hearing, shown }
+import ./hearing { Ending, Hearing, shown }
 import ./main { play }
 import ./people { invited }
 import ./proposals { post_proposal }
@@ -63,29 +63,28 @@ test "each objection opens its own words, even when two look the same" {
   })
 }
 
-type Ending = taken_back | now_fair | comment_changed | withdrawn | marks_lifted
-
-test "a handle opens nothing once its objection has ended or lost its marks" {
-  ending = each(Ending.all)
+fn expect_handle_to_close(close: fn(Scene)) {
   play(() => {
-    Scene { hearing, dana, sleep, .. } = dana_names_a_pupil()
+    scene = dana_names_a_pupil()
+    hearing = scene.hearing
     hearing.withhold("Dana Cole", "Cole", :abuse)
     (olga, handle) = (invited("olga", :board_member).0, danas_handle(hearing))
     expect olga.send(Server.board.in_full(hearing.id, handle))
       == Words { author: "Dana Cole", text: private_words, note: "Ask Tom's mother" }
     expect olga.send(Server.board.in_full(post_proposal(hearing.clerk, "Other"), handle)) is none
 
-    match ending {
-      :taken_back => dana.send(Server.ratings.take_back(hearing.id))
-      :now_fair => hearing.rate(dana, sleep, :fair)
-      :comment_changed =>
-        _ = dana.send(Server.comments.change(hearing.id, Edit.of(private_words, "No")))
-      :withdrawn => dana.send(Server.comments.withdraw(hearing.id, Seen.of(private_words)))
-      :marks_lifted => hearing.lift("Dana Cole", "Cole")
-    }
-
+    close(scene)
     expect olga.send(Server.board.in_full(hearing.id, handle)) is none
   })
+}
+
+test "a handle opens nothing once its objection has ended" {
+  ending = each(Ending.all)
+  expect_handle_to_close(scene => scene.hearing.end_objection(scene.dana, ending))
+}
+
+test "a handle opens nothing once its objection has lost its marks" {
+  expect_handle_to_close(scene => scene.hearing.lift("Dana Cole", "Cole"))
 }
 
 test "nobody but a board member is offered the full words, or can ask for them" {

@@ -86,6 +86,24 @@ pub fn Hearing.rate(
   resident.send(Server.ratings.give(@id, Seen.of(wording), verdict, note))
 }
 
+// Every way in which an author can end an objection.
+pub type Ending = taken_back | now_fair | comment_changed | withdrawn
+
+pub fn Hearing.end_objection(
+  self,
+  author: TestClient,
+  ending: Ending,
+  changed_to: Str = "Other words",
+) {
+  own = author.send(Server.comments.mine(@id)).comment else panic("they've sent none")
+  match ending {
+    :taken_back => author.send(Server.ratings.take_back(@id))
+    :now_fair => @rate(author, own.summary else panic("it isn't summarized"), :fair)
+    :comment_changed => _ = author.send(Server.comments.change(@id, Edit.of(own.text, changed_to)))
+    :withdrawn => author.send(Server.comments.withdraw(@id, Seen.of(own.text)))
+  }
+}
+
 pub fn Hearing.withhold(self, author: Str, passage: Str, reason: Reason) {
   @clerk.send(Server.redactions.add(@id, @author_id(author), passage, reason))
 }

@@ -4,7 +4,7 @@ import tasks
 import server/scenarios { TestClient, anonymous, checkpoint, kill, start, wait }
 import ../share/standing { Verdict }
 import ./account { joined, signed_in }
-import ./hearing { Hearing, mail_counts, open_hearing }
+import ./hearing { Ending, Hearing, mail_counts, open_hearing }
 import ./main { play }
 import ./people { invited }
 import ./proposals { post_proposal, sample_details }
@@ -133,8 +133,6 @@ test "a record that has just been kept is today's, and stays so whatever a clerk
   })
 }
 
-type Ending = taken_back | now_fair | comment_changed | withdrawn
-
 test "an objection that ends leaves every kept record for good, and the counts stay" {
   (ending, has_objected_again) = (each(Ending.all), each(false, true))
   play(() => {
@@ -152,17 +150,8 @@ test "an objection that ends leaves every kept record for good, and the counts s
       kept.summaries[0].ended = 1
     }
 
-    match ending {
-      :taken_back => dana.send(Server.ratings.take_back(hearing.id))
-      :now_fair => hearing.rate(dana, sleep, :fair)
-      :comment_changed =>
-        _ = dana.send(Server.comments.change(hearing.id, Edit.of("dana's words", "Other words")))
-      :withdrawn => {
-        dana.send(Server.comments.withdraw(hearing.id, Seen.of("dana's words")))
-        dana.send(Server.comments.send(hearing.id, "dana's words"))
-      }
-    }
-
+    hearing.end_objection(dana, ending)
+    if ending is :withdrawn { dana.send(Server.comments.send(hearing.id, "dana's words")) }
     expect ids.map(id => hearing.kept(id)) == expected
     hearing.move(["dana"], sleep)
     hearing.rate(dana, sleep, :wrong, note: "I meant sports.")

@@ -198,7 +198,7 @@ test "changing a comment ends its earlier objection" {
   play(() => {
     Scene { hearing, dana, sleep, .. } = dana_objects()
     _ = hearing.reword(sleep, "Buses.")
-    _ = dana.send(Server.comments.change(hearing.id, Edit.of("dana's words", "dana's other words")))
+    hearing.end_objection(dana, :comment_changed, changed_to: "dana's other words")
     tab = hearing.visit()
     expect counts(tab) == "0 0 1 1"
     expect_nothing_of_danas(tab)

@@ -1,7 +1,7 @@
 import calls { Edit, Seen }
 import server/scenarios { Checkpoint, checkpoint, kill, last_as_reply, start, wait }
 import ./account { signed_in }
-import ./hearing { mail_counts }
+import ./hearing { Ending, mail_counts }
 import ./main { play }
 import ./scene {
   Scene, dana_names_a_pupil, private_words, withhold_everything, withhold_name_and_number,
@@ -58,29 +58,35 @@ test "the ten minutes run from the last redaction that's added, even across a re
   })
 }
 
-type Ending = lifted | taken_back | now_fair | note_dropped | comment_changed | withdrawn
-
-test "no email is sent if the record has no mark of theirs by then" {
-  ending = each(Ending.all)
+// Three passages of Dana's note are withheld, and the change comes just before her email is due.
+fn expect_no_notice_after(change: fn(Scene)) {
   play(() => {
-    (Scene { hearing, dana, sleep, .. }, since) = quiet_scene()
+    (scene, since) = quiet_scene()
     for passage in ["Ask Tom", "Tom's mother", "mother"] {
-      hearing.withhold("Dana Cole", passage, :identifies_pupil)
+      scene.hearing.withhold("Dana Cole", passage, :identifies_pupil)
     }
 
     wait(9m)
-    match ending {
-      :lifted => for passage in hearing.passages("Dana Cole") { hearing.lift("Dana Cole", passage) }
-      :taken_back => dana.send(Server.ratings.take_back(hearing.id))
-      :now_fair => hearing.rate(dana, sleep, :fair)
-      :note_dropped => hearing.rate(dana, sleep, :wrong)
-      :comment_changed =>
-        _ = dana.send(Server.comments.change(hearing.id, Edit.of(private_words, "Ask Tom")))
-      :withdrawn => dana.send(Server.comments.withdraw(hearing.id, Seen.of(private_words)))
-    }
-
+    change(scene)
     wait(1h)
     expect mail_counts(since, ["dana"]) == [0]
+  })
+}
+
+test "no email is sent if their objection has ended by then, even if their words still match" {
+  ending = each(Ending.all)
+  expect_no_notice_after(it => it.hearing.end_objection(it.dana, ending, changed_to: "Ask Tom"))
+}
+
+test "no email is sent if their objection has lost its marks by then" {
+  is_lifted = each(true, false)
+  expect_no_notice_after(scene => {
+    Scene { hearing, dana, sleep, .. } = scene
+    if is_lifted {
+      for passage in hearing.passages("Dana Cole") { hearing.lift("Dana Cole", passage) }
+    } else {
+      hearing.rate(dana, sleep, :wrong)
+    }
   })
 }
 
