@@ -1,4 +1,4 @@
-// Keeping a record for the minutes.
+// Keeping a record for the minutes. kept_screen.tests has what the page shows of one.
 import calls { Edit, Seen }
 import tasks
 import server/scenarios { TestClient, anonymous, checkpoint, kill, start, wait }
@@ -180,6 +180,19 @@ test "objecting again, with a new note or verdict or to new words, ends nothing 
     if is_moved { hearing.move(["dana"], buses) }
     hearing.rate(dana, if is_moved { buses } else { sleep }, verdict, note: note)
     expect ids.map(id => hearing.kept(id)) == expected
+  })
+}
+
+test "a note that she adds later leaves a kept record as it was, even once it has a mark" {
+  play(() => {
+    Scene { hearing, dana, sleep, .. } = dana_objects(note: "")
+    id = hearing.keep()
+    before = hearing.kept(id)
+    hearing.rate(dana, sleep, :wrong, note: "I meant sports.")
+    hearing.withhold("dana", "sports", :abuse)
+    expect hearing.kept(id) == before
+    hearing.rate(dana, sleep, :partly_fair)
+    expect hearing.kept(id) == before
   })
 }
 

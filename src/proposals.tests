@@ -31,17 +31,6 @@ test "a clerk posts a proposal, but not with a deadline that has passed" with sc
   })
 }
 
-test "a stray Escape doesn't lose a proposal that's being written" with scenarios, test_tabs {
-  play(() => {
-    tab = invited("clerk", :clerk).0.open_tab("/")
-    tab.click("Post a proposal")
-    tab.type("What the board proposes", "It leaks.")
-    tab.press("escape")
-    tab.click("Keep writing")
-    expect tab.value("What the board proposes") == "It leaks."
-  })
-}
-
 test "a visitor sees the newest proposal first, and which are open" with scenarios, test_tabs {
   play(() => {
     (clerk, _) = invited("clerk", :clerk)

@@ -7,7 +7,7 @@ import ./hearing { Hearing, counts, shown }
 import ./main { play }
 import ./people { invited }
 import ./scene {
-  Scene, dana_names_a_pupil, marked_words, private_words, withhold_everything,
+  Scene, dana_names_a_pupil, dana_objects, marked_words, private_words, withhold_everything,
   withhold_name_and_number,
 }
 import ./comments
@@ -176,6 +176,48 @@ test "a mark has an icon, on the screen and in print" {
       tab.set_printing(is_printing)
       expect tab.is_visible(css(".withheld svg")) and tab.has_text(css(".alert"), one_withheld)
     }
+  })
+}
+
+// ## Other spellings
+
+fn expect_on_both_records(hearing: Hearing, kept_id: Str, expected: Str) {
+  for tab in [hearing.visit(), hearing.visit_kept(kept_id)] {
+    expect shown(tab, "blockquote") == [expected]
+  }
+}
+
+test "a dotted capital I is withheld in either form" {
+  passage = each("\u{130}pek", "I\u{307}pek", "ipek")
+  play(() => {
+    hearing = dana_objects(words: "\u{130}pek fell. I\u{307}pek has epilepsy.").hearing
+    (kept_id, desk) = (hearing.keep(), hearing.open_desk())
+    desk.click("Withhold words from dana's comment")
+    desk.type("Passage", passage)
+    expect shown(desk, ".preview blockquote") == ["[pupil] fell. [pupil] has epilepsy."]
+    desk.click("Withhold it")
+    expect_on_both_records(hearing, kept_id, "[pupil] fell. [pupil] has epilepsy.")
+  })
+}
+
+test "a passage is withheld with any apostrophe or hyphen" {
+  play(() => {
+    words = "O'Brien, O’Brien, Oʼbrien, OBrien. Call 555-0142 or 555–0142. Reyesʼs bus."
+    hearing = dana_objects(words: words).hearing
+    kept_id = hearing.keep()
+    hearing.withhold("dana", "O'Brien", :identifies_pupil)
+    expect shown(hearing.visit(), "blockquote")
+      == ["[pupil], [pupil], [pupil], OBrien. Call 555-0142 or 555–0142. Reyesʼs bus."]
+    expect hearing.withhold("dana", "O’Brien", :identifies_pupil) fails e
+      and e.message == "That passage is already withheld from this comment."
+
+    hearing.withhold("dana", "555-0142", :private_details)
+    hearing.withhold("dana", "Reyes", :identifies_pupil)
+    expect_on_both_records(
+      hearing,
+      kept_id,
+      "[pupil], [pupil], [pupil], OBrien. Call [private] or [private]. [pupil]ʼs bus.",
+    )
   })
 }
 
