@@ -2,6 +2,7 @@
 import calls { Edit, Seen }
 import test_tabs { BrowserTab, css, open_tab }
 import server/scenarios { anonymous, becomes_true, kill, start, wait }
+import ./account { sign_in_by_form, signed_in }
 import ./hearing { counts, open_hearing, shown }
 import ./main { play }
 import ./people { invited }
@@ -270,6 +271,42 @@ test "a note that she replaces leaves a kept record for good, which says so" {
   })
 }
 
+test "her note field starts empty after a rewording, and sending it so takes her note down" {
+  play(() => {
+    Scene { hearing, dana, sleep, .. } = dana_objects()
+    id = hearing.keep()
+    _ = hearing.reword(sleep, "Rest.")
+    own = dana.open_tab(hearing.comment_page())
+    own.click("Wrong")
+    expect own.value("What did it miss? (optional)") == ""
+    own.click("Send my answer")
+
+    (today, kept) = (hearing.visit(), hearing.visit_kept(id))
+    for tab in [copy today, copy kept] { expect_danas_objection(tab, "Wrong", []) }
+    expect kept.is_visible(taken_down) and not today.is_visible(taken_down)
+  })
+}
+
+test "each kept record has the verdict and note of its own moment, until even a space differs" {
+  play(() => {
+    Scene { hearing, dana, sleep, .. } = dana_objects()
+    first = hearing.keep()
+    hearing.rate(dana, sleep, :partly_fair, note: "I meant jobs.")
+    second = hearing.keep()
+    for (note, left_on_second) in [
+      ("I meant jobs.", ["I meant jobs."][..]),
+      ("I meant  jobs.", []),
+    ] {
+      hearing.rate(dana, sleep, :wrong, note: note)
+      (older, newer) = (hearing.visit_kept(first), hearing.visit_kept(second))
+      expect_danas_objection(older, "Wrong", [])
+      expect_danas_objection(newer, "Partly fair", left_on_second)
+      expect older.is_visible(taken_down)
+      expect newer.is_visible(taken_down) == left_on_second.is_empty()
+    }
+  })
+}
+
 test "an earlier objection keeps the words that it was to, until she says fair" {
   play(() => {
     Scene { hearing, dana, sleep, .. } = dana_objects()
@@ -307,6 +344,43 @@ test "an open kept record drops an objection that ends, and says that it has" {
   })
 }
 
+test "a kept record says how many objections have ended, and keeps its counts" {
+  play(() => {
+    Scene { hearing, dana, bo, sleep } = dana_objects()
+    hearing.rate(bo, sleep, :partly_fair)
+    id = hearing.keep()
+    hearing.end_objection(bo, :now_fair)
+    hearing.end_objection(dana, :withdrawn)
+    kept = hearing.visit_kept(id)
+    expect counts(kept) == "0 2 0 0" and kept.count(css("figure")) == 0
+    expect kept.texts(css(".ended")) == [
+      "2 objections that were here are no longer shown. Each author has since answered again, taken it back, or changed or withdrawn their comment.",
+    ]
+    expect counts(hearing.visit()) == "1 0 0 0"
+  })
+}
+
+test "she stays on a kept record while she's disabled, and can leave it once she's enabled" {
+  play(() => {
+    hearing = dana_objects().hearing
+    (id, office) = (hearing.keep(), signed_in("admin").open_tab("/people"))
+    for button in ["Disable", "Enable"] {
+      office.click("Manage dana@example.com")
+      office.click(button)
+      expect office.is_visible("Disabled") == (button == "Disable")
+      expect_danas_objection(hearing.visit_kept(id), "Wrong", [sports])
+    }
+
+    own = open_tab(hearing.comment_page(), browser: "signed out")
+    sign_in_by_form(own, "dana", "a-password")
+    own.click("Take it back")
+    kept = hearing.visit_kept(id)
+    expect counts(kept) == "1 1 0 0" and kept.count(css("figure")) == 0
+    expect kept.has_text(css(".ended"), "1 objection that was here is no longer shown.")
+    expect counts(hearing.visit()) == "1 0 1 0"
+  })
+}
+
 // ## Redactions
 
 test "a kept record's marks follow the redactions, whichever came first" {
@@ -325,5 +399,21 @@ test "a kept record's marks follow the redactions, whichever came first" {
 
     for passage in ["tom reyes", "555-0142"] { hearing.lift("Dana Cole", passage) }
     expect becomes_true(5s, () => shown(tab, "blockquote") == [private_words.replace("\n", " ")])
+  })
+}
+
+test "a kept record loses its mark, and its notice of one, with the note that had it" {
+  play(() => {
+    Scene { hearing, dana, sleep, .. } = dana_objects()
+    hearing.withhold("dana", "sports", :abuse)
+    id = hearing.keep()
+    notice = "1 objection has words withheld"
+    expect hearing.visit_kept(id).has_text(css(".alert"), notice)
+
+    hearing.rate(dana, sleep, :wrong, note: "Still sports.")
+    (today, kept) = (hearing.visit(), hearing.visit_kept(id))
+    expect kept.count(css(".withheld, .alert")) == 0
+    expect today.has_text(css(".alert"), notice)
+    expect_danas_objection(today, "Wrong", ["Still [abuse]."])
   })
 }

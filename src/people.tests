@@ -1,6 +1,6 @@
 import test_tabs { open_tab }
 import server/scenarios { TestClient, anonymous, checkpoint }
-import ./account { mailed_code, signed_in }
+import ./account { joined, mailed_code, signed_in }
 import ./main { play }
 import ./people
 import ./reset
@@ -41,6 +41,23 @@ test "an admin invites someone as an admin, demotes them, and disables them"
     office.click("Disable")
     expect office.is_visible("Disabled")
     expect ann.send(Server.people.list()) fails e and e.kind is :signed_out
+  })
+}
+
+test "a withdrawn invitation ends its link, and frees its address" with scenarios, test_tabs {
+  play(() => {
+    (admin, since) = (signed_in("admin"), checkpoint())
+    admin.send(Server.people.invite("eve", "eve@example.com", :clerk))
+    (code, office) = (mailed_code("eve", since), admin.open_tab("/people"))
+    office.click("Manage eve@example.com")
+    office.click("Withdraw the invitation")
+    expect office.is_visible("admin@example.com") and not office.screen().contains("eve@")
+
+    tab = open_tab("/reset#{code}", browser: "eve")
+    tab.type("Password", "a-password")
+    tab.click("Set password")
+    expect tab.is_visible("This link has been used or has expired.")
+    expect joined("eve").send(Server.account.me())?.role == :resident
   })
 }
 

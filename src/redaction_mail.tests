@@ -113,3 +113,46 @@ test "the author of an earlier objection is told, even if they've been disabled"
     expect mail_counts(since, ["dana"]) == [1]
   })
 }
+
+// Gives each one's subject, and then its paragraphs.
+fn emails_to(name: Str, since: Checkpoint) -> List<List<Text>> {
+  since.outgoing_calls("MAIL {name}@example.com").map(
+    sent => [sent.header("subject")] + sent.body.lines().filter(it => it != "").map(it => Text(it))
+  )
+}
+
+test "a request to rate and a notice both outlast a restart, and only the notice a disabling" {
+  is_disabled = each(false, true)
+  play(() => {
+    (Scene { hearing, sleep, .. }, since) = quiet_scene()
+    _ = hearing.reword(sleep, "Rest.")
+    hearing.withhold("Dana Cole", "mother", :abuse)
+    if is_disabled {
+      signed_in("admin").send(Server.people.set_disabled(hearing.author_id("Dana Cole"), true))
+    }
+
+    wait(5m)
+    kill()
+    start([])
+    wait(4m)
+    expect mail_counts(since, ["dana", "bo"]) == [0, 0]
+
+    wait(1h)
+    link: Text = "https://app.example{hearing.comment_page()}"
+    request: List<Text> = [
+      "Did we hear you right?",
+      `The clerk has a new summary of your comment on "Start school later". Please tell us whether it's fair:`,
+      link,
+      "Until you do, your comment counts as unanswered. We never count silence as agreement.",
+    ]
+    notice: List<Text> = [
+      "Some of your words have been withheld",
+      `The clerk has withheld some of your words on "Start school later" from the public. You can see which, and why:`,
+      link,
+      "Your objection is still on the record, and board members can read it in full.",
+    ]
+    expect emails_to("bo", since) == [request]
+    expect emails_to("dana", since).sorted()
+      == if is_disabled { [notice][..] } else { [request, notice][..] }
+  })
+}

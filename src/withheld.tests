@@ -82,6 +82,20 @@ test "an open record follows redactions as they overlap, and is as it was once t
   })
 }
 
+test "three passages that overlap are one mark on both records, with its reasons in order" {
+  play(() => {
+    hearing = dana_objects().hearing
+    hearing.withhold("dana", "sports", :abuse)
+    hearing.withhold("dana", "meant sports", :private_details)
+    hearing.withhold("dana", "I meant", :identifies_pupil)
+    mark = "withheld: identifies a pupil, private details, abuse"
+    for tab in [hearing.visit_kept(hearing.keep()), hearing.visit()] {
+      expect tab.texts(css(".withheld")) == [mark]
+      expect tab.texts(css(".note")) == ["What the summary missed: {mark}."]
+    }
+  })
+}
+
 test "marks last through a rewording, a new answer, a changed comment and a move" {
   play(() => {
     Scene { hearing, dana, sleep, .. } = dana_names_a_pupil()
