@@ -1,5 +1,5 @@
 // What a summary's ratings tell the clerk to do about it.
-import ./standing { Verdict }
+import ./standing { Verdict, is_objection }
 
 // The most pressing comes first.
 pub table Advice | label: Str            | reason: Str {
@@ -27,7 +27,7 @@ pub fn advise(verdicts: [Verdict?]) -> Advice {
 
   if verdicts.is_empty() { return :remove }
   if verdicts.has(some(:wrong)) and verdicts.has(some(:fair)) { return :split }
-  if verdicts.has(some(:wrong)) or verdicts.has(some(:partly_fair)) { return :rewrite }
+  if verdicts.any(is_objection) { return :rewrite }
   if verdicts.has(none) { :wait } else { :keep }
 }
 

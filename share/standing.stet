@@ -6,6 +6,10 @@ pub table Verdict | label: Str    | meaning: Str {
   wrong           | "Wrong"       | "That isn't what I said."
 }
 
+// The code and the page ask this. The rules and the claims spell it out for themselves, since they
+// check the code.
+pub fn is_objection(verdict: Verdict?) -> Bool { verdict is some(:partly_fair | :wrong) }
+
 // The four counts.
 pub table Standing | label: Str           | meaning: Str {
   confirmed        | "Confirmed"          | "said their summary is fair"

@@ -4,6 +4,7 @@ import calls
 import server/backend { User }
 import server/private_rows
 import ../share/marks { Quote, Words }
+import ../share/standing { is_objection }
 import ./account
 import ./counting
 import ./facts
@@ -84,7 +85,7 @@ pub fn quote(db: State, reader: User?, key: CommentKey) -> Quote? {
 
   claim if result is not none { result == facts.quote(db, key) }
 
-  is_public = db.ratings.get(key)?.verdict is some(:partly_fair | :wrong)
+  is_public = is_objection(db.ratings.get(key)?.verdict)
   if not (is_public or (reader is some(user) and is_trusted(user, key))) { return none }
   (try saved_words(db, key)).quoted(saved_redactions(db, key).map(made => made.withheld))
 }

@@ -9,7 +9,6 @@ import ./proposals { post_proposal }
 import ./scene {
   Scene, dana_names_a_pupil, private_words, withhold_everything, withhold_name_and_number,
 }
-import ./comments
 import ./ratings
 
 with scenarios, test_tabs

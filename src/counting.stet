@@ -1,5 +1,5 @@
 // Where each comment stands. No live count is saved, so none can fall out of step with the rows.
-import ../share/standing { Standing, Verdict, standing_of }
+import ../share/standing { Standing, Verdict, is_objection, standing_of }
 import ../share/tally { Tally }
 import ./facts
 import ./lemmas
@@ -34,7 +34,7 @@ pub fn earlier_objection_at(db: State, key: CommentKey) -> EarlierObjection? {
   }
 
   Rating { wording, verdict, note } = try db.ratings.get(key)
-  if verdict is :fair or wording_over(db, key) == wording { return none }
+  if not is_objection(verdict) or wording_over(db, key) == wording { return none }
   EarlierObjection { objected_to: wording.text, answer: Answer { verdict, note } }
 }
 

@@ -4,6 +4,7 @@ part minutes_claims
 import calls
 import server/backend { Tx, User }
 import ../share/marks { Marked, Quote }
+import ../share/standing { is_objection }
 import ../share/tally { Tally }
 import ./access
 import ./counting
@@ -106,8 +107,8 @@ fn keep_objections(edit db: State, proposal_id: Text, id: Text) {
 fn place_of_objection(db: State, key: CommentKey) -> KeptObjection? {
   claim result == place_today(db, key)
 
+  if not is_objection(db.ratings.get(key)?.verdict) { return none }
   is_earlier = counting.earlier_objection_at(db, key) is not none
-  if not is_earlier and counting.standing_at(db, key) is not :disputed { return none }
   KeptObjection { summary_id: try db.placements.get(key), is_earlier }
 }
 
@@ -120,7 +121,9 @@ pub fn end_objection(edit db: State, key: CommentKey) {
 // showing the answer that it had.
 pub fn prepare_for_answer(edit db: State, key: CommentKey, rating: Rating) {
   was = db.ratings.get(key) else return end_objection(edit db, key)
-  if was.verdict is :fair or rating.verdict is :fair { return end_objection(edit db, key) }
+  if not (is_objection(was.verdict) and is_objection(rating.verdict)) {
+    return end_objection(edit db, key)
+  }
 
   save_answers(edit db, key, was, rating.note)
 }

@@ -1,7 +1,7 @@
 // How a resident says whether the summary over their comment is fair.
 import calls { Seen }
 import server/backend { User }
-import ../share/standing { Standing, Verdict }
+import ../share/standing { Standing, Verdict, is_objection }
 import ./access
 import ./facts
 import ./minutes
@@ -40,10 +40,10 @@ export mutation give(
     message: "That isn't the summary that's over your comment now. Please read it again.",
   )
 
-  // A note is an objection, so none is kept with "fair".
-  objection: Note = if verdict is :fair or note.is_blank() { "" } else { note }
+  // Only an objection has a note.
+  saved_note: Note = if is_objection(verdict) and not note.is_blank() { note } else { "" }
   key = (proposal_id, user.id)
-  rating = Rating { wording, verdict, note: objection }
+  rating = Rating { wording, verdict, note: saved_note }
   minutes.prepare_for_answer(edit db, key, rating)
   db.ratings.put(key, rating)
 }

@@ -6,9 +6,7 @@ import ./main { play }
 import ./scene {
   Scene, dana_names_a_pupil, private_words, withhold_everything, withhold_name_and_number,
 }
-import ./comments
 import ./people
-import ./ratings
 
 with scenarios
 

@@ -1,10 +1,11 @@
 // Where a resident sends their comment, and follows what becomes of it.
 import ../../share/marks { Quote }
+import ../../share/standing { is_objection }
 import ../../src/comments { OwnComment }
 import ../../src/proposals
 import ./comment_forms { CommentCard, NewCommentForm }
 import ./proposal_layout { ProposalLayout, ProposalText }
-import ./quotation { Quotation }
+import ./quotation { Quotation, quoted_answer }
 import ./rating_card { RatingCard, StandingObjection }
 
 view CommentScreen(id: Text) at "/proposals/{id}/my-comment" in ProposalLayout {
@@ -47,16 +48,12 @@ view CommentScreen(id: Text) at "/proposals/{id}/my-comment" in ProposalLayout {
 }
 
 view RedactedCard(comment: OwnComment, quote: Quote) {
-  verdict = if comment.earlier_objection is some(earlier) {
-    some(earlier.answer.verdict)
-  } else {
-    comment.answer?.verdict
-  }
+  verdict = quoted_answer(comment.answer, comment.earlier_objection)?.verdict
 
   <article class="card stack redacted">
     <hgroup>
       <h2>"The clerk has withheld some of your words"</h2>
-      if verdict is some(:partly_fair | :wrong) {
+      if is_objection(verdict) {
         <p>"This is what the public sees. Board members can read it in full."</p>
       } else {
         <p>

@@ -2,9 +2,10 @@
 import calls
 import icons { Icon }
 import ../../share/marks { Withheld, Words }
+import ../../share/standing { is_objection }
 import ../../src/desk { DeskComment, DeskSummary }
 import ../../src/summaries
-import ./quotation { Quotation, earlier_objections_heading }
+import ./quotation { Quotation, earlier_objections_heading, quoted_answer }
 import ./redaction_dialog { RedactionList }
 import ./summary_dialogs { RewordDialog, SplitDialog }
 import ./tally_views { TallyLine }
@@ -18,7 +19,7 @@ pub view DeskSummaryCard(
 ) {
   live advice = summary.advice
   live objected_earlier = comments.filter(comment => comment.earlier_objection is not none)
-  live others = comments.filter(it => it.standing is not :disputed and it.earlier_objection is none)
+  live others = comments.filter(it => not has_objection(it))
 
   <article class="card stack">
     <div class="row">
@@ -127,12 +128,7 @@ pub view Quotations(comments: List<DeskComment>) {
 
 // The desk shows the full words, so only a preview passes `withheld`.
 pub view DeskQuotation(comment: DeskComment, withheld: List<Withheld> = []) {
-  answer = if comment.earlier_objection is some(earlier) {
-    some(earlier.answer)
-  } else {
-    comment.answer
-  }
-
+  answer = quoted_answer(comment.answer, comment.earlier_objection)
   words = Words { author: comment.author, text: comment.text, note: answer?.note else "" }
 
   <Quotation
@@ -140,4 +136,8 @@ pub view DeskQuotation(comment: DeskComment, withheld: List<Withheld> = []) {
     verdict={answer?.verdict}
     objected_to={comment.earlier_objection?.objected_to}
   />
+}
+
+pub fn has_objection(comment: DeskComment) -> Bool {
+  is_objection(quoted_answer(comment.answer, comment.earlier_objection)?.verdict)
 }

@@ -1,6 +1,7 @@
 // A resident's words, with what they said of their summary.
 import ../../share/marks { Marked, Quote }
-import ../../share/standing { Verdict }
+import ../../share/standing { Verdict, is_objection }
+import ../../src/counting { Answer, EarlierObjection }
 import ./compact { compact_marked }
 import ./marked_text { MarkedText }
 
@@ -11,9 +12,7 @@ pub view Quotation(
   objected_to: Text? = none,
   is_note_taken_down: Bool = false,
 ) {
-  live is_objection = verdict is some(:partly_fair | :wrong)
-
-  <figure class.objection={@is_objection}>
+  <figure class.objection={is_objection(verdict)}>
     <figcaption>
       <strong class="verbatim"><MarkedText text={quote.author}/></strong>
       match verdict {
@@ -39,6 +38,12 @@ pub view Quotation(
       <p class="taken-down">"They have since taken down their note."</p>
     }
   </figure>
+}
+
+// The answer that's quoted with a comment. That's the one that counts, or else an earlier
+// objection.
+pub fn quoted_answer(counted: Answer?, earlier: EarlierObjection?) -> Answer? {
+  if counted is none { earlier?.answer } else { counted }
 }
 
 pub fn earlier_objections_heading(count: Int) -> Text {

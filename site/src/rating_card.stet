@@ -1,6 +1,6 @@
 // The question that the app is named for, and the resident's answer.
 import calls
-import ../../share/standing { Verdict }
+import ../../share/standing { Verdict, is_objection }
 import ../../src/counting { Answer, EarlierObjection }
 import ../../src/ratings
 import ../../src/state { Wording }
@@ -78,15 +78,15 @@ view SetAsideAnswer(proposal_id: Text, verdict: Verdict) {
 }
 
 view GivenAnswer(answer: Answer) {
-  <div class="answer" class.objection={answer.verdict is not :fair} role="status">
+  <div class="answer" class.objection={is_objection(answer.verdict)} role="status">
     <strong>"You said: {answer.verdict.label}"</strong>
     if not answer.note.is_empty() { <p class="written">"“{answer.note}”"</p> }
-    if answer.verdict is :fair {
-      <p>"You're counted as confirming it. Your name and words stay off the public record."</p>
-    } else {
+    if is_objection(answer.verdict) {
       <p>
         "You're counted as disputing it. Your name and full words are on the public record, apart from any that the clerk withholds."
       </p>
+    } else {
+      <p>"You're counted as confirming it. Your name and words stay off the public record."</p>
     }
   </div>
 }
@@ -122,7 +122,8 @@ view RatingForm(proposal_id: Text, wording: Wording, answer: Answer?, on.close) 
         </label>
       }
     </fieldset>
-    if @chosen is some(:partly_fair | :wrong) {
+    if is_objection(@chosen) {
+      // allow(undrawn-field): only an objection has a note, so Fair is meant to clear it.
       <LongField label="What did it miss? (optional)" name="note" value={edit @note}/>
       <p class="alert warning">
         "Your name, your full comment and this note will be shown to everyone, under the summary. The clerk may withhold passages from the public, though not from the board. {how_long} {in_the_minutes}"

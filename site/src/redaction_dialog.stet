@@ -6,7 +6,7 @@ import widgets/toasts
 import ../../share/marks { Reason, Withheld }
 import ../../src/desk { DeskComment, DeskRedaction }
 import ../../src/redactions
-import ./desk_summary { DeskQuotation }
+import ./desk_summary { DeskQuotation, has_objection }
 import ./form_dialog { FormDialog }
 import ./layout { LongField }
 
@@ -100,7 +100,7 @@ view RedactionForm(proposal_id: Text, comment: DeskComment, on.close) {
       </select>
     </label>
     <h3>
-      if comment.standing is :disputed or comment.earlier_objection is not none {
+      if has_objection(comment) {
         "What the public will see"
       } else {
         "What the public would see, if they objected"
