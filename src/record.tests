@@ -24,10 +24,10 @@ test "a visitor and a board member see each summary's count, and then the mishea
     expect tab.texts(css(".figures dt"))
       == ["Confirmed", "Disputed", "Unanswered", "Not yet summarized"]
     expect counts(tab) == "4 3 2 1"
-    marks = ["confirmed", "disputed", "unanswered", "unsummarized"].map(
-      kind => tab.count(css(".overview .marks .{kind}"))
+    bubbles = ["confirmed", "disputed", "unanswered", "unsummarized"].map(
+      kind => tab.count(css(".overview .bubbles .{kind}"))
     )
-    expect marks == [4, 3, 2, 1]
+    expect bubbles == [4, 3, 2, 1]
 
     expect tab.texts(css(".summary h3")) == ["Sleep.", "Buses."]
     expect tab.texts(css(".supporters")) == ["3 confirmed supporters", "1 confirmed supporter"]

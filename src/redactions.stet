@@ -79,11 +79,11 @@ export mutation lift(user: User, edit db: State, proposal_id: Text, author_id: T
   made = access.redactions(db, user, key)
   if not made.any(it => it.id == id) { fail calls.not_found("That redaction is already gone.") }
 
-  kept: Redactions = made.filter(it => it.id != id)
-  if kept.is_empty() {
+  remaining: Redactions = made.filter(it => it.id != id)
+  if remaining.is_empty() {
     db.redactions.remove(key)
   } else {
-    db.redactions.put(key, Private(author_id, kept))
+    db.redactions.put(key, Private(author_id, remaining))
   }
 }
 

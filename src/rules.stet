@@ -1,5 +1,5 @@
 // The rules that every change has to follow, whichever mutation or job made it. Each function says
-// whether a change kept one rule, and `State.rules` applies them all.
+// whether a change follows one rule, and `State.rules` applies them all.
 import server/saved_state { Tx }
 import ./facts { KeptAs }
 import ./roles { Role }
@@ -22,7 +22,7 @@ pub fn commented_proposals_stay(before: State, after: State) -> Bool {
 
 // A change under comments adds one true entry at the end. Nothing else adds or edits one, and one
 // is removed only with its proposal.
-pub fn proposal_changes_are_kept(before: State, after: State, tx: Tx) -> Bool {
+pub fn history_is_true(before: State, after: State, tx: Tx) -> Bool {
   has_due_entries = after.proposals.all_changes(before.proposals, (id, _, _) => {
     due = due_entry(before, after, id, tx) else return true
     next = (id, Int(before.history.count_under(id)))
@@ -90,13 +90,13 @@ pub fn summaries_by_clerk(before: State, after: State, tx: Tx) -> Bool {
 }
 
 // So every change to a summary is a new revision, which none of its ratings names.
-pub fn wordings_are_kept(before: State, after: State) -> Bool {
+pub fn earlier_wordings_stay(before: State, after: State) -> Bool {
   after.summaries.all_changes(before.summaries, (_, old_summary, new_summary) => {
     (some(was), some(now)) = (old_summary, new_summary) else return true
-    kept = was.earlier.size
-    now.earlier.size == kept + 1
-      and now.earlier[..kept] == was.earlier
-      and now.earlier[kept].text == was.text
+    count = was.earlier.size
+    now.earlier.size == count + 1
+      and now.earlier[..count] == was.earlier
+      and now.earlier[count].text == was.text
   })
 }
 
@@ -230,7 +230,7 @@ pub fn kept_records_are_fixed(before: State, after: State) -> Bool {
 // An objector stays on a kept record for just as long as they go on objecting. Only they can change
 // their rating, and a changed comment loses its own. So a kept record never quotes another comment
 // than it did, and no clerk can take an objection off it.
-pub fn kept_objections_last_while_standing(before: State, after: State) -> Bool {
+pub fn kept_objections_last_until_ended(before: State, after: State) -> Bool {
   are_called_for = after.kept_objections.all_changes(
     before.kept_objections,
     ((proposal_id, author_id, id), old_kept, kept) => {

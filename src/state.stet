@@ -199,107 +199,109 @@ pub State is saved_state.Stored {
       rules.only_own_name(before, after, tx),
     )
 
-    kept_proposals = tx.keeps_rule(
+    proposals_by_clerk = tx.keeps_rule(
       "only a clerk can change a proposal",
       rules.proposals_by_clerk(before, after, tx),
     )
-    proved require kept_proposals
+    proved require proposals_by_clerk
 
-    kept_commented = tx.keeps_rule(
+    commented_proposals_stay = tx.keeps_rule(
       "a proposal that has comments stays",
       rules.commented_proposals_stay(before, after),
     )
-    proved require kept_commented
+    proved require commented_proposals_stay
 
-    kept_changes = tx.keeps_rule(
+    history_is_true = tx.keeps_rule(
       "a proposal's history has just the changes made under its comments",
-      rules.proposal_changes_are_kept(before, after, tx),
+      rules.history_is_true(before, after, tx),
     )
-    proved require kept_changes
+    proved require history_is_true
 
-    kept_authors = tx.keeps_rule(
+    comments_by_author = tx.keeps_rule(
       "only its author can change a comment",
       rules.comments_by_author(before, after, tx),
     )
-    proved require kept_authors
+    proved require comments_by_author
 
-    kept_residents = tx.keeps_rule(
+    comments_from_residents = tx.keeps_rule(
       "only a resident can send a comment",
       rules.comments_from_residents(before, after, tx),
     )
-    proved require kept_residents
+    proved require comments_from_residents
 
-    kept_deadline =
+    comments_in_time =
       tx.keeps_rule("comments are fixed at the deadline", rules.comments_in_time(before, after, tx))
-    proved require kept_deadline
+    proved require comments_in_time
 
-    kept_fresh = tx.keeps_rule(
+    changed_comments_start_over = tx.keeps_rule(
       "a changed comment starts over",
       rules.changed_comments_start_over(before, after),
     )
-    proved require kept_fresh
+    proved require changed_comments_start_over
 
-    kept_summaries =
+    summaries_by_clerk =
       tx.keeps_rule("only a clerk can summarize", rules.summaries_by_clerk(before, after, tx))
-    proved require kept_summaries
+    proved require summaries_by_clerk
 
-    kept_placed = tx.keeps_rule(
+    unplaced_by_author = tx.keeps_rule(
       "a clerk can't unsummarize a comment",
       rules.unplaced_by_author(before, after, tx),
     )
-    proved require kept_placed
+    proved require unplaced_by_author
 
-    kept_history =
-      tx.keeps_rule("a summary keeps its earlier wordings", rules.wordings_are_kept(before, after))
-    proved require kept_history
+    earlier_wordings_stay = tx.keeps_rule(
+      "a summary keeps its earlier wordings",
+      rules.earlier_wordings_stay(before, after),
+    )
+    proved require earlier_wordings_stay
 
-    kept_raters = tx.keeps_rule(
+    ratings_by_author = tx.keeps_rule(
       "only its author can change a rating",
       rules.ratings_by_author(before, after, tx),
     )
-    proved require kept_raters
+    proved require ratings_by_author
 
-    kept_own = tx.keeps_rule(
+    ratings_of_own_summary = tx.keeps_rule(
       "a rating is of the summary over one's own comment",
       rules.ratings_of_own_summary(before, after),
     )
-    proved require kept_own
+    proved require ratings_of_own_summary
 
-    kept_redactions = tx.keeps_rule(
+    redactions_by_clerk = tx.keeps_rule(
       "only a clerk can redact, and that changes nothing else",
       rules.redactions_by_clerk(before, after, tx),
     )
-    proved require kept_redactions
+    proved require redactions_by_clerk
 
-    kept_withdrawn = tx.keeps_rule(
+    redactions_go_with_comment = tx.keeps_rule(
       "a withdrawn comment leaves no redactions",
       rules.redactions_go_with_comment(before, after),
     )
-    proved require kept_withdrawn
+    proved require redactions_go_with_comment
 
-    kept_minutes = tx.keeps_rule(
+    records_kept_by_clerk = tx.keeps_rule(
       "only a clerk can keep a record, and that changes nothing else",
       rules.records_kept_by_clerk(before, after, tx),
     )
-    proved require kept_minutes
+    proved require records_kept_by_clerk
 
-    kept_fixed = tx.keeps_rule(
+    kept_records_are_fixed = tx.keeps_rule(
       "a kept record never changes, and lasts as long as its proposal",
       rules.kept_records_are_fixed(before, after),
     )
-    proved require kept_fixed
+    proved require kept_records_are_fixed
 
-    kept_standing = tx.keeps_rule(
+    kept_objections_last_until_ended = tx.keeps_rule(
       "an objection joins a record only as it's kept, and leaves just when it ends",
-      rules.kept_objections_last_while_standing(before, after),
+      rules.kept_objections_last_until_ended(before, after),
     )
-    proved require kept_standing
+    proved require kept_objections_last_until_ended
 
-    kept_answers = tx.keeps_rule(
+    kept_objections_stay_as_they_were = tx.keeps_rule(
       "a kept objection stays as it was, apart from losing a note that's replaced",
       rules.kept_objections_stay_as_they_were(before, after),
     )
-    proved require kept_answers
+    proved require kept_objections_stay_as_they_were
 
     // No mutation can make valid rows invalid. Only tests skip this, as package.stet ensures.
     if not tx.skips_proof {

@@ -6,7 +6,7 @@ import ../../src/proposals
 import ./comment_forms { CommentCard, NewCommentForm }
 import ./proposal_layout { ProposalLayout, ProposalText }
 import ./quotation { Quotation, quoted_answer }
-import ./rating_card { RatingCard, StandingObjection }
+import ./rating_card { EarlierObjectionNotice, RatingCard }
 
 view CommentScreen(id: Text) at "/proposals/{id}/my-comment" in ProposalLayout {
   live proposal = await Server.proposals.one(id)
@@ -15,7 +15,7 @@ view CommentScreen(id: Text) at "/proposals/{id}/my-comment" in ProposalLayout {
   if @mine.comment is some(comment) {
     // On a phone, a long comment would push this off the first screen if it were in a column.
     if comment.earlier_objection is some(objection) {
-      <StandingObjection proposal_id={id} objection={objection}/>
+      <EarlierObjectionNotice proposal_id={id} objection={objection}/>
     }
     <div class="columns">
       <div class="stack">

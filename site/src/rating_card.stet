@@ -51,7 +51,7 @@ view TakeBackButton(proposal_id: Text) {
   </button>
 }
 
-pub view StandingObjection(proposal_id: Text, objection: EarlierObjection) {
+pub view EarlierObjectionNotice(proposal_id: Text, objection: EarlierObjection) {
   Answer { verdict, note } = objection.answer
 
   <div class="answer objection">

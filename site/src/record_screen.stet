@@ -10,7 +10,7 @@ import ./kept_records { KeepButton, KeptList }
 import ./proposal_history { HistoryNotice, ProposalHistory }
 import ./proposal_layout { ProposalLayout, ProposalText }
 import ./quotation { Quotation, earlier_objections_heading }
-import ./tally_views { TallyFigures, TallyLine, TallyMarks }
+import ./tally_views { TallyBubbles, TallyFigures, TallyLine }
 import ./wording_history { WordingHistory }
 
 view RecordScreen(id: Text) at "/proposals/{id}" in ProposalLayout {
@@ -43,7 +43,7 @@ pub view Overview(tally: Tally) {
       <h2>"No comments yet"</h2>
     } else {
       <h2>"{tally.total().with_noun("resident has", "residents have")} commented"</h2>
-      <TallyMarks tally={tally}/>
+      <TallyBubbles tally={tally}/>
     }
     <TallyFigures tally={tally}/>
   </div>

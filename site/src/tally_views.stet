@@ -6,7 +6,7 @@ pub view TallyFigures(tally: Tally) {
   <dl class="figures">
     for kind in Standing.all key kind {
       <div>
-        <dt><span class="mark {kind.name}"></span>{kind.label}</dt>
+        <dt><span class="bubble {kind.name}"></span>{kind.label}</dt>
         <dd class="figure">{tally.count(kind).with_commas()}</dd>
         <dd><small class="muted">{kind.meaning}</small></dd>
       </div>
@@ -15,17 +15,17 @@ pub view TallyFigures(tally: Tally) {
 }
 
 // Draws a speech bubble for each comment.
-pub view TallyMarks(tally: Tally) {
-  <div class="marks" class.crowded={tally.total() > 150} role="img" aria-label={describe(tally)}>
+pub view TallyBubbles(tally: Tally) {
+  <div class="bubbles" class.crowded={tally.total() > 150} role="img" aria-label={describe(tally)}>
     for kind in Standing.all key kind {
-      for i in 0..tally.count(kind) key i { <span class="mark {kind.name}"></span> }
+      for i in 0..tally.count(kind) key i { <span class="bubble {kind.name}"></span> }
     }
   </div>
 }
 
 pub view TallyLine(tally: Tally) {
   <div class="tally-line">
-    if tally.total() > 0 { <TallyMarks tally={tally}/> }
+    if tally.total() > 0 { <TallyBubbles tally={tally}/> }
     <small class="muted counts">{describe(tally)}</small>
   </div>
 }
