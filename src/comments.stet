@@ -6,9 +6,9 @@ import server/private_rows { Private }
 import ../share/marks { Quote }
 import ../share/standing { Standing, Verdict }
 import ./access
+import ./answers
 import ./counting { Answer, EarlierObjection }
 import ./facts
-import ./minutes
 import ./roles { Role }
 import ./state { Comment, CommentKey, State, Wording }
 
@@ -173,6 +173,5 @@ fn save(edit db: State, key: CommentKey, comment: Comment) {
 fn remove(edit db: State, key: CommentKey) {
   db.comments.remove(key)
   db.placements.remove(key)
-  db.ratings.remove(key)
-  minutes.end_objection(edit db, key)
+  answers.remove(edit db, key)
 }

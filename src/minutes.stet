@@ -12,8 +12,8 @@ import ./facts
 import ./record { EarlierQuote, Objection, PublicSummary }
 import ./roles { Role }
 import ./state {
-  CommentKey, KeptAnswer, KeptKey, KeptObjection, KeptObjectionKey, KeptRecord, KeptSummary, Rating,
-  State, max_kept_records,
+  CommentKey, KeptAnswer, KeptKey, KeptObjection, KeptObjectionKey, KeptRecord, KeptSummary, State,
+  max_kept_records,
 }
 
 pub data Listed { key id: Text, kept_at: Moment }
@@ -112,64 +112,6 @@ fn place_of_objection(db: State, key: CommentKey) -> KeptObjection? {
   KeptObjection { summary_id: try db.placements.get(key), is_earlier }
 }
 
-// Takes it off every kept record, for good. Their counts stay.
-pub fn end_objection(edit db: State, key: CommentKey) {
-  _ = db.kept_objections.remove_range(:under(key))
-}
-
-// Call this just before `rating` is saved. If it's another objection, each kept record goes on
-// showing the answer that it had.
-pub fn prepare_for_answer(edit db: State, key: CommentKey, rating: Rating) {
-  was = db.ratings.get(key) else return end_objection(edit db, key)
-  if not (is_objection(was.verdict) and is_objection(rating.verdict)) {
-    return end_objection(edit db, key)
-  }
-
-  save_answers(edit db, key, was, rating.note)
-}
-
-fn save_answers(edit db: State, key: CommentKey, was: Rating, new_note: Str) {
-  // This only carries the loop's work to the proof of the rules, which say what's right.
-  claim every other: KeptObjectionKey {
-    before = (old db).kept_objections.row(other)
-    db.kept_objections.row(other)
-      == if (other.0, other.1) == key {
-        before.map(it => with_answer(it, was, new_note))
-      } else {
-        before
-      }
-  }
-
-  keys = db.kept_objections.all().under(key).keys()
-  for done, kept_key in keys {
-    invariant every other: KeptObjectionKey {
-      before = (old db).kept_objections.row(other)
-      db.kept_objections.row(other)
-        == if keys[..done].has(other) {
-          before.map(it => with_answer(it, was, new_note))
-        } else {
-          before
-        }
-    }
-
-    db.kept_objections.put(kept_key, with_answer(kept_row(db, kept_key), was, new_note))
-  }
-}
-
-fn with_answer(kept: KeptObjection, was: Rating, new_note: Str) -> KeptObjection {
-  var answer = answer_of(kept, was)
-  if answer.note is :same and new_note != was.note {
-    answer.note = if was.note == "" { :added_since } else { :taken_down }
-  }
-
-  KeptObjection { ..kept, answer }
-}
-
-fn answer_of(kept: KeptObjection, latest: Rating) -> KeptAnswer {
-  kept.answer
-    else KeptAnswer { verdict: latest.verdict, objected_to: latest.wording.text, note: :same }
-}
-
 fn kept_row(db: State, key: KeptObjectionKey) -> KeptObjection {
   db.kept_objections.get(key) else panic("its key was just listed")
 }
@@ -247,7 +189,7 @@ fn objectors(
 }
 
 fn kept_answer(db: State, key: KeptObjectionKey) -> KeptAnswer {
-  answer_of(kept_row(db, key), record.rating_at(db, (key.0, key.1)))
+  kept_row(db, key).answer_when_kept(record.rating_at(db, (key.0, key.1)))
 }
 
 fn kept_objection(db: State, key: KeptObjectionKey) -> Objection {

@@ -3,8 +3,8 @@ import calls { Seen }
 import server/backend { User }
 import ../share/standing { Standing, Verdict, is_objection }
 import ./access
+import ./answers
 import ./facts
-import ./minutes
 import ./state { CommentKey, Rating, State, Wording }
 
 pub type Note = state.Note
@@ -42,10 +42,7 @@ export mutation give(
 
   // Only an objection has a note.
   saved_note: Note = if is_objection(verdict) and not note.is_blank() { note } else { "" }
-  key = (proposal_id, user.id)
-  rating = Rating { wording, verdict, note: saved_note }
-  minutes.prepare_for_answer(edit db, key, rating)
-  db.ratings.put(key, rating)
+  answers.save(edit db, (proposal_id, user.id), Rating { wording, verdict, note: saved_note })
 }
 
 export mutation take_back(user: User, edit db: State, proposal_id: Text) {
@@ -54,6 +51,5 @@ export mutation take_back(user: User, edit db: State, proposal_id: Text) {
   claim not facts.has_objection(db, own)
   claim facts.others_stand_as_before(old db, db, own)
 
-  db.ratings.remove((proposal_id, user.id))
-  minutes.end_objection(edit db, (proposal_id, user.id))
+  answers.remove(edit db, (proposal_id, user.id))
 }

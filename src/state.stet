@@ -108,6 +108,11 @@ pub data KeptAnswer { verdict: Verdict, objected_to: SummaryText, note: KeptNote
 // what it was, and `answer` is none.
 pub data KeptObjection { summary_id: Text, is_earlier: Bool, answer: KeptAnswer? = none }
 
+// Takes its author's latest rating.
+pub fn KeptObjection.answer_when_kept(self, latest: Rating) -> KeptAnswer {
+  @answer else KeptAnswer { verdict: latest.verdict, objected_to: latest.wording.text, note: :same }
+}
+
 pub data KeptIndexes { place: store.Index<(Text, Text, Text, Bool)> }
 
 pub KeptIndexes is store.Indexes<KeptObjectionKey, KeptObjection> {
@@ -141,7 +146,7 @@ pub type State {
   pub placements: store.Table<CommentKey, Text, store.InMemory, PlacementIndexes> = store.Table(),
 
   // Each author's latest rating. `counting.answer_at` says whether it still counts. An objection
-  // stays public either way.
+  // stays public either way. Only answers.stet changes these.
   pub ratings: store.Table<CommentKey, Rating, store.InMemory, RatingIndexes> = store.Table(),
 
   // Each change that was made while its proposal had a comment, by proposal id and position.
