@@ -1,5 +1,7 @@
-// The records that a clerk keeps for the minutes, each as it stood at one moment.
+// How a clerk keeps a record for the minutes, as it stands at one moment. minutes_shown.stet shows
+// it, and answers.stet has it follow its objectors' later answers.
 part minutes_claims
+part minutes_shown
 
 import calls
 import server/backend { Tx, User }
@@ -14,19 +16,6 @@ import ./roles { Role }
 import ./state {
   CommentKey, KeptAnswer, KeptKey, KeptObjection, KeptObjectionKey, KeptRecord, KeptSummary, State,
   max_kept_records,
-}
-
-pub data Listed { key id: Text, kept_at: Moment }
-
-// `ended` is how many of its objections are left out, since their authors have ended them.
-pub data ShownSummary { summary: PublicSummary, ended: Size }
-
-pub data ShownRecord {
-  kept_at: Moment,
-  title: Text,
-  description: Text,
-  tally: Tally,
-  summaries: List<ShownSummary>,
 }
 
 export mutation keep(user: User, edit db: State, edit tx: Tx, proposal_id: Text) -> Text {
@@ -60,14 +49,14 @@ export mutation keep(user: User, edit db: State, edit tx: Tx, proposal_id: Text)
     title: proposal.title,
     description: proposal.description,
     tally: today.tally,
-    summaries: today.summaries.map(shown => kept_summary(db, proposal_id, shown)),
+    summaries: today.summaries.map(shown => summary_to_keep(db, proposal_id, shown)),
   })
 
   keep_objections(edit db, proposal_id, id)
   id
 }
 
-fn kept_summary(db: State, proposal_id: Text, shown: PublicSummary) -> KeptSummary {
+fn summary_to_keep(db: State, proposal_id: Text, shown: PublicSummary) -> KeptSummary {
   id = shown.wording.summary_id
   KeptSummary {
     id,
@@ -110,98 +99,4 @@ fn place_of_objection(db: State, key: CommentKey) -> KeptObjection? {
   if not is_objection(db.ratings.get(key)?.verdict) { return none }
   is_earlier = counting.earlier_objection_at(db, key) is not none
   KeptObjection { summary_id: try db.placements.get(key), is_earlier }
-}
-
-fn kept_row(db: State, key: KeptObjectionKey) -> KeptObjection {
-  db.kept_objections.get(key) else panic("its key was just listed")
-}
-
-// Gives the oldest first.
-export query list(db: State, proposal_id: Text) -> List<Listed> by anyone {
-  claim if succeeds {
-    every id: Text {
-      db.kept_records.has((proposal_id, id)) == any it in result { it.id == id }
-    }
-  }
-
-  claim if succeeds {
-    every it in result {
-      db.kept_records.row((proposal_id, it.id))?.kept_at == it.kept_at
-    }
-  }
-
-  _ = access.proposal(db, proposal_id)
-  rows = db.kept_records.all().under(proposal_id).to_list()
-  rows.map(((key, kept)) => Listed { id: key.1, kept_at: kept.kept_at })
-}
-
-// This takes no user, so every reader is sent the same.
-export query get(db: State, proposal_id: Text, id: Text) -> ShownRecord by anyone {
-  claim succeeds == db.kept_records.has((proposal_id, id))
-  claim if succeeds { is_true_showing(db, (proposal_id, id), result) }
-
-  // Keeping a record is no way round an author who ends an objection, or a clerk who redacts it.
-  claim if succeeds {
-    every it in result.summaries { quotes_only_what_is_public(db, it.summary) }
-  }
-
-  KeptRecord { kept_at, title, description, tally, summaries } =
-    access.kept_record(db, (proposal_id, id))
-  ShownRecord {
-    kept_at,
-    title,
-    description,
-    tally,
-    summaries: summaries.map(kept => shown_summary(db, (proposal_id, id), kept)),
-  }
-}
-
-fn shown_summary(db: State, key: KeptKey, kept: KeptSummary) -> ShownSummary {
-  claim is_true_summary(db, key, kept, result.summary)
-  claim quotes_only_what_is_public(db, result.summary)
-
-  (disputing, objected_earlier) =
-    (objectors(db, key, kept.id, false), objectors(db, key, kept.id, true))
-  ShownSummary {
-    summary: PublicSummary {
-      wording: kept.summary.wording(kept.id),
-      earlier: kept.summary.earlier.map(record.earlier_wording),
-      tally: kept.tally,
-      disputes: disputing.map(it => kept_objection(db, it)),
-      earlier_objections: objected_earlier.map(it => EarlierQuote {
-        objected_to: kept_answer(db, it).objected_to,
-        objection: kept_objection(db, it),
-      }),
-    },
-    ended: kept.objection_count - disputing.size - objected_earlier.size,
-  }
-}
-
-fn objectors(
-  db: State,
-  key: KeptKey,
-  summary_id: Text,
-  is_earlier: Bool,
-) -> List<KeptObjectionKey> {
-  claim are_kept_at(db, key, summary_id, is_earlier, result)
-
-  db.kept_objections.all_with_key(it => it.place, (key.0, key.1, summary_id, is_earlier)).keys()
-}
-
-fn kept_answer(db: State, key: KeptObjectionKey) -> KeptAnswer {
-  kept_row(db, key).answer_when_kept(record.rating_at(db, (key.0, key.1)))
-}
-
-fn kept_objection(db: State, key: KeptObjectionKey) -> Objection {
-  claim is_kept_quote_of(db, key, result)
-
-  answer = kept_answer(db, key)
-  var shown = record.objection(db, (key.0, key.1))
-  shown.verdict = answer.verdict
-  shown.is_note_taken_down = answer.note is :taken_down
-  if answer.note is not :same { shown.quote.note = Marked { start: "" } }
-
-  // A handle would give away that a later note has a mark.
-  if not shown.quote.has_mark() { shown.handle = none }
-  shown
 }

@@ -109,11 +109,11 @@ fn earlier_objectors(db: State, summary: SummaryKey) -> List<CommentKey> {
     .filter(key => counting.earlier_objection_at(db, key) is not none)
 }
 
-pub fn objection(db: State, key: CommentKey) -> Objection {
+fn objection(db: State, key: CommentKey) -> Objection {
   claim facts.has_objection(db, key) and is_quote_of(db, key, result)
 
-  quote = access.quote(db, none, key) else panic("an objection's comment is public")
-  handle = if quote.has_mark() { access.handle(db, key) } else { none }
+  quote = public_quote(db, key)
+  handle = handle_for(db, key, quote)
   Objection { quote, verdict: rating_at(db, key).verdict, handle }
 }
 
@@ -121,6 +121,15 @@ fn earlier_quote(db: State, key: CommentKey) -> EarlierQuote {
   claim facts.has_objection(db, key) and is_earlier_quote_of(db, key, result)
 
   EarlierQuote { objected_to: rating_at(db, key).wording.text, objection: objection(db, key) }
+}
+
+pub fn public_quote(db: State, key: CommentKey) -> Quote {
+  access.quote(db, none, key) else panic("an objection's comment is public")
+}
+
+// This goes by what's shown, since a handle would give away a mark in anything that's left out.
+pub fn handle_for(db: State, key: CommentKey, shown: Quote) -> Text? {
+  if shown.has_mark() { access.handle(db, key) } else { none }
 }
 
 pub fn rating_at(db: State, key: CommentKey) -> Rating {
