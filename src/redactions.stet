@@ -7,7 +7,7 @@ import ../share/marks { Reason, Withheld }
 import ../share/matching
 import ./access
 import ./facts
-import ./redaction_mail
+import ./resident_mail { Email }
 import ./roles { Role }
 import ./state { CommentKey, Redaction, Redactions, State, max_redactions }
 
@@ -55,7 +55,7 @@ export mutation add(
     "A comment can have at most {max_redactions} redactions. Lift one first."
   )
   db.redactions.put(key, Private(author_id, redactions))
-  if access.has_public_mark(db, key) { redaction_mail.tell(edit tx, key) }
+  if access.has_public_mark(db, key) { Email.redaction_notice.queue(edit tx, [key]) }
 }
 
 fn refuse(why: Str) { fail calls.invalid(why, field: "passage") }

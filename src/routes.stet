@@ -9,12 +9,11 @@ import ./desk
 import ./minutes
 import ./people
 import ./proposals
-import ./rating_mail
 import ./ratings
 import ./record
-import ./redaction_mail
 import ./redactions
 import ./reset
+import ./resident_mail { Email }
 import ./state { database }
 import ./summaries
 
@@ -41,8 +40,8 @@ pub fn add(edit router: backend.Router) {
   backend.add_sign_out(edit router, database)
   router.background(() => account_mail.send_codes(database))
   router.background(() => account_mail.send_links(database))
-  router.background(() => rating_mail.send_queued())
-  router.background(() => redaction_mail.send_queued())
+  router.background(() => Email.rating_request.send_queued())
+  router.background(() => Email.redaction_notice.send_queued())
 }
 
 // Says who sent each request.

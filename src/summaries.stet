@@ -6,7 +6,7 @@ import ../share/tally { Tally }
 import ./access
 import ./counting
 import ./facts
-import ./rating_mail
+import ./resident_mail { Email }
 import ./state { CommentKey, PastWording, State, Summary, SummaryKey }
 
 pub type SummaryText = state.SummaryText
@@ -42,7 +42,7 @@ export mutation add(
   if db.ratings.count_by(it => it.summary, (proposal_id, id)) > 0 { panic("ids aren't reused") }
   db.summaries.insert((proposal_id, id), summary)
   place(edit db, keys, id)
-  rating_mail.ask(edit tx, keys)
+  Email.rating_request.queue(edit tx, keys)
   summary.wording(id)
 }
 
@@ -62,7 +62,7 @@ export mutation move_under(
   target.check_unchanged(access.summary_for_clerk(db, user, (proposal_id, id)).wording(id))
   keys = picked_keys(db, user, proposal_id, picks).filter(key => db.placements.get(key) != id)
   place(edit db, keys, id)
-  rating_mail.ask(edit tx, keys)
+  Email.rating_request.queue(edit tx, keys)
 }
 
 export mutation reword(
@@ -89,7 +89,7 @@ export mutation reword(
   if words_of(text) == words_of(saved.text) { return saved.text }
 
   replace_wording(edit db, (proposal_id, id), text, tx.now)
-  rating_mail.ask(edit tx, counting.comments_under(db, (proposal_id, id)))
+  Email.rating_request.queue(edit tx, counting.comments_under(db, (proposal_id, id)))
   text
 }
 
