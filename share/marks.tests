@@ -1,6 +1,6 @@
 import ./matching { Press, slow_find, typed }
 
-// Writes a mark as the ticket's cases do, such as [pupil], or [pupil+abuse] for two reasons.
+// Writes each mark short, such as [pupil], or [pupil+abuse] for two reasons.
 fn written(text: Marked) -> Text {
   var all = copy text.start
   for (reasons, rest) in text.marks {
