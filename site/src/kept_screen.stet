@@ -3,7 +3,7 @@ import icons { Icon }
 import locale
 import ../../src/minutes
 import ./layout { PublicShell }
-import ./record_screen { Overview, SummariesHeader, SummaryCard, WithheldNotice }
+import ./record_views { Overview, SummariesHeader, SummaryCard, WithheldNotice }
 
 view KeptScreen(
   proposal_id: Text,
@@ -32,11 +32,18 @@ view KeptScreen(
     </button>
   </SummariesHeader>
   for shown in @kept.summaries key shown.summary.wording.summary_id {
-    <SummaryCard
-      proposal_id={proposal_id}
-      summary={shown.summary}
-      may_open={false}
-      ended={shown.ended}
-    />
+    <SummaryCard summary={shown.summary}>
+      view footnote() {
+        if shown.ended > 0 { <EndedObjections count={shown.ended}/> }
+      }
+    </SummaryCard>
   }
+}
+
+view EndedObjections(count: Size) {
+  who = if count == 1 { "Its author" } else { "Each author" }
+
+  <p class="muted ended">
+    "{count.with_noun("objection that was here is", "objections that were here are")} no longer shown. {who} has since answered again, taken it back, or changed or withdrawn their comment."
+  </p>
 }

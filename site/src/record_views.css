@@ -3,8 +3,7 @@
 .supporters { color: var(--confirmed); font-size: .875rem; font-weight: 500; line-height: 1.25 }
 .supporters strong { font: 600 2.75rem / 1 var(--font-heading) }
 .supporters.nobody { color: var(--muted-foreground) }
-.disputes, .earlier-objections, .ended { --gap: 1rem; margin-top: .25rem; padding-top: 1rem; border-top: 1px solid var(--border) }
-.ended { max-width: none }
+.disputes, .earlier-objections { --gap: 1rem; margin-top: .25rem; padding-top: 1rem; border-top: 1px solid var(--border) }
 h4 { color: var(--disputed) }
 
 @media (width >= 40rem) { .supporters strong { display: block } }
