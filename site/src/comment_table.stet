@@ -8,7 +8,7 @@ import widgets/toasts
 import ../../src/desk { Desk, DeskComment }
 import ../../src/summaries { Wording }
 import ./compact { compact }
-import ./redaction_dialog { RedactionList }
+import ./redaction_list { RedactionList }
 import ./summary_dialogs { NewSummaryDialog }
 
 data Row { author: Text, text: Text, counted_as: Text, summary: Text, comment: DeskComment }

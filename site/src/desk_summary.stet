@@ -1,12 +1,11 @@
 // One summary on the clerk's desk: how it's been rated, and what to do about that.
 import calls
 import icons { Icon }
-import ../../share/marks { Withheld, Words }
-import ../../share/standing { is_objection }
 import ../../src/desk { DeskComment, DeskSummary }
 import ../../src/summaries
-import ./quotation { Quotation, earlier_objections_heading, quoted_answer }
-import ./redaction_dialog { RedactionList }
+import ./desk_quotation { DeskQuotation, has_objection }
+import ./quotation { earlier_objections_heading }
+import ./redaction_list { RedactionList }
 import ./summary_dialogs { RewordDialog, SplitDialog }
 import ./tally_views { TallyLine }
 
@@ -120,24 +119,4 @@ view Redactable(proposal_id: Text, comments: List<DeskComment>, on.redact: Text)
       />
     </div>
   }
-}
-
-pub view Quotations(comments: List<DeskComment>) {
-  for comment in comments key comment.pick.author_id { <DeskQuotation comment={comment}/> }
-}
-
-// The desk shows the full words, so only a preview passes `withheld`.
-pub view DeskQuotation(comment: DeskComment, withheld: List<Withheld> = []) {
-  answer = quoted_answer(comment.answer, comment.earlier_objection)
-  words = Words { author: comment.author, text: comment.text, note: answer?.note else "" }
-
-  <Quotation
-    quote={words.quoted(withheld)}
-    verdict={answer?.verdict}
-    objected_to={comment.earlier_objection?.objected_to}
-  />
-}
-
-pub fn has_objection(comment: DeskComment) -> Bool {
-  is_objection(quoted_answer(comment.answer, comment.earlier_objection)?.verdict)
 }

@@ -1,9 +1,3 @@
-.redactions { display: grid; justify-items: start; gap: .25rem; max-width: 46rem; margin-top: .25rem; font-size: .875rem }
-ul { display: grid; gap: .5rem; width: 100%; margin: 0; padding: .625rem .75rem; border-radius: var(--radius); background: var(--muted); list-style: none }
-li { display: flex; align-items: start; justify-content: space-between; gap: .75rem; margin: 0 }
-li p { margin: 0 }
-li button { flex: none }
-
 .excerpt { overflow: auto; max-height: 24vh; padding: .75rem 1rem; border: 1px solid var(--border); border-radius: var(--radius) }
 h3 { margin: 0 0 -.5rem; font: 500 .875rem var(--font-sans) }
 form :global(textarea) { min-height: 2.5rem; max-height: 16vh }

@@ -1,60 +1,11 @@
-// Where a clerk withholds a passage of one comment, and lifts what's withheld.
-import icons { Icon }
-import locale
-import widgets/dialog
+// Where a clerk withholds a passage of one comment.
 import widgets/toasts
 import ../../share/marks { Reason, Withheld }
-import ../../src/desk { DeskComment, DeskRedaction }
+import ../../src/desk { DeskComment }
 import ../../src/redactions
-import ./desk_summary { DeskQuotation, has_objection }
+import ./desk_quotation { DeskQuotation, has_objection }
 import ./form_dialog { FormDialog }
 import ./layout { LongField }
-
-// This goes under a comment's words.
-pub view RedactionList(proposal_id: Text, comment: DeskComment, on.redact) {
-  <div class="redactions">
-    if not comment.redactions.is_empty() {
-      <ul aria-label="Withheld from {comment.author}'s comment">
-        for made in comment.redactions {
-          <RedactionRow proposal_id={proposal_id} author_id={comment.pick.author_id} made={made}/>
-        }
-      </ul>
-    }
-    <button
-      class="small ghost"
-      aria-label="Withhold words from {comment.author}'s comment"
-      on.click={on.redact()}
-    >
-      <Icon name={icons.eye_off}/>"Withhold words"
-    </button>
-  </div>
-}
-
-view RedactionRow(proposal_id: Text, author_id: Text, made: DeskRedaction) {
-  Withheld { passage, reason } = made.withheld
-
-  fn lift() {
-    if await dialog.confirm(
-      "Lift this redaction?",
-      detail: "If its author objects, everyone will be able to read what it covers.",
-      accept: "Lift it",
-      is_destructive: true,
-    ) {
-      await Server.redactions.lift(proposal_id, author_id, made.id)
-    }
-  }
-
-  <li>
-    <div>
-      <q class="verbatim">{passage}</q>
-      <p class="muted">
-        "Withheld by " <span class="verbatim">{made.clerk}</span>
-        ", {locale.date_time(made.made_at)}: {reason.label}"
-      </p>
-    </div>
-    <button class="small" aria-label="Lift {passage}" on.click={await lift()}>"Lift"</button>
-  </li>
-}
 
 // `comment` is none if it's withdrawn while this is open.
 pub view RedactionDialog(proposal_id: Text, comment: DeskComment?, on.close) {

@@ -5,7 +5,7 @@ import widgets/toasts
 import ../../src/desk { DeskComment }
 import ../../src/summaries { Wording }
 import ./compact { compact }
-import ./desk_summary { DeskQuotation, Quotations }
+import ./desk_quotation { DeskQuotation }
 import ./form_dialog { FormDialog }
 import ./layout { LongField }
 
@@ -51,7 +51,9 @@ pub view RewordDialog(proposal_id: Text, wording: Wording, comments: List<DeskCo
       <h2>"Reword the summary"</h2>
       if not comments.is_empty() {
         <div class="stack excerpts">
-          <Quotations comments={comments.sorted_by(it => it.standing is not :disputed)}/>
+          for comment in disputed_first(comments) key comment.pick.author_id {
+            <DeskQuotation comment={comment}/>
+          }
         </div>
       }
       <LongField label="New wording" value={edit @draft} required autofocus/>
@@ -87,8 +89,7 @@ pub view SplitDialog(proposal_id: Text, comments: List<DeskComment>, on.close) {
         <p>"The ticked comments get a new summary. The rest stay, and keep their ratings."</p>
       </hgroup>
       <div class="stack excerpts">
-        for comment in comments.sorted_by(it => it.standing is not :disputed)
-            key comment.pick.author_id {
+        for comment in disputed_first(comments) key comment.pick.author_id {
           id = comment.pick.author_id
           <label class="leaver">
             <input
@@ -110,6 +111,10 @@ pub view SplitDialog(proposal_id: Text, comments: List<DeskComment>, on.close) {
       </footer>
     </form>
   </FormDialog>
+}
+
+fn disputed_first(comments: [DeskComment]) -> List<DeskComment> {
+  comments.sorted_by(it => it.standing is not :disputed)
 }
 
 view Excerpt(comment: DeskComment) {
