@@ -118,58 +118,78 @@ def check_each_medium(browser, where):
         check(browser, where, medium, width)
 
 
-# List here each new place that shows a name, a comment, a note or a summary.
-def run(browser):
-    admin = signed_in("admin")
-    clerk = staff(admin, "clerk", "clerk", f"{ARABIC} {STACKED}")
-    olga = staff(admin, "olga", "board_member")
-    on = post_proposal(clerk)
-    page = f"/proposals/{on['proposal_id']}"
-    clients = {who: joined(who, name) for who, (name, _, _) in RESIDENTS.items()}
-    for who, (_, comment, _) in RESIDENTS.items():
-        clients[who].call("comments/send", text=comment, **on)
+# One proposal, on which each of RESIDENTS objects to SUMMARY, or did to its earlier wording.
+class Hearing:
+    def __init__(self):
+        self.admin = signed_in("admin")
+        self.clerk = staff(self.admin, "clerk", "clerk", f"{ARABIC} {STACKED}")
+        self.board_member = staff(self.admin, "olga", "board_member")
+        self.on = post_proposal(self.clerk)
+        self.page = f"/proposals/{self.on['proposal_id']}"
+        self.residents = {who: joined(who, name) for who, (name, _, _) in RESIDENTS.items()}
+        for who, (_, comment, _) in RESIDENTS.items():
+            self.residents[who].call("comments/send", text=comment, **self.on)
 
-    picks = [it["pick"] for it in clerk.call("desk/get", **on)["comments"]]
-    wording = clerk.call("summaries/add", picks=picks, text="Buses.", **on)
+        picks = [it["pick"] for it in self.clerk.call("desk/get", **self.on)["comments"]]
+        self.clerk.call("summaries/add", picks=picks, text="Buses.", **self.on)
 
-    def reword(text):
-        typed = {"was": wording["text"], "now": text}
-        clerk.call("summaries/reword", id=wording["summary_id"], typed=typed, **on)
-        return clerk.call("desk/get", **on)["summaries"][0]["wording"]
+        # Ivy last rated an English summary, so her page shows it being changed to an Arabic one.
+        self.call_it_wrong("ivy")
+        self.reword(SUMMARY)
+        for who in RESIDENTS:
+            if who != "ivy":
+                self.call_it_wrong(who)
 
-    # Ivy last rated an English summary, so her page shows it being changed to an Arabic one.
-    clients["ivy"].call("ratings/give", seen=wording, verdict="wrong", note="", **on)
-    wording = reword(SUMMARY)
-    for who, (_, _, note) in RESIDENTS.items():
-        if who != "ivy":
-            clients[who].call("ratings/give", seen=wording, verdict="wrong", note=note, **on)
+        authors = dict(zip(RESIDENTS, [it["author_id"] for it in picks]))
+        for who, passage in WITHHELD.items():
+            redaction = {"author_id": authors[who], "passage": passage, "reason": "abuse"}
+            self.clerk.call("redactions/add", **redaction, **self.on)
 
-    authors = dict(zip(RESIDENTS, [it["author_id"] for it in picks]))
-    for who, passage in WITHHELD.items():
-        clerk.call("redactions/add", author_id=authors[who], passage=passage, reason="abuse", **on)
+        self.kept_page = f"{self.page}/kept/{self.clerk.call('minutes/keep', **self.on)}"
 
-    kept_page = f"{page}/kept/{clerk.call('minutes/keep', **on)}"
-    for where, address in [("today's record", page), ("a kept record", kept_page)]:
+    def wording(self):
+        return self.clerk.call("desk/get", **self.on)["summaries"][0]["wording"]
+
+    def call_it_wrong(self, who):
+        answer = {"seen": self.wording(), "verdict": "wrong", "note": RESIDENTS[who][2]}
+        self.residents[who].call("ratings/give", **answer, **self.on)
+
+    def reword(self, text):
+        was = self.wording()
+        typed = {"was": was["text"], "now": text}
+        self.clerk.call("summaries/reword", id=was["summary_id"], typed=typed, **self.on)
+
+
+def tour_records(browser, hearing):
+    for where, address in [("today's record", hearing.page), ("a kept record", hearing.kept_page)]:
         browser.visit(Client(), address)
         assert all(browser.call("areInOrder", *run) for run in RUNS), f"{where} lacks a sample"
         check_each_medium(browser, where)
 
-    visit_and_press(browser, olga, page, ["Read it in full"] * len(WITHHELD), ".in-full", len(WITHHELD))
+    labels = ["Read it in full"] * len(WITHHELD)
+    visit_and_press(browser, hearing.board_member, hearing.page, labels, ".in-full", len(labels))
     check(browser, "a board member's record")
 
+
+def tour_own_pages(browser, hearing):
     for who in AUTHORS:
-        browser.visit(clients[who], f"{page}/my-comment")
+        browser.visit(hearing.residents[who], f"{hearing.page}/my-comment")
         check(browser, f"{who}'s page")
 
-    browser.visit(admin, "/people")
+
+def tour_people(browser, hearing):
+    browser.visit(hearing.admin, "/people")
     check_each_medium(browser, "the people")
 
-    desk, summaries = f"{page}/desk", f"{page}/desk?show=summaries"
+
+def tour_desk(browser, hearing):
+    desk, summaries = f"{hearing.page}/desk", f"{hearing.page}/desk?show=summaries"
     for where, address in [("the desk's comments", desk), ("the desk's summaries", summaries)]:
-        browser.visit(clerk, address)
+        browser.visit(hearing.clerk, address)
         check_each_medium(browser, where)
 
     select_all = [f"Select {name}" for name, _, _ in RESIDENTS.values()]
+    opened = "dialog[open] form, .summary-menu [role=menuitem]"
     for address, labels in [
         (desk, select_all + ["Write a summary"]),
         (desk, select_all + ["Put under"]),
@@ -177,39 +197,60 @@ def run(browser):
         (summaries, ["Reword"]),
         (summaries, ["Split"]),
     ]:
-        visit_and_press(browser, clerk, address, labels, "dialog[open] form, .summary-menu [role=menuitem]")
+        visit_and_press(browser, hearing.clerk, address, labels, opened)
         check(browser, labels[-1])
 
-    # Every objection is now an earlier one.
-    reword(f"{SUMMARY} again")
-    visit_and_press(browser, Client(), page, ["Reworded"], "details[open]")
+
+def tour_earlier_objections(browser, hearing):
+    visit_and_press(browser, Client(), hearing.page, ["Reworded"], "details[open]")
     check(browser, "the reworded record")
     for who in AUTHORS:
-        visit_and_press(browser, clients[who], f"{page}/my-comment", ["This has changed"], "[open] .prose-diff")
+        author, address = hearing.residents[who], f"{hearing.page}/my-comment"
+        visit_and_press(browser, author, address, ["This has changed"], "[open] .prose-diff")
         check(browser, f"{who}'s page after a rewording")
 
+
+# Hal has to be unanswered, for his page to ask the question.
+def tour_forms(browser, hearing):
     for client, address, labels in [
-        (clients["hal"], f"{page}/my-comment", ["Change my comment", "Wrong"]),
+        (hearing.residents["hal"], f"{hearing.page}/my-comment", ["Change my comment", "Wrong"]),
         (Client(), "/sign-in", ["Create an account"]),
-        (admin, "/people", ["Invite someone"]),
+        (hearing.admin, "/people", ["Invite someone"]),
     ]:
         visit_and_press(browser, client, address, labels, "textarea, [name=name]", len(labels))
         check_direction(browser, labels[0])
 
-    # A draft is shown apart from its form once a comment has been sent from somewhere else.
-    other = post_proposal(clerk)
+
+# A draft is shown apart from its form once a comment has been sent from somewhere else.
+def tour_draft(browser, hearing):
+    ann, other = hearing.residents["ann"], post_proposal(hearing.clerk)
     address = f"/proposals/{other['proposal_id']}/my-comment"
-    browser.visit(clients["ann"], address)
+    browser.visit(ann, address)
     check_direction(browser, "a new comment")
-    wait_until("a stored draft", lambda: type_draft(browser, f"{ARABIC}\n{ENGLISH} {STACKED}{SUNKEN}"))
-    browser.visit(clients["ann"], "/")
-    clients["ann"].call("comments/send", text="Yes.", **other)
-    browser.visit(clients["ann"], address)
+    draft = f"{ARABIC}\n{ENGLISH} {STACKED}{SUNKEN}"
+    wait_until("a stored draft", lambda: type_draft(browser, draft))
+    browser.visit(ann, "/")
+    ann.call("comments/send", text="Yes.", **other)
+    browser.visit(ann, address)
     wait_until("the draft", lambda: browser.count(".draft dd"))
     check(browser, "an unsent draft")
 
 
-script = pathlib.Path(__file__).with_suffix(".js").read_text()
-with open_browser(script) as browser, serving():
-    run(browser)
-assert not faults, "\n" + "\n".join(faults)
+# Add each new place that shows a name, a comment, a note or a summary to one of these tours.
+def tour(browser, hearing):
+    tour_records(browser, hearing)
+    tour_own_pages(browser, hearing)
+    tour_people(browser, hearing)
+    tour_desk(browser, hearing)
+
+    hearing.reword(f"{SUMMARY} again")  # Every objection is now an earlier one.
+    tour_earlier_objections(browser, hearing)
+    tour_forms(browser, hearing)
+    tour_draft(browser, hearing)
+
+
+if __name__ == "__main__":
+    script = pathlib.Path(__file__).with_suffix(".js").read_text()
+    with open_browser(script) as browser, serving():
+        tour(browser, Hearing())
+    assert not faults, "\n" + "\n".join(faults)
