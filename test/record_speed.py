@@ -13,22 +13,22 @@ from built_server import Client, joined, pool, post_proposal, serving, signed_in
 
 RESIDENTS = 40
 
-# Each has 5,000 characters, its five passages, and how many marks those leave.
-SAMPLES = [
-    (
-        "Tom Reyes had a seizure on bus 14. Ещё: 555-0142.\n" * 100,
-        ["tom reyes", "reyes had", "14", "ещё", "555-0142"],
-        400,
-    ),
-    # A mark for every character has to fit in a request's memory.
-    ("!?.,;" * 1000, list("!?.,;"), 5000),
-    # A search that starts over at each word would take minutes on this.
-    ("a " * 2500, ["a " * count for count in [2, 3, 10, 100, 1250]], 1),
-]
+# Each sample has 5,000 characters, its five passages, and how many marks those leave.
+ORDINARY = (
+    "Tom Reyes had a seizure on bus 14. Ещё: 555-0142.\n" * 100,
+    ["tom reyes", "reyes had", "14", "ещё", "555-0142"],
+    400,
+)
+
+# A mark for every character has to fit in a request's memory.
+ALL_MARKS = ("!?.,;" * 1000, list("!?.,;"), 5000)
+
+# A search that starts over at each word would take minutes on this.
+ONE_LETTER = ("a " * 2500, ["a " * count for count in [2, 3, 10, 100, 1250]], 1)
 
 # The most that each sample's record may cost, in fixed jobs. Each is about three times what the
 # gate's development build takes.
-LIMITS = [4, 10, 10]
+LIMITS = [(ORDINARY, 4), (ALL_MARKS, 10), (ONE_LETTER, 10)]
 
 
 def withhold(clerk, on, pick, passages):
@@ -74,7 +74,7 @@ def cost(server, export, **arguments):
 def run(server):
     clerk = signed_in("admin")
     residents = list(pool.map(joined, [f"r{i}" for i in range(RESIDENTS)]))
-    for (text, passages, mark_count), limit in zip(SAMPLES, LIMITS):
+    for (text, passages, mark_count), limit in LIMITS:
         on, _ = redacted_proposal(clerk, residents, text, passages)
         disputes = Client().call("record/get", **on)["summaries"][0]["disputes"]
         assert [len(it["quote"]["text"]["marks"]) for it in disputes] == [mark_count] * RESIDENTS
