@@ -1,6 +1,6 @@
 import test_tabs { css, open_tab }
 import server/scenarios { becomes_true }
-import ./account { joined }
+import ./account { join_by_form, joined, sign_in_by_form }
 import ./hearing { Hearing, busy_hearing, counts, open_hearing }
 import ./main { play }
 import ./people { invited }
@@ -63,6 +63,48 @@ test "an open record follows a comment from one count to the next" {
     hearing.rate(ann, sleep, :fair)
     expect becomes_true(5s, () => counts(tab) == "1 0 0 0")
     expect not tab.is_visible("ann's words")
+  })
+}
+
+test "README.md's example runs as it's shown" {
+  play(() => {
+    office = open_tab("/")
+    office.click("Sign in or join")
+    sign_in_by_form(office, "admin", "a-password")
+    office.click("Post a proposal")
+    office.type("Title", "Start school later")
+    office.type("What the board proposes", "The first bell would ring at 8:45.")
+    office.type("Comments close", "2027-04-01T17:00")
+    office.click("Post it")
+
+    own = open_tab(office.address(), browser: "private")
+    own.click("Write a comment")
+    join_by_form(own, "dana")
+    own.type("What do you want the board to know?", "Practice would end after dark.")
+    own.click("Send my comment")
+
+    office.click("Clerk's desk")
+    office.click("Select dana")
+    office.click("Write a summary")
+    office.type("What they said, in a sentence or two", "Students need more sleep.")
+    office.click("Save the summary")
+
+    expect becomes_true(5s, () => own.is_visible("Students need more sleep."))
+    own.click("Wrong")
+    own.type("What did it miss? (optional)", "I meant sports.")
+    own.click("Send my answer")
+
+    for tab in [office, own] {
+      tab.click("Public record")
+      expect counts(tab) == "0 1 0 0"
+      expect tab.texts(css(".disputes :is(h4, figcaption > *, blockquote, .note)")) == [
+        "1 resident says they were misheard",
+        "dana",
+        "Wrong",
+        "Practice would end after dark.",
+        "What the summary missed: I meant sports.",
+      ]
+    }
   })
 }
 
