@@ -1,6 +1,6 @@
-import calls { Edit, Seen }
+import calls
 import test_tabs { css }
-import server/scenarios { TestClient, anonymous, becomes_true }
+import server/scenarios { anonymous, becomes_true }
 import ./account { signed_in }
 import ./hearing { Ending, Hearing, shown }
 import ./main { play }

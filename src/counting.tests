@@ -2,7 +2,7 @@
 import calls { Edit, Seen }
 import tasks
 import test_tabs { css }
-import server/scenarios { TestClient, anonymous, kill, start, wait }
+import server/scenarios { kill, start, wait }
 import ./account { joined }
 import ./hearing { busy_hearing, open_hearing }
 import ./main { play }

@@ -1,9 +1,9 @@
 // Keeping a record for the minutes. kept_screen.tests has what the page shows of one.
-import calls { Edit, Seen }
+import calls { Seen }
 import tasks
-import server/scenarios { TestClient, anonymous, checkpoint, kill, start, wait }
+import server/scenarios { anonymous, checkpoint, kill, start, wait }
 import ../share/standing { Verdict }
-import ./account { joined, signed_in }
+import ./account { signed_in }
 import ./hearing { Ending, Hearing, mail_counts, open_hearing }
 import ./main { play }
 import ./people { invited }

@@ -1,7 +1,7 @@
 // An objection stays on the record until its author ends it.
-import calls { Edit, Seen }
-import test_tabs { BrowserTab, css, open_tab }
-import server/scenarios { TestClient }
+import calls { Seen }
+import test_tabs { BrowserTab, css }
+import server/scenarios
 import ./account { joined, signed_in }
 import ./hearing { Hearing, counts, open_hearing }
 import ./main { play }

@@ -5,7 +5,7 @@ import ../share/standing { Standing, Verdict, is_objection }
 import ./access
 import ./answers
 import ./facts
-import ./state { CommentKey, Rating, State, Wording }
+import ./state { Rating, State, Wording }
 
 pub type Note = state.Note
 

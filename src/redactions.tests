@@ -1,7 +1,7 @@
 // Making and lifting redactions. withheld.tests has what everyone else then sees.
 import calls { Edit, Seen }
 import tasks
-import server/scenarios { TestClient, anonymous, kill, start, wait }
+import server/scenarios { anonymous, kill, start, wait }
 import ./account { joined, signed_in }
 import ./hearing { Hearing, open_hearing }
 import ./main { play }

@@ -1,6 +1,6 @@
 // What the public and its author see of a comment that has redactions.
 import calls { Edit, Seen }
-import test_tabs { BrowserTab, css, open_tab }
+import test_tabs { BrowserTab, css }
 import server/scenarios { TestClient, anonymous, becomes_true, kill, start }
 import ./account { joined }
 import ./hearing { Hearing, counts, shown }
